@@ -1,0 +1,48 @@
+// The stored data, and the rules that every change to it follows.
+import server/saved_state { Tx }
+import server/store
+import ./roles { Role }
+
+pub const max_documents = 2_000
+pub const max_text_bytes = 50_000
+
+const slug_bytes = ascii_set("abcdefghijklmnopqrstuvwxyz0123456789-")
+
+pub type Slug = Text
+  where 1 <= it.size <= 100 and it.skip(0, slug_bytes) == it.size,
+    "must be 1 to 100 lowercase letters, digits and hyphens"
+
+pub type Body = Text where 1 <= it.size <= max_text_bytes
+
+// The public reads pages. Shared text reaches them only through the pages that include it.
+pub type Kind = page | shared_text
+
+// `owner` is a member's id. `revision` goes up with each draft, so that nobody overwrites or
+// publishes a draft that they haven't seen.
+pub data Document { kind: Kind, owner: Text, revision: Int = 1, draft: Body? }
+
+pub type State { pub documents: store.Table<Text, Document> = store.Table() }
+pub State is store.Tables
+
+pub const database = saved_state.Database<State>.new()
+
+pub State is saved_state.Stored {
+  keeps_members = true
+
+  fn rules(before: State, after: State, edit tx: Tx) {
+    // A new table won't compile until it's listed here.
+    State { documents } = after
+
+    is_editor = tx.role >= Role.editor.rank
+    tx.guard_rule(
+      "only an editor adds a document",
+      documents.all_changes(before.documents, (_, was, _) => was is not none or is_editor),
+    )
+
+    tx.guard_rule(
+      "there are at most 2,000 documents",
+      documents.size() <= max_documents,
+      message: "There are too many documents.",
+    )
+  }
+}

@@ -1,0 +1,27 @@
+// These tests break each rule in `State.rules` on purpose. The routes never do, so nothing else
+// would notice if a rule were weakened.
+
+// Returns whether the rules let a member make this edit, starting from a State in which Olga owns
+// one page.
+fn is_allowed(user_id: Str, role: Role, make_edit: fn(edit State)) -> Bool {
+  var before = State {}
+  add_page(edit before, "rates")
+  var after = copy before, tx = saved_state.fake_tx(user_id, Moment.epoch(), role: role.rank)
+  make_edit(edit after)
+  saved_state.run_rules(before, after, edit tx)
+  tx.broken_rule is none
+}
+
+fn add_page(edit state: State, slug: Str) {
+  state.documents.put(slug, Document { kind: :page, owner: "olga", draft: "Hello" })
+}
+
+test "only an editor adds a document" {
+  expect is_allowed("ed", :editor, state => add_page(edit state, "new"))
+  expect not is_allowed("olga", :owner, state => add_page(edit state, "new"))
+}
+
+test "there are at most 2,000 documents" {
+  expect is_allowed("ed", :editor, state => for i in 1..2_000 { add_page(edit state, "{i}") })
+  expect not is_allowed("ed", :editor, state => for i in 1..2_001 { add_page(edit state, "{i}") })
+}
