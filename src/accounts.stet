@@ -1,11 +1,16 @@
-// Signing up and logging in. A new member has no role, and so sees only what the public does.
+// Signing up, logging in and granting roles. A new member has no role, and so sees only what the
+// public does.
+import error
+import json
 import server/http { Anyone, NoLimit, Request, Response, SignedIn }
 import server/members
 import server/verbs { Verbs }
+import ./roles { Admin, Role }
 import ./state { database }
 
 pub fn add_routes(edit router: http.Router<Text>) {
   router.write("POST /logout", log_out)
+  router.write("PUT /members/:name/role", set_role)
 
   // These hash a password, so they get a longer time limit.
   router.with(members.slow, group => {
@@ -25,4 +30,18 @@ fn log_in(_: Anyone<NoLimit>, request: Request) -> Response {
 
 fn log_out(caller: SignedIn<Text>, request: Request) -> Response {
   members.log_out(request, caller, database)
+}
+
+data NewRole is json.Json { role: Role }
+
+fn set_role(admin: Admin, request: Request, name: Str, new: NewRole) -> Response {
+  database.write(request, admin.caller, (_, tx) => {
+    member = error.found(tx.members.by_name(name))
+
+    // This leaves at least one admin.
+    if member.id == tx.user_id { fail error.conflict("you can't change your own role") }
+    members.set_role(edit tx, member.id, new.role.rank, members.allowed_by_app(), database)
+    tx.withhold_stored_responses(member.id)
+    http.empty(204)
+  })
 }

@@ -4,10 +4,16 @@ import json { Json }
 import server/http { Created, Reply, Request, Response }
 import server/members { Members }
 import server/verbs { Verbs }
-import ./roles { Editor, Role }
+import ./roles { Editor, Publisher, Role, Staff }
 import ./state { Body, database, Document, Kind, Slug }
 
-pub fn add_routes(edit router: http.Router<Text>) { router.write("POST /documents", create) }
+pub fn add_routes(edit router: http.Router<Text>) {
+  router.write("POST /documents", create)
+  router.read("GET /documents", list)
+  router.read("GET /documents/:slug", show)
+  router.write("PUT /documents/:slug/draft", save_draft)
+  router.write("PUT /documents/:slug/owner", set_owner)
+}
 
 data NewDocument is Json { slug: Slug, kind: Kind = :page, owner: Text, text: Body }
 data Saved is Json { slug: Text, revision: Int }
@@ -24,4 +30,72 @@ fn create(editor: Editor, request: Request, new: NewDocument) -> Response {
 fn owner_id(everyone: Members, name: Str) -> Text {
   if everyone.by_name(name) is some(member) and member.role >= Role.owner.rank { return member.id }
   fail error.bad_request("the owner has to be a member of staff", code: "unknown_owner")
+}
+
+pub fn owner_name(everyone: Members, document: Document) -> Text {
+  (everyone.get(document.owner) else panic("members are never removed")).name
+}
+
+data Summary { slug: Text, kind: Kind, owner: Text, has_draft: Bool }
+data Listing is Json { documents: List<Summary> }
+
+fn list(_: Staff) -> Listing {
+  state = database.state()
+  everyone = database.members()
+  var documents = List<Summary>()
+  for row in state.documents.all() {
+    document = row.value()
+    documents.push(Summary {
+      slug: row.key(),
+      kind: document.kind,
+      owner: owner_name(everyone, document),
+      has_draft: document.draft is not none,
+    })
+  }
+
+  Listing { documents }
+}
+
+data DocumentView { slug: Text, kind: Kind, owner: Text, revision: Int, draft: Text? }
+DocumentView is Json { writes_null = true }
+
+fn show(_: Staff, slug: Str) -> DocumentView {
+  document = database.state().document(slug)
+  DocumentView {
+    slug,
+    kind: document.kind,
+    owner: owner_name(database.members(), document),
+    revision: document.revision,
+    draft: document.draft,
+  }
+}
+
+// `revision` is the one that the author started from.
+data NewDraft is Json { revision: Int, text: Body }
+
+fn save_draft(caller: Staff, request: Request, slug: Str, new: NewDraft) -> Response {
+  database.write(request, caller, (state, tx) => {
+    document = state.document(slug)
+    roles.permit_owner_or(tx, document.owner, :editor)
+    check_revision(document.revision, new.revision)
+    revision = document.revision + 1
+    state.documents.put(slug, Document { ..document, revision, draft: new.text })
+    http.json_of(200, Saved { slug, revision })
+  })
+}
+
+pub fn check_revision(current: Int, seen: Int) {
+  if seen != current {
+    fail error.conflict("the latest revision is {current}", code: "stale")
+  }
+}
+
+data NewOwner is Json { owner: Text }
+
+fn set_owner(publisher: Publisher, request: Request, slug: Str, new: NewOwner) -> Response {
+  database.write(request, publisher.caller, (state, tx) => {
+    document = state.document(slug)
+    state.documents.put(slug, Document { ..document, owner: owner_id(tx.members, new.owner) })
+    http.empty(204)
+  })
 }

@@ -1,5 +1,6 @@
 // These tests run the real server on a simulated network, disk and clock.
 import json
+import tasks
 import server/scenarios { Reply, TestClient, anonymous, as_user, kill, start }
 
 fn with_server(scenario: fn()) {
@@ -11,27 +12,82 @@ fn enter(path: Str, name: Str) -> TestClient {
     .with_login(anonymous().post(path, "name={name}&password={name}+long+password", :form))
 }
 
-fn create(
-  editor: TestClient,
-  slug: Str,
-  text: Str,
-  owner: Str = "ada",
-  kind: Str = "page",
-) -> Reply {
+fn hire(admin: TestClient, name: Str, role: Str) -> TestClient {
+  member = enter("/join", name)
+  expect admin.put("/members/{name}/role", json.object().put("role", role).finish()).status() == 204
+  member
+}
+
+// Ada is the admin, Pat a publisher and Ed an editor. Olga and Omar may own documents.
+data Team { ada: TestClient, pat: TestClient, ed: TestClient, olga: TestClient, omar: TestClient }
+
+fn with_team(scenario: fn(Team)) {
+  with_server(() => {
+    ada = enter("/login", "ada")
+    scenario(Team {
+      ada,
+      pat: hire(ada, "pat", "publisher"),
+      ed: hire(ada, "edd", "editor"),
+      olga: hire(ada, "olga", "owner"),
+      omar: hire(ada, "omar", "owner"),
+    })
+  })
+}
+
+fn create(by: TestClient, slug: Str, text: Str, owner: Str = "olga", kind: Str = "page") -> Reply {
   body = json.object().put("slug", slug).put("kind", kind).put("owner", owner).put("text", text)
-  editor.post("/documents", body.finish())
+  by.post("/documents", body.finish())
+}
+
+fn save_draft(by: TestClient, slug: Str, revision: Int, text: Str) -> Reply {
+  body = json.object().put("revision", revision).put("text", text)
+  by.put("/documents/{slug}/draft", body.finish())
 }
 
 test "a document needs a free slug and an owner on the staff, and outlasts a crash" with scenarios {
-  with_server(() => {
-    (ada, visitor) = (enter("/login", "ada"), enter("/join", "vic"))
-    expect create(visitor, "rates", "Hello").status() == 403
-    expect create(ada, "Bad Slug", "Hello").status() == 400
-    expect create(ada, "rates", "Hello", owner: "vic").text_at("error") == "unknown_owner"
-    expect create(ada, "rates", "Hello").status() == 201
+  with_team(team => {
+    expect create(enter("/join", "vic"), "rates", "Hello").status() == 403
+    expect create(team.ed, "Bad Slug", "Hello").status() == 400
+    expect create(team.ed, "rates", "Hello", owner: "vic").text_at("error") == "unknown_owner"
+    expect create(team.ed, "rates", "Hello").status() == 201
 
     kill()
     start([])
-    expect create(ada, "rates", "Again").text_at("error") == "taken"
+    expect create(team.ed, "rates", "Again").text_at("error") == "taken"
+    expect team.omar.get("/documents/rates").text_at("draft") == "Hello"
+    expect team.omar.get("/documents").text_at("documents.0.owner") == "olga"
+  })
+}
+
+test "only an admin grants roles, and taking one away ends access" with scenarios {
+  with_team(team => {
+    expect team.pat.put("/members/olga/role", `{"role":"admin"}`).status() == 403
+    expect team.ada.put("/members/ada/role", `{"role":"owner"}`).status() == 409
+    expect team.ada.put("/members/nobody/role", `{"role":"owner"}`).status() == 404
+    expect team.ada.put("/members/olga/role", `{"role":"visitor"}`).status() == 204
+    expect team.olga.get("/documents").status() == 403
+  })
+}
+
+test "a draft is saved by its owner or an editor, and a publisher moves it" with scenarios {
+  with_team(team => {
+    _ = create(team.ed, "rates", "One")
+    expect save_draft(team.omar, "rates", 1, "Two").status() == 403
+    expect save_draft(team.olga, "rates", 1, "Two").int_at("revision") == 2
+    expect team.ed.put("/documents/rates/owner", `{"owner":"omar"}`).status() == 403
+    expect team.pat.put("/documents/rates/owner", `{"owner":"omar"}`).status() == 204
+    expect save_draft(team.olga, "rates", 2, "Three").status() == 403
+    expect save_draft(team.omar, "rates", 2, "Three").status() == 200
+  })
+}
+
+test "when two people save a draft at once, one is told that theirs is stale" with scenarios {
+  with_team(team => {
+    _ = create(team.ed, "rates", "One")
+    statuses = simulate(only: [], () => {
+      tasks.map([team.ed, team.olga], by => save_draft(by, "rates", 1, by.name).status())
+    })
+
+    expect statuses.sorted() == [200, 409]
   })
 }

@@ -1,7 +1,8 @@
 // The stored data, and the rules that every change to it follows.
+import error
 import server/saved_state { Tx }
 import server/store
-import ./roles { Role }
+import ./roles
 
 pub const max_documents = 2_000
 pub const max_text_bytes = 50_000
@@ -26,6 +27,9 @@ pub State is store.Tables
 
 pub const database = saved_state.Database<State>.new()
 
+// Fails with 404 if there's no such document.
+pub fn State.document(self, slug: Str) -> Document { error.found(@documents.get(slug)) }
+
 pub State is saved_state.Stored {
   keeps_members = true
 
@@ -33,10 +37,23 @@ pub State is saved_state.Stored {
     // A new table won't compile until it's listed here.
     State { documents } = after
 
-    is_editor = tx.role >= Role.editor.rank
+    is_editor = roles.acts_as(tx, :editor)
+    is_publisher = roles.acts_as(tx, :publisher)
     tx.guard_rule(
       "only an editor adds a document",
       documents.all_changes(before.documents, (_, was, _) => was is not none or is_editor),
+    )
+
+    tx.guard_rule(
+      "only a publisher gives a document another owner, or removes it",
+      is_publisher or documents.all_changes(before.documents, (_, was, now) => {
+        was is none or was?.owner == now?.owner
+      }),
+    )
+
+    tx.guard_rule(
+      "only its owner or an editor changes a document",
+      is_editor or documents.all_old_rows(before.documents, row => row.owner == tx.user_id),
     )
 
     tx.guard_rule(

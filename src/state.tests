@@ -3,7 +3,7 @@
 
 // Returns whether the rules let a member make this edit, starting from a State in which Olga owns
 // one page.
-fn is_allowed(user_id: Str, role: Role, make_edit: fn(edit State)) -> Bool {
+fn is_allowed(user_id: Str, role: roles.Role, make_edit: fn(edit State)) -> Bool {
   var before = State {}
   add_page(edit before, "rates")
   var after = copy before, tx = saved_state.fake_tx(user_id, Moment.epoch(), role: role.rank)
@@ -24,4 +24,23 @@ test "only an editor adds a document" {
 test "there are at most 2,000 documents" {
   expect is_allowed("ed", :editor, state => for i in 1..2_000 { add_page(edit state, "{i}") })
   expect not is_allowed("ed", :editor, state => for i in 1..2_001 { add_page(edit state, "{i}") })
+}
+
+fn set_owner(edit state: State, owner: Str) {
+  _ = state.documents.update("rates", row => { row.owner = owner })
+}
+
+test "only a publisher gives a document another owner, or removes it" {
+  expect is_allowed("pat", :publisher, state => set_owner(edit state, "ed"))
+  expect not is_allowed("ed", :editor, state => set_owner(edit state, "ed"))
+  expect not is_allowed("olga", :owner, state => state.documents.remove("rates"))
+}
+
+fn redraft(edit state: State) {
+  _ = state.documents.update("rates", row => { row.draft = "New" })
+}
+
+test "only its owner or an editor changes a document" {
+  expect is_allowed("olga", :owner, redraft) and is_allowed("ed", :editor, redraft)
+  expect not is_allowed("omar", :owner, redraft)
 }
