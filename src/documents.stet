@@ -4,6 +4,7 @@ import json { Json }
 import server/http { Created, Reply, Request, Response }
 import server/members { Members }
 import server/verbs { Verbs }
+import ./markup
 import ./roles { Editor, Publisher, Role, Staff }
 import ./state { Body, database, Document, Kind, Slug }
 
@@ -21,10 +22,28 @@ data Saved is Json { slug: Text, revision: Int }
 fn create(editor: Editor, request: Request, new: NewDocument) -> Response {
   database.write(request, editor.caller, (state, tx) => {
     if state.documents.has(new.slug) { fail error.conflict("that slug is taken", code: "taken") }
+    check_markup(new.kind, new.text)
     document = Document { kind: new.kind, owner: owner_id(tx.members, new.owner), draft: new.text }
     state.documents.insert(new.slug, document)
     Created(Saved { slug: new.slug, revision: document.revision }).respond()
   })
+}
+
+const max_includes = 10
+
+fn check_markup(kind: Kind, text: Str) {
+  script = markup.parse(text) catch e {
+    fail error.bad_request("line {e.line}: {e.fault.advice}", code: "bad_markup")
+  }
+
+  includes = script.includes().size
+  if kind is :shared_text and includes > 0 {
+    fail error.bad_request("shared text can't include other text", code: "bad_markup")
+  }
+
+  if includes > max_includes {
+    fail error.bad_request("a page has at most {max_includes} includes", code: "bad_markup")
+  }
 }
 
 fn owner_id(everyone: Members, name: Str) -> Text {
@@ -78,6 +97,7 @@ fn save_draft(caller: Staff, request: Request, slug: Str, new: NewDraft) -> Resp
     document = state.document(slug)
     roles.permit_owner_or(tx, document.owner, :editor)
     check_revision(document.revision, new.revision)
+    check_markup(document.kind, new.text)
     revision = document.revision + 1
     state.documents.put(slug, Document { ..document, revision, draft: new.text })
     http.json_of(200, Saved { slug, revision })

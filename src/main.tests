@@ -91,3 +91,14 @@ test "when two people save a draft at once, one is told that theirs is stale" wi
     expect statuses.sorted() == [200, 409]
   })
 }
+
+test "a draft's markup is checked" with scenarios {
+  with_team(team => {
+    unclosed = create(team.ed, "rates", "One\n[quote]Two")
+    expect unclosed.text_at("message") == "line 2: this mark is never closed"
+    expect create(team.ed, "rates", "[include a]\n\n".repeat(11)).status() == 400
+    expect create(team.ed, "help", "[include a]", kind: "shared_text").status() == 400
+    expect create(team.ed, "rates", "[include a]\n\n".repeat(10)).status() == 201
+    expect save_draft(team.olga, "rates", 1, "[/quote]").text_at("error") == "bad_markup"
+  })
+}
