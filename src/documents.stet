@@ -4,6 +4,7 @@ import json { Json }
 import server/http { Created, Reply, Request, Response }
 import server/members { Members }
 import server/verbs { Verbs }
+import ./editions { Edition }
 import ./markup
 import ./roles { Editor, Publisher, Role, Staff }
 import ./state { Body, database, Document, Kind, Slug }
@@ -14,6 +15,8 @@ pub fn add_routes(edit router: http.Router<Text>) {
   router.read("GET /documents/:slug", show)
   router.write("PUT /documents/:slug/draft", save_draft)
   router.write("PUT /documents/:slug/owner", set_owner)
+  router.write("POST /documents/:slug/publish", publish)
+  router.write("DELETE /documents/:slug", delete)
 }
 
 data NewDocument is Json { slug: Slug, kind: Kind = :page, owner: Text, text: Body }
@@ -75,16 +78,18 @@ fn list(_: Staff) -> Listing {
   Listing { documents }
 }
 
-data DocumentView { slug: Text, kind: Kind, owner: Text, revision: Int, draft: Text? }
+data DocumentView { slug: Text, kind: Kind, owner: Text, revision: Int, text: Text?, draft: Text? }
 DocumentView is Json { writes_null = true }
 
 fn show(_: Staff, slug: Str) -> DocumentView {
-  document = database.state().document(slug)
+  state = database.state()
+  document = state.document(slug)
   DocumentView {
     slug,
     kind: document.kind,
     owner: owner_name(database.members(), document),
     revision: document.revision,
+    text: state.published.get(slug)?.text,
     draft: document.draft,
   }
 }
@@ -116,6 +121,39 @@ fn set_owner(publisher: Publisher, request: Request, slug: Str, new: NewOwner) -
   database.write(request, publisher.caller, (state, tx) => {
     document = state.document(slug)
     state.documents.put(slug, Document { ..document, owner: owner_id(tx.members, new.owner) })
+    http.empty(204)
+  })
+}
+
+// The revision that the caller has read, and means to publish.
+data Approval is Json { revision: Int }
+
+fn publish(caller: Staff, request: Request, slug: Str, approval: Approval) -> Response {
+  database.write(request, caller, (state, tx) => {
+    document = state.document(slug)
+    roles.permit_owner_or(tx, document.owner, :publisher)
+    check_revision(document.revision, approval.revision)
+    draft = document.draft else fail error.conflict("there's no draft", code: "no_draft")
+    edition = Edition(draft)
+    if not edition.includes.all(included => state.can_include(included)) {
+      fail error.conflict("a page can only include published shared text", code: "bad_include")
+    }
+
+    state.published.put(slug, edition)
+    state.documents.put(slug, Document { ..document, draft: none })
+    http.empty(204)
+  })
+}
+
+fn delete(publisher: Publisher, request: Request, slug: Str) -> Response {
+  database.write(request, publisher.caller, (state, _) => {
+    _ = state.document(slug)
+    if state.is_included(slug) {
+      fail error.conflict("a page includes this", code: "included")
+    }
+
+    state.documents.remove(slug)
+    state.published.remove(slug)
     http.empty(204)
   })
 }

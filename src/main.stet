@@ -10,12 +10,14 @@ import server/members
 import server/saved_state
 import ./accounts
 import ./documents
+import ./public
 import ./roles { Role }
 import ./state { database }
 
 fn add_routes(edit router: http.Router<Text>) {
   accounts.add_routes(edit router)
   documents.add_routes(edit router)
+  public.add_routes(edit router)
   router.health("/healthz", () => true)
 }
 

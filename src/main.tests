@@ -44,6 +44,18 @@ fn save_draft(by: TestClient, slug: Str, revision: Int, text: Str) -> Reply {
   by.put("/documents/{slug}/draft", body.finish())
 }
 
+fn publish(by: TestClient, slug: Str, revision: Int) -> Reply {
+  by.post("/documents/{slug}/publish", json.object().put("revision", revision).finish())
+}
+
+// Adds a document of Olga's, and publishes it.
+fn Team.add(self, slug: Str, text: Str, kind: Str = "page") {
+  expect create(@ed, slug, text, kind: kind).status() == 201
+  expect publish(@olga, slug, 1).status() == 204
+}
+
+fn public_text(slug: Str) -> Text { anonymous().get("/pages/{slug}").text_at("text") }
+
 test "a document needs a free slug and an owner on the staff, and outlasts a crash" with scenarios {
   with_team(team => {
     expect create(enter("/join", "vic"), "rates", "Hello").status() == 403
@@ -100,5 +112,38 @@ test "a draft's markup is checked" with scenarios {
     expect create(team.ed, "help", "[include a]", kind: "shared_text").status() == 400
     expect create(team.ed, "rates", "[include a]\n\n".repeat(10)).status() == 201
     expect save_draft(team.olga, "rates", 1, "[/quote]").text_at("error") == "bad_markup"
+  })
+}
+
+test "the public reads only what its owner or a publisher has published" with scenarios {
+  with_team(team => {
+    _ = create(team.ed, "rates", "# Rates\nOne")
+    expect anonymous().get("/pages/rates").status() == 404
+    expect publish(team.ed, "rates", 1).status() == 403
+    expect publish(team.olga, "rates", 1).status() == 204
+    expect publish(team.olga, "rates", 1).text_at("error") == "no_draft"
+
+    _ = save_draft(team.ed, "rates", 1, "Two")
+    expect publish(team.pat, "rates", 1).text_at("error") == "stale"
+    expect public_text("rates") == "# Rates\nOne"
+    expect anonymous().get("/pages/rates").text_at("title") == "Rates"
+    expect publish(team.pat, "rates", 2).status() == 204
+    expect public_text("rates") == "Two"
+  })
+}
+
+test "shared text appears in its pages, and stays while one includes it" with scenarios {
+  with_team(team => {
+    _ = create(team.ed, "rates", "Rates\n\n[include help]\n\n[include help]")
+    expect publish(team.olga, "rates", 1).text_at("error") == "bad_include"
+    team.add("help", "Call us.", kind: "shared_text")
+    expect publish(team.olga, "rates", 1).status() == 204
+    expect public_text("rates") == "Rates\n\nCall us.\n\nCall us."
+    expect anonymous().get("/pages/help").status() == 404
+
+    expect team.pat.delete("/documents/help").text_at("error") == "included"
+    expect team.pat.delete("/documents/rates").status() == 204
+    expect team.pat.delete("/documents/help").status() == 204
+    expect anonymous().get("/pages/rates").status() == 404
   })
 }

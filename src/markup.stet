@@ -47,6 +47,14 @@ pub fn reparse(source: Str) -> Script {
   parse(source) catch _ { panic("saved text is well formed") }
 }
 
+pub fn Token.follows_space(self) -> Bool {
+  for char in @gap.chars {
+    if char.is_space() { return true }
+  }
+
+  false
+}
+
 // The slug of the shared text that this token includes.
 pub fn Token.included(self) -> Str? {
   if @zone is :include { @text.trim_prefix(include_prefix).trim_suffix("]") } else { none }
@@ -56,11 +64,11 @@ pub fn Script.includes(self) -> List<Text> {
   @tokens.filter_map(token => token.included().map(slug => copy slug))
 }
 
-// The source of the tokens from `start` up to `end`, without the gap before the first.
+// The tokens from `start` up to `end` as one line, without marks.
 pub fn Script.excerpt(self, start: Int, end: Int) -> Text {
   var text = ""
   for at in start..end {
-    if at > start { text.add(@tokens[at].gap) }
+    if at > start and @tokens[at].follows_space() { text.add(" ") }
     text.add(@tokens[at].text)
   }
 

@@ -2,6 +2,7 @@
 import error
 import server/saved_state { Tx }
 import server/store
+import ./editions { Edition }
 import ./roles
 
 pub const max_documents = 2_000
@@ -22,7 +23,21 @@ pub type Kind = page | shared_text
 // publishes a draft that they haven't seen.
 pub data Document { kind: Kind, owner: Text, revision: Int = 1, draft: Body? }
 
-pub type State { pub documents: store.Table<Text, Document> = store.Table() }
+pub data EditionIndexes { includes: store.Index<Text> }
+
+pub EditionIndexes is store.Indexes<Text, Edition> {
+  fn add_keys(edit self, _slug: Text, edition: Edition) {
+    for slug in Set.of(edition.includes) { @includes.add(slug) }
+  }
+}
+
+pub type State {
+  pub documents: store.Table<Text, Document> = store.Table(),
+
+  // Each document's last published draft, by slug.
+  pub published: store.Table<Text, Edition, store.InMemory, EditionIndexes> = store.Table(),
+}
+
 pub State is store.Tables
 
 pub const database = saved_state.Database<State>.new()
@@ -30,12 +45,24 @@ pub const database = saved_state.Database<State>.new()
 // Fails with 404 if there's no such document.
 pub fn State.document(self, slug: Str) -> Document { error.found(@documents.get(slug)) }
 
+pub fn State.can_include(self, slug: Str) -> Bool {
+  @published.has(slug) and @documents.read(slug, document => document.kind) == :shared_text
+}
+
+pub fn State.is_included(self, slug: Str) -> Bool {
+  @published.count_by(it => it.includes, slug) > 0
+}
+
+fn State.is_owner(self, tx: Tx, slug: Str) -> Bool {
+  @documents.get(slug) is some(document) and document.owner == tx.user_id
+}
+
 pub State is saved_state.Stored {
   keeps_members = true
 
   fn rules(before: State, after: State, edit tx: Tx) {
     // A new table won't compile until it's listed here.
-    State { documents } = after
+    State { documents, published } = after
 
     is_editor = roles.acts_as(tx, :editor)
     is_publisher = roles.acts_as(tx, :publisher)
@@ -54,6 +81,20 @@ pub State is saved_state.Stored {
     tx.guard_rule(
       "only its owner or an editor changes a document",
       is_editor or documents.all_old_rows(before.documents, row => row.owner == tx.user_id),
+    )
+
+    tx.guard_rule(
+      "only its owner or a publisher publishes a document",
+      is_publisher
+        or published.all_changes(before.published, (slug, _, _) => before.is_owner(tx, slug)),
+    )
+
+    tx.guard_rule(
+      "a published page includes only published shared text",
+      published.all_changes(before.published, (slug, _, now) => match now {
+        some(edition) => edition.includes.all(included => after.can_include(included))
+        none => not after.is_included(slug)
+      }),
     )
 
     tx.guard_rule(

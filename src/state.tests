@@ -44,3 +44,16 @@ test "only its owner or an editor changes a document" {
   expect is_allowed("olga", :owner, redraft) and is_allowed("ed", :editor, redraft)
   expect not is_allowed("omar", :owner, redraft)
 }
+
+fn publish(edit state: State, text: Str) { state.published.put("rates", Edition(text)) }
+
+test "only its owner or a publisher publishes a document" {
+  expect is_allowed("olga", :owner, state => publish(edit state, "Hello"))
+  expect is_allowed("pat", :publisher, state => publish(edit state, "Hello"))
+  expect not is_allowed("ed", :editor, state => publish(edit state, "Hello"))
+}
+
+test "a published page includes only published shared text" {
+  expect not is_allowed("olga", :owner, state => publish(edit state, "[include missing]"))
+  expect not is_allowed("olga", :owner, state => publish(edit state, "[include rates]"))
+}
