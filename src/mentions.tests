@@ -1,0 +1,45 @@
+import ./samples { benefit_names, plain_names }
+
+fn classes(text: Str, target: Target = Target(benefit_names())) -> List<Class> {
+  tokens = markup.parse(text).tokens
+  find(tokens, phrases.locks(tokens, target.protected), target).map(mention => mention.class)
+}
+
+test "a name is found across spaces and wrapped lines, but only as whole words" {
+  expect classes("Child\u{a0}Benefit and Child\n  Benefit (CB)") == [:current, :current, :current]
+  expect classes(each("Grandchild Benefit", "Child\n\nBenefit", "CBT", "cb", "www.a.org/CB")) == []
+}
+
+test "mentions in marked passages are told apart" {
+  expect classes("[quote]Child Benefit[/quote] or [history]CB[/history] or Child Benefit")
+    == [:quotation, :history, :current]
+  expect classes("Child [quote]Benefit[/quote]") == [:quotation]
+}
+
+test "a name inside a protected name is protected, however that's written" {
+  text = each(
+    "the Child Benefit Act",
+    "the CHILD BENEFIT\nACT",
+    "Scottish Child Benefit",
+    "the Child Benefit [history]Act[/history]",
+  )
+
+  expect classes(text) == [:protected_name]
+}
+
+test "a new name that contains the old one is protected, and one inside it protects nothing" {
+  longer = Target(plain_names("Child Benefit", "Child Benefit Plus"))
+  expect classes("Child Benefit Plus or Child Benefit", longer) == [:protected_name, :current]
+  shorter = Target(plain_names("Child Benefit Plus", "Child Benefit"))
+  expect classes("Child Benefit Plus or Child Benefit", shorter) == [:current]
+}
+
+test "a name that a later rename restored is no longer old" {
+  restored = Target(benefit_names(), later_names: [Name { full: "Child Benefit" }])
+  expect classes("Child Benefit", restored) == [:protected_name]
+}
+
+test "an abbreviation that stays the same isn't a mention" {
+  names = Names { ..benefit_names(), new_name: Name { full: "Care Bonus", abbreviation: "CB" } }
+  expect classes("Child Benefit (CB)", Target(names)) == [:current]
+}

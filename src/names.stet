@@ -1,0 +1,61 @@
+// What editors say about a program's old and new names.
+import json { Json }
+import unicode
+import ./phrases { Phrase, phrase_of }
+
+pub type Wording = Text
+  where it.size <= 120 and is_wording(it),
+    "must be one line of at most 120 bytes that starts with a letter or a digit, with no [ or ]"
+
+// A name is put into pages, so it mustn't be able to make or break a mark, even between brackets
+// that a page already has.
+fn is_wording(text: Str) -> Bool {
+  (first, _) = text.decode_char(0) else return false
+  for char in text.chars {
+    if char is '[' | ']' or char.is_unsafe_to_print() { return false }
+    if char.is_space() and char is not ' ' | '\u{a0}' { return false }
+  }
+
+  is_reserved = text is "quote" | "history" or text.cut(' ').0 == "include"
+  (unicode.is_letter(first) or first.is_digit()) and unicode.trim(text) == text and not is_reserved
+}
+
+pub type Article = a | an
+
+// `takes_the` is for a name that stands as "the Family Grant", and not as "Child Benefit". The
+// articles are only needed where the spelling misleads, since they're guessed from it.
+pub data Name {
+  full: Wording,
+  abbreviation: Wording? = none,
+  takes_the: Bool = false,
+  article: Article? = none,
+  abbreviation_article: Article? = none,
+}
+
+pub type ProtectedNames = List<Wording> where it.size <= 100
+
+pub data Names is Json { old_name: Name, new_name: Name, protected_names: ProtectedNames = [] }
+
+pub fn Name.phrases(self) -> List<Phrase> {
+  var found: List<Phrase> = [phrase_of(@full)]
+  if @abbreviation is some(short) { found.push(phrase_of(short)) }
+  found
+}
+
+// Says why these names can't be used together, if they can't.
+pub fn Names.problem(self) -> Literal? {
+  old_phrase = phrase_of(@old_name.full)
+  if phrase_of(@new_name.full) == old_phrase { return "the new name has to differ from the old" }
+  if @old_name.abbreviation is not none and @new_name.abbreviation is none {
+    return "the old abbreviation needs a new one to replace it"
+  }
+
+  old_phrases = @old_name.phrases()
+  for name in @protected_names {
+    if old_phrases.any(whole => phrases.contains(whole, phrase_of(name))) {
+      return "a protected name can't be the old name, or a part of it"
+    }
+  }
+
+  none
+}

@@ -1,0 +1,38 @@
+// Finds names among tokens. A name matches whole words, whatever their case and spacing.
+import ./markup { Token }
+
+// The keys of a name's tokens.
+pub type Phrase = List<Text>
+
+pub fn phrase_of(name: Str) -> Phrase { markup.reparse(name).tokens.map(token => token.key) }
+
+// A phrase can run over a line break or into a marked passage, but not into another block.
+pub fn occurs_at(tokens: [Token], start: Size, phrase: [Text]) -> Bool {
+  if phrase.size > tokens.size - start { return false }
+  for offset, key in phrase {
+    token = tokens[start + offset]
+    if token.key != key or (offset > 0 and token.starts_block) { return false }
+  }
+
+  true
+}
+
+pub fn contains(whole: [Text], part: [Text]) -> Bool {
+  any at in 0..=whole.size - part.size { whole[at..at + part.size] == part }
+}
+
+// Says for each token whether a rename has to leave it alone, because it's in a marked passage or
+// in one of the protected names.
+pub fn locks(tokens: [Token], protected: [Phrase]) -> List<Bool> {
+  var locked = tokens.map(token => token.zone is not :prose)
+  first_keys = Set.of(protected.filter_map(phrase => phrase.first()))
+  for start, token in tokens {
+    if not first_keys.has(token.key) { continue }
+    for phrase in protected {
+      if not occurs_at(tokens, start, phrase) { continue }
+      for at in start..start + phrase.size { locked[at] = true }
+    }
+  }
+
+  locked
+}
