@@ -1,20 +1,34 @@
 // Finds the mentions of an old name in a text, and classifies them.
 import unicode
+import ./english
 import ./markup { Token }
 import ./names { Name, Names }
 import ./phrases { Phrase, phrase_of }
+import ./surroundings { before, following, is_attached, Place }
 
-pub type Handling = never_changed | replaced
+// A page's owner can overrule `replaced`, and has to settle `doubtful`. The text of one that's
+// `to_reword` has to be edited, or marked as history.
+pub type Handling = never_changed | replaced | doubtful | to_reword
 
-pub table Class  | handling: Handling {
-  quotation      | :never_changed
-  history        | :never_changed
-  protected_name | :never_changed
-  current        | :replaced
+pub table Class      | handling: Handling {
+  quotation          | :never_changed
+  history            | :never_changed
+  protected_name     | :never_changed
+  current            | :replaced
+  explanation        | :to_reword  // With the service's own, the page would have two.
+  in_quotation_marks | :doubtful
+  maybe_history      | :doubtful
+  joined             | :doubtful
+  maybe_longer_name  | :doubtful
+  plural             | :doubtful
+  other_spelling     | :doubtful
+  lone_abbreviation  | :doubtful  // The text never has the full name, so it may mean another.
 }
 
+pub type Variation = exact | plural | misspelled
+
 // One way of writing the old name.
-pub data Form { written: Text, phrase: Phrase, is_abbreviation: Bool, is_plural: Bool }
+pub data Form { written: Text, phrase: Phrase, is_abbreviation: Bool, variation: Variation }
 
 // The tokens from `start` up to `end`.
 pub data Mention { start: Size, end: Size, form: Form, class: Class }
@@ -44,34 +58,26 @@ pub fn Target.new(names: Names, later_names: [Name] = []) -> Target {
 }
 
 fn forms_of(name: Str, is_abbreviation: Bool) -> List<Form> {
-  var forms = List<Form>()
-  for written in [copy name, plural_of(name, is_abbreviation)] {
-    forms.push(Form {
+  spellings: List<(Text, Variation)> = [
+    (name, :exact),
+    (english.plural_of(name, is_abbreviation), :plural),
+    (name.replace(" ", "-"), :misspelled),
+    (name.replace("'", "").replace("’", ""), :misspelled),
+  ]
+
+  spellings
+    .filter(((written, variation)) => variation is :exact or written != name)
+    .map(((written, variation)) => Form {
       written,
       phrase: phrase_of(written),
       is_abbreviation,
-      is_plural: written != name,
+      variation,
     })
-  }
-
-  forms
-}
-
-pub fn plural_of(name: Str, is_abbreviation: Bool) -> Text {
-  lower = name.lower_ascii()
-  if not name.bytes[name.size - 1].is_letter() { return name }
-  if is_abbreviation { return "{name}s" }
-  if ["ss", "x", "ch", "sh", "us"].any(ending => lower.ends_with(ending)) { return "{name}es" }
-  if lower.ends_with("s") { return name }
-  if lower.ends_with("y") and not ["ay", "ey", "oy", "uy"].any(ending => lower.ends_with(ending)) {
-    return "{name[..name.size - 1]}ies"
-  }
-
-  "{name}s"
 }
 
 // Returns the mentions in order. They don't overlap.
-pub fn find(tokens: [Token], locked: [Bool], target: Target) -> List<Mention> {
+pub fn find(tokens: [Token], locked: [Bool], places: [Place], target: Target) -> List<Mention> {
+  has_full_name = any start in 0..tokens.size { target.forms[0].is_at(tokens, start) }
   var found = List<Mention>(), start = 0
   while start < tokens.size {
     form = target.forms.first_where(form => form.is_at(tokens, start)) else {
@@ -80,7 +86,8 @@ pub fn find(tokens: [Token], locked: [Bool], target: Target) -> List<Mention> {
     }
 
     end = start + form.phrase.size
-    class = fixed_class(tokens[start..end], locked[start..end]) else :current
+    class = fixed_class(tokens[start..end], locked[start..end])
+      else open_class(tokens, start, end, places[start], form, has_full_name)
     found.push(Mention { start, end, form, class })
     start = end
   }
@@ -93,8 +100,8 @@ fn Form.is_at(self, tokens: [Token], start: Size) -> Bool {
   if not phrases.occurs_at(tokens, start, @phrase) { return false }
   if not @is_abbreviation { return true }
   written = spelling(tokens[start..start + @phrase.size])
-  official = spelling(markup.reparse(@written).tokens)
-  written == official or (not @is_plural and written == unicode.upper(official))
+  official = spelling_of(@written)
+  written == official or (@variation is not :plural and written == unicode.upper(official))
 }
 
 // The words of these tokens run together, for comparing their capitals.
@@ -108,3 +115,88 @@ fn fixed_class(tokens: [Token], locked: [Bool]) -> Class? {
   if tokens.any(token => token.zone is :history) { return :history }
   if locked.has(true) { :protected_name } else { none }
 }
+
+// Classifies a mention that isn't locked, by the first reason to doubt it.
+fn open_class(
+  tokens: [Token],
+  start: Int,
+  end: Int,
+  place: Place,
+  form: Form,
+  has_full_name: Bool,
+) -> Class {
+  if follows_formerly(tokens, start) { return :explanation }
+  if place.in_quotation_marks { return :in_quotation_marks }
+  if place.tells_of_past { return :maybe_history }
+  if is_joined(tokens, start, end) { return :joined }
+  if form.variation is :plural { return :plural }
+  if form.variation is :misspelled or capitals(tokens[start..end], form) is :other {
+    return :other_spelling
+  }
+
+  if may_be_in_longer_name(tokens, start, end) { return :maybe_longer_name }
+  if form.is_abbreviation and not has_full_name { :lone_abbreviation } else { :current }
+}
+
+// Whether the words before `start` are like "formerly called", or "used to be known as the".
+fn follows_formerly(tokens: [Token], start: Int) -> Bool {
+  var words = List<Str>(), at = start  // from the nearest word backward
+  while words.size < 3 and before(tokens, at) is some(token) {
+    if not (english.is_opener(token) or token.key is "the" | "as") { words.push(token.key) }
+
+    at -= 1
+  }
+
+  match words {
+    ["formerly" | "previously", ..] => true
+    ["called" | "known" | "named", "be", "to"] => true
+    ["called" | "known" | "named", "formerly" | "previously" | "originally" | "once" | "was", ..] =>
+      true
+    else => false
+  }
+}
+
+// Whether it's part of a code, a path or an email address, such as "CB-2" or "help@CB.org".
+pub fn is_joined(tokens: [Token], start: Int, end: Int) -> Bool {
+  if is_attached(tokens, start) and tokens[start - 1].key is "/" | "@" | "." | "=" | "#" {
+    return true
+  }
+
+  if is_attached(tokens, start)
+      and tokens[start - 1].key is "-" | "_"
+      and is_attached(tokens, start - 1) {
+    return true
+  }
+
+  is_attached(tokens, end)
+    and tokens[end].key is "/" | "@" | "." | "-" | "_"
+    and is_attached(tokens, end + 1)
+    and tokens[end + 1].is_word
+}
+
+// Whether a word beside it has a capital, as in a name that the editors didn't list.
+pub fn may_be_in_longer_name(tokens: [Token], start: Int, end: Int) -> Bool {
+  (before(tokens, start) is some(last) and may_be_name(last))
+    or (following(tokens, end) is some(next) and may_be_name(next))
+}
+
+fn may_be_name(token: Token) -> Bool {
+  english.is_capitalized(token.text) and not english.is_common(token.key)
+}
+
+// How a mention's capitals compare with the name's own. `official` allows a first capital too.
+pub type Capitals = official | upper | title | other
+
+pub fn capitals(mention: [Token], form: Form) -> Capitals {
+  written = spelling(mention)
+  if written == spelling_of(form.written)
+      or written == spelling_of(english.capitalized(form.written)) {
+    return :official
+  }
+
+  if written == spelling_of(unicode.upper(form.written)) { return :upper }
+  is_title = mention[0].in_heading and written == spelling_of(english.title_case(form.written))
+  if is_title { :title } else { :other }
+}
+
+fn spelling_of(name: Str) -> Text { spelling(markup.reparse(name).tokens) }

@@ -2,7 +2,8 @@ import ./samples { benefit_names, plain_names }
 
 fn classes(text: Str, target: Target = Target(benefit_names())) -> List<Class> {
   tokens = markup.parse(text).tokens
-  find(tokens, phrases.locks(tokens, target.protected), target).map(mention => mention.class)
+  find(tokens, phrases.locks(tokens, target.protected), surroundings.places(tokens), target)
+    .map(mention => mention.class)
 }
 
 test "a name is found across spaces and wrapped lines, but only as whole words" {
@@ -42,4 +43,45 @@ test "a name that a later rename restored is no longer old" {
 test "an abbreviation that stays the same isn't a mention" {
   names = Names { ..benefit_names(), new_name: Name { full: "Care Bonus", abbreviation: "CB" } }
   expect classes("Child Benefit (CB)", Target(names)) == [:current]
+}
+
+test "plain mentions are current" {
+  text = each(
+    "Claim Child Benefit today.",
+    "# About Child Benefit",
+    "# CHILD BENEFIT",
+    "It's Child Benefit's aim, and parents' Child Benefit",
+    "It began in 1977. Child Benefit is paid monthly.",
+    "He said \"no\" to **Child Benefit** and _Child Benefit_.",
+  )
+
+  expect classes(text).all(class => class is :current) and not classes(text).is_empty()
+}
+
+test "each kind of doubt is recognized" {
+  expect classes(
+    each("\"I get Child Benefit\"", "“Child Benefit”", "‘It’s Child Benefit’", "> Child Benefit")
+  ) == [:in_quotation_marks]
+  expect classes(
+    each("Child Benefit began in 1977.", "We used to post Child Benefit, e.g. by giro")
+  ) == [:maybe_history]
+  expect classes(each("form CB-2", "CB@example.org", "see /help/child-benefit")) == [:joined]
+  expect classes(each("the Child Benefit Office", "Welsh Child Benefit")) == [:maybe_longer_name]
+  expect classes(each("two Child Benefits", "two CBs")) == [:plural]
+  expect classes(each("any child benefit", "Child benefit", "a Child-Benefit form"))
+    == [:other_spelling]
+  expect classes("a CB radio") == [:lone_abbreviation]
+  expect classes("Carers Grant", Target(plain_names("Carer’s Grant", "Care Pay")))
+    == [:other_spelling]
+}
+
+test "an explanation that an author wrote is recognized" {
+  text = each(
+    "Early Years Support (formerly called Child Benefit)",
+    "Early Years Support, previously CB",
+    "It used to be known as the “Child Benefit”.",
+    "It was called child benefit.",
+  )
+
+  expect classes(text) == [:explanation]
 }
