@@ -1,6 +1,7 @@
 // What editors say about a program's old and new names.
 import json { Json }
 import unicode
+import ./articles { Article }
 import ./phrases { Phrase, phrase_of }
 
 pub type Wording = Text
@@ -20,8 +21,6 @@ fn is_wording(text: Str) -> Bool {
   (unicode.is_letter(first) or first.is_digit()) and unicode.trim(text) == text and not is_reserved
 }
 
-pub type Article = a | an
-
 // `takes_the` is for a name that stands as "the Family Grant", and not as "Child Benefit". The
 // articles are only needed where the spelling misleads, since they're guessed from it.
 pub data Name {
@@ -36,6 +35,15 @@ pub type ProtectedNames = List<Wording> where it.size <= 100
 
 pub data Names is Json { old_name: Name, new_name: Name, protected_names: ProtectedNames = [] }
 
+pub fn Name.wording(self, is_abbreviation: Bool) -> Text {
+  if is_abbreviation and @abbreviation is some(short) { short } else { @full }
+}
+
+pub fn Name.article_for(self, is_abbreviation: Bool) -> Article {
+  given = if is_abbreviation { @abbreviation_article } else { @article }
+  given else articles.guess(@wording(is_abbreviation))
+}
+
 pub fn Name.phrases(self) -> List<Phrase> {
   var found: List<Phrase> = [phrase_of(@full)]
   if @abbreviation is some(short) { found.push(phrase_of(short)) }
@@ -48,6 +56,10 @@ pub fn Names.problem(self) -> Literal? {
   if phrase_of(@new_name.full) == old_phrase { return "the new name has to differ from the old" }
   if @old_name.abbreviation is not none and @new_name.abbreviation is none {
     return "the old abbreviation needs a new one to replace it"
+  }
+
+  if old_phrase[0] == "the" or phrase_of(@new_name.full)[0] == "the" {
+    return "leave the article out of a name, and set takes_the"
   }
 
   old_phrases = @old_name.phrases()

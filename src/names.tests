@@ -9,6 +9,7 @@ test "names that contradict each other are refused" {
   names = benefit_names()
   expect names.problem() is none
   expect plain_names("Child Benefit", "child  benefit").problem() is not none
+  expect plain_names("Child Benefit", "The Family Grant").problem() is not none
   expect Names { ..names, new_name: Name { full: "Support" } }.problem() is not none
   expect Names { ..names, protected_names: [each("Benefit", "child benefit", "CB")] }.problem()
     is not none

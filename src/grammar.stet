@@ -1,0 +1,185 @@
+// Words the replacement for a mention, and repairs the article and the capitals around it.
+import unicode
+import ./articles { Article }
+import ./english
+import ./markup { Token }
+import ./mentions { Mention }
+import ./names { Names }
+import ./surroundings { before, following, is_attached, Place }
+
+// Replaces the tokens from `start` up to `end`, and the gaps between them.
+pub data Edit { start: Size, end: Size, text: Text }
+
+// `full` changes the article too, if it needs to. `is_sure` is false if that might be wrong, as
+// when the "A" before the name may be a label, and `name_only` is then the other choice.
+pub data Repair { full: Edit, name_only: Edit, is_sure: Bool = true }
+
+// `earliest` is the first token that the repair may change.
+pub fn repair(
+  tokens: [Token],
+  places: [Place],
+  mention: Mention,
+  earliest: Size,
+  names: Names,
+) -> Repair {
+  name = new_wording(tokens, mention, names)
+  name_only = Edit {
+    start: mention.start,
+    end: mention.end,
+    text: cased_like(name, tokens[mention.start], places[mention.start]),
+  }
+
+  change = article_change(tokens, places, mention, earliest, names)
+    else return Repair { full: name_only, name_only }
+  var text = copy change.article
+  if change.lead > change.start and not text.is_empty() { text.add(tokens[change.lead].gap) }
+  if change.lead == change.start { text.add(" ") }
+  for opener in tokens[change.lead..mention.start] { text.add(opener.text) }
+  if change.article.is_empty() {
+    text.add(cased_like(name, tokens[change.start], places[change.start]))
+  } else {
+    text.add(name)
+  }
+
+  Repair {
+    full: Edit { start: change.start, end: mention.end, text },
+    name_only,
+    is_sure: change.is_sure,
+  }
+}
+
+fn cased_like(name: Str, first: Token, place: Place) -> Text {
+  if place.starts_sentence and english.is_capitalized(first.text) {
+    english.capitalized(name)
+  } else {
+    name
+  }
+}
+
+fn new_wording(tokens: [Token], mention: Mention, names: Names) -> Text {
+  form = mention.form
+  var name: Text = names.new_name.wording(form.is_abbreviation)
+  if form.variation is :plural { name = english.plural_of(name, form.is_abbreviation) }
+
+  // A name such as "C.B." shares its last stop with the sentence that it ends.
+  next = following(tokens, mention.end)
+  if name.ends_with(".") and next?.key == "." { name.truncate(name.size - 1) }
+  if form.written.ends_with(".")
+      and not name.ends_with(".")
+      and not tokens[mention.start].in_heading {
+    if next is not some(word) or english.is_capitalized(word.text) { name.add(".") }
+  }
+
+  match mentions.capitals(tokens[mention.start..mention.end], form) {
+    :upper => unicode.upper(name)
+    :title => english.title_case(name)
+    :official | :other => name
+  }
+}
+
+// Puts `article`, which may be empty, in place of the tokens from `start` up to `lead`. That's
+// where the name begins, along with any quotation marks or emphasis that open before it.
+data ArticleChange { start: Size, lead: Size, article: Text, is_sure: Bool }
+
+fn article_change(
+  tokens: [Token],
+  places: [Place],
+  mention: Mention,
+  earliest: Size,
+  names: Names,
+) -> ArticleChange? {
+  var lead = mention.start
+  while lead > earliest and is_attached(tokens, lead) and english.is_opener(tokens[lead - 1]) {
+    lead -= 1
+  }
+
+  is_upper = mentions.capitals(tokens[mention.start..mention.end], mention.form) is :upper
+  is_full_name = not mention.form.is_abbreviation
+  (had_the, needs_the) = (names.old_name.takes_the, names.new_name.takes_the)
+  if lead > earliest and before(tokens, lead) is some(last) and is_own_word(tokens, lead - 1) {
+    if Article.from_name(last.key) is some(written) {
+      needed = names.new_name.article_for(mention.form.is_abbreviation)
+      if needed == written { return none }
+      article = in_case(needed.name, english.is_capitalized(last.text), is_upper)
+
+      // Inside a sentence, "A" may be a label, as in "Part A".
+      is_sure = last.text != "A" or places[lead - 1].starts_sentence
+      return ArticleChange { start: lead - 1, lead, article, is_sure }
+    }
+
+    if last.key == "the" and is_full_name and had_the and not needs_the {
+      return ArticleChange {
+        start: lead - 1,
+        lead,
+        article: "",
+        is_sure: stands_alone(tokens, mention.end),
+      }
+    }
+  }
+
+  if is_full_name and needs_the and not had_the {
+    added_the(tokens, places, mention, lead, is_upper)
+  } else {
+    none
+  }
+}
+
+fn added_the(
+  tokens: [Token],
+  places: [Place],
+  mention: Mention,
+  lead: Size,
+  is_upper: Bool,
+) -> ArticleChange? {
+  last_key = before(tokens, lead)?.key else ""
+  has_determiner = english.determiners.has(last_key) and last_key != "that"
+  if has_determiner or (lead >= 2 and surroundings.is_possessive(tokens, lead - 2)) { return none }
+
+  // A title or an item of a list reads well without one.
+  is_label = tokens[lead].in_heading or following(tokens, mention.end) is none
+  if tokens[lead].starts_block and is_label { return none }
+
+  starts_sentence = places[lead].starts_sentence
+  begins_phrase = starts_sentence or is_boundary(last_key) or english.leading_verbs.has(last_key)
+  is_bracketed = lead < mention.start and tokens[lead].key == "("
+  start = if is_bracketed { lead + 1 } else { lead }
+  ArticleChange {
+    start,
+    lead: start,
+    article: in_case("the", starts_sentence, is_upper),
+    is_sure: begins_phrase and stands_alone(tokens, mention.end) and not is_bracketed,
+  }
+}
+
+// The "a" of "n/a" isn't.
+fn is_own_word(tokens: [Token], at: Int) -> Bool {
+  not is_attached(tokens, at) or tokens[at - 1].key is not "/" | "&" | "-" | "."
+}
+
+fn in_case(word: Str, is_capitalized: Bool, is_upper: Bool) -> Text {
+  if not is_capitalized {
+    word
+  } else if is_upper {
+    word.upper_ascii()
+  } else {
+    english.capitalized(word)
+  }
+}
+
+// "And" and "or" aren't, since one article may serve for both sides.
+fn is_boundary(key: Str) -> Bool { english.connectives.has(key) and key is not "and" | "or" }
+
+// Whether the name that ends at `end` is surely a whole noun phrase, and doesn't describe another
+// noun, as it does in "the Family Grant form".
+fn stands_alone(tokens: [Token], end: Int) -> Bool {
+  if surroundings.is_possessive(tokens, end) { return true }
+  var at = end
+  while is_attached(tokens, at) and english.is_closer(tokens[at]) { at += 1 }
+
+  // Look past an abbreviation in brackets.
+  if following(tokens, at)?.key == "(" and tokens.get(at + 2)?.key == ")" { at += 3 }
+  next = following(tokens, at) else return true
+  next.key is "." | "," | ";" | ":" | "!" | "?"
+    or is_boundary(next.key)
+    or english.following_words.has(next.key)
+}
