@@ -27,6 +27,7 @@ test "marks that don't pair up are refused, with their line" {
   expect parse("[quote]a[/history]") fails Malformed { line: 1, fault: :unopened }
   expect parse("[qoute]a[/qoute]") fails Malformed { line: 1, fault: :unopened }
   expect parse("a [quote] [/quote] b") fails Malformed { line: 1, fault: :empty }
+  expect parse("[quote]\n* \n[/quote]") fails Malformed { line: 3, fault: :empty }
 }
 
 test "an include is a paragraph of its own" {

@@ -23,6 +23,7 @@ pub table Class      | handling: Handling {
   plural             | :doubtful
   other_spelling     | :doubtful
   lone_abbreviation  | :doubtful  // The text never has the full name, so it may mean another.
+  unclear_article    | :doubtful
 }
 
 pub type Variation = exact | plural | misspelled

@@ -12,3 +12,51 @@ pub fn benefit_names() -> Names {
 pub fn plain_names(old_name: Str, new_name: Str) -> Names {
   Names { old_name: Name { full: old_name }, new_name: Name { full: new_name } }
 }
+
+// Texts that are made of these often have mentions next to marks, articles and protected names.
+pub table Scrap | source: Str {
+  name          | "Child Benefit"
+  lowercase     | "child benefit"
+  first_word    | "Child"
+  last_word     | "Benefit"
+  abbreviation  | "CB"
+  new_name      | "Early Years Support"
+  act           | "Act"
+  scottish      | "Scottish"
+  schedule      | "Schedule"
+  article       | "a"
+  label         | "A"
+  the           | "the"
+  stop          | "."
+  bracket       | "("
+  emphasis      | "*"
+  paragraph     | "\n\n"
+  heading       | "\n# "
+}
+
+pub type Marking = none_at_all | quoted | historical
+pub data Stretch { scraps: List<Scrap>, marking: Marking }
+
+pub fn text_of(stretches: [Stretch]) -> Text {
+  var text = ""
+  for stretch in stretches {
+    words = stretch.scraps.map(scrap => scrap.source).join(" ")
+
+    // The service refuses a passage that has only spaces, "#" and bullets, so none is made.
+    has_token = stretch.scraps.any(scrap => scrap is not :paragraph | :heading | :emphasis)
+    text.add(match stretch.marking {
+      :quoted if has_token => "[quote]{words}[/quote] "
+      :historical if has_token => "[history]{words}[/history] "
+      else => "{words} "
+    })
+  }
+
+  text
+}
+
+// Finds the marked passages of such a text by plain searching, without the service's parser.
+pub fn marked_passages(text: Str) -> List<Text> {
+  text.split('[')
+    .filter(part => part.starts_with("quote]") or part.starts_with("history]"))
+    .map(part => copy part)
+}

@@ -1,0 +1,134 @@
+// Decides what a rename does to each mention in one text, and rewrites the text to match.
+import codec
+import sha256
+import ./grammar { Edit, Repair }
+import ./markup { Script, Token }
+import ./mentions { Class, Handling, Mention, Target }
+import ./names { Name }
+import ./phrases
+import ./surroundings
+
+// What a text's owner can decide about a mention.
+pub type Choice = replace | replace_name_only | keep
+
+// By the mentions' ids.
+pub type Choices = Map<Text, Choice>
+
+pub type Outcome = kept | replaced | name_replaced | unsettled
+
+table outcome_of(handling: Handling, choice: Choice?) -> Outcome {
+  :never_changed | _                        => :kept
+  :to_reword     | _                        => :unsettled
+  _              | some(:keep)              => :kept
+  _              | some(:replace)           => :replaced
+  _              | some(:replace_name_only) => :name_replaced
+  :replaced      | none                     => :replaced
+  :doubtful      | none                     => :unsettled
+}
+
+// `repair` is none for a mention that nobody may replace.
+pub data Finding { id: Text, mention: Mention, repair: Repair?, choice: Choice? }
+
+pub fn Finding.outcome(self) -> Outcome { outcome_of(@mention.class.handling, @choice) }
+
+fn Finding.chosen_edit(self) -> read Edit? {
+  repair = try @repair
+  match @outcome() {
+    :replaced => repair.full
+    :name_replaced => repair.name_only
+    :kept | :unsettled => none
+  }
+}
+
+pub type Review { pub readonly script: Script, pub readonly findings: List<Finding> }
+
+pub fn review(text: Str, target: Target, choices: Choices) -> Review {
+  from text
+
+  script = markup.reparse(text)
+  tokens = script.tokens[..]
+  locked = phrases.locks(tokens, target.protected)
+  places = surroundings.places(tokens)
+  found = mentions.find(tokens, locked, places, target)
+  ids = mention_ids(script, found, target)
+  var findings = List<Finding>()
+  for index, each_found in found {
+    var mention = copy each_found, repair: Repair? = none
+    if mention.class.handling is :replaced | :doubtful {
+      last_end = if index > 0 { found[index - 1].end } else { 0 }
+      earliest = earliest_free(locked, last_end, mention.start)
+      proposed = grammar.repair(tokens, places, mention, earliest, target.names)
+      if mention.class is :current and not proposed.is_sure { mention.class = :unclear_article }
+      repair = proposed
+    }
+
+    findings.push(Finding { id: ids[index], mention, repair, choice: choices.get(ids[index]) })
+  }
+
+  Review { script, findings }
+}
+
+// The start of the run of unlocked tokens before `start`, going back no further than `floor`.
+fn earliest_free(locked: [Bool], floor: Size, start: Size) -> Size {
+  var at = start
+  while at > floor and not locked[at - 1] { at -= 1 }
+  at
+}
+
+// A decision is about particular words. So a mention's id is made from the two names, its block and
+// the heading above it, and the decision lasts just as long as none of those is edited.
+fn mention_ids(script: Script, found: [Mention], target: Target) -> List<Text> {
+  names_digest = digest("{identity(target.names.old_name)}{identity(target.names.new_name)}")
+  var ids = List<Text>(), heading_digest = "", start = 0
+  while ids.size < found.size {
+    end = script.block_end(start)
+    if script.tokens[start].in_heading { heading_digest = digest(script.excerpt(start, end)) }
+    if found[ids.size].start < end {
+      block = digest("{names_digest} {heading_digest} {script.excerpt(start, end)}")
+      while found.get(ids.size) is some(mention) and mention.start < end {
+        ids.push("{block}-{mention.start - start}")
+      }
+    }
+
+    start = end
+  }
+
+  ids
+}
+
+fn identity(name: Name) -> Text {
+  "[{name.full}][{name.abbreviation else ""}][{name.takes_the}]"
+}
+
+fn digest(text: Str) -> Text { codec.hex(sha256.sha256(text)[..10]) }
+
+pub fn Review.count(self, outcome: Outcome) -> Int {
+  @findings.count(finding => finding.outcome() == outcome)
+}
+
+pub fn Review.changes(self) -> Int { @count(:replaced) + @count(:name_replaced) }
+
+// What takes the place of one token.
+data Piece { gap: Text, text: Text }
+
+fn Review.pieces(self) -> List<Piece> {
+  var pieces = @script.tokens.map(token => Piece { gap: token.gap, text: token.text })
+  for finding in @findings {
+    change = finding.chosen_edit() else continue
+    pieces[change.start].text = change.text
+    for at in change.start + 1..change.end { pieces[at] = Piece { gap: "", text: "" } }
+  }
+
+  pieces
+}
+
+// The text with its replacements made. Unsettled mentions are left as they are.
+pub fn Review.rewritten(self) -> Text {
+  var text = ""
+  for piece in @pieces() {
+    text.add(piece.gap)
+    text.add(piece.text)
+  }
+
+  text + @script.tail
+}
