@@ -11,6 +11,7 @@ import server/saved_state
 import ./accounts
 import ./documents
 import ./public
+import ./renames
 import ./roles { Role }
 import ./state { database }
 
@@ -18,6 +19,7 @@ fn add_routes(edit router: http.Router<Text>) {
   accounts.add_routes(edit router)
   documents.add_routes(edit router)
   public.add_routes(edit router)
+  renames.add_routes(edit router)
   router.health("/healthz", () => true)
 }
 

@@ -56,6 +56,22 @@ fn Team.add(self, slug: Str, text: Str, kind: Str = "page") {
 
 fn public_text(slug: Str) -> Text { anonymous().get("/pages/{slug}").text_at("text") }
 
+const benefit_proposal = """
+  \{
+    "old_name": \{"full": "Child Benefit", "abbreviation": "CB"},
+    "new_name": \{"full": "Early Years Support", "abbreviation": "EYS"},
+    "protected_names": ["Child Benefit Act"],
+    "transition_days": 30
+  }
+  """
+
+// Drafts a rename, and returns its path.
+fn Team.propose(self, proposal: Str = benefit_proposal) -> Text {
+  "/renames/{@ed.post("/renames", proposal).text_at("id")}"
+}
+
+fn revised(proposal: Str, revision: Int) -> Text { `{"revision": ` + "{revision},{proposal[1..]}" }
+
 test "a document needs a free slug and an owner on the staff, and outlasts a crash" with scenarios {
   with_team(team => {
     expect create(enter("/join", "vic"), "rates", "Hello").status() == 403
@@ -145,5 +161,26 @@ test "shared text appears in its pages, and stays while one includes it" with sc
     expect team.pat.delete("/documents/rates").status() == 204
     expect team.pat.delete("/documents/help").status() == 204
     expect anonymous().get("/pages/rates").status() == 404
+  })
+}
+
+test "editors draft, revise and delete a rename" with scenarios {
+  with_team(team => {
+    expect team.olga.post("/renames", benefit_proposal).status() == 403
+    bad = [("Early Years Support", "child benefit"), ("EYS", "[quote]"), ("30", "0")]
+    for (word, mistake) in bad {
+      expect team.ed.post("/renames", benefit_proposal.replace(word, mistake)).status() == 400
+    }
+
+    rename = team.propose()
+    longer = benefit_proposal.replace("30", "90")
+    expect team.ed.put(rename, longer).status() == 400
+    expect team.ed.put(rename, revised(longer, 1)).int_at("revision") == 2
+    expect team.ed.put(rename, revised(benefit_proposal, 1)).text_at("error") == "stale"
+    expect team.olga.get(rename).int_at("transition_days") == 90
+    expect anonymous().get(rename).status() == 401
+    expect team.olga.get("/renames").int_at("renames.size") == 1
+    expect team.ed.delete(rename).status() == 204
+    expect team.ed.get(rename).status() == 404
   })
 }

@@ -23,7 +23,7 @@ fn is_wording(text: Str) -> Bool {
 
 // `takes_the` is for a name that stands as "the Family Grant", and not as "Child Benefit". The
 // articles are only needed where the spelling misleads, since they're guessed from it.
-pub data Name {
+pub data Name is Json {
   full: Wording,
   abbreviation: Wording? = none,
   takes_the: Bool = false,
@@ -33,7 +33,7 @@ pub data Name {
 
 pub type ProtectedNames = List<Wording> where it.size <= 100
 
-pub data Names is Json { old_name: Name, new_name: Name, protected_names: ProtectedNames = [] }
+pub data Names { old_name: Name, new_name: Name, protected_names: ProtectedNames = [] }
 
 pub fn Name.wording(self, is_abbreviation: Bool) -> Text {
   if is_abbreviation and @abbreviation is some(short) { short } else { @full }

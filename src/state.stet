@@ -3,9 +3,11 @@ import error
 import server/saved_state { Tx }
 import server/store
 import ./editions { Edition }
+import ./names { Names }
 import ./roles
 
 pub const max_documents = 2_000
+pub const max_renames = 100
 pub const max_text_bytes = 50_000
 
 const slug_bytes = ascii_set("abcdefghijklmnopqrstuvwxyz0123456789-")
@@ -23,6 +25,11 @@ pub type Kind = page | shared_text
 // publishes a draft that they haven't seen.
 pub data Document { kind: Kind, owner: Text, revision: Int = 1, draft: Body? }
 
+pub type TransitionDays = Int where 1 <= it <= 3_650
+
+// `revision` goes up with each edit, so that a publisher schedules the names that they reviewed.
+pub data Rename { names: Names, transition_days: TransitionDays, revision: Int }
+
 pub data EditionIndexes { includes: store.Index<Text> }
 
 pub EditionIndexes is store.Indexes<Text, Edition> {
@@ -36,14 +43,18 @@ pub type State {
 
   // Each document's last published draft, by slug.
   pub published: store.Table<Text, Edition, store.InMemory, EditionIndexes> = store.Table(),
+
+  pub renames: store.Table<Text, Rename> = store.Table(),
 }
 
 pub State is store.Tables
 
 pub const database = saved_state.Database<State>.new()
 
-// Fails with 404 if there's no such document.
+// These two fail with 404 if there's no such row.
 pub fn State.document(self, slug: Str) -> Document { error.found(@documents.get(slug)) }
+
+pub fn State.rename(self, id: Str) -> Rename { error.found(@renames.get(id)) }
 
 pub fn State.can_include(self, slug: Str) -> Bool {
   @published.has(slug) and @documents.read(slug, document => document.kind) == :shared_text
@@ -62,7 +73,7 @@ pub State is saved_state.Stored {
 
   fn rules(before: State, after: State, edit tx: Tx) {
     // A new table won't compile until it's listed here.
-    State { documents, published } = after
+    State { documents, published, renames } = after
 
     is_editor = roles.acts_as(tx, :editor)
     is_publisher = roles.acts_as(tx, :publisher)
@@ -95,6 +106,17 @@ pub State is saved_state.Stored {
         some(edition) => edition.includes.all(included => after.can_include(included))
         none => not after.is_included(slug)
       }),
+    )
+
+    tx.guard_rule(
+      "only an editor changes a rename",
+      is_editor or renames.all_changes(before.renames, (_, _, _) => false),
+    )
+
+    tx.guard_rule(
+      "there are at most 100 renames",
+      renames.size() <= max_renames,
+      message: "There are too many renames.",
     )
 
     tx.guard_rule(

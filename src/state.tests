@@ -1,5 +1,6 @@
 // These tests break each rule in `State.rules` on purpose. The routes never do, so nothing else
 // would notice if a rule were weakened.
+import ./samples
 
 // Returns whether the rules let a member make this edit, starting from a State in which Olga owns
 // one page.
@@ -56,4 +57,18 @@ test "only its owner or a publisher publishes a document" {
 test "a published page includes only published shared text" {
   expect not is_allowed("olga", :owner, state => publish(edit state, "[include missing]"))
   expect not is_allowed("olga", :owner, state => publish(edit state, "[include rates]"))
+}
+
+fn add_rename(edit state: State, id: Str) {
+  state.renames.put(id, Rename { names: samples.benefit_names(), transition_days: 30, revision: 1 })
+}
+
+test "only an editor changes a rename" {
+  expect is_allowed("ed", :editor, state => add_rename(edit state, "new"))
+  expect not is_allowed("olga", :owner, state => add_rename(edit state, "new"))
+}
+
+test "there are at most 100 renames" {
+  expect is_allowed("ed", :editor, state => for i in 0..100 { add_rename(edit state, "{i}") })
+  expect not is_allowed("ed", :editor, state => for i in 0..101 { add_rename(edit state, "{i}") })
 }

@@ -1,0 +1,89 @@
+// The routes by which editors draft a rename.
+import error
+import json { Json }
+import server/http { Created, Reply, Request, Response }
+import server/verbs { Verbs }
+import ./documents { check_revision }
+import ./names { Name, Names, ProtectedNames }
+import ./roles { Editor, Staff }
+import ./state { database, Rename, TransitionDays }
+
+pub fn add_routes(edit router: http.Router<Text>) {
+  router.write("POST /renames", create)
+  router.read("GET /renames", list)
+  router.read("GET /renames/:id", show)
+  router.write("PUT /renames/:id", revise)
+  router.write("DELETE /renames/:id", delete)
+}
+
+// `revision` is the one that the editor started from, and is only for revising.
+data Proposal is Json {
+  old_name: Name,
+  new_name: Name,
+  protected_names: ProtectedNames = [],
+  transition_days: TransitionDays,
+  revision: Int? = none,
+}
+
+fn Proposal.rename(self, revision: Int) -> Rename {
+  names = Names { old_name: @old_name, new_name: @new_name, protected_names: @protected_names }
+  if names.problem() is some(problem) { fail error.bad_request("{problem}", code: "bad_names") }
+  Rename { names, transition_days: @transition_days, revision }
+}
+
+pub data RenameView is Json {
+  id: Text,
+  revision: Int,
+  old_name: Name,
+  new_name: Name,
+  protected_names: List<Text>,
+  transition_days: Int,
+}
+
+pub fn view(id: Str, rename: Rename) -> RenameView {
+  RenameView {
+    id,
+    revision: rename.revision,
+    old_name: rename.names.old_name,
+    new_name: rename.names.new_name,
+    protected_names: rename.names.protected_names.map(name => copy name),
+    transition_days: rename.transition_days,
+  }
+}
+
+fn create(editor: Editor, request: Request, proposal: Proposal) -> Response {
+  rename = proposal.rename(revision: 1)
+  database.write(request, editor.caller, (state, tx) => {
+    id = tx.new_id()
+    state.renames.insert(id, rename)
+    Created(view(id, rename)).respond()
+  })
+}
+
+data Listing is Json { renames: List<RenameView> }
+
+fn list(_: Staff) -> Listing {
+  state = database.state()
+  Listing { renames: state.renames.all().map(row => view(row.key(), row.value())) }
+}
+
+fn show(_: Staff, id: Str) -> RenameView { view(id, database.state().rename(id)) }
+
+fn revise(editor: Editor, request: Request, id: Str, proposal: Proposal) -> Response {
+  seen = error.check_field("revision", proposal.revision, "is needed")
+  database.write(request, editor.caller, (state, _) => {
+    current = state.rename(id)
+    check_revision(current.revision, seen)
+    rename = proposal.rename(current.revision + 1)
+    state.renames.put(id, rename)
+    http.json_of(200, view(id, rename))
+  })
+}
+
+fn delete(editor: Editor, request: Request, id: Str) -> Response {
+  database.write(request, editor.caller, (state, _) => {
+    _ = state.rename(id)
+    state.renames.remove(id)
+    http.empty(204)
+  })
+}
