@@ -154,6 +154,7 @@ fn delete(publisher: Publisher, request: Request, slug: Str) -> Response {
 
     state.documents.remove(slug)
     state.published.remove(slug)
+    for id in state.renames.all().keys() { state.decisions.remove((id, slug)) }
     http.empty(204)
   })
 }

@@ -13,6 +13,7 @@ import ./documents
 import ./public
 import ./renames
 import ./roles { Role }
+import ./settling
 import ./state { database }
 
 fn add_routes(edit router: http.Router<Text>) {
@@ -20,6 +21,7 @@ fn add_routes(edit router: http.Router<Text>) {
   documents.add_routes(edit router)
   public.add_routes(edit router)
   renames.add_routes(edit router)
+  settling.add_routes(edit router)
   router.health("/healthz", () => true)
 }
 

@@ -72,6 +72,15 @@ fn Team.propose(self, proposal: Str = benefit_proposal) -> Text {
 
 fn revised(proposal: Str, revision: Int) -> Text { `{"revision": ` + "{revision},{proposal[1..]}" }
 
+fn decide(by: TestClient, rename: Str, slug: Str, mention_id: Str, choice: Str) -> Reply {
+  body = json.object().object("choices", json.object().put(mention_id, choice))
+  by.post("{rename}/documents/{slug}/decisions", body.finish())
+}
+
+fn Team.mention_id(self, rename: Str, slug: Str, index: Int) -> Text {
+  @olga.get("{rename}/documents/{slug}").text_at("mentions.{index}.id")
+}
+
 test "a document needs a free slug and an owner on the staff, and outlasts a crash" with scenarios {
   with_team(team => {
     expect create(enter("/join", "vic"), "rates", "Hello").status() == 403
@@ -182,5 +191,47 @@ test "editors draft, revise and delete a rename" with scenarios {
     expect team.olga.get("/renames").int_at("renames.size") == 1
     expect team.ed.delete(rename).status() == 204
     expect team.ed.get(rename).status() == 404
+  })
+}
+
+test "mentions are classified, and only their owner settles the doubtful ones" with scenarios {
+  with_team(team => {
+    team.add("rates", "Make a Child Benefit claim at the Child Benefit Office. Child Benefit Act")
+    team.add("other", "Nothing to see")
+    rename = team.propose()
+    expect team.ed.get("{rename}/documents").json_at("documents")
+      == `[{"slug":"rates","owner":"olga","replaced":1,"kept":1,"unsettled":1}]`
+    expect team.ed.get("{rename}/documents?owner=omar").int_at("documents.size") == 0
+
+    found = team.ed.get("{rename}/documents/rates")
+    expect found.text_at("mentions.0.text") == "a Child Benefit"
+    expect found.text_at("mentions.0.replacement") == "an Early Years Support"
+    expect found.text_at("mentions.1.class") == "maybe_longer_name"
+    (doubtful, protected) = (found.text_at("mentions.1.id"), found.text_at("mentions.2.id"))
+    for other in [team.omar, team.ed, team.pat, team.ada] {
+      expect decide(other, rename, "rates", doubtful, "keep").status() == 403
+    }
+
+    expect decide(team.olga, rename, "rates", protected, "replace").status() == 409
+    expect decide(team.olga, rename, "rates", doubtful, "keep").status() == 204
+    expect team.ed.get("{rename}/documents").int_at("unsettled") == 0
+    expect team.ed.delete(rename).status() == 204
+  })
+}
+
+test "a decision lasts until its paragraph or the new name changes" with scenarios {
+  with_team(team => {
+    team.add("rates", "Any child benefit.\n\nOne")
+    rename = team.propose()
+    mention = team.mention_id(rename, "rates", 0)
+    _ = decide(team.olga, rename, "rates", mention, "replace")
+    _ = save_draft(team.olga, "rates", 1, "Any child benefit.\n\nTwo")
+    _ = publish(team.olga, "rates", 2)
+    expect team.ed.get("{rename}/documents").int_at("unsettled") == 0
+
+    _ = team.ed.put(rename, revised(benefit_proposal.replace("Early", "First"), 1))
+    expect team.ed.get("{rename}/documents").int_at("unsettled") == 1
+    expect decide(team.olga, rename, "rates", mention, "replace").status() == 409
+    expect team.pat.delete("/documents/rates").status() == 204
   })
 }

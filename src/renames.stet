@@ -84,6 +84,7 @@ fn delete(editor: Editor, request: Request, id: Str) -> Response {
   database.write(request, editor.caller, (state, _) => {
     _ = state.rename(id)
     state.renames.remove(id)
+    _ = state.decisions.remove_range(:under(id))
     http.empty(204)
   })
 }

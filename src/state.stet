@@ -4,6 +4,7 @@ import server/saved_state { Tx }
 import server/store
 import ./editions { Edition }
 import ./names { Names }
+import ./reviews { Choices }
 import ./roles
 
 pub const max_documents = 2_000
@@ -45,6 +46,9 @@ pub type State {
   pub published: store.Table<Text, Edition, store.InMemory, EditionIndexes> = store.Table(),
 
   pub renames: store.Table<Text, Rename> = store.Table(),
+
+  // What owners have decided, by the rename's id and the document's slug.
+  pub decisions: store.Table<(Text, Text), Choices> = store.Table(),
 }
 
 pub State is store.Tables
@@ -55,6 +59,10 @@ pub const database = saved_state.Database<State>.new()
 pub fn State.document(self, slug: Str) -> Document { error.found(@documents.get(slug)) }
 
 pub fn State.rename(self, id: Str) -> Rename { error.found(@renames.get(id)) }
+
+pub fn State.choices(self, id: Str, slug: Str) -> Choices {
+  @decisions.get((id, slug)) else Choices()
+}
 
 pub fn State.can_include(self, slug: Str) -> Bool {
   @published.has(slug) and @documents.read(slug, document => document.kind) == :shared_text
@@ -73,7 +81,7 @@ pub State is saved_state.Stored {
 
   fn rules(before: State, after: State, edit tx: Tx) {
     // A new table won't compile until it's listed here.
-    State { documents, published, renames } = after
+    State { documents, published, renames, decisions } = after
 
     is_editor = roles.acts_as(tx, :editor)
     is_publisher = roles.acts_as(tx, :publisher)
@@ -111,6 +119,14 @@ pub State is saved_state.Stored {
     tx.guard_rule(
       "only an editor changes a rename",
       is_editor or renames.all_changes(before.renames, (_, _, _) => false),
+    )
+
+    // Decisions go when their rename or their document does.
+    tx.guard_rule(
+      "only a document's owner settles its mentions",
+      decisions.all_changes(before.decisions, ((id, slug), _, now) => {
+        before.is_owner(tx, slug) or (now is none and not (renames.has(id) and documents.has(slug)))
+      }),
     )
 
     tx.guard_rule(

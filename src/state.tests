@@ -72,3 +72,12 @@ test "there are at most 100 renames" {
   expect is_allowed("ed", :editor, state => for i in 0..100 { add_rename(edit state, "{i}") })
   expect not is_allowed("ed", :editor, state => for i in 0..101 { add_rename(edit state, "{i}") })
 }
+
+fn settle(edit state: State) {
+  state.decisions.put(("r", "rates"), Map.of_pairs([("m", :keep)]))
+}
+
+test "only a document's owner settles its mentions" {
+  expect is_allowed("olga", :owner, settle)
+  expect not is_allowed("ada", :admin, settle)
+}

@@ -1,0 +1,136 @@
+// The routes that show what a rename would do, and by which owners settle its doubtful mentions.
+import error
+import json { Json }
+import unicode
+import server/http { Request, Response }
+import server/verbs { Verbs }
+import ./documents { owner_name }
+import ./mentions { Class, Target }
+import ./reviews { Choice, Choices, Finding, Outcome, Review }
+import ./roles { Staff }
+import ./state { database, State }
+
+// For a route that reads every document.
+pub const whole_site = http.Options { time_limit: 120s, memory: 1 << 30 }
+
+pub fn add_routes(edit router: http.Router<Text>) {
+  router.with(whole_site, group => group.read("GET /renames/:id/documents", report))
+  router.read("GET /renames/:id/documents/:slug", list_mentions)
+  router.write("POST /renames/:id/documents/:slug/decisions", decide)
+}
+
+data Tally { slug: Text, owner: Text, replaced: Int, kept: Int, unsettled: Int }
+data Report is Json { unsettled: Int, documents: List<Tally> }
+
+// With `owner`, it's one person's list of work.
+data ReportFilter is http.Query { owner: Text? = none }
+
+fn report(_: Staff, request: Request, id: Str, filter: ReportFilter) -> Report {
+  everyone = database.members()
+  database.read(request, state => {
+    target = Target(state.rename(id).names)
+    var tallies = List<Tally>()
+    for row in state.published.all() {
+      slug = row.key()
+      owner = owner_name(everyone, state.document(slug))
+      if filter.owner is some(name) and not unicode.equals_no_case(name, owner) { continue }
+      edition = row.value()
+      review = reviews.review(edition.text, target, state.choices(id, slug))
+      if review.findings.is_empty() { continue }
+      tallies.push(Tally {
+        slug,
+        owner,
+        replaced: review.changes(),
+        kept: review.count(:kept),
+        unsettled: review.count(:unsettled),
+      })
+    }
+
+    Report { unsettled: tallies.sum(tally => tally.unsettled), documents: tallies }
+  })
+}
+
+// `text` is what a replacement would take out, which may begin with an article.
+pub data MentionView is Json {
+  id: Text,
+  class: Class,
+  outcome: Outcome,
+  choice: Choice?,
+  text: Text,
+  replacement: Text?,
+  context: Text,
+}
+
+const context_tokens = 10
+
+pub fn mention_view(review: Review, finding: Finding) -> MentionView {
+  (script, mention) = (review.script, finding.mention)
+  change = if finding.choice is :replace_name_only {
+    finding.repair?.name_only
+  } else {
+    finding.repair?.full
+  }
+
+  MentionView {
+    id: finding.id,
+    class: mention.class,
+    outcome: finding.outcome(),
+    choice: finding.choice,
+    text: script.excerpt(change?.start else mention.start, mention.end),
+    replacement: change?.text,
+    context: script.excerpt(
+      max(mention.start - context_tokens, 0),
+      min(mention.end + context_tokens, script.tokens.size),
+    ),
+  }
+}
+
+data Mentions is Json { mentions: List<MentionView> }
+
+fn list_mentions(_: Staff, request: Request, id: Str, slug: Str) -> Mentions {
+  database.read(request, state => {
+    target = Target(state.rename(id).names)
+    edition = error.found(state.published.get(slug))
+    review = reviews.review(edition.text, target, state.choices(id, slug))
+    Mentions { mentions: review.findings.map(finding => mention_view(review, finding)) }
+  })
+}
+
+data Decisions is Json { choices: Choices }
+
+fn decide(caller: Staff, request: Request, id: Str, slug: Str, decisions: Decisions) -> Response {
+  database.write(request, caller, (state, tx) => {
+    target = Target(state.rename(id).names)
+    document = state.document(slug)
+    if document.owner != tx.user_id {
+      fail error.forbidden("only a document's owner settles its mentions", code: "not_owner")
+    }
+
+    open_ids = decidable_ids([state.published.get(slug)?.text, document.draft], target)
+    if not decisions.choices.all((mention_id, _) => open_ids.has(mention_id)) {
+      fail error.conflict(
+        "a mention isn't in the text, or isn't open to a choice",
+        code: "not_decidable",
+      )
+    }
+
+    // Decisions about words that have since been edited are dropped here.
+    var choices = state.choices(id, slug)
+    choices.retain((mention_id, _) => open_ids.has(mention_id))
+    for mention_id, choice in decisions.choices { choices[mention_id] = choice }
+    state.decisions.put((id, slug), choices)
+    http.empty(204)
+  })
+}
+
+fn decidable_ids(texts: [Text?], target: Target) -> Set<Text> {
+  var ids = Set<Text>()
+  for maybe_text in texts {
+    text = maybe_text else continue
+    for finding in reviews.review(text, target, Choices()).findings {
+      if finding.repair is not none { ids.add(finding.id) }
+    }
+  }
+
+  ids
+}
