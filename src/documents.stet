@@ -7,6 +7,7 @@ import server/verbs { Verbs }
 import ./editions { Edition }
 import ./markup
 import ./roles { Editor, Publisher, Role, Staff }
+import ./site
 import ./state { Body, database, Document, Kind, Slug }
 
 pub fn add_routes(edit router: http.Router<Text>) {
@@ -89,7 +90,7 @@ fn show(_: Staff, slug: Str) -> DocumentView {
     kind: document.kind,
     owner: owner_name(database.members(), document),
     revision: document.revision,
-    text: state.published.get(slug)?.text,
+    text: site.edition(state, site.calendar(state, Clock.now()).started, slug)?.text,
     draft: document.draft,
   }
 }
@@ -140,6 +141,8 @@ fn publish(caller: Staff, request: Request, slug: Str, approval: Approval) -> Re
     }
 
     state.published.put(slug, edition)
+    for id in state.renames.all().keys() { state.renamed.remove((id, slug)) }
+    site.refresh(edit state, site.calendar(state, tx.now), slug)
     state.documents.put(slug, Document { ..document, draft: none })
     http.empty(204)
   })
@@ -154,7 +157,11 @@ fn delete(publisher: Publisher, request: Request, slug: Str) -> Response {
 
     state.documents.remove(slug)
     state.published.remove(slug)
-    for id in state.renames.all().keys() { state.decisions.remove((id, slug)) }
+    for id in state.renames.all().keys() {
+      state.decisions.remove((id, slug))
+      state.renamed.remove((id, slug))
+    }
+
     http.empty(204)
   })
 }

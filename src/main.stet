@@ -13,6 +13,7 @@ import ./documents
 import ./public
 import ./renames
 import ./roles { Role }
+import ./scheduling
 import ./settling
 import ./state { database }
 
@@ -22,6 +23,7 @@ fn add_routes(edit router: http.Router<Text>) {
   public.add_routes(edit router)
   renames.add_routes(edit router)
   settling.add_routes(edit router)
+  scheduling.add_routes(edit router)
   router.health("/healthz", () => true)
 }
 

@@ -1,7 +1,7 @@
 // These tests run the real server on a simulated network, disk and clock.
 import json
 import tasks
-import server/scenarios { Reply, TestClient, anonymous, as_user, kill, start }
+import server/scenarios { Reply, TestClient, anonymous, as_user, day, kill, start, wait }
 
 fn with_server(scenario: fn()) {
   scenarios.run(main, settings: ["ADMIN_NAME=ada", "ADMIN_PASSWORD=ada long password"], scenario)
@@ -80,6 +80,10 @@ fn decide(by: TestClient, rename: Str, slug: Str, mention_id: Str, choice: Str) 
 fn Team.mention_id(self, rename: Str, slug: Str, index: Int) -> Text {
   @olga.get("{rename}/documents/{slug}").text_at("mentions.{index}.id")
 }
+
+// Scenes start on 2027-03-01 at 09:00, so this is a little under two days away.
+const in_two_days = `{"revision":1,"starts":"2027-03-03T09:00:00Z"}`
+const at_once = `{"revision":1}`
 
 test "a document needs a free slug and an owner on the staff, and outlasts a crash" with scenarios {
   with_team(team => {
@@ -233,5 +237,74 @@ test "a decision lasts until its paragraph or the new name changes" with scenari
     expect team.ed.get("{rename}/documents").int_at("unsettled") == 1
     expect decide(team.olga, rename, "rates", mention, "replace").status() == 409
     expect team.pat.delete("/documents/rates").status() == 204
+  })
+}
+
+test "a publisher schedules a settled rename, and it starts on time after an outage"
+    with scenarios {
+  with_team(team => {
+    team.add("rates", "# A Child Benefit Claim")
+    rename = team.propose()
+    path = "{rename}/schedule"
+    expect team.pat.put(path, in_two_days).text_at("error") == "unsettled"
+    _ = decide(team.olga, rename, "rates", team.mention_id(rename, "rates", 0), "replace")
+    expect team.ed.put(path, in_two_days).status() == 403
+    expect team.pat.put(path, `{"revision":2}`).text_at("error") == "stale"
+    for year in ["2026", "9999"] {
+      expect team.pat.put(path, in_two_days.replace("2027", year)).text_at("error") == "bad_start"
+    }
+
+    expect team.pat.put(path, in_two_days).text_at("stage") == "scheduled"
+    expect team.ed.put(rename, revised(benefit_proposal, 1)).text_at("error") == "scheduled"
+    wait(day)
+    expect public_text("rates") == "# A Child Benefit Claim"
+
+    kill()
+    wait(day)
+    start([])
+    expect anonymous().get("/pages/rates").text_at("title") == "An Early Years Support Claim"
+    expect team.olga.get("/documents/rates").text_at("text") == "# An Early Years Support Claim"
+    expect team.pat.delete(path).text_at("error") == "not_waiting"
+  })
+}
+
+test "a rename that's called off changes nothing, and only one waits at a time" with scenarios {
+  with_team(team => {
+    team.add("rates", "Get Child Benefit.")
+    (first, second) = (team.propose(), team.propose())
+    expect team.pat.put("{first}/schedule", in_two_days).status() == 200
+    expect team.pat.put("{second}/schedule", at_once).text_at("error") == "another_waiting"
+    expect team.pat.delete("{first}/schedule").status() == 204
+    wait(3 * day)
+    expect public_text("rates") == "Get Child Benefit."
+    expect team.pat.put("{second}/schedule", at_once).text_at("stage") == "transition"
+    wait(day)
+    expect team.pat.put("{first}/schedule", at_once).text_at("error") == "overlap"
+  })
+}
+
+test "a waiting rename keeps up with new drafts and decisions" with scenarios {
+  with_team(team => {
+    team.add("rates", "Get Child Benefit.")
+    team.add("kept", "Use Child Benefit.")
+    rename = team.propose()
+    _ = team.pat.put("{rename}/schedule", in_two_days)
+    _ = decide(team.olga, rename, "kept", team.mention_id(rename, "kept", 0), "keep")
+    _ = save_draft(team.olga, "rates", 1, "Get child benefit.")
+    expect publish(team.olga, "rates", 2).text_at("error") == "unsettled"
+    _ = save_draft(team.olga, "rates", 2, "Claim Child Benefit.")
+    expect publish(team.olga, "rates", 3).status() == 204
+    expect public_text("rates") == "Claim Child Benefit."
+
+    wait(32 * day)
+    expect public_text("rates") == "Claim Early Years Support."
+    expect public_text("kept") == "Use Child Benefit."
+  })
+}
+
+test "a text that would grow past the limit stops the rename" with scenarios {
+  with_team(team => {
+    team.add("long", "{"x".repeat(49_986)} Child Benefit")
+    expect team.pat.put("{team.propose()}/schedule", at_once).text_at("error") == "too_long"
   })
 }

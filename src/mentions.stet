@@ -177,8 +177,11 @@ pub fn is_joined(tokens: [Token], start: Int, end: Int) -> Bool {
 
 // Whether a word beside it has a capital, as in a name that the editors didn't list.
 pub fn may_be_in_longer_name(tokens: [Token], start: Int, end: Int) -> Bool {
-  (before(tokens, start) is some(last) and may_be_name(last))
-    or (following(tokens, end) is some(next) and may_be_name(next))
+  if before(tokens, start) is some(last) and may_be_name(last) { return true }
+  next = following(tokens, end) else return false
+
+  // After a name, a word like "Claims" or "Contact" is a noun.
+  may_be_name(next) or (english.is_capitalized(next.text) and english.leading_verbs.has(next.key))
 }
 
 fn may_be_name(token: Token) -> Bool {

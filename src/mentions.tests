@@ -66,7 +66,9 @@ test "each kind of doubt is recognized" {
     each("Child Benefit began in 1977.", "We used to post Child Benefit, e.g. by giro")
   ) == [:maybe_history]
   expect classes(each("form CB-2", "CB@example.org", "see /help/child-benefit")) == [:joined]
-  expect classes(each("the Child Benefit Office", "Welsh Child Benefit")) == [:maybe_longer_name]
+  expect classes(
+    each("the Child Benefit Office", "Welsh Child Benefit", "Child Benefit Claims Office")
+  ) == [:maybe_longer_name]
   expect classes(each("two Child Benefits", "two CBs")) == [:plural]
   expect classes(each("any child benefit", "Child benefit", "a Child-Benefit form"))
     == [:other_spelling]

@@ -71,3 +71,8 @@ pub fn Names.problem(self) -> Literal? {
 
   none
 }
+
+pub fn Names.shares_a_name_with(self, other: Names) -> Bool {
+  others = [phrase_of(other.old_name.full), phrase_of(other.new_name.full)]
+  others.has(phrase_of(@old_name.full)) or others.has(phrase_of(@new_name.full))
+}

@@ -4,6 +4,7 @@ import json { Json }
 import server/http { Anyone, Request }
 import server/verbs { Verbs }
 import ./pages
+import ./site
 import ./state { database }
 
 pub fn add_routes(edit router: http.Router<Text>) { router.read("GET /pages/:slug", show) }
@@ -12,11 +13,13 @@ data PageView { slug: Text, title: Text?, text: Text }
 PageView is Json { writes_null = true }
 
 fn show(_: Anyone, request: Request, slug: Str) -> PageView {
+  now = Clock.now()
   database.read(request, state => {
+    started = site.calendar(state, now).started
     if state.document(slug).kind is not :page { fail error.not_found() }
-    page = error.found(state.published.get(slug))
+    page = error.found(site.edition(state, started, slug))
     text = pages.expand(page.text, included => {
-      (state.published.get(included) else panic("included text is published")).text
+      (site.edition(state, started, included) else panic("included text is published")).text
     })
 
     PageView { slug, title: page.title, text }

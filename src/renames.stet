@@ -6,7 +6,8 @@ import server/verbs { Verbs }
 import ./documents { check_revision }
 import ./names { Name, Names, ProtectedNames }
 import ./roles { Editor, Staff }
-import ./state { database, Rename, TransitionDays }
+import ./stages { Rename, Stage, TransitionDays }
+import ./state { database }
 
 pub fn add_routes(edit router: http.Router<Text>) {
   router.write("POST /renames", create)
@@ -38,9 +39,12 @@ pub data RenameView is Json {
   new_name: Name,
   protected_names: List<Text>,
   transition_days: Int,
+  stage: Stage,
+  starts: Moment?,
+  ends: Moment?,
 }
 
-pub fn view(id: Str, rename: Rename) -> RenameView {
+pub fn view(id: Str, rename: Rename, now: Moment) -> RenameView {
   RenameView {
     id,
     revision: rename.revision,
@@ -48,6 +52,9 @@ pub fn view(id: Str, rename: Rename) -> RenameView {
     new_name: rename.names.new_name,
     protected_names: rename.names.protected_names.map(name => copy name),
     transition_days: rename.transition_days,
+    stage: rename.stage(now),
+    starts: rename.starts,
+    ends: rename.ends(),
   }
 }
 
@@ -56,7 +63,7 @@ fn create(editor: Editor, request: Request, proposal: Proposal) -> Response {
   database.write(request, editor.caller, (state, tx) => {
     id = tx.new_id()
     state.renames.insert(id, rename)
-    Created(view(id, rename)).respond()
+    Created(view(id, rename, tx.now)).respond()
   })
 }
 
@@ -64,27 +71,35 @@ data Listing is Json { renames: List<RenameView> }
 
 fn list(_: Staff) -> Listing {
   state = database.state()
-  Listing { renames: state.renames.all().map(row => view(row.key(), row.value())) }
+  now = Clock.now()
+  Listing { renames: state.renames.all().map(row => view(row.key(), row.value(), now)) }
 }
 
-fn show(_: Staff, id: Str) -> RenameView { view(id, database.state().rename(id)) }
+fn show(_: Staff, id: Str) -> RenameView { view(id, database.state().rename(id), Clock.now()) }
 
 fn revise(editor: Editor, request: Request, id: Str, proposal: Proposal) -> Response {
   seen = error.check_field("revision", proposal.revision, "is needed")
-  database.write(request, editor.caller, (state, _) => {
+  database.write(request, editor.caller, (state, tx) => {
     current = state.rename(id)
+    check_is_draft(current)
     check_revision(current.revision, seen)
     rename = proposal.rename(current.revision + 1)
     state.renames.put(id, rename)
-    http.json_of(200, view(id, rename))
+    http.json_of(200, view(id, rename, tx.now))
   })
 }
 
 fn delete(editor: Editor, request: Request, id: Str) -> Response {
   database.write(request, editor.caller, (state, _) => {
-    _ = state.rename(id)
+    check_is_draft(state.rename(id))
     state.renames.remove(id)
     _ = state.decisions.remove_range(:under(id))
     http.empty(204)
   })
+}
+
+pub fn check_is_draft(rename: Rename) {
+  if rename.starts is not none {
+    fail error.conflict("the rename is scheduled", code: "scheduled")
+  }
 }

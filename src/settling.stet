@@ -8,7 +8,8 @@ import ./documents { owner_name }
 import ./mentions { Class, Target }
 import ./reviews { Choice, Choices, Finding, Outcome, Review }
 import ./roles { Staff }
-import ./state { database, State }
+import ./site
+import ./state { database }
 
 // For a route that reads every document.
 pub const whole_site = http.Options { time_limit: 120s, memory: 1 << 30 }
@@ -27,14 +28,15 @@ data ReportFilter is http.Query { owner: Text? = none }
 
 fn report(_: Staff, request: Request, id: Str, filter: ReportFilter) -> Report {
   everyone = database.members()
+  now = Clock.now()
   database.read(request, state => {
     target = Target(state.rename(id).names)
     var tallies = List<Tally>()
-    for row in state.published.all() {
-      slug = row.key()
+    calendar = site.calendar(state, now)
+    for slug in state.published.all().keys() {
       owner = owner_name(everyone, state.document(slug))
       if filter.owner is some(name) and not unicode.equals_no_case(name, owner) { continue }
-      edition = row.value()
+      edition = site.edition(state, calendar.started, slug) else panic("it's published")
       review = reviews.review(edition.text, target, state.choices(id, slug))
       if review.findings.is_empty() { continue }
       tallies.push(Tally {
@@ -88,9 +90,10 @@ pub fn mention_view(review: Review, finding: Finding) -> MentionView {
 data Mentions is Json { mentions: List<MentionView> }
 
 fn list_mentions(_: Staff, request: Request, id: Str, slug: Str) -> Mentions {
+  now = Clock.now()
   database.read(request, state => {
     target = Target(state.rename(id).names)
-    edition = error.found(state.published.get(slug))
+    edition = error.found(site.edition(state, site.calendar(state, now).started, slug))
     review = reviews.review(edition.text, target, state.choices(id, slug))
     Mentions { mentions: review.findings.map(finding => mention_view(review, finding)) }
   })
@@ -106,7 +109,9 @@ fn decide(caller: Staff, request: Request, id: Str, slug: Str, decisions: Decisi
       fail error.forbidden("only a document's owner settles its mentions", code: "not_owner")
     }
 
-    open_ids = decidable_ids([state.published.get(slug)?.text, document.draft], target)
+    calendar = site.calendar(state, tx.now)
+    open_ids =
+      decidable_ids([site.edition(state, calendar.started, slug)?.text, document.draft], target)
     if not decisions.choices.all((mention_id, _) => open_ids.has(mention_id)) {
       fail error.conflict(
         "a mention isn't in the text, or isn't open to a choice",
@@ -119,6 +124,7 @@ fn decide(caller: Staff, request: Request, id: Str, slug: Str, decisions: Decisi
     choices.retain((mention_id, _) => open_ids.has(mention_id))
     for mention_id, choice in decisions.choices { choices[mention_id] = choice }
     state.decisions.put((id, slug), choices)
+    site.refresh(edit state, calendar, slug)
     http.empty(204)
   })
 }

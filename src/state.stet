@@ -3,9 +3,9 @@ import error
 import server/saved_state { Tx }
 import server/store
 import ./editions { Edition }
-import ./names { Names }
 import ./reviews { Choices }
 import ./roles
+import ./stages { Rename }
 
 pub const max_documents = 2_000
 pub const max_renames = 100
@@ -26,11 +26,6 @@ pub type Kind = page | shared_text
 // publishes a draft that they haven't seen.
 pub data Document { kind: Kind, owner: Text, revision: Int = 1, draft: Body? }
 
-pub type TransitionDays = Int where 1 <= it <= 3_650
-
-// `revision` goes up with each edit, so that a publisher schedules the names that they reviewed.
-pub data Rename { names: Names, transition_days: TransitionDays, revision: Int }
-
 pub data EditionIndexes { includes: store.Index<Text> }
 
 pub EditionIndexes is store.Indexes<Text, Edition> {
@@ -49,6 +44,12 @@ pub type State {
 
   // What owners have decided, by the rename's id and the document's slug.
   pub decisions: store.Table<(Text, Text), Choices> = store.Table(),
+
+  // What each scheduled rename makes of the documents that it changes, by the same key.
+  pub renamed: store.Table<(Text, Text), Edition> = store.Table(),
+
+  // Goes up whenever a published text, a rename or a decision changes.
+  pub readonly version: Int = 0,
 }
 
 pub State is store.Tables
@@ -79,9 +80,16 @@ fn State.is_owner(self, tx: Tx, slug: Str) -> Bool {
 pub State is saved_state.Stored {
   keeps_members = true
 
+  fn add_to_change(before: State, edit after: State, edit _tx: Tx) {
+    is_same = after.published.all_changes(before.published, (_, _, _) => false)
+      and after.renames.all_changes(before.renames, (_, _, _) => false)
+      and after.decisions.all_changes(before.decisions, (_, _, _) => false)
+    if not is_same { after.version += 1 }
+  }
+
   fn rules(before: State, after: State, edit tx: Tx) {
     // A new table won't compile until it's listed here.
-    State { documents, published, renames, decisions } = after
+    State { documents, published, renames, decisions, renamed, version: _ } = after
 
     is_editor = roles.acts_as(tx, :editor)
     is_publisher = roles.acts_as(tx, :publisher)
@@ -119,6 +127,25 @@ pub State is saved_state.Stored {
     tx.guard_rule(
       "only an editor changes a rename",
       is_editor or renames.all_changes(before.renames, (_, _, _) => false),
+    )
+
+    tx.guard_rule(
+      "only a publisher schedules a rename, or changes one that's scheduled",
+      is_publisher or renames.all_changes(before.renames, (_, was, now) => {
+        was?.starts is none and now?.starts is none
+      }),
+    )
+
+    tx.guard_rule(
+      "a rename that has started never changes",
+      renames.all_old_rows(before.renames, rename => not rename.has_started(tx.now)),
+    )
+
+    tx.guard_rule(
+      "renamed text is only saved ahead of its rename's start",
+      renamed.all_changes(before.renamed, ((id, _), _, now) => {
+        now is none or (renames.get(id)?.starts is some(starts) and tx.now <= starts)
+      }),
     )
 
     // Decisions go when their rename or their document does.

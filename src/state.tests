@@ -3,10 +3,11 @@
 import ./samples
 
 // Returns whether the rules let a member make this edit, starting from a State in which Olga owns
-// one page.
+// one page, and one rename has started.
 fn is_allowed(user_id: Str, role: roles.Role, make_edit: fn(edit State)) -> Bool {
   var before = State {}
   add_page(edit before, "rates")
+  add_rename(edit before, "started", starts: Moment.epoch() - 1h)
   var after = copy before, tx = saved_state.fake_tx(user_id, Moment.epoch(), role: role.rank)
   make_edit(edit after)
   saved_state.run_rules(before, after, edit tx)
@@ -59,8 +60,9 @@ test "a published page includes only published shared text" {
   expect not is_allowed("olga", :owner, state => publish(edit state, "[include rates]"))
 }
 
-fn add_rename(edit state: State, id: Str) {
-  state.renames.put(id, Rename { names: samples.benefit_names(), transition_days: 30, revision: 1 })
+fn add_rename(edit state: State, id: Str, starts: Moment? = none) {
+  names = samples.benefit_names()
+  state.renames.put(id, Rename { names, transition_days: 30, revision: 1, starts })
 }
 
 test "only an editor changes a rename" {
@@ -69,8 +71,8 @@ test "only an editor changes a rename" {
 }
 
 test "there are at most 100 renames" {
-  expect is_allowed("ed", :editor, state => for i in 0..100 { add_rename(edit state, "{i}") })
-  expect not is_allowed("ed", :editor, state => for i in 0..101 { add_rename(edit state, "{i}") })
+  expect is_allowed("ed", :editor, state => for i in 1..100 { add_rename(edit state, "{i}") })
+  expect not is_allowed("ed", :editor, state => for i in 1..101 { add_rename(edit state, "{i}") })
 }
 
 fn settle(edit state: State) {
@@ -80,4 +82,15 @@ fn settle(edit state: State) {
 test "only a document's owner settles its mentions" {
   expect is_allowed("olga", :owner, settle)
   expect not is_allowed("ada", :admin, settle)
+}
+
+test "only a publisher schedules a rename, and nobody changes one that has started" {
+  expect is_allowed("pat", :publisher, state => add_rename(edit state, "new", Moment.epoch()))
+  expect not is_allowed("ed", :editor, state => add_rename(edit state, "new", Moment.epoch()))
+  expect not is_allowed("ada", :admin, state => add_rename(edit state, "started"))
+}
+
+test "renamed text is only saved ahead of its rename's start" {
+  key = (each("started", "missing"), "rates")
+  expect not is_allowed("ada", :admin, state => state.renamed.put(key, Edition("Hello")))
 }

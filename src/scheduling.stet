@@ -1,0 +1,110 @@
+// The routes by which a publisher schedules a rename, or calls it off.
+import error
+import json { Json }
+import server/http { Request, Response }
+import server/verbs { Verbs }
+import ./documents { check_revision }
+import ./editions { Edition }
+import ./mentions { Target }
+import ./names { Names }
+import ./renames
+import ./roles { Publisher }
+import ./settling { whole_site }
+import ./site { Obstacle }
+import ./stages { Rename }
+import ./state { database, State }
+
+pub fn add_routes(edit router: http.Router<Text>) {
+  router.with(whole_site, group => group.write("PUT /renames/:id/schedule", schedule))
+  router.write("DELETE /renames/:id/schedule", call_off)
+}
+
+const max_notice_days = 3_650
+
+// One change to the store holds 64 MiB.
+const max_renamed_bytes = 50_000_000
+
+// Without `starts`, the transition starts at once.
+data Schedule is Json { revision: Int, starts: Moment? = none }
+
+// What a rename makes of the site as it was at `version`.
+data Plan { version: Int, editions: List<(Text, Edition)> = [], refusal: error.Error? = none }
+
+// Rewriting every page takes too long for a change, so that's done first, and the change checks
+// that the site is still as it was.
+fn schedule(publisher: Publisher, request: Request, id: Str, wanted: Schedule) -> Response {
+  plan = database.read(request, state => Frozen.of(plan_for(state, id)))
+  database.write(request, publisher.caller, (state, tx) => {
+    draft = state.rename(id)
+    check_revision(draft.revision, wanted.revision)
+    renames.check_is_draft(draft)
+    starts = wanted.starts else tx.now
+    error.check(
+      tx.now <= starts <= tx.now + 24h * max_notice_days,
+      "the start has to be in the next {max_notice_days} days",
+      code: "bad_start",
+    )
+
+    check_calendar(state, draft.names, starts, tx.now)
+    if plan.version != state.version {
+      fail error.conflict("the site changed meanwhile, so try again", code: "site_changed")
+    }
+
+    if plan.refusal is some(refusal) { fail copy refusal }
+    for (slug, edition) in plan.editions { state.renamed.put((id, slug), edition) }
+    rename = Rename { ..draft, starts }
+    state.renames.put(id, rename)
+    http.json_of(200, renames.view(id, rename, tx.now))
+  })
+}
+
+// The plan builds on every scheduled rename, since it's only used if they've all started.
+fn plan_for(state: State, id: Str) -> Plan {
+  target = Target(state.rename(id).names)
+  earlier = site.scheduled(state)
+  var plan = Plan { version: state.version }, bytes = 0
+  for slug in state.published.all().keys() {
+    current = site.edition(state, earlier, slug) else panic("it's published")
+    renamed = site.renamed_edition(current.text, target, state.choices(id, slug)) catch e {
+      return Plan { version: state.version, refusal: e.refusal() }
+    }
+
+    edition = renamed else continue
+    bytes += edition.text.size
+    if bytes > max_renamed_bytes {
+      refusal = error.conflict("it would rewrite over {max_renamed_bytes} bytes", code: "too_large")
+      return Plan { version: state.version, refusal }
+    }
+
+    plan.editions.push((slug, edition))
+  }
+
+  plan
+}
+
+fn check_calendar(state: State, names: Names, starts: Moment, now: Moment) {
+  for entry in site.scheduled(state) {
+    other = entry.rename
+    if not other.has_started(now) or other.starts == starts {
+      fail error.conflict("another rename has to start first", code: "another_waiting")
+    }
+
+    // Their explanations would contradict each other, or compete for one place.
+    if other.stage(starts) is :transition and other.names.shares_a_name_with(names) {
+      fail error.conflict("another rename of this name is still in transition", code: "overlap")
+    }
+  }
+}
+
+fn call_off(publisher: Publisher, request: Request, id: Str) -> Response {
+  database.write(request, publisher.caller, (state, tx) => {
+    rename = state.rename(id)
+    if rename.stage(tx.now) is not :scheduled {
+      fail error.conflict("the rename isn't waiting to start", code: "not_waiting")
+    }
+
+    _ = state.renamed.remove_range(:under(id))
+    state.renames.put(id, Rename { ..rename, starts: none })
+    http.empty(204)
+  })
+}

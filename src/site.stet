@@ -1,0 +1,77 @@
+// The site's text at one moment.
+//
+// Scheduling a rename saves the renamed text of each document beside the published one. Which of
+// them is read depends only on the time, so every page switches at once, even after an outage.
+import error
+import ./editions { Edition }
+import ./mentions { Target }
+import ./reviews
+import ./stages { Rename }
+import ./state { max_text_bytes, State }
+
+pub data Scheduled { id: Text, rename: Rename }
+
+// `started` is in the order that they started.
+pub data Calendar { now: Moment, started: List<Scheduled>, waiting: Scheduled? }
+
+pub fn calendar(state: State, now: Moment) -> Calendar {
+  all = scheduled(state)
+  Calendar {
+    now,
+    started: all.filter(entry => entry.rename.has_started(now)),
+    waiting: all.first_where(entry => not entry.rename.has_started(now)),
+  }
+}
+
+// Every rename that has a start, in that order.
+pub fn scheduled(state: State) -> List<Scheduled> {
+  state.renames.all()
+    .map(row => Scheduled { id: row.key(), rename: row.value() })
+    .filter(entry => entry.rename.starts is not none)
+    .sorted_by(entry => entry.rename.starts else panic("drafts were left out"))
+}
+
+// A document's text once these renames have been made, or none if it has never been published.
+pub fn edition(state: State, renames: [Scheduled], slug: Str) -> Edition? {
+  for entry in reverse renames {
+    if state.renamed.get((entry.id, slug)) is some(renamed) { return renamed }
+  }
+
+  state.published.get(slug)
+}
+
+// Why a text can't be renamed yet.
+pub type Obstacle = unsettled | too_long
+
+pub fn Obstacle.refusal(self) -> error.Error {
+  match self {
+    :unsettled => error.conflict("some mentions are still unsettled", code: "unsettled")
+    :too_long =>
+      error.conflict("a renamed text would be over {max_text_bytes} bytes", code: "too_long")
+  }
+}
+
+// Returns what a rename makes of this text, or none if it changes nothing.
+pub fn renamed_edition(text: Str, target: Target, choices: reviews.Choices) -> Edition? {
+  review = reviews.review(text, target, choices)
+  if review.count(:unsettled) > 0 { fail Obstacle.unsettled }
+  if review.changes() == 0 { return none }
+  rewritten = review.rewritten()
+  if rewritten.size > max_text_bytes { fail Obstacle.too_long }
+  Edition(rewritten)
+}
+
+// Call this after a document's text or its owner's decisions have changed, so that the rename that
+// is waiting to start keeps up with them.
+pub fn refresh(edit state: State, calendar: Calendar, slug: Str) {
+  Scheduled { id, rename } = calendar.waiting else return
+  current = edition(state, calendar.started, slug) else return
+  renamed = renamed_edition(current.text, Target(rename.names), state.choices(id, slug)) catch e {
+    fail e.refusal()
+  }
+
+  match renamed {
+    some(changed) => state.renamed.put((id, slug), changed)
+    none => state.renamed.remove((id, slug))
+  }
+}
