@@ -308,3 +308,39 @@ test "a text that would grow past the limit stops the rename" with scenarios {
     expect team.pat.put("{team.propose()}/schedule", at_once).text_at("error") == "too_long"
   })
 }
+
+test "a changed page is explained once during the transition, even with shared text"
+    with scenarios {
+  with_team(team => {
+    team.add("help", "Ask about Child Benefit.", kind: "shared_text")
+    team.add("own-first", "Get Child Benefit.\n\n[include help]")
+    team.add("shared-twice", "[include help]\n\n[include help]")
+    team.add("unchanged", "[history]Child Benefit[/history]")
+    _ = team.pat.put("{team.propose()}/schedule", in_two_days)
+    expect public_text("own-first") == "Get Child Benefit.\n\nAsk about Child Benefit."
+
+    wait(2 * day)
+    explained = "Early Years Support (formerly called Child Benefit)."
+    expect public_text("own-first") == "Get {explained}\n\nAsk about Early Years Support."
+    expect public_text("shared-twice") == "Ask about {explained}\n\nAsk about Early Years Support."
+    expect public_text("unchanged") == "[history]Child Benefit[/history]"
+    wait(29 * day)
+    expect public_text("own-first").contains(explained)
+    wait(day)
+    expect public_text("own-first") == "Get Early Years Support.\n\nAsk about Early Years Support."
+  })
+}
+
+test "an explanation that an author wrote has to be reworded first" with scenarios {
+  with_team(team => {
+    team.add("rates", "Early Years Support (formerly called Child Benefit)")
+    rename = team.propose()
+    mention = team.mention_id(rename, "rates", 0)
+    expect decide(team.olga, rename, "rates", mention, "keep").status() == 409
+    expect team.pat.put("{rename}/schedule", at_once).text_at("error") == "unsettled"
+    _ = save_draft(team.olga, "rates", 1, "Early Years Support")
+    _ = publish(team.olga, "rates", 2)
+    _ = team.pat.put("{rename}/schedule", at_once)
+    expect public_text("rates") == "Early Years Support (formerly called Child Benefit)"
+  })
+}

@@ -39,6 +39,10 @@ pub fn Name.wording(self, is_abbreviation: Bool) -> Text {
   if is_abbreviation and @abbreviation is some(short) { short } else { @full }
 }
 
+pub fn Name.in_sentence(self) -> Text {
+  if @takes_the { "the {@full}" } else { @full }
+}
+
 pub fn Name.article_for(self, is_abbreviation: Bool) -> Article {
   given = if is_abbreviation { @abbreviation_article } else { @article }
   given else articles.guess(@wording(is_abbreviation))

@@ -1,8 +1,41 @@
 // Puts a page together for its readers.
+import error
+import json { Json }
+import ./editions { Edition }
+import ./explanations { Transition }
 import ./markup
+import ./site { Scheduled }
+import ./state { State }
+
+pub data Page { slug: Text, title: Text?, text: Text }
+pub Page is Json { writes_null = true }
+
+// Returns the page as it's read at `now`. It fails with 404 unless it's a published page.
+pub fn page_at(state: State, slug: Str, now: Moment) -> Page {
+  if state.document(slug).kind is not :page { fail error.not_found() }
+  started = site.calendar(state, now).started
+  edition = error.found(site.edition(state, started, slug))
+  text = expand(edition.text, included => {
+    (site.edition(state, started, included) else panic("included text is published")).text
+  })
+
+  transitions = started
+    .filter(entry => entry.rename.stage(now) is :transition)
+    .map(entry => Transition {
+      names: entry.rename.names,
+      changed_page: was_changed(state, entry, slug, edition),
+    })
+
+  Page { slug, title: edition.title, text: explanations.explained(text, transitions) }
+}
+
+fn was_changed(state: State, entry: Scheduled, slug: Str, edition: Edition) -> Bool {
+  state.renamed.has((entry.id, slug))
+    or edition.includes.any(included => state.renamed.has((entry.id, included)))
+}
 
 // Returns the page's text with each include replaced by the shared text that it names.
-pub fn expand(source: Str, shared_text: fn(Str) -> Text) -> Text {
+fn expand(source: Str, shared_text: fn(Str) -> Text) -> Text {
   script = markup.reparse(source)
   var text = ""
   for token in script.tokens {

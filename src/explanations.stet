@@ -1,0 +1,144 @@
+// Adds "formerly called" to a page during a transition.
+//
+// An explanation is never saved. It's added to the whole page as that's read, once its shared text
+// is in place, so it appears once however the page is made up, and is gone when the transition is.
+import ./english
+import ./markup { Script, Token }
+import ./mentions
+import ./names { Names }
+import ./phrases { phrase_of }
+import ./surroundings { following, is_attached, Place }
+
+// A rename that's in its transition, and whether it rewrote the page or any of its shared text.
+pub data Transition { names: Names, changed_page: Bool }
+
+// Text that goes just after the token `after`, or else at the very top of the page.
+data Insertion { after: Size?, text: Text }
+
+pub fn explained(page: Str, transitions: [Transition]) -> Text {
+  if transitions.is_empty() { return page }
+  script = markup.reparse(page)
+  places = surroundings.places(script.tokens)
+  insertions = transitions.filter_map(transition => explanation(script, places, transition))
+  var text = ""
+  insert(edit text, insertions, none)
+  for at, token in script.tokens {
+    text.add(token.gap)
+    text.add(token.text)
+    insert(edit text, insertions, at)
+  }
+
+  text + script.tail
+}
+
+fn insert(edit text: Text, insertions: [Insertion], after: Size?) {
+  for insertion in insertions {
+    if insertion.after == after { text.add(insertion.text) }
+  }
+}
+
+// A page that was written after the start has nothing to change, but its readers need the
+// explanation too. So it also gets one if it uses the new name.
+fn explanation(script: Script, places: [Place], transition: Transition) -> Insertion? {
+  names = transition.names
+  tokens = script.tokens[..]
+  locked = phrases.locks(tokens, protected_around_new_name(names))
+  full_uses = uses_of(names.new_name.full, tokens, locked)
+  for span in full_uses {
+    if is_suitable(tokens, places, span)
+        and beside(tokens, locked, span, names) is some(insertion) {
+      return insertion
+    }
+  }
+
+  uses_abbreviation = names.new_name.abbreviation is some(short)
+    and names.old_name.abbreviation != short
+    and not uses_of(short, tokens, locked).is_empty()
+  if transition.changed_page or uses_abbreviation or not full_uses.is_empty() {
+    notice(script, names)
+  } else {
+    none
+  }
+}
+
+// The old name is among them if it's longer than the new, since an owner may have kept it.
+fn protected_around_new_name(names: Names) -> List<phrases.Phrase> {
+  new_phrase = phrase_of(names.new_name.full)
+  old_phrase = phrase_of(names.old_name.full)
+  var protected = names.protected_names
+    .map(name => phrase_of(name))
+    .filter(phrase => not phrases.contains(new_phrase, phrase))
+  if phrases.contains(old_phrase, new_phrase) { protected.push(old_phrase) }
+  protected
+}
+
+data Span { start: Size, end: Size }
+
+// Where the name is used with its proper capitals, outside marked passages and protected names.
+fn uses_of(name: Str, tokens: [Token], locked: [Bool]) -> List<Span> {
+  form = mentions.Form {
+    written: name,
+    phrase: phrase_of(name),
+    is_abbreviation: false,
+    variation: :exact,
+  }
+
+  var spans = List<Span>()
+  for start in 0..tokens.size {
+    if not phrases.occurs_at(tokens, start, form.phrase) { continue }
+    end = start + form.phrase.size
+    if not locked[start..end].has(true)
+        and mentions.capitals(tokens[start..end], form) is not :other {
+      spans.push(Span { start, end })
+    }
+  }
+
+  spans
+}
+
+fn is_suitable(tokens: [Token], places: [Place], span: Span) -> Bool {
+  place = places[span.start]
+  not (tokens[span.start].in_heading
+    or place.in_brackets
+    or place.in_quotation_marks
+    or mentions.is_joined(tokens, span.start, span.end)
+    or mentions.may_be_in_longer_name(tokens, span.start, span.end)
+    or (is_attached(tokens, span.end) and tokens[span.end].key == "'"))
+}
+
+// Explains the name where it stands, unless that would put two brackets in a row.
+fn beside(tokens: [Token], locked: [Bool], span: Span, names: Names) -> Insertion? {
+  words = "formerly called {names.old_name.in_sentence()}"
+  var end = span.end
+  while is_attached(tokens, end) and tokens[end].key is "*" | "_" and not locked[end] { end += 1 }
+  if following(tokens, end)?.key != "(" { return Insertion { after: end - 1, text: " ({words})" } }
+
+  // "Early Years Support (EYS)" becomes "Early Years Support (EYS, formerly called …)".
+  short = phrase_of(try names.new_name.abbreviation)
+  close = end + 1 + short.size
+  if not phrases.occurs_at(tokens, end, ["("] + short + [")"]) or locked[end..close + 1].has(true) {
+    return none
+  }
+
+  Insertion { after: close - 1, text: ", {words}" }
+}
+
+// With no suitable place, the explanation is a paragraph of its own, under the page's title.
+fn notice(script: Script, names: Names) -> Insertion {
+  var sentence = english.capitalized(names.new_name.in_sentence())
+  if names.new_name.abbreviation is some(short) { sentence.add(" ({short})") }
+  sentence.add(" was formerly called {names.old_name.in_sentence()}")
+  if not sentence.ends_with(".") { sentence.add(".") }
+
+  tokens = script.tokens[..]
+  if tokens.first()?.in_heading == true {
+    end = script.block_end(0)
+    gap = tokens.get(end)?.gap else "\n\n"
+    if tokens[end - 1].zone is :prose {
+      line_break = if gap.count("\n") < 2 { "\n" } else { "" }
+      return Insertion { after: end - 1, text: "\n\n{sentence}{line_break}" }
+    }
+  }
+
+  Insertion { after: none, text: "{sentence}\n\n" }
+}

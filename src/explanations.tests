@@ -1,0 +1,77 @@
+import ./names { Name }
+import ./samples { benefit_names, marked_passages, plain_names, Stretch, text_of }
+
+fn shown(page: Str, names: Names = benefit_names(), changed_page: Bool = true) -> Text {
+  explained(page, [Transition { names, changed_page }])
+}
+
+const sentence = "Early Years Support (EYS) was formerly called Child Benefit."
+
+test "the first use in a paragraph is explained, and no other" {
+  expect shown("# Early Years Support\nGet **Early Years Support**. Early Years Support is paid.")
+    == "# Early Years Support\nGet **Early Years Support** (formerly called Child Benefit). Early Years Support is paid."
+  expect shown("Early Years Support (EYS) is paid.")
+    == "Early Years Support (EYS, formerly called Child Benefit) is paid."
+}
+
+test "an unsuitable use is passed over" {
+  unsuitable = each(
+    "[quote]Early Years Support[/quote]",
+    "[history]Early Years Support[/history]",
+    "“Early Years Support”",
+    "(see Early Years Support)",
+    "[Early Years Support](/support)",
+    "Early Years Support's rates",
+    "Early Years Support-related",
+    "Early Years Support (weekly)",
+    "the Early Years Support Office",
+    "any early years support",
+  )
+
+  expect shown("{unsuitable}, or Early Years Support.")
+    == "{unsuitable}, or Early Years Support (formerly called Child Benefit)."
+}
+
+test "a page with no suitable place gets a sentence under its title" {
+  expect shown("# Early Years Support\nApply.") == "# Early Years Support\n\n{sentence}\n\nApply."
+  expect shown("# EYS\n\nApply.") == "# EYS\n\n{sentence}\n\nApply."
+  expect shown("Get EYS.") == "{sentence}\n\nGet EYS."
+  expect shown("# EYS [quote]a\nb[/quote]") == "{sentence}\n\n# EYS [quote]a\nb[/quote]"
+}
+
+test "a page that wasn't changed is explained only if it uses the new name" {
+  expect shown("Get EYS.", changed_page: false) == "{sentence}\n\nGet EYS."
+  page = each("Hello", "[quote]Early Years Support[/quote]", "any early years support")
+  expect shown(page, changed_page: false) == page
+}
+
+test "names keep their the" {
+  names = Names {
+    old_name: Name { full: "Child Grant", takes_the: true },
+    new_name: Name { full: "Family Grant", takes_the: true },
+  }
+
+  expect shown("Get the Family Grant.", names)
+    == "Get the Family Grant (formerly called the Child Grant)."
+  expect shown("", names) == "The Family Grant was formerly called the Child Grant.\n\n"
+}
+
+test "an explanation doesn't split a protected name, or an old name that was kept" {
+  names = Names { ..plain_names("Aid for all", "Aid"), protected_names: ["Aid for trade"] }
+  expect shown("Aid for trade, Aid for all, Aid.", names)
+    == "Aid for trade, Aid for all, Aid (formerly called Aid for all)."
+}
+
+test "each of two transitions is explained" {
+  transitions = [plain_names("Old Pay", "New Pay"), plain_names("Old Aid", "New Aid")].map(
+    names => Transition { names, changed_page: true }
+  )
+  expect explained("New Aid or New Pay", transitions)
+    == "New Aid (formerly called Old Aid) or New Pay (formerly called Old Pay)"
+}
+
+test "any changed page is explained once, outside its marked passages" (stretches: List<Stretch>) {
+  page = text_of(stretches)
+  expect shown(page).count("formerly called Child Benefit") == 1
+  expect marked_passages(shown(page)) == marked_passages(page)
+}
