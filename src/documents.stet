@@ -4,6 +4,7 @@ import json { Json }
 import server/http { Created, Reply, Request, Response }
 import server/members { Members }
 import server/verbs { Verbs }
+import ./drafts
 import ./editions { Edition }
 import ./markup
 import ./roles { Editor, Publisher, Role, Staff }
@@ -140,9 +141,18 @@ fn publish(caller: Staff, request: Request, slug: Str, approval: Approval) -> Re
       fail error.conflict("a page can only include published shared text", code: "bad_include")
     }
 
+    calendar = site.calendar(state, tx.now)
+    problems = drafts.count_problems(state, calendar, slug, draft)
+    if problems > 0 {
+      fail error.conflict(
+        "mentions of an old name to reword or settle: {problems}",
+        code: "old_wording",
+      )
+    }
+
     state.published.put(slug, edition)
     for id in state.renames.all().keys() { state.renamed.remove((id, slug)) }
-    site.refresh(edit state, site.calendar(state, tx.now), slug)
+    site.refresh(edit state, calendar, slug)
     state.documents.put(slug, Document { ..document, draft: none })
     http.empty(204)
   })

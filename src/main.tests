@@ -291,7 +291,7 @@ test "a waiting rename keeps up with new drafts and decisions" with scenarios {
     _ = team.pat.put("{rename}/schedule", in_two_days)
     _ = decide(team.olga, rename, "kept", team.mention_id(rename, "kept", 0), "keep")
     _ = save_draft(team.olga, "rates", 1, "Get child benefit.")
-    expect publish(team.olga, "rates", 2).text_at("error") == "unsettled"
+    expect publish(team.olga, "rates", 2).text_at("error") == "old_wording"
     _ = save_draft(team.olga, "rates", 2, "Claim Child Benefit.")
     expect publish(team.olga, "rates", 3).status() == 204
     expect public_text("rates") == "Claim Child Benefit."
@@ -342,5 +342,78 @@ test "an explanation that an author wrote has to be reworded first" with scenari
     _ = publish(team.olga, "rates", 2)
     _ = team.pat.put("{rename}/schedule", at_once)
     expect public_text("rates") == "Early Years Support (formerly called Child Benefit)"
+  })
+}
+
+test "a later draft can't bring the old name back, even one that was saved earlier" with scenarios {
+  with_team(team => {
+    _ = create(team.ed, "rates", "Make a Child Benefit claim. [quote]Child Benefit[/quote]")
+    _ = team.pat.put("{team.propose()}/schedule", at_once)
+    wait(each(0s, 31 * day))
+    pat = enter("/login", "pat")
+    expect publish(pat, "rates", 1).text_at("error") == "old_wording"
+    checked = pat.get("/documents/rates/check")
+    expect checked.int_at("problems.size") == 1
+    suggestion = checked.text_at("suggestion")
+    expect suggestion == "Make an Early Years Support claim. [quote]Child Benefit[/quote]"
+    _ = save_draft(pat, "rates", 1, suggestion)
+    expect publish(pat, "rates", 2).status() == 204
+  })
+}
+
+test "an owner can keep a mention in a later draft, and isn't asked about it again" with scenarios {
+  with_team(team => {
+    team.add("rates", "Get Child Benefit, like any child benefit.")
+    rename = team.propose()
+    _ = decide(team.olga, rename, "rates", team.mention_id(rename, "rates", 1), "keep")
+    _ = team.pat.put("{rename}/schedule", at_once)
+    expect team.ed.get("{rename}/documents").int_at("unsettled") == 0
+
+    text = team.olga.get("/documents/rates").text_at("text")
+    _ = save_draft(team.olga, "rates", 1, "{text}\n\nIreland has Child Benefit.")
+    checked = team.olga.get("/documents/rates/check")
+    expect checked.int_at("problems.size") == 1
+    _ = decide(team.olga, rename, "rates", checked.text_at("problems.0.mention.id"), "keep")
+    expect publish(team.olga, "rates", 2).status() == 204
+    expect public_text("rates").count("formerly called") == 1
+  })
+}
+
+test "taking the marks off a passage puts its mentions in question" with scenarios {
+  with_team(team => {
+    team.add("rates", "[history]Get Child Benefit.[/history]")
+    _ = team.pat.put("{team.propose()}/schedule", at_once)
+    _ = save_draft(team.olga, "rates", 1, "Get Child Benefit.")
+    expect publish(team.olga, "rates", 2).text_at("error") == "old_wording"
+  })
+}
+
+fn proposal(old_name: Str, new_name: Str) -> Text {
+  json
+    .object()
+    .object("old_name", json.object().put("full", old_name))
+    .object("new_name", json.object().put("full", new_name))
+    .put("transition_days", 1)
+    .finish()
+}
+
+// Makes a rename, and waits for its transition to end.
+fn Team.rename(self, old_name: Str, new_name: Str) {
+  expect @pat.put("{@propose(proposal(old_name, new_name))}/schedule", at_once).status() == 200
+  wait(day)
+}
+
+test "a program can be renamed again, even back to its first name" with scenarios {
+  with_team(team => {
+    team.add("rates", "Get Red Pay.")
+    team.rename("Red Pay", "Green Pay")
+    team.rename("Green Pay", "Blue Pay")
+    expect public_text("rates") == "Get Blue Pay."
+    _ = save_draft(team.olga, "rates", 1, "Claim Red Pay.")
+    expect team.olga.get("/documents/rates/check").text_at("suggestion") == "Claim Blue Pay."
+
+    team.rename("Blue Pay", "Red Pay")
+    expect public_text("rates") == "Get Red Pay."
+    expect publish(team.olga, "rates", 2).status() == 204
   })
 }

@@ -68,6 +68,11 @@ pub fn review(text: Str, target: Target, choices: Choices) -> Review {
   Review { script, findings }
 }
 
+// The ids of the mentions that a text's owner may decide about.
+pub fn decidable_ids(text: Str, target: Target) -> List<Text> {
+  review(text, target, Choices()).findings.filter(it => it.repair is not none).map(it => it.id)
+}
+
 // The start of the run of unlocked tokens before `start`, going back no further than `floor`.
 fn earliest_free(locked: [Bool], floor: Size, start: Size) -> Size {
   var at = start

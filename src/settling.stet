@@ -5,7 +5,8 @@ import unicode
 import server/http { Request, Response }
 import server/verbs { Verbs }
 import ./documents { owner_name }
-import ./mentions { Class, Target }
+import ./drafts
+import ./mentions { Class }
 import ./reviews { Choice, Choices, Finding, Outcome, Review }
 import ./roles { Staff }
 import ./site
@@ -18,6 +19,7 @@ pub fn add_routes(edit router: http.Router<Text>) {
   router.with(whole_site, group => group.read("GET /renames/:id/documents", report))
   router.read("GET /renames/:id/documents/:slug", list_mentions)
   router.write("POST /renames/:id/documents/:slug/decisions", decide)
+  router.read("GET /documents/:slug/check", check_draft)
 }
 
 data Tally { slug: Text, owner: Text, replaced: Int, kept: Int, unsettled: Int }
@@ -30,14 +32,14 @@ fn report(_: Staff, request: Request, id: Str, filter: ReportFilter) -> Report {
   everyone = database.members()
   now = Clock.now()
   database.read(request, state => {
-    target = Target(state.rename(id).names)
-    var tallies = List<Tally>()
     calendar = site.calendar(state, now)
+    target = site.target(state, calendar, id)
+    var tallies = List<Tally>()
     for slug in state.published.all().keys() {
       owner = owner_name(everyone, state.document(slug))
       if filter.owner is some(name) and not unicode.equals_no_case(name, owner) { continue }
       edition = site.edition(state, calendar.started, slug) else panic("it's published")
-      review = reviews.review(edition.text, target, state.choices(id, slug))
+      review = reviews.review(edition.text, target, site.choices(state, calendar, id, slug, target))
       if review.findings.is_empty() { continue }
       tallies.push(Tally {
         slug,
@@ -92,9 +94,10 @@ data Mentions is Json { mentions: List<MentionView> }
 fn list_mentions(_: Staff, request: Request, id: Str, slug: Str) -> Mentions {
   now = Clock.now()
   database.read(request, state => {
-    target = Target(state.rename(id).names)
-    edition = error.found(site.edition(state, site.calendar(state, now).started, slug))
-    review = reviews.review(edition.text, target, state.choices(id, slug))
+    calendar = site.calendar(state, now)
+    target = site.target(state, calendar, id)
+    edition = error.found(site.edition(state, calendar.started, slug))
+    review = reviews.review(edition.text, target, site.choices(state, calendar, id, slug, target))
     Mentions { mentions: review.findings.map(finding => mention_view(review, finding)) }
   })
 }
@@ -103,15 +106,18 @@ data Decisions is Json { choices: Choices }
 
 fn decide(caller: Staff, request: Request, id: Str, slug: Str, decisions: Decisions) -> Response {
   database.write(request, caller, (state, tx) => {
-    target = Target(state.rename(id).names)
+    calendar = site.calendar(state, tx.now)
+    target = site.target(state, calendar, id)
     document = state.document(slug)
     if document.owner != tx.user_id {
       fail error.forbidden("only a document's owner settles its mentions", code: "not_owner")
     }
 
-    calendar = site.calendar(state, tx.now)
-    open_ids =
-      decidable_ids([site.edition(state, calendar.started, slug)?.text, document.draft], target)
+    var open_ids = Set<Text>()
+    for text in [site.edition(state, calendar.started, slug)?.text, document.draft] {
+      if text is some(written) { open_ids.extend(reviews.decidable_ids(written, target)) }
+    }
+
     if not decisions.choices.all((mention_id, _) => open_ids.has(mention_id)) {
       fail error.conflict(
         "a mention isn't in the text, or isn't open to a choice",
@@ -129,14 +135,24 @@ fn decide(caller: Staff, request: Request, id: Str, slug: Str, decisions: Decisi
   })
 }
 
-fn decidable_ids(texts: [Text?], target: Target) -> Set<Text> {
-  var ids = Set<Text>()
-  for maybe_text in texts {
-    text = maybe_text else continue
-    for finding in reviews.review(text, target, Choices()).findings {
-      if finding.repair is not none { ids.add(finding.id) }
-    }
-  }
+data Problem { rename: Text, mention: MentionView }
+data DraftCheck is Json { revision: Int, problems: List<Problem>, suggestion: Text? }
 
-  ids
+fn check_draft(_: Staff, request: Request, slug: Str) -> DraftCheck {
+  now = Clock.now()
+  database.read(request, state => {
+    document = state.document(slug)
+    draft = document.draft else fail error.conflict("there's no draft", code: "no_draft")
+    calendar = site.calendar(state, now)
+    var problems = List<Problem>()
+    drafts.each_problem(state, calendar, slug, draft, (rename, review, finding) => {
+      problems.push(Problem { rename, mention: mention_view(review, finding) })
+    })
+
+    DraftCheck {
+      revision: document.revision,
+      problems,
+      suggestion: drafts.suggestion(state, calendar, slug, draft),
+    }
+  })
 }

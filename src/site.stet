@@ -40,6 +40,32 @@ pub fn edition(state: State, renames: [Scheduled], slug: Str) -> Edition? {
   state.published.get(slug)
 }
 
+// What to search for on behalf of this rename. It fails with 404 if there's no such rename.
+pub fn target(state: State, calendar: Calendar, id: Str) -> Target {
+  names = state.rename(id).names
+  position = calendar.started.find_where(entry => entry.id == id) else return Target(names)
+  Target(names, calendar.started[position + 1..].map(entry => entry.rename.names.new_name))
+}
+
+// What a document's owner has decided for a rename. Once that has started, any mention that's still
+// in the public text is one that they kept, and they aren't asked about those words again.
+pub fn choices(
+  state: State,
+  calendar: Calendar,
+  id: Str,
+  slug: Str,
+  sought: Target,
+) -> reviews.Choices {
+  var decided = state.choices(id, slug)
+  if not calendar.started.any(entry => entry.id == id) { return decided }
+  current = edition(state, calendar.started, slug) else return decided
+  for mention_id in reviews.decidable_ids(current.text, sought) {
+    _ = decided.get_or_insert(mention_id, :keep)
+  }
+
+  decided
+}
+
 // Why a text can't be renamed yet.
 pub type Obstacle = unsettled | too_long
 
@@ -52,8 +78,8 @@ pub fn Obstacle.refusal(self) -> error.Error {
 }
 
 // Returns what a rename makes of this text, or none if it changes nothing.
-pub fn renamed_edition(text: Str, target: Target, choices: reviews.Choices) -> Edition? {
-  review = reviews.review(text, target, choices)
+pub fn renamed_edition(text: Str, sought: Target, decided: reviews.Choices) -> Edition? {
+  review = reviews.review(text, sought, decided)
   if review.count(:unsettled) > 0 { fail Obstacle.unsettled }
   if review.changes() == 0 { return none }
   rewritten = review.rewritten()
