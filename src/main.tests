@@ -417,3 +417,23 @@ test "a program can be renamed again, even back to its first name" with scenario
     expect publish(team.olga, "rates", 2).status() == 204
   })
 }
+
+test "a preview shows what the public will read at each stage" with scenarios {
+  with_team(team => {
+    team.add("help", "Ask about Child Benefit.", kind: "shared_text")
+    team.add("rates", "# Child Benefit\n[include help]")
+    rename = team.propose()
+    during = team.olga.get("{rename}/preview/rates").text_at("text")
+    after = team.olga.get("{rename}/preview/rates?stage=complete").text_at("text")
+    expect after == "# Early Years Support\nAsk about Early Years Support."
+    expect public_text("rates") == "# Child Benefit\nAsk about Child Benefit."
+
+    _ = team.pat.put("{rename}/schedule", in_two_days)
+    expect team.olga.get("{rename}/preview/rates").text_at("text") == during
+    wait(2 * day)
+    expect public_text("rates") == during
+    expect team.olga.get("{rename}/preview/rates").text_at("error") == "started"
+    wait(30 * day)
+    expect public_text("rates") == after
+  })
+}

@@ -4,6 +4,8 @@ import json { Json }
 import ./editions { Edition }
 import ./explanations { Transition }
 import ./markup
+import ./mentions { Target }
+import ./reviews
 import ./site { Scheduled }
 import ./state { State }
 
@@ -27,6 +29,32 @@ pub fn page_at(state: State, slug: Str, now: Moment) -> Page {
     })
 
   Page { slug, title: edition.title, text: explanations.explained(text, transitions) }
+}
+
+// Returns the page as it would be read at the start of a rename's transition, or else at its end. A
+// rename that's still a draft is tried on a copy of the State, with unsettled mentions left alone.
+pub fn preview(state: State, id: Str, slug: Str, now: Moment, is_complete: Bool) -> Page {
+  var trial = copy state, rename = state.rename(id)
+  if rename.has_started(now) {
+    fail error.conflict("the rename has started", code: "started")
+  }
+
+  if rename.starts is none {
+    earlier = site.scheduled(state)
+    rename.starts = max(now, earlier.last()?.rename.starts else now) + 1ms
+
+    // allow(lost-edit): a preview saves nothing
+    trial.renames.put(id, rename)
+    target = Target(rename.names)
+    for part in error.found(site.edition(state, earlier, slug)).includes + [copy slug] {
+      current = site.edition(state, earlier, part) else panic("included text is published")
+      review = reviews.review(current.text, target, state.choices(id, part))
+      if review.changes() > 0 { trial.renamed.put((id, part), Edition(review.rewritten())) }
+    }
+  }
+
+  moment = if is_complete { rename.ends() } else { rename.starts }
+  page_at(trial, slug, moment else panic("it has a start by now"))
 }
 
 fn was_changed(state: State, entry: Scheduled, slug: Str, edition: Edition) -> Bool {

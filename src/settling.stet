@@ -7,6 +7,7 @@ import server/verbs { Verbs }
 import ./documents { owner_name }
 import ./drafts
 import ./mentions { Class }
+import ./pages { Page }
 import ./reviews { Choice, Choices, Finding, Outcome, Review }
 import ./roles { Staff }
 import ./site
@@ -20,6 +21,7 @@ pub fn add_routes(edit router: http.Router<Text>) {
   router.read("GET /renames/:id/documents/:slug", list_mentions)
   router.write("POST /renames/:id/documents/:slug/decisions", decide)
   router.read("GET /documents/:slug/check", check_draft)
+  router.read("GET /renames/:id/preview/:slug", preview)
 }
 
 data Tally { slug: Text, owner: Text, replaced: Int, kept: Int, unsettled: Int }
@@ -155,4 +157,12 @@ fn check_draft(_: Staff, request: Request, slug: Str) -> DraftCheck {
       suggestion: drafts.suggestion(state, calendar, slug, draft),
     }
   })
+}
+
+type PreviewStage = transition | complete
+data PreviewOf is http.Query { stage: PreviewStage = :transition }
+
+fn preview(_: Staff, request: Request, id: Str, slug: Str, wanted: PreviewOf) -> Page {
+  now = Clock.now()
+  database.read(request, state => pages.preview(state, id, slug, now, wanted.stage is :complete))
 }
