@@ -437,3 +437,49 @@ test "a preview shows what the public will read at each stage" with scenarios {
     expect public_text("rates") == after
   })
 }
+
+fn found_slugs(query: Str) -> List<Text> {
+  found = anonymous().get("/search?q={query.percent_encode()}")
+  List.filled_by(found.int_at("pages.size"), at => found.text_at("pages.{at}.slug"))
+}
+
+test "the old name still finds the renamed pages, and the new one is secret until then"
+    with scenarios {
+  with_team(team => {
+    team.add("help", "Ask about Child Benefit.", kind: "shared_text")
+    team.add("contact", "Weekly hours\n\n[include help]")
+    team.add("rates", "# Child Benefit rates")
+    team.add("roads", "# Road rates")
+    _ = create(team.ed, "unpublished", "Child Benefit")
+    _ = team.pat.put("{team.propose()}/schedule", in_two_days)
+    expect found_slugs("child benefit") == ["rates", "contact"]
+    expect found_slugs("early years support") == []
+    expect not anonymous().get("/search?q=child+benefit").contains("Early")
+
+    for delay in [2 * day, 30 * day] {
+      wait(delay)
+      for query in ["child benefit", "CB", "EYS", "early years support"] {
+        expect found_slugs(query) == ["rates", "contact"]
+      }
+
+      expect found_slugs("weekly Child Benefit") == ["contact"]
+      told = anonymous().get("/search?q=cb")
+      expect told.text_at("renamed.0.new_name") == "Early Years Support"
+    }
+
+    expect found_slugs("[quote]") == []
+    expect anonymous().get("/search?q=cb&skip=1").text_at("pages.0.slug") == "contact"
+    expect anonymous().get("/search?q=cb&skip=9").int_at("pages.size") == 0
+    expect anonymous().get("/search?q=%21").status() == 400
+  })
+}
+
+test "a program's first name finds its third" with scenarios {
+  with_team(team => {
+    team.add("rates", "Get Red Pay.")
+    team.rename("Red Pay", "Green Aid")
+    team.rename("Green Aid", "Blue Grant")
+    expect found_slugs("red pay") == ["rates"]
+    expect anonymous().get("/search?q=red+pay").int_at("renamed.size") == 2
+  })
+}

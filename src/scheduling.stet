@@ -70,7 +70,7 @@ fn plan_for(state: State, id: Str) -> Plan {
     }
 
     edition = renamed else continue
-    bytes += edition.text.size
+    bytes += edition.stored_bytes()
     if bytes > max_renamed_bytes {
       refusal = error.conflict("it would rewrite over {max_renamed_bytes} bytes", code: "too_large")
       return Plan { version: state.version, refusal }

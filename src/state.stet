@@ -65,8 +65,10 @@ pub fn State.choices(self, id: Str, slug: Str) -> Choices {
   @decisions.get((id, slug)) else Choices()
 }
 
+pub fn State.kind_of(self, slug: Str) -> Kind? { @documents.read(slug, document => document.kind) }
+
 pub fn State.can_include(self, slug: Str) -> Bool {
-  @published.has(slug) and @documents.read(slug, document => document.kind) == :shared_text
+  @published.has(slug) and @kind_of(slug) == :shared_text
 }
 
 pub fn State.is_included(self, slug: Str) -> Bool {
