@@ -17,6 +17,7 @@ pub table Class      | handling: Handling {
   current            | :replaced
   explanation        | :to_reword  // With the service's own, the page would have two.
   in_quotation_marks | :doubtful
+  beside_new_name    | :doubtful  // Its sentence may be about the rename itself.
   maybe_history      | :doubtful
   joined             | :doubtful
   maybe_longer_name  | :doubtful
@@ -78,7 +79,7 @@ fn forms_of(name: Str, is_abbreviation: Bool) -> List<Form> {
 
 // Returns the mentions in order. They don't overlap.
 pub fn find(tokens: [Token], locked: [Bool], places: [Place], target: Target) -> List<Mention> {
-  has_full_name = any start in 0..tokens.size { target.forms[0].is_at(tokens, start) }
+  clues = clues_in(tokens, places, target)
   var found = List<Mention>(), start = 0
   while start < tokens.size {
     form = target.forms.first_where(form => form.is_at(tokens, start)) else {
@@ -88,12 +89,35 @@ pub fn find(tokens: [Token], locked: [Bool], places: [Place], target: Target) ->
 
     end = start + form.phrase.size
     class = fixed_class(tokens[start..end], locked[start..end])
-      else open_class(tokens, start, end, places[start], form, has_full_name)
+      else open_class(tokens, start, end, places[start], form, clues)
     found.push(Mention { start, end, form, class })
     start = end
   }
 
   found
+}
+
+// What the rest of a text says about each of its mentions.
+data Clues { has_full_name: Bool, sentences_with_new_name: Set<Int> }
+
+fn clues_in(tokens: [Token], places: [Place], target: Target) -> Clues {
+  old_phrase = phrase_of(target.names.old_name.full)
+  new_phrase = phrase_of(target.names.new_name.full)
+  var clues = Clues { has_full_name: false, sentences_with_new_name: Set() }, at = 0
+  while at < tokens.size {
+    is_old = phrases.occurs_at(tokens, at, old_phrase)
+    if is_old { clues.has_full_name = true }
+
+    // One name may be a part of the other, so the longer one is tried first.
+    if (new_phrase.size > old_phrase.size or not is_old)
+        and phrases.occurs_at(tokens, at, new_phrase) {
+      clues.sentences_with_new_name.add(places[at].sentence)
+    }
+
+    at += if is_old { old_phrase.size } else { 1 }
+  }
+
+  clues
 }
 
 // An abbreviation has to have its capitals, since "us" isn't "US".
@@ -124,10 +148,11 @@ fn open_class(
   end: Int,
   place: Place,
   form: Form,
-  has_full_name: Bool,
+  clues: Clues,
 ) -> Class {
   if follows_formerly(tokens, start) { return :explanation }
   if place.in_quotation_marks { return :in_quotation_marks }
+  if clues.sentences_with_new_name.has(place.sentence) { return :beside_new_name }
   if place.tells_of_past { return :maybe_history }
   if is_joined(tokens, start, end) { return :joined }
   if form.variation is :plural { return :plural }
@@ -136,7 +161,7 @@ fn open_class(
   }
 
   if may_be_in_longer_name(tokens, start, end) { return :maybe_longer_name }
-  if form.is_abbreviation and not has_full_name { :lone_abbreviation } else { :current }
+  if form.is_abbreviation and not clues.has_full_name { :lone_abbreviation } else { :current }
 }
 
 // Whether the words before `start` are like "formerly called", or "used to be known as the".

@@ -30,9 +30,9 @@ test "a name inside a protected name is protected, however that's written" {
 
 test "a new name that contains the old one is protected, and one inside it protects nothing" {
   longer = Target(plain_names("Child Benefit", "Child Benefit Plus"))
-  expect classes("Child Benefit Plus or Child Benefit", longer) == [:protected_name, :current]
+  expect classes("Child Benefit Plus. Child Benefit", longer) == [:protected_name, :current]
   shorter = Target(plain_names("Child Benefit Plus", "Child Benefit"))
-  expect classes("Child Benefit Plus or Child Benefit", shorter) == [:current]
+  expect classes("Child Benefit Plus. Child Benefit", shorter) == [:current]
 }
 
 test "a name that a later rename restored is no longer old" {
@@ -86,4 +86,14 @@ test "an explanation that an author wrote is recognized" {
   )
 
   expect classes(text) == [:explanation]
+}
+
+test "a sentence that has both names is doubted" {
+  expect classes("Child Benefit will become Early Years Support.") == [:beside_new_name]
+  expect classes("Get Child Benefit. Early Years Support is new.") == [:current]
+  longer = Target(plain_names("Child Benefit", "Child Benefit Plus"))
+  expect classes("Child Benefit Plus or Child Benefit", longer)
+    == [:protected_name, :beside_new_name]
+  shorter = Target(plain_names("Child Benefit Plus", "Child Benefit"))
+  expect classes("Child Benefit Plus or Child Benefit", shorter) == [:beside_new_name]
 }

@@ -3,6 +3,7 @@ import ./english
 import ./markup { Token }
 
 pub data Place {
+  sentence: Int,                  // The position of its sentence's first token.
   starts_sentence: Bool = false,  // No word comes before it in its sentence.
   in_quotation_marks: Bool = false,
   in_brackets: Bool = false,
@@ -21,6 +22,7 @@ pub fn places(tokens: [Token]) -> List<Place> {
     }
 
     found.push(Place {
+      sentence: sentence_start,
       starts_sentence: not has_word,
       in_quotation_marks: marks.is_block_quote or marks.double_quote or marks.single_quote,
       in_brackets: marks.brackets > 0,
