@@ -40,6 +40,11 @@ fn insert(edit text: Text, insertions: [Insertion], after: Size?) {
 // A page that was written after the start has nothing to change, but its readers need the
 // explanation too. So it also gets one if it uses the new name.
 fn explanation(script: Script, places: [Place], transition: Transition) -> Insertion? {
+  claim if transition.changed_page { result is not none }
+  claim if result?.after is some(at) {
+    at < script.tokens.size and script.tokens[at].zone is :prose
+  }
+
   names = transition.names
   tokens = script.tokens[..]
   locked = phrases.locks(tokens, protected_around_new_name(names))
@@ -74,8 +79,12 @@ fn protected_around_new_name(names: Names) -> List<phrases.Phrase> {
 
 data Span { start: Size, end: Size }
 
+fn is_unlocked(locked: [Bool], at: Int) -> Bool { locked.get(at) == false }
+
 // Where the name is used with its proper capitals, outside marked passages and protected names.
 fn uses_of(name: Str, tokens: [Token], locked: [Bool]) -> List<Span> {
+  claim every span in result { is_unlocked(locked, span.end - 1) }
+
   form = mentions.Form {
     written: name,
     phrase: phrase_of(name),
@@ -108,6 +117,9 @@ fn is_suitable(tokens: [Token], places: [Place], span: Span) -> Bool {
 
 // Explains the name where it stands, unless that would put two brackets in a row.
 fn beside(tokens: [Token], locked: [Bool], span: Span, names: Names) -> Insertion? {
+  require is_unlocked(locked, span.end - 1)
+  claim if result?.after is some(at) { is_unlocked(locked, at) }
+
   words = "formerly called {names.old_name.in_sentence()}"
   var end = span.end
   while is_attached(tokens, end) and tokens[end].key is "*" | "_" and not locked[end] { end += 1 }
@@ -125,6 +137,8 @@ fn beside(tokens: [Token], locked: [Bool], span: Span, names: Names) -> Insertio
 
 // With no suitable place, the explanation is a paragraph of its own, under the page's title.
 fn notice(script: Script, names: Names) -> Insertion {
+  claim if result.after is some(at) { at < script.tokens.size and script.tokens[at].zone is :prose }
+
   var sentence = english.capitalized(names.new_name.in_sentence())
   if names.new_name.abbreviation is some(short) { sentence.add(" ({short})") }
   sentence.add(" was formerly called {names.old_name.in_sentence()}")

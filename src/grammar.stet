@@ -22,6 +22,10 @@ pub fn repair(
   earliest: Size,
   names: Names,
 ) -> Repair {
+  require earliest <= mention.start
+  claim earliest <= result.full.start <= mention.start and result.full.end == mention.end
+  claim result.name_only.start == mention.start and result.name_only.end == mention.end
+
   name = new_wording(tokens, mention, names)
   name_only = Edit {
     start: mention.start,

@@ -31,6 +31,7 @@ pub type Variation = exact | plural | misspelled
 
 // One way of writing the old name.
 pub data Form { written: Text, phrase: Phrase, is_abbreviation: Bool, variation: Variation }
+  where not phrase.is_empty()
 
 // The tokens from `start` up to `end`.
 pub data Mention { start: Size, end: Size, form: Form, class: Class }
@@ -41,6 +42,8 @@ pub data Target { names: Names, forms: List<Form>, protected: List<Phrase> }
 // `later_names` are those that later renames have brought in. Like the new name, they may contain
 // the old one, or even restore it, and are then protected without being listed.
 pub fn Target.new(names: Names, later_names: [Name] = []) -> Target {
+  claim every name in names.protected_names { result.protected.has(phrase_of(name)) }
+
   var forms = forms_of(names.old_name.full, is_abbreviation: false)
   if names.old_name.abbreviation is some(short) and names.new_name.abbreviation != short {
     forms.append(forms_of(short, is_abbreviation: true))
@@ -79,6 +82,13 @@ fn forms_of(name: Str, is_abbreviation: Bool) -> List<Form> {
 
 // Returns the mentions in order. They don't overlap.
 pub fn find(tokens: [Token], locked: [Bool], places: [Place], target: Target) -> List<Mention> {
+  claim every mention in result { mention.start < mention.end <= locked.size }
+  claim every mention in result {
+    if mention.class.handling is not :never_changed {
+      every at in mention.start..mention.end { not locked[at] }
+    }
+  }
+
   clues = clues_in(tokens, places, target)
   var found = List<Mention>(), start = 0
   while start < tokens.size {

@@ -7,7 +7,32 @@ pub type Phrase = List<Text>
 pub fn phrase_of(name: Str) -> Phrase { markup.reparse(name).tokens.map(token => token.key) }
 
 // A phrase can run over a line break or into a marked passage, but not into another block.
+pub spec fn is_written_at(tokens: [Token], start: Int, phrase: [Text]) -> Bool {
+  0 <= start <= tokens.size - phrase.size and every at in start..start + phrase.size {
+    tokens[at].key == phrase[at - start] and (at == start or not tokens[at].starts_block)
+  }
+}
+
+// Whether `locked` is true of every token that's in a marked passage or in a protected name.
+pub spec fn covers(locked: [Bool], tokens: [Token], protected: [Phrase]) -> Bool {
+  locked.size == tokens.size
+    and (every at in 0..tokens.size {
+      if tokens[at].zone is not :prose { locked[at] }
+    })
+    and every start in 0..tokens.size { covers_names_at(locked, tokens, start, protected) }
+}
+
+spec fn covers_names_at(locked: [Bool], tokens: [Token], start: Int, protected: [Phrase]) -> Bool {
+  every phrase in protected {
+    if is_written_at(tokens, start, phrase) {
+      every at in start..start + phrase.size { at < locked.size and locked[at] }
+    }
+  }
+}
+
 pub fn occurs_at(tokens: [Token], start: Size, phrase: [Text]) -> Bool {
+  claim result == is_written_at(tokens, start, phrase)
+
   if phrase.size > tokens.size - start { return false }
   for offset, key in phrase {
     token = tokens[start + offset]
@@ -24,6 +49,8 @@ pub fn contains(whole: [Text], part: [Text]) -> Bool {
 // Says for each token whether a rename has to leave it alone, because it's in a marked passage or
 // in one of the protected names.
 pub fn locks(tokens: [Token], protected: [Phrase]) -> List<Bool> {
+  claim covers(result, tokens, protected)
+
   var locked = tokens.map(token => token.zone is not :prose)
   first_keys = Set.of(protected.filter_map(phrase => phrase.first()))
   for start, token in tokens {

@@ -31,7 +31,19 @@ pub data Finding { id: Text, mention: Mention, repair: Repair?, choice: Choice? 
 
 pub fn Finding.outcome(self) -> Outcome { outcome_of(@mention.class.handling, @choice) }
 
+// Whether a mention is one to replace: its owner said so, or it's plain and they didn't object.
+spec fn is_approved(finding: Finding) -> Bool {
+  handling = finding.mention.class.handling
+  if finding.choice is some(choice) {
+    choice is not :keep and handling is :replaced | :doubtful
+  } else {
+    handling is :replaced
+  }
+}
+
 fn Finding.chosen_edit(self) -> read Edit? {
+  claim (result is not none) == (@repair is not none and is_approved(self))
+
   repair = try @repair
   match @outcome() {
     :replaced => repair.full
@@ -40,10 +52,30 @@ fn Finding.chosen_edit(self) -> read Edit? {
   }
 }
 
-pub type Review { pub readonly script: Script, pub readonly findings: List<Finding> }
+spec fn spares(change: Edit, locked: [Bool]) -> Bool {
+  change.start < change.end <= locked.size
+    and every at in change.start..change.end { not locked[at] }
+}
+
+spec fn is_harmless(finding: Finding, locked: [Bool]) -> Bool {
+  if finding.repair is some(repair) {
+    spares(repair.full, locked) and spares(repair.name_only, locked)
+  } else {
+    true
+  }
+}
+
+pub type Review {
+  pub readonly script: Script,
+  locked: List<Bool>,
+  pub readonly findings: List<Finding>,
+}
+  claim @locked.size == @script.tokens.size
+  claim every finding in @findings { is_harmless(finding, @locked) }
 
 pub fn review(text: Str, target: Target, choices: Choices) -> Review {
   from text
+  claim phrases.covers(result.locked, result.script.tokens, target.protected)
 
   script = markup.reparse(text)
   tokens = script.tokens[..]
@@ -65,7 +97,7 @@ pub fn review(text: Str, target: Target, choices: Choices) -> Review {
     findings.push(Finding { id: ids[index], mention, repair, choice: choices.get(ids[index]) })
   }
 
-  Review { script, findings }
+  Review { script, locked, findings }
 }
 
 // The ids of the mentions that a text's owner may decide about.
@@ -75,6 +107,9 @@ pub fn decidable_ids(text: Str, target: Target) -> List<Text> {
 
 // The start of the run of unlocked tokens before `start`, going back no further than `floor`.
 fn earliest_free(locked: [Bool], floor: Size, start: Size) -> Size {
+  claim result <= start
+  claim every at in result..start { at < locked.size and not locked[at] }
+
   var at = start
   while at > floor and not locked[at - 1] { at -= 1 }
   at
@@ -113,10 +148,32 @@ pub fn Review.count(self, outcome: Outcome) -> Int {
 
 pub fn Review.changes(self) -> Int { @count(:replaced) + @count(:name_replaced) }
 
+spec fn is_repaired(finding: Finding, at: Int) -> Bool {
+  finding.repair is some(repair)
+    and (repair.full.start <= at < repair.full.end
+      or repair.name_only.start <= at < repair.name_only.end)
+}
+
 // What takes the place of one token.
 data Piece { gap: Text, text: Text }
 
 fn Review.pieces(self) -> List<Piece> {
+  // A locked token is unchanged, and so are the spaces and marks on both sides of it.
+  claim result.size == @locked.size
+  claim every at in 0..result.size {
+    if @locked[at] { result[at].text == @script.tokens[at].text }
+  }
+
+  claim every at in 0..result.size {
+    if @locked[at] or (at > 0 and @locked[at - 1]) { result[at].gap == @script.tokens[at].gap }
+  }
+
+  // Nothing changes but the approved mentions and their articles.
+  claim every at in 0..result.size {
+    result[at].text == @script.tokens[at].text
+      or any finding in @findings { is_approved(finding) and is_repaired(finding, at) }
+  }
+
   var pieces = @script.tokens.map(token => Piece { gap: token.gap, text: token.text })
   for finding in @findings {
     change = finding.chosen_edit() else continue
@@ -136,4 +193,29 @@ pub fn Review.rewritten(self) -> Text {
   }
 
   text + @script.tail
+}
+
+// The next two say what the claims above come to, for any text and whatever its owner decides.
+pub proof fn marked_passages_stay(text: Str, target: Target, choices: Choices, at: Size) {
+  claim if review(text, target, choices) returns found {
+    if found.script.tokens.get(at) is some(token) and token.zone is :quotation | :history {
+      found.pieces()[at] == Piece { gap: token.gap, text: token.text }
+    }
+  }
+}
+
+pub proof fn protected_names_stay(
+  text: Str,
+  target: Target,
+  choices: Choices,
+  name: phrases.Phrase,
+  start: Size,
+  at: Size,
+) {
+  require target.protected.has(name), start <= at < start + name.size
+  claim if review(text, target, choices) returns found {
+    if phrases.is_written_at(found.script.tokens, start, name) {
+      found.pieces()[at].text == found.script.tokens[at].text
+    }
+  }
 }

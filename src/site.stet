@@ -15,6 +15,8 @@ pub data Scheduled { id: Text, rename: Rename }
 pub data Calendar { now: Moment, started: List<Scheduled>, waiting: Scheduled? }
 
 pub fn calendar(state: State, now: Moment) -> Calendar {
+  claim every entry in result.started { entry.rename.starts is some(starts) and starts <= now }
+
   all = scheduled(state)
   Calendar {
     now,
@@ -79,6 +81,13 @@ pub fn Obstacle.refusal(self) -> error.Error {
 
 // Returns what a rename makes of this text, or none if it changes nothing.
 pub fn renamed_edition(text: Str, sought: Target, decided: reviews.Choices) -> Edition? {
+  claim if succeeds {
+    every finding in reviews.review(text, sought, decided).findings {
+      finding.mention.class.handling is not :to_reword
+        and (finding.mention.class.handling is not :doubtful or finding.choice is not none)
+    }
+  }
+
   review = reviews.review(text, sought, decided)
   if review.count(:unsettled) > 0 { fail Obstacle.unsettled }
   if review.changes() == 0 { return none }

@@ -16,6 +16,9 @@ pub type Stage = draft | scheduled | transition | complete
 pub fn Rename.ends(self) -> Moment? { (try @starts) + 24h * @transition_days }
 
 pub fn Rename.stage(self, now: Moment) -> Stage {
+  claim (result is :transition)
+    == (@starts is some(starts) and @ends() is some(ends) and starts <= now < ends)
+
   starts = @starts else return :draft
   if now < starts {
     :scheduled
@@ -27,3 +30,8 @@ pub fn Rename.stage(self, now: Moment) -> Stage {
 }
 
 pub fn Rename.has_started(self, now: Moment) -> Bool { @stage(now) is :transition | :complete }
+
+// An old name doesn't come back, and nor does an explanation, just because time has passed.
+pub proof fn stages_only_advance(rename: Rename, earlier: Moment, later: Moment) {
+  claim if earlier <= later { Int(rename.stage(earlier)) <= Int(rename.stage(later)) }
+}
