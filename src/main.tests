@@ -1,6 +1,8 @@
 // These tests run the real server on a simulated network, disk and clock.
 import json
 import tasks
+import server/access_test { Customer }
+import server/request_search
 import server/scenarios { Reply, TestClient, anonymous, as_user, day, kill, start, wait }
 
 fn with_server(scenario: fn()) {
@@ -482,4 +484,109 @@ test "a program's first name finds its third" with scenarios {
     expect found_slugs("red pay") == ["rates"]
     expect anonymous().get("/search?q=red+pay").int_at("renamed.size") == 2
   })
+}
+
+// `only: []` injects no faults, and just varies the order of the server's tasks.
+test "a page that's published while a rename is being scheduled isn't missed" with scenarios {
+  with_team(team => {
+    team.add("rates", "Get Child Benefit.")
+    _ = save_draft(team.olga, "rates", 1, "Claim Child Benefit.")
+    path = "{team.propose()}/schedule"
+    replies = simulate(only: [], () => tasks.map_index(2, task => {
+      if task == 0 { team.pat.put(path, in_two_days) } else { publish(team.olga, "rates", 2) }
+    }))
+
+    expect replies[1].status() == 204
+    if replies[0].status() != 200 {
+      expect replies[0].text_at("error") == "site_changed"
+      expect team.pat.put(path, in_two_days).status() == 200
+    }
+
+    wait(32 * day)
+    expect public_text("rates") == "Claim Early Years Support."
+  })
+}
+
+test "whatever fails, a rename reaches all of its pages or none" with scenarios {
+  with_team(team => {
+    for slug in ["one", "two"] { team.add(slug, "Get Child Benefit.") }
+    path = "{team.propose()}/schedule"
+    publisher = team.pat.with_header("idempotency-key", "k")
+    reply = simulate(() => publisher.put(path, at_once))
+    expect public_text("one") == public_text("two")
+    if reply.end is :status(200) { expect public_text("one").contains("formerly called") }
+
+    // A publisher who got no reply tries again.
+    expect publisher.put(path, at_once).status() == 200
+    expect public_text("two") == "Get Early Years Support (formerly called Child Benefit)."
+  })
+}
+
+test "a rename that has started isn't undone when the clock is set back" with scenarios {
+  with_team(team => {
+    team.add("rates", "Get Child Benefit.")
+    path = "{team.propose()}/schedule"
+    expect simulate(replay: "jump_back(date, 1)", () => team.pat.put(path, at_once)).status() == 200
+    expect public_text("rates") == "Get Early Years Support (formerly called Child Benefit)."
+    expect team.pat.delete(path).text_at("error") == "not_waiting"
+  })
+}
+
+// Hires someone for each role, and takes a rename through every route. The next two tests find the
+// routes by themselves, and copy these requests.
+fn set_up_office(name: Str) -> Customer {
+  ada = enter("/login", "ada")
+  (pat, ed) = (hire(ada, "{name}pat", "publisher"), hire(ada, "{name}ed", "editor"))
+  (owner_name, spare_name) = ("{name}olga", "{name}spare")
+  (olga, spare) = (hire(ada, owner_name, "owner"), hire(ada, spare_name, "publisher"))
+  team = Team { ada, pat, ed, olga, omar: spare }
+
+  slug = "{name}-rates"
+  _ = create(ed, slug, "Get {name} Pay, or any {name} pay.", owner: owner_name)
+  _ = pat.put("/documents/{slug}/owner", json.object().put("owner", owner_name).finish())
+  _ = publish(olga, slug, 1)
+  _ = save_draft(olga, slug, 1, "A draft by {name} about {name} Pay")
+  names = benefit_proposal.replace("Child Benefit", "{name} Pay")
+  rename = team.propose(names)
+  choices = json.object()
+    .put(team.mention_id(rename, slug, 0), "replace")
+    .put(team.mention_id(rename, slug, 1), "keep")
+  _ = olga.post(
+    "{rename}/documents/{slug}/decisions",
+    json.object().object("choices", choices).finish(),
+  )
+  _ = ed.put(rename, revised(names, 1))
+  _ = pat.put("{rename}/schedule", `{"revision":2,"starts":"2027-03-03T09:00:00Z"}`)
+  _ = pat.delete("{rename}/schedule")
+  _ = anonymous().get("/search?q=pay")
+
+  visitor = enter("/join", "{name}vic")
+  Customer {
+    people: [ada, pat, ed, olga],
+    refused: [
+      (visitor, "/documents/*"),
+      (visitor, "/renames/*"),
+      (olga, "POST PUT DELETE /renames/* except /renames/:id/documents/:slug/decisions"),
+      (olga, "POST /documents"),
+      (ed, "/renames/:id/schedule"),
+      (ed, "/documents/:slug/owner"),
+      (ed, "DELETE /documents/:slug"),
+      (pat, "/members/*"),
+    ],
+  }
+}
+
+// There's one site, so all of the staff share everything, and published pages are for anyone.
+test "each route refuses those whose role is too low" with scenarios {
+  set_time_limit(5m)
+  access_test.run(with_server, set_up_office, [
+    :shared("/*"),
+    :shared_reply("GET /pages/:slug"),
+    :shared_reply("GET /search"),
+  ])
+}
+
+test "no sequence of requests breaks a rule" (seed: request_search.Seed) with scenarios {
+  set_time_limit(5m)
+  request_search.run(with_server, seed, set_up_office)
 }

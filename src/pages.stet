@@ -6,16 +6,16 @@ import ./explanations { Transition }
 import ./markup
 import ./mentions { Target }
 import ./reviews
-import ./site { Scheduled }
+import ./site { Calendar, Scheduled }
 import ./state { State }
 
 pub data Page { slug: Text, title: Text?, text: Text }
 pub Page is Json { writes_null = true }
 
-// Returns the page as it's read at `now`. It fails with 404 unless it's a published page.
-pub fn page_at(state: State, slug: Str, now: Moment) -> Page {
+// Returns the page as it's read at that time. It fails with 404 unless it's a published page.
+pub fn page_at(state: State, slug: Str, clock: Moment) -> Page {
   if state.document(slug).kind is not :page { fail error.not_found() }
-  started = site.calendar(state, now).started
+  Calendar { now, started, .. } = site.calendar(state, clock)
   edition = error.found(site.edition(state, started, slug))
   text = expand(edition.text, included => {
     (site.edition(state, started, included) else panic("included text is published")).text
@@ -33,7 +33,8 @@ pub fn page_at(state: State, slug: Str, now: Moment) -> Page {
 
 // Returns the page as it would be read at the start of a rename's transition, or else at its end. A
 // rename that's still a draft is tried on a copy of the State, with unsettled mentions left alone.
-pub fn preview(state: State, id: Str, slug: Str, now: Moment, is_complete: Bool) -> Page {
+pub fn preview(state: State, id: Str, slug: Str, clock: Moment, is_complete: Bool) -> Page {
+  now = state.time(clock)
   var trial = copy state, rename = state.rename(id)
   if rename.has_started(now) {
     fail error.conflict("the rename has started", code: "started")

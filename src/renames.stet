@@ -71,11 +71,14 @@ data Listing is Json { renames: List<RenameView> }
 
 fn list(_: Staff) -> Listing {
   state = database.state()
-  now = Clock.now()
+  now = state.time(Clock.now())
   Listing { renames: state.renames.all().map(row => view(row.key(), row.value(), now)) }
 }
 
-fn show(_: Staff, id: Str) -> RenameView { view(id, database.state().rename(id), Clock.now()) }
+fn show(_: Staff, id: Str) -> RenameView {
+  state = database.state()
+  view(id, state.rename(id), state.time(Clock.now()))
+}
 
 fn revise(editor: Editor, request: Request, id: Str, proposal: Proposal) -> Response {
   seen = error.check_field("revision", proposal.revision, "is needed")

@@ -35,17 +35,18 @@ data Plan { version: Int, editions: List<(Text, Edition)> = [], refusal: error.E
 fn schedule(publisher: Publisher, request: Request, id: Str, wanted: Schedule) -> Response {
   plan = database.read(request, state => Frozen.of(plan_for(state, id)))
   database.write(request, publisher.caller, (state, tx) => {
+    now = state.time(tx.now)
     draft = state.rename(id)
     check_revision(draft.revision, wanted.revision)
     renames.check_is_draft(draft)
-    starts = wanted.starts else tx.now
+    starts = wanted.starts else now
     error.check(
-      tx.now <= starts <= tx.now + 24h * max_notice_days,
+      now <= starts <= now + 24h * max_notice_days,
       "the start has to be in the next {max_notice_days} days",
       code: "bad_start",
     )
 
-    check_calendar(state, draft.names, starts, tx.now)
+    check_calendar(state, draft.names, starts, now)
     if plan.version != state.version {
       fail error.conflict("the site changed meanwhile, so try again", code: "site_changed")
     }
@@ -54,7 +55,7 @@ fn schedule(publisher: Publisher, request: Request, id: Str, wanted: Schedule) -
     for (slug, edition) in plan.editions { state.renamed.put((id, slug), edition) }
     rename = Rename { ..draft, starts }
     state.renames.put(id, rename)
-    http.json_of(200, renames.view(id, rename, tx.now))
+    http.json_of(200, renames.view(id, rename, now))
   })
 }
 
@@ -99,7 +100,7 @@ fn check_calendar(state: State, names: Names, starts: Moment, now: Moment) {
 fn call_off(publisher: Publisher, request: Request, id: Str) -> Response {
   database.write(request, publisher.caller, (state, tx) => {
     rename = state.rename(id)
-    if rename.stage(tx.now) is not :scheduled {
+    if rename.stage(state.time(tx.now)) is not :scheduled {
       fail error.conflict("the rename isn't waiting to start", code: "not_waiting")
     }
 

@@ -14,9 +14,12 @@ pub data Scheduled { id: Text, rename: Rename }
 // `started` is in the order that they started.
 pub data Calendar { now: Moment, started: List<Scheduled>, waiting: Scheduled? }
 
-pub fn calendar(state: State, now: Moment) -> Calendar {
-  claim every entry in result.started { entry.rename.starts is some(starts) and starts <= now }
+pub fn calendar(state: State, clock: Moment) -> Calendar {
+  claim every entry in result.started {
+    entry.rename.starts is some(starts) and starts <= state.time(clock)
+  }
 
+  now = state.time(clock)
   all = scheduled(state)
   Calendar {
     now,

@@ -50,11 +50,18 @@ pub type State {
 
   // Goes up whenever a published text, a rename or a decision changes.
   pub readonly version: Int = 0,
+
+  // The start of the last rename that a change has seen start.
+  last_start: Moment = Moment.epoch(),
 }
 
 pub State is store.Tables
 
 pub const database = saved_state.Database<State>.new()
+
+// The time that decides each rename's stage. If the machine's clock is set back, this doesn't go
+// back past a start that saved data may rely on.
+pub fn State.time(self, clock: Moment) -> Moment { max(clock, @last_start) }
 
 // These two fail with 404 if there's no such row.
 pub fn State.document(self, slug: Str) -> Document { error.found(@documents.get(slug)) }
@@ -82,7 +89,13 @@ fn State.is_owner(self, tx: Tx, slug: Str) -> Bool {
 pub State is saved_state.Stored {
   keeps_members = true
 
-  fn add_to_change(before: State, edit after: State, edit _tx: Tx) {
+  fn add_to_change(before: State, edit after: State, edit tx: Tx) {
+    for rename in after.renames.all().values() {
+      if rename.starts is some(starts) and after.last_start < starts <= tx.now {
+        after.last_start = starts
+      }
+    }
+
     is_same = after.published.all_changes(before.published, (_, _, _) => false)
       and after.renames.all_changes(before.renames, (_, _, _) => false)
       and after.decisions.all_changes(before.decisions, (_, _, _) => false)
@@ -91,8 +104,9 @@ pub State is saved_state.Stored {
 
   fn rules(before: State, after: State, edit tx: Tx) {
     // A new table won't compile until it's listed here.
-    State { documents, published, renames, decisions, renamed, version: _ } = after
+    State { documents, published, renames, decisions, renamed, version: _, last_start: _ } = after
 
+    time = before.time(tx.now)
     is_editor = roles.acts_as(tx, :editor)
     is_publisher = roles.acts_as(tx, :publisher)
     tx.guard_rule(
@@ -140,13 +154,13 @@ pub State is saved_state.Stored {
 
     tx.guard_rule(
       "a rename that has started never changes",
-      renames.all_old_rows(before.renames, rename => not rename.has_started(tx.now)),
+      renames.all_old_rows(before.renames, rename => not rename.has_started(time)),
     )
 
     tx.guard_rule(
       "renamed text is only saved ahead of its rename's start",
       renamed.all_changes(before.renamed, ((id, _), _, now) => {
-        now is none or (renames.get(id)?.starts is some(starts) and tx.now <= starts)
+        now is none or (renames.get(id)?.starts is some(starts) and time <= starts)
       }),
     )
 
