@@ -1,0 +1,80 @@
+// Renames a full site on the built server, with real sockets and files: 2,000 documents of the
+// longest size, 900 of which mention the program. Tests of behavior are in src/main.tests.
+import exec
+import json { Json }
+import settings
+import web
+
+const documents = 2_000
+const documents_to_change = 900
+const longest_text = 50_000
+
+data Login is Json { token: Text }
+data Created is Json { id: Text }
+data Report is Json { unsettled: Int }
+data Page is Json { text: Text }
+data Results is Json { total: Int }
+
+const proposal =
+  `{"old_name":{"full":"Child Benefit"},"new_name":{"full":"Aid for Kids"},"transition_days":30}`
+
+// Starts the server, and waits until it says that it's ready.
+fn start() -> exec.Child {
+  program = settings.program("PROGRAM") else panic("PROGRAM isn't set")
+  options = exec.Start {
+    output: :pipe,
+    error: :inherit,
+    settings: [
+      exec.EnvVar { name: "ADMIN_NAME", value: "ada" },
+      exec.EnvVar { name: "ADMIN_PASSWORD", value: "a long password" },
+    ],
+    overrides: exec.any_environment(),
+  }
+
+  :started(server) = exec.start(program, options) else panic("the server didn't start")
+  if Exec.stream(server, :output)?.next() is none { panic("the server didn't start") }
+  server
+}
+
+// A text of the longest size, whose paragraphs each have this sentence and a quotation.
+fn long_text(sentence: Str) -> Text {
+  paragraph =
+    "{sentence} {"We pay it every four weeks. ".repeat(10)}[quote]Child Benefit[/quote]\n\n"
+  paragraph.repeat(longest_text / paragraph.size).pad_end(longest_text, '.')
+}
+
+fn send(api: web.Client, method: Str, path: Url, body: Str) {
+  _ = api.request(path, web.Request { method, body: :bytes("application/json", body.bytes) })
+}
+
+fn main() {
+  url = settings.url("URL") else panic("URL isn't set")
+  var api = web.Client { site: web.site(url), timeout: 120s }, server = start()
+  token = api.post_json<Login>("/login", `{"name":"ada","password":"a long password"}`).token
+  api.auth = web.bearer_from_secret(copy token, url)
+
+  (changing, steady) = (long_text("Make a Child Benefit claim."), long_text("Make a claim."))
+  for number in 0..documents {
+    text = if number < documents_to_change { changing } else { steady }
+    document = json.object().put("slug", "p{number}").put("owner", "ada").put("text", text)
+    send(api, "POST", "/documents", document.finish())
+    send(api, "POST", "/documents/p{number}/publish", `{"revision":1}`)
+  }
+
+  id = api.post_json<Created>("/renames", proposal).id
+  if api.get_json<Report>("/renames/{id}/documents").unsettled != 0 { panic("there are doubts") }
+  send(api, "PUT", "/renames/{id}/schedule", `{"revision":1}`)
+
+  // The rename is really on the disk.
+  _ = exec.stop(server, :kill, 0s)
+  server = start()
+  renamed = changing.replace("a Child Benefit claim", "an Aid for Kids claim")
+  explained = "Make an Aid for Kids (formerly called Child Benefit){renamed.trim_prefix("Make an Aid for Kids")}"
+  if api.get_json<Page>("/pages/p0").text != explained { panic("a page wasn't renamed") }
+  if api.get_json<Page>("/pages/p1999").text != steady { panic("a page was changed") }
+  if api.get_json<Results>("/search?q=aid+kids").total != documents_to_change {
+    panic("some pages weren't renamed")
+  }
+
+  if exec.stop(server, :term, 10s) is not :exited(0) { panic("the server didn't stop cleanly") }
+}
