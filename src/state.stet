@@ -48,7 +48,7 @@ pub type State {
   // What each scheduled rename makes of the documents that it changes, by the same key.
   pub renamed: store.Table<(Text, Text), Edition> = store.Table(),
 
-  // Goes up whenever a published text, a rename or a decision changes.
+  // Goes up whenever a published or renamed text, a rename or a decision changes.
   pub readonly version: Int = 0,
 
   // The start of the last rename that a change has seen start.
@@ -86,6 +86,13 @@ fn State.is_owner(self, tx: Tx, slug: Str) -> Bool {
   @documents.get(slug) is some(document) and document.owner == tx.user_id
 }
 
+fn State.is_same_version(self, before: State) -> Bool {
+  @published.all_changes(before.published, (_, _, _) => false)
+    and @renamed.all_changes(before.renamed, (_, _, _) => false)
+    and @renames.all_changes(before.renames, (_, _, _) => false)
+    and @decisions.all_changes(before.decisions, (_, _, _) => false)
+}
+
 pub State is saved_state.Stored {
   keeps_members = true
 
@@ -96,10 +103,7 @@ pub State is saved_state.Stored {
       }
     }
 
-    is_same = after.published.all_changes(before.published, (_, _, _) => false)
-      and after.renames.all_changes(before.renames, (_, _, _) => false)
-      and after.decisions.all_changes(before.decisions, (_, _, _) => false)
-    if not is_same { after.version += 1 }
+    if not after.is_same_version(before) { after.version += 1 }
   }
 
   fn rules(before: State, after: State, edit tx: Tx) {

@@ -94,3 +94,13 @@ test "renamed text is only saved ahead of its rename's start" {
   key = (each("started", "missing"), "rates")
   expect not is_allowed("ada", :admin, state => state.renamed.put(key, Edition("Hello")))
 }
+
+// That's all that changes when an owner publishes the text that they had before a rename.
+test "dropping a renamed text moves the version on" {
+  var before = State {}
+  before.renamed.put(("started", "rates"), Edition("Hello"))
+  var after = copy before
+  expect after.is_same_version(before)
+  after.renamed.remove(("started", "rates"))
+  expect not after.is_same_version(before)
+}
