@@ -22,3 +22,32 @@
 6. Once a rename has started, a later draft can't bring the old name back unless its owner chooses
    to keep it.
 7. Someone who searches for the old name still finds the renamed pages.
+
+## Other rules
+- A name matches whole words, whatever its capitals, spacing, line wrapping or style of apostrophe.
+  An abbreviation needs its capitals. Nothing inside a web address is a mention.
+- A mention that only partly overlaps a protected name is protected too. So is one inside the new
+  name, or inside a name that a later rename brought in.
+- A decision lasts until its paragraph, the heading above it, or the old or new name is edited.
+  Identical paragraphs under one heading share their decisions.
+- Shared text has its own owner, whose decisions apply to every page that includes it.
+- The first suitable place is the first use of the full new name that's outside headings, brackets,
+  quotation marks and marked passages, and isn't possessive, joined to a word or part of a longer
+  name. A page that has none gets a sentence of its own, under its title.
+- During the transition, a page that uses the new name is explained even if it was never changed.
+- An author's explanation is recognized by words such as "formerly" or "used to be called" just before
+  the old name. Any other sentence that has both names is left to its owner.
+- While a rename waits to start, a draft may use the old name, but its doubtful mentions have to be
+  settled before it's published. The waiting rename then applies to it.
+- Two renames that share a name can't be in transition together. One that has started can't be edited
+  or called off, but another can reverse it.
+- If the machine's clock is set back, a rename stays started, provided that anything has been saved
+  since it did.
+- A search by an old name works for good, and names its replacement once the rename has started.
+  Pages whose titles match come first.
+- Only a document's current text and draft can be read. There's no history of revisions.
+- An admin can't change their own role. Members aren't deleted, but can be made visitors.
+- The limits are 2,000 documents of 50,000 bytes, before and after renaming; 10 includes on a page,
+  and none in shared text; 100 renames, each with 100 protected names; 120 bytes in a name; 3,650
+  days of notice and of transition; and 30 words in a search. One rename may save 50 MB of text,
+  counting its word lists for searching.
