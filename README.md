@@ -68,7 +68,9 @@ all but visitors. `revision` is the one that you last read, and a stale one gets
 | `DELETE /renames/:id/schedule` | publisher | Calls it off before it starts |
 
 A name has `full`, and may have `abbreviation` and `takes_the` (as in "the Family Grant"). "A" or "an"
-is guessed from the spelling, unless you give `article` or `abbreviation_article`.
+is guessed from the spelling, unless you give `article` or `abbreviation_article`. It may also have
+`plural`, true or false. Without that, it's plural if its full form ends in "s" but not in "ss" or
+"us", whatever its capitals. An abbreviation has its name's number.
 
 | A mention's class | What happens |
 |-|-|

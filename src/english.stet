@@ -57,6 +57,11 @@ pub fn title_case(text: Str) -> Text {
   capitalized(words.join(" "))
 }
 
+pub fn looks_plural(name: Str) -> Bool {
+  lower = name.lower_ascii()
+  lower.ends_with("s") and not lower.ends_with("ss") and not lower.ends_with("us")
+}
+
 pub fn plural_of(name: Str, is_abbreviation: Bool) -> Text {
   lower = name.lower_ascii()
   if not name.bytes[name.size - 1].is_letter() { return name }

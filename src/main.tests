@@ -200,6 +200,17 @@ test "editors draft, revise and delete a rename" with scenarios {
   })
 }
 
+test "a name's plural is true or false, and is saved with it" with scenarios {
+  with_team(team => {
+    given = benefit_proposal.replace(`"EYS"`, `"EYS", "plural": true`)
+    expect team.ed.post("/renames", given.replace("true", `"yes"`)).status() == 400
+    rename = team.propose(given)
+    kill()
+    start([])
+    expect team.olga.get(rename).json_at("new_name.plural") == "true"
+  })
+}
+
 test "mentions are classified, and only their owner settles the doubtful ones" with scenarios {
   with_team(team => {
     team.add("rates", "Make a Child Benefit claim at the Child Benefit Office. Child Benefit Act")

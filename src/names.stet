@@ -2,6 +2,7 @@
 import json { Json }
 import unicode
 import ./articles { Article }
+import ./english
 import ./phrases { Phrase, phrase_of }
 
 pub type Wording = Text
@@ -22,13 +23,14 @@ fn is_wording(text: Str) -> Bool {
 }
 
 // `takes_the` is for a name that stands as "the Family Grant", and not as "Child Benefit". The
-// articles are only needed where the spelling misleads, since they're guessed from it.
+// articles and `plural` are only needed where the spelling misleads, since they're guessed from it.
 pub data Name is Json {
   full: Wording,
   abbreviation: Wording? = none,
   takes_the: Bool = false,
   article: Article? = none,
   abbreviation_article: Article? = none,
+  plural: Bool? = none,
 }
 
 pub type ProtectedNames = List<Wording> where it.size <= 100
@@ -47,6 +49,9 @@ pub fn Name.article_for(self, is_abbreviation: Bool) -> Article {
   given = if is_abbreviation { @abbreviation_article } else { @article }
   given else articles.guess(@wording(is_abbreviation))
 }
+
+// An abbreviation has its name's number.
+pub fn Name.is_plural(self) -> Bool { @plural else english.looks_plural(@full) }
 
 pub fn Name.phrases(self) -> List<Phrase> {
   var found: List<Phrase> = [phrase_of(@full)]
@@ -75,6 +80,8 @@ pub fn Names.problem(self) -> Literal? {
 
   none
 }
+
+pub fn Names.changes_number(self) -> Bool { @old_name.is_plural() != @new_name.is_plural() }
 
 pub fn Names.shares_a_name_with(self, other: Names) -> Bool {
   others = [phrase_of(other.old_name.full), phrase_of(other.new_name.full)]

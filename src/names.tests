@@ -14,3 +14,15 @@ test "names that contradict each other are refused" {
   expect Names { ..names, protected_names: [each("Benefit", "child benefit", "CB")] }.problem()
     is not none
 }
+
+test "a name's number comes from the end of its full form, unless the editors give it" {
+  expect Name {
+    full: each("Tax Credits", "TAX CREDITS", "Aid for Kids"),
+    abbreviation: "TC",
+  }.is_plural()
+
+  singular = each("Child Benefit", "Fair Access", "FAIR ACCESS", "Work Bonus", "Pension PLUS")
+  expect not Name { full: singular, abbreviation: "EYS" }.is_plural()
+  expect not Name { full: "Aid for Kids", plural: false }.is_plural()
+  expect Name { full: "Looked-after Children", plural: true }.is_plural()
+}

@@ -1,6 +1,7 @@
 // Decides what a rename does to each mention in one text, and rewrites the text to match.
 import codec
 import sha256
+import ./english
 import ./grammar { Edit, Repair }
 import ./markup { Script, Token }
 import ./mentions { Class, Handling, Mention, Target }
@@ -136,8 +137,10 @@ fn mention_ids(script: Script, found: [Mention], target: Target) -> List<Text> {
   ids
 }
 
+// Decisions are saved under ids that are made from this, so a saved name's must never change.
 fn identity(name: Name) -> Text {
-  "[{name.full}][{name.abbreviation else ""}][{name.takes_the}]"
+  number = if name.is_plural() == english.looks_plural(name.full) { "" } else { "[other number]" }
+  "[{name.full}][{name.abbreviation else ""}][{name.takes_the}]{number}"
 }
 
 fn digest(text: Str) -> Text { codec.hex(sha256.sha256(text)[..10]) }

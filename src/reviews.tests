@@ -38,6 +38,15 @@ test "a mention keeps its id until its block, its heading or the names change" {
   expect review("# One\nGet CB", Target(names), Choices()).findings[0].id != id
 }
 
+test "a mention's id changes with a name's number, and is otherwise as it was saved" {
+  saved = "92339d582c2e9123123d-1"
+  var names = benefit_names()
+  names.new_name.plural = each(none, false)
+  expect review("# One\nGet CB", Target(names), Choices()).findings[0].id == saved
+  names.new_name.plural = true
+  expect review("# One\nGet CB", Target(names), Choices()).findings[0].id != saved
+}
+
 // Counts a name that may have any spaces and marks between its words, but no break of a paragraph.
 fn occurrences(text: Str, name: Str) -> Int {
   var plain = text.replace("\n\n", " | ").replace("\n#", " | ").lower_ascii()
