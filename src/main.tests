@@ -451,6 +451,87 @@ test "a preview shows what the public will read at each stage" with scenarios {
   })
 }
 
+fn Team.propose_credit(self) -> Text { @propose(proposal("Tax Credits", "Universal Credit")) }
+
+fn Team.classes(self, rename: Str, slug: Str) -> List<Text> {
+  found = @olga.get("{rename}/documents/{slug}")
+  List.filled_by(found.int_at("mentions.size"), at => found.text_at("mentions.{at}.class"))
+}
+
+test "a change of number holds up a rename until the sentence is reworded" with scenarios {
+  with_team(team => {
+    team.add("rates", "Tax Credits are paid monthly.")
+    rename = team.propose_credit()
+    expect team.classes(rename, "rates") == ["unclear_number"]
+    expect team.ed.get("{rename}/documents").int_at("unsettled") == 1
+    refused = team.pat.put("{rename}/schedule", at_once)
+    expect refused.status() == 409 and refused.text_at("error") == "unsettled"
+
+    _ = save_draft(team.olga, "rates", 1, "Payments of Tax Credits are monthly.")
+    expect publish(team.olga, "rates", 2).status() == 204
+    expect team.pat.put("{rename}/schedule", at_once).status() == 200
+  })
+}
+
+test "a change of number is doubted in headings too, and other classes come first" with scenarios {
+  with_team(team => {
+    team.add("what", "# What are Tax Credits?\n\nThese Tax Credits stop in April.")
+    team.add("past", "[quote]Tax Credits are late.[/quote] In 2019 Tax Credits were cut.")
+    rename = team.propose_credit()
+    expect team.classes(rename, "what") == ["unclear_number", "unclear_number"]
+    expect team.classes(rename, "past") == ["quotation", "maybe_history"]
+  })
+}
+
+test "a change of number is made in safe places, and where the owner says so" with scenarios {
+  with_team(team => {
+    team.add(
+      "apply",
+      "# Tax Credits\n\nApply for Tax Credits. Make a Tax Credits claim.\n\n- Tax Credits",
+    )
+    team.add("get", "You can get Tax Credits.")
+    rename = team.propose_credit()
+    expect team.classes(rename, "apply") == ["current", "current", "current", "current"]
+    expect team.classes(rename, "get") == ["unclear_number"]
+    _ = decide(team.olga, rename, "get", team.mention_id(rename, "get", 0), "replace")
+    expect team.pat.put("{rename}/schedule", at_once).status() == 200
+
+    explained = "Universal Credit (formerly called Tax Credits)"
+    expect public_text("apply")
+      == "# Universal Credit\n\nApply for {explained}. Make a Universal Credit claim.\n\n- Universal Credit"
+    expect public_text("get") == "You can get {explained}."
+  })
+}
+
+test "a plural new name is doubted too, unless the editors call it singular" with scenarios {
+  with_team(team => {
+    team.add("rates", "Child Benefit is paid weekly.")
+    expect team.classes(team.propose(proposal("Child Benefit", "Family Payments")), "rates")
+      == ["unclear_number"]
+
+    rename = team.propose(
+      proposal("Child Benefit", "Aid for Kids").replace(`Kids"`, `Kids","plural":false`)
+    )
+    expect team.classes(rename, "rates") == ["current"]
+    expect team.pat.put("{rename}/schedule", at_once).status() == 200
+    expect public_text("rates") == "Aid for Kids (formerly called Child Benefit) is paid weekly."
+  })
+}
+
+test "the check of a later draft suggests no change of number" with scenarios {
+  with_team(team => {
+    expect team.pat.put("{team.propose_credit()}/schedule", at_once).status() == 200
+    _ = create(team.ed, "tax", "Tax Credits are taxed.")
+    refused = publish(team.olga, "tax", 1)
+    expect refused.status() == 409 and refused.text_at("error") == "old_wording"
+
+    checked = team.olga.get("/documents/tax/check")
+    expect not checked.contains("suggestion")
+    expect checked.int_at("problems.size") == 1
+    expect checked.text_at("problems.0.mention.class") == "unclear_number"
+  })
+}
+
 fn found_slugs(query: Str) -> List<Text> {
   found = anonymous().get("/search?q={query.percent_encode()}")
   List.filled_by(found.int_at("pages.size"), at => found.text_at("pages.{at}.slug"))
