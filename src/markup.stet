@@ -19,6 +19,7 @@ pub data Token {
   is_word: Bool,
   zone: Zone,
   in_heading: Bool,
+  in_item: Bool,
   starts_block: Bool,  // A block is a heading, a paragraph or an item of a list.
 }
 
@@ -94,6 +95,7 @@ type Reader {
   line: Int = 1,
   line_is_blank: Bool = true,
   in_heading: Bool = false,
+  in_item: Bool = false,
   starts_block: Bool = true,
   open: List<OpenMark> = [],
   tokens: List<Token> = [],
@@ -111,6 +113,7 @@ fn Reader.step(edit self) {
   is_first_on_line = replace(edit @line_is_blank, false)
   if is_first_on_line and block_prefix_size(rest) is some(prefix_size) {
     @in_heading = char == '#'
+    @in_item = not @in_heading
     @starts_block = true
     @at += prefix_size
   } else if rest.starts_with(include_prefix) {
@@ -131,6 +134,7 @@ fn Reader.zone(self) -> Zone { @open.first()?.zone else :prose }
 
 fn Reader.end_line(edit self) {
   if @line_is_blank or @in_heading { @starts_block = true }
+  if @line_is_blank { @in_item = false }
   @line += 1
   @line_is_blank = true
   @in_heading = false
@@ -168,6 +172,7 @@ fn Reader.add_token(edit self, size: Int, is_word: Bool, zone: Zone) {
     is_word,
     zone,
     in_heading: @in_heading,
+    in_item: @in_item,
     starts_block: @starts_block,
   })
 

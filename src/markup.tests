@@ -22,6 +22,11 @@ test "headings, blank lines and bullets start blocks, and a wrapped line doesn't
   expect tokens.filter(token => token.in_heading).map(token => token.key) == ["a", "b"]
 }
 
+test "an item runs over wrapped lines, up to a blank line or a heading" {
+  tokens = parse("a\n- b\nc\n\nd\n* e\n# f\ng\n- \n\nh").tokens
+  expect tokens.filter(token => token.in_item).map(token => token.key) == ["b", "c", "e"]
+}
+
 test "marks that don't pair up are refused, with their line" {
   expect parse("a\n[quote]b\nc") fails Malformed { line: 2, fault: :unclosed }
   expect parse("[quote]a[/history]") fails Malformed { line: 1, fault: :unopened }

@@ -66,6 +66,24 @@ spec fn is_harmless(finding: Finding, locked: [Bool]) -> Bool {
   }
 }
 
+// The whole of a heading or an item, or directly after one of these words.
+spec fn is_in_safe_place(tokens: [Token], start: Int, end: Int) -> Bool {
+  0 <= start < end <= tokens.size
+    and if tokens[start].starts_block {
+      (tokens[start].in_heading or tokens[start].in_item)
+        and (end == tokens.size or tokens[end].starts_block)
+    } else {
+      start > 0
+        and tokens[start - 1].key is "a" | "an" | "about" | "for" | "from" | "in" | "into" | "of"
+          | "on" | "to" | "with" | "without"
+    }
+}
+
+spec fn is_safe_or_chosen(finding: Finding, tokens: [Token]) -> Bool {
+  is_in_safe_place(tokens, finding.mention.start, finding.mention.end)
+    or finding.choice is :replace | :replace_name_only
+}
+
 pub type Review {
   pub readonly script: Script,
   locked: List<Bool>,
@@ -77,6 +95,11 @@ pub type Review {
 pub fn review(text: Str, target: Target, choices: Choices) -> Review {
   from text
   claim phrases.covers(result.locked, result.script.tokens, target.protected)
+  claim if target.names.changes_number() {
+    every finding in result.findings {
+      if is_approved(finding) { is_safe_or_chosen(finding, result.script.tokens) }
+    }
+  }
 
   script = markup.reparse(text)
   tokens = script.tokens[..]
@@ -198,7 +221,7 @@ pub fn Review.rewritten(self) -> Text {
   text + @script.tail
 }
 
-// The next two say what the claims above come to, for any text and whatever its owner decides.
+// The next three say what the claims above come to, for any text and whatever its owner decides.
 pub proof fn marked_passages_stay(text: Str, target: Target, choices: Choices, at: Size) {
   claim if review(text, target, choices) returns found {
     if found.script.tokens.get(at) is some(token) and token.zone is :quotation | :history {
@@ -219,6 +242,22 @@ pub proof fn protected_names_stay(
   claim if review(text, target, choices) returns found {
     if phrases.is_written_at(found.script.tokens, start, name) {
       found.pieces()[at].text == found.script.tokens[at].text
+    }
+  }
+}
+
+pub proof fn number_changes_only_safely_or_by_choice(
+  text: Str,
+  target: Target,
+  choices: Choices,
+  at: Size,
+) {
+  require target.names.old_name.is_plural() != target.names.new_name.is_plural()
+  claim if review(text, target, choices) returns found {
+    if at < found.script.tokens.size and found.pieces()[at].text != found.script.tokens[at].text {
+      any finding in found.findings {
+        is_repaired(finding, at) and is_safe_or_chosen(finding, found.script.tokens)
+      }
     }
   }
 }

@@ -76,3 +76,70 @@ test "once every mention is replaced, only locked ones are left" (stretches: Lis
   after = rewrite_all(text_of(stretches), :replace)
   expect undecided(after).findings.all(it => it.mention.class.handling is :never_changed)
 }
+
+// A block that has one mention, which nothing but a change of number would put in doubt.
+data Block { opening: Opening, lead: Lead, ending: Ending }
+
+table Opening | source: Str | is_label: Bool {
+  paragraph   | "\n\n"      | false
+  heading     | "\n## "     | true
+  dash        | "\n- "      | true
+  star        | "\n\n* "    | true
+}
+
+type Lead = nothing | safe_word(SafeWord) | other(OtherLead)
+type SafeWord = Int where 0 <= it < 12
+
+table OtherLead | source: Str {
+  verb          | "What are "
+  determiner    | "These "
+  preposition   | "paid by "
+  farther_off   | "for all "
+  last_sentence | "Sign in. "
+  punctuation   | "what it's for: "
+  compound      | "our add-on "
+  longer_word   | "a form "
+}
+
+table Ending | source: Str {
+  nothing    | ""
+  stop       | "."
+  verb       | " are paid"
+  safe_word  | " to apply for"
+}
+
+fn Block.text(self, name: Str) -> Text {
+  words = "a an About for from in into of on to WITH without".words().list()
+  lead: Text = match @lead {
+    :nothing => ""
+    :safe_word(at) => "{words[at]} "
+    :other(other) => other.source
+  }
+
+  "{@opening.source}{lead}{name}{@ending.source}"
+}
+
+fn Block.is_safe(self) -> Bool {
+  @lead is :safe_word(_) or (@opening.is_label and @lead is :nothing and @ending is :nothing)
+}
+
+test "a change of number is made unasked in the safe places, and only there" (
+  blocks: List<Block>,
+  was_plural: Bool,
+  is_plural: Bool,
+) {
+  old_name = if was_plural { "Tax Credits" } else { "Tax Credit" }
+  new_name = if is_plural { "Family Payments" } else { "Family Payment" }
+  names = plain_names(old_name, new_name)
+  text = blocks.map(block => block.text(old_name)).join("")
+  var unasked = ""
+  for block in blocks {
+    is_plain = was_plural == is_plural or block.is_safe()
+    unasked.add(block.text(if is_plain { new_name } else { old_name }))
+  }
+
+  // The only other change is that "an" becomes "a".
+  expect review(text, Target(names), Choices()).rewritten() == unasked.replace("an Fam", "a Fam")
+  expect rewrite_all(text, :replace, names)
+    == text.replace(old_name, new_name).replace("an Fam", "a Fam")
+}
