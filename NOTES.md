@@ -10,6 +10,9 @@
 - **Does the check of a later draft warn or refuse?** It refuses to publish, and suggests a text.
 - **Can several renames be under way?** Their transitions may overlap, but only one may be waiting
   to start, since the next would have to be reviewed against text that might still be called off.
+- **Is a mention in a safe place if punctuation is in the way?** We chose no, so a change of number
+  waits for the owner in "for **Tax Credits**", "- Tax Credits." and "add-on Tax Credits". A numbered
+  line isn't a list item.
 
 ## Rules that must always hold
 1. A quotation or a historical passage that I marked stays exactly as I wrote it.
@@ -22,6 +25,8 @@
 6. Once a rename has started, a later draft can't bring the old name back unless its owner chooses
    to keep it.
 7. Someone who searches for the old name still finds the renamed pages.
+8. When a rename changes a name's number, a mention outside the safe places that README.md lists
+   changes only if its owner says so.
 
 ## Other rules
 - A name matches whole words, whatever its capitals, spacing, line wrapping or style of apostrophe.
@@ -29,7 +34,7 @@
 - A mention that only partly overlaps a protected name is protected too. So is one inside the new
   name, or inside a name that a later rename brought in.
 - A decision lasts until its paragraph, the heading above it, or the old or new name is edited.
-  Identical paragraphs under one heading share their decisions.
+  That includes a change to its number. Identical paragraphs under one heading share their decisions.
 - Shared text has its own owner, whose decisions apply to every page that includes it.
 - The first suitable place is the first use of the full new name that's outside headings, brackets,
   quotation marks and marked passages, and isn't possessive, joined to a word or part of a longer

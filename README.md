@@ -76,8 +76,14 @@ is guessed from the spelling, unless you give `article` or `abbreviation_article
 |-|-|
 | `quotation`, `history`, `protected_name` | It never changes |
 | `current` | It's replaced, unless its owner keeps it |
-| `in_quotation_marks`, `beside_new_name`, `maybe_history`, `joined`, `maybe_longer_name`, `plural`, `other_spelling`, `lone_abbreviation`, `unclear_article` | Its owner chooses `keep`, `replace`, or `replace_name_only`, which leaves the article alone |
+| `in_quotation_marks`, `beside_new_name`, `maybe_history`, `joined`, `maybe_longer_name`, `plural`, `other_spelling`, `lone_abbreviation`, `unclear_article`, `unclear_number` | Its owner chooses `keep`, `replace`, or `replace_name_only`, which leaves the article alone |
 | `explanation` | It's an author's own "formerly called", and has to be reworded or marked as history |
+
+When just one of the old and new names is plural, a mention that would be `current` is
+`unclear_number`, and its owner settles it or rewords the sentence. It stays `current` in two safe
+places: as the whole of a heading or of a list item, and directly after one of these words in its
+sentence: a, an, about, for, from, in, into, of, on, to, with, without. Verbs are never changed. Words
+farther off, as in "about Tax Credits, which are…" or a later "They…", are neither repaired nor flagged.
 
 ## What's proved, and what's tested
 
@@ -86,15 +92,17 @@ These are proved, for every text and whatever its owner decides:
 - It changes no word of a protected name that the editors listed.
 - It changes a word only as part of replacing a mention that's plain and wasn't kept, or that its
   owner approved. No renamed text is made for publishing while a doubtful mention has no decision.
+- When just one of the names is plural, a mention outside the safe places changes only if its owner
+  chose to replace it.
 - A page that's known to have changed always gets an explanation, and that never goes directly after a
   word of a marked passage.
 - A rename doesn't count as started before its time, and its stages only advance as time does.
 
 Those proofs are about a text that's already been split into words. Splitting it, recognizing its
 marks and joining it up again are only tested, on examples and generated texts. So is that the
-explanation appears exactly once. Finding which pages changed, the classes, the grammar, the check of
-later drafts and the search are tested on examples. The classes and the grammar are rules of thumb
-for English, so read the preview.
+explanation appears exactly once, and that mentions in the safe places do change. Finding which pages
+changed, a name's number, the classes, the grammar, the check of later drafts and the search are
+tested on examples. The classes and the grammar are rules of thumb for English, so read the preview.
 
 Every change is checked as it's saved: only a document's owner settles its mentions, only a publisher
 schedules, and a rename that has started never changes. Tests of the whole server cover the stages,

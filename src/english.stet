@@ -38,6 +38,12 @@ pub fn is_common(key: Str) -> Bool {
     or key == "i"
 }
 
+// Whether a name after this word can be singular or plural, with no change to the words around it.
+pub fn precedes_either_number(key: Str) -> Bool {
+  key is "a" | "an" | "about" | "for" | "from" | "in" | "into" | "of" | "on" | "to" | "with"
+    | "without"
+}
+
 pub fn is_capitalized(word: Str) -> Bool {
   word.decode_char(0) is some((first, _)) and unicode.is_upper(first)
 }

@@ -52,6 +52,17 @@ pub fn repair(
   }
 }
 
+// Whether a mention is in a place that takes a singular or a plural name alike.
+pub fn suits_either_number(tokens: [Token], mention: Mention) -> Bool {
+  if before(tokens, mention.start) is some(last) {
+    return english.precedes_either_number(last.key) and is_own_word(tokens, mention.start - 1)
+  }
+
+  first = tokens[mention.start]
+  is_whole_block = first.starts_block and following(tokens, mention.end) is none
+  is_whole_block and (first.in_heading or first.in_item)
+}
+
 fn cased_like(name: Str, first: Token, place: Place) -> Text {
   if place.starts_sentence and english.is_capitalized(first.text) {
     english.capitalized(name)

@@ -25,6 +25,7 @@ pub table Class      | handling: Handling {
   other_spelling     | :doubtful
   lone_abbreviation  | :doubtful  // The text never has the full name, so it may mean another.
   unclear_article    | :doubtful
+  unclear_number     | :doubtful  // Just one of the names is plural, so a verb may not agree.
 }
 
 pub type Variation = exact | plural | misspelled

@@ -115,6 +115,12 @@ pub fn review(text: Str, target: Target, choices: Choices) -> Review {
       earliest = earliest_free(locked, last_end, mention.start)
       proposed = grammar.repair(tokens, places, mention, earliest, target.names)
       if mention.class is :current and not proposed.is_sure { mention.class = :unclear_article }
+      if mention.class is :current
+          and target.names.changes_number()
+          and not grammar.suits_either_number(tokens, mention) {
+        mention.class = :unclear_number
+      }
+
       repair = proposed
     }
 

@@ -24,6 +24,49 @@ test "the owner's choice settles an unclear article" {
   expect rewrite_all(text, :keep) == text
 }
 
+fn credit_names() -> Names {
+  Names {
+    old_name: Name { full: "Tax Credits", abbreviation: "TC" },
+    new_name: Name { full: "Income Support", abbreviation: "IS" },
+  }
+}
+
+fn classes(text: Str, names: Names = credit_names()) -> List<Class> {
+  review(text, Target(names), Choices()).findings.map(it => it.mention.class)
+}
+
+test "an abbreviation has its name's number" {
+  expect classes("Ask about Tax Credits. TC are paid. Ask about TC.")
+    == [:current, :unclear_number, :current]
+}
+
+test "punctuation or a break keeps a mention out of a safe place" {
+  text = each(
+    "Apply for **Tax Credits**",
+    "- Tax Credits.",
+    "1. Tax Credits",
+    "- Tax Credits\nare paid",
+    "# Sign in\nTax Credits",
+  )
+
+  expect classes(text) == [:unclear_number]
+  expect classes("Apply for\nTax Credits") == [:current]
+}
+
+test "an unclear article comes before an unclear number" {
+  var names = credit_names()
+  names.new_name.takes_the = true
+  expect classes("Tax Credits forms are here.", names) == [:unclear_article]
+  expect classes("Tax Credits are paid.", names) == [:unclear_number]
+}
+
+test "the owner's choice settles an unclear number" {
+  text = "You can get Tax Credits."
+  expect rewrite_all(text, each(:replace, :replace_name_only), credit_names())
+    == "You can get Income Support."
+  expect rewrite_all(text, :keep, credit_names()) == text
+}
+
 test "an article isn't repaired inside a marked passage, a protected name or another mention" {
   expect rewrite_all("[quote]a[/quote] CB", :replace) == "[quote]a[/quote] EYS"
   expect rewrite_all("Schedule A CB", :replace) == "Schedule A EYS"
