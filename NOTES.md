@@ -13,6 +13,10 @@
 - **Is a mention in a safe place if punctuation is in the way?** We chose no, so a change of number
   waits for the owner in "for **Tax Credits**", "- Tax Credits." and "add-on Tax Credits". A numbered
   line isn't a list item.
+- **What about a change of number that was scheduled before such changes were doubted?** If it has
+  started, its pages stay as they are, for their owners to correct. If it's still waiting, it keeps
+  its start, since only a publisher may call it off. But it leaves a document wholly unchanged unless
+  the owner settles its `unclear_number` mentions before then.
 
 ## Rules that must always hold
 1. A quotation or a historical passage that I marked stays exactly as I wrote it.

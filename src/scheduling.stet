@@ -2,6 +2,7 @@
 import error
 import json { Json }
 import server/http { Request, Response }
+import server/rules
 import server/verbs { Verbs }
 import ./documents { check_revision }
 import ./editions { Edition }
@@ -108,4 +109,13 @@ fn call_off(publisher: Publisher, request: Request, id: Str) -> Response {
     state.renames.put(id, Rename { ..rename, starts: none })
     http.empty(204)
   })
+}
+
+// Call this before serving, so that the waiting rename can't start with texts that nobody approved.
+pub fn withdraw_unapproved() {
+  saved = database.state()
+  keys = site.unapproved(saved, site.calendar(saved, Clock.now()))
+  if keys.is_empty() { return }
+  database.change(rules.no_caller(), (state, _) => for key in keys { state.renamed.remove(key) })
+  Log.line("documents that the waiting rename leaves alone until they're settled: {keys.size}")
 }

@@ -100,16 +100,35 @@ pub fn renamed_edition(text: Str, sought: Target, decided: reviews.Choices) -> E
 }
 
 // Call this after a document's text or its owner's decisions have changed, so that the rename that
-// is waiting to start keeps up with them.
+// is waiting to start keeps up with them. It leaves a document alone while that has an unsettled
+// mention, as one of `unapproved` does.
 pub fn refresh(edit state: State, calendar: Calendar, slug: Str) {
   Scheduled { id, rename } = calendar.waiting else return
   current = edition(state, calendar.started, slug) else return
   renamed = renamed_edition(current.text, Target(rename.names), state.choices(id, slug)) catch e {
-    fail e.refusal()
+    if e is not :unsettled { fail e.refusal() }
+    none
   }
 
   match renamed {
     some(changed) => state.renamed.put((id, slug), changed)
     none => state.renamed.remove((id, slug))
   }
+}
+
+// The keys of the waiting rename's texts that replace an unsettled mention. There are some only if
+// it was scheduled by a release that didn't doubt a change of number.
+pub fn unapproved(state: State, calendar: Calendar) -> List<(Text, Text)> {
+  Scheduled { id, rename } = calendar.waiting else return []
+  if not rename.names.changes_number() { return [] }
+  sought = Target(rename.names)
+  var keys = List<(Text, Text)>()
+  for slug in state.published.all().keys() {
+    if not state.renamed.has((id, slug)) { continue }
+    current = edition(state, calendar.started, slug) else panic("it's published")
+    review = reviews.review(current.text, sought, state.choices(id, slug))
+    if review.count(:unsettled) > 0 { keys.push((id, slug)) }
+  }
+
+  keys
 }

@@ -1,6 +1,8 @@
 // These tests break each rule in `State.rules` on purpose. The routes never do, so nothing else
 // would notice if a rule were weakened.
+import ./reviews
 import ./samples
+import ./site
 
 // Returns whether the rules let a member make this edit, starting from a State in which Olga owns
 // one page, and one rename has started.
@@ -103,4 +105,45 @@ test "dropping a renamed text moves the version on" {
   expect after.is_same_version(before)
   after.renamed.remove(("started", "rates"))
   expect not after.is_same_version(before)
+}
+
+// The rest are about a State that an earlier release saved, which no route can make any more.
+const credit_start = Moment.epoch() + 1h
+const doubtful = "Tax Credits are paid. Get Tax Credits."
+
+// Its rename was scheduled with every mention replaced, and nobody asked.
+fn scheduled_unasked() -> State {
+  var state = State {}
+  names = samples.plain_names("Tax Credits", "Universal Credit")
+  state.renames.put("r", Rename { names, transition_days: 30, revision: 1, starts: credit_start })
+  for (slug, text) in [("doubtful", doubtful), ("safe", "Apply for Tax Credits.")] {
+    state.published.put(slug, Edition(text))
+    state.renamed.put(("r", slug), Edition(text.replace("Tax Credits", "Universal Credit")))
+  }
+
+  state
+}
+
+test "a change of number that nobody approved is found, until its rename starts" {
+  state = scheduled_unasked()
+  expect site.unapproved(state, site.calendar(state, credit_start - 1ms)) == [("r", "doubtful")]
+  expect site.unapproved(state, site.calendar(state, credit_start)) == []
+}
+
+test "a waiting rename leaves a document alone until its last mention is settled" {
+  var state = scheduled_unasked(), decided = reviews.Choices()
+  waiting = site.calendar(state, credit_start - 1ms)
+  ids = reviews.decidable_ids(doubtful, site.target(state, waiting, "r"))
+
+  decided[ids[0]] = :keep
+  state.decisions.put(("r", "doubtful"), decided)
+  site.refresh(edit state, waiting, "doubtful")
+  expect site.edition(state, site.scheduled(state), "doubtful")?.text == doubtful
+
+  decided[ids[1]] = :replace
+  state.decisions.put(("r", "doubtful"), decided)
+  site.refresh(edit state, waiting, "doubtful")
+  expect site.edition(state, site.scheduled(state), "doubtful")?.text
+    == "Tax Credits are paid. Get Universal Credit."
+  expect site.unapproved(state, waiting) == []
 }
