@@ -99,10 +99,12 @@ These are proved, for every text and whatever its owner decides:
 - A rename doesn't count as started before its time, and its stages only advance as time does.
 
 Those proofs are about a text that's already been split into words. Splitting it, recognizing its
-marks and joining it up again are only tested, on examples and generated texts. So is that the
-explanation appears exactly once, and that mentions in the safe places do change. Finding which pages
-changed, a name's number, the classes, the grammar, the check of later drafts and the search are
-tested on examples. The classes and the grammar are rules of thumb for English, so read the preview.
+marks, headings and items, and joining it up again are only tested, on examples and generated texts.
+So is that the explanation appears exactly once, and that mentions in the safe places do change.
+Finding which pages changed, a name's number, the classes, the grammar, the check of later drafts
+and the search are tested on examples. So is holding back the unapproved texts of a rename that an
+earlier release scheduled. The classes and the grammar are rules of thumb for English, so read the
+preview.
 
 Every change is checked as it's saved: only a document's owner settles its mentions, only a publisher
 schedules, and a rename that has started never changes. Tests of the whole server cover the stages,
