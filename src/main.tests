@@ -578,6 +578,39 @@ test "a program's first name finds its third" with scenarios {
   })
 }
 
+// Settles the first mention in one of Olga's documents by replacing it, and starts the rename.
+fn Team.approve_and_start(self, rename: Str, slug: Str) {
+  expect decide(@olga, rename, slug, @mention_id(rename, slug, 0), "replace").status() == 204
+  expect @pat.put("{rename}/schedule", at_once).status() == 200
+}
+
+test "the old name finds a page that had it only as a plural, even after a later draft"
+    with scenarios {
+  with_team(team => {
+    team.add("rates", "Get two Child Benefits.")
+    team.approve_and_start(team.propose(), "rates")
+    query = each("child benefit", "child benefits", "CBs")
+    expect found_slugs(query) == ["rates"]
+    _ = save_draft(team.olga, "rates", 1, "Claim two Early Years Supports.")
+    expect publish(team.olga, "rates", 2).status() == 204
+    expect found_slugs(query) == ["rates"]
+  })
+}
+
+test "the old name finds a page whose new name was partly renamed again" with scenarios {
+  with_team(team => {
+    team.add("help", "Get Red Pay.", kind: "shared_text")
+    team.add("rates", "[include help]")
+    team.add("other", "Get Blue Aid.")
+    team.rename("Red Pay", "Green Bonus")
+    team.approve_and_start(team.propose(proposal("Bonus", "Aid")), "help")
+    wait(day)
+    expect public_text("rates") == "Get Green Aid."
+    expect found_slugs("red pay") == ["rates"]
+    expect found_slugs("red pay weekly") == []
+  })
+}
+
 // `only: []` injects no faults, and just varies the order of the server's tasks.
 test "a page that's published while a rename is being scheduled isn't missed" with scenarios {
   with_team(team => {

@@ -63,7 +63,8 @@ pub fn Target.new(names: Names, later_names: [Name] = []) -> Target {
   }
 }
 
-fn forms_of(name: Str, is_abbreviation: Bool) -> List<Form> {
+// The ways of writing a name that count as a mention of it.
+pub fn forms_of(name: Str, is_abbreviation: Bool) -> List<Form> {
   spellings: List<(Text, Variation)> = [
     (name, :exact),
     (english.plural_of(name, is_abbreviation), :plural),
