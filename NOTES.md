@@ -43,7 +43,8 @@
 - The first suitable place is the first use of the full new name that's outside headings, brackets,
   quotation marks and marked passages, and isn't possessive, joined to a word or part of a longer
   name. A page that has none gets a sentence of its own, under its title.
-- During the transition, a page that uses the new name is explained even if it was never changed.
+- During the transition, a page that uses the new name, its abbreviation or a plural of either is
+  explained even if it was never changed. A later draft that uses none of them isn't explained.
 - An author's explanation is recognized by words such as "formerly" or "used to be called" just before
   the old name. Any other sentence that has both names is left to its owner.
 - While a rename waits to start, a draft may use the old name, but its doubtful mentions have to be

@@ -56,14 +56,24 @@ fn explanation(script: Script, places: [Place], transition: Transition) -> Inser
     }
   }
 
-  uses_abbreviation = names.new_name.abbreviation is some(short)
-    and names.old_name.abbreviation != short
-    and not uses_of(short, tokens, locked).is_empty()
-  if transition.changed_page or uses_abbreviation or not full_uses.is_empty() {
-    notice(script, names)
-  } else {
-    none
+  is_needed = transition.changed_page
+    or not full_uses.is_empty()
+    or other_wordings(names).any(wording => not uses_of(wording, tokens, locked).is_empty())
+  if is_needed { notice(script, names) } else { none }
+}
+
+// What a rename may write in place of the full new name. Once a later draft has been published,
+// these are all that shows that the page was changed.
+fn other_wordings(names: Names) -> List<Text> {
+  var wordings = List<Text>()
+  plural = english.plural_of(names.new_name.full, is_abbreviation: false)
+  if phrase_of(plural) != phrase_of(names.old_name.full) { wordings.push(plural) }
+  if names.new_name.abbreviation is some(short) and names.old_name.abbreviation != short {
+    wordings.push(short)
+    wordings.push(english.plural_of(short, is_abbreviation: true))
   }
+
+  wordings
 }
 
 // The old name is among them if it's longer than the new, since an owner may have kept it.

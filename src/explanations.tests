@@ -1,4 +1,6 @@
+import ./mentions { Target }
 import ./names { Name }
+import ./reviews { Choice }
 import ./samples { benefit_names, marked_passages, plain_names, Stretch, text_of }
 
 fn shown(page: Str, names: Names = benefit_names(), changed_page: Bool = true) -> Text {
@@ -40,7 +42,8 @@ test "a page with no suitable place gets a sentence under its title" {
 }
 
 test "a page that wasn't changed is explained only if it uses the new name" {
-  expect shown("Get EYS.", changed_page: false) == "{sentence}\n\nGet EYS."
+  using = each("Get EYS.", "Get two EYSs.", "Get two Early Years Supports.")
+  expect shown(using, changed_page: false) == "{sentence}\n\n{using}"
   page = each("Hello", "[quote]Early Years Support[/quote]", "any early years support")
   expect shown(page, changed_page: false) == page
 }
@@ -74,4 +77,21 @@ test "any changed page is explained once, outside its marked passages" (stretche
   page = text_of(stretches)
   expect shown(page).count("formerly called Child Benefit") == 1
   expect marked_passages(shown(page)) == marked_passages(page)
+}
+
+test "an old name that's the new name's plural isn't a use of the new name" {
+  names = plain_names("Tax Credits", "Tax Credit")
+  expect shown("Get Tax Credits.", names, changed_page: false) == "Get Tax Credits."
+}
+
+// Publishing a draft forgets which renames changed the page.
+test "a renamed text is still explained once if it's published again" (
+  stretches: List<Stretch>,
+  choice: Choice,
+) {
+  (text, target) = (text_of(stretches), Target(benefit_names()))
+  choices = Map.of(reviews.decidable_ids(text, target), id => (id, choice))
+  renamed = reviews.review(text, target, choices).rewritten()
+  if renamed == text { return }
+  expect shown(renamed, changed_page: false).count("formerly called Child Benefit") == 1
 }

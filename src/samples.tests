@@ -17,6 +17,8 @@ pub fn plain_names(old_name: Str, new_name: Str) -> Names {
 pub table Scrap | source: Str {
   name          | "Child Benefit"
   lowercase     | "child benefit"
+  plural        | "Child Benefits"
+  short_plural  | "CBs"
   first_word    | "Child"
   last_word     | "Benefit"
   abbreviation  | "CB"
