@@ -344,6 +344,15 @@ test "a changed page is explained once during the transition, even with shared t
   })
 }
 
+test "shared text that ends in half an include doesn't break its page" with scenarios {
+  with_team(team => {
+    team.add("help", "Type [include", kind: "shared_text")
+    team.add("rates", "[include help] \n\nGet Child Benefit.")
+    _ = team.pat.put("{team.propose()}/schedule", at_once)
+    expect public_text("rates").count("formerly called") == 1
+  })
+}
+
 test "an explanation that an author wrote has to be reworded first" with scenarios {
   with_team(team => {
     team.add("rates", "Early Years Support (formerly called Child Benefit)")

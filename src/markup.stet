@@ -48,6 +48,12 @@ pub fn reparse(source: Str) -> Script {
   parse(source) catch _ { panic("saved text is well formed") }
 }
 
+// Returns this text, ended so that no space after it can make its last word the start of an
+// include.
+pub fn sealed(text: Str) -> Text {
+  if text.ends_with(include_prefix.trim_end()) { "{text}\n" } else { text }
+}
+
 pub fn Token.follows_space(self) -> Bool {
   for char in @gap.chars {
     if char.is_space() { return true }

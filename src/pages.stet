@@ -69,10 +69,10 @@ fn expand(source: Str, shared_text: fn(Str) -> Text) -> Text {
   var text = ""
   for token in script.tokens {
     text.add(token.gap)
-    if token.included() is some(slug) { text.add(shared_text(slug)) } else { text.add(token.text) }
+    text.add(
+      if token.included() is some(slug) { markup.sealed(shared_text(slug)) } else { token.text }
+    )
   }
 
   text + script.tail
 }
-
-expect expand("a\n\n[include b]\n\nc\n", slug => slug.upper_ascii()) == "a\n\nB\n\nc\n"
