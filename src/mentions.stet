@@ -51,9 +51,11 @@ pub fn Target.new(names: Names, later_names: [Name] = []) -> Target {
   }
 
   old_phrase = phrase_of(names.old_name.full)
-  in_use = names.new_name.phrases().filter(phrase => not phrases.contains(old_phrase, phrase))
-    + later_names
-      .flat_map(name => name.phrases())
+  later = later_names.flat_map(name => name.phrases())
+  in_use = (names.new_name.phrases() + later).filter(
+    phrase => not phrases.contains(old_phrase, phrase)
+  )
+    + restored(forms, later)
       .filter(phrase => phrase == old_phrase or not phrases.contains(old_phrase, phrase))
   containing = in_use.filter(phrase => forms.any(form => phrases.contains(phrase, form.phrase)))
   Target {
@@ -61,6 +63,14 @@ pub fn Target.new(names: Names, later_names: [Name] = []) -> Target {
     forms,
     protected: names.protected_names.map(name => phrase_of(name)) + containing,
   }
+}
+
+// A name that a later rename has brought back is in use in all of its forms, such as its plural.
+fn restored(forms: [Form], later: [Phrase]) -> List<Phrase> {
+  back = forms.filter(form => form.variation is :exact and later.has(form.phrase))
+  forms
+    .filter(form => back.any(exact => exact.is_abbreviation == form.is_abbreviation))
+    .map(form => form.phrase)
 }
 
 // The ways of writing a name that count as a mention of it.

@@ -37,7 +37,14 @@ test "a new name that contains the old one is protected, and one inside it prote
 
 test "a name that a later rename restored is no longer old" {
   restored = Target(benefit_names(), later_names: [Name { full: "Child Benefit" }])
-  expect classes("Child Benefit", restored) == [:protected_name]
+  expect classes(each("Child Benefit", "two Child Benefits"), restored) == [:protected_name]
+  expect classes("two CBs", restored) == [:plural]
+}
+
+test "a restored abbreviation doesn't protect a full name that has it inside" {
+  names = Names { ..benefit_names(), old_name: Name { full: "NHS Pay", abbreviation: "NHS" } }
+  target = Target(names, later_names: [Name { full: "Health Service", abbreviation: "NHS" }])
+  expect classes("Get NHS Pay", target) == [:current]
 }
 
 test "an abbreviation that stays the same isn't a mention" {
