@@ -1,9 +1,11 @@
 // These tests run the real server on a simulated network, disk and clock.
 import json
+import random
 import tasks
 import server/access_test { Customer }
 import server/request_search
 import server/scenarios { Reply, TestClient, anonymous, as_user, day, kill, start, wait }
+import ./model { Change, Paragraph, Program, Site, Slug, Style }
 
 fn with_server(scenario: fn()) {
   scenarios.run(main, settings: ["ADMIN_NAME=ada", "ADMIN_PASSWORD=ada long password"], scenario)
@@ -410,12 +412,12 @@ test "taking the marks off a passage puts its mentions in question" with scenari
   })
 }
 
-fn proposal(old_name: Str, new_name: Str) -> Text {
+fn proposal(old_name: Str, new_name: Str, days: Int = 1) -> Text {
   json
     .object()
     .object("old_name", json.object().put("full", old_name))
     .object("new_name", json.object().put("full", new_name))
-    .put("transition_days", 1)
+    .put("transition_days", days)
     .finish()
 }
 
@@ -617,6 +619,148 @@ test "the old name finds a page whose new name was partly renamed again" with sc
     expect public_text("rates") == "Get Green Aid."
     expect found_slugs("red pay") == ["rates"]
     expect found_slugs("red pay weekly") == []
+  })
+}
+
+// `write` adds a paragraph to the public text, or replaces that, and tries to publish the draft.
+type Action =
+  | write(Slug, Program, Style, keeps_text: Bool)
+  | publish(Slug)
+  | settle(Change, replaces: Bool)
+  | schedule(Change, is_at_once: Bool)
+  | call_off(Change)
+  | next_day
+  | crash
+
+fn pick<T: Copy>(edit rng: random.Rng, choices: [T]) -> T { choices[rng.below(choices.size)] }
+
+// Generated lists of actions seldom get as far as a second rename, so these are drawn by weight.
+fn draw_action(edit rng: random.Rng) -> Action {
+  (slug, change) = (pick(edit rng, Slug.all), pick(edit rng, Change.all))
+  program = pick(edit rng, [change.before, change.before, change.after])
+  style = pick(edit rng, [Style.plain, :plain, :plain, :doubtful, :doubtful, :quoted, :explaining])
+  match rng.below(32) {
+    0..=11 => :write(slug, program, style, keeps_text: rng.below(3) > 0)
+    12..=14 => :publish(slug)
+    15..=21 => :settle(change, replaces: rng.below(2) == 0)
+    22..=25 => :schedule(change, is_at_once: rng.below(3) == 0)
+    26..=28 => :call_off(change)
+    29..=30 => :next_day
+    else => :crash
+  }
+}
+
+// The server, the path of each of its renames, and the model that it has to agree with.
+data Trial { ada: TestClient, renames: List<Text>, site: Site = Site() }
+
+fn Trial.new() -> Trial {
+  ada = enter("/login", "ada")
+  for slug in Slug.all {
+    kind = if slug is :help { "shared_text" } else { "page" }
+    _ = create(ada, slug.name, model.source(slug, []), owner: "ada", kind: kind)
+    expect publish(ada, slug.name, 1).status() == 204
+  }
+
+  renames = Change.all.map(change => {
+    body = proposal(change.before.title, change.after.title, model.transition_hours / 24)
+    "/renames/{ada.post("/renames", body).text_at("id")}"
+  })
+
+  Trial { ada, renames }
+}
+
+fn Trial.act(edit self, action: Action, week: Int) {
+  match action {
+    :write(slug, program, style, keeps_text) => {
+      model.Document { public, revision, .. } = copy @site.documents[Int(slug)]
+      draft = (if keeps_text { public } else { [] }) + [Paragraph { program, style, week }]
+      expect save_draft(@ada, slug.name, revision, model.source(slug, draft)).status() == 200
+      @site.save_draft(slug, draft)
+      @act(:publish(slug), week)
+    }
+    :publish(slug) => {
+      reply = publish(@ada, slug.name, @site.documents[Int(slug)].revision)
+      expect reply.status() == if @site.publish(slug) { 204 } else { 409 }
+    }
+    :settle(change, replaces) => for slug in Slug.all { @settle(change, slug, replaces) }
+    :schedule(change, is_at_once) => {
+      later = json.object().put("revision", 1).put("starts", "{Clock.now() + 12h}").finish()
+      reply = @ada.put("{@renames[Int(change)]}/schedule", if is_at_once { at_once } else { later })
+      is_allowed = @site.schedule(change, if is_at_once { 0 } else { 12 })
+      expect reply.status() == if is_allowed { 200 } else { 409 }
+    }
+    :call_off(change) => {
+      reply = @ada.delete("{@renames[Int(change)]}/schedule")
+      expect reply.status() == if @site.call_off(change) { 204 } else { 409 }
+    }
+    :next_day => {
+      wait(day)
+      @site.pass(24)
+    }
+    :crash => {
+      kill()
+      start([])
+    }
+  }
+}
+
+fn Trial.settle(edit self, change: Change, slug: Slug, replaces: Bool) {
+  rename = @renames[Int(change)]
+  listed = json.parse(@ada.get("{rename}/documents/{slug}").body)
+  var mentions = listed.at("mentions").items().map(it => it.tree())
+  if @site.documents[Int(slug)].draft is not none {
+    checked = json.parse(@ada.get("/documents/{slug}/check").body)
+    for problem in checked.at("problems").items() {
+      if rename.ends_with(problem.at("rename").text()) {
+        mentions.push(problem.at("mention").tree())
+      }
+    }
+  }
+
+  for mention in mentions.filter(it => it.at("replacement").opt_text() is not none) {
+    choice = if replaces { "replace" } else { "keep" }
+    expect decide(@ada, rename, slug.name, mention.at("id").text(), choice).status() == 204
+  }
+
+  @site.settle(change, slug, replaces)
+}
+
+fn Trial.compare(self) {
+  pages = [Slug.rates, :contact]
+  for page in pages {
+    var text = public_text(page.name)
+    for change in Change.all.filter(change => @site.explains(page, change)) {
+      words = "formerly called {change.before.title}"
+      expect text.count(words) == 1
+      text = text
+        .replace("{change.after.title} ({words})", change.after.title)
+        .replace("{change.after.title} was {words}.\n\n", "")
+    }
+
+    expect text == @site.text(page)
+  }
+
+  for program in Program.all {
+    found = found_slugs(program.title)
+    for page in pages {
+      expect if found.has(page.name) {
+        @site.may_find(page, program)
+      } else {
+        not @site.must_find(page, program)
+      }
+    }
+  }
+}
+
+test "the public reads and finds what a plain model says, whatever the staff do" (seed: u64)
+    with scenarios {
+  set_time_limit(5m)
+  with_server(() => {
+    var trial = Trial(), rng = random.new(seed)
+    for week in 0..100 {
+      trial.act(draw_action(edit rng), week)
+      trial.compare()
+    }
   })
 }
 
