@@ -5,6 +5,7 @@ import tasks
 import server/access_test { Customer }
 import server/request_search
 import server/scenarios { Reply, TestClient, anonymous, as_user, day, kill, start, wait }
+import server/two_worlds
 import ./model { Change, Paragraph, Program, Site, Slug, Style }
 
 fn with_server(scenario: fn()) {
@@ -761,6 +762,51 @@ test "the public reads and finds what a plain model says, whatever the staff do"
       trial.act(draw_action(edit rng), week)
       trial.compare()
     }
+  })
+}
+
+type Secret = new_page | later_draft | shared_draft | proposed_rename | decision | waiting_rename
+
+// The scene is played with the secret and without it, and the public tries every route in both.
+test "no reply to the public shows a draft, a decision or a waiting rename" with scenarios {
+  set_time_limit(5m)
+  secret = each(Secret.all)
+  two_worlds.run(with_server, worlds => {
+    ada = enter("/login", "ada")
+    for (slug, kind, text) in [
+      ("help", "shared_text", "Ask about Child Benefit."),
+      ("rates", "page", "# Child Benefit\nGet Old Fund.\n\n[include help]"),
+      ("contact", "page", "Call about Child Benefit."),
+    ] {
+      _ = create(ada, slug, text, owner: "ada", kind: kind)
+      expect publish(ada, slug, 1).status() == 204
+    }
+
+    team = Team { ada, pat: ada, ed: ada, olga: ada, omar: ada }
+    _ = ada.put("{team.propose(proposal("Old Fund", "Fresh Gift"))}/schedule", at_once)
+    rename = team.propose()
+    mention = team.mention_id(rename, "contact", 0)
+    if secret is not :waiting_rename { _ = ada.put("{rename}/schedule", in_two_days) }
+    outsiders = [anonymous(), enter("/join", "vic")]
+    _ = worlds.secretly(owner: ada, outsiders: outsiders, () => match secret {
+      :new_page => create(ada, "plans", "# Plans\nCut Child Benefit.", owner: "ada")
+      :later_draft => save_draft(ada, "contact", 1, "# Child Benefit plans")
+      :shared_draft => save_draft(ada, "help", 1, "Plans")
+      :proposed_rename => ada.post("/renames", proposal("Fresh Gift", "Plans"))
+      :decision => decide(ada, rename, "contact", mention, "keep")
+      :waiting_rename => ada.put("{rename}/schedule", in_two_days)
+    })
+
+    // It can't make up these requests by itself.
+    for outsider in outsiders {
+      _ = decide(outsider, rename, "contact", mention, "replace")
+      _ = outsider.put(rename, revised(benefit_proposal, 1))
+      _ = outsider.put("/members/vic/role", `{"role":"owner"}`)
+    }
+
+    queries = ["child+benefit", "cb&skip=1", "early+years+support", "eys", "fresh+gift", "plans"]
+    worlds.also_get(queries.map(query => "/search?q={query}"))
+    worlds.also_get(["plans", "help", "rates", "contact"].map(slug => "/pages/{slug}"))
   })
 }
 
