@@ -299,6 +299,19 @@ test "a rename that's called off changes nothing, and only one waits at a time" 
   })
 }
 
+test "a mention that's kept after a rename was called off stays when it's scheduled again"
+    with scenarios {
+  with_team(team => {
+    team.add("rates", "Get Child Benefit.")
+    rename = team.propose()
+    expect team.pat.put("{rename}/schedule", in_two_days).status() == 200
+    expect team.pat.delete("{rename}/schedule").status() == 204
+    _ = decide(team.olga, rename, "rates", team.mention_id(rename, "rates", 0), "keep")
+    expect team.pat.put("{rename}/schedule", at_once).status() == 200
+    expect public_text("rates") == "Get Child Benefit."
+  })
+}
+
 test "a waiting rename keeps up with new drafts and decisions" with scenarios {
   with_team(team => {
     team.add("rates", "Get Child Benefit.")
