@@ -8,6 +8,7 @@
 //
 //     [include some-shared-text]
 import unicode
+import ./passages { depth, has_no_marks, is_unmarked }
 
 pub type Zone = prose | quotation | history | include
 
@@ -15,7 +16,8 @@ pub type Zone = prose | quotation | history | include
 pub data Token {
   gap: Str,  // The spaces, marks, "#" and bullets between the previous token and this one.
   text: Str,
-  key: Text,  // The text without differences of case or typography, for comparing.
+  start: Size,  // Where its text is in the source.
+  key: Text,    // The text without differences of case or typography, for comparing.
   is_word: Bool,
   zone: Zone,
   in_heading: Bool,
@@ -23,9 +25,54 @@ pub data Token {
   starts_block: Bool,  // A block is a heading, a paragraph or an item of a list.
 }
 
-// The gaps and texts of the tokens, followed by `tail`, are the whole source. No marked passage is
-// empty, so a gap can have a mark in it only if a marked token is next to it.
-pub data Script { tokens: List<Token>, tail: Str }
+pub fn Token.end(self) -> Int { @start + @text.size }
+
+pub spec fn is_marked(token: Token) -> Bool { token.zone is :quotation | :history }
+
+// Where the gap before this token starts.
+pub spec fn gap_start(tokens: [Token], at: Int) -> Int {
+  if 0 < at <= tokens.size { tokens[at - 1].start + tokens[at - 1].text.size } else { 0 }
+}
+
+// The tokens are in order, and each has the source's own bytes for its gap and its text.
+pub spec fn are_cut_from(tokens: [Token], source: [u8]) -> Bool {
+  (every at, token in tokens {
+    gap_start(tokens, at) <= token.start <= source.size - token.text.size
+      and token.gap == source[gap_start(tokens, at)..token.start]
+      and token.text == source[token.start..token.start + token.text.size]
+  })
+    and every later in 0..tokens.size {
+      every at in 0..later {
+        tokens[at].start + tokens[at].text.size <= tokens[later].start
+      }
+    }
+}
+
+// A token is marked just if it's in a marked passage. No passage is empty, so one can be in a gap
+// only if a marked token is next to it.
+pub spec fn know_the_marks(tokens: [Token], source: [u8]) -> Bool {
+  every at, token in tokens {
+    if is_marked(token) {
+      depth(source, token.start) > 0
+    } else {
+      is_unmarked(source, token.start, token.start + token.text.size)
+        and (at == 0
+          or is_marked(tokens[at - 1])
+          or is_unmarked(source, gap_start(tokens, at), token.start))
+    }
+  }
+}
+
+// The gaps and texts of the tokens, followed by `tail`, are the whole source.
+pub type Script {
+  pub readonly source: Str,
+  pub readonly tokens: List<Token>,
+  pub readonly tail: Str,
+}
+  claim are_cut_from(@tokens, @source)
+  claim gap_start(@tokens, @tokens.size) <= @source.size
+    and @tail == @source.bytes[gap_start(@tokens, @tokens.size)..]
+  claim know_the_marks(@tokens, @source)
 
 pub table Fault     | advice: Literal {
   unopened          | "this closing mark doesn't match the last one that was opened"
@@ -37,14 +84,23 @@ pub table Fault     | advice: Literal {
 pub data Malformed { line: Int, fault: Fault }
 
 pub fn parse(source: Str) -> Script {
+  claim if succeeds { result.source == source }
+
   var reader = Reader { source }
-  while reader.at < source.size { reader.step() }
+  while reader.at < source.size {
+    invariant reader.source == source
+
+    reader.step()
+  }
+
   if reader.open.last() is some(mark) { fail Malformed { line: mark.line, fault: :unclosed } }
-  Script { tokens: take reader.tokens, tail: source[reader.gap_start..] }
+  Script { source, tokens: take reader.tokens, tail: source[reader.gap_start..] }
 }
 
 // Parses text that was checked before it was saved.
 pub fn reparse(source: Str) -> Script {
+  claim result.source == source
+
   parse(source) catch _ { panic("saved text is well formed") }
 }
 
@@ -90,7 +146,6 @@ pub fn Script.block_end(self, at: Int) -> Int {
 }
 
 const include_prefix = "[include "
-const passage_marks: List<(Text, Zone)> = [("quote]", :quotation), ("history]", :history)]
 
 data OpenMark { zone: Zone, line: Int, tokens_before: Int }
 
@@ -106,13 +161,27 @@ type Reader {
   open: List<OpenMark> = [],
   tokens: List<Token> = [],
 }
+  claim 0 <= @gap_start <= @at <= @source.size and @gap_start == gap_start(@tokens, @tokens.size)
+  claim are_cut_from(@tokens, @source)
+  claim know_the_marks(@tokens, @source)
+  claim passages.splits_no_closing_mark(@source, @at) and depth(@source, @at) == @open.size
+  claim every mark in @open {
+    mark.zone is :quotation | :history
+      and 0 <= mark.tokens_before <= @tokens.size
+      and (mark.tokens_before == @tokens.size or is_marked(@tokens[@tokens.size - 1]))
+  }
+  claim if @open.is_empty() and @tokens.last() is some(last) and not is_marked(last) {
+    is_unmarked(@source, @gap_start, @at)
+  }
 
 fn Reader.step(edit self) {
+  claim @source == old @source
+
   rest = @source[@at..]
   (char, size) = first_char(rest)
   if char.is_space() {
     if char == '\n' { @end_line() }
-    @at += size
+    @skip(size)
     return
   }
 
@@ -121,12 +190,13 @@ fn Reader.step(edit self) {
     @in_heading = char == '#'
     @in_item = not @in_heading
     @starts_block = true
-    @at += prefix_size
+    @skip(prefix_size)
   } else if rest.starts_with(include_prefix) {
     @read_include(is_first_on_line)
   } else if rest.starts_with("[/") {
     @close_passage()
   } else if char == '[' and passage_mark(rest[1..]) is some((zone, name_size)) {
+    proof passages.pass_opening_mark(@source, @at, @at + 1 + name_size)
     @open.push(OpenMark { zone, line: @line, tokens_before: @tokens.size })
     @at += 1 + name_size
   } else if is_word_char(char) {
@@ -134,6 +204,13 @@ fn Reader.step(edit self) {
   } else {
     @add_token(size, is_word: false, zone: @zone())
   }
+}
+
+fn Reader.skip(edit self, size: Int) {
+  proved require 0 <= size <= @source.size - @at and has_no_marks(@source, @at, @at + size)
+
+  proof passages.pass_plain_bytes(@source, @at, @at + size)
+  @at += size
 }
 
 fn Reader.zone(self) -> Zone { @open.first()?.zone else :prose }
@@ -148,21 +225,28 @@ fn Reader.end_line(edit self) {
 
 // An unknown closing mark is refused too, since a misspelled pair would protect nothing.
 fn Reader.close_passage(edit self) {
+  proved require appears_at(@source, "[/", @at)
+
   unopened = Malformed { line: @line, fault: :unopened }
   (zone, name_size) = passage_mark(@source[@at + 2..]) else fail unopened
-  mark = @open.pop() else fail unopened
+  mark = copy @open.last() else fail unopened
   if mark.zone != zone { fail unopened }
   if mark.tokens_before == @tokens.size { fail Malformed { line: @line, fault: :empty } }
+  proof passages.pass_closing_mark(@source, @at, @at + 2 + name_size)
+  _ = @open.pop()
   @at += 2 + name_size
 }
 
 // An include stands alone so that no name or sentence can run from a page into its shared text.
 fn Reader.read_include(edit self, is_first_on_line: Bool) {
+  proved require appears_at(@source, "[include ", @at)
+
   (line, later_lines) = @source[@at..].cut('\n')
   directive = line.trim_end()
   ends_block = (later_lines else "").cut('\n').0.is_blank()
   is_whole_line = is_first_on_line and directive.find(']') == directive.size - 1
-  if not (is_whole_line and @starts_block and ends_block and @open.is_empty()) {
+  has_mark = any at in @at..@at + directive.size { starts_mark(@source, at) }
+  if has_mark or not (is_whole_line and @starts_block and ends_block and @open.is_empty()) {
     fail Malformed { line: @line, fault: :misplaced_include }
   }
 
@@ -170,10 +254,15 @@ fn Reader.read_include(edit self, is_first_on_line: Bool) {
 }
 
 fn Reader.add_token(edit self, size: Int, is_word: Bool, zone: Zone) {
+  proved require 0 <= size <= @source.size - @at and has_no_marks(@source, @at, @at + size)
+  proved require (zone is :quotation | :history) == (@open.size > 0)
+
+  proof passages.pass_plain_bytes(@source, @at, @at + size)
   text = @source[@at..@at + size]
   @tokens.push(Token {
     gap: @source[@gap_start..@at],
     text,
+    start: @at,
     key: key_of(text),
     is_word,
     zone,
@@ -187,23 +276,42 @@ fn Reader.add_token(edit self, size: Int, is_word: Bool, zone: Zone) {
   @starts_block = false
 }
 
-fn first_char(text: Str) -> (Char, Int) { text.decode_char(0) else panic("the text isn't empty") }
+spec fn has_no_bracket(text: [u8], start: Int, end: Int) -> Bool {
+  0 <= start <= end <= text.size and every at in start..end { text[at] != '[' }
+}
+
+fn first_char(text: Str) -> (Char, Int) {
+  claim has_no_bracket(text, 1, result.1) and (result.0 == '[') == (text[0] == '[')
+
+  text.decode_char(0) else panic("the text isn't empty")
+}
 
 // The size of a heading's "## " or a bullet's "- ".
 fn block_prefix_size(line: Str) -> Int? {
+  claim if result is some(size) { has_no_bracket(line, 0, size) }
+
   size = if line[0] is '-' | '*' { 1 } else { line.skip(0, "#") }
   if size > 0 and line.get(size) is some(' ') { size + 1 } else { none }
 }
 
-fn passage_mark(text: Str) -> (Zone, Int)? {
-  (name, zone) = try passage_marks.first_where(mark => text.starts_with(mark.0))
-  (zone, name.size)
+// The zone and the size of the name that follows a mark's "[" or "[/".
+fn passage_mark(text: [u8]) -> (Zone, Int)? {
+  if text.starts_with("quote]") { return (:quotation, "quote]".size) }
+  if text.starts_with("history]") { (:history, "history]".size) } else { none }
+}
+
+fn starts_mark(text: [u8], at: Int) -> Bool {
+  claim result or has_no_marks(text, at, at + 1)
+
+  text[at..].starts_with("[/") or (text[at] == '[' and passage_mark(text[at + 1..]) is not none)
 }
 
 const address_bytes = ascii_set_where(c => c is '!'..='~' and c is not '[' | ']' | ')' | '"' | '>')
 
 // A web address is one token, so a name inside it is never found.
 fn address_size(text: Str) -> Int? {
+  claim if result is some(size) { has_no_bracket(text, 0, size) }
+
   if not (text.starts_with("http://") or text.starts_with("https://") or text.starts_with("www.")) {
     return none
   }
@@ -212,6 +320,8 @@ fn address_size(text: Str) -> Int? {
 }
 
 fn word_size(text: Str) -> Int {
+  claim has_no_bracket(text, 0, result)
+
   unicode.split_prefix_where(text, char => is_word_char(char) or is_invisible(char)).0.size
 }
 

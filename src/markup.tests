@@ -43,6 +43,8 @@ test "an include is a paragraph of its own" {
     "[include b]\na",
     "[include b] [a]",
     "- [include b]",
+    "[include b[quote]",
+    "[include b[/quote]",
     "[history]a\n\n[include b]\n\n[/history]",
   )
 
