@@ -9,6 +9,7 @@
 //     [include some-shared-text]
 import unicode
 import ./passages { depth, has_no_marks, is_unmarked }
+import ./splices { Splice }
 
 pub type Zone = prose | quotation | history | include
 
@@ -37,7 +38,8 @@ pub spec fn gap_start(tokens: [Token], at: Int) -> Int {
 // The tokens are in order, and each has the source's own bytes for its gap and its text.
 pub spec fn are_cut_from(tokens: [Token], source: [u8]) -> Bool {
   (every at, token in tokens {
-    gap_start(tokens, at) <= token.start <= source.size - token.text.size
+    token.text.size > 0
+      and gap_start(tokens, at) <= token.start <= source.size - token.text.size
       and token.gap == source[gap_start(tokens, at)..token.start]
       and token.text == source[token.start..token.start + token.text.size]
   })
@@ -73,6 +75,7 @@ pub type Script {
   claim gap_start(@tokens, @tokens.size) <= @source.size
     and @tail == @source.bytes[gap_start(@tokens, @tokens.size)..]
   claim know_the_marks(@tokens, @source)
+  claim every at in 0..@source.size + 1 { depth(@source, at) >= 0 }
 
 pub table Fault     | advice: Literal {
   unopened          | "this closing mark doesn't match the last one that was opened"
@@ -102,6 +105,47 @@ pub fn reparse(source: Str) -> Script {
   claim result.source == source
 
   parse(source) catch _ { panic("saved text is well formed") }
+}
+
+// Puts `text` in place of the tokens from `start` up to `end`, none of which is marked.
+pub fn Script.splice(self, start: Size, end: Size, text: Str) -> Splice {
+  proved require start < end <= @tokens.size
+    and every at in start..end { not is_marked(@tokens[at]) }
+  claim result.start == @tokens[start].start
+    and result.end == gap_start(@tokens, end)
+    and result.text == text
+  claim result.start <= result.end <= @source.size
+    and is_unmarked(@source, result.start, result.end)
+
+  prove every at in start..end {
+    is_unmarked(@source, @tokens[start].start, gap_start(@tokens, at + 1))
+  }
+
+  Splice { start: @tokens[start].start, end: @tokens[end - 1].end(), text }
+}
+
+pub spec fn spare_the_marks(changes: [Splice], source: [u8]) -> Bool {
+  splices.are_in_order(changes, source.size)
+    and every change in changes { is_unmarked(source, change.start, change.end) }
+}
+
+pub proof fn passages_survive(script: Script, changes: [Splice], passage: [u8], start: Int) {
+  require spare_the_marks(changes, script.source),
+    passages.is_passage(passage),
+    appears_at(script.source, passage, start)
+  claim appears_at(
+    splices.spliced(script.source, script.source.size, changes),
+    passage,
+    splices.moved(changes, start),
+  )
+
+  passages.passage_is_marked(script.source, passage, start)
+  prove every change in changes { change.end <= start or start + passage.size <= change.start } by {
+    prove depth(script.source, change.start) == 0 and depth(script.source, start + 1) > 0
+  }
+
+  splices.the_rest_stays(script.source, script.source.size, changes, start, start + passage.size)
+  prove script.source.bytes[start..start + passage.size] == passage
 }
 
 // Returns this text, ended so that no space after it can make its last word the start of an
@@ -165,6 +209,7 @@ type Reader {
   claim are_cut_from(@tokens, @source)
   claim know_the_marks(@tokens, @source)
   claim passages.splits_no_closing_mark(@source, @at) and depth(@source, @at) == @open.size
+  claim every at in 0..@at + 1 { depth(@source, at) >= 0 }
   claim every mark in @open {
     mark.zone is :quotation | :history
       and 0 <= mark.tokens_before <= @tokens.size
@@ -254,7 +299,8 @@ fn Reader.read_include(edit self, is_first_on_line: Bool) {
 }
 
 fn Reader.add_token(edit self, size: Int, is_word: Bool, zone: Zone) {
-  proved require 0 <= size <= @source.size - @at and has_no_marks(@source, @at, @at + size)
+  require size > 0
+  proved require size <= @source.size - @at and has_no_marks(@source, @at, @at + size)
   proved require (zone is :quotation | :history) == (@open.size > 0)
 
   proof passages.pass_plain_bytes(@source, @at, @at + size)

@@ -95,6 +95,10 @@ pub fn forms_of(name: Str, is_abbreviation: Bool) -> List<Form> {
 // Returns the mentions in order. They don't overlap.
 pub fn find(tokens: [Token], locked: [Bool], places: [Place], target: Target) -> List<Mention> {
   claim every mention in result { mention.start < mention.end <= locked.size }
+  claim every later in 0..result.size {
+    every at in 0..later { result[at].end <= result[later].start }
+  }
+
   claim every mention in result {
     if mention.class.handling is not :never_changed {
       every at in mention.start..mention.end { not locked[at] }
@@ -104,6 +108,8 @@ pub fn find(tokens: [Token], locked: [Bool], places: [Place], target: Target) ->
   clues = clues_in(tokens, places, target)
   var found = List<Mention>(), start = 0
   while start < tokens.size {
+    invariant every mention in found { mention.end <= start }
+
     form = target.forms.first_where(form => form.is_at(tokens, start)) else {
       start += 1
       continue

@@ -29,6 +29,56 @@ pub spec fn is_unmarked(text: [u8], start: Int, end: Int) -> Bool {
   every at in start..end + 1 { depth(text, at) == 0 }
 }
 
+// A passage with its marks, such as "[quote]…[/quote]". It may have others inside it.
+pub spec fn is_passage(passage: [u8]) -> Bool {
+  passage.size > 1 and every at in 1..passage.size { depth(passage, at) > 0 }
+}
+
+// Any quotation or historical passage that has no other inside it is one.
+pub proof fn simple_passages_count(passage: [u8]) {
+  require opens_at(passage, 0)
+  require every at in 0..passage.size {
+    closing_size(passage, at) == 0 or at + closing_size(passage, at) == passage.size
+  }
+
+  claim is_passage(passage)
+
+  prove every at in 1..passage.size { depth(passage, at) > 0 }
+}
+
+// So whatever changes only unmarked bytes leaves a passage alone.
+pub proof fn passage_is_marked(text: [u8], passage: [u8], start: Int) {
+  require is_passage(passage), appears_at(text, passage, start), depth(text, start) >= 0
+  claim every at in start + 1..start + passage.size { depth(text, at) > 0 }
+
+  prove depth(passage, 1) > 0
+  prove passage[0] == '[' and text[start] == '['
+  prove every at in start..start + passage.size {
+    depth(text, at) >= depth(passage, at - start)
+  } by {
+    is_as_deep(text, passage, start, at - start)
+  }
+}
+
+proof fn is_as_deep(text: [u8], part: [u8], start: Int, at: Int) {
+  require appears_at(text, part, start),
+    0 <= at < part.size,
+    part[0] == '[',
+    depth(text, start) >= 0
+  decreases at
+  claim depth(text, start + at) >= depth(part, at)
+
+  if at > 0 {
+    is_as_deep(text, part, start, at - 1)
+    prove text[start] == '['
+    prove if opens_at(part, at - 1) { opens_at(text, start + at - 1) }
+    prove if closing_size(text, start + at - 8) == 8 { at >= 8 and closing_size(part, at - 8) == 8 }
+    prove if closing_size(text, start + at - 10) == 10 {
+      at >= 10 and closing_size(part, at - 10) == 10
+    }
+  }
+}
+
 // The rest is for the parser's proof.
 pub spec fn has_no_marks(text: [u8], start: Int, end: Int) -> Bool {
   every at in start..end { not opens_at(text, at) and closing_size(text, at) == 0 }
@@ -48,7 +98,8 @@ pub proof fn pass_opening_mark(text: [u8], start: Int, end: Int) {
   require splits_no_closing_mark(text, start)
   require (appears_at(text, "[quote]", start) and end == start + 7)
     or (appears_at(text, "[history]", start) and end == start + 9)
-  claim splits_no_closing_mark(text, end) and depth(text, end) == depth(text, start) + 1
+  claim splits_no_closing_mark(text, end)
+  claim every at in start + 1..end + 1 { depth(text, at) == depth(text, start) + 1 }
 
   prove every at in start + 1..end { text[at] != '[' }
 
@@ -58,6 +109,7 @@ pub proof fn pass_opening_mark(text: [u8], start: Int, end: Int) {
 pub proof fn pass_closing_mark(text: [u8], start: Int, end: Int) {
   require splits_no_closing_mark(text, start), start < end, end == start + closing_size(text, start)
   claim splits_no_closing_mark(text, end) and depth(text, end) == depth(text, start) - 1
+  claim every at in start..end { depth(text, at) == depth(text, start) }
 
   prove every at in start + 1..end { text[at] != '[' }
   prove every at in start..end { depth(text, at) == depth(text, start) }

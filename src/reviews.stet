@@ -3,10 +3,12 @@ import codec
 import sha256
 import ./english
 import ./grammar { Edit, Repair }
-import ./markup { Script, Token }
+import ./markup { gap_start, Script, Token }
 import ./mentions { Class, Handling, Mention, Target }
 import ./names { Name }
+import ./passages
 import ./phrases
+import ./splices { moved, Splice }
 import ./surroundings
 
 // What a text's owner can decide about a mention.
@@ -58,13 +60,23 @@ spec fn spares(change: Edit, locked: [Bool]) -> Bool {
     and every at in change.start..change.end { not locked[at] }
 }
 
+// Its repairs replace just the mention and some words before it, none of which is locked.
 spec fn is_harmless(finding: Finding, locked: [Bool]) -> Bool {
-  if finding.repair is some(repair) {
-    spares(repair.full, locked) and spares(repair.name_only, locked)
-  } else {
-    true
-  }
+  Mention { start, end, .. } = finding.mention
+  start < end <= locked.size
+    and if finding.repair is some(Repair { full, name_only, .. }) {
+      spares(full, locked)
+        and full.start <= start
+        and full.end == end
+        and name_only.start == start
+        and name_only.end == end
+    } else {
+      true
+    }
 }
+
+// The first token that a finding may change.
+spec fn reach(finding: Finding) -> Int { finding.repair?.full.start else finding.mention.start }
 
 // The whole of a heading or an item, or directly after one of these words.
 spec fn is_in_safe_place(tokens: [Token], start: Int, end: Int) -> Bool {
@@ -90,10 +102,16 @@ pub type Review {
   pub readonly findings: List<Finding>,
 }
   claim @locked.size == @script.tokens.size
+  claim every at, token in @script.tokens { token.zone is :prose or @locked[at] }
   claim every finding in @findings { is_harmless(finding, @locked) }
+  claim every later in 0..@findings.size {
+    every at in 0..later { @findings[at].mention.end <= reach(@findings[later]) }
+  }
 
 pub fn review(text: Str, target: Target, choices: Choices) -> Review {
   from text
+  claim result.script.source == text
+  claim every finding in result.findings { finding.choice == choices.get(finding.id) }
   claim phrases.covers(result.locked, result.script.tokens, target.protected)
   claim if target.names.changes_number() {
     every finding in result.findings {
@@ -109,6 +127,9 @@ pub fn review(text: Str, target: Target, choices: Choices) -> Review {
   ids = mention_ids(script, found, target)
   var findings = List<Finding>()
   for index, each_found in found {
+    invariant findings.size == index
+      and every at in 0..index { findings[at].mention.end == found[at].end }
+
     var mention = copy each_found, repair: Repair? = none
     if mention.class.handling is :replaced | :doubtful {
       last_end = if index > 0 { found[index - 1].end } else { 0 }
@@ -137,7 +158,7 @@ pub fn decidable_ids(text: Str, target: Target) -> List<Text> {
 
 // The start of the run of unlocked tokens before `start`, going back no further than `floor`.
 fn earliest_free(locked: [Bool], floor: Size, start: Size) -> Size {
-  claim result <= start
+  claim min(floor, start) <= result <= start
   claim every at in result..start { at < locked.size and not locked[at] }
 
   var at = start
@@ -180,60 +201,101 @@ pub fn Review.count(self, outcome: Outcome) -> Int {
 
 pub fn Review.changes(self) -> Int { @count(:replaced) + @count(:name_replaced) }
 
-spec fn is_repaired(finding: Finding, at: Int) -> Bool {
-  finding.repair is some(repair)
-    and (repair.full.start <= at < repair.full.end
-      or repair.name_only.start <= at < repair.name_only.end)
+// Whether this splice replaces this mention, in the way that its owner chose.
+spec fn carries_out(splice: Splice, finding: Finding, tokens: [Token]) -> Bool {
+  repair = finding.repair else return false
+  change = if finding.choice is :replace_name_only { repair.name_only } else { repair.full }
+  change.start < tokens.size
+    and splice.start == tokens[change.start].start
+    and splice.end == gap_start(tokens, change.end)
+    and splice.text == change.text
 }
 
-// What takes the place of one token.
-data Piece { gap: Text, text: Text }
+pub fn Review.replacements(self) -> List<Splice> {
+  claim markup.spare_the_marks(result, @script.source)
 
-fn Review.pieces(self) -> List<Piece> {
-  // A locked token is unchanged, and so are the spaces and marks on both sides of it.
-  claim result.size == @locked.size
-  claim every at in 0..result.size {
-    if @locked[at] { result[at].text == @script.tokens[at].text }
+  // Nothing changes but the approved mentions and their articles, and all of those do.
+  claim every splice in result {
+    any finding in @findings {
+      is_approved(finding) and carries_out(splice, finding, @script.tokens)
+    }
   }
 
-  claim every at in 0..result.size {
-    if @locked[at] or (at > 0 and @locked[at - 1]) { result[at].gap == @script.tokens[at].gap }
+  claim every finding in @findings {
+    if is_approved(finding) and finding.repair is not none {
+      any splice in result { carries_out(splice, finding, @script.tokens) }
+    }
   }
 
-  // Nothing changes but the approved mentions and their articles.
-  claim every at in 0..result.size {
-    result[at].text == @script.tokens[at].text
-      or any finding in @findings { is_approved(finding) and is_repaired(finding, at) }
-  }
+  var made = List<Splice>()
+  for at, finding in @findings {
+    invariant markup.spare_the_marks(made, @script.source)
+    invariant every splice in made {
+      at > 0 and splice.end <= gap_start(@script.tokens, @findings[at - 1].mention.end)
+    }
 
-  var pieces = @script.tokens.map(token => Piece { gap: token.gap, text: token.text })
-  for finding in @findings {
+    invariant every done in 0..at {
+      if is_approved(@findings[done]) and @findings[done].repair is not none {
+        any splice in made { carries_out(splice, @findings[done], @script.tokens) }
+      }
+    }
+
     change = finding.chosen_edit() else continue
-    pieces[change.start].text = change.text
-    for at in change.start + 1..change.end { pieces[at] = Piece { gap: "", text: "" } }
+    made.push(@script.splice(change.start, change.end, change.text))
+    prove carries_out(made[made.size - 1], finding, @script.tokens)
   }
 
-  pieces
+  made
 }
 
 // The text with its replacements made. Unsettled mentions are left as they are.
 pub fn Review.rewritten(self) -> Text {
-  var text = ""
-  for piece in @pieces() {
-    text.add(piece.gap)
-    text.add(piece.text)
-  }
+  claim result == splices.spliced(@script.source, @script.source.size, @replacements())
 
-  text + @script.tail
+  splices.apply(@script.source, @replacements())
 }
 
-// The next three say what the claims above come to, for any text and whatever its owner decides.
-pub proof fn marked_passages_stay(text: Str, target: Target, choices: Choices, at: Size) {
-  claim if review(text, target, choices) returns found {
-    if found.script.tokens.get(at) is some(token) and token.zone is :quotation | :history {
-      found.pieces()[at] == Piece { gap: token.gap, text: token.text }
+// Whether these splices leave the bytes of the tokens from `start` up to `end`, in their own place.
+spec fn leave_words(made: [Splice], script: Script, start: Int, end: Int) -> Bool {
+  if not (0 <= start < end <= script.tokens.size) { return false }
+  splices.leave(made, script.source, script.tokens[start].start, gap_start(script.tokens, end))
+}
+
+proof fn words_stay(found: Review, start: Int, end: Int) {
+  require 0 <= start < end <= found.script.tokens.size
+  require every finding in found.findings {
+    if is_approved(finding) and finding.repair is not none {
+      finding.mention.end <= start or end <= reach(finding)
     }
   }
+
+  claim leave_words(found.replacements(), found.script, start, end)
+
+  Script { source, tokens, .. } = found.script
+  splices.the_rest_stays(
+    source,
+    source.size,
+    found.replacements(),
+    tokens[start].start,
+    gap_start(tokens, end),
+  )
+}
+
+// The rest say what the claims above come to, for any text and whatever its owner decides.
+pub proof fn marked_passages_stay(
+  text: Str,
+  target: Target,
+  choices: Choices,
+  passage: Str,
+  at: Size,
+) {
+  require passages.is_passage(passage), appears_at(text, passage, at)
+  claim if review(text, target, choices) returns found and found.rewritten() returns after {
+    appears_at(after, passage, moved(found.replacements(), at))
+  }
+
+  found = review(text, target, choices)
+  markup.passages_survive(found.script, found.replacements(), passage, at)
 }
 
 pub proof fn protected_names_stay(
@@ -242,28 +304,59 @@ pub proof fn protected_names_stay(
   choices: Choices,
   name: phrases.Phrase,
   start: Size,
-  at: Size,
 ) {
-  require target.protected.has(name), start <= at < start + name.size
+  require target.protected.has(name), name.size > 0
   claim if review(text, target, choices) returns found {
     if phrases.is_written_at(found.script.tokens, start, name) {
-      found.pieces()[at].text == found.script.tokens[at].text
+      leave_words(found.replacements(), found.script, start, start + name.size)
     }
   }
+
+  found = review(text, target, choices)
+  if phrases.is_written_at(found.script.tokens, start, name) {
+    prove every at in start..start + name.size { found.locked[at] }
+    prove every finding in found.findings {
+      if finding.repair is not none {
+        finding.mention.end <= start or start + name.size <= reach(finding)
+      }
+    } by {
+      prove not found.locked[reach(finding)] and found.locked[start]
+    }
+
+    words_stay(found, start, start + name.size)
+  }
+}
+
+pub proof fn unapproved_mentions_stay(found: Review, index: Size) {
+  require index < found.findings.size, not is_approved(found.findings[index])
+
+  spec mention = found.findings[index].mention
+  claim leave_words(found.replacements(), found.script, mention.start, mention.end)
+
+  words_stay(found, mention.start, mention.end)
 }
 
 pub proof fn number_changes_only_safely_or_by_choice(
   text: Str,
   target: Target,
   choices: Choices,
-  at: Size,
+  index: Size,
 ) {
   require target.names.old_name.is_plural() != target.names.new_name.is_plural()
   claim if review(text, target, choices) returns found {
-    if at < found.script.tokens.size and found.pieces()[at].text != found.script.tokens[at].text {
-      any finding in found.findings {
-        is_repaired(finding, at) and is_safe_or_chosen(finding, found.script.tokens)
-      }
+    if found.findings.get(index) is some(finding) {
+      is_safe_or_chosen(finding, found.script.tokens)
+        or leave_words(
+          found.replacements(),
+          found.script,
+          finding.mention.start,
+          finding.mention.end,
+        )
     }
+  }
+
+  found = review(text, target, choices)
+  if index < found.findings.size and not is_approved(found.findings[index]) {
+    unapproved_mentions_stay(found, index)
   }
 }

@@ -1,0 +1,92 @@
+// Changes some parts of a text, and leaves every other byte as it was. Renaming, including shared
+// text and explaining all go through here.
+
+// Puts `text` in place of the bytes from `start` up to `end`.
+pub data Splice { start: Size, end: Size, text: Text }
+
+pub spec fn are_in_order(splices: [Splice], size: Int) -> Bool {
+  (every splice in splices { splice.start <= splice.end <= size })
+    and every later in 0..splices.size {
+      every at in 0..later { splices[at].end <= splices[later].start }
+    }
+}
+
+// What becomes of the source's first `size` bytes. Each splice's text is put in once.
+pub spec fn spliced(source: [u8], size: Int, splices: [Splice]) -> [u8] {
+  decreases splices.size
+
+  if not (0 <= size <= source.size) { return [] }
+  last = splices.last() else return source[..size]
+  if last.end > size { return [] }
+  spliced(source, last.start, splices[..splices.size - 1])
+    + last.text.bytes
+    + source[last.end..size]
+}
+
+pub fn apply(source: Str, splices: [Splice]) -> Text {
+  proved require are_in_order(splices, source.size)
+  claim result == spliced(source, source.size, splices)
+
+  var text = "", done = 0
+  for at, splice in splices {
+    invariant done == if at == 0 { 0 } else { splices[at - 1].end }
+    invariant every size in done..source.size + 1 {
+      spliced(source, size, splices[..at]) == text.bytes + source.bytes[done..size]
+    }
+
+    text.add(source[done..splice.start])
+    text.add(splice.text)
+    done = splice.end
+  }
+
+  text + source[done..]
+}
+
+pub spec fn avoid(splices: [Splice], start: Int, end: Int) -> Bool {
+  every splice in splices { splice.end <= start or end <= splice.start }
+}
+
+// Where the byte at `at` ends up.
+pub spec fn moved(splices: [Splice], at: Int) -> Int {
+  last = splices.last() else return at
+  growth = last.text.size - (last.end - last.start)
+  moved(splices[..splices.size - 1], at) + if last.end <= at { growth } else { 0 }
+}
+
+// Whether the spliced text has the source's bytes from `start` up to `end`, in their own place.
+pub spec fn leave(splices: [Splice], source: [u8], start: Int, end: Int) -> Bool {
+  0 <= start < end <= source.size
+    and appears_at(spliced(source, source.size, splices), source[start..end], moved(splices, start))
+}
+
+proof fn size_is_moved(source: [u8], size: Int, splices: [Splice], at: Int) {
+  require 0 <= size <= source.size, size <= at, are_in_order(splices, size)
+  decreases splices.size
+  claim moved(splices, at) == spliced(source, size, splices).size + at - size
+
+  if splices.last() is some(last) {
+    size_is_moved(source, last.start, splices[..splices.size - 1], at)
+  }
+}
+
+pub proof fn the_rest_stays(source: [u8], size: Int, splices: [Splice], start: Int, end: Int) {
+  require 0 <= start < end <= size <= source.size,
+    are_in_order(splices, size),
+    avoid(splices, start, end)
+  decreases splices.size
+  claim appears_at(spliced(source, size, splices), source[start..end], moved(splices, start))
+
+  if splices.last() is some(last) {
+    earlier = splices[..splices.size - 1]
+    if last.end <= start {
+      size_is_moved(source, last.start, earlier, start)
+    } else {
+      the_rest_stays(source, last.start, earlier, start, end)
+    }
+  }
+}
+
+expect apply("one two", [
+  Splice { start: 0, end: 3, text: "1" },
+  Splice { start: 3, end: 3, text: "," },
+]) == "1, two"
