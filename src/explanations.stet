@@ -6,7 +6,9 @@ import ./english
 import ./markup { Script, Token }
 import ./mentions
 import ./names { Names }
+import ./passages
 import ./phrases { phrase_of }
+import ./splices { Splice }
 import ./surroundings { following, is_attached, Place }
 
 // A rename that's in its transition, and whether it rewrote the page or any of its shared text.
@@ -15,32 +17,61 @@ pub data Transition { names: Names, changed_page: Bool }
 // Text that goes just after the token `after`, or else at the very top of the page.
 data Insertion { after: Size?, text: Text }
 
-pub fn explained(page: Str, transitions: [Transition]) -> Text {
-  if transitions.is_empty() { return page }
-  script = markup.reparse(page)
-  places = surroundings.places(script.tokens)
-  insertions = transitions.filter_map(transition => explanation(script, places, transition))
-  var text = ""
-  insert(edit text, insertions, none)
-  for at, token in script.tokens {
-    text.add(token.gap)
-    text.add(token.text)
-    insert(edit text, insertions, at)
-  }
-
-  text + script.tail
+// Whether this text has the words "formerly called", and then the old name.
+pub spec fn explains(text: [u8], names: Names) -> Bool {
+  article = if names.old_name.takes_the { "the ".bytes } else { "".bytes }
+  text.contains("formerly called ".bytes + article + names.old_name.full.bytes)
 }
 
-fn insert(edit text: Text, insertions: [Insertion], after: Size?) {
-  for insertion in insertions {
-    if insertion.after == after { text.add(insertion.text) }
+// The page with each of `additions` put in once, and nothing else changed.
+pub fn explained(page: Str, transitions: [Transition]) -> Text {
+  claim if transitions.is_empty() {
+    result == page
+  } else {
+    result == splices.spliced(page, page.size, in_order(additions(page, transitions)))
   }
+
+  if transitions.is_empty() { return page }
+  splices.apply(page, in_order(additions(page, transitions)))
+}
+
+// Returns one splice for each transition. Its text is empty if the page has nothing to explain.
+pub fn additions(page: Str, transitions: [Transition]) -> List<Splice> {
+  claim result.size == transitions.size
+  claim every at, transition in transitions {
+    explains(result[at].text, transition.names)
+      or (result[at].text.is_empty() and not transition.changed_page)
+  }
+
+  // They take nothing out, and none is inside a marked passage.
+  claim every added in result {
+    added.start == added.end <= page.size and passages.depth(page, added.start) == 0
+  }
+
+  script = markup.reparse(page)
+  places = surroundings.places(script.tokens)
+  transitions.map(transition => {
+    Insertion { after, text } = explanation(script, places, transition)
+      else return Splice { start: 0, end: 0, text: "" }
+    start = if after is some(at) { script.tokens[at].end() } else { 0 }
+    Splice { start, end: start, text }
+  })
+}
+
+pub fn in_order(added: [Splice]) -> List<Splice> {
+  claim is_permutation(result, added)
+  claim every later in 0..result.size {
+    every at in 0..later { result[at].start <= result[later].start }
+  }
+
+  added.sorted_by(splice => splice.start)
 }
 
 // A page that was written after the start has nothing to change, but its readers need the
 // explanation too. So it also gets one if it uses the new name.
 fn explanation(script: Script, places: [Place], transition: Transition) -> Insertion? {
   claim if transition.changed_page { result is not none }
+  claim if result is some(insertion) { explains(insertion.text, transition.names) }
   claim if result?.after is some(at) {
     at < script.tokens.size and script.tokens[at].zone is :prose
   }
@@ -129,11 +160,13 @@ fn is_suitable(tokens: [Token], places: [Place], span: Span) -> Bool {
 fn beside(tokens: [Token], locked: [Bool], span: Span, names: Names) -> Insertion? {
   require is_unlocked(locked, span.end - 1)
   claim if result?.after is some(at) { is_unlocked(locked, at) }
+  claim if result is some(insertion) { explains(insertion.text, names) }
 
-  words = "formerly called {names.old_name.in_sentence()}"
   var end = span.end
   while is_attached(tokens, end) and tokens[end].key is "*" | "_" and not locked[end] { end += 1 }
-  if following(tokens, end)?.key != "(" { return Insertion { after: end - 1, text: " ({words})" } }
+  if following(tokens, end)?.key != "(" {
+    return Insertion { after: end - 1, text: worded(" (", names, ")") }
+  }
 
   // "Early Years Support (EYS)" becomes "Early Years Support (EYS, formerly called …)".
   short = phrase_of(try names.new_name.abbreviation)
@@ -142,17 +175,17 @@ fn beside(tokens: [Token], locked: [Bool], span: Span, names: Names) -> Insertio
     return none
   }
 
-  Insertion { after: close - 1, text: ", {words}" }
+  Insertion { after: close - 1, text: worded(", ", names, "") }
 }
 
 // With no suitable place, the explanation is a paragraph of its own, under the page's title.
 fn notice(script: Script, names: Names) -> Insertion {
   claim if result.after is some(at) { at < script.tokens.size and script.tokens[at].zone is :prose }
+  claim explains(result.text, names)
 
-  var sentence = english.capitalized(names.new_name.in_sentence())
-  if names.new_name.abbreviation is some(short) { sentence.add(" ({short})") }
-  sentence.add(" was formerly called {names.old_name.in_sentence()}")
-  if not sentence.ends_with(".") { sentence.add(".") }
+  var subject = english.capitalized(names.new_name.in_sentence())
+  if names.new_name.abbreviation is some(short) { subject.add(" ({short})") }
+  stop = if names.old_name.full.ends_with(".") { "" } else { "." }
 
   tokens = script.tokens[..]
   if tokens.first()?.in_heading == true {
@@ -160,9 +193,34 @@ fn notice(script: Script, names: Names) -> Insertion {
     gap = tokens.get(end)?.gap else "\n\n"
     if tokens[end - 1].zone is :prose {
       line_break = if gap.count("\n") < 2 { "\n" } else { "" }
-      return Insertion { after: end - 1, text: "\n\n{sentence}{line_break}" }
+      return Insertion {
+        after: end - 1,
+        text: worded("\n\n{subject} was ", names, "{stop}{line_break}"),
+      }
     }
   }
 
-  Insertion { after: none, text: "{sentence}\n\n" }
+  Insertion { after: none, text: worded("{subject} was ", names, "{stop}\n\n") }
+}
+
+fn worded(before: Str, names: Names, after: Str) -> Text {
+  claim explains(result, names)
+
+  words = "formerly called {names.old_name.in_sentence()}"
+  text = "{before}{words}{after}"
+  prove appears_at(text, words, before.size)
+  text
+}
+
+pub proof fn marked_passages_stay(page: Str, transitions: [Transition], passage: Str) {
+  require passages.is_passage(passage), page.contains(passage)
+  claim if explained(page, transitions) returns shown { shown.contains(passage) }
+
+  if not transitions.is_empty() {
+    markup.passages_are_contained(
+      markup.reparse(page),
+      in_order(additions(page, transitions)),
+      passage,
+    )
+  }
 }

@@ -148,6 +148,20 @@ pub proof fn passages_survive(script: Script, changes: [Splice], passage: [u8], 
   prove script.source.bytes[start..start + passage.size] == passage
 }
 
+pub proof fn passages_are_contained(script: Script, changes: [Splice], passage: [u8]) {
+  require spare_the_marks(changes, script.source),
+    passages.is_passage(passage),
+    script.source.bytes.contains(passage)
+  claim splices.spliced(script.source, script.source.size, changes).contains(passage)
+
+  spec after = splices.spliced(script.source, script.source.size, changes)
+  prove every at in 0..script.source.size + 1 {
+    if appears_at(script.source, passage, at) { after.contains(passage) }
+  } by {
+    passages_survive(script, changes, passage, at)
+  }
+}
+
 // Returns this text, ended so that no space after it can make its last word the start of an
 // include.
 pub fn sealed(text: Str) -> Text {
