@@ -14,6 +14,8 @@ pub type Edition {
 pub Edition is store.Row
 
 pub fn Edition.new(text: Str) -> Edition {
+  claim result.text == text
+
   script = markup.reparse(text)
   heading = script.tokens.find_where(token => token.in_heading)
   (start, end) = if heading is some(at) { (at, script.block_end(at)) } else { (0, 0) }

@@ -3,32 +3,81 @@ import error
 import json { Json }
 import ./editions { Edition }
 import ./explanations { Transition }
-import ./markup
+import ./markup { Script }
 import ./mentions { Target }
+import ./passages
 import ./reviews
 import ./site { Calendar, Scheduled }
+import ./splices { Splice }
 import ./state { State }
 
 pub data Page { slug: Text, title: Text?, text: Text }
 pub Page is Json { writes_null = true }
 
-// Returns the page as it's read at that time. It fails with 404 unless it's a published page.
-pub fn page_at(state: State, slug: Str, clock: Moment) -> Page {
-  if state.document(slug).kind is not :page { fail error.not_found() }
-  Calendar { now, started, .. } = site.calendar(state, clock)
-  edition = error.found(site.edition(state, started, slug))
-  text = expand(edition.text, included => {
-    (site.edition(state, started, included) else panic("included text is published")).text
-  })
+// Returns the page as it's read at that time, or none unless it's a published page.
+pub fn page_at(state: State, slug: Str, clock: Moment) -> Page? {
+  claim (result is not none) == state.is_public_page(slug)
+  claim if result is some(page) {
+    parts_of(state, site.calendar(state, clock), slug) is some(parts)
+      and page == assembled(slug, parts)
+  }
 
-  transitions = started
-    .filter(entry => entry.rename.stage(now) is :transition)
-    .map(entry => Transition {
+  assembled(slug, try parts_of(state, site.calendar(state, clock), slug))
+}
+
+pub data SharedText { slug: Text, text: Text }
+
+// All that a page is made from.
+pub data Parts { title: Text?, text: Text, shared: List<SharedText>, transitions: List<Transition> }
+
+pub fn parts_of(state: State, calendar: Calendar, slug: Str) -> Parts? {
+  claim (result is not none) == state.is_public_page(slug)
+  claim if result is some(parts) {
+    site.edition(state, calendar.started, slug) is some(edition)
+      and parts.text == edition.text
+      and parts.shared.size == edition.includes.size
+      and every at, included in edition.includes {
+        parts.shared[at].slug == included
+          and site.edition(state, calendar.started, included)?.text == parts.shared[at].text
+      }
+  }
+
+  // It's told of each rename that's in its transition, and of no other.
+  claim if result is some(parts) {
+    parts.transitions.size == calendar.in_transition().size
+      and every at, entry in calendar.in_transition() {
+        parts.transitions[at].names == entry.rename.names
+          and parts.transitions[at].changed_page
+            == site.has_rewritten(state, calendar.started, entry.id, slug)
+      }
+  }
+
+  if not state.is_public_page(slug) { return none }
+  edition = site.edition(state, calendar.started, slug) else panic("it's published")
+  Parts {
+    title: edition.title,
+    text: edition.text,
+    shared: edition.includes.map(included => SharedText {
+      slug: included,
+      text: (site.edition(state, calendar.started, included)
+        else panic("included text is published")).text,
+    }),
+    transitions: calendar.in_transition().map(entry => Transition {
       names: entry.rename.names,
       changed_page: was_changed(state, entry, slug, edition),
-    })
+    }),
+  }
+}
 
-  Page { slug, title: edition.title, text: explanations.explained(text, transitions) }
+// The explanations are added last, so shared text can't bring a second one.
+pub fn assembled(slug: Str, parts: Parts) -> Page {
+  claim result.text == explanations.explained(expand(parts.text, parts.shared), parts.transitions)
+
+  Page {
+    slug,
+    title: parts.title,
+    text: explanations.explained(expand(parts.text, parts.shared), parts.transitions),
+  }
 }
 
 // Returns the page as it would be read at the start of a rename's transition, or else at its end. A
@@ -55,7 +104,7 @@ pub fn preview(state: State, id: Str, slug: Str, clock: Moment, is_complete: Boo
   }
 
   moment = if is_complete { rename.ends() } else { rename.starts }
-  page_at(trial, slug, moment else panic("it has a start by now"))
+  error.found(page_at(trial, slug, moment else panic("it has a start by now")))
 }
 
 fn was_changed(state: State, entry: Scheduled, slug: Str, edition: Edition) -> Bool {
@@ -64,15 +113,72 @@ fn was_changed(state: State, entry: Scheduled, slug: Str, edition: Edition) -> B
 }
 
 // Returns the page's text with each include replaced by the shared text that it names.
-fn expand(source: Str, shared_text: fn(Str) -> Text) -> Text {
-  script = markup.reparse(source)
-  var text = ""
-  for token in script.tokens {
-    text.add(token.gap)
-    text.add(
-      if token.included() is some(slug) { markup.sealed(shared_text(slug)) } else { token.text }
-    )
+fn expand(source: Str, shared: [SharedText]) -> Text {
+  splices.apply(source, inclusions(markup.reparse(source), shared))
+}
+
+fn inclusions(script: Script, shared: [SharedText]) -> List<Splice> {
+  claim markup.spare_the_marks(result, script.source)
+  claim every token in script.tokens {
+    if token.included() is some(slug) {
+      any splice in result { splice.text.starts_with(text_of(shared, slug)) }
+    }
   }
 
-  text + script.tail
+  var made = List<Splice>()
+  for at, token in script.tokens {
+    invariant markup.spare_the_marks(made, script.source)
+    invariant every splice in made { splice.end <= markup.gap_start(script.tokens, at) }
+    invariant every done in 0..at {
+      if script.tokens[done].included() is some(slug) {
+        any splice in made { splice.text.starts_with(text_of(shared, slug)) }
+      }
+    }
+
+    slug = token.included() else continue
+    made.push(script.splice(at, at + 1, markup.sealed(text_of(shared, slug))))
+    prove made[made.size - 1].text.starts_with(text_of(shared, slug))
+  }
+
+  made
+}
+
+fn text_of(shared: [SharedText], slug: Str) -> Text {
+  (shared.first_where(it => it.slug == slug) else panic("an edition lists its includes")).text
+}
+
+// A passage that's marked in a page, or in shared text that it includes, is in what the public
+// reads.
+pub proof fn own_passages_are_read(slug: Str, parts: Parts, passage: Str) {
+  require passages.is_passage(passage), parts.text.contains(passage)
+  claim if assembled(slug, parts) returns page { page.text.contains(passage) }
+
+  script = markup.reparse(parts.text)
+  markup.passages_are_contained(script, inclusions(script, parts.shared), passage)
+  explanations.marked_passages_stay(expand(parts.text, parts.shared), parts.transitions, passage)
+}
+
+pub proof fn shared_passages_are_read(
+  slug: Str,
+  parts: Parts,
+  at: Size,
+  included: Str,
+  passage: Str,
+) {
+  require passages.is_passage(passage), text_of(parts.shared, included).contains(passage)
+  require markup.reparse(parts.text).tokens.get(at) is some(token) and token.included() == included
+  claim if assembled(slug, parts) returns page { page.text.contains(passage) }
+
+  made = inclusions(markup.reparse(parts.text), parts.shared)
+  spec whole = splices.spliced(parts.text, parts.text.size, made)
+  prove every index, splice in made {
+    if splice.text.starts_with(text_of(parts.shared, included)) { whole.contains(passage) }
+  } by {
+    splices.each_text_is_put_in(parts.text, parts.text.size, made, index)
+    prove appears_at(splice.text, text_of(parts.shared, included), 0)
+    splices.contains_part(splice.text, text_of(parts.shared, included), passage)
+    splices.contains_part(whole, splice.text, passage)
+  }
+
+  explanations.marked_passages_stay(expand(parts.text, parts.shared), parts.transitions, passage)
 }

@@ -1,4 +1,4 @@
-expect expand("a\n\n[include b]\n\nc\n", slug => slug.upper_ascii()) == "a\n\nB\n\nc\n"
+expect expand("a\n\n[include b]\n\nc\n", [SharedText { slug: "b", text: "B" }]) == "a\n\nB\n\nc\n"
 
 // The ends of shared text meet the page's spaces, so these include the halves of each mark.
 table Fragment | source: Str {
@@ -17,5 +17,5 @@ test "a page and its shared text are well formed together" (fragments: List<Frag
   shared = fragments.map(fragment => fragment.source).join("")
   _ = markup.parse(shared) catch _ { return }
   page = each("[include a]", " [include a] ", "# b\n[include a] \r\n\n[include a]\n\nc")
-  expect markup.parse(expand(page, _ => shared)).includes() == []
+  expect markup.parse(expand(page, [SharedText { slug: "a", text: shared }])).includes() == []
 }

@@ -15,7 +15,7 @@ pub fn add_routes(edit router: http.Router<Text>) {
 
 fn show(_: Anyone, request: Request, slug: Str) -> Page {
   now = Clock.now()
-  database.read(request, state => pages.page_at(state, slug, now))
+  database.read(request, state => error.found(pages.page_at(state, slug, now)))
 }
 
 const hits_per_page = 50

@@ -15,30 +15,119 @@ pub data Scheduled { id: Text, rename: Rename }
 pub data Calendar { now: Moment, started: List<Scheduled>, waiting: Scheduled? }
 
 pub fn calendar(state: State, clock: Moment) -> Calendar {
+  claim result.now == state.time(clock)
   claim every entry in result.started {
     entry.rename.starts is some(starts) and starts <= state.time(clock)
   }
 
+  // Each rename that has started is listed, and just once.
+  claim every entry in result.started { state.renames.row(entry.id) == entry.rename }
+  claim every id: Text {
+    if has_started(state.renames.row(id), result.now) {
+      any entry in result.started { entry.id == id }
+    }
+  }
+
+  claim are_distinct(result.started)
+
   now = state.time(clock)
-  all = scheduled(state)
+  later = state.renames.all().to_list().filter(row => row.1.stage(now) is :scheduled)
   Calendar {
     now,
-    started: all.filter(entry => entry.rename.has_started(now)),
-    waiting: all.first_where(entry => not entry.rename.has_started(now)),
+    started: in_start_order(started_by(state, now)),
+    waiting: in_start_order(later.map(((id, rename)) => Scheduled { id, rename })).first(),
   }
+}
+
+pub spec fn has_started(row: Rename?, now: Moment) -> Bool {
+  row?.starts is some(starts) and starts <= now
+}
+
+// These are in the order of their ids.
+pub fn started_by(state: State, now: Moment) -> List<Scheduled> {
+  claim every entry in result {
+    state.renames.row(entry.id) == entry.rename and has_started(entry.rename, now)
+  }
+
+  claim every id: Text {
+    if has_started(state.renames.row(id), now) {
+      any entry in result { entry.id == id }
+    }
+  }
+
+  claim every later in 0..result.size {
+    every at in 0..later { result[at].id < result[later].id }
+  }
+
+  var found = List<Scheduled>()
+  rows = state.renames.all().to_list()
+  for done, (id, rename) in rows {
+    invariant every at in 0..done {
+      if has_started(rows[at].1, now) {
+        any entry in found { entry.id == rows[at].0 }
+      }
+    }
+
+    invariant every entry in found {
+      every at in done..rows.size { entry.id < rows[at].0 }
+    }
+
+    if rename.has_started(now) { found.push(Scheduled { id, rename }) }
+  }
+
+  found
+}
+
+pub spec fn are_distinct(entries: [Scheduled]) -> Bool {
+  every later in 0..entries.size {
+    every at in 0..later { entries[at].id != entries[later].id }
+  }
+}
+
+fn in_start_order(entries: [Scheduled]) -> List<Scheduled> {
+  entries.sorted_by(entry => entry.rename.starts else Moment.epoch())
+}
+
+pub fn Calendar.in_transition(self) -> List<Scheduled> {
+  claim every entry in result {
+    @started.has(entry) and entry.rename.stage(@now) is :transition
+  }
+
+  claim every entry in @started {
+    result.has(entry) or entry.rename.stage(@now) is not :transition
+  }
+
+  claim if are_distinct(@started) { are_distinct(result) }
+
+  @started.filter(entry => entry.rename.stage(@now) is :transition)
+}
+
+// Whether a rename rewrote this document, or shared text that it includes.
+pub spec fn has_rewritten(state: State, started: [Scheduled], id: Text, slug: Str) -> Bool {
+  state.renamed.row((id, slug)) is not none
+    or (latest(state, started, slug) is some(found)
+      and any included in found.includes { state.renamed.row((id, included)) is not none })
+}
+
+// A document's text from the last of these renames that rewrote it, or else as it was published.
+pub spec fn latest(state: State, renames: [Scheduled], slug: Str) -> Edition? {
+  last = renames.last() else return state.published.row(slug)
+  state.renamed.row((last.id, slug)) else latest(state, renames[..renames.size - 1], slug)
 }
 
 // Every rename that has a start, in that order.
 pub fn scheduled(state: State) -> List<Scheduled> {
-  state.renames.all()
-    .map(row => Scheduled { id: row.key(), rename: row.value() })
-    .filter(entry => entry.rename.starts is not none)
-    .sorted_by(entry => entry.rename.starts else panic("drafts were left out"))
+  all = state.renames.all().map(row => Scheduled { id: row.key(), rename: row.value() })
+  in_start_order(all.filter(entry => entry.rename.starts is not none))
 }
 
 // A document's text once these renames have been made, or none if it has never been published.
 pub fn edition(state: State, renames: [Scheduled], slug: Str) -> Edition? {
-  for entry in reverse renames {
+  claim identical(result, latest(state, renames, slug))
+
+  for at, entry in reverse renames {
+    invariant identical(latest(state, renames, slug), latest(state, renames[..at], slug))
+
     if state.renamed.get((entry.id, slug)) is some(renamed) { return renamed }
   }
 
@@ -89,6 +178,10 @@ pub fn renamed_edition(text: Str, sought: Target, decided: reviews.Choices) -> E
       finding.mention.class.handling is not :to_reword
         and (finding.mention.class.handling is not :doubtful or finding.choice is not none)
     }
+  }
+
+  claim if succeeds and result is some(made) {
+    made.text == reviews.review(text, sought, decided).rewritten()
   }
 
   review = reviews.review(text, sought, decided)

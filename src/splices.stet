@@ -86,6 +86,33 @@ pub proof fn the_rest_stays(source: [u8], size: Int, splices: [Splice], start: I
   }
 }
 
+pub proof fn each_text_is_put_in(source: [u8], size: Int, splices: [Splice], index: Int) {
+  require 0 <= size <= source.size, are_in_order(splices, size), 0 <= index < splices.size
+  decreases splices.size
+  claim spliced(source, size, splices).contains(splices[index].text)
+
+  (last, earlier) = (splices[splices.size - 1], splices[..splices.size - 1])
+  (whole, front) = (spliced(source, size, splices), spliced(source, last.start, earlier))
+  prove appears_at(whole, front, 0) and appears_at(whole, last.text, front.size)
+  if index < earlier.size {
+    each_text_is_put_in(source, last.start, earlier, index)
+    contains_part(whole, front, splices[index].text)
+  }
+}
+
+pub proof fn contains_part(whole: [u8], middle: [u8], part: [u8]) {
+  require whole.contains(middle), middle.contains(part)
+  claim whole.contains(part)
+
+  prove every outer in 0..whole.size + 1 {
+    every inner in 0..middle.size + 1 {
+      if appears_at(whole, middle, outer) and appears_at(middle, part, inner) {
+        appears_at(whole, part, outer + inner)
+      }
+    }
+  }
+}
+
 expect apply("one two", [
   Splice { start: 0, end: 3, text: "1" },
   Splice { start: 3, end: 3, text: "," },

@@ -74,6 +74,10 @@ pub fn State.choices(self, id: Str, slug: Str) -> Choices {
 
 pub fn State.kind_of(self, slug: Str) -> Kind? { @documents.read(slug, document => document.kind) }
 
+pub fn State.is_public_page(self, slug: Str) -> Bool {
+  @published.has(slug) and @kind_of(slug) == :page
+}
+
 pub fn State.can_include(self, slug: Str) -> Bool {
   @published.has(slug) and @kind_of(slug) == :shared_text
 }
