@@ -75,6 +75,8 @@ fn restored(forms: [Form], later: [Phrase]) -> List<Phrase> {
 
 // The ways of writing a name that count as a mention of it.
 pub fn forms_of(name: Str, is_abbreviation: Bool) -> List<Form> {
+  claim any form in result { form.written == name }
+
   spellings: List<(Text, Variation)> = [
     (name, :exact),
     (english.plural_of(name, is_abbreviation), :plural),

@@ -64,7 +64,7 @@ pub fn parts_of(state: State, calendar: Calendar, slug: Str) -> Parts? {
     }),
     transitions: calendar.in_transition().map(entry => Transition {
       names: entry.rename.names,
-      changed_page: was_changed(state, entry, slug, edition),
+      changed_page: site.was_rewritten(state, entry.id, slug, edition.includes),
     }),
   }
 }
@@ -105,11 +105,6 @@ pub fn preview(state: State, id: Str, slug: Str, clock: Moment, is_complete: Boo
 
   moment = if is_complete { rename.ends() } else { rename.starts }
   error.found(page_at(trial, slug, moment else panic("it has a start by now")))
-}
-
-fn was_changed(state: State, entry: Scheduled, slug: Str, edition: Edition) -> Bool {
-  state.renamed.has((entry.id, slug))
-    or edition.includes.any(included => state.renamed.has((entry.id, included)))
 }
 
 // Returns the page's text with each include replaced by the shared text that it names.

@@ -1,7 +1,7 @@
 // Finds the pages that have all of a query's words. A program's names all stand for each other, so
 // the old one finds the renamed pages, even after the transition.
 import json { Json }
-import ./editions { words_of }
+import ./editions { Edition, words_of }
 import ./mentions { forms_of }
 import ./names { Name, Names }
 import ./site { Scheduled }
@@ -14,58 +14,106 @@ pub data Notice is Json { old_name: Text, new_name: Text }
 
 pub data Found { hits: List<Hit>, notices: List<Notice> }
 
-type Words = List<Text>
+pub type Words = List<Text>
 
 // A page has a term if it has all the words of one of its alternatives, or if one of these renames
 // rewrote it. The words alone can miss such a page, since a later rename may have changed a part of
 // the new name.
-data Term { alternatives: List<Words>, rename_ids: List<Text> }
+pub data Term { alternatives: List<Words>, rename_ids: List<Text> }
 
-// Pages whose titles match come first, and then they go by slug.
+// What a query asks for. `words` and `rename_ids` are those of all its terms.
+pub data Wanted { terms: List<Term>, notices: List<Notice>, words: Words, rename_ids: List<Text> }
+
 pub fn search(state: State, query: Str, now: Moment) -> Found {
   started = site.calendar(state, now).started
-  var notices = List<Notice>()
-  terms = terms_of(words_of(query), started.map(link_of), edit notices)
-  wanted = Set.of(terms.flat_map(term => term.alternatives.join([]))).keys()
-  rename_ids = terms.flat_map(term => term.rename_ids)
-
-  // Shared text is searched once, however many pages include it.
-  var scans = Map<Text, Scan>()
-  for slug in state.published.all().keys() {
-    edition = site.edition(state, started, slug) else panic("it's published")
-    scans[slug] = Scan {
-      title: edition.title,
-      includes: edition.includes,
-      in_title: wanted.filter(word => edition.title_words.has(word)),
-      in_text: wanted.filter(word => edition.words.has(word)),
-      rewritten_by: rename_ids.filter(id => state.renamed.has((id, slug))),
-    }
-  }
-
-  var by_title = List<Hit>(), by_text = List<Hit>()
-  for slug, scan in scans {
-    if state.kind_of(slug) != :page { continue }
-    parts =
-      scan.includes.map(included => scans.get(included) else panic("included text is published"))
-    present = scan.in_text + parts.flat_map(part => part.in_text)
-    rewritten_by = scan.rewritten_by + parts.flat_map(part => part.rewritten_by)
-    if terms.all(term => term.is_among(scan.in_title)) {
-      by_title.push(Hit { slug, title: scan.title })
-    } else if terms.all(term => term.is_among(present) or term.is_named_by(rewritten_by)) {
-      by_text.push(Hit { slug, title: scan.title })
-    }
-  }
-
-  Found { hits: by_title + by_text, notices }
+  wanted = wanted_by(words_of(query), started)
+  Found { hits: hits_among(scans(state, started, wanted), wanted.terms), notices: wanted.notices }
 }
 
-// Which of the wanted words one document has, and which of the wanted renames rewrote it.
-data Scan {
+// Which of the wanted words one document has, and which of the wanted renames rewrote it or its
+// shared text.
+pub data Scan {
+  slug: Text,
+  is_page: Bool,
   title: Text?,
   includes: List<Text>,
   in_title: Words,
   in_text: Words,
   rewritten_by: List<Text>,
+}
+
+// Shared text is searched once, however many pages include it.
+pub fn scans(state: State, started: [Scheduled], wanted: Wanted) -> List<Scan> {
+  claim every slug: Text {
+    if state.published.has(slug) {
+      any found in result { found == scan(state, started, slug, wanted) }
+    }
+  }
+
+  state.published.all().keys().map(slug => scan(state, started, slug, wanted))
+}
+
+pub fn scan(state: State, started: [Scheduled], slug: Str, wanted: Wanted) -> Scan {
+  claim result.slug == slug and result.is_page == state.is_public_page(slug)
+  claim every id in wanted.rename_ids {
+    if site.has_rewritten(state, started, id, slug) { result.rewritten_by.has(id) }
+  }
+
+  claim site.latest(state, started, slug) is some(found) and every word in wanted.words {
+    if found.words.has(word) { result.in_text.has(word) }
+  }
+
+  edition = site.edition(state, started, slug) else panic("it's published")
+  Scan {
+    slug,
+    is_page: state.is_public_page(slug),
+    title: edition.title,
+    includes: edition.includes,
+    in_title: wanted.words.filter(word => edition.title_words.has(word)),
+    in_text: wanted.words.filter(word => edition.words.has(word)),
+    rewritten_by: wanted.rename_ids.filter(
+      id => site.was_rewritten(state, id, slug, edition.includes)
+    ),
+  }
+}
+
+spec fn satisfies(found: Scan, term: Term) -> Bool {
+  (any id in term.rename_ids { found.rewritten_by.has(id) }) or any words in term.alternatives {
+    every word in words { found.in_text.has(word) }
+  }
+}
+
+// Pages whose titles match come first, and then they go by slug.
+fn hits_among(documents: [Scan], terms: [Term]) -> List<Hit> {
+  claim every found in documents {
+    if found.is_page and every term in terms { satisfies(found, term) } {
+      any hit in result { hit.slug == found.slug }
+    }
+  }
+
+  words_in = Map.of(documents, document => (document.slug, document.in_text))
+  var by_title = List<Hit>(), by_text = List<Hit>()
+  for at, page in documents {
+    invariant every done in 0..at {
+      if documents[done].is_page and every term in terms { satisfies(documents[done], term) } {
+        (any hit in by_title { hit.slug == documents[done].slug })
+          or any hit in by_text { hit.slug == documents[done].slug }
+      }
+    }
+
+    if not page.is_page { continue }
+    present = page.in_text + page.includes.flat_map(
+      included => words_in.get(included) else panic("included text is published")
+    )
+    prove every word in page.in_text { present.has(word) }
+    if terms.all(term => term.is_among(page.in_title)) {
+      by_title.push(Hit { slug: page.slug, title: page.title })
+    } else if terms.all(term => term.is_among(present) or term.is_named_by(page.rewritten_by)) {
+      by_text.push(Hit { slug: page.slug, title: page.title })
+    }
+  }
+
+  by_title + by_text
 }
 
 fn Term.is_among(self, present: [Text]) -> Bool {
@@ -76,6 +124,9 @@ fn Term.is_named_by(self, rename_ids: [Text]) -> Bool { @rename_ids.any(id => re
 
 // These are the forms that a rename replaces or writes, such as the plural.
 fn spellings(name: Name) -> List<Words> {
+  claim result.has(words_of(name.full))
+  claim if name.abbreviation is some(short) { result.has(words_of(short)) }
+
   var forms = forms_of(name.full, is_abbreviation: false)
   if name.abbreviation is some(short) { forms.append(forms_of(short, is_abbreviation: true)) }
   forms.map(form => words_of(form.written))
@@ -94,10 +145,51 @@ fn link_of(entry: Scheduled) -> Link {
   }
 }
 
+spec fn follows(term: Term, link: Link) -> Bool {
+  term.rename_ids.has(link.id)
+    and every words in link.new_spellings { term.alternatives.has(words) }
+}
+
+pub fn wanted_by(query: [Text], started: [Scheduled]) -> Wanted {
+  claim every entry in started {
+    if link_of(entry).old_spellings.has(query) {
+      every term in result.terms { follows(term, link_of(entry)) }
+    }
+  }
+
+  claim every term in result.terms {
+    (every id in term.rename_ids { result.rename_ids.has(id) })
+      and every words in term.alternatives {
+        every word in words { result.words.has(word) }
+      }
+  }
+
+  var notices = List<Notice>()
+  terms = terms_of(query, started.map(link_of), edit notices)
+  Wanted {
+    words: Set.of(terms.flat_map(term => term.alternatives.flat_map(words => words))).keys(),
+    rename_ids: Set.of(terms.flat_map(term => term.rename_ids)).keys(),
+    terms,
+    notices,
+  }
+}
+
 fn terms_of(query: [Text], links: [Link], edit notices: List<Notice>) -> List<Term> {
+  claim every link in links {
+    if link.old_spellings.has(query) {
+      every term in result { follows(term, link) }
+    }
+  }
+
   known = links.flat_map(link => link.old_spellings + link.new_spellings)
   var terms = List<Term>(), at = 0
   while at < query.size {
+    invariant every link in links {
+      if link.old_spellings.has(query) {
+        (at == 0 or at == query.size) and every term in terms { follows(term, link) }
+      }
+    }
+
     matching = known.filter(name => query[at..].first_items(name.size) == name)
     typed = query[at..at + (matching.map(name => name.size).max() else 1)]
     terms.push(term_for(typed, links, edit notices))
@@ -109,6 +201,10 @@ fn terms_of(query: [Text], links: [Link], edit notices: List<Notice>) -> List<Te
 
 // Follows a name through the renames in order, so the first of three names finds the third.
 fn term_for(typed: [Text], links: [Link], edit notices: List<Notice>) -> Term {
+  claim every link in links {
+    if link.old_spellings.has(typed) { follows(result, link) }
+  }
+
   var alternatives: List<Words> = [copy typed], later_names: List<Words> = [copy typed]
   var rename_ids = List<Text>()
   for link in links {
@@ -125,4 +221,46 @@ fn term_for(typed: [Text], links: [Link], edit notices: List<Notice>) -> Term {
   }
 
   Term { alternatives, rename_ids }
+}
+
+// Whether this text has every word of this name.
+spec fn has_words_of(edition: Edition, name: Words) -> Bool {
+  every word in name { edition.words.has(word) }
+}
+
+// Once a rename has started, its old name finds each page that it rewrote, even through shared
+// text, and each page whose own text has the words of the new name.
+pub proof fn old_name_finds_renamed_pages(
+  state: State,
+  query: Str,
+  now: Moment,
+  index: Size,
+  slug: Text,
+) {
+  spec started = site.calendar(state, now).started
+
+  require index < started.size, state.is_public_page(slug)
+
+  spec entry = started[index]
+  spec names = entry.rename.names
+
+  require words_of(query) == words_of(names.old_name.full)
+    or (names.old_name.abbreviation is some(short) and words_of(query) == words_of(short))
+  require site.has_rewritten(state, started, entry.id, slug)
+    or (site.latest(state, started, slug) is some(edition)
+      and has_words_of(edition, words_of(names.new_name.full)))
+
+  claim if search(state, query, now) returns found {
+    any hit in found.hits { hit.slug == slug }
+  }
+
+  wanted = wanted_by(words_of(query), started)
+  page = scan(state, started, slug, wanted)
+  prove link_of(entry).old_spellings.has(words_of(query))
+  spec new_words = words_of(names.new_name.full)
+  prove link_of(entry).new_spellings.has(new_words) and link_of(entry).id == entry.id
+  prove every term in wanted.terms { satisfies(page, term) } by {
+    prove term.rename_ids.has(entry.id) and term.alternatives.has(new_words)
+    prove wanted.rename_ids.has(entry.id) and every word in new_words { wanted.words.has(word) }
+  }
 }

@@ -134,6 +134,10 @@ pub fn edition(state: State, renames: [Scheduled], slug: Str) -> Edition? {
   state.published.get(slug)
 }
 
+pub fn was_rewritten(state: State, id: Str, slug: Str, includes: [Text]) -> Bool {
+  state.renamed.has((id, slug)) or includes.any(included => state.renamed.has((id, included)))
+}
+
 // What to search for on behalf of this rename. It fails with 404 if there's no such rename.
 pub fn target(state: State, calendar: Calendar, id: Str) -> Target {
   names = state.rename(id).names
