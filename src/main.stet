@@ -10,6 +10,7 @@ import server/members
 import server/saved_state
 import ./accounts
 import ./documents
+import ./privacy
 import ./public
 import ./renames
 import ./roles { Role }

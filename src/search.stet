@@ -30,17 +30,11 @@ pub fn search(state: State, query: Str, now: Moment) -> Found {
   Found { hits: hits_among(scans(state, started, wanted), wanted.terms), notices: wanted.notices }
 }
 
-// Which of the wanted words one document has, and which of the wanted renames rewrote it or its
-// shared text.
-pub data Scan {
-  slug: Text,
-  is_page: Bool,
-  title: Text?,
-  includes: List<Text>,
-  in_title: Words,
-  in_text: Words,
-  rewritten_by: List<Text>,
-}
+// Which of the wanted words one text has.
+pub data Contents { title: Text?, includes: List<Text>, in_title: Words, in_text: Words }
+
+// `rewritten_by` is those of the wanted renames that rewrote a document or its shared text.
+pub data Scan { slug: Text, is_page: Bool, contents: Contents, rewritten_by: List<Text> }
 
 // Shared text is searched once, however many pages include it.
 pub fn scans(state: State, started: [Scheduled], wanted: Wanted) -> List<Scan> {
@@ -50,36 +44,48 @@ pub fn scans(state: State, started: [Scheduled], wanted: Wanted) -> List<Scan> {
     }
   }
 
+  claim result.size == state.published.entries().size
+    and every at, row in state.published.entries() {
+      result[at] == scan(state, started, row.0, wanted)
+    }
+
   state.published.all().keys().map(slug => scan(state, started, slug, wanted))
 }
 
 pub fn scan(state: State, started: [Scheduled], slug: Str, wanted: Wanted) -> Scan {
   claim result.slug == slug and result.is_page == state.is_public_page(slug)
-  claim every id in wanted.rename_ids {
-    if site.has_rewritten(state, started, id, slug) { result.rewritten_by.has(id) }
-  }
-
-  claim site.latest(state, started, slug) is some(found) and every word in wanted.words {
-    if found.words.has(word) { result.in_text.has(word) }
-  }
+  claim site.latest(state, started, slug) is some(found)
+    and result.contents == contents_of(found, wanted.words)
+  claim result.rewritten_by
+    == wanted.rename_ids.filter(id => site.has_rewritten(state, started, id, slug))
 
   edition = site.edition(state, started, slug) else panic("it's published")
   Scan {
     slug,
     is_page: state.is_public_page(slug),
-    title: edition.title,
-    includes: edition.includes,
-    in_title: wanted.words.filter(word => edition.title_words.has(word)),
-    in_text: wanted.words.filter(word => edition.words.has(word)),
+    contents: contents_of(edition, wanted.words),
     rewritten_by: wanted.rename_ids.filter(
       id => site.was_rewritten(state, id, slug, edition.includes)
     ),
   }
 }
 
+pub fn contents_of(edition: Edition, wanted: [Text]) -> Contents {
+  claim every word in wanted {
+    if edition.words.has(word) { result.in_text.has(word) }
+  }
+
+  Contents {
+    title: edition.title,
+    includes: edition.includes,
+    in_title: wanted.filter(word => edition.title_words.has(word)),
+    in_text: wanted.filter(word => edition.words.has(word)),
+  }
+}
+
 spec fn satisfies(found: Scan, term: Term) -> Bool {
   (any id in term.rename_ids { found.rewritten_by.has(id) }) or any words in term.alternatives {
-    every word in words { found.in_text.has(word) }
+    every word in words { found.contents.in_text.has(word) }
   }
 }
 
@@ -91,7 +97,7 @@ fn hits_among(documents: [Scan], terms: [Term]) -> List<Hit> {
     }
   }
 
-  words_in = Map.of(documents, document => (document.slug, document.in_text))
+  words_in = Map.of(documents, document => (document.slug, document.contents.in_text))
   var by_title = List<Hit>(), by_text = List<Hit>()
   for at, page in documents {
     invariant every done in 0..at {
@@ -102,14 +108,14 @@ fn hits_among(documents: [Scan], terms: [Term]) -> List<Hit> {
     }
 
     if not page.is_page { continue }
-    present = page.in_text + page.includes.flat_map(
+    present = page.contents.in_text + page.contents.includes.flat_map(
       included => words_in.get(included) else panic("included text is published")
     )
-    prove every word in page.in_text { present.has(word) }
-    if terms.all(term => term.is_among(page.in_title)) {
-      by_title.push(Hit { slug: page.slug, title: page.title })
+    prove every word in page.contents.in_text { present.has(word) }
+    if terms.all(term => term.is_among(page.contents.in_title)) {
+      by_title.push(Hit { slug: page.slug, title: page.contents.title })
     } else if terms.all(term => term.is_among(present) or term.is_named_by(page.rewritten_by)) {
-      by_text.push(Hit { slug: page.slug, title: page.title })
+      by_text.push(Hit { slug: page.slug, title: page.contents.title })
     }
   }
 
@@ -150,7 +156,17 @@ spec fn follows(term: Term, link: Link) -> Bool {
     and every words in link.new_spellings { term.alternatives.has(words) }
 }
 
+spec fn follows_only(term: Term, links: [Link]) -> Bool {
+  every id in term.rename_ids {
+    any link in links { link.id == id }
+  }
+}
+
 pub fn wanted_by(query: [Text], started: [Scheduled]) -> Wanted {
+  claim every id in result.rename_ids {
+    any entry in started { entry.id == id }
+  }
+
   claim every entry in started {
     if link_of(entry).old_spellings.has(query) {
       every term in result.terms { follows(term, link_of(entry)) }
@@ -166,15 +182,43 @@ pub fn wanted_by(query: [Text], started: [Scheduled]) -> Wanted {
 
   var notices = List<Notice>()
   terms = terms_of(query, started.map(link_of), edit notices)
-  Wanted {
-    words: Set.of(terms.flat_map(term => term.alternatives.flat_map(words => words))).keys(),
-    rename_ids: Set.of(terms.flat_map(term => term.rename_ids)).keys(),
-    terms,
-    notices,
+  Wanted { words: all_words(terms), rename_ids: all_rename_ids(terms), terms, notices }
+}
+
+fn all_words(terms: [Term]) -> Words {
+  claim every term in terms {
+    every words in term.alternatives {
+      every word in words { result.has(word) }
+    }
   }
+
+  alternatives = terms.flat_map(term => term.alternatives)
+  prove every term in terms {
+    every words in term.alternatives { alternatives.has(words) }
+  }
+
+  all = alternatives.flat_map(words => words)
+  prove every words in alternatives {
+    every word in words { all.has(word) }
+  }
+
+  Set.of(all).keys()
+}
+
+fn all_rename_ids(terms: [Term]) -> List<Text> {
+  claim every term in terms {
+    every id in term.rename_ids { result.has(id) }
+  }
+
+  claim every id in result {
+    any term in terms { term.rename_ids.has(id) }
+  }
+
+  Set.of(terms.flat_map(term => term.rename_ids)).keys()
 }
 
 fn terms_of(query: [Text], links: [Link], edit notices: List<Notice>) -> List<Term> {
+  claim every term in result { follows_only(term, links) }
   claim every link in links {
     if link.old_spellings.has(query) {
       every term in result { follows(term, link) }
@@ -201,6 +245,7 @@ fn terms_of(query: [Text], links: [Link], edit notices: List<Notice>) -> List<Te
 
 // Follows a name through the renames in order, so the first of three names finds the third.
 fn term_for(typed: [Text], links: [Link], edit notices: List<Notice>) -> Term {
+  claim follows_only(result, links)
   claim every link in links {
     if link.old_spellings.has(typed) { follows(result, link) }
   }
@@ -257,6 +302,14 @@ pub proof fn old_name_finds_renamed_pages(
   wanted = wanted_by(words_of(query), started)
   page = scan(state, started, slug, wanted)
   prove link_of(entry).old_spellings.has(words_of(query))
+  prove every id in wanted.rename_ids {
+    if site.has_rewritten(state, started, id, slug) { page.rewritten_by.has(id) }
+  }
+
+  prove site.latest(state, started, slug) is some(edition) and every word in wanted.words {
+    if edition.words.has(word) { page.contents.in_text.has(word) }
+  }
+
   spec new_words = words_of(names.new_name.full)
   prove link_of(entry).new_spellings.has(new_words) and link_of(entry).id == entry.id
   prove every term in wanted.terms { satisfies(page, term) } by {
