@@ -150,10 +150,14 @@ fn publish(caller: Staff, request: Request, slug: Str, approval: Approval) -> Re
       )
     }
 
+    spec before = state
+    prove drafts.count_problems(before, site.calendar(before, tx.now), slug, edition.text) returns 0
     state.published.put(slug, edition)
     for id in state.renames.all().keys() { state.renamed.remove((id, slug)) }
     site.refresh(edit state, calendar, slug)
     state.documents.put(slug, Document { ..document, draft: none })
+    prove state.published.differs_only_at(before.published, slug)
+    prove state.published.row(slug)?.text == draft
     http.empty(204)
   })
 }

@@ -1,6 +1,6 @@
 // Checks a draft against the renames that have started, and the one that's waiting to.
 import ./reviews { Finding, Outcome, Review }
-import ./site { Calendar }
+import ./site { Calendar, Scheduled }
 import ./state { max_text_bytes, State }
 
 // Until a rename starts, the old name is still the right one, and the service will replace it. From
@@ -20,11 +20,8 @@ pub fn each_problem(
   draft: Str,
   report: fn(Str, Review, Finding),
 ) {
-  var entries = copy calendar.started
-  if calendar.waiting is some(entry) { entries.push(entry) }
-  for entry in entries {
-    target = site.target(state, calendar, entry.id)
-    review = reviews.review(draft, target, site.choices(state, calendar, entry.id, slug, target))
+  for entry in renames_to_check(calendar) {
+    review = reviewed(state, calendar, entry.id, slug, draft)
     for finding in review.findings {
       if holds_up(finding.outcome(), entry.rename.has_started(calendar.now)) {
         report(entry.id, review, finding)
@@ -33,19 +30,79 @@ pub fn each_problem(
   }
 }
 
+// Whether each mention of the old name is marked, protected or kept. An author's own explanation
+// can't be kept.
+spec fn has_no_old_wording(review: Review) -> Bool {
+  every finding in review.findings {
+    finding.mention.class is :quotation | :history | :protected_name
+      or (finding.choice is :keep and finding.mention.class is not :explanation)
+  }
+}
+
+// A draft may be published only if this is 0.
 pub fn count_problems(state: State, calendar: Calendar, slug: Str, draft: Str) -> Int {
+  claim if succeeds and result == 0 {
+    every entry in calendar.started {
+      if entry.rename.has_started(calendar.now)
+          and reviewed(state, calendar, entry.id, slug, draft) returns review {
+        has_no_old_wording(review)
+      }
+    }
+  }
+
   var count = 0
-  each_problem(state, calendar, slug, draft, (_, _, _) => count += 1)
+  entries = renames_to_check(calendar)
+  for at, entry in entries {
+    invariant count >= 0
+    invariant count > 0 or every done in 0..at {
+      if entries[done].rename.has_started(calendar.now)
+          and reviewed(state, calendar, entries[done].id, slug, draft) returns review {
+        has_no_old_wording(review)
+      }
+    }
+
+    count += count_holding_up(
+      reviewed(state, calendar, entry.id, slug, draft),
+      entry.rename.has_started(calendar.now),
+    )
+  }
+
   count
+}
+
+fn count_holding_up(review: Review, has_started: Bool) -> Size {
+  claim if has_started { (result == 0) == has_no_old_wording(review) }
+
+  review.findings.count(finding => holds_up(finding.outcome(), has_started))
+}
+
+fn renames_to_check(calendar: Calendar) -> List<Scheduled> {
+  claim every entry in calendar.started { result.has(entry) }
+
+  var entries = copy calendar.started
+  if calendar.waiting is some(entry) { entries.push(entry) }
+  entries
+}
+
+pub fn reviewed(state: State, calendar: Calendar, id: Str, slug: Str, draft: Str) -> Review {
+  from draft
+  claim if succeeds {
+    sought = site.target(state, calendar, id)
+    identical(
+      result,
+      reviews.review(draft, sought, site.choices(state, calendar, id, slug, sought)),
+    )
+  }
+
+  target = site.target(state, calendar, id)
+  reviews.review(draft, target, site.choices(state, calendar, id, slug, target))
 }
 
 // The draft with its old wording replaced, or none if that changes nothing or is too long to save.
 pub fn suggestion(state: State, calendar: Calendar, slug: Str, draft: Str) -> Text? {
   var text: Text = draft
   for entry in calendar.started {
-    target = site.target(state, calendar, entry.id)
-    choices = site.choices(state, calendar, entry.id, slug, target)
-    text = reviews.review(text, target, choices).rewritten()
+    text = reviewed(state, calendar, entry.id, slug, text).rewritten()
     if text.size > max_text_bytes { return none }
   }
 

@@ -140,6 +140,8 @@ pub fn was_rewritten(state: State, id: Str, slug: Str, includes: [Text]) -> Bool
 
 // What to search for on behalf of this rename. It fails with 404 if there's no such rename.
 pub fn target(state: State, calendar: Calendar, id: Str) -> Target {
+  claim if succeeds { state.renames.row(id)?.names == result.names }
+
   names = state.rename(id).names
   position = calendar.started.find_where(entry => entry.id == id) else return Target(names)
   Target(names, calendar.started[position + 1..].map(entry => entry.rename.names.new_name))
@@ -154,6 +156,14 @@ pub fn choices(
   slug: Str,
   sought: Target,
 ) -> reviews.Choices {
+  claim every mention: Text {
+    result.get(mention) == state.choices(id, slug).get(mention)
+      or (result.get(mention) == :keep
+        and not state.choices(id, slug).has(mention)
+        and edition(state, calendar.started, slug) is some(public)
+        and reviews.decidable_ids(public.text, sought).has(mention))
+  }
+
   var decided = state.choices(id, slug)
   if not calendar.started.any(entry => entry.id == id) { return decided }
   current = edition(state, calendar.started, slug) else return decided

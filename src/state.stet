@@ -2,9 +2,11 @@
 import error
 import server/saved_state { Tx }
 import server/store
+import ./drafts
 import ./editions { Edition }
 import ./reviews { Choices }
 import ./roles
+import ./site
 import ./stages { Rename }
 
 pub const max_documents = 2_000
@@ -191,5 +193,15 @@ pub State is saved_state.Stored {
       documents.size() <= max_documents,
       message: "There are too many documents.",
     )
+
+    // This would take too long to check at each change, so it's only proved.
+    if not tx.skips_proof {
+      proved require every slug: Text {
+        if published.row(slug) is some(edition)
+            and not identical(before.published.row(slug), some(edition)) {
+          drafts.count_problems(before, site.calendar(before, tx.now), slug, edition.text) returns 0
+        }
+      }
+    }
   }
 }
