@@ -60,12 +60,55 @@ fn schedule(publisher: Publisher, request: Request, id: Str, wanted: Schedule) -
   })
 }
 
+spec fn is_planned(state: State, id: Str, slug: Text, editions: [(Text, Edition)]) -> Bool {
+  state.renames.row(id) is some(rename)
+    and site.latest(state, site.scheduled(state), slug) is some(current)
+    and site.renamed_edition(
+      current.text,
+      Target(rename.names),
+      state.choices(id, slug),
+    ) returns made
+    and (made is none or any planned in editions { planned.0 == slug })
+}
+
+spec fn is_made_from(state: State, id: Str, slug: Text, edition: Edition) -> Bool {
+  state.renames.row(id) is some(rename)
+    and site.latest(state, site.scheduled(state), slug) is some(current)
+    and site.renamed_edition(
+      current.text,
+      Target(rename.names),
+      state.choices(id, slug),
+    ) returns some(made)
+    and made == edition
+}
+
 // The plan builds on every scheduled rename, since it's only used if they've all started.
 fn plan_for(state: State, id: Str) -> Plan {
+  claim if succeeds { result.version == state.version }
+
+  // A plan that isn't refused has settled every published document, and has each changed one's
+  // text.
+  claim if succeeds and result.refusal is none {
+    every slug: Text {
+      if state.published.has(slug) { is_planned(state, id, slug, result.editions) }
+    }
+  }
+
+  claim if succeeds {
+    every (slug, edition) in result.editions { is_made_from(state, id, slug, edition) }
+  }
+
   target = Target(state.rename(id).names)
   earlier = site.scheduled(state)
   var plan = Plan { version: state.version }, bytes = 0
-  for slug in state.published.all().keys() {
+  slugs = state.published.all().keys()
+  for at, slug in slugs {
+    invariant plan.version == state.version and plan.refusal is none
+    invariant every done in 0..at { is_planned(state, id, slugs[done], plan.editions) }
+    invariant every (planned, edition) in plan.editions {
+      is_made_from(state, id, planned, edition)
+    }
+
     current = site.edition(state, earlier, slug) else panic("it's published")
     renamed = site.renamed_edition(current.text, target, state.choices(id, slug)) catch e {
       return Plan { version: state.version, refusal: e.refusal() }

@@ -210,6 +210,18 @@ pub fn renamed_edition(text: Str, sought: Target, decided: reviews.Choices) -> E
 // is waiting to start keeps up with them. It leaves a document alone while that has an unsettled
 // mention, as one of `unapproved` does.
 pub fn refresh(edit state: State, calendar: Calendar, slug: Str) {
+  claim if succeeds
+      and calendar.waiting is some(next)
+      and latest(old state, calendar.started, slug) is some(found) {
+    if renamed_edition(
+      found.text,
+      Target(next.rename.names),
+      (old state).choices(next.id, slug),
+    ) returns made {
+      identical(state.renamed.row((next.id, slug)), made)
+    }
+  }
+
   Scheduled { id, rename } = calendar.waiting else return
   current = edition(state, calendar.started, slug) else return
   renamed = renamed_edition(current.text, Target(rename.names), state.choices(id, slug)) catch e {
