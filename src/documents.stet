@@ -150,6 +150,7 @@ fn publish(caller: Staff, request: Request, slug: Str, approval: Approval) -> Re
       )
     }
 
+    // These steps show that the change keeps the last rule in `State.rules`.
     spec before = state
     prove drafts.count_problems(before, site.calendar(before, tx.now), slug, edition.text) returns 0
     state.published.put(slug, edition)
@@ -158,6 +159,7 @@ fn publish(caller: Staff, request: Request, slug: Str, approval: Approval) -> Re
     state.documents.put(slug, Document { ..document, draft: none })
     prove state.published.differs_only_at(before.published, slug)
     prove state.published.row(slug)?.text == draft
+    prove drafts.were_all_checked(before, state.published, tx.now)
     http.empty(204)
   })
 }

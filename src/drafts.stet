@@ -1,7 +1,9 @@
 // Checks a draft against the renames that have started, and the one that's waiting to.
+import server/store
+import ./editions { Edition }
 import ./reviews { Finding, Outcome, Review }
 import ./site { Calendar, Scheduled }
-import ./state { max_text_bytes, State }
+import ./state { EditionIndexes, max_text_bytes, State }
 
 // Until a rename starts, the old name is still the right one, and the service will replace it. From
 // then on the draft itself has to change.
@@ -68,6 +70,20 @@ pub fn count_problems(state: State, calendar: Calendar, slug: Str, draft: Str) -
   }
 
   count
+}
+
+// Whether each text that a change has published had no problems.
+pub spec fn were_all_checked(
+  before: State,
+  published: store.Table<Text, Edition, store.InMemory, EditionIndexes>,
+  clock: Moment,
+) -> Bool {
+  every slug: Text {
+    if published.row(slug) is some(edition)
+        and not identical(before.published.row(slug), some(edition)) {
+      count_problems(before, site.calendar(before, clock), slug, edition.text) returns 0
+    }
+  }
 }
 
 fn count_holding_up(review: Review, has_started: Bool) -> Size {

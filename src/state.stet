@@ -6,7 +6,6 @@ import ./drafts
 import ./editions { Edition }
 import ./reviews { Choices }
 import ./roles
-import ./site
 import ./stages { Rename }
 
 pub const max_documents = 2_000
@@ -142,13 +141,14 @@ pub State is saved_state.Stored {
         or published.all_changes(before.published, (slug, _, _) => before.is_owner(tx, slug)),
     )
 
-    tx.guard_rule(
+    includes_are_published = tx.keeps_rule(
       "a published page includes only published shared text",
       published.all_changes(before.published, (slug, _, now) => match now {
         some(edition) => edition.includes.all(included => after.can_include(included))
         none => not after.is_included(slug)
       }),
     )
+    proved require includes_are_published
 
     tx.guard_rule(
       "only an editor changes a rename",
@@ -162,25 +162,28 @@ pub State is saved_state.Stored {
       }),
     )
 
-    tx.guard_rule(
+    started_renames_stay = tx.keeps_rule(
       "a rename that has started never changes",
       renames.all_old_rows(before.renames, rename => not rename.has_started(time)),
     )
+    proved require started_renames_stay
 
-    tx.guard_rule(
+    renamed_ahead_of_start = tx.keeps_rule(
       "renamed text is only saved ahead of its rename's start",
       renamed.all_changes(before.renamed, ((id, _), _, now) => {
         now is none or (renames.get(id)?.starts is some(starts) and time <= starts)
       }),
     )
+    proved require renamed_ahead_of_start
 
     // Decisions go when their rename or their document does.
-    tx.guard_rule(
+    settled_by_owner = tx.keeps_rule(
       "only a document's owner settles its mentions",
       decisions.all_changes(before.decisions, ((id, slug), _, now) => {
         before.is_owner(tx, slug) or (now is none and not (renames.has(id) and documents.has(slug)))
       }),
     )
+    proved require settled_by_owner
 
     tx.guard_rule(
       "there are at most 100 renames",
@@ -196,12 +199,7 @@ pub State is saved_state.Stored {
 
     // This would take too long to check at each change, so it's only proved.
     if not tx.skips_proof {
-      proved require every slug: Text {
-        if published.row(slug) is some(edition)
-            and not identical(before.published.row(slug), some(edition)) {
-          drafts.count_problems(before, site.calendar(before, tx.now), slug, edition.text) returns 0
-        }
-      }
+      proved require drafts.were_all_checked(before, published, tx.now)
     }
   }
 }
