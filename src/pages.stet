@@ -3,7 +3,7 @@ import error
 import json { Json }
 import ./editions { Edition }
 import ./explanations { Transition }
-import ./markup { Script }
+import ./markup { Script, Token }
 import ./mentions { Target }
 import ./passages
 import ./reviews
@@ -112,8 +112,23 @@ fn expand(source: Str, shared: [SharedText]) -> Text {
   splices.apply(source, inclusions(markup.reparse(source), shared))
 }
 
+spec fn fills(splice: Splice, token: Token, shared: [SharedText]) -> Bool {
+  token.zone is :include
+    and splice.start == token.start
+    and splice.end == token.start + token.text.size
+    and any part in shared {
+      splice.text == part.text or splice.text.bytes == part.text.bytes + ['\n']
+    }
+}
+
 fn inclusions(script: Script, shared: [SharedText]) -> List<Splice> {
   claim markup.spare_the_marks(result, script.source)
+
+  // Only includes are replaced, and each of them is.
+  claim every splice in result {
+    any token in script.tokens { fills(splice, token, shared) }
+  }
+
   claim every token in script.tokens {
     if token.included() is some(slug) {
       any splice in result { splice.text.starts_with(text_of(shared, slug)) }
@@ -123,6 +138,10 @@ fn inclusions(script: Script, shared: [SharedText]) -> List<Splice> {
   var made = List<Splice>()
   for at, token in script.tokens {
     invariant markup.spare_the_marks(made, script.source)
+    invariant every splice in made {
+      any done in 0..at { fills(splice, script.tokens[done], shared) }
+    }
+
     invariant every splice in made { splice.end <= markup.gap_start(script.tokens, at) }
     invariant every done in 0..at {
       if script.tokens[done].included() is some(slug) {
@@ -132,6 +151,7 @@ fn inclusions(script: Script, shared: [SharedText]) -> List<Splice> {
 
     slug = token.included() else continue
     made.push(script.splice(at, at + 1, markup.sealed(text_of(shared, slug))))
+    prove fills(made[made.size - 1], token, shared)
     prove made[made.size - 1].text.starts_with(text_of(shared, slug))
   }
 

@@ -199,7 +199,11 @@ pub fn Review.count(self, outcome: Outcome) -> Int {
   @findings.count(finding => finding.outcome() == outcome)
 }
 
-pub fn Review.changes(self) -> Int { @count(:replaced) + @count(:name_replaced) }
+pub fn Review.changes(self) -> Int {
+  claim if result == 0 { @replacements().is_empty() }
+
+  @count(:replaced) + @count(:name_replaced)
+}
 
 // Whether this splice replaces this mention, in the way that its owner chose.
 spec fn carries_out(splice: Splice, finding: Finding, tokens: [Token]) -> Bool {

@@ -29,6 +29,11 @@ pub fn calendar(state: State, clock: Moment) -> Calendar {
   }
 
   claim are_distinct(result.started)
+  claim every at in 1..result.started.size {
+    result.started[at - 1].rename.starts is some(earlier)
+      and result.started[at].rename.starts is some(starts)
+      and earlier <= starts
+  }
 
   now = state.time(clock)
   later = state.renames.all().to_list().filter(row => row.1.stage(now) is :scheduled)
@@ -192,6 +197,10 @@ pub fn renamed_edition(text: Str, sought: Target, decided: reviews.Choices) -> E
       finding.mention.class.handling is not :to_reword
         and (finding.mention.class.handling is not :doubtful or finding.choice is not none)
     }
+  }
+
+  claim if succeeds and result is none {
+    reviews.review(text, sought, decided).replacements().is_empty()
   }
 
   claim if succeeds and result is some(made) {

@@ -176,6 +176,13 @@ pub State is saved_state.Stored {
     )
     proved require renamed_ahead_of_start
 
+    // Otherwise `time` could run ahead of the clock, and start a rename early.
+    time_has_come = tx.keeps_rule(
+      "the last start is one that has come",
+      after.last_start == before.last_start or before.last_start < after.last_start <= tx.now,
+    )
+    proved require time_has_come
+
     // Decisions go when their rename or their document does.
     settled_by_owner = tx.keeps_rule(
       "only a document's owner settles its mentions",

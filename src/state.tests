@@ -97,6 +97,10 @@ test "renamed text is only saved ahead of its rename's start" {
   expect not is_allowed("ada", :admin, state => state.renamed.put(key, Edition("Hello")))
 }
 
+test "the last start is one that has come" {
+  expect not is_allowed("ada", :admin, state => state.last_start += each(1ms, -1ms))
+}
+
 // That's all that changes when an owner publishes the text that they had before a rename.
 test "dropping a renamed text moves the version on" {
   var before = State {}
