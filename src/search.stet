@@ -59,6 +59,10 @@ pub fn scan(state: State, started: [Scheduled], slug: Str, wanted: Wanted) -> Sc
   claim result.rewritten_by
     == wanted.rename_ids.filter(id => site.has_rewritten(state, started, id, slug))
 
+  claim every id in wanted.rename_ids {
+    if site.has_rewritten(state, started, id, slug) { result.rewritten_by.has(id) }
+  }
+
   edition = site.edition(state, started, slug) else panic("it's published")
   Scan {
     slug,
@@ -302,10 +306,6 @@ pub proof fn old_name_finds_renamed_pages(
   wanted = wanted_by(words_of(query), started)
   page = scan(state, started, slug, wanted)
   prove link_of(entry).old_spellings.has(words_of(query))
-  prove every id in wanted.rename_ids {
-    if site.has_rewritten(state, started, id, slug) { page.rewritten_by.has(id) }
-  }
-
   prove site.latest(state, started, slug) is some(edition) and every word in wanted.words {
     if edition.words.has(word) { page.contents.in_text.has(word) }
   }

@@ -35,6 +35,12 @@ pub fn calendar(state: State, clock: Moment) -> Calendar {
       and earlier <= starts
   }
 
+  claim if result.waiting is some(next) {
+    state.renames.row(next.id) == next.rename
+      and next.rename.starts is some(starts)
+      and result.now < starts
+  }
+
   now = state.time(clock)
   later = state.renames.all().to_list().filter(row => row.1.stage(now) is :scheduled)
   Calendar {
@@ -229,6 +235,13 @@ pub fn refresh(edit state: State, calendar: Calendar, slug: Str) {
     ) returns made {
       identical(state.renamed.row((next.id, slug)), made)
     }
+  }
+
+  // It touches no other text.
+  claim if calendar.waiting is some(next) {
+    state.renamed.differs_only_at(old state.renamed, (next.id, slug))
+  } else {
+    identical(state.renamed, old state.renamed)
   }
 
   Scheduled { id, rename } = calendar.waiting else return
