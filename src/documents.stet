@@ -141,25 +141,9 @@ fn publish(caller: Staff, request: Request, slug: Str, approval: Approval) -> Re
       fail error.conflict("a page can only include published shared text", code: "bad_include")
     }
 
-    calendar = site.calendar(state, tx.now)
-    problems = drafts.count_problems(state, calendar, slug, draft)
-    if problems > 0 {
-      fail error.conflict(
-        "mentions of an old name to reword or settle: {problems}",
-        code: "old_wording",
-      )
-    }
-
-    // These steps show that the change keeps the last rule in `State.rules`.
-    spec before = state
-    prove drafts.count_problems(before, site.calendar(before, tx.now), slug, edition.text) returns 0
-    state.published.put(slug, edition)
-    for id in state.renames.all().keys() { state.renamed.remove((id, slug)) }
-    site.refresh(edit state, calendar, slug)
+    drafts.check(state, tx.now, slug, edition.text)
+    site.publish(edit state, tx.now, slug, edition)
     state.documents.put(slug, Document { ..document, draft: none })
-    prove state.published.differs_only_at(before.published, slug)
-    prove state.published.row(slug)?.text == draft
-    prove drafts.were_all_checked(before, state.published, tx.now)
     http.empty(204)
   })
 }

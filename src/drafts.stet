@@ -1,4 +1,5 @@
 // Checks a draft against the renames that have started, and the one that's waiting to.
+import error
 import server/store
 import ./editions { Edition }
 import ./reviews { Finding, Outcome, Review }
@@ -72,6 +73,23 @@ pub fn count_problems(state: State, calendar: Calendar, slug: Str, draft: Str) -
   count
 }
 
+pub spec fn has_no_problems(state: State, clock: Moment, slug: Str, draft: Str) -> Bool {
+  count_problems(state, site.calendar(state, clock), slug, draft) returns 0
+}
+
+// Refuses a draft that has any.
+pub fn check(state: State, clock: Moment, slug: Str, draft: Str) {
+  claim if succeeds { has_no_problems(state, clock, slug, draft) }
+
+  problems = count_problems(state, site.calendar(state, clock), slug, draft)
+  if problems > 0 {
+    fail error.conflict(
+      "mentions of an old name to reword or settle: {problems}",
+      code: "old_wording",
+    )
+  }
+}
+
 // Whether each text that a change has published had no problems.
 pub spec fn were_all_checked(
   before: State,
@@ -81,7 +99,7 @@ pub spec fn were_all_checked(
   every slug: Text {
     if published.row(slug) is some(edition)
         and not identical(before.published.row(slug), some(edition)) {
-      count_problems(before, site.calendar(before, clock), slug, edition.text) returns 0
+      has_no_problems(before, clock, slug, edition.text)
     }
   }
 }

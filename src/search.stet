@@ -310,10 +310,16 @@ pub proof fn old_name_finds_renamed_pages(
     if edition.words.has(word) { page.contents.in_text.has(word) }
   }
 
+  prove if site.has_rewritten(state, started, entry.id, slug) and wanted.rename_ids.has(entry.id) {
+    page.rewritten_by.has(entry.id)
+  }
+
   spec new_words = words_of(names.new_name.full)
   prove link_of(entry).new_spellings.has(new_words) and link_of(entry).id == entry.id
   prove every term in wanted.terms { satisfies(page, term) } by {
     prove term.rename_ids.has(entry.id) and term.alternatives.has(new_words)
     prove wanted.rename_ids.has(entry.id) and every word in new_words { wanted.words.has(word) }
+    prove page.rewritten_by.has(entry.id)
+      or every word in new_words { page.contents.in_text.has(word) }
   }
 }

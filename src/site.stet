@@ -221,6 +221,24 @@ pub fn renamed_edition(text: Str, sought: Target, decided: reviews.Choices) -> E
   Edition(rewritten)
 }
 
+// Makes this a document's text, in place of all that the renames had made of its last one.
+pub fn publish(edit state: State, clock: Moment, slug: Str, text: Edition) {
+  claim state.published.differs_only_at(old state.published, slug)
+    and identical(state.published.row(slug), some(text))
+  claim every id: Text {
+    every other: Text {
+      state.renamed.row((id, other)) is none
+        or identical(state.renamed.row((id, other)), (old state).renamed.row((id, other)))
+        or (state.renames.row(id)?.starts is some(starts) and state.time(clock) < starts)
+    }
+  }
+
+  dates = calendar(state, clock)
+  state.published.put(slug, text)
+  for id in state.renames.all().keys() { state.renamed.remove((id, slug)) }
+  refresh(edit state, dates, slug)
+}
+
 // Call this after a document's text or its owner's decisions have changed, so that the rename that
 // is waiting to start keeps up with them. It leaves a document alone while that has an unsettled
 // mention, as one of `unapproved` does.

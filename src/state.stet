@@ -98,16 +98,22 @@ fn State.is_same_version(self, before: State) -> Bool {
     and @decisions.all_changes(before.decisions, (_, _, _) => false)
 }
 
+fn State.last_start_by(self, now: Moment) -> Moment {
+  claim result == @last_start or @last_start < result <= now
+
+  var last = @last_start
+  for rename in @renames.all().values() {
+    if rename.starts is some(starts) and last < starts <= now { last = starts }
+  }
+
+  last
+}
+
 pub State is saved_state.Stored {
   keeps_members = true
 
   fn add_to_change(before: State, edit after: State, edit tx: Tx) {
-    for rename in after.renames.all().values() {
-      if rename.starts is some(starts) and after.last_start < starts <= tx.now {
-        after.last_start = starts
-      }
-    }
-
+    after.last_start = after.last_start_by(tx.now)
     if not after.is_same_version(before) { after.version += 1 }
   }
 
