@@ -207,9 +207,7 @@ fn worded(before: Str, names: Names, after: Str) -> Text {
   claim explains(result, names)
 
   words = "formerly called {names.old_name.in_sentence()}"
-  text = "{before}{words}{after}"
-  prove appears_at(text, words, before.size)
-  text
+  "{before}{words}{after}"
 }
 
 pub proof fn marked_passages_stay(page: Str, transitions: [Transition], passage: Str) {

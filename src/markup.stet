@@ -90,11 +90,7 @@ pub fn parse(source: Str) -> Script {
   claim if succeeds { result.source == source }
 
   var reader = Reader { source }
-  while reader.at < source.size {
-    invariant reader.source == source
-
-    reader.step()
-  }
+  while reader.at < source.size { reader.step() }
 
   if reader.open.last() is some(mark) { fail Malformed { line: mark.line, fault: :unclosed } }
   Script { source, tokens: take reader.tokens, tail: source[reader.gap_start..] }
@@ -116,10 +112,6 @@ pub fn Script.splice(self, start: Size, end: Size, text: Str) -> Splice {
     and result.text == text
   claim result.start <= result.end <= @source.size
     and is_unmarked(@source, result.start, result.end)
-
-  prove every at in start..end {
-    is_unmarked(@source, @tokens[start].start, gap_start(@tokens, at + 1))
-  }
 
   Splice { start: @tokens[start].start, end: @tokens[end - 1].end(), text }
 }
@@ -145,7 +137,6 @@ pub proof fn passages_survive(script: Script, changes: [Splice], passage: [u8], 
   }
 
   splices.the_rest_stays(script.source, script.source.size, changes, start, start + passage.size)
-  prove script.source.bytes[start..start + passage.size] == passage
 }
 
 pub proof fn passages_are_contained(script: Script, changes: [Splice], passage: [u8]) {
@@ -268,7 +259,6 @@ fn Reader.step(edit self) {
 fn Reader.skip(edit self, size: Int) {
   proved require 0 <= size <= @source.size - @at and has_no_marks(@source, @at, @at + size)
 
-  proof passages.pass_plain_bytes(@source, @at, @at + size)
   @at += size
 }
 

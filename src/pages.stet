@@ -137,11 +137,6 @@ fn inclusions(script: Script, shared: [SharedText]) -> List<Splice> {
 
   var made = List<Splice>()
   for at, token in script.tokens {
-    invariant markup.spare_the_marks(made, script.source)
-    invariant every splice in made {
-      any done in 0..at { fills(splice, script.tokens[done], shared) }
-    }
-
     invariant every splice in made { splice.end <= markup.gap_start(script.tokens, at) }
     invariant every done in 0..at {
       if script.tokens[done].included() is some(slug) {
@@ -151,8 +146,6 @@ fn inclusions(script: Script, shared: [SharedText]) -> List<Splice> {
 
     slug = token.included() else continue
     made.push(script.splice(at, at + 1, markup.sealed(text_of(shared, slug))))
-    prove fills(made[made.size - 1], token, shared)
-    prove made[made.size - 1].text.starts_with(text_of(shared, slug))
   }
 
   made
@@ -190,9 +183,6 @@ pub proof fn shared_passages_are_read(
     if splice.text.starts_with(text_of(parts.shared, included)) { whole.contains(passage) }
   } by {
     splices.each_text_is_put_in(parts.text, parts.text.size, made, index)
-    prove appears_at(splice.text, text_of(parts.shared, included), 0)
-    splices.contains_part(splice.text, text_of(parts.shared, included), passage)
-    splices.contains_part(whole, splice.text, passage)
   }
 
   explanations.marked_passages_stay(expand(parts.text, parts.shared), parts.transitions, passage)

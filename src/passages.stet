@@ -42,8 +42,6 @@ pub proof fn simple_passages_count(passage: [u8]) {
   }
 
   claim is_passage(passage)
-
-  prove every at in 1..passage.size { depth(passage, at) > 0 }
 }
 
 // So whatever changes only unmarked bytes leaves a passage alone.
@@ -52,7 +50,6 @@ pub proof fn passage_is_marked(text: [u8], passage: [u8], start: Int) {
   claim every at in start + 1..start + passage.size { depth(text, at) > 0 }
 
   prove depth(passage, 1) > 0
-  prove passage[0] == '[' and text[start] == '['
   prove every at in start..start + passage.size {
     depth(text, at) >= depth(passage, at - start)
   } by {
@@ -70,9 +67,6 @@ proof fn is_as_deep(text: [u8], part: [u8], start: Int, at: Int) {
 
   if at > 0 {
     is_as_deep(text, part, start, at - 1)
-    prove text[start] == '['
-    prove if opens_at(part, at - 1) { opens_at(text, start + at - 1) }
-    prove if closing_size(text, start + at - 8) == 8 { at >= 8 and closing_size(part, at - 8) == 8 }
     prove if closing_size(text, start + at - 10) == 10 {
       at >= 10 and closing_size(part, at - 10) == 10
     }
@@ -100,10 +94,6 @@ pub proof fn pass_opening_mark(text: [u8], start: Int, end: Int) {
     or (appears_at(text, "[history]", start) and end == start + 9)
   claim splits_no_closing_mark(text, end)
   claim every at in start + 1..end + 1 { depth(text, at) == depth(text, start) + 1 }
-
-  prove every at in start + 1..end { text[at] != '[' }
-
-  pass_plain_bytes(text, start + 1, end)
 }
 
 pub proof fn pass_closing_mark(text: [u8], start: Int, end: Int) {
@@ -111,6 +101,5 @@ pub proof fn pass_closing_mark(text: [u8], start: Int, end: Int) {
   claim splits_no_closing_mark(text, end) and depth(text, end) == depth(text, start) - 1
   claim every at in start..end { depth(text, at) == depth(text, start) }
 
-  prove every at in start + 1..end { text[at] != '[' }
   prove every at in start..end { depth(text, at) == depth(text, start) }
 }

@@ -43,15 +43,11 @@ pub proof fn pages_keep_secrets(one: State, other: State, clock: Moment, slug: T
   (mine, theirs) = (site.calendar(one, clock), site.calendar(other, clock))
   prove every part: Text {
     identical(site.latest(one, mine.started, part), site.latest(other, mine.started, part))
-  } by {
-    same_edition(one, other, mine.started, part)
   }
 
   prove mine.in_transition() == theirs.in_transition()
   if pages.parts_of(one, mine, slug) is some(a) and pages.parts_of(other, theirs, slug) is some(b) {
-    prove a.shared == b.shared
     prove a.transitions == b.transitions
-    prove a == b
   }
 }
 
@@ -77,8 +73,6 @@ pub proof fn searches_keep_secrets(one: State, other: State, clock: Moment, quer
     prove every at, row in one.published.entries() { mine[at] == theirs[at] } by {
       same_scan(one, other, started, row.0, wanted)
     }
-
-    prove mine == theirs
   }
 }
 
@@ -89,8 +83,6 @@ proof fn same_calendar(one: State, other: State, clock: Moment) {
 
   now = one.time(clock)
   if site.started_by(one, now) returns mine and site.started_by(other, now) returns theirs {
-    prove every entry in mine { theirs.has(entry) }
-    prove every entry in theirs { mine.has(entry) }
     same_members_sorted(mine, theirs, (a, b) => a.id < b.id)
   }
 }
@@ -111,7 +103,6 @@ proof fn same_scan(
     mine == theirs
   }
 
-  same_edition(one, other, started, slug)
   filter_same(
     wanted.rename_ids,
     id => site.has_rewritten(one, started, id, slug),

@@ -318,7 +318,6 @@ pub proof fn protected_names_stay(
 
   found = review(text, target, choices)
   if phrases.is_written_at(found.script.tokens, start, name) {
-    prove every at in start..start + name.size { found.locked[at] }
     prove every finding in found.findings {
       if finding.repair is not none {
         finding.mention.end <= start or start + name.size <= reach(finding)

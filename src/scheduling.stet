@@ -103,11 +103,7 @@ fn plan_for(state: State, id: Str) -> Plan {
   var plan = Plan { version: state.version }, bytes = 0
   slugs = state.published.all().keys()
   for at, slug in slugs {
-    invariant plan.version == state.version and plan.refusal is none
     invariant every done in 0..at { is_planned(state, id, slugs[done], plan.editions) }
-    invariant every (planned, edition) in plan.editions {
-      is_made_from(state, id, planned, edition)
-    }
 
     current = site.edition(state, earlier, slug) else panic("it's published")
     renamed = site.renamed_edition(current.text, target, state.choices(id, slug)) catch e {

@@ -115,7 +115,6 @@ fn hits_among(documents: [Scan], terms: [Term]) -> List<Hit> {
     present = page.contents.in_text + page.contents.includes.flat_map(
       included => words_in.get(included) else panic("included text is published")
     )
-    prove every word in page.contents.in_text { present.has(word) }
     if terms.all(term => term.is_among(page.contents.in_title)) {
       by_title.push(Hit { slug: page.slug, title: page.contents.title })
     } else if terms.all(term => term.is_among(present) or term.is_named_by(page.rewritten_by)) {

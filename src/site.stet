@@ -136,9 +136,7 @@ pub fn scheduled(state: State) -> List<Scheduled> {
 pub fn edition(state: State, renames: [Scheduled], slug: Str) -> Edition? {
   claim identical(result, latest(state, renames, slug))
 
-  for at, entry in reverse renames {
-    invariant identical(latest(state, renames, slug), latest(state, renames[..at], slug))
-
+  for entry in reverse renames {
     if state.renamed.get((entry.id, slug)) is some(renamed) { return renamed }
   }
 

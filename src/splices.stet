@@ -29,6 +29,7 @@ pub fn apply(source: Str, splices: [Splice]) -> Text {
 
   var text = "", done = 0
   for at, splice in splices {
+    // `text` is what the earlier splices make of the source's first `done` bytes.
     invariant done == if at == 0 { 0 } else { splices[at - 1].end }
     invariant every size in done..source.size + 1 {
       spliced(source, size, splices[..at]) == text.bytes + source.bytes[done..size]
@@ -92,25 +93,7 @@ pub proof fn each_text_is_put_in(source: [u8], size: Int, splices: [Splice], ind
   claim spliced(source, size, splices).contains(splices[index].text)
 
   (last, earlier) = (splices[splices.size - 1], splices[..splices.size - 1])
-  (whole, front) = (spliced(source, size, splices), spliced(source, last.start, earlier))
-  prove appears_at(whole, front, 0) and appears_at(whole, last.text, front.size)
-  if index < earlier.size {
-    each_text_is_put_in(source, last.start, earlier, index)
-    contains_part(whole, front, splices[index].text)
-  }
-}
-
-pub proof fn contains_part(whole: [u8], middle: [u8], part: [u8]) {
-  require whole.contains(middle), middle.contains(part)
-  claim whole.contains(part)
-
-  prove every outer in 0..whole.size + 1 {
-    every inner in 0..middle.size + 1 {
-      if appears_at(whole, middle, outer) and appears_at(middle, part, inner) {
-        appears_at(whole, part, outer + inner)
-      }
-    }
-  }
+  if index < earlier.size { each_text_is_put_in(source, last.start, earlier, index) }
 }
 
 expect apply("one two", [
