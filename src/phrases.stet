@@ -42,6 +42,29 @@ pub fn occurs_at(tokens: [Token], start: Size, phrase: [Text]) -> Bool {
   true
 }
 
+// Where the phrase ends if it starts here, with any signs for emphasis between its words, as in
+// "Scottish **Child Benefit**".
+fn end_despite_emphasis(tokens: [Token], start: Size, phrase: [Text]) -> Size? {
+  claim if is_written_at(tokens, start, phrase) { result == start + phrase.size }
+
+  var at = start, matched = 0
+  while matched < phrase.size {
+    invariant if is_written_at(tokens, start, phrase) { at == start + matched }
+
+    token = try tokens.get(at)
+    if at > start and token.starts_block { return none }
+    if token.key == phrase[matched] {
+      matched += 1
+    } else if matched == 0 or token.key is not "*" | "_" {
+      return none
+    }
+
+    at += 1
+  }
+
+  at
+}
+
 pub fn contains(whole: [Text], part: [Text]) -> Bool {
   any at in 0..=whole.size - part.size { whole[at..at + part.size] == part }
 }
@@ -56,8 +79,8 @@ pub fn locks(tokens: [Token], protected: [Phrase]) -> List<Bool> {
   for start, token in tokens {
     if not first_keys.has(token.key) { continue }
     for phrase in protected {
-      if not occurs_at(tokens, start, phrase) { continue }
-      for at in start..start + phrase.size { locked[at] = true }
+      end = end_despite_emphasis(tokens, start, phrase) else continue
+      for at in start..end { locked[at] = true }
     }
   }
 

@@ -73,6 +73,12 @@ test "an article isn't repaired inside a marked passage, a protected name or ano
   expect rewrite_all("Plan A Plan A", :replace, plain_names("Plan A", "Aid")) == "Aid Aid"
 }
 
+test "emphasis inside a protected name doesn't expose it" {
+  text = each("Get Scottish **Child Benefit**.", "the _Child Benefit_ Act", "*Child Benefit* *Act*")
+  expect rewrite_all(text, :replace) == text
+  expect rewrite_all("*Child Benefit*\n\n*Act*", :replace) == "*Early Years Support*\n\n*Act*"
+}
+
 test "a mention keeps its id until its block, its heading or the names change" {
   id = undecided("# One\nGet CB\n\nMore").findings[0].id
   expect undecided("Intro\n\n# One\nGet\nCB\n\nOther").findings[0].id == id
@@ -97,6 +103,9 @@ fn occurrences(text: Str, name: Str) -> Int {
   "  {plain.words().list().join("  ")}  ".count(" {name.replace(" ", "  ")} ")
 }
 
+// An asterisk that starts a line is a bullet, and so starts a block.
+fn unemphasized(text: Str) -> Text { text.replace("\n * ", "\n\n").replace("*", " ") }
+
 test "no choice changes a marked passage or a protected name" (
   stretches: List<Stretch>,
   choice: Choice,
@@ -112,6 +121,7 @@ test "no choice changes a marked passage or a protected name" (
   expect marked_passages(after) == marked_passages(text)
   for name in ["child benefit act", "scottish child benefit", "schedule a"] {
     expect occurrences(after, name) == occurrences(text, name)
+    expect occurrences(unemphasized(after), name) == occurrences(unemphasized(text), name)
   }
 }
 
