@@ -112,6 +112,10 @@ pub fn review(text: Str, target: Target, choices: Choices) -> Review {
   from text
   claim result.script.source == text
   claim every finding in result.findings { finding.choice == choices.get(finding.id) }
+  claim every finding in result.findings {
+    if is_approved(finding) { finding.repair is not none }
+  }
+
   claim phrases.covers(result.locked, result.script.tokens, target.protected)
   claim if target.names.changes_number() {
     every finding in result.findings {
