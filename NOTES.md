@@ -17,6 +17,11 @@
   started, its pages stay as they are, for their owners to correct. If it's still waiting, it keeps
   its start, since only a publisher may call it off. But it leaves a document wholly unchanged unless
   the owner settles its `unclear_number` mentions before then.
+- **What about a protected name with emphasis inside it, in a rename that was scheduled before those
+  were protected?** Its saved texts stay as they are. If it's still waiting, a publisher can call it
+  off and schedule it again.
+- **Is a name with emphasis inside it a mention?** Today "Child **Benefit**" isn't one, since the
+  asterisks come between its words. So it's neither renamed nor held up in a later draft.
 
 ## Rules that must always hold
 1. A quotation or a historical passage that I marked stays exactly as I wrote it.
@@ -40,6 +45,7 @@
   name, or inside a name that a later rename brought in.
 - A decision lasts until its paragraph, the heading above it, or the old or new name is edited.
   That includes a change to its number. Identical paragraphs under one heading share their decisions.
+- An include can't have a mark inside it.
 - Shared text has its own owner, whose decisions apply to every page that includes it.
 - The first suitable place is the first use of the full new name that's outside headings, brackets,
   quotation marks and marked passages, and isn't possessive, joined to a word or part of a longer
@@ -51,12 +57,13 @@
 - While a rename waits to start, a draft may use the old name, but its doubtful mentions have to be
   settled before it's published. The waiting rename then applies to it.
 - Two renames that share a name can't be in transition together. One that has started can't be edited
-  or called off, but another can reverse it.
+  or called off, but another can reverse it. The restored name's plural is then in use again too.
 - If the machine's clock is set back, a rename stays started, provided that anything has been saved
   since it did.
 - A search by an old name works for good, and names its replacement once the rename has started.
   A name's plural counts as the name, and so does its spelling without an apostrophe. Pages whose
-  titles match come first.
+  titles match come first. If a later rename changes only a part of the new name, the first name finds
+  a page only until that page's next draft is published.
 - Only a document's current text and draft can be read. There's no history of revisions.
 - An admin can't change their own role. Members aren't deleted, but can be made visitors.
 - The limits are 2,000 documents of 50,000 bytes, before and after renaming; 10 includes on a page,

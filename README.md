@@ -87,25 +87,33 @@ farther off, as in "about Tax Credits, which are…" or a later "They…", are n
 
 ## What's proved, and what's tested
 
-These are proved, for every text and whatever its owner decides:
-- A rewrite leaves every word of a marked passage as it was, with the spaces and marks around it.
-- It changes no word of a protected name that the editors listed.
-- It changes a word only as part of replacing a mention that's plain and wasn't kept, or that its
-  owner approved. No renamed text is made for publishing while a doubtful mention has no decision.
-- When just one of the names is plural, a mention outside the safe places changes only if its owner
-  chose to replace it.
-- A page that's known to have changed always gets an explanation, and that never goes directly after a
-  word of a marked passage.
-- A rename doesn't count as started before its time, and its stages only advance as time does.
+The numbers are those of the rules in NOTES.md. The proofs are for every text, decision and stored
+state. They take the store's word for its tables, and say nothing of a request that panics.
 
-Those proofs are about a text that's already been split into words. Splitting it, recognizing its
-marks, headings and items, and joining it up again are only tested, on examples and generated texts.
-So is that the explanation appears exactly once, and that mentions in the safe places do change.
-Finding which pages changed, a name's number, the classes, the grammar, the check of later drafts
-and the search are tested on examples. So is holding back the unapproved texts of a rename that an
-earlier release scheduled. The classes and the grammar are rules of thumb for English, so read the
-preview.
+| Rule | Proved | Only tested |
+|-|-|-|
+| 1. Marked passages | A rewrite keeps each passage byte for byte, with its marks, in its own place. Each passage of a page's current text, or of its shared text, is in the text that the public reads. Passages are defined by their bytes, so this covers the parser too | That a rewrite leaves well-formed marks |
+| 2. Protected names | Where a text's words match a name that the editors listed, a rewrite keeps those bytes | Where words begin and end, and which spellings match, such as one with emphasis inside it |
+| 3. One explanation | A page is its text, with its shared text in place, plus at most one explanation for each rename that's in transition, and nothing for any other. It has that one if the rename rewrote the page or its shared text, and it's never inside a marked passage. No text in which an author's own explanation was found is renamed, or published once the rename has started | Finding an author's explanation. Choosing the place. Explaining a page that has had a later draft, which goes by its use of the new name |
+| 4. Doubtful mentions | A rewrite replaces the mentions that are plain and weren't kept, or were approved, and changes nothing else but unprotected words just before them. A rename's plan is refused while any published document has an unsettled mention, and its texts are those rewrites. No route saves a decision for anyone but the document's owner | Finding and classifying mentions, and wording their replacements. That those words are only articles. Tying a decision to its paragraph. That scheduling saves just its plan, and only if the site hasn't changed meanwhile |
+| 5. Secrets | No page, missing page or search result, including its count and order, depends on a draft, a decision or a rename that hasn't started. A rename doesn't count as started before its time, its stages only advance as time does, and no route changes it afterward | That the two public routes send just those results, and that the other routes tell the public nothing. Nothing checks how long a reply takes |
+| 6. Later drafts | No route publishes a text unless, for each rename that has started, every mention that's found is marked, protected or kept. It's kept only if its owner said so, or it has the id of one in the public text | Finding mentions and giving them ids. Which names a later rename protects. That a good draft is accepted |
+| 7. Search | A search for just the old name or its abbreviation lists each page that the rename rewrote, even through shared text, and each whose own text has the new name's words | Splitting a text or a query into words. Longer queries, plurals, a later draft of shared text, chains of renames, ranking, paging and leaving other pages out |
+| 8. Number | When just one name is plural, a mention outside the safe places keeps its bytes unless its owner chose to replace it | A name's number, recognizing headings and items, and that the safe places do change |
 
-Every change is checked as it's saved: only a document's owner settles its mentions, only a publisher
-schedules, and a rename that has started never changes. Tests of the whole server cover the stages,
-roles, what the public can see, races, crashes, disk faults and a site of the largest size.
+It's also proved that no route publishes a page that includes anything but published shared text, or
+removes a text that a page includes. src/passages.stet defines a marked passage, and src/privacy.stet
+says what counts as a secret. Its proof compares two sites at the same time on the service's clock.
+
+The rules about roles, such as that only a publisher schedules, and the limits on documents and
+renames aren't proved. They're checked as each change is saved.
+
+The tests of the whole server include:
+- A plain model (src/model.tests), which has to agree with every page, explanation and search while
+  staff act at random, with shared text, later drafts, crashes, and renames that overlap, follow or
+  reverse each other.
+- Each kind of secret, played with and without, while the public tries every route.
+- The roles, races, disk faults, a clock that goes back, and a site of the largest size.
+
+Holding back the unapproved texts of a rename that an earlier release scheduled is tested on
+examples. The classes and the grammar are rules of thumb for English, so read the preview.
