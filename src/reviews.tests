@@ -79,6 +79,22 @@ test "emphasis inside a protected name doesn't expose it" {
   expect rewrite_all("*Child Benefit*\n\n*Act*", :replace) == "*Early Years Support*\n\n*Act*"
 }
 
+test "a link or an invisible character inside a protected name doesn't expose it" {
+  text = each("the [Child Benefit](/cb) Act", "Scottish \u{200b}Child Benefit")
+  expect undecided(text).rewritten() == text
+}
+
+test "a protected name's plural is protected" {
+  names = Names { ..benefit_names(), protected_names: ["Child Benefit helpline"] }
+  text = "Call one of the Child Benefit helplines."
+  expect review(text, Target(names), Choices()).rewritten() == text
+}
+
+test "the plural of a new name that contains the old one isn't old wording" {
+  expect classes("Get two Red Pay Extras.", plain_names("Red Pay", "Red Pay Extra"))
+    == [:protected_name]
+}
+
 test "a mention keeps its id until its block, its heading or the names change" {
   id = undecided("# One\nGet CB\n\nMore").findings[0].id
   expect undecided("Intro\n\n# One\nGet\nCB\n\nOther").findings[0].id == id
