@@ -1,5 +1,7 @@
 import ./names { Name, Names }
-import ./samples { benefit_names, marked_passages, plain_names, Stretch, text_of }
+import ./samples {
+  benefit_names, Format, formattings, marked_passages, plain_names, Stretch, text_of,
+}
 
 fn undecided(text: Str) -> Review { review(text, Target(benefit_names()), Choices()) }
 
@@ -93,6 +95,37 @@ test "a protected name's plural is protected" {
 test "the plural of a new name that contains the old one isn't old wording" {
   expect classes("Get two Red Pay Extras.", plain_names("Red Pay", "Red Pay Extra"))
     == [:protected_name]
+}
+
+test "no choice changes a protected name, however it's spelled or formatted" {
+  names = Names {
+    ..plain_names("Carer's Grant", "Carer's Grant top up"),
+    protected_names: ["Carer's Grant Act", "Welsh Carer's Grant", "Carer's Grant (Wales) office"],
+  }
+
+  name = each(names.protected_names.map(it => copy it) + [copy names.new_name.full])
+  spelling = each(
+    copy name,
+    "{name}s",
+    name.upper_ascii(),
+    name.replace("'", ""),
+    name.replace(" ", "-"),
+    name.replace("Carer's Grant", "Carer's-Grant"),
+  )
+
+  for text in formattings("See {spelling} now", each(Format.all)) {
+    expect rewrite_all(text, :replace, names) == text
+  }
+}
+
+test "a name that's only like a protected one is still replaced" {
+  names = Names {
+    ..plain_names("Tax Credits", "Top Ups"),
+    protected_names: ["Tax Credit", "Tax Credits Act"],
+  }
+
+  text = each("Get Tax Credits.", "Get [Tax Credits](/act).", "Get Tax Credits. Act now.")
+  expect rewrite_all(text, :replace, names) == text.replace("Tax Credits", "Top Ups")
 }
 
 test "a mention keeps its id until its block, its heading or the names change" {

@@ -62,3 +62,34 @@ pub fn marked_passages(text: Str) -> List<Text> {
     .filter(part => part.starts_with("quote]") or part.starts_with("history]"))
     .map(part => copy part)
 }
+
+pub table Format | opening: Str | closing: Str {
+  italic         | "*"          | "*"
+  bold           | "**"         | "**"
+  underscored    | "_"          | "_"
+  invisible      | "\u{200b}"   | ""
+  link           | "["          | "](/child/act-office)"
+  web_link       | "["          | "](https://example.org/a)"
+}
+
+pub fn Format.is_link(self) -> Bool { self is :link | :web_link }
+
+// The sentence with this format around each run of its words in turn, and last around every word.
+// A "|" shows where else a format may begin or end, and is left out.
+pub fn formattings(sentence: Str, format: Format) -> List<Text> {
+  pieces = sentence.replace(" ", "| ").split('|').map(piece => copy piece)
+  var texts = List<Text>()
+  for start in 0..pieces.size {
+    for end in start + 1..=pieces.size {
+      run = wrapped(pieces[start..end].join(""), format)
+      texts.push("{pieces[..start].join("")}{run}{pieces[end..].join("")}")
+    }
+  }
+
+  texts + [pieces.map(piece => wrapped(piece, format)).join("")]
+}
+
+fn wrapped(words: Str, format: Format) -> Text {
+  space = if words.starts_with(" ") { " " } else { "" }
+  "{space}{format.opening}{words.trim_start()}{format.closing}"
+}
