@@ -40,7 +40,9 @@
 ## Other rules
 - A name matches whole words, whatever its capitals, spacing, line wrapping or style of apostrophe.
   An abbreviation needs its capitals. Nothing inside a web address is a mention.
-- A protected name is protected even with emphasis inside it, as in "Scottish **Child Benefit**".
+- A protected name is protected even with emphasis, a link or an invisible character inside it, as in
+  "Scottish **Child Benefit**". So are its plural, and its spellings without an apostrophe or with
+  hyphens, whether those join all of its words or just the old name's.
 - A mention that only partly overlaps a protected name is protected too. So is one inside the new
   name, or inside a name that a later rename brought in.
 - A decision lasts until its paragraph, the heading above it, or the old or new name is edited.

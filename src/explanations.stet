@@ -112,8 +112,9 @@ fn protected_around_new_name(names: Names) -> List<phrases.Phrase> {
   new_phrase = phrase_of(names.new_name.full)
   old_phrase = phrase_of(names.old_name.full)
   var protected = names.protected_names
-    .map(name => phrase_of(name))
-    .filter(phrase => not phrases.contains(new_phrase, phrase))
+      .map(name => phrase_of(name))
+      .filter(phrase => not phrases.contains(new_phrase, phrase))
+    + names.protected_names.flat_map(name => mentions.other_spellings(name, names.new_name))
   if phrases.contains(old_phrase, new_phrase) { protected.push(old_phrase) }
   protected
 }

@@ -63,6 +63,8 @@ test "an explanation doesn't split a protected name, or an old name that was kep
   names = Names { ..plain_names("Aid for all", "Aid"), protected_names: ["Aid for trade"] }
   expect shown("Aid for trade, Aid for all, Aid.", names)
     == "Aid for trade, Aid for all, Aid (formerly called Aid for all)."
+  expect shown("Aid for trades, Aid.", names)
+    == "Aid for trades, Aid (formerly called Aid for all)."
 }
 
 test "each of two transitions is explained" {

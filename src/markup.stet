@@ -23,10 +23,17 @@ pub data Token {
   zone: Zone,
   in_heading: Bool,
   in_item: Bool,
-  starts_block: Bool,  // A block is a heading, a paragraph or an item of a list.
+  in_link_target: Bool,  // It's a part of the "(/rates)" in "[Rates](/rates)".
+  starts_block: Bool,    // A block is a heading, a paragraph or an item of a list.
 }
 
 pub fn Token.end(self) -> Int { @start + @text.size }
+
+// A sign for emphasis, or an invisible character, whose key is empty.
+pub fn Token.is_emphasis(self) -> Bool { @key is "*" | "_" | "" }
+
+// Whether it only says how the words look or where they lead, so that a reader doesn't see it.
+pub fn Token.is_formatting(self) -> Bool { @is_emphasis() or @key is "[" | "]" or @in_link_target }
 
 pub spec fn is_marked(token: Token) -> Bool { token.zone is :quotation | :history }
 
@@ -318,12 +325,20 @@ fn Reader.add_token(edit self, size: Int, is_word: Bool, zone: Zone) {
     zone,
     in_heading: @in_heading,
     in_item: @in_item,
+    in_link_target: @is_link_target(text),
     starts_block: @starts_block,
   })
 
   @at += size
   @gap_start = @at
   @starts_block = false
+}
+
+// Whether the next token, which has this text, begins or continues a link's target.
+fn Reader.is_link_target(self, text: Str) -> Bool {
+  last = @tokens.last() else return false
+  if @at > @gap_start { return false }
+  if last.in_link_target { last.text != ")" } else { last.text == "]" and text == "(" }
 }
 
 spec fn has_no_bracket(text: [u8], start: Int, end: Int) -> Bool {

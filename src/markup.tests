@@ -11,6 +11,11 @@ test "a web address is one token" {
     == "[|cb|]|(|https://example.org/cb?a=1|)|.|see|www.example.org/cb|."
 }
 
+test "a link's target ends at its bracket or at a space" {
+  tokens = parse("[a](/b)c [d] (e) [f](g h)").tokens
+  expect tokens.filter(token => token.in_link_target).map(token => token.key).join("") == "(/b)(g"
+}
+
 test "a marked passage may span paragraphs, and have another inside it" {
   expect zones("a [quote]b\n\nc[/quote] d") == [:prose, :quotation, :quotation, :prose]
   expect zones("[history]a [quote]b[/quote] c[/history]") == [:history, :history, :history]

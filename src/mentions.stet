@@ -52,7 +52,10 @@ pub fn Target.new(names: Names, later_names: [Name] = []) -> Target {
 
   old_phrase = phrase_of(names.old_name.full)
   later = later_names.flat_map(name => name.phrases())
-  in_use = (names.new_name.phrases() + later).filter(
+  respelled = ([copy names.new_name] + later_names).flat_map(
+    name => other_spellings(name.full, names.old_name)
+  )
+  in_use = (names.new_name.phrases() + later + respelled).filter(
     phrase => not phrases.contains(old_phrase, phrase)
   )
     + restored(forms, later)
@@ -61,8 +64,23 @@ pub fn Target.new(names: Names, later_names: [Name] = []) -> Target {
   Target {
     names,
     forms,
-    protected: names.protected_names.map(name => phrase_of(name)) + containing,
+    protected: names.protected_names.map(name => phrase_of(name))
+      + names.protected_names.flat_map(name => other_spellings(name, names.old_name))
+      + containing,
   }
+}
+
+// The other ways of writing a longer name, in which `inner` would be found too. It leaves out any
+// that's just `inner` or a part of it, as the plural of "Tax Credit" is of "Tax Credits".
+pub fn other_spellings(longer: Str, inner: Name) -> List<Phrase> {
+  lower = unicode.lower(longer)
+  hyphenated = lower.replace(unicode.lower(inner.full), inner.full.replace(" ", "-"))
+  var found = forms_of(longer, is_abbreviation: false)
+    .filter(form => form.variation is not :exact)
+    .map(form => form.phrase)
+  if hyphenated != lower { found.push_unique(phrase_of(hyphenated)) }
+  own = inner.phrases()
+  found.filter(phrase => not own.any(whole => phrases.contains(whole, phrase)))
 }
 
 // A name that a later rename has brought back is in use in all of its forms, such as its plural.

@@ -42,20 +42,19 @@ pub fn occurs_at(tokens: [Token], start: Size, phrase: [Text]) -> Bool {
   true
 }
 
-// Where the phrase ends if it starts here, with any signs for emphasis between its words, as in
-// "Scottish **Child Benefit**".
-fn end_despite_emphasis(tokens: [Token], start: Size, phrase: [Text]) -> Size? {
+// Where the phrase ends if it starts here, with any formatting between its words, as in
+// "Scottish **Child Benefit**" or "[Child Benefit](/cb) Act".
+fn end_despite_formatting(tokens: [Token], start: Size, phrase: [Text]) -> Size? {
   claim if is_written_at(tokens, start, phrase) { result == start + phrase.size }
 
+  if occurs_at(tokens, start, phrase) { return start + phrase.size }
   var at = start, matched = 0
   while matched < phrase.size {
-    invariant if is_written_at(tokens, start, phrase) { at == start + matched }
-
     token = try tokens.get(at)
     if at > start and token.starts_block { return none }
-    if token.key == phrase[matched] {
+    if token.key == phrase[matched] and not token.in_link_target {
       matched += 1
-    } else if matched == 0 or token.key is not "*" | "_" {
+    } else if matched == 0 or not token.is_formatting() {
       return none
     }
 
@@ -79,7 +78,7 @@ pub fn locks(tokens: [Token], protected: [Phrase]) -> List<Bool> {
   for start, token in tokens {
     if not first_keys.has(token.key) { continue }
     for phrase in protected {
-      end = end_despite_emphasis(tokens, start, phrase) else continue
+      end = end_despite_formatting(tokens, start, phrase) else continue
       for at in start..end { locked[at] = true }
     }
   }
