@@ -34,6 +34,11 @@ test "an unsuitable use is passed over" {
     == "{unsuitable}, or Early Years Support (formerly called Child Benefit)."
 }
 
+test "emphasis doesn't make a longer name or a possessive a suitable place" {
+  page = each("Ask the **Early Years Support** Office.", "**Early Years Support**'s rates")
+  expect shown(page) == "{sentence}\n\n{page}"
+}
+
 test "a page with no suitable place gets a sentence under its title" {
   expect shown("# Early Years Support\nApply.") == "# Early Years Support\n\n{sentence}\n\nApply."
   expect shown("# EYS\n\nApply.") == "# EYS\n\n{sentence}\n\nApply."

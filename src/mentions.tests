@@ -104,3 +104,13 @@ test "a sentence that has both names is doubted" {
   shorter = Target(plain_names("Child Benefit Plus", "Child Benefit"))
   expect classes("Child Benefit Plus or Child Benefit", shorter) == [:beside_new_name]
 }
+
+test "emphasis or a link around a mention doesn't hide a doubt" {
+  expect classes(each("Get Welsh **Child Benefit**.", "the [Child Benefit](/cb) Office"))
+    == [:maybe_longer_name]
+  expect classes("He said '*Child Benefit* is late'.") == [:in_quotation_marks]
+}
+
+test "a link's target isn't changed unasked" {
+  expect classes("Get [Child Benefit](CB).") == [:current, :joined]
+}
