@@ -1,7 +1,9 @@
 import ./mentions { Target }
 import ./names { Name }
 import ./reviews { Choice }
-import ./samples { benefit_names, marked_passages, plain_names, Stretch, text_of }
+import ./samples {
+  benefit_names, Format, formattings, marked_passages, plain_names, Stretch, text_of,
+}
 
 fn shown(page: Str, names: Names = benefit_names(), changed_page: Bool = true) -> Text {
   explained(page, [Transition { names, changed_page }])
@@ -37,6 +39,21 @@ test "an unsuitable use is passed over" {
 test "emphasis doesn't make a longer name or a possessive a suitable place" {
   page = each("Ask the **Early Years Support** Office.", "**Early Years Support**'s rates")
   expect shown(page) == "{sentence}\n\n{page}"
+}
+
+test "no formatting makes an unsuitable place suitable" {
+  unsuitable = each(
+    "Get Welsh NAME now",
+    "Ask the NAME Office",
+    "See NAME|'s rates",
+    "Any NAME|-|related post",
+    "He said '|our NAME is late|'",
+    "Get NAME (|weekly|)",
+  ).replace("NAME", "Early\u{a0}Years\u{a0}Support")
+
+  for page in formattings(unsuitable, each(Format.all)) {
+    expect shown(page) == "{sentence}\n\n{page}"
+  }
 }
 
 test "a page with no suitable place gets a sentence under its title" {

@@ -1,4 +1,4 @@
-import ./samples { benefit_names, plain_names }
+import ./samples { benefit_names, Format, formattings, plain_names }
 
 fn classes(text: Str, target: Target = Target(benefit_names())) -> List<Class> {
   tokens = markup.parse(text).tokens
@@ -113,4 +113,31 @@ test "emphasis or a link around a mention doesn't hide a doubt" {
 
 test "a link's target isn't changed unasked" {
   expect classes("Get [Child Benefit](CB).") == [:current, :joined]
+}
+
+// The name's space doesn't break, so the formatting goes around it, and never between its words.
+test "formatting around any of a sentence's words leaves its mention's class alone" {
+  sentence = each(
+    "You can get NAME|. Rates vary|.",
+    "It began in 1977|. NAME is paid|.",
+    "See the parents|' NAME rates",
+    "Get Welsh NAME now",
+    "Ask the NAME Office today",
+    "Ask NAME Claims today",
+    "Any NAME|-|related post",
+    "Any post|-|NAME rates",
+    "He said '|our NAME is late|'|.",
+    "He said \"|our NAME is late|\"|.",
+    "We used to post NAME",
+    "It was known as the NAME",
+    "NAME is now Early\u{a0}Years\u{a0}Support",
+  ).replace("NAME", "Child\u{a0}Benefit")
+
+  expected = classes(sentence.replace("|", ""))
+  expect expected.size == 1
+  for text in formattings(sentence, each(Format.all)) {
+    // An invisible character at the end of a word is a part of its spelling.
+    if text.contains("Benefit\u{200b}") { continue }
+    expect (text, classes(text)) == (text, expected)
+  }
 }
