@@ -43,6 +43,8 @@
 - A protected name is protected even with emphasis, a link or an invisible character inside it, as in
   "Scottish **Child Benefit**". So are its plural, and its spellings without an apostrophe or with
   hyphens, whether those join all of its words or just the old name's.
+- Emphasis or a link around any words doesn't hide a doubt, or make a place suitable for the
+  explanation. A mention in a link's target, as in "[Rates](CB)", is `joined`.
 - A mention that only partly overlaps a protected name is protected too. So is one inside the new
   name, or inside a name that a later rename brought in.
 - A decision lasts until its paragraph, the heading above it, or the old or new name is edited.

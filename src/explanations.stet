@@ -154,7 +154,7 @@ fn is_suitable(tokens: [Token], places: [Place], span: Span) -> Bool {
     or place.in_quotation_marks
     or mentions.is_joined(tokens, span.start, span.end)
     or mentions.may_be_in_longer_name(tokens, span.start, span.end)
-    or (is_attached(tokens, span.end) and tokens[span.end].key == "'"))
+    or (surroundings.touching_after(tokens, span.end) is some(next) and tokens[next].key == "'"))
 }
 
 // Explains the name where it stands, unless that would put two brackets in a row.
@@ -165,7 +165,7 @@ fn beside(tokens: [Token], locked: [Bool], span: Span, names: Names) -> Insertio
 
   var end = span.end
   while is_attached(tokens, end) and tokens[end].key is "*" | "_" and not locked[end] { end += 1 }
-  if following(tokens, end)?.key != "(" {
+  if following(tokens, surroundings.end_of_formatting(tokens, end))?.key != "(" {
     return Insertion { after: end - 1, text: worded(" (", names, ")") }
   }
 

@@ -4,7 +4,7 @@ import ./english
 import ./markup { Token }
 import ./names { Name, Names }
 import ./phrases { Phrase, phrase_of }
-import ./surroundings { before, following, is_attached, Place }
+import ./surroundings { before, following, Place, touching_after, touching_before }
 
 // A page's owner can overrule `replaced`, and has to settle `doubtful`. The text of one that's
 // `to_reword` has to be edited, or marked as history.
@@ -198,6 +198,7 @@ fn open_class(
   form: Form,
   clues: Clues,
 ) -> Class {
+  if tokens[start].in_link_target { return :joined }
   if follows_formerly(tokens, start) { return :explanation }
   if place.in_quotation_marks { return :in_quotation_marks }
   if clues.sentences_with_new_name.has(place.sentence) { return :beside_new_name }
@@ -216,8 +217,8 @@ fn open_class(
 fn follows_formerly(tokens: [Token], start: Int) -> Bool {
   var words = List<Str>(), at = start  // from the nearest word backward
   while words.size < 3 and before(tokens, at) is some(token) {
-    if not (english.is_opener(token) or token.key is "the" | "as") { words.push(token.key) }
-
+    is_filler = token.is_formatting() or english.is_opener(token) or token.key is "the" | "as"
+    if not is_filler { words.push(token.key) }
     at -= 1
   }
 
@@ -232,26 +233,22 @@ fn follows_formerly(tokens: [Token], start: Int) -> Bool {
 
 // Whether it's part of a code, a path or an email address, such as "CB-2" or "help@CB.org".
 pub fn is_joined(tokens: [Token], start: Int, end: Int) -> Bool {
-  if is_attached(tokens, start) and tokens[start - 1].key is "/" | "@" | "." | "=" | "#" {
-    return true
+  if touching_before(tokens, start) is some(last) {
+    if tokens[last].key is "/" | "@" | "." | "=" | "#" { return true }
+    if tokens[last].key == "-" and touching_before(tokens, last) is not none { return true }
+    if tokens[last].is_word and tokens[start - 1].key == "_" { return true }
   }
 
-  if is_attached(tokens, start)
-      and tokens[start - 1].key is "-" | "_"
-      and is_attached(tokens, start - 1) {
-    return true
-  }
-
-  is_attached(tokens, end)
-    and tokens[end].key is "/" | "@" | "." | "-" | "_"
-    and is_attached(tokens, end + 1)
-    and tokens[end + 1].is_word
+  next = touching_after(tokens, end) else return false
+  if tokens[next].is_word { return tokens[end].key == "_" }
+  tokens[next].key is "/" | "@" | "." | "-" and surroundings.touches_next_word(tokens, next)
 }
 
 // Whether a word beside it has a capital, as in a name that the editors didn't list.
 pub fn may_be_in_longer_name(tokens: [Token], start: Int, end: Int) -> Bool {
-  if before(tokens, start) is some(last) and may_be_name(last) { return true }
-  next = following(tokens, end) else return false
+  first = surroundings.start_of_formatting(tokens, start)
+  if before(tokens, first) is some(last) and may_be_name(last) { return true }
+  next = following(tokens, surroundings.end_of_formatting(tokens, end)) else return false
 
   // After a name, a word like "Claims" or "Contact" is a noun.
   may_be_name(next) or (english.is_capitalized(next.text) and english.leading_verbs.has(next.key))

@@ -51,6 +51,40 @@ pub fn is_attached(tokens: [Token], at: Int) -> Bool {
   following(tokens, at) is some(token) and not token.follows_space()
 }
 
+// These four look past formatting, as a reader does, and stay in the block. Inside a link's target
+// there's nothing to look past.
+pub fn start_of_formatting(tokens: [Token], start: Size) -> Size {
+  claim result <= start
+
+  if tokens[start].in_link_target { return start }
+  var at = start
+  while before(tokens, at) is some(token) and token.is_formatting() { at -= 1 }
+  at
+}
+
+pub fn end_of_formatting(tokens: [Token], end: Size) -> Size {
+  if tokens[end - 1].in_link_target { return end }
+  var at = end
+  while following(tokens, at) is some(token) and token.is_formatting() { at += 1 }
+  at
+}
+
+// The position of the word or punctuation on that side, if no space is in the way.
+pub fn touching_before(tokens: [Token], start: Size) -> Size? {
+  first = start_of_formatting(tokens, start)
+  if every at in first..=start { is_attached(tokens, at) } { first - 1 } else { none }
+}
+
+pub fn touching_after(tokens: [Token], end: Size) -> Size? {
+  next = end_of_formatting(tokens, end)
+  if every at in end..=next { is_attached(tokens, at) } { next } else { none }
+}
+
+// Whether a word touches the end of this token.
+pub fn touches_next_word(tokens: [Token], at: Size) -> Bool {
+  touching_after(tokens, at + 1) is some(next) and tokens[next].is_word
+}
+
 // Whether the word or punctuation that ends at `end` is followed by "'s".
 pub fn is_possessive(tokens: [Token], end: Int) -> Bool {
   is_attached(tokens, end)
@@ -86,8 +120,8 @@ fn OpenMarks.read(edit self, tokens: [Token], at: Int) {
     "«" | "»" => @double_quote = token.key == "«"
     "'" => {
       // An apostrophe has a word on both sides, and a single quote has one only on its inside.
-      touches_last = is_attached(tokens, at) and tokens[at - 1].is_word
-      touches_next = is_attached(tokens, at + 1) and tokens[at + 1].is_word
+      touches_last = touching_before(tokens, at) is some(last) and tokens[last].is_word
+      touches_next = touches_next_word(tokens, at)
       if not (touches_last and touches_next) { @single_quote = touches_next }
     }
     else => {}
@@ -106,6 +140,9 @@ fn suggests_past(sentence: [Token], at: Int) -> Bool {
     return true
   }
 
-  if key == "used" { return sentence.get(at + 1)?.key == "to" }
+  if key == "used" {
+    return sentence.get(end_of_formatting(sentence, at + 1))?.key == "to"
+  }
+
   key.size == 4 and key.to_u64() is some(year) and 1800 <= year <= 2099
 }
