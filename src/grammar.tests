@@ -26,6 +26,10 @@ test "a and an follow the new name" {
     == "A Universal Credit claim"
 }
 
+test "an article is repaired across the end of emphasis" {
+  expect repaired("**Make a** Child Benefit claim") == "**Make an** Early Years Support claim"
+}
+
 test "editors can overrule the guess at an article" {
   new_name = Name {
     full: "Herb Grant",
