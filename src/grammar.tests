@@ -1,5 +1,5 @@
 import ./names { Name }
-import ./samples { benefit_names, plain_names }
+import ./samples { benefit_names, Format, formattings, plain_names }
 import ./phrases
 
 // Repairs the text's first mention. It adds " ?" if the repair isn't sure.
@@ -77,6 +77,27 @@ test "the is added if the new name takes it" {
   expect repaired("# Child Benefit rates", names) == "# Family Grant rates"
   expect repaired("for Child Benefit claims", names) == "for the Family Grant claims ?"
   expect repaired("pay (Child Benefit)", names) == "pay (the Family Grant) ?"
+}
+
+fn unformatted(text: Str, format: Format) -> Text {
+  opened = if format.closing.is_empty() { copy text } else { text.replace(format.closing, "") }
+  opened.replace(format.opening, "")
+}
+
+test "formatting leaves a repair's words as they'd be without it, or else puts it in doubt" {
+  var names = plain_names("Child Benefit", "Early Pay")
+  names.old_name.takes_the = each(false, true)
+  names.new_name.takes_the = each(false, true)
+  lead = each("Make a ", "A ", "Claim the ", "The ", "Claim your ", "Apply for ", "Get Ann|'s ", "")
+  sentence = "{lead}Child\u{a0}Benefit|."
+  expected = repaired(sentence.replace("|", ""), names)
+  format = each(Format.all)
+  for text in formattings(sentence, format) {
+    after = repaired(text, names)
+    if not after.ends_with(" ?") {
+      expect (text, unformatted(after, format)) == (text, expected)
+    }
+  }
 }
 
 test "plurals and final stops are kept" {
