@@ -45,6 +45,8 @@
   hyphens, whether those join all of its words or just the old name's.
 - Emphasis or a link around any words doesn't hide a doubt, or make a place suitable for the
   explanation. A mention in a link's target, as in "[Rates](CB)", is `joined`.
+- A "the" that has to go, but is inside formatting that the name isn't, as in "**Claim the** Family
+  Grant", is `unclear_article`. Replacing leaves it in, so its owner may want to reword it.
 - A mention that only partly overlaps a protected name is protected too. So is one inside the new
   name, or inside a name that a later rename brought in.
 - A decision lasts until its paragraph, the heading above it, or the old or new name is edited.

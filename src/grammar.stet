@@ -111,24 +111,30 @@ fn article_change(
   is_upper = mentions.capitals(tokens[mention.start..mention.end], mention.form) is :upper
   is_full_name = not mention.form.is_abbreviation
   (had_the, needs_the) = (names.old_name.takes_the, names.new_name.takes_the)
-  if lead > earliest and before(tokens, lead) is some(last) and is_own_word(tokens, lead - 1) {
+
+  // Formatting may end between the article and the name, as in "**Make a** Child Benefit claim".
+  start = surroundings.start_of_formatting(tokens, lead) - 1
+  if start >= earliest and not tokens[start + 1].starts_block and is_own_word(tokens, start) {
+    last = tokens[start]
+    closing = tokens[start + 1..lead].map(token => "{token.gap}{token.text}").join("")
     if Article.from_name(last.key) is some(written) {
       needed = names.new_name.article_for(mention.form.is_abbreviation)
       if needed == written { return none }
       article = in_case(needed.name, english.is_capitalized(last.text), is_upper)
 
-      // Inside a sentence, "A" may be a label, as in "Part A".
-      is_sure = last.text != "A" or places[lead - 1].starts_sentence
-      return ArticleChange { start: lead - 1, lead, article, is_sure }
+      // It may be a label, as in "Part A", or if it's set apart, as in "[a]".
+      is_set_apart = not closing.is_empty() and before(tokens, start)?.is_formatting() == true
+      is_sure = (last.text != "A" or places[start].starts_sentence) and not is_set_apart
+      return ArticleChange { start, lead, article: "{article}{closing}", is_sure }
     }
 
     if last.key == "the" and is_full_name and had_the and not needs_the {
-      return ArticleChange {
-        start: lead - 1,
-        lead,
-        article: "",
-        is_sure: stands_alone(tokens, mention.end),
+      // Taking it out would break that formatting, so the owner has to look.
+      if not closing.is_empty() {
+        return ArticleChange { start, lead, article: "{last.text}{closing}", is_sure: false }
       }
+
+      return ArticleChange { start, lead, article: "", is_sure: stands_alone(tokens, mention.end) }
     }
   }
 
@@ -146,9 +152,12 @@ fn added_the(
   lead: Size,
   is_upper: Bool,
 ) -> ArticleChange? {
-  last_key = before(tokens, lead)?.key else ""
+  first = surroundings.start_of_formatting(tokens, lead)
+  last_key = before(tokens, first)?.key else ""
   has_determiner = english.determiners.has(last_key) and last_key != "that"
-  if has_determiner or (lead >= 2 and surroundings.is_possessive(tokens, lead - 2)) { return none }
+  if has_determiner or (first >= 2 and surroundings.is_possessive(tokens, first - 2)) {
+    return none
+  }
 
   // A title or an item of a list reads well without one.
   is_label = tokens[lead].in_heading or following(tokens, mention.end) is none

@@ -45,6 +45,7 @@ test "editors can overrule the guess at an article" {
 
 test "an A that may not be an article is doubted or left alone" {
   expect repaired("See Part A Child Benefit") == "See Part An Early Years Support ?"
+  expect repaired("See [a] Child Benefit") == "See [an] Early Years Support ?"
   expect repaired("n/a Child Benefit") == "n/a Early Years Support"
   expect repaired("Option a\n\nChild Benefit") == "Option a\n\nEarly Years Support"
 }
