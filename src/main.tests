@@ -417,6 +417,23 @@ test "an owner can keep a mention in a later draft, and isn't asked about it aga
   })
 }
 
+test "a name with emphasis inside it is renamed, and can't come back in a later draft"
+    with scenarios {
+  with_team(team => {
+    team.add("rates", "Get Child **Benefit**.")
+    rename = team.propose()
+    expect team.pat.put("{rename}/schedule", at_once).status() == 409
+    team.approve_and_start(rename, "rates")
+    expect public_text("rates") == "Get **Early Years Support** (formerly called Child Benefit)."
+
+    _ = save_draft(team.olga, "rates", 1, "Get *Child* Benefit.")
+    expect publish(team.olga, "rates", 2).text_at("error") == "old_wording"
+    _ = save_draft(team.olga, "rates", 2, "Get Early **Years Support**.")
+    expect publish(team.olga, "rates", 3).status() == 204
+    expect public_text("rates") == "Get Early **Years Support** (formerly called Child Benefit)."
+  })
+}
+
 test "taking the marks off a passage puts its mentions in question" with scenarios {
   with_team(team => {
     team.add("rates", "[history]Get Child Benefit.[/history]")
