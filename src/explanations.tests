@@ -41,6 +41,14 @@ test "emphasis doesn't make a longer name or a possessive a suitable place" {
   expect shown(page) == "{sentence}\n\n{page}"
 }
 
+test "a later draft is explained once, however its new name is emphasized" {
+  format = each(Format.all.filter(it => not it.is_link()))
+  for page in formattings("Get Early Years Support now", format) {
+    expect (page, shown(page, changed_page: false).replace(format.opening, ""))
+      == (page, "Get Early Years Support (formerly called Child Benefit) now")
+  }
+}
+
 test "no formatting makes an unsuitable place suitable" {
   unsuitable = each(
     "Get Welsh NAME now",

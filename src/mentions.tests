@@ -142,3 +142,14 @@ test "formatting around any of a sentence's words leaves its mention's class alo
     expect (text, classes(text)) == (text, expected)
   }
 }
+
+test "no emphasis hides an author's explanation, or the new name beside the old" {
+  (sentence, class) = each(
+    ("It was formerly called Child Benefit", Class.explanation),
+    ("Child Benefit is now Early Years Support", Class.beside_new_name),
+  )
+
+  for text in formattings(sentence, each(Format.all.filter(it => not it.is_link()))) {
+    expect (text, classes(text)) == (text, [class])
+  }
+}

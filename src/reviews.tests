@@ -118,6 +118,17 @@ test "no choice changes a protected name, however it's spelled or formatted" {
   }
 }
 
+test "the old name is found and replaced however it's emphasized, and the signs still pair up" {
+  names = plain_names("Working Tax Credit", "Early Pay")
+  format = each(Format.all.filter(it => not it.is_link()))
+  for text in formattings("Make a Working Tax Credit claim|.", format) {
+    expect (text, classes(text, names).size) == (text, 1)
+    after = rewrite_all(text, :replace, names)
+    expect (text, after.replace(format.opening, "")) == (text, "Make an Early Pay claim.")
+    if not format.closing.is_empty() { expect after.count(format.opening) % 2 == 0 }
+  }
+}
+
 test "a name that's only like a protected one is still replaced" {
   names = Names {
     ..plain_names("Tax Credits", "Top Ups"),
