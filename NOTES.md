@@ -20,8 +20,9 @@
 - **What about a protected name with emphasis inside it, in a rename that was scheduled before those
   were protected?** Its saved texts stay as they are. If it's still waiting, a publisher can call it
   off and schedule it again.
-- **Is a name with emphasis inside it a mention?** Today "Child **Benefit**" isn't one, since the
-  asterisks come between its words. So it's neither renamed nor held up in a later draft.
+- **Is a name a mention if a link begins or ends inside it?** Today "Child [Benefit](/b)" isn't one,
+  since "[Your child](/a) [Benefit rates](/b)" isn't. So it's neither renamed nor held up in a later
+  draft. The alternative is to make its owner reword it.
 
 ## Rules that must always hold
 1. A quotation or a historical passage that I marked stays exactly as I wrote it.
@@ -40,6 +41,8 @@
 ## Other rules
 - A name matches whole words, whatever its capitals, spacing, line wrapping or style of apostrophe.
   An abbreviation needs its capitals. Nothing inside a web address is a mention.
+- A mention with emphasis or an invisible character between its words is `other_spelling`. If it's
+  replaced, emphasis that began or ended inside it covers the whole new name.
 - A protected name is protected even with emphasis, a link or an invisible character inside it, as in
   "Scottish **Child Benefit**". So are its plural, and its spellings without an apostrophe or with
   hyphens, whether those join all of its words or just the old name's.

@@ -136,8 +136,7 @@ fn uses_of(name: Str, tokens: [Token], locked: [Bool]) -> List<Span> {
 
   var spans = List<Span>()
   for start in 0..tokens.size {
-    if not phrases.occurs_at(tokens, start, form.phrase) { continue }
-    end = start + form.phrase.size
+    end = phrases.end_despite_emphasis(tokens, start, form.phrase) else continue
     if not locked[start..end].has(true)
         and mentions.capitals(tokens[start..end], form) is not :other {
       spans.push(Span { start, end })

@@ -27,10 +27,11 @@ pub fn repair(
   claim result.name_only.start == mention.start and result.name_only.end == mention.end
 
   name = new_wording(tokens, mention, names)
+  (opening, closing) = inner_emphasis(tokens, mention)
   name_only = Edit {
     start: mention.start,
     end: mention.end,
-    text: cased_like(name, tokens[mention.start], places[mention.start]),
+    text: "{opening}{cased_like(name, tokens[mention.start], places[mention.start])}{closing}",
   }
 
   change = article_change(tokens, places, mention, earliest, names)
@@ -39,11 +40,14 @@ pub fn repair(
   if change.lead > change.start and not text.is_empty() { text.add(tokens[change.lead].gap) }
   if change.lead == change.start { text.add(" ") }
   for opener in tokens[change.lead..mention.start] { text.add(opener.text) }
+  text.add(opening)
   if change.article.is_empty() {
     text.add(cased_like(name, tokens[change.start], places[change.start]))
   } else {
     text.add(name)
   }
+
+  text.add(closing)
 
   Repair {
     full: Edit { start: change.start, end: mention.end, text },
@@ -90,6 +94,38 @@ fn new_wording(tokens: [Token], mention: Mention, names: Names) -> Text {
     :title => english.title_case(name)
     :official | :other => name
   }
+}
+
+// Emphasis that begins or ends inside a mention is widened to the whole of the new name. This
+// returns the signs that go before it and after it.
+fn inner_emphasis(tokens: [Token], mention: Mention) -> (Text, Text) {
+  if mention.end - mention.start == mention.form.phrase.size { return ("", "") }
+  var unclosed = Map<Str, Int>(), start = mention.start
+  while start < mention.end {
+    var end = start + 1
+    if tokens[start].is_emphasis() {
+      while is_attached(tokens, end) and tokens[end].is_emphasis() { end += 1 }
+
+      // A run of signs opens or closes toward the side that holds it more firmly.
+      direction = (hold(tokens, end, end) - hold(tokens, start, start - 1)).sign()
+      for token in tokens[start..end] { unclosed.get_or_insert(token.key, 0) += direction }
+    }
+
+    start = end
+  }
+
+  var opening = "", closing = ""
+  for sign, count in unclosed {
+    if count > 0 { opening.add(sign.repeat(count)) } else { closing.add(sign.repeat(-count)) }
+  }
+
+  (opening, closing)
+}
+
+// How firmly `neighbor` holds the signs across the gap before `gap_end`. A word holds them more
+// than punctuation does.
+fn hold(tokens: [Token], gap_end: Int, neighbor: Int) -> Int {
+  if not is_attached(tokens, gap_end) { 0 } else if tokens[neighbor].is_word { 2 } else { 1 }
 }
 
 // Puts `article`, which may be empty, in place of the tokens from `start` up to `lead`. That's

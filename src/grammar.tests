@@ -30,6 +30,13 @@ test "an article is repaired across the end of emphasis" {
   expect repaired("**Make a** Child Benefit claim") == "**Make an** Early Years Support claim"
 }
 
+test "emphasis that begins or ends inside a mention covers the whole new name" {
+  names = plain_names("Top-up Pay", "Extra Aid")
+  expect repaired("a Top-**up Pay claim**", names) == "an **Extra Aid claim**"
+  expect repaired("_Get Top_-up Pay now", names) == "_Get Extra Aid_ now"
+  expect repaired("Get Top-*up* Pay", names) == "Get Extra Aid"
+}
+
 test "editors can overrule the guess at an article" {
   new_name = Name {
     full: "Herb Grant",

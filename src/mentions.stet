@@ -130,12 +130,12 @@ pub fn find(tokens: [Token], locked: [Bool], places: [Place], target: Target) ->
   while start < tokens.size {
     invariant every mention in found { mention.end <= start }
 
-    form = target.forms.first_where(form => form.is_at(tokens, start)) else {
+    form = target.forms.first_where(form => form.end_from(tokens, start) is not none) else {
       start += 1
       continue
     }
 
-    end = start + form.phrase.size
+    end = form.end_from(tokens, start) else panic("it was found here")
     class = fixed_class(tokens[start..end], locked[start..end])
       else open_class(tokens, start, end, places[start], form, clues)
     found.push(Mention { start, end, form, class })
@@ -153,28 +153,32 @@ fn clues_in(tokens: [Token], places: [Place], target: Target) -> Clues {
   new_phrase = phrase_of(target.names.new_name.full)
   var clues = Clues { has_full_name: false, sentences_with_new_name: Set() }, at = 0
   while at < tokens.size {
-    is_old = phrases.occurs_at(tokens, at, old_phrase)
-    if is_old { clues.has_full_name = true }
+    old_end = phrases.end_despite_emphasis(tokens, at, old_phrase)
+    if old_end is not none { clues.has_full_name = true }
 
     // One name may be a part of the other, so the longer one is tried first.
-    if (new_phrase.size > old_phrase.size or not is_old)
-        and phrases.occurs_at(tokens, at, new_phrase) {
+    if (new_phrase.size > old_phrase.size or old_end is none)
+        and phrases.end_despite_emphasis(tokens, at, new_phrase) is not none {
       clues.sentences_with_new_name.add(places[at].sentence)
     }
 
-    at += if is_old { old_phrase.size } else { 1 }
+    at = old_end else (at + 1)
   }
 
   clues
 }
 
-// An abbreviation has to have its capitals, since "us" isn't "US".
-fn Form.is_at(self, tokens: [Token], start: Size) -> Bool {
-  if not phrases.occurs_at(tokens, start, @phrase) { return false }
-  if not @is_abbreviation { return true }
-  written = spelling(tokens[start..start + @phrase.size])
+// Where this form ends, if it starts here. An abbreviation has to have its capitals, since "us"
+// isn't "US".
+fn Form.end_from(self, tokens: [Token], start: Size) -> Size? {
+  claim if result is some(end) { start < end <= tokens.size }
+
+  end = try phrases.end_despite_emphasis(tokens, start, @phrase)
+  if not @is_abbreviation { return end }
+  written = spelling(tokens[start..end])
   official = spelling_of(@written)
-  written == official or (@variation is not :plural and written == unicode.upper(official))
+  is_upper = @variation is not :plural and written == unicode.upper(official)
+  if written == official or is_upper { end } else { none }
 }
 
 // The words of these tokens run together, for comparing their capitals.
@@ -205,7 +209,8 @@ fn open_class(
   if place.tells_of_past { return :maybe_history }
   if is_joined(tokens, start, end) { return :joined }
   if form.variation is :plural { return :plural }
-  if form.variation is :misspelled or capitals(tokens[start..end], form) is :other {
+  has_emphasis = end - start > form.phrase.size
+  if form.variation is :misspelled or has_emphasis or capitals(tokens[start..end], form) is :other {
     return :other_spelling
   }
 

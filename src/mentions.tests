@@ -78,8 +78,9 @@ test "each kind of doubt is recognized" {
     each("the Child Benefit Office", "Welsh Child Benefit", "Child Benefit Claims Office")
   ) == [:maybe_longer_name]
   expect classes(each("two Child Benefits", "two CBs")) == [:plural]
-  expect classes(each("any child benefit", "Child benefit", "a Child-Benefit form"))
-    == [:other_spelling]
+  expect classes(
+    each("any child benefit", "Child benefit", "a Child-Benefit form", "Child *Benefit*")
+  ) == [:other_spelling]
   expect classes("a CB radio") == [:lone_abbreviation]
   expect classes("Carers Grant", Target(plain_names("Carer’s Grant", "Care Pay")))
     == [:other_spelling]

@@ -46,6 +46,7 @@ pub fn occurs_at(tokens: [Token], start: Size, phrase: [Text]) -> Bool {
 // "Scottish **Child Benefit**" or "[Child Benefit](/cb) Act".
 fn end_despite_formatting(tokens: [Token], start: Size, phrase: [Text]) -> Size? {
   claim if is_written_at(tokens, start, phrase) { result == start + phrase.size }
+  claim if result is some(end) and not phrase.is_empty() { start < end <= tokens.size }
 
   if occurs_at(tokens, start, phrase) { return start + phrase.size }
   var at = start, matched = 0
@@ -62,6 +63,16 @@ fn end_despite_formatting(tokens: [Token], start: Size, phrase: [Text]) -> Size?
   }
 
   at
+}
+
+// The same, but a link mustn't begin or end inside it, since its words may then be about two
+// things.
+pub fn end_despite_emphasis(tokens: [Token], start: Size, phrase: [Text]) -> Size? {
+  claim if result is some(end) and not phrase.is_empty() { start < end <= tokens.size }
+
+  end = try end_despite_formatting(tokens, start, phrase)
+  has_link = tokens[start..end].any(token => token.is_formatting() and not token.is_emphasis())
+  if has_link and end - start > phrase.size { none } else { end }
 }
 
 pub fn contains(whole: [Text], part: [Text]) -> Bool {
