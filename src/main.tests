@@ -473,6 +473,15 @@ test "a program can be renamed again, even back to its first name" with scenario
   })
 }
 
+test "an explanation isn't put inside another program's longer name" with scenarios {
+  with_team(team => {
+    team.add("care", "Get Carer Aid.")
+    team.rename("Carer Aid", "Family Pay for care")
+    _ = team.pat.put("{team.propose(proposal("Child Benefit", "Family Pay"))}/schedule", at_once)
+    expect public_text("care") == "Get Family Pay for care."
+  })
+}
+
 test "a preview shows what the public will read at each stage" with scenarios {
   with_team(team => {
     team.add("help", "Ask about Child Benefit.", kind: "shared_text")
