@@ -482,6 +482,33 @@ test "an explanation isn't put inside another program's longer name" with scenar
   })
 }
 
+test "each page explains just its own programs, when one's name is inside another's"
+    with scenarios {
+  longer = each("Family Pay for care", "extra Family Pay")
+  var changes = [("Child Benefit", "Family Pay"), ("Carer Aid", longer)]
+  if each(false, true) { changes.reverse() }
+  is_first_over = each(false, true)
+  with_team(team => {
+    team.add("child", "Get Child Benefit.")
+    team.add("care", "Get Carer Aid.")
+    team.add("both", "Get Carer Aid.\n\nGet Child Benefit.")
+    for at, (old_name, new_name) in changes {
+      path = "{team.propose(proposal(old_name, new_name))}/schedule"
+      expect team.pat.put(path, at_once).status() == 200
+      wait(if at == 0 and is_first_over { day } else { 1h })
+    }
+
+    reads = Map.of(changes, ((old_name, new_name)) => {
+      is_over = is_first_over and old_name == changes[0].0
+      (old_name, "Get {new_name}{if is_over { "" } else { " (formerly called {old_name})" }}.")
+    })
+
+    expect public_text("child") == reads["Child Benefit"]
+    expect public_text("care") == reads["Carer Aid"]
+    expect public_text("both") == "{reads["Carer Aid"]}\n\n{reads["Child Benefit"]}"
+  })
+}
+
 test "a preview shows what the public will read at each stage" with scenarios {
   with_team(team => {
     team.add("help", "Ask about Child Benefit.", kind: "shared_text")
