@@ -59,6 +59,8 @@
 - The first suitable place is the first use of the full new name that's outside headings, brackets,
   quotation marks and marked passages, and isn't possessive, joined to a word or part of a longer
   name. A page that has none gets a sentence of its own, under its title.
+- Inside a longer name from another rename that has started, the new name isn't explained, and
+  doesn't count as used.
 - During the transition, a page that uses the new name, its abbreviation or a plural of either is
   explained even if it was never changed. A later draft that uses none of them isn't explained.
 - An author's explanation is recognized by words such as "formerly" or "used to be called" just before

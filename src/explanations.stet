@@ -12,7 +12,8 @@ import ./splices { Splice }
 import ./surroundings { following, is_attached, Place }
 
 // A rename that's in its transition, and whether it rewrote the page or any of its shared text.
-pub data Transition { names: Names, changed_page: Bool }
+// `known_names` are the old and new names of all the renames that have started.
+pub data Transition { names: Names, changed_page: Bool, known_names: List<Text> = [] }
 
 // Text that goes just after the token `after`, or else at the very top of the page.
 data Insertion { after: Size?, text: Text }
@@ -78,7 +79,7 @@ fn explanation(script: Script, places: [Place], transition: Transition) -> Inser
 
   names = transition.names
   tokens = script.tokens[..]
-  locked = phrases.locks(tokens, protected_around_new_name(names))
+  locked = phrases.locks(tokens, protected_around_new_name(transition))
   full_uses = uses_of(names.new_name.full, tokens, locked)
   for span in full_uses {
     if is_suitable(tokens, places, span)
@@ -107,16 +108,20 @@ fn other_wordings(names: Names) -> List<Text> {
   wordings
 }
 
-// The old name is among them if it's longer than the new, since an owner may have kept it.
-fn protected_around_new_name(names: Names) -> List<phrases.Phrase> {
-  new_phrase = phrase_of(names.new_name.full)
-  old_phrase = phrase_of(names.old_name.full)
-  var protected = names.protected_names
-      .map(name => phrase_of(name))
-      .filter(phrase => not phrases.contains(new_phrase, phrase))
-    + names.protected_names.flat_map(name => mentions.other_spellings(name, names.new_name))
-  if phrases.contains(old_phrase, new_phrase) { protected.push(old_phrase) }
-  protected
+// The new name means another program where it's a part of another rename's name. The same goes for
+// its own old name, which an owner may have kept.
+fn protected_around_new_name(transition: Transition) -> List<phrases.Phrase> {
+  Names { old_name, new_name, protected_names } = transition.names
+  own = new_name.phrases()
+  var longer = (transition.known_names + [copy old_name.full]).filter(name => {
+    phrase = phrase_of(name)
+    own.any(part => phrase != part and phrases.contains(phrase, part))
+  })
+
+  for name in protected_names { longer.push(name) }
+  longer
+    .flat_map(name => [phrase_of(name)] + mentions.other_spellings(name, new_name))
+    .filter(phrase => not phrases.contains(own[0], phrase))
 }
 
 data Span { start: Size, end: Size }

@@ -47,6 +47,7 @@ pub fn parts_of(state: State, calendar: Calendar, slug: Str) -> Parts? {
     parts.transitions.size == calendar.in_transition().size
       and every at, entry in calendar.in_transition() {
         parts.transitions[at].names == entry.rename.names
+          and parts.transitions[at].known_names == calendar.known_names()
           and parts.transitions[at].changed_page
             == site.has_rewritten(state, calendar.started, entry.id, slug)
       }
@@ -65,6 +66,7 @@ pub fn parts_of(state: State, calendar: Calendar, slug: Str) -> Parts? {
     transitions: calendar.in_transition().map(entry => Transition {
       names: entry.rename.names,
       changed_page: site.was_rewritten(state, entry.id, slug, edition.includes),
+      known_names: calendar.known_names(),
     }),
   }
 }

@@ -113,6 +113,11 @@ pub fn Calendar.in_transition(self) -> List<Scheduled> {
   @started.filter(entry => entry.rename.stage(@now) is :transition)
 }
 
+// The old and new names of the renames that have started.
+pub fn Calendar.known_names(self) -> List<Text> {
+  @started.flat_map(entry => [entry.rename.names.old_name.full, entry.rename.names.new_name.full])
+}
+
 // Whether a rename rewrote this document, or shared text that it includes.
 pub spec fn has_rewritten(state: State, started: [Scheduled], id: Text, slug: Str) -> Bool {
   state.renamed.row((id, slug)) is not none
