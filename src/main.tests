@@ -646,6 +646,15 @@ test "the old name still finds the renamed pages, and the new one is secret unti
   })
 }
 
+test "the old name with its article finds a page whose article was repaired" with scenarios {
+  with_team(team => {
+    team.add("rates", "Claim the Family Grant.")
+    names = proposal("Family Grant", "Early Pay").replace(`Grant"`, `Grant","takes_the":true`)
+    expect team.pat.put("{team.propose(names)}/schedule", at_once).status() == 200
+    expect found_slugs("the Family Grant") == ["rates"]
+  })
+}
+
 test "a program's first name finds its third" with scenarios {
   with_team(team => {
     team.add("rates", "Get Red Pay.")
