@@ -655,6 +655,29 @@ test "the old name with its article finds a page whose article was repaired" wit
   })
 }
 
+test "whatever a page said before a rename, a search for those words still finds it"
+    with scenarios {
+  (old_name, new_name) = each(("Family Grant", "Early Pay"), ("Early Pay", "Family Grant"))
+  (had_the, takes_the) = (each(false, true), each(false, true))
+  names = json
+    .object()
+    .object("old_name", json.object().put("full", old_name).put("takes_the", had_the))
+    .object("new_name", json.object().put("full", new_name).put("takes_the", takes_the))
+    .put("transition_days", 1)
+  leads = ["", "The ", "A ", "An ", "Claim ", "Claim the ", "Make a ", "Make an ", "Claim your "]
+  texts = leads.flat_map(lead => ["{lead}{old_name}", "{lead}{old_name} for two"])
+  with_team(team => {
+    for at, text in texts { team.add("p{at}", text) }
+    expect team.pat.put("{team.propose(names.finish())}/schedule", at_once).status() == 200
+    for at, text in texts {
+      expect (text, found_slugs(text).has("p{at}")) == (text, true)
+    }
+
+    // Any other article is a word like the rest.
+    expect found_slugs("an your {old_name}") == []
+  })
+}
+
 test "a program's first name finds its third" with scenarios {
   with_team(team => {
     team.add("rates", "Get Red Pay.")
