@@ -72,9 +72,9 @@
 - If the machine's clock is set back, a rename stays started, provided that anything has been saved
   since it did.
 - A search by an old name works for good, and names its replacement once the rename has started.
-  A name's plural counts as the name, and so does its spelling without an apostrophe. Pages whose
-  titles match come first. If a later rename changes only a part of the new name, the first name finds
-  a page only until that page's next draft is published.
+  A name's plural counts as the name, and so does its spelling without an apostrophe. "A", "an" or
+  "the" just before a name is ignored. Pages whose titles match come first. If a later rename changes
+  only a part of the new name, the first name finds a page only until its next draft is published.
 - Only a document's current text and draft can be read. There's no history of revisions.
 - An admin can't change their own role. Members aren't deleted, but can be made visitors.
 - The limits are 2,000 documents of 50,000 bytes, before and after renaming; 10 includes on a page,

@@ -238,6 +238,15 @@ fn terms_of(query: [Text], links: [Link], edit notices: List<Notice>) -> List<Te
     }
 
     matching = known.filter(name => query[at..].first_items(name.size) == name)
+
+    // A rename may have changed or dropped the article before a name.
+    if matching.is_empty()
+        and query[at] is "a" | "an" | "the"
+        and known.any(name => query[at + 1..].first_items(name.size) == name) {
+      at += 1
+      continue
+    }
+
     typed = query[at..at + (matching.map(name => name.size).max() else 1)]
     terms.push(term_for(typed, links, edit notices))
     at += typed.size
