@@ -718,6 +718,10 @@ test "the old name finds a page whose new name was partly renamed again" with sc
     expect public_text("rates") == "Get Green Aid."
     expect found_slugs("red pay") == ["rates"]
     expect found_slugs("red pay weekly") == []
+
+    _ = save_draft(team.olga, "help", 1, "Claim Green Aid.")
+    expect publish(team.olga, "help", 2).status() == 204
+    expect found_slugs("red pay") == ["rates"]
   })
 }
 
