@@ -725,6 +725,37 @@ test "the old name finds a page whose new name was partly renamed again" with sc
   })
 }
 
+type NamePart = whole | first_word | last_word
+
+test "each name that a page has had finds it, however it's renamed and republished" with scenarios {
+  parts = [NamePart.whole, each(NamePart.all), each(NamePart.all)]
+  with_team(team => {
+    team.add("rates", "Get Red Pay.")
+    team.add("other", "Get Tea.")
+    var history: List<Text> = ["Red Pay"]
+    for at, part in parts {
+      name = copy history[at]
+      (first, last) = name.cut(' ')
+      fresh = ["Green Bonus", "Blue Aid", "Gold Gift"][at]
+      (old_name, new_name) = match part {
+        :whole => (name[..], fresh)
+        :first_word => (first, fresh.cut(' ').0)
+        :last_word => (last else "", fresh.cut(' ').1 else "")
+      }
+
+      rename = team.propose(proposal(old_name, new_name))
+      team.approve_and_start(rename, "rates")
+      wait(day)
+      history.push(name.replace(old_name, new_name))
+      _ = save_draft(team.olga, "rates", at + 1, public_text("rates"))
+      expect publish(team.olga, "rates", at + 2).status() == 204
+      for earlier in history {
+        expect (earlier, found_slugs(earlier)) == (earlier, ["rates"])
+      }
+    }
+  })
+}
+
 // `write` adds a paragraph to the public text, or replaces that, and tries to publish the draft.
 type Action =
   | write(Slug, Program, Style, keeps_text: Bool)
