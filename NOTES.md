@@ -73,8 +73,9 @@
   since it did.
 - A search by an old name works for good, and names its replacement once the rename has started.
   A name's plural counts as the name, and so does its spelling without an apostrophe. "A", "an" or
-  "the" just before a name is ignored. Pages whose titles match come first. If a later rename changes
-  only a part of the new name, the first name finds a page only until its next draft is published.
+  "the" just before a name is ignored. Pages whose titles match come first. The search follows a later
+  rename whose full old name is the new name or a part of it. If they overlap in another way, the
+  first name finds a page that both changed only until its next draft is published.
 - Only a document's current text and draft can be read. There's no history of revisions.
 - An admin can't change their own role. Members aren't deleted, but can be made visitors.
 - The limits are 2,000 documents of 50,000 bytes, before and after renaming; 10 includes on a page,

@@ -17,8 +17,8 @@ pub data Found { hits: List<Hit>, notices: List<Notice> }
 pub type Words = List<Text>
 
 // A page has a term if it has all the words of one of its alternatives, or if one of these renames
-// rewrote it. The words alone can miss such a page, since a later rename may have changed a part of
-// the new name.
+// rewrote it. The words alone can miss such a page, since a later rename's old name may overlap the
+// new name, or its owner may have kept a part.
 pub data Term { alternatives: List<Words>, rename_ids: List<Text> }
 
 // What a query asks for. `words` and `rename_ids` are those of all its terms.
@@ -141,7 +141,8 @@ fn spellings(name: Name) -> List<Words> {
   forms.map(form => words_of(form.written))
 }
 
-// A rename that has started, with the spellings of its two names.
+// A rename that has started, with the spellings of its two names. Each list starts with the full
+// name.
 data Link { id: Text, old_spellings: List<Words>, new_spellings: List<Words>, notice: Notice }
 
 fn link_of(entry: Scheduled) -> Link {
@@ -152,6 +153,19 @@ fn link_of(entry: Scheduled) -> Link {
     new_spellings: spellings(new_name),
     notice: Notice { old_name: old_name.full, new_name: new_name.full },
   }
+}
+
+// What becomes of a longer name that has the old one inside it, as "Green Bonus" becomes "Green
+// Aid" when Bonus is renamed.
+fn Link.applied_to(self, name: [Text]) -> Words? {
+  (old_words, new_words) = (@old_spellings[0], @new_spellings[0])
+  for at in 0..name.size {
+    if name[at..].first_items(old_words.size) == old_words {
+      return name[..at] + new_words + name[at + old_words.size..]
+    }
+  }
+
+  none
 }
 
 spec fn follows(term: Term, link: Link) -> Bool {
@@ -263,11 +277,16 @@ fn term_for(typed: [Text], links: [Link], edit notices: List<Notice>) -> Term {
   }
 
   var alternatives: List<Words> = [copy typed], later_names: List<Words> = [copy typed]
-  var rename_ids = List<Text>()
+  var rename_ids = List<Text>(), latest: Words = copy typed
   for link in links {
     if link.old_spellings.any(words => later_names.has(words)) {
       notices.push_unique(link.notice)
       later_names.extend(link.new_spellings)
+      latest = link.new_spellings[0]
+    } else if link.applied_to(latest) is some(renamed) {
+      later_names.push(renamed)
+      alternatives.push_unique(renamed)
+      latest = renamed
     }
 
     all = link.old_spellings + link.new_spellings
