@@ -86,6 +86,10 @@ test "each kind of doubt is recognized" {
     == [:other_spelling]
 }
 
+test "a block quotation may start straight after the line that introduces it" {
+  expect classes("She wrote:\n> My Child Benefit is late.") == [:in_quotation_marks]
+}
+
 test "an explanation that an author wrote is recognized" {
   text = each(
     "Early Years Support (formerly called Child Benefit)",
