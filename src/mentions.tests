@@ -90,6 +90,21 @@ test "a block quotation may start straight after the line that introduces it" {
   expect classes("She wrote:\n> My Child Benefit is late.") == [:in_quotation_marks]
 }
 
+test "a mention is in a block quotation just if a line of its block has opened one" {
+  above = each("", "She wrote:\n", "She wrote:\r\n", "Hello\n\n", "# Letters\n", "- She wrote:\n")
+  (line, is_quoted) = each(
+    ("> My", true),
+    ("  >My", true),
+    ("> Sir,\n> my", true),
+    ("> Sir,\nmy", true),
+    ("> Sir,\n\nMy", false),
+    ("If 2 > 1, my", false),
+  )
+
+  expect classes("{above}{line} Child Benefit is late.")
+    == [if is_quoted { Class.in_quotation_marks } else { Class.current }]
+}
+
 test "an explanation that an author wrote is recognized" {
   text = each(
     "Early Years Support (formerly called Child Benefit)",
