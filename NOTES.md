@@ -50,6 +50,7 @@
   explanation. A mention in a link's target, as in "[Rates](CB)", is `joined`.
 - A "the" that has to go, but is inside formatting that the name isn't, as in "**Claim the** Family
   Grant", is `unclear_article`. Replacing leaves it in, so its owner may want to reword it.
+- A line that starts with ">" counts as being in quotation marks, and so does the rest of its paragraph.
 - A mention that only partly overlaps a protected name is protected too. So is one inside the new
   name, or inside a name that a later rename brought in.
 - A decision lasts until its paragraph, the heading above it, or the old or new name is edited.

@@ -14,7 +14,11 @@ pub data Place {
 pub fn places(tokens: [Token]) -> List<Place> {
   var found = List<Place>(), marks = OpenMarks {}, sentence_start = 0, has_word = false
   for at, token in tokens {
-    if token.starts_block { marks = OpenMarks { is_block_quote: token.key == ">" } }
+    if token.starts_block { marks = OpenMarks {} }
+    if token.key == ">" and (token.starts_block or token.gap.has('\n')) {
+      marks.is_block_quote = true
+    }
+
     if token.starts_block or (at > 0 and ends_sentence(tokens, at - 1)) {
       mark_past(tokens[sentence_start..at], edit found[sentence_start..at])
       sentence_start = at
