@@ -151,3 +151,17 @@ test "a waiting rename leaves a document alone until its last mention is settled
     == "Tax Credits are paid. Get Universal Credit."
   expect site.unapproved(state, waiting) == []
 }
+
+// Its waiting rename has replaced every "Child Benefit" in this text.
+fn scheduled_blindly(text: Str) -> State {
+  var state = State {}
+  add_rename(edit state, "r", starts: credit_start)
+  state.published.put("rates", Edition(text))
+  state.renamed.put(("r", "rates"), Edition(text.replace("Child Benefit", "Early Years Support")))
+  state
+}
+
+test "a waiting text that changed a protected name is found" {
+  state = scheduled_blindly("Get Scottish **Child Benefit**, or Child Benefit.")
+  expect site.unapproved(state, site.calendar(state, credit_start - 1ms)) == [("r", "rates")]
+}
