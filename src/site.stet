@@ -278,9 +278,25 @@ pub fn refresh(edit state: State, calendar: Calendar, slug: Str) {
   }
 }
 
+// Whether the text that this rename has saved, if any, is the rewrite that would be made today.
+spec fn is_up_to_date(state: State, calendar: Calendar, next: Scheduled, slug: Text) -> Bool {
+  saved = state.renamed.row((next.id, slug)) else return true
+  current = latest(state, calendar.started, slug) else return false
+  found = reviews.review(current.text, Target(next.rename.names), state.choices(next.id, slug))
+  saved.text == found.rewritten()
+}
+
 // The keys of the waiting rename's texts that replace an unsettled mention. There are some only if
 // it was scheduled by a release that didn't doubt a change of number.
 pub fn unapproved(state: State, calendar: Calendar) -> List<(Text, Text)> {
+  claim if calendar.waiting is some(next) {
+    every slug: Text {
+      if state.published.has(slug) {
+        result.has((next.id, slug)) or is_up_to_date(state, calendar, next, slug)
+      }
+    }
+  }
+
   Scheduled { id, rename } = calendar.waiting else return []
   if not rename.names.changes_number() { return [] }
   sought = Target(rename.names)
