@@ -13,13 +13,12 @@
 - **Is a mention in a safe place if punctuation is in the way?** We chose no, so a change of number
   waits for the owner in "for **Tax Credits**", "- Tax Credits." and "add-on Tax Credits". A numbered
   line isn't a list item.
-- **What about a change of number that was scheduled before such changes were doubted?** If it has
-  started, its pages stay as they are, for their owners to correct. If it's still waiting, it keeps
-  its start, since only a publisher may call it off. But it leaves a document wholly unchanged unless
-  the owner settles its `unclear_number` mentions before then.
-- **What about a protected name with emphasis inside it, in a rename that was scheduled before those
-  were protected?** Its saved texts stay as they are. If it's still waiting, a publisher can call it
-  off and schedule it again.
+- **What about a rename that an earlier release scheduled, with fewer doubts or protections?** If it
+  has started, its pages stay as they are, for their owners to correct. If it's still waiting, it keeps
+  its start, since only a publisher may call it off, and the server makes any out-of-date text again
+  as it starts up. But where that text changed a mention that's now unsettled, the document stays
+  wholly unchanged unless its owner settles it in time. After the start its mentions count as kept,
+  although nobody chose that. The alternative is to call the rename off.
 - **Is a name a mention if a link begins or ends inside it?** Today "Child [Benefit](/b)" isn't one,
   since "[Your child](/a) [Benefit rates](/b)" isn't. So it's neither renamed nor held up in a later
   draft. The alternative is to make its owner reword it.

@@ -46,7 +46,7 @@ fn main() {
   http_config.validate(host)
   with saved_state.Store = database.open() {
     members.add_admin_from_env("ADMIN_NAME", "ADMIN_PASSWORD", database, Role.admin.rank)
-    scheduling.withdraw_unapproved()
+    scheduling.remake_unapproved()
     cores.each(config.core_count(port), _ => {
       http.serve(
         host,

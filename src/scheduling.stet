@@ -151,10 +151,13 @@ fn call_off(publisher: Publisher, request: Request, id: Str) -> Response {
 }
 
 // Call this before serving, so that the waiting rename can't start with texts that nobody approved.
-pub fn withdraw_unapproved() {
+pub fn remake_unapproved() {
   saved = database.state()
   keys = site.unapproved(saved, site.calendar(saved, Clock.now()))
   if keys.is_empty() { return }
-  database.change(rules.no_caller(), (state, _) => for key in keys { state.renamed.remove(key) })
-  Log.line("documents that the waiting rename leaves alone until they're settled: {keys.size}")
+  for (_, slug) in keys {
+    database.change(rules.no_caller(), (state, tx) => site.remake(edit state, tx.now, slug))
+  }
+
+  Log.line("texts of the waiting rename that were made again, or wait to be settled: {keys.size}")
 }

@@ -286,8 +286,8 @@ spec fn is_up_to_date(state: State, calendar: Calendar, next: Scheduled, slug: T
   saved.text == found.rewritten()
 }
 
-// The keys of the waiting rename's texts that replace an unsettled mention. There are some only if
-// it was scheduled by a release that didn't doubt a change of number.
+// The keys of the waiting rename's texts that aren't up to date. There are some only if it was
+// scheduled by a release that treated a mention differently.
 pub fn unapproved(state: State, calendar: Calendar) -> List<(Text, Text)> {
   claim if calendar.waiting is some(next) {
     every slug: Text {
@@ -297,16 +297,29 @@ pub fn unapproved(state: State, calendar: Calendar) -> List<(Text, Text)> {
     }
   }
 
-  Scheduled { id, rename } = calendar.waiting else return []
-  if not rename.names.changes_number() { return [] }
-  sought = Target(rename.names)
+  next = calendar.waiting else return []
+  sought = Target(next.rename.names)
   var keys = List<(Text, Text)>()
-  for slug in state.published.all().keys() {
-    if not state.renamed.has((id, slug)) { continue }
+  slugs = state.published.all().keys()
+  for at, slug in slugs {
+    invariant every done in 0..at {
+      keys.has((next.id, slugs[done])) or is_up_to_date(state, calendar, next, slugs[done])
+    }
+
+    saved = state.renamed.get((next.id, slug)) else continue
     current = edition(state, calendar.started, slug) else panic("it's published")
-    review = reviews.review(current.text, sought, state.choices(id, slug))
-    if review.count(:unsettled) > 0 { keys.push((id, slug)) }
+    review = reviews.review(current.text, sought, state.choices(next.id, slug))
+    if saved.text != review.rewritten() { keys.push((next.id, slug)) }
   }
 
   keys
+}
+
+// Makes one of those texts again. If it can't be made yet, the rename leaves its document alone.
+pub fn remake(edit state: State, clock: Moment, slug: Str) {
+  dates = calendar(state, clock)
+  next = dates.waiting else return
+  refresh(edit state, dates, slug) catch error.Error { status: 409, .. } {
+    state.renamed.remove((next.id, slug))
+  }
 }

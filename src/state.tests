@@ -165,3 +165,25 @@ test "a waiting text that changed a protected name is found" {
   state = scheduled_blindly("Get Scottish **Child Benefit**, or Child Benefit.")
   expect site.unapproved(state, site.calendar(state, credit_start - 1ms)) == [("r", "rates")]
 }
+
+test "an out-of-date text is made again, or is dropped if it's unsettled or too long" {
+  (text, expected) = each(
+    ("Get Scottish **Child Benefit**, or CB.", "Get Scottish **Child Benefit**, or EYS."),
+    ("Get Welsh **Child Benefit**, or CB.", "Get Welsh **Child Benefit**, or CB."),
+    ("Get Child Benefit{", CB".repeat(12_000)}", "Get Child Benefit{", CB".repeat(12_000)}"),
+  )
+
+  var state = scheduled_blindly(text)
+  site.remake(edit state, credit_start - 1ms, "rates")
+  expect site.edition(state, site.scheduled(state), "rates")?.text == expected
+  expect site.unapproved(state, site.calendar(state, credit_start - 1ms)) == []
+}
+
+test "a waiting text stays if it's right, or if its rename has started" {
+  state = scheduled_blindly("Get Child Benefit, or Child *Benefit*.")
+  expect site.unapproved(state, site.calendar(state, credit_start - 1ms)) == []
+
+  var started = scheduled_blindly("Get Scottish **Child Benefit**.")
+  site.remake(edit started, credit_start, "rates")
+  expect started.renamed.has(("r", "rates"))
+}
