@@ -157,9 +157,18 @@ fn delete(publisher: Publisher, request: Request, slug: Str) -> Response {
 
     state.documents.remove(slug)
     state.published.remove(slug)
+    spec earlier = state.renamed
     for id in state.renames.all().keys() {
+      invariant every key: (Text, Text) {
+        key.1 == slug or identical(state.renamed.row(key), earlier.row(key))
+      }
+
       state.decisions.remove((id, slug))
       state.renamed.remove((id, slug))
+    }
+
+    prove every key: (Text, Text) {
+      state.published.row(key.1) is none or identical(state.renamed.row(key), earlier.row(key))
     }
 
     http.empty(204)

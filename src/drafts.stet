@@ -90,18 +90,28 @@ pub fn check(state: State, clock: Moment, slug: Str, draft: Str) {
   }
 }
 
-// Whether each text that a change has published had no problems.
+// Whether each text that a change has published had no problems. Dropping what a started rename
+// made of a text counts as publishing it again, since that brings its old wording back.
 pub spec fn were_all_checked(
   before: State,
   published: store.Table<Text, Edition, store.InMemory, EditionIndexes>,
+  renamed: store.Table<(Text, Text), Edition>,
   clock: Moment,
 ) -> Bool {
-  every slug: Text {
+  (every slug: Text {
     if published.row(slug) is some(edition)
         and not identical(before.published.row(slug), some(edition)) {
       has_no_problems(before, clock, slug, edition.text)
     }
-  }
+  })
+    and every key: (Text, Text) {
+      if before.renamed.row(key) is not none
+          and renamed.row(key) is none
+          and site.has_started(before.renames.row(key.0), before.time(clock))
+          and published.row(key.1) is some(edition) {
+        has_no_problems(before, clock, key.1, edition.text)
+      }
+    }
 }
 
 fn count_holding_up(review: Review, has_started: Bool) -> Size {

@@ -399,6 +399,16 @@ test "a later draft can't bring the old name back, even one that was saved earli
   })
 }
 
+test "publishing the text from before a rename doesn't undo it" with scenarios {
+  with_team(team => {
+    team.add("rates", "Get Child Benefit.")
+    _ = team.pat.put("{team.propose()}/schedule", at_once)
+    _ = save_draft(team.olga, "rates", 1, "Get Child Benefit.")
+    expect publish(team.olga, "rates", 2).text_at("error") == "old_wording"
+    expect public_text("rates") == "Get Early Years Support (formerly called Child Benefit)."
+  })
+}
+
 test "an owner can keep a mention in a later draft, and isn't asked about it again" with scenarios {
   with_team(team => {
     team.add("rates", "Get Child Benefit, like any child benefit.")

@@ -53,7 +53,13 @@ fn schedule(publisher: Publisher, request: Request, id: Str, wanted: Schedule) -
     }
 
     if plan.refusal is some(refusal) { fail copy refusal }
-    for (slug, edition) in plan.editions { state.renamed.put((id, slug), edition) }
+    spec earlier = state.renamed
+    for (slug, edition) in plan.editions {
+      invariant every key: (Text, Text) { earlier.row(key) is none or state.renamed.has(key) }
+
+      state.renamed.put((id, slug), edition)
+    }
+
     rename = Rename { ..draft, starts }
     state.renames.put(id, rename)
     http.json_of(200, renames.view(id, rename, now))

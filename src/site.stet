@@ -236,6 +236,11 @@ pub fn publish(edit state: State, clock: Moment, slug: Str, text: Edition) {
     }
   }
 
+  // No other document loses a text.
+  claim every key: (Text, Text) {
+    key.1 == slug or identical(state.renamed.row(key), (old state).renamed.row(key))
+  }
+
   dates = calendar(state, clock)
   state.published.put(slug, text)
   for id in state.renames.all().keys() { state.renamed.remove((id, slug)) }

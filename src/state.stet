@@ -212,7 +212,7 @@ pub State is saved_state.Stored {
 
     // This would take too long to check at each change, so it's only proved.
     if not tx.skips_proof {
-      proved require drafts.were_all_checked(before, published, tx.now)
+      proved require drafts.were_all_checked(before, published, renamed, tx.now)
     }
   }
 }
