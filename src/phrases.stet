@@ -48,14 +48,17 @@ fn end_despite_formatting(tokens: [Token], start: Size, phrase: [Text]) -> Size?
   claim if is_written_at(tokens, start, phrase) { result == start + phrase.size }
   claim if result is some(end) and not phrase.is_empty() { start < end <= tokens.size }
 
-  if occurs_at(tokens, start, phrase) { return start + phrase.size }
   var at = start, matched = 0
   while matched < phrase.size {
+    invariant if is_written_at(tokens, start, phrase) { at == start + matched }
+
     token = try tokens.get(at)
     if at > start and token.starts_block { return none }
-    if token.key == phrase[matched] and not token.in_link_target {
+
+    // A link's target counts only in an exact match.
+    if token.key == phrase[matched] and (at == start + matched or not token.in_link_target) {
       matched += 1
-    } else if matched == 0 or not token.is_formatting() {
+    } else if matched == 0 or tokens[start].in_link_target or not token.is_formatting() {
       return none
     }
 
@@ -86,8 +89,17 @@ pub fn locks(tokens: [Token], protected: [Phrase]) -> List<Bool> {
 
   var locked = tokens.map(token => token.zone is not :prose)
   first_keys = Set.of(protected.filter_map(phrase => phrase.first()))
+  second_keys = Set.of(protected.filter_map(phrase => phrase.get(1)))
+  has_single_word = protected.any(phrase => phrase.size == 1)
   for start, token in tokens {
+    // There may be hundreds of phrases, so they're tried only where one may start.
     if not first_keys.has(token.key) { continue }
+    if not has_single_word
+        and tokens.get(start + 1) is some(next)
+        and not (next.is_formatting() or second_keys.has(next.key)) {
+      continue
+    }
+
     for phrase in protected {
       end = end_despite_formatting(tokens, start, phrase) else continue
       for at in start..end { locked[at] = true }
