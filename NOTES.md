@@ -6,7 +6,8 @@
   and the editors' period sets the end. All pages switch at the same moment.
 - **What if an author has explained the old name by hand?** The page would then explain it twice, so
   that wording has to be removed or marked as history. Marked passages can't be changed, so an
-  explanation inside one isn't counted.
+  explanation inside one isn't counted. Nor is "formerly called [history]Child Benefit[/history]", or
+  a kept "Child Benefit is now called…", so such a page does tell its readers twice.
 - **Does the check of a later draft warn or refuse?** It refuses to publish, and suggests a text.
 - **Can several renames be under way?** Their transitions may overlap, but only one may be waiting
   to start, since the next would have to be reviewed against text that might still be called off.
@@ -22,6 +23,18 @@
 - **Is a name a mention if a link begins or ends inside it?** Today "Child [Benefit](/b)" isn't one,
   since "[Your child](/a) [Benefit rates](/b)" isn't. So it's neither renamed nor held up in a later
   draft. The alternative is to make its owner reword it.
+- **Should a `keep` outlast an edit?** Today it lapses when its paragraph or heading changes, even if
+  another rename made the change. A plain mention, as in "Ireland has Child Benefit", is then replaced
+  with nobody asked. The alternative is to doubt that document's mentions until its owner looks again.
+- **Is a possessive in a safe place?** The rule for a change of number says yes, so "about Tax Credits'
+  rates" becomes "about Universal Credit' rates" unasked. The alternative is to doubt every possessive
+  when the number changes.
+- **Is the new name of an earlier rename protected?** Today only if the editors list it, since they may
+  mean to rename a part of it. So renaming Family Pay also changes "Family Pay for carers". The
+  alternative is to doubt such mentions.
+- **May a part of a new name be renamed during its transition?** Today it may. If Red Pay becomes Green
+  Bonus, and then Bonus becomes Aid, a page about Green Aid says "Green Bonus was formerly called Red
+  Pay", and after its next draft doesn't explain Red Pay. The alternative is to refuse that overlap.
 
 ## Rules that must always hold
 1. A quotation or a historical passage that I marked stays exactly as I wrote it.

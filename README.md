@@ -37,7 +37,8 @@ The page now reads:
 A document is a `page` or a `shared_text`. Blank lines separate paragraphs, `# ` starts a heading and
 `- ` an item. `[quote]…[/quote]` and `[history]…[/history]` mark passages that never change. A
 paragraph that's just `[include slug]` brings in shared text. Pages are sent with their marks, for a
-front end to style and escape.
+front end to style and escape. Emphasis with `*` or `_`, and links like `[Rates](/rates)`, are plain
+text that a rename looks past.
 
 ## Routes
 
@@ -93,12 +94,12 @@ state. They take the store's word for its tables, and say nothing of a request t
 | Rule | Proved | Only tested |
 |-|-|-|
 | 1. Marked passages | A rewrite keeps each passage byte for byte, with its marks, in its own place. Each passage of a page's current text, or of its shared text, is in the text that the public reads. Passages are defined by their bytes, so this covers the parser too | That a rewrite leaves well-formed marks |
-| 2. Protected names | Where a text's words match a name that the editors listed, a rewrite keeps those bytes | Where words begin and end, and which spellings match, such as one with emphasis inside it |
+| 2. Protected names | Where a text's words match a name that the editors listed, a rewrite keeps those bytes | Where words begin and end, and which spellings match, such as a plural, or one with emphasis or a link inside it |
 | 3. One explanation | A page is its text, with its shared text in place, plus at most one explanation for each rename that's in transition, and nothing for any other. It has that one if the rename rewrote the page or its shared text, and it's never inside a marked passage. No text in which an author's own explanation was found is renamed, or published once the rename has started | Finding an author's explanation. Choosing the place. Explaining a page that has had a later draft, which goes by its use of the new name |
 | 4. Doubtful mentions | A rewrite replaces the mentions that are plain and weren't kept, or were approved, and changes nothing else but unprotected words just before them. A rename's plan is refused while any published document has an unsettled mention, and its texts are those rewrites. No route saves a decision for anyone but the document's owner | Finding and classifying mentions, and wording their replacements. That those words are only articles. Tying a decision to its paragraph. That scheduling saves just its plan, and only if the site hasn't changed meanwhile |
 | 5. Secrets | No page, missing page or search result, including its count and order, depends on a draft, a decision or a rename that hasn't started. A rename doesn't count as started before its time, its stages only advance as time does, and no route changes it afterward | That the two public routes send just those results, and that the other routes tell the public nothing. Nothing checks how long a reply takes |
-| 6. Later drafts | No route publishes a text unless, for each rename that has started, every mention that's found is marked, protected or kept. It's kept only if its owner said so, or it has the id of one in the public text | Finding mentions and giving them ids. Which names a later rename protects. That a good draft is accepted |
-| 7. Search | A search for just the old name or its abbreviation lists each page that the rename rewrote, even through shared text, and each whose own text has the new name's words | Splitting a text or a query into words. Longer queries, plurals, a later draft of shared text, chains of renames, ranking, paging and leaving other pages out |
+| 6. Later drafts | No route publishes a text unless, for each rename that has started, every mention that's found is marked, protected or kept. The same goes for undoing a rename's rewrite. It's kept only if its owner said so, or it has the id of one in the public text | Finding mentions and giving them ids. Which names a later rename protects. That a good draft is accepted |
+| 7. Search | A search for just the old name or its abbreviation lists each page that the rename rewrote, even through shared text, and each whose own text has the new name's words | Splitting a text or a query into words. Longer queries, articles, plurals, a later draft of shared text, chains of renames, ranking, paging and leaving other pages out |
 | 8. Number | When just one name is plural, a mention outside the safe places keeps its bytes unless its owner chose to replace it | A name's number, recognizing headings and items, and that the safe places do change |
 
 It's also proved that no route publishes a page that includes anything but published shared text, or
@@ -115,5 +116,10 @@ The tests of the whole server include:
 - Each kind of secret, played with and without, while the public tries every route.
 - The roles, races, disk faults, a clock that goes back, and a site of the largest size.
 
-Holding back the unapproved texts of a rename that an earlier release scheduled is tested on
-examples. The classes and the grammar are rules of thumb for English, so read the preview.
+Other tests put emphasis, links and invisible characters around each run of words in a sentence, and
+check its protected names, classes, articles and explanation.
+
+If an earlier release scheduled the waiting rename, it's proved that the check at startup finds each
+saved text that differs from this release's rewrite. Making those again is only tested, on examples.
+
+The classes and the grammar are rules of thumb for English, so read the preview.
