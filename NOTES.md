@@ -57,7 +57,8 @@
   replaced, emphasis that began or ended inside it covers the whole new name.
 - A protected name is protected even with emphasis, a link or an invisible character inside it, as in
   "Scottish **Child Benefit**". So are its plural, and its spellings without an apostrophe or with
-  hyphens, whether those join all of its words or just the old name's.
+  hyphens, whether those join all of its words or just the old name's. Capitals don't matter, so listing
+  "Child Benefit Act" also leaves "Child Benefit acts as…" alone.
 - Emphasis or a link around any words doesn't hide a doubt, or make a place suitable for the
   explanation. A mention in a link's target, as in "[Rates](CB)", is `joined`.
 - A "the" that has to go, but is inside formatting that the name isn't, as in "**Claim the** Family

@@ -140,6 +140,8 @@ fn inclusions(script: Script, shared: [SharedText]) -> List<Splice> {
   var made = List<Splice>()
   for at, token in script.tokens {
     invariant every splice in made { splice.end <= markup.gap_start(script.tokens, at) }
+
+    // Each include so far has its splice.
     invariant every done in 0..at {
       if script.tokens[done].included() is some(slug) {
         any splice in made { splice.text.starts_with(text_of(shared, slug)) }

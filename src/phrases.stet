@@ -50,8 +50,6 @@ fn end_despite_formatting(tokens: [Token], start: Size, phrase: [Text]) -> Size?
 
   var at = start, matched = 0
   while matched < phrase.size {
-    invariant if is_written_at(tokens, start, phrase) { at == start + matched }
-
     token = try tokens.get(at)
     if at > start and token.starts_block { return none }
 

@@ -326,8 +326,6 @@ pub proof fn protected_names_stay(
       if finding.repair is not none {
         finding.mention.end <= start or start + name.size <= reach(finding)
       }
-    } by {
-      prove not found.locked[reach(finding)] and found.locked[start]
     }
 
     words_stay(found, start, start + name.size)
