@@ -620,6 +620,23 @@ test "the check of a later draft suggests no change of number" with scenarios {
   })
 }
 
+test "a link's target is neither settled nor changed" with scenarios {
+  link = "See [the rates](/child-benefit/rates)."
+  with_team(team => {
+    team.add("apply", "Apply for Child Benefit. {link}")
+    team.add("see", link)
+    rename = team.propose()
+    expect team.classes(rename, "apply") == ["current"]
+    expect team.classes(rename, "see") == []
+    expect team.pat.put("{rename}/schedule", at_once).status() == 200
+    expect public_text("apply")
+      == "Apply for Early Years Support (formerly called Child Benefit). {link}"
+    expect public_text("see") == link
+    team.add("later", link)
+    expect public_text("later") == link
+  })
+}
+
 fn found_slugs(query: Str) -> List<Text> {
   found = anonymous().get("/search?q={query.percent_encode()}")
   List.filled_by(found.int_at("pages.size"), at => found.text_at("pages.{at}.slug"))
