@@ -78,6 +78,11 @@ test "a page that wasn't changed is explained only if it uses the new name" {
   expect shown(page, changed_page: false) == page
 }
 
+test "a link's target isn't a use of the new name" {
+  page = "See [the rates]({each("/EYS", "/a_(b)/EYSs", "</Early Years Support>")})."
+  expect shown(page, changed_page: false) == page
+}
+
 test "names keep their the" {
   names = Names {
     old_name: Name { full: "Child Grant", takes_the: true },

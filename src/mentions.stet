@@ -115,6 +115,7 @@ pub fn forms_of(name: Str, is_abbreviation: Bool) -> List<Form> {
 // Returns the mentions in order. They don't overlap.
 pub fn find(tokens: [Token], locked: [Bool], places: [Place], target: Target) -> List<Mention> {
   claim every mention in result { mention.start < mention.end <= locked.size }
+  claim every mention in result { not tokens[mention.start].in_link_target }
   claim every later in 0..result.size {
     every at in 0..later { result[at].end <= result[later].start }
   }

@@ -129,6 +129,27 @@ test "the old name is found and replaced however it's emphasized, and the signs 
   }
 }
 
+test "no choice changes where a link leads, and its target changes nothing else" {
+  var names = benefit_names()
+  (names.old_name.takes_the, names.new_name.takes_the) = each((false, true), (true, false))
+  name = each("child-benefit", "CB", "CBs")
+  target = each(
+    "@",
+    "/a/@/b",
+    "?q=@",
+    "/a_(b)/@",
+    "www.a.org/(b)@",
+    " /@ ",
+    "</on Child Benefit @>",
+  ).replace("@", name)
+  for text in ["See [a](/) now", "[Make a](/) CB claim", "Get [the](/) [Child Benefit](/) now"] {
+    linked = text.replace("/", target)
+    expect rewrite_all(linked, :replace, names)
+      == rewrite_all(text, :replace, names).replace("/", target)
+    expect (linked, classes(linked, names)) == (linked, classes(text, names))
+  }
+}
+
 test "a name that's only like a protected one is still replaced" {
   names = Names {
     ..plain_names("Tax Credits", "Top Ups"),
