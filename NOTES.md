@@ -49,10 +49,13 @@
 7. Someone who searches for the old name still finds the renamed pages.
 8. When a rename changes a name's number, a mention outside the safe places that README.md lists
    changes only if its owner says so.
+9. A rename never changes where a link leads.
 
 ## Other rules
 - A name matches whole words, whatever its capitals, spacing, line wrapping or style of apostrophe.
-  An abbreviation needs its capitals. Nothing inside a web address is a mention.
+  An abbreviation needs its capitals. Nothing inside a web address is a mention, or a use of the new name.
+- A link's target is a web address. It runs to the bracket that closes it, but a space inside the
+  address ends it sooner, unless that's between "<" and ">".
 - A mention with emphasis or an invisible character between its words is `other_spelling`. If it's
   replaced, emphasis that began or ended inside it covers the whole new name.
 - A protected name is protected even with emphasis, a link or an invisible character inside it, as in
@@ -60,7 +63,7 @@
   hyphens, whether those join all of its words or just the old name's. Capitals don't matter, so listing
   "Child Benefit Act" also leaves "Child Benefit acts as…" alone.
 - Emphasis or a link around any words doesn't hide a doubt, or make a place suitable for the
-  explanation. A mention in a link's target, as in "[Rates](CB)", is `joined`.
+  explanation.
 - A "the" that has to go, but is inside formatting that the name isn't, as in "**Claim the** Family
   Grant", is `unclear_article`. Replacing leaves it in, so its owner may want to reword it.
 - A line that starts with ">" counts as being in quotation marks, and so does the rest of its paragraph.

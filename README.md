@@ -38,7 +38,7 @@ A document is a `page` or a `shared_text`. Blank lines separate paragraphs, `# `
 `- ` an item. `[quote]…[/quote]` and `[history]…[/history]` mark passages that never change. A
 paragraph that's just `[include slug]` brings in shared text. Pages are sent with their marks, for a
 front end to style and escape. Emphasis with `*` or `_`, and links like `[Rates](/rates)`, are plain
-text that a rename looks past.
+text that a rename looks past. A link's target is a web address, so nothing in it is a mention.
 
 ## Routes
 
@@ -101,6 +101,7 @@ state. They take the store's word for its tables, and say nothing of a request t
 | 6. Later drafts | No route publishes a text unless, for each rename that has started, every mention that's found is marked, protected or kept. The same goes for undoing a rename's rewrite. It's kept only if its owner said so, or it has the id of one in the public text | Finding mentions and giving them ids. Which names a later rename protects. That a good draft is accepted |
 | 7. Search | A search for just the old name or its abbreviation lists each page that the rename rewrote, even through shared text, and each whose own text has the new name's words | Splitting a text or a query into words. Longer queries, articles, plurals, a later draft of shared text, chains of renames, ranking, paging and leaving other pages out |
 | 8. Number | When just one name is plural, a mention outside the safe places keeps its bytes unless its owner chose to replace it | A name's number, recognizing headings and items, and that the safe places do change |
+| 9. Links | No mention starts in a link's target | Where a target begins and ends, and that repairing the words around a link leaves its target alone |
 
 It's also proved that no route publishes a page that includes anything but published shared text, or
 removes a text that a page includes. src/passages.stet defines a marked passage, and src/privacy.stet

@@ -214,6 +214,7 @@ type Reader {
   in_heading: Bool = false,
   in_item: Bool = false,
   starts_block: Bool = true,
+  link_target_end: Int = 0,
   open: List<OpenMark> = [],
   tokens: List<Token> = [],
 }
@@ -316,6 +317,7 @@ fn Reader.add_token(edit self, size: Int, is_word: Bool, zone: Zone) {
 
   proof passages.pass_plain_bytes(@source, @at, @at + size)
   text = @source[@at..@at + size]
+  if @starts_link_target(text) { @link_target_end = @at + link_target_size(@source[@at..]) }
   @tokens.push(Token {
     gap: @source[@gap_start..@at],
     text,
@@ -325,7 +327,7 @@ fn Reader.add_token(edit self, size: Int, is_word: Bool, zone: Zone) {
     zone,
     in_heading: @in_heading,
     in_item: @in_item,
-    in_link_target: @is_link_target(text),
+    in_link_target: @at < @link_target_end,
     starts_block: @starts_block,
   })
 
@@ -334,11 +336,29 @@ fn Reader.add_token(edit self, size: Int, is_word: Bool, zone: Zone) {
   @starts_block = false
 }
 
-// Whether the next token, which has this text, begins or continues a link's target.
-fn Reader.is_link_target(self, text: Str) -> Bool {
-  last = @tokens.last() else return false
-  if @at > @gap_start { return false }
-  if last.in_link_target { last.text != ")" } else { last.text == "]" and text == "(" }
+// Whether the next token, which has this text, is the "(" after a link's words.
+fn Reader.starts_link_target(self, text: Str) -> Bool {
+  text == "(" and @at == @gap_start and @at >= @link_target_end and @tokens.last()?.text == "]"
+}
+
+const angle_ends = ascii_set("<>\n")
+
+// A target runs from its "(" to the ")" that closes it. A space inside its address ends it sooner,
+// unless the address is between "<" and ">".
+fn link_target_size(text: Str) -> Int {
+  var size = text.skip(1, " "), open = 1
+  if text.get(size) == '<' and text[size + 1..].find_in(angle_ends) is some(inner) {
+    if text[size + 1 + inner] == '>' { size += inner + 2 }
+  }
+
+  for char in text[size..].chars {
+    if open == 0 or char.is_space() { break }
+    if char == '(' { open += 1 } else if char == ')' { open -= 1 }
+    size += char.utf8_size()
+  }
+
+  closing = text.skip(size, " ")
+  if open > 0 and text.get(closing) == ')' { closing + 1 } else { size }
 }
 
 spec fn has_no_bracket(text: [u8], start: Int, end: Int) -> Bool {

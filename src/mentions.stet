@@ -203,7 +203,6 @@ fn open_class(
   form: Form,
   clues: Clues,
 ) -> Class {
-  if tokens[start].in_link_target { return :joined }
   if follows_formerly(tokens, start) { return :explanation }
   if place.in_quotation_marks { return :in_quotation_marks }
   if clues.sentences_with_new_name.has(place.sentence) { return :beside_new_name }

@@ -132,8 +132,9 @@ test "emphasis or a link around a mention doesn't hide a doubt" {
   expect classes("He said '*Child Benefit* is late'.") == [:in_quotation_marks]
 }
 
-test "a link's target isn't changed unasked" {
-  expect classes("Get [Child Benefit](CB).") == [:current, :joined]
+test "a link's words may be a mention, but its target isn't one" {
+  expect classes("Get [Child Benefit](CB).") == [:current]
+  expect classes("See [this](/a)(CB), [that](<CB or Child Benefit.") == [:current, :current]
 }
 
 // The name's space doesn't break, so the formatting goes around it, and never between its words.

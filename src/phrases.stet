@@ -67,11 +67,12 @@ fn end_despite_formatting(tokens: [Token], start: Size, phrase: [Text]) -> Size?
 }
 
 // The same, but a link mustn't begin or end inside it, since its words may then be about two
-// things.
+// things. Nor is it ever found in a link's target, which is a web address.
 pub fn end_despite_emphasis(tokens: [Token], start: Size, phrase: [Text]) -> Size? {
   claim if result is some(end) and not phrase.is_empty() { start < end <= tokens.size }
 
   end = try end_despite_formatting(tokens, start, phrase)
+  if tokens[start].in_link_target { return none }
   has_link = tokens[start..end].any(token => token.is_formatting() and not token.is_emphasis())
   if has_link and end - start > phrase.size { none } else { end }
 }
