@@ -637,6 +637,19 @@ test "a link's target is neither settled nor changed" with scenarios {
   })
 }
 
+test "a verb that's spelled like a protected name's plural doesn't hide a mention" with scenarios {
+  with_team(team => {
+    team.add("verb", "Child Benefit acts as a top-up.")
+    team.add("laws", "See the Child Benefit Acts. See the Child Benefit act.")
+    rename = team.propose()
+    expect team.classes(rename, "verb") == ["maybe_longer_name"]
+    expect team.classes(rename, "laws") == ["protected_name", "protected_name"]
+    team.approve_and_start(rename, "verb")
+    expect public_text("verb")
+      == "Early Years Support (formerly called Child Benefit) acts as a top-up."
+  })
+}
+
 fn found_slugs(query: Str) -> List<Text> {
   found = anonymous().get("/search?q={query.percent_encode()}")
   List.filled_by(found.int_at("pages.size"), at => found.text_at("pages.{at}.slug"))
