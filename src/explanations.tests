@@ -102,6 +102,13 @@ test "an explanation doesn't split a protected name, or an old name that was kep
     == "Aid for trades, Aid (formerly called Aid for all)."
 }
 
+test "a verb after the new name doesn't hide a use of it" {
+  names = Names { ..benefit_names(), protected_names: ["Early Years Support Act"] }
+  (verb, laws) = ("Early Years Support acts as a top-up.", "See the Early Years Support Acts.")
+  expect shown(verb, names, changed_page: false) == "{sentence}\n\n{verb}"
+  expect shown(laws, names, changed_page: false) == laws
+}
+
 test "each of two transitions is explained" {
   transitions = [plain_names("Old Pay", "New Pay"), plain_names("Old Aid", "New Aid")].map(
     names => Transition { names, changed_page: true }

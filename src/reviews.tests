@@ -118,6 +118,28 @@ test "no choice changes a protected name, however it's spelled or formatted" {
   }
 }
 
+test "a longer name is protected unless it's a plural that has lost its last word's capital" {
+  (given, written) = (each("Support", "SUPPORT", "support"), each("Support", "SUPPORT", "support"))
+  (ending, link) = (each("", "s"), each(" ", " for "))
+  longer = "Red Pay{link}{given}"
+  names = each(
+    Names { ..plain_names("Red Pay", "Aid"), protected_names: [copy longer] },
+    plain_names("Red Pay", longer),
+  )
+
+  may_be_verb = ending == "s" and written == "support" and given != "support"
+  for text in formattings("See Red\u{a0}Pay{link}{written}{ending} now", each(Format.all)) {
+    class = if may_be_verb { Class.maybe_longer_name } else { Class.protected_name }
+    expect (text, classes(text, names)) == (text, [class])
+    expect (text, rewrite_all(text, :replace, names) != text) == (text, may_be_verb)
+  }
+}
+
+test "a plural that's listed too is protected whatever its capitals" {
+  names = Names { ..benefit_names(), protected_names: ["Child Benefit Act", "Child Benefit Acts"] }
+  expect classes("Child Benefit acts", names) == [:protected_name]
+}
+
 test "the old name is found and replaced however it's emphasized, and the signs still pair up" {
   names = plain_names("Working Tax Credit", "Early Pay")
   format = each(Format.all.filter(it => not it.is_link()))
