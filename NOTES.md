@@ -60,8 +60,10 @@
   replaced, emphasis that began or ended inside it covers the whole new name.
 - A protected name is protected even with emphasis, a link or an invisible character inside it, as in
   "Scottish **Child Benefit**". So are its plural, and its spellings without an apostrophe or with
-  hyphens, whether those join all of its words or just the old name's. Capitals don't matter, so listing
-  "Child Benefit Act" also leaves "Child Benefit acts as…" alone.
+  hyphens, whether those join all of its words or just the old name's. Capitals don't matter, with one
+  exception: a plural that has a small letter for the capital of its last word may be a verb, as in
+  "Child Benefit acts as…". That mention is `maybe_longer_name`, ahead of any other doubt. The same
+  goes for the plural of a new name that contains the old one.
 - Emphasis or a link around any words doesn't hide a doubt, or make a place suitable for the
   explanation.
 - A "the" that has to go, but is inside formatting that the name isn't, as in "**Claim the** Family

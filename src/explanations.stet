@@ -7,7 +7,7 @@ import ./markup { Script, Token }
 import ./mentions
 import ./names { Names }
 import ./passages
-import ./phrases { phrase_of }
+import ./phrases { Phrase, phrase_of }
 import ./splices { Splice }
 import ./surroundings { following, is_attached, Place }
 
@@ -79,10 +79,13 @@ fn explanation(script: Script, places: [Place], transition: Transition) -> Inser
 
   names = transition.names
   tokens = script.tokens[..]
-  locked = phrases.locks(tokens, protected_around_new_name(transition))
+  (longer, plurals) = protected_around_new_name(transition)
+  locked = phrases.locks(tokens, longer, plurals)
   full_uses = uses_of(names.new_name.full, tokens, locked)
+  in_plural = phrases.inside(tokens, plurals)
   for span in full_uses {
     if is_suitable(tokens, places, span)
+        and not in_plural[span.start..span.end].has(true)
         and beside(tokens, locked, span, names) is some(insertion) {
       return insertion
     }
@@ -109,8 +112,8 @@ fn other_wordings(names: Names) -> List<Text> {
 }
 
 // The new name means another program where it's a part of another rename's name. The same goes for
-// its own old name, which an owner may have kept.
-fn protected_around_new_name(transition: Transition) -> List<phrases.Phrase> {
+// its own old name, which an owner may have kept. The second list has their capitalized plurals.
+fn protected_around_new_name(transition: Transition) -> (List<Phrase>, List<Phrase>) {
   Names { old_name, new_name, protected_names } = transition.names
   own = new_name.phrases()
   var longer = (transition.known_names + [copy old_name.full]).filter(name => {
@@ -119,9 +122,10 @@ fn protected_around_new_name(transition: Transition) -> List<phrases.Phrase> {
   })
 
   for name in protected_names { longer.push(name) }
-  longer
+  spellings = longer
     .flat_map(name => [phrase_of(name)] + mentions.other_spellings(name, new_name))
     .filter(phrase => not phrases.contains(own[0], phrase))
+  (spellings, longer.filter_map(name => mentions.capitalized_plural(name, new_name)))
 }
 
 data Span { start: Size, end: Size }

@@ -37,8 +37,9 @@ pub data Form { written: Text, phrase: Phrase, is_abbreviation: Bool, variation:
 // The tokens from `start` up to `end`.
 pub data Mention { start: Size, end: Size, form: Form, class: Class }
 
-// A rename's names, made ready for searching.
-pub data Target { names: Names, forms: List<Form>, protected: List<Phrase> }
+// A rename's names, made ready for searching. `plurals` are protected where their last word has its
+// capital, and put a mention in doubt where it hasn't.
+pub data Target { names: Names, forms: List<Form>, protected: List<Phrase>, plurals: List<Phrase> }
 
 // `later_names` are those that later renames have brought in. Like the new name, they may contain
 // the old one, or even restore it, and are then protected without being listed.
@@ -52,35 +53,61 @@ pub fn Target.new(names: Names, later_names: [Name] = []) -> Target {
 
   old_phrase = phrase_of(names.old_name.full)
   later = later_names.flat_map(name => name.phrases())
-  respelled = ([copy names.new_name] + later_names).flat_map(
-    name => other_spellings(name.full, names.old_name)
-  )
+  unlisted = [copy names.new_name] + later_names
+  respelled = unlisted.flat_map(name => other_spellings(name.full, names.old_name))
   in_use = (names.new_name.phrases() + later + respelled).filter(
     phrase => not phrases.contains(old_phrase, phrase)
   )
     + restored(forms, later)
       .filter(phrase => phrase == old_phrase or not phrases.contains(old_phrase, phrase))
-  containing = in_use.filter(phrase => forms.any(form => phrases.contains(phrase, form.phrase)))
+  containing = in_use.filter(phrase => has_a_form(phrase, forms))
   Target {
     names,
     forms,
     protected: names.protected_names.map(name => phrase_of(name))
       + names.protected_names.flat_map(name => other_spellings(name, names.old_name))
       + containing,
+    plurals: names.protected_names.filter_map(name => capitalized_plural(name, names.old_name))
+      + unlisted
+        .filter_map(name => capitalized_plural(name.full, names.old_name))
+        .filter(phrase => has_a_form(phrase, forms)),
   }
 }
 
-// The other ways of writing a longer name, in which `inner` would be found too. It leaves out any
-// that's just `inner` or a part of it, as the plural of "Tax Credit" is of "Tax Credits".
+fn has_a_form(phrase: [Text], forms: [Form]) -> Bool {
+  forms.any(form => phrases.contains(phrase, form.phrase))
+}
+
+// The other ways of writing a longer name, in which `inner` would be found too, whatever their
+// capitals. So it leaves out the `capitalized_plural`.
 pub fn other_spellings(longer: Str, inner: Name) -> List<Phrase> {
   lower = unicode.lower(longer)
   hyphenated = lower.replace(unicode.lower(inner.full), inner.full.replace(" ", "-"))
   var found = forms_of(longer, is_abbreviation: false)
-    .filter(form => form.variation is not :exact)
+    .filter(form => match form.variation {
+      :exact => false
+      :plural => not has_last_capital(longer)
+      :misspelled => true
+    })
     .map(form => form.phrase)
   if hyphenated != lower { found.push_unique(phrase_of(hyphenated)) }
-  own = inner.phrases()
-  found.filter(phrase => not own.any(whole => phrases.contains(whole, phrase)))
+  found.filter(phrase => not is_part_of(phrase, inner))
+}
+
+// A longer name's plural, if the name's last word has a capital that tells it from a verb.
+pub fn capitalized_plural(longer: Str, inner: Name) -> Phrase? {
+  plural = phrase_of(english.plural_of(longer, is_abbreviation: false))
+  if has_last_capital(longer) and not is_part_of(plural, inner) { plural } else { none }
+}
+
+fn has_last_capital(name: Str) -> Bool {
+  markup.reparse(name).tokens.last() is some(last) and english.is_capitalized(last.text)
+}
+
+// A spelling of one name may be just another or a part of it, as the plural of "Tax Credit" is of
+// "Tax Credits".
+fn is_part_of(phrase: [Text], name: Name) -> Bool {
+  name.phrases().any(whole => phrases.contains(whole, phrase))
 }
 
 // A name that a later rename has brought back is in use in all of its forms, such as its plural.
@@ -147,12 +174,13 @@ pub fn find(tokens: [Token], locked: [Bool], places: [Place], target: Target) ->
 }
 
 // What the rest of a text says about each of its mentions.
-data Clues { has_full_name: Bool, sentences_with_new_name: Set<Int> }
+data Clues { has_full_name: Bool, sentences_with_new_name: Set<Int>, in_plural: List<Bool> }
 
 fn clues_in(tokens: [Token], places: [Place], target: Target) -> Clues {
   old_phrase = phrase_of(target.names.old_name.full)
   new_phrase = phrase_of(target.names.new_name.full)
-  var clues = Clues { has_full_name: false, sentences_with_new_name: Set() }, at = 0
+  in_plural = phrases.inside(tokens, target.plurals)
+  var clues = Clues { has_full_name: false, sentences_with_new_name: Set(), in_plural }, at = 0
   while at < tokens.size {
     old_end = phrases.end_despite_emphasis(tokens, at, old_phrase)
     if old_end is not none { clues.has_full_name = true }
@@ -204,6 +232,7 @@ fn open_class(
   clues: Clues,
 ) -> Class {
   if follows_formerly(tokens, start) { return :explanation }
+  if clues.in_plural[start..end].has(true) { return :maybe_longer_name }
   if place.in_quotation_marks { return :in_quotation_marks }
   if clues.sentences_with_new_name.has(place.sentence) { return :beside_new_name }
   if place.tells_of_past { return :maybe_history }

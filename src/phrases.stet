@@ -1,4 +1,5 @@
 // Finds names among tokens. A name matches whole words, whatever their case and spacing.
+import ./english
 import ./markup { Token }
 
 // The keys of a name's tokens.
@@ -83,13 +84,24 @@ pub fn contains(whole: [Text], part: [Text]) -> Bool {
 
 // Says for each token whether a rename has to leave it alone, because it's in a marked passage or
 // in one of the protected names.
-pub fn locks(tokens: [Token], protected: [Phrase]) -> List<Bool> {
+pub fn locks(tokens: [Token], protected: [Phrase], plurals: [Phrase] = []) -> List<Bool> {
   claim covers(result, tokens, protected)
 
-  var locked = tokens.map(token => token.zone is not :prose)
-  first_keys = Set.of(protected.filter_map(phrase => phrase.first()))
-  second_keys = Set.of(protected.filter_map(phrase => phrase.get(1)))
-  has_single_word = protected.any(phrase => phrase.size == 1)
+  in_name = inside(tokens, protected, plurals)
+  List.filled_by(tokens.size, at => in_name[at] or tokens[at].zone is not :prose)
+}
+
+// Says for each token whether it's in one of these names. One of `plurals` counts only where its
+// last word has a capital, since it may otherwise be a verb, as in "Child Benefit acts as a
+// top-up".
+pub fn inside(tokens: [Token], names: [Phrase], plurals: [Phrase] = []) -> List<Bool> {
+  claim result.size == tokens.size
+  claim every start in 0..tokens.size { covers_names_at(result, tokens, start, names) }
+
+  var found = List.filled(tokens.size, false)
+  if names.is_empty() and plurals.is_empty() { return found }
+  (first_keys, second_keys) = (keys_at(0, names, plurals), keys_at(1, names, plurals))
+  has_single_word = names.any(it => it.size == 1) or plurals.any(it => it.size == 1)
   for start, token in tokens {
     // There may be hundreds of phrases, so they're tried only where one may start.
     if not first_keys.has(token.key) { continue }
@@ -99,11 +111,25 @@ pub fn locks(tokens: [Token], protected: [Phrase]) -> List<Bool> {
       continue
     }
 
-    for phrase in protected {
+    for phrase in names {
       end = end_despite_formatting(tokens, start, phrase) else continue
-      for at in start..end { locked[at] = true }
+      for at in start..end { found[at] = true }
+    }
+
+    for phrase in plurals {
+      end = end_despite_formatting(tokens, start, phrase) else continue
+      if not english.is_capitalized(tokens[end - 1].text) { continue }
+      for at in start..end { found[at] = true }
     }
   }
 
-  locked
+  found
+}
+
+fn keys_at(offset: Size, names: [Phrase], plurals: [Phrase]) -> Set<Text> {
+  claim every phrase in names {
+    if offset < phrase.size { result.has(phrase[offset]) }
+  }
+
+  Set.of(names.filter_map(it => it.get(offset)) + plurals.filter_map(it => it.get(offset)))
 }

@@ -125,7 +125,7 @@ pub fn review(text: Str, target: Target, choices: Choices) -> Review {
 
   script = markup.reparse(text)
   tokens = script.tokens[..]
-  locked = phrases.locks(tokens, target.protected)
+  locked = phrases.locks(tokens, target.protected, target.plurals)
   places = surroundings.places(tokens)
   found = mentions.find(tokens, locked, places, target)
   ids = mention_ids(script, found, target)
