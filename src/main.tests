@@ -650,6 +650,34 @@ test "a verb that's spelled like a protected name's plural doesn't hide a mentio
   })
 }
 
+fn protecting(proposal: Str, name: Str) -> Text {
+  `{"protected_names":` + "[{json.quote(name)}],{proposal[1..]}"
+}
+
+test "another program's new name is doubted, and isn't renamed in its transition" with scenarios {
+  with_team(team => {
+    team.add("care", "Get Carer Aid today. Get Family Pay today.")
+    _ = team.pat.put(
+      "{team.propose(proposal("Carer Aid", "Family Pay for care"))}/schedule",
+      at_once,
+    )
+    wait(1h)
+    names = proposal("Family Pay", "Home Pay")
+    rename = team.propose(names)
+    expect team.classes(rename, "care") == ["maybe_longer_name", "current"]
+    _ = decide(team.olga, rename, "care", team.mention_id(rename, "care", 0), "keep")
+    refused = team.pat.put("{rename}/schedule", at_once)
+    expect refused.status() == 409 and refused.text_at("error") == "overlap"
+    expect team.pat.put("{rename}/schedule", in_two_days).status() == 200
+    expect team.pat.delete("{rename}/schedule").status() == 204
+
+    _ = team.ed.put(rename, revised(protecting(names, "Family Pay for care"), 1))
+    expect team.pat.put("{rename}/schedule", `{"revision":2}`).status() == 200
+    expect public_text("care")
+      == "Get Family Pay for care (formerly called Carer Aid) today. Get Home Pay (formerly called Family Pay) today."
+  })
+}
+
 fn found_slugs(query: Str) -> List<Text> {
   found = anonymous().get("/search?q={query.percent_encode()}")
   List.filled_by(found.int_at("pages.size"), at => found.text_at("pages.{at}.slug"))
