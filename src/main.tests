@@ -90,6 +90,10 @@ fn Team.mention_id(self, rename: Str, slug: Str, index: Int) -> Text {
 const in_two_days = `{"revision":1,"starts":"2027-03-03T09:00:00Z"}`
 const at_once = `{"revision":1}`
 
+fn starting_in(delay: Duration, revision: Int = 1) -> Text {
+  json.object().put("revision", revision).put("starts", "{Clock.now() + delay}").finish()
+}
+
 test "a document needs a free slug and an owner on the staff, and outlasts a crash" with scenarios {
   with_team(team => {
     expect create(enter("/join", "vic"), "rates", "Hello").status() == 403
@@ -678,6 +682,41 @@ test "another program's new name is doubted, and isn't renamed in its transition
   })
 }
 
+test "no route changes an earlier rename's new name unasked" with scenarios {
+  longer = each("Family Pay for care", "extra Family Pay", "FP for care")
+  (is_over, is_listed) = (each(false, true), each(false, true))
+  shorter = benefit_proposal.replace("Child Benefit Act", if is_listed { longer } else { "Other" })
+  with_team(team => {
+    team.add("care", "Get Carer Aid.\n\nGet Family Pay.")
+    _ = team.pat.put("{team.propose(proposal("Carer Aid", longer))}/schedule", at_once)
+    wait(if is_over { day } else { 1h })
+    rename = team.propose(shorter.replace("Child Benefit", "Family Pay").replace("CB", "FP"))
+    expect team.olga.get("{rename}/preview/care?stage=complete").text_at("text")
+      == "Get {longer}.\n\nGet Early Years Support."
+
+    if not is_listed {
+      overlaps = not is_over and longer.contains("Family Pay")
+      expect team.pat.put("{rename}/schedule", at_once).text_at("error")
+        == if overlaps { "overlap" } else { "unsettled" }
+      _ = decide(team.olga, rename, "care", team.mention_id(rename, "care", 0), "keep")
+    }
+
+    // A new text is checked in the same way, both before the start and after it.
+    expect team.pat.put("{rename}/schedule", starting_in(day)).status() == 200
+    for slug in ["waiting", "started"] {
+      _ = create(team.ed, slug, "Claim **{longer}**. [quote]Family Pay[/quote]")
+      checked = team.olga.get("/documents/{slug}/check")
+      expect not checked.contains("suggestion")
+      expect checked.contains("maybe_longer_name") == not is_listed
+      expect publish(team.olga, slug, 1).status() == if is_listed { 204 } else { 409 }
+      wait(day)
+    }
+
+    expect public_text("care")
+      == "Get {longer}.\n\nGet Early Years Support (formerly called Family Pay)."
+  })
+}
+
 fn found_slugs(query: Str) -> List<Text> {
   found = anonymous().get("/search?q={query.percent_encode()}")
   List.filled_by(found.int_at("pages.size"), at => found.text_at("pages.{at}.slug"))
@@ -886,7 +925,7 @@ fn Trial.act(edit self, action: Action, week: Int) {
     }
     :settle(change, replaces) => for slug in Slug.all { @settle(change, slug, replaces) }
     :schedule(change, is_at_once) => {
-      later = json.object().put("revision", 1).put("starts", "{Clock.now() + 12h}").finish()
+      later = starting_in(12h)
       reply = @ada.put("{@renames[Int(change)]}/schedule", if is_at_once { at_once } else { later })
       is_allowed = @site.schedule(change, if is_at_once { 0 } else { 12 })
       expect reply.status() == if is_allowed { 200 } else { 409 }
