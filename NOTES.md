@@ -29,12 +29,6 @@
 - **Is a possessive in a safe place?** The rule for a change of number says yes, so "about Tax Credits'
   rates" becomes "about Universal Credit' rates" unasked. The alternative is to doubt every possessive
   when the number changes.
-- **Is the new name of an earlier rename protected?** Today only if the editors list it, since they may
-  mean to rename a part of it. So renaming Family Pay also changes "Family Pay for carers". The
-  alternative is to doubt such mentions.
-- **May a part of a new name be renamed during its transition?** Today it may. If Red Pay becomes Green
-  Bonus, and then Bonus becomes Aid, a page about Green Aid says "Green Bonus was formerly called Red
-  Pay", and after its next draft doesn't explain Red Pay. The alternative is to refuse that overlap.
 
 ## Rules that must always hold
 1. A quotation or a historical passage that I marked stays exactly as I wrote it.
@@ -86,6 +80,10 @@
   the old name. Any other sentence that has both names is left to its owner.
 - While a rename waits to start, a draft may use the old name, but its doubtful mentions have to be
   settled before it's published. The waiting rename then applies to it.
+- A mention inside the longer new name of an earlier rename that has started is `maybe_longer_name`
+  where it would be `current`. A rename whose full old name is a part of such a full name can't start
+  during that transition, and gets 409 `overlap`. If the editors list the longer name, it's protected
+  and nothing is refused. A rename that's already scheduled keeps its start.
 - Two renames that share a name can't be in transition together. One that has started can't be edited
   or called off, but another can reverse it. The restored name's plural is then in use again too.
 - If the machine's clock is set back, a rename stays started, provided that anything has been saved

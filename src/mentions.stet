@@ -37,13 +37,19 @@ pub data Form { written: Text, phrase: Phrase, is_abbreviation: Bool, variation:
 // The tokens from `start` up to `end`.
 pub data Mention { start: Size, end: Size, form: Form, class: Class }
 
-// A rename's names, made ready for searching. `plurals` are protected where their last word has its
-// capital, and put a mention in doubt where it hasn't.
-pub data Target { names: Names, forms: List<Form>, protected: List<Phrase>, plurals: List<Phrase> }
+// A rename's names, made ready for searching.
+pub data Target {
+  names: Names,
+  forms: List<Form>,
+  protected: List<Phrase>,
+  plurals: List<Phrase>,  // These are protected only where their last word has its capital.
+  earlier: List<Phrase>,  // Other programs' new names that have the old name inside them.
+}
 
 // `later_names` are those that later renames have brought in. Like the new name, they may contain
-// the old one, or even restore it, and are then protected without being listed.
-pub fn Target.new(names: Names, later_names: [Name] = []) -> Target {
+// the old one, or even restore it, and are then protected without being listed. Those of
+// earlier renames aren't, since the editors may mean to rename a part of one.
+pub fn Target.new(names: Names, earlier_names: [Name] = [], later_names: [Name] = []) -> Target {
   claim every name in names.protected_names { result.protected.has(phrase_of(name)) }
 
   var forms = forms_of(names.old_name.full, is_abbreviation: false)
@@ -71,6 +77,9 @@ pub fn Target.new(names: Names, later_names: [Name] = []) -> Target {
       + unlisted
         .filter_map(name => capitalized_plural(name.full, names.old_name))
         .filter(phrase => has_a_form(phrase, forms)),
+    earlier: earlier_names
+      .flat_map(name => name.phrases() + other_spellings(name.full, names.old_name))
+      .filter(phrase => has_a_form(phrase, forms) and not is_part_of(phrase, names.old_name)),
   }
 }
 

@@ -87,3 +87,10 @@ pub fn Names.shares_a_name_with(self, other: Names) -> Bool {
   others = [phrase_of(other.old_name.full), phrase_of(other.new_name.full)]
   others.has(phrase_of(@old_name.full)) or others.has(phrase_of(@new_name.full))
 }
+
+// Whether the full old name is inside this name, which the editors haven't listed as protected.
+pub fn Names.renames_part_of(self, other: Name) -> Bool {
+  whole = phrase_of(other.full)
+  phrases.contains(whole, phrase_of(@old_name.full))
+    and not @protected_names.any(name => phrase_of(name) == whole)
+}

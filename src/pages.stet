@@ -4,7 +4,6 @@ import json { Json }
 import ./editions { Edition }
 import ./explanations { Transition }
 import ./markup { Script, Token }
-import ./mentions { Target }
 import ./passages
 import ./reviews
 import ./site { Calendar, Scheduled }
@@ -97,7 +96,7 @@ pub fn preview(state: State, id: Str, slug: Str, clock: Moment, is_complete: Boo
 
     // allow(lost-edit): a preview saves nothing
     trial.renames.put(id, rename)
-    target = Target(rename.names)
+    target = site.target_after(earlier, rename.names)
     for part in error.found(site.edition(state, earlier, slug)).includes + [copy slug] {
       current = site.edition(state, earlier, part) else panic("included text is published")
       review = reviews.review(current.text, target, state.choices(id, part))

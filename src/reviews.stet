@@ -126,6 +126,7 @@ pub fn review(text: Str, target: Target, choices: Choices) -> Review {
   script = markup.reparse(text)
   tokens = script.tokens[..]
   locked = phrases.locks(tokens, target.protected, target.plurals)
+  in_earlier_name = phrases.inside(tokens, target.earlier)
   places = surroundings.places(tokens)
   found = mentions.find(tokens, locked, places, target)
   ids = mention_ids(script, found, target)
@@ -144,6 +145,10 @@ pub fn review(text: Str, target: Target, choices: Choices) -> Review {
           and target.names.changes_number()
           and not grammar.suits_either_number(tokens, mention) {
         mention.class = :unclear_number
+      }
+
+      if mention.class is :current and in_earlier_name[mention.start] {
+        mention.class = :maybe_longer_name
       }
 
       repair = proposed

@@ -182,6 +182,19 @@ test "a name that's only like a protected one is still replaced" {
   expect rewrite_all(text, :replace, names) == text.replace("Tax Credits", "Top Ups")
 }
 
+test "an earlier new name is a doubt only if it's longer, and other doubts come first" {
+  names = Names { ..credit_names(), old_name: Name { full: "NHS Credits", abbreviation: "NHS" } }
+  target = Target(names, [Name { full: "NHS Credits" }, Name { full: "NHS Credits for carer" }])
+  (text, class) = each(
+    ("Ask about NHS Credits.", Class.current),
+    ("Ask about NHS Credits for carers.", Class.maybe_longer_name),
+    ("Get NHS Credits for carers.", Class.unclear_number),
+    ("Ask about “NHS Credits for carers”.", Class.in_quotation_marks),
+  )
+
+  expect review(text, target, Choices()).findings.map(it => it.mention.class) == [class]
+}
+
 test "a mention keeps its id until its block, its heading or the names change" {
   id = undecided("# One\nGet CB\n\nMore").findings[0].id
   expect undecided("Intro\n\n# One\nGet\nCB\n\nOther").findings[0].id == id

@@ -6,7 +6,6 @@ import server/rules
 import server/verbs { Verbs }
 import ./documents { check_revision }
 import ./editions { Edition }
-import ./mentions { Target }
 import ./names { Names }
 import ./renames
 import ./roles { Publisher }
@@ -71,7 +70,7 @@ spec fn is_planned(state: State, id: Str, slug: Text, editions: [(Text, Edition)
     and site.latest(state, site.scheduled(state), slug) is some(current)
     and site.renamed_edition(
       current.text,
-      Target(rename.names),
+      site.target_after(site.scheduled(state), rename.names),
       state.choices(id, slug),
     ) returns made
     and (made is none or any planned in editions { planned.0 == slug })
@@ -82,7 +81,7 @@ spec fn is_made_from(state: State, id: Str, slug: Text, edition: Edition) -> Boo
     and site.latest(state, site.scheduled(state), slug) is some(current)
     and site.renamed_edition(
       current.text,
-      Target(rename.names),
+      site.target_after(site.scheduled(state), rename.names),
       state.choices(id, slug),
     ) returns some(made)
     and made == edition
@@ -104,8 +103,8 @@ fn plan_for(state: State, id: Str) -> Plan {
     every (slug, edition) in result.editions { is_made_from(state, id, slug, edition) }
   }
 
-  target = Target(state.rename(id).names)
   earlier = site.scheduled(state)
+  target = site.target_after(earlier, state.rename(id).names)
   var plan = Plan { version: state.version }, bytes = 0
   slugs = state.published.all().keys()
   for at, slug in slugs {
@@ -136,8 +135,9 @@ fn check_calendar(state: State, names: Names, starts: Moment, now: Moment) {
       fail error.conflict("another rename has to start first", code: "another_waiting")
     }
 
-    // Their explanations would contradict each other, or compete for one place.
-    if other.stage(starts) is :transition and other.names.shares_a_name_with(names) {
+    // Their explanations would contradict each other, compete for one place or name what's gone.
+    if other.stage(starts) is :transition
+        and (other.names.shares_a_name_with(names) or names.renames_part_of(other.names.new_name)) {
       fail error.conflict("another rename of this name is still in transition", code: "overlap")
     }
   }

@@ -5,6 +5,7 @@
 import error
 import ./editions { Edition }
 import ./mentions { Target }
+import ./names { Name, Names }
 import ./reviews
 import ./stages { Rename }
 import ./state { max_text_bytes, State }
@@ -157,9 +158,19 @@ pub fn target(state: State, calendar: Calendar, id: Str) -> Target {
   claim if succeeds { state.renames.row(id)?.names == result.names }
 
   names = state.rename(id).names
-  position = calendar.started.find_where(entry => entry.id == id) else return Target(names)
-  Target(names, calendar.started[position + 1..].map(entry => entry.rename.names.new_name))
+  started = calendar.started[..]
+  position = started.find_where(entry => entry.id == id) else return target_after(started, names)
+  Target(names, new_names(started[..position]), new_names(started[position + 1..]))
 }
+
+// The same for a rename that hasn't started, and will follow these.
+pub fn target_after(earlier: [Scheduled], names: Names) -> Target {
+  claim result.names == names
+
+  Target(names, new_names(earlier))
+}
+
+fn new_names(entries: [Scheduled]) -> List<Name> { entries.map(it => it.rename.names.new_name) }
 
 // What a document's owner has decided for a rename. Once that has started, any mention that's still
 // in the public text is one that they kept, and they aren't asked about those words again.
@@ -256,7 +267,7 @@ pub fn refresh(edit state: State, calendar: Calendar, slug: Str) {
       and latest(old state, calendar.started, slug) is some(found) {
     if renamed_edition(
       found.text,
-      Target(next.rename.names),
+      target_after(calendar.started, next.rename.names),
       (old state).choices(next.id, slug),
     ) returns made {
       identical(state.renamed.row((next.id, slug)), made)
@@ -272,7 +283,8 @@ pub fn refresh(edit state: State, calendar: Calendar, slug: Str) {
 
   Scheduled { id, rename } = calendar.waiting else return
   current = edition(state, calendar.started, slug) else return
-  renamed = renamed_edition(current.text, Target(rename.names), state.choices(id, slug)) catch e {
+  sought = target_after(calendar.started, rename.names)
+  renamed = renamed_edition(current.text, sought, state.choices(id, slug)) catch e {
     if e is not :unsettled { fail e.refusal() }
     none
   }
@@ -287,7 +299,8 @@ pub fn refresh(edit state: State, calendar: Calendar, slug: Str) {
 spec fn is_up_to_date(state: State, calendar: Calendar, next: Scheduled, slug: Text) -> Bool {
   saved = state.renamed.row((next.id, slug)) else return true
   current = latest(state, calendar.started, slug) else return false
-  found = reviews.review(current.text, Target(next.rename.names), state.choices(next.id, slug))
+  sought = target_after(calendar.started, next.rename.names)
+  found = reviews.review(current.text, sought, state.choices(next.id, slug))
   saved.text == found.rewritten()
 }
 
@@ -303,7 +316,7 @@ pub fn unapproved(state: State, calendar: Calendar) -> List<(Text, Text)> {
   }
 
   next = calendar.waiting else return []
-  sought = Target(next.rename.names)
+  sought = target_after(calendar.started, next.rename.names)
   var keys = List<(Text, Text)>()
   slugs = state.published.all().keys()
   for at, slug in slugs {
