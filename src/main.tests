@@ -717,6 +717,27 @@ test "no route changes an earlier rename's new name unasked" with scenarios {
   })
 }
 
+test "a marked explanation is the page's only one, even in shared text" with scenarios {
+  own = each(
+    "Get Early Years Support, [history]formerly called Child Benefit[/history].",
+    "Get Early Years Support, formerly called [history]Child Benefit[/history].",
+  )
+
+  (past, apply) =
+    ("[history]It was called Child Benefit then.[/history]", "Apply for Child Benefit.")
+  with_team(team => {
+    team.add("own", "{own}\n\n{apply}")
+    team.add("help", own, kind: "shared_text")
+    team.add("shared", "[include help]\n\n{apply}")
+    team.add("past", "{past}\n\n{apply}")
+    expect team.pat.put("{team.propose()}/schedule", at_once).status() == 200
+    expect public_text("own") == "{own}\n\nApply for Early Years Support."
+    expect public_text("shared") == "{own}\n\nApply for Early Years Support."
+    expect public_text("past")
+      == "{past}\n\nApply for Early Years Support (formerly called Child Benefit)."
+  })
+}
+
 fn found_slugs(query: Str) -> List<Text> {
   found = anonymous().get("/search?q={query.percent_encode()}")
   List.filled_by(found.int_at("pages.size"), at => found.text_at("pages.{at}.slug"))
