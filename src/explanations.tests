@@ -139,3 +139,64 @@ test "a renamed text is still explained once if it's published again" (
   if renamed == text { return }
   expect shown(renamed, changed_page: false).count("formerly called Child Benefit") == 1
 }
+
+// Each of these would have to be reworded if it weren't marked.
+test "however an author's explanation is marked, the service adds none" {
+  wording = each(
+    "Early Years Support (|formerly called Child Benefit|)",
+    "Get **early years support**|, previously CB|.",
+    "Early Years Support used to be known as the “|Child Benefit|”",
+    "Previously Child *Benefit*|, it's now Early Years Support",
+  )
+
+  unmarked = reviews.review(wording.replace("|", ""), Target(benefit_names()), reviews.Choices())
+  expect unmarked.findings.map(it => it.mention.class) == [:explanation]
+
+  mark = each("quote", "history")
+  pieces = wording.replace(" ", "| ").split('|').map(piece => copy piece)
+  old_name = pieces.find_where(piece => piece.contains("Benefit") or piece.contains("CB")) else -1
+  for start in 0..=old_name {
+    for end in old_name + 1..=pieces.size {
+      marked = "[{mark}]{pieces[start..end].join("")}[/{mark}]"
+      own = "{pieces[..start].join("")}{marked}{pieces[end..].join("")}"
+      for page in ["{own}\n\nGet Early Years Support.", "# EYS\n{own}\n\n{own}"] {
+        expect shown(page) == page
+      }
+    }
+  }
+}
+
+test "a marked passage that doesn't explain this rename leaves the page its explanation" {
+  passage = each(
+    "[history]Early Years Support replaced Child Benefit[/history]",
+    "[history]EYS was formerly called Child Benefit[/history]",
+    "[history]It's Early Years Support. It was called Child Benefit[/history]",
+    "[history]Early Years Support\n\nFormerly Child Benefit[/history]",
+    "[history]Early Years Support law was called the Child Benefit Act[/history]",
+    "[history]Early Years Support was called Child Benefit for twins[/history]",
+    "[history]Early Years Support for twins was called Child Benefit[/history]",
+    "[history]It was called Child Benefit, says [this](</Early Years Support>)[/history]",
+  )
+
+  known_names: List<Text> = ["Child Benefit for twins", "Early Years Support for twins"]
+  transition = Transition { names: benefit_names(), changed_page: true, known_names }
+  expect explained("{passage}\n\nGet Early Years Support.", [transition])
+    == "{passage}\n\nGet Early Years Support (formerly called Child Benefit)."
+}
+
+test "a marked explanation needs both names, when one is inside the other" {
+  (old_name, new_name) = each(("Red Pay", "Red Pay Extra"), ("Red Pay Extra", "Red Pay"))
+  names = plain_names(old_name, new_name)
+  one = "[history]It was called Red Pay Extra.[/history]"
+  expect shown(one, names) == "{new_name} was formerly called {old_name}.\n\n{one}"
+  both = "[history]{new_name} was called {old_name}.[/history]"
+  expect shown(both, names) == both
+}
+
+test "a marked explanation counts only for its own rename" {
+  transitions = [plain_names("Old Pay", "New Pay"), plain_names("Old Aid", "New Aid")].map(
+    names => Transition { names, changed_page: true }
+  )
+  expect explained("New Aid or New Pay, [history]formerly Old Pay[/history]", transitions)
+    == "New Aid (formerly called Old Aid) or New Pay, [history]formerly Old Pay[/history]"
+}
