@@ -4,10 +4,6 @@
 - **Which stages are there?** We chose two: the transition, which has the new name and an
   explanation, and what follows it, which has the new name alone. The publisher chooses the start,
   and the editors' period sets the end. All pages switch at the same moment.
-- **What if an author has explained the old name by hand?** The page would then explain it twice, so
-  that wording has to be removed or marked as history. Marked passages can't be changed, so an
-  explanation inside one isn't counted. Nor is "formerly called [history]Child Benefit[/history]", or
-  a kept "Child Benefit is now called…", so such a page does tell its readers twice.
 - **Does the check of a later draft warn or refuse?** It refuses to publish, and suggests a text.
 - **Can several renames be under way?** Their transitions may overlap, but only one may be waiting
   to start, since the next would have to be reviewed against text that might still be called off.
@@ -34,7 +30,8 @@
 1. A quotation or a historical passage that I marked stays exactly as I wrote it.
 2. A name inside a longer protected name is never replaced, whatever anyone decides.
 3. During the transition, each changed page explains the old name exactly once, even when it
-   includes shared text. Before and after the transition, it doesn't.
+   includes shared text, unless its authors marked more than one explanation. Before and after the
+   transition, the service adds none.
 4. A doubtful mention changes only if the owner of its text said so, and no rename is scheduled
    while one is unsettled.
 5. The public sees no draft, and nothing of a rename before the time that a publisher chose.
@@ -77,7 +74,12 @@
 - During the transition, a page that uses the new name, its abbreviation or a plural of either is
   explained even if it was never changed. A later draft that uses none of them isn't explained.
 - An author's explanation is recognized by words such as "formerly" or "used to be called" just before
-  the old name. Any other sentence that has both names is left to its owner.
+  the old name. Unless it's marked, it has to be reworded or marked. Any other sentence that has both
+  names is left to its owner, and isn't counted as an explanation if it's kept.
+- A marked old name, or its abbreviation, is the page's explanation when it follows such words, inside
+  the mark or outside it, and its sentence has the full new name. The service then adds none for that
+  rename, also where the sentence is in shared text. Neither name counts inside a longer one that's
+  protected or is a rename's.
 - While a rename waits to start, a draft may use the old name, but its doubtful mentions have to be
   settled before it's published. The waiting rename then applies to it.
 - A mention inside the longer new name of an earlier rename that has started is `maybe_longer_name`

@@ -80,6 +80,10 @@ is guessed from the spelling, unless you give `article` or `abbreviation_article
 | `in_quotation_marks`, `beside_new_name`, `maybe_history`, `joined`, `maybe_longer_name`, `plural`, `other_spelling`, `lone_abbreviation`, `unclear_article`, `unclear_number` | Its owner chooses `keep`, `replace`, or `replace_name_only`, which leaves the article alone |
 | `explanation` | It's an author's own "formerly called", and has to be reworded or marked as history |
 
+A marked "formerly called Child Benefit" is its page's explanation if its sentence has the full new
+name, and the service then adds none. Marked passages never change, so a page whose authors marked two
+explanations, or included one twice, has both.
+
 When just one of the old and new names is plural, a mention that would be `current` is
 `unclear_number`, and its owner settles it or rewords the sentence. It stays `current` in two safe
 places: as the whole of a heading or of a list item, and directly after one of these words in its
@@ -95,7 +99,7 @@ state. They take the store's word for its tables, and say nothing of a request t
 |-|-|-|
 | 1. Marked passages | A rewrite keeps each passage byte for byte, with its marks, in its own place. Each passage of a page's current text, or of its shared text, is in the text that the public reads. Passages are defined by their bytes, so this covers the parser too | That a rewrite leaves well-formed marks |
 | 2. Protected names | Where a text's words match a name that the editors listed, a rewrite keeps those bytes | Where words begin and end, and which spellings match, such as a plural, or one with emphasis or a link inside it |
-| 3. One explanation | A page is its text, with its shared text in place, plus at most one explanation for each rename that's in transition, and nothing for any other. It has that one if the rename rewrote the page or its shared text, and it's never inside a marked passage. No text in which an author's own explanation was found is renamed, or published once the rename has started | Finding an author's explanation. Choosing the place. Explaining a page that has had a later draft, which goes by its use of the new name |
+| 3. One explanation | A page is its text, with its shared text in place, plus at most one explanation for each rename that's in transition, and nothing for any other. If a marked explanation was found, it has none added. Otherwise it has that one if the rename rewrote the page or its shared text, and it's never inside a marked passage. No text in which an unmarked explanation was found is renamed, or published once the rename has started | Finding an author's explanation, marked or not. Choosing the place. Explaining a page that has had a later draft, which goes by its use of the new name |
 | 4. Doubtful mentions | A rewrite replaces the mentions that are plain and weren't kept, or were approved, and changes nothing else but unprotected words just before them. A rename's plan is refused while any published document has an unsettled mention, and its texts are those rewrites. No route saves a decision for anyone but the document's owner | Finding and classifying mentions, and wording their replacements. That those words are only articles. Tying a decision to its paragraph. That scheduling saves just its plan, and only if the site hasn't changed meanwhile |
 | 5. Secrets | No page, missing page or search result, including its count and order, depends on a draft, a decision or a rename that hasn't started. A rename doesn't count as started before its time, its stages only advance as time does, and no route changes it afterward | That the two public routes send just those results, and that the other routes tell the public nothing. Nothing checks how long a reply takes |
 | 6. Later drafts | No route publishes a text unless, for each rename that has started, every mention that's found is marked, protected or kept. The same goes for undoing a rename's rewrite. It's kept only if its owner said so, or it has the id of one in the public text | Finding mentions and giving them ids. Which names a later rename protects. That a good draft is accepted |

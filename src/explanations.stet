@@ -2,10 +2,11 @@
 //
 // An explanation is never saved. It's added to the whole page as that's read, once its shared text
 // is in place, so it appears once however the page is made up, and is gone when the transition is.
+// An author's own can be on a page only if it's marked, and then the service adds none.
 import ./english
 import ./markup { Script, Token }
 import ./mentions
-import ./names { Names }
+import ./names { Name, Names }
 import ./passages
 import ./phrases { Phrase, phrase_of }
 import ./splices { Splice }
@@ -39,9 +40,14 @@ pub fn explained(page: Str, transitions: [Transition]) -> Text {
 // Returns one splice for each transition. Its text is empty if the page has nothing to explain.
 pub fn additions(page: Str, transitions: [Transition]) -> List<Splice> {
   claim result.size == transitions.size
+  spec tokens = markup.reparse(page).tokens
   claim every at, transition in transitions {
-    explains(result[at].text, transition.names)
-      or (result[at].text.is_empty() and not transition.changed_page)
+    if has_marked_explanation(tokens, surroundings.places(tokens), transition) {
+      result[at].text.is_empty()
+    } else {
+      explains(result[at].text, transition.names)
+        or (result[at].text.is_empty() and not transition.changed_page)
+    }
   }
 
   // They take nothing out, and none is inside a marked passage.
@@ -71,7 +77,12 @@ pub fn in_order(added: [Splice]) -> List<Splice> {
 // A page that was written after the start has nothing to change, but its readers need the
 // explanation too. So it also gets one if it uses the new name.
 fn explanation(script: Script, places: [Place], transition: Transition) -> Insertion? {
-  claim if transition.changed_page { result is not none }
+  claim if has_marked_explanation(script.tokens, places, transition) {
+    result is none
+  } else {
+    result is not none or not transition.changed_page
+  }
+
   claim if result is some(insertion) { explains(insertion.text, transition.names) }
   claim if result?.after is some(at) {
     at < script.tokens.size and script.tokens[at].zone is :prose
@@ -79,7 +90,8 @@ fn explanation(script: Script, places: [Place], transition: Transition) -> Inser
 
   names = transition.names
   tokens = script.tokens[..]
-  (longer, plurals) = protected_around_new_name(transition)
+  if has_marked_explanation(tokens, places, transition) { return none }
+  (longer, plurals) = longer_names(names.new_name, transition)
   locked = phrases.locks(tokens, longer, plurals)
   full_uses = uses_of(names.new_name.full, tokens, locked)
   in_plural = phrases.inside(tokens, plurals)
@@ -97,6 +109,45 @@ fn explanation(script: Script, places: [Place], transition: Transition) -> Inser
   if is_needed { notice(script, names) } else { none }
 }
 
+// Whether a marked old name follows words such as "formerly called", in a sentence that has the
+// full new name.
+fn has_marked_explanation(tokens: [Token], places: [Place], transition: Transition) -> Bool {
+  Names { old_name, new_name, .. } = transition.names
+  marked = marked_former_names(tokens, transition.names)
+  if marked.is_empty() { return false }
+  explaining = outside_longer_names(marked, tokens, old_name, transition)
+  sentences = Set.of(explaining.map(span => places[span.start].sentence))
+  new_names = spans_of(phrase_of(new_name.full), tokens)
+  outside_longer_names(new_names, tokens, new_name, transition)
+    .any(span => places[span.start..span.end].any(place => sentences.has(place.sentence)))
+}
+
+fn marked_former_names(tokens: [Token], names: Names) -> List<Span> {
+  var spans = List<Span>()
+  for form in mentions.old_forms(names) {
+    for Span { start, end } in spans_of(form.phrase, tokens) {
+      if tokens[start..end].any(token => token.zone is :quotation | :history)
+          and mentions.follows_formerly(tokens, start)
+          and form.end_from(tokens, start) is not none {
+        spans.push(Span { start, end })
+      }
+    }
+  }
+
+  spans
+}
+
+fn outside_longer_names(
+  spans: [Span],
+  tokens: [Token],
+  name: Name,
+  transition: Transition,
+) -> List<Span> {
+  (longer, plurals) = longer_names(name, transition)
+  in_longer = phrases.inside(tokens, longer, plurals)
+  spans.filter(span => not in_longer[span.start..span.end].has(true))
+}
+
 // What a rename may write in place of the full new name. Once a later draft has been published,
 // these are all that shows that the page was changed.
 fn other_wordings(names: Names) -> List<Text> {
@@ -111,24 +162,36 @@ fn other_wordings(names: Names) -> List<Text> {
   wordings
 }
 
-// The new name means another program where it's a part of another rename's name. The same goes for
-// its own old name, which an owner may have kept. The second list has their capitalized plurals.
-fn protected_around_new_name(transition: Transition) -> (List<Phrase>, List<Phrase>) {
+// One of a rename's names means another program where it's a part of a protected name, of another
+// rename's name or of this one's other name. The second list has their capitalized plurals.
+fn longer_names(inner: Name, transition: Transition) -> (List<Phrase>, List<Phrase>) {
   Names { old_name, new_name, protected_names } = transition.names
-  own = new_name.phrases()
-  var longer = (transition.known_names + [copy old_name.full]).filter(name => {
+  own = inner.phrases()
+  var longer = (transition.known_names + [copy old_name.full, copy new_name.full]).filter(name => {
     phrase = phrase_of(name)
     own.any(part => phrase != part and phrases.contains(phrase, part))
   })
 
   for name in protected_names { longer.push(name) }
   spellings = longer
-    .flat_map(name => [phrase_of(name)] + mentions.other_spellings(name, new_name))
+    .flat_map(name => [phrase_of(name)] + mentions.other_spellings(name, inner))
     .filter(phrase => not phrases.contains(own[0], phrase))
-  (spellings, longer.filter_map(name => mentions.capitalized_plural(name, new_name)))
+  (spellings, longer.filter_map(name => mentions.capitalized_plural(name, inner)))
 }
 
 data Span { start: Size, end: Size }
+
+// Where the phrase is written, whatever its capitals.
+fn spans_of(phrase: [Text], tokens: [Token]) -> List<Span> {
+  var spans = List<Span>()
+  for start, token in tokens {
+    if token.key == phrase[0] and phrases.end_despite_emphasis(tokens, start, phrase) is some(end) {
+      spans.push(Span { start, end })
+    }
+  }
+
+  spans
+}
 
 fn is_unlocked(locked: [Bool], at: Int) -> Bool { locked.get(at) == false }
 
@@ -144,8 +207,7 @@ fn uses_of(name: Str, tokens: [Token], locked: [Bool]) -> List<Span> {
   }
 
   var spans = List<Span>()
-  for start in 0..tokens.size {
-    end = phrases.end_despite_emphasis(tokens, start, form.phrase) else continue
+  for Span { start, end } in spans_of(form.phrase, tokens) {
     if not locked[start..end].has(true)
         and mentions.capitals(tokens[start..end], form) is not :other {
       spans.push(Span { start, end })

@@ -52,11 +52,7 @@ pub data Target {
 pub fn Target.new(names: Names, earlier_names: [Name] = [], later_names: [Name] = []) -> Target {
   claim every name in names.protected_names { result.protected.has(phrase_of(name)) }
 
-  var forms = forms_of(names.old_name.full, is_abbreviation: false)
-  if names.old_name.abbreviation is some(short) and names.new_name.abbreviation != short {
-    forms.append(forms_of(short, is_abbreviation: true))
-  }
-
+  forms = old_forms(names)
   old_phrase = phrase_of(names.old_name.full)
   later = later_names.flat_map(name => name.phrases())
   unlisted = [copy names.new_name] + later_names
@@ -81,6 +77,15 @@ pub fn Target.new(names: Names, earlier_names: [Name] = [], later_names: [Name] 
       .flat_map(name => name.phrases() + other_spellings(name.full, names.old_name))
       .filter(phrase => has_a_form(phrase, forms) and not is_part_of(phrase, names.old_name)),
   }
+}
+
+pub fn old_forms(names: Names) -> List<Form> {
+  var forms = forms_of(names.old_name.full, is_abbreviation: false)
+  if names.old_name.abbreviation is some(short) and names.new_name.abbreviation != short {
+    forms.append(forms_of(short, is_abbreviation: true))
+  }
+
+  forms
 }
 
 fn has_a_form(phrase: [Text], forms: [Form]) -> Bool {
@@ -208,7 +213,7 @@ fn clues_in(tokens: [Token], places: [Place], target: Target) -> Clues {
 
 // Where this form ends, if it starts here. An abbreviation has to have its capitals, since "us"
 // isn't "US".
-fn Form.end_from(self, tokens: [Token], start: Size) -> Size? {
+pub fn Form.end_from(self, tokens: [Token], start: Size) -> Size? {
   claim if result is some(end) { start < end <= tokens.size }
 
   end = try phrases.end_despite_emphasis(tokens, start, @phrase)
@@ -257,7 +262,7 @@ fn open_class(
 }
 
 // Whether the words before `start` are like "formerly called", or "used to be known as the".
-fn follows_formerly(tokens: [Token], start: Int) -> Bool {
+pub fn follows_formerly(tokens: [Token], start: Int) -> Bool {
   var words = List<Str>(), at = start  // from the nearest word backward
   while words.size < 3 and before(tokens, at) is some(token) {
     is_filler = token.is_formatting() or english.is_opener(token) or token.key is "the" | "as"
