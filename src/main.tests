@@ -738,6 +738,35 @@ test "a marked explanation is the page's only one, even in shared text" with sce
   })
 }
 
+test "a mention's possessive is repaired" with scenarios {
+  (old_name, new_name, text, expected) = each(
+    ("Tax Credits", "Universal Credit", "Tax Credits’ rates", "Universal Credit’s rates"),
+    ("Child Benefit", "Family Payments", "Child Benefit's rates", "Family Payments' rates"),
+    ("Work Bonus", "Child Benefit", "Work Bonus' rates", "Child Benefit's rates"),
+  )
+
+  with_team(team => {
+    team.add("rates", "Ask about {text}.")
+    rename = team.propose(proposal(old_name, new_name))
+    found = team.olga.get("{rename}/documents/rates")
+    expect found.text_at("mentions.0.class") == "current"
+    expect "{found.text_at("mentions.0.text")} rates" == text
+    expect "{found.text_at("mentions.0.replacement")} rates" == expected
+    expect team.pat.put("{rename}/schedule", at_once).status() == 200
+    wait(day)
+    expect public_text("rates") == "Ask about {expected}."
+  })
+}
+
+test "a closing quotation mark isn't a possessive" with scenarios {
+  with_team(team => {
+    team.add("rates", "Ask about 'Tax Credits' today.")
+    team.approve_and_start(team.propose_credit(), "rates")
+    wait(day)
+    expect public_text("rates") == "Ask about 'Universal Credit' today."
+  })
+}
+
 fn found_slugs(query: Str) -> List<Text> {
   found = anonymous().get("/search?q={query.percent_encode()}")
   List.filled_by(found.int_at("pages.size"), at => found.text_at("pages.{at}.slug"))
