@@ -835,6 +835,15 @@ test "whatever a page said before a rename, a search for those words still finds
   })
 }
 
+test "the old name's possessive finds a page whose possessive was repaired" with scenarios {
+  with_team(team => {
+    team.add("rates", "Ask about Child Benefit's rates.")
+    team.rename("Child Benefit", "Family Payments")
+    expect found_slugs("Child Benefit's rates") == ["rates"]
+    expect found_slugs("Child Benefit rates s") == []
+  })
+}
+
 test "a program's first name finds its third" with scenarios {
   with_team(team => {
     team.add("rates", "Get Red Pay.")

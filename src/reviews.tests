@@ -69,6 +69,68 @@ test "the owner's choice settles an unclear number" {
   expect rewrite_all(text, :keep, credit_names()) == text
 }
 
+// Each name with what follows its apostrophe in the possessive.
+fn owners() -> List<(Name, Text)> {
+  [
+    (Name { full: "Tax Credits" }, ""),
+    (Name { full: "Family Payments" }, ""),
+    (Name { full: "Child Benefit" }, "s"),
+    (Name { full: "Work Bonus" }, "s"),
+    (Name { full: "Aid for Kids", plural: false }, "s"),
+    (Name { full: "Young Children", plural: true }, "s"),
+  ]
+}
+
+test "a replaced name takes its own possessive, in any style and past any formatting" {
+  ((old_name, _), (new_name, ending)) = (each(owners()), each(owners()))
+  if old_name == new_name { return }
+  names = Names { old_name, new_name }
+  apostrophe = each("'", "’")
+  written = if old_name.full.ends_with("s") { each("", "s") } else { "s" }
+  for shape in ["@", "**@**", "_@_", "[@](/rates)"] {
+    (was, now) = (shape.replace("@", old_name.full), shape.replace("@", new_name.full))
+    for rest in [" rates.", ".", ""] {
+      text = "Ask about {was}{apostrophe}{written}{rest}"
+      expect rewrite_all(text, :replace, names) == "Ask about {now}{apostrophe}{ending}{rest}"
+      expect rewrite_all(text, :replace_name_only, names) == text.replace(was, now)
+      expect rewrite_all(text, :keep, names) == text
+    }
+  }
+}
+
+test "a possessive follows the form that's written, its capitals and its article" {
+  names = Names {
+    old_name: Name { full: "Tax Credit", abbreviation: "TCS" },
+    new_name: Name { full: "Extra Payments", abbreviation: "EPS" },
+  }
+
+  expect rewrite_all("TCS' aim, TCS's aim", :replace, names) == "EPS's aim, EPS's aim"
+  expect rewrite_all("a Tax Credit's aim", :replace, names) == "an Extra Payments' aim"
+  expect rewrite_all("TAX CREDIT'S AIM", :replace, names) == "EXTRA PAYMENTS' AIM"
+  expect rewrite_all("TAX CREDITS' AIM", :replace, credit_names()) == "INCOME SUPPORT'S AIM"
+  expect rewrite_all("“Tax Credit's aim”", :replace, names) == "“Extra Payments' aim”"
+  expect rewrite_all("two Child Benefits' or two CBs' aims", :replace)
+    == "two Early Years Supports' or two EYSs' aims"
+}
+
+test "an apostrophe stays as it is if it may not be a possessive, or mayn't be changed" {
+  names = Names { ..credit_names(), protected_names: ["S Plan"] }
+  text = each(
+    "‘Tax Credits’ rates",
+    "'**Tax Credits**' rates",
+    "“Tax Credits' rates”",
+    "> Tax Credits' rates",
+    "Tax Credits'll stop",
+    "Tax Credits 'rates'",
+    "Tax Credits[quote]' rates[/quote]",
+  )
+
+  expect rewrite_all(text, :replace, names) == text.replace("Tax Credits", "Income Support")
+  plural = Names { ..names, old_name: Name { full: "Tax Aid" }, new_name: names.old_name }
+  other = each("Tax Aid' rates", "Tax Aid'[history]s[/history] rates", "Tax Aid's Plan")
+  expect rewrite_all(other, :replace, plural) == other.replace("Tax Aid", "Tax Credits")
+}
+
 test "an article isn't repaired inside a marked passage, a protected name or another mention" {
   expect rewrite_all("[quote]a[/quote] CB", :replace) == "[quote]a[/quote] EYS"
   expect rewrite_all("Schedule A CB", :replace) == "Schedule A EYS"

@@ -30,6 +30,8 @@ pub table Scrap | source: Str {
   label         | "A"
   the           | "the"
   stop          | "."
+  possessive    | "Child Benefit's"
+  bare_plural   | "CBs'"
   bracket       | "("
   emphasis      | "*"
   paragraph     | "\n\n"
