@@ -1,6 +1,8 @@
 # Notes
 
 ## Open questions about the spec
+- **What's the possessive of an abbreviation's plural?** An abbreviation takes "'s", but we took that
+  to mean its singular. So "two CBs' rates" becomes "two EYSs' rates", and not "two EYSs's rates".
 - **Which stages are there?** We chose two: the transition, which has the new name and an
   explanation, and what follows it, which has the new name alone. The publisher chooses the start,
   and the editors' period sets the end. All pages switch at the same moment.
@@ -22,9 +24,6 @@
 - **Should a `keep` outlast an edit?** Today it lapses when its paragraph or heading changes, even if
   another rename made the change. A plain mention, as in "Ireland has Child Benefit", is then replaced
   with nobody asked. The alternative is to doubt that document's mentions until its owner looks again.
-- **Is a possessive in a safe place?** The rule for a change of number says yes, so "about Tax Credits'
-  rates" becomes "about Universal Credit' rates" unasked. The alternative is to doubt every possessive
-  when the number changes.
 
 ## Rules that must always hold
 1. A quotation or a historical passage that I marked stays exactly as I wrote it.
@@ -59,6 +58,10 @@
   explanation.
 - A "the" that has to go, but is inside formatting that the name isn't, as in "**Claim the** Family
   Grant", is `unclear_article`. Replacing leaves it in, so its owner may want to reword it.
+- Replacing a mention repairs its possessive, even past emphasis or a link. A plural full name that
+  ends in "s" takes the apostrophe alone. Any other name, or an abbreviation, takes the apostrophe and
+  "s". The apostrophe keeps its style. A bare one is a possessive only after an "s", and outside
+  quotation marks. One that's marked or protected stays as it is.
 - A line that starts with ">" counts as being in quotation marks, and so does the rest of its paragraph.
 - A mention that only partly overlaps a protected name is protected too. So is one inside the new
   name, or inside a name that a later rename brought in.
@@ -92,7 +95,7 @@
   since it did.
 - A search by an old name works for good, and names its replacement once the rename has started.
   A name's plural counts as the name, and so does its spelling without an apostrophe. "A", "an" or
-  "the" just before a name is ignored. Pages whose titles match come first. The search follows a later
+  "the" just before a name is ignored, and so is "'s" after it. Pages whose titles match come first. The search follows a later
   rename whose full old name is the new name or a part of it. If they overlap in another way, the
   first name finds a page that both changed only until its next draft is published.
 - Only a document's current text and draft can be read. There's no history of revisions.

@@ -1,4 +1,4 @@
-// Words the replacement for a mention, and repairs the article and the capitals around it.
+// Words the replacement for a mention, and repairs its article, capitals and possessive.
 import unicode
 import ./articles { Article }
 import ./english
@@ -10,23 +10,43 @@ import ./surroundings { before, following, is_attached, Place }
 // Replaces the tokens from `start` up to `end`, and the gaps between them.
 pub data Edit { start: Size, end: Size, text: Text }
 
-// `full` changes the article too, if it needs to. `is_sure` is false if that might be wrong, as
-// when the "A" before the name may be a label, and `name_only` is then the other choice.
+// `full` changes the article and the possessive too, if it needs to. `is_sure` is false if that
+// might be wrong, as when the "A" before the name may be a label, and `name_only` is then the other
+// choice.
 pub data Repair { full: Edit, name_only: Edit, is_sure: Bool = true }
 
-// `earliest` is the first token that the repair may change.
+// The repair may change the tokens from `earliest` up to `limit`.
 pub fn repair(
+  tokens: [Token],
+  places: [Place],
+  mention: Mention,
+  earliest: Size,
+  limit: Size,
+  names: Names,
+) -> Repair {
+  require earliest <= mention.start, mention.end <= limit
+  claim earliest <= result.full.start <= mention.start and mention.end <= result.full.end <= limit
+  claim result.name_only.start == mention.start and result.name_only.end == mention.end
+
+  name = new_wording(tokens, mention, names)
+  var made = with_article(name, tokens, places, mention, earliest, names)
+  if possessive_change(name, tokens, places, mention, names) is some(ending)
+      and ending.end <= limit {
+    made.full.end = ending.end
+    made.full.text.add(ending.text)
+  }
+
+  made
+}
+
+fn with_article(
+  name: Str,
   tokens: [Token],
   places: [Place],
   mention: Mention,
   earliest: Size,
   names: Names,
 ) -> Repair {
-  require earliest <= mention.start
-  claim earliest <= result.full.start <= mention.start and result.full.end == mention.end
-  claim result.name_only.start == mention.start and result.name_only.end == mention.end
-
-  name = new_wording(tokens, mention, names)
   (opening, closing) = inner_emphasis(tokens, mention)
   name_only = Edit {
     start: mention.start,
@@ -54,6 +74,40 @@ pub fn repair(
     name_only,
     is_sure: change.is_sure,
   }
+}
+
+// Adds or drops the "s" after a mention's apostrophe, if `name` needs that. The edit starts where
+// the mention ends, since formatting may close before the apostrophe.
+fn possessive_change(
+  name: Str,
+  tokens: [Token],
+  places: [Place],
+  mention: Mention,
+  names: Names,
+) -> Edit? {
+  claim if result is some(ending) { mention.end <= ending.end }
+
+  apostrophe = try surroundings.touching_after(tokens, mention.end)
+  if tokens[apostrophe].key != "'" { return none }
+  has_s = surroundings.is_possessive(tokens, apostrophe)
+
+  // Otherwise a bare one may close a quotation, or begin another word.
+  is_possessive = has_s
+    or (tokens[mention.end - 1].key.ends_with("s")
+      and not places[apostrophe].in_quotation_marks
+      and not surroundings.touches_next_word(tokens, apostrophe))
+  is_plural = mention.form.variation is :plural
+    or (names.new_name.is_plural() and not mention.form.is_abbreviation)
+  needs_s = not (is_plural and name.lower_ascii().ends_with("s"))
+  if not is_possessive or has_s == needs_s { return none }
+
+  text = tokens[mention.end..apostrophe + 1].map(token => token.text).join("")
+  if has_s {
+    return Edit { start: mention.end, end: apostrophe + 2, text }
+  }
+
+  is_upper = mentions.capitals(tokens[mention.start..mention.end], mention.form) is :upper
+  Edit { start: mention.end, end: apostrophe + 1, text: text + if is_upper { "S" } else { "s" } }
 }
 
 // Whether a mention is in a place that takes a singular or a plural name alike.

@@ -7,7 +7,7 @@ fn repaired(text: Str, names: Names = benefit_names()) -> Text {
   tokens = markup.parse(text).tokens
   places = surroundings.places(tokens)
   mention = mentions.find(tokens, phrases.locks(tokens, []), places, mentions.Target(names))[0]
-  Repair { full, is_sure, .. } = repair(tokens, places, mention, 0, names)
+  Repair { full, is_sure, .. } = repair(tokens, places, mention, 0, tokens.size, names)
   source_of(tokens[..full.start])
     + tokens[full.start].gap
     + full.text

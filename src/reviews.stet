@@ -60,14 +60,14 @@ spec fn spares(change: Edit, locked: [Bool]) -> Bool {
     and every at in change.start..change.end { not locked[at] }
 }
 
-// Its repairs replace just the mention and some words before it, none of which is locked.
+// Its repairs replace just the mention and some words around it, none of which is locked.
 spec fn is_harmless(finding: Finding, locked: [Bool]) -> Bool {
   Mention { start, end, .. } = finding.mention
   start < end <= locked.size
     and if finding.repair is some(Repair { full, name_only, .. }) {
       spares(full, locked)
         and full.start <= start
-        and full.end == end
+        and end <= full.end
         and name_only.start == start
         and name_only.end == end
     } else {
@@ -77,6 +77,9 @@ spec fn is_harmless(finding: Finding, locked: [Bool]) -> Bool {
 
 // The first token that a finding may change.
 spec fn reach(finding: Finding) -> Int { finding.repair?.full.start else finding.mention.start }
+
+// The position after the last one.
+fn Finding.end(self) -> Size { @repair?.full.end else @mention.end }
 
 // The whole of a heading or an item, or directly after one of these words.
 spec fn is_in_safe_place(tokens: [Token], start: Int, end: Int) -> Bool {
@@ -105,7 +108,7 @@ pub type Review {
   claim every at, token in @script.tokens { token.zone is :prose or @locked[at] }
   claim every finding in @findings { is_harmless(finding, @locked) }
   claim every later in 0..@findings.size {
-    every at in 0..later { @findings[at].mention.end <= reach(@findings[later]) }
+    every at in 0..later { @findings[at].end() <= reach(@findings[later]) }
   }
 
 pub fn review(text: Str, target: Target, choices: Choices) -> Review {
@@ -132,14 +135,16 @@ pub fn review(text: Str, target: Target, choices: Choices) -> Review {
   ids = mention_ids(script, found, target)
   var findings = List<Finding>()
   for index, each_found in found {
-    invariant findings.size == index
-      and every at in 0..index { findings[at].mention.end == found[at].end }
+    invariant findings.size == index and every at in 0..index {
+      findings[at].end() <= findings[index - 1].end()
+        and (index == found.size or findings[at].end() <= found[index].start)
+    }
 
     var mention = copy each_found, repair: Repair? = none
     if mention.class.handling is :replaced | :doubtful {
-      last_end = if index > 0 { found[index - 1].end } else { 0 }
-      earliest = earliest_free(locked, last_end, mention.start)
-      proposed = grammar.repair(tokens, places, mention, earliest, target.names)
+      earliest = earliest_free(locked, findings.last()?.end() else 0, mention.start)
+      limit = end_of_free(locked, mention.end, found.get(index + 1)?.start else tokens.size)
+      proposed = grammar.repair(tokens, places, mention, earliest, limit, target.names)
       if mention.class is :current and not proposed.is_sure { mention.class = :unclear_article }
       if mention.class is :current
           and target.names.changes_number()
@@ -172,6 +177,16 @@ fn earliest_free(locked: [Bool], floor: Size, start: Size) -> Size {
 
   var at = start
   while at > floor and not locked[at - 1] { at -= 1 }
+  at
+}
+
+// The end of the run of unlocked tokens from `end` on, going no further than `ceiling`.
+fn end_of_free(locked: [Bool], end: Size, ceiling: Size) -> Size {
+  claim end <= result <= max(end, ceiling)
+  claim every at in end..result { at < locked.size and not locked[at] }
+
+  var at = end
+  while at < ceiling and not locked[at] { at += 1 }
   at
 }
 
@@ -227,7 +242,8 @@ spec fn carries_out(splice: Splice, finding: Finding, tokens: [Token]) -> Bool {
 pub fn Review.replacements(self) -> List<Splice> {
   claim markup.spare_the_marks(result, @script.source)
 
-  // Nothing changes but the approved mentions and their articles, and all of those do.
+  // Nothing changes but the approved mentions and the words that their repairs take in, and all of
+  // those do.
   claim every splice in result {
     any finding in @findings {
       is_approved(finding) and carries_out(splice, finding, @script.tokens)
@@ -244,7 +260,7 @@ pub fn Review.replacements(self) -> List<Splice> {
   for at, finding in @findings {
     invariant markup.spare_the_marks(made, @script.source)
     invariant every splice in made {
-      at > 0 and splice.end <= gap_start(@script.tokens, @findings[at - 1].mention.end)
+      at > 0 and splice.end <= gap_start(@script.tokens, @findings[at - 1].end())
     }
 
     invariant every done in 0..at {
@@ -278,7 +294,7 @@ proof fn words_stay(found: Review, start: Int, end: Int) {
   require 0 <= start < end <= found.script.tokens.size
   require every finding in found.findings {
     if is_approved(finding) and finding.repair is not none {
-      finding.mention.end <= start or end <= reach(finding)
+      finding.end() <= start or end <= reach(finding)
     }
   }
 
@@ -329,7 +345,7 @@ pub proof fn protected_names_stay(
   if phrases.is_written_at(found.script.tokens, start, name) {
     prove every finding in found.findings {
       if finding.repair is not none {
-        finding.mention.end <= start or start + name.size <= reach(finding)
+        finding.end() <= start or start + name.size <= reach(finding)
       }
     }
 

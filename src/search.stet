@@ -243,7 +243,7 @@ fn terms_of(query: [Text], links: [Link], edit notices: List<Notice>) -> List<Te
   }
 
   known = links.flat_map(link => link.old_spellings + link.new_spellings)
-  var terms = List<Term>(), at = 0
+  var terms = List<Term>(), at = 0, follows_name = false
   while at < query.size {
     invariant every link in links {
       if link.old_spellings.has(query) {
@@ -253,10 +253,12 @@ fn terms_of(query: [Text], links: [Link], edit notices: List<Notice>) -> List<Te
 
     matching = known.filter(name => query[at..].first_items(name.size) == name)
 
-    // A rename may have changed or dropped the article before a name.
-    if matching.is_empty()
-        and query[at] is "a" | "an" | "the"
-        and known.any(name => query[at + 1..].first_items(name.size) == name) {
+    // A rename may have changed or dropped the article before a name, or the "'s" after it.
+    is_article = query[at] is "a" | "an" | "the"
+      and known.any(name => query[at + 1..].first_items(name.size) == name)
+    is_possessive = follows_name and query[at] == "s"
+    follows_name = not matching.is_empty()
+    if matching.is_empty() and (is_article or is_possessive) {
       at += 1
       continue
     }

@@ -56,7 +56,7 @@ fn report(_: Staff, request: Request, id: Str, filter: ReportFilter) -> Report {
   })
 }
 
-// `text` is what a replacement would take out, which may begin with an article.
+// `text` is what a replacement would take out, which may have an article or a possessive.
 pub data MentionView is Json {
   id: Text,
   class: Class,
@@ -82,7 +82,7 @@ pub fn mention_view(review: Review, finding: Finding) -> MentionView {
     class: mention.class,
     outcome: finding.outcome(),
     choice: finding.choice,
-    text: script.excerpt(change?.start else mention.start, mention.end),
+    text: script.excerpt(change?.start else mention.start, change?.end else mention.end),
     replacement: change?.text,
     context: script.excerpt(
       max(mention.start - context_tokens, 0),
