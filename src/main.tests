@@ -767,6 +767,95 @@ test "a closing quotation mark isn't a possessive" with scenarios {
   })
 }
 
+const ireland = "Ireland has Child Benefit too.\n\nApply for Child Benefit online."
+const apply_explained = "Apply for Early Years Support (formerly called Child Benefit) online."
+
+// Olga settles a mention in the public text of her page "abroad".
+fn Team.choose(self, rename: Str, index: Int, choice: Str) {
+  mention = @mention_id(rename, "abroad", index)
+  expect decide(@olga, rename, "abroad", mention, choice).status() == 204
+}
+
+fn Team.rewrite(self, slug: Str, text: Str) -> Reply {
+  revision = @olga.get("/documents/{slug}").int_at("revision")
+  publish(@olga, slug, save_draft(@olga, slug, revision, text).int_at("revision"))
+}
+
+test "once an edit makes a keep lapse, each plain mention waits for its owner" with scenarios {
+  with_team(team => {
+    team.add("abroad", ireland)
+    rename = team.propose()
+    team.choose(rename, 0, "keep")
+    expect team.rewrite("abroad", ireland.replace("too", "as well")).status() == 204
+    expect team.classes(rename, "abroad") == ["kept_before", "kept_before"]
+    refused = team.pat.put("{rename}/schedule", at_once)
+    expect refused.status() == 409 and refused.text_at("error") == "unsettled"
+
+    team.choose(rename, 0, "keep")
+    kill()
+    start([])
+    expect team.classes(rename, "abroad") == ["current", "kept_before"]
+    expect team.ed.get("{rename}/documents").int_at("unsettled") == 1
+    expect team.olga.get("{rename}/preview/abroad").text_at("text").count("Child Benefit") == 2
+    team.choose(rename, 1, "replace")
+    expect team.pat.put("{rename}/schedule", at_once).status() == 200
+    expect public_text("abroad") == "Ireland has Child Benefit as well.\n\n{apply_explained}"
+  })
+}
+
+test "a keep lapses when the new name is corrected, and other pages aren't doubted" with scenarios {
+  with_team(team => {
+    team.add("abroad", ireland)
+    team.add("other", ireland)
+    rename = team.propose(benefit_proposal.replace("Support", "Suport"))
+    team.choose(rename, 0, "keep")
+    expect team.ed.put(rename, revised(benefit_proposal, 1)).status() == 200
+    expect team.classes(rename, "abroad") == ["kept_before", "kept_before"]
+    expect team.classes(rename, "other") == ["current", "current"]
+  })
+}
+
+test "a keep lapses when another rename changes its paragraph" with scenarios {
+  with_team(team => {
+    team.add("abroad", "Ireland has Child Benefit too. Ask about Carer Aid.")
+    rename = team.propose()
+    team.choose(rename, 0, "keep")
+    _ = team.pat.put("{team.propose(proposal("Carer Aid", "Carer Pay"))}/schedule", in_two_days)
+    expect team.classes(rename, "abroad") == ["current"]
+    wait(2 * day)
+    expect team.classes(rename, "abroad") == ["kept_before"]
+    expect team.pat.put("{rename}/schedule", at_once).text_at("error") == "unsettled"
+  })
+}
+
+test "a draft that would make a keep lapse is held up, and changes nothing" with scenarios {
+  with_team(team => {
+    team.add("abroad", ireland)
+    rename = team.propose()
+    team.choose(rename, 0, "keep")
+    expect team.pat.put("{rename}/schedule", in_two_days).status() == 200
+    refused = team.rewrite("abroad", ireland.replace("too", "as well"))
+    expect refused.status() == 409 and refused.text_at("error") == "old_wording"
+    checked = team.olga.get("/documents/abroad/check")
+    expect checked.int_at("problems.size") == 2
+    for at in 0..2 {
+      expect checked.text_at("problems.{at}.mention.class") == "kept_before"
+    }
+
+    // Nor does it once it's partly settled.
+    if each(false, true) {
+      _ = decide(team.olga, rename, "abroad", checked.text_at("problems.0.mention.id"), "keep")
+      kill()
+      start([])
+      expect team.olga.get("/documents/abroad/check").int_at("problems.size") == 1
+    }
+
+    expect team.classes(rename, "abroad") == ["current", "current"]
+    wait(2 * day)
+    expect public_text("abroad") == "Ireland has Child Benefit too.\n\n{apply_explained}"
+  })
+}
+
 fn found_slugs(query: Str) -> List<Text> {
   found = anonymous().get("/search?q={query.percent_encode()}")
   List.filled_by(found.int_at("pages.size"), at => found.text_at("pages.{at}.slug"))
