@@ -6,7 +6,10 @@ import server/access_test { Customer }
 import server/request_search
 import server/scenarios { Reply, TestClient, anonymous, as_user, day, kill, start, wait }
 import server/two_worlds
+import ./mentions { Target }
 import ./model { Change, Paragraph, Program, Site, Slug, Style }
+import ./reviews
+import ./samples { plain_names }
 
 fn with_server(scenario: fn()) {
   scenarios.run(main, settings: ["ADMIN_NAME=ada", "ADMIN_PASSWORD=ada long password"], scenario)
@@ -776,10 +779,13 @@ fn Team.choose(self, rename: Str, index: Int, choice: Str) {
   expect decide(@olga, rename, "abroad", mention, choice).status() == 204
 }
 
-fn Team.rewrite(self, slug: Str, text: Str) -> Reply {
+// Saves a draft over whatever is there, and returns its revision.
+fn Team.redraft(self, slug: Str, text: Str) -> Int {
   revision = @olga.get("/documents/{slug}").int_at("revision")
-  publish(@olga, slug, save_draft(@olga, slug, revision, text).int_at("revision"))
+  save_draft(@olga, slug, revision, text).int_at("revision")
 }
+
+fn Team.rewrite(self, slug: Str, text: Str) -> Reply { publish(@olga, slug, @redraft(slug, text)) }
 
 test "once an edit makes a keep lapse, each plain mention waits for its owner" with scenarios {
   with_team(team => {
@@ -853,6 +859,164 @@ test "a draft that would make a keep lapse is held up, and changes nothing" with
     expect team.classes(rename, "abroad") == ["current", "current"]
     wait(2 * day)
     expect public_text("abroad") == "Ireland has Child Benefit too.\n\n{apply_explained}"
+  })
+}
+
+test "a keep that identical paragraphs share lapses when just one is edited" with scenarios {
+  twice = "Ireland has Child Benefit too.\n\nIreland has Child Benefit too."
+  with_team(team => {
+    team.add("abroad", twice)
+    rename = team.propose()
+    team.choose(rename, 0, "keep")
+    _ = team.rewrite("abroad", "{twice} So does Wales.")
+    expect team.classes(rename, "abroad") == ["current", "kept_before"]
+  })
+}
+
+test "a keep outlasts a time in which its mention is marked" with scenarios {
+  with_team(team => {
+    team.add("abroad", ireland)
+    rename = team.propose()
+    team.choose(rename, 0, "keep")
+    _ = team.rewrite(
+      "abroad",
+      ireland.replace("Child Benefit too", "[quote]Child Benefit[/quote] too"),
+    )
+    team.choose(rename, 1, "replace")
+    _ = team.rewrite("abroad", ireland)
+    expect team.pat.put("{rename}/schedule", at_once).status() == 200
+    expect public_text("abroad") == "Ireland has Child Benefit too.\n\n{apply_explained}"
+  })
+}
+
+type Lapse = edited | name_corrected | other_renamed
+
+test "a keep that has lapsed is remembered until the start, even if its words come back"
+    with scenarios {
+  text = ireland.replace("too", "too, like Carer Aid")
+  with_team(team => {
+    team.add("abroad", text)
+    rename = team.propose()
+    team.choose(rename, 0, "keep")
+    match each(Lapse.all) {
+      :edited => for draft in [ireland, text[..]] { _ = team.rewrite("abroad", draft) }
+      :name_corrected => for at, names in [
+        benefit_proposal.replace("EYS", "ES"),
+        benefit_proposal,
+      ] {
+        _ = team.ed.put(rename, revised(names, at + 1))
+      }
+      :other_renamed => {
+        team.rename("Carer Aid", "Carer Pay")
+        team.rename("Carer Pay", "Carer Aid")
+      }
+    }
+
+    expect team.classes(rename, "abroad") == ["current", "kept_before"]
+    team.choose(rename, 1, "replace")
+    revision = team.ed.get(rename).int_at("revision")
+    expect team.pat.put("{rename}/schedule", starting_in(1h, revision)).status() == 200
+    wait(1h)
+    expect team.rewrite("abroad", "Get Child Benefit.").status() == 409
+    expect team.olga.get("/documents/abroad/check").text_at("problems.0.mention.class") == "current"
+  })
+}
+
+// One page's words, and for each country whether its owner's last choice was to keep its mention.
+data Abroad { heading: Int = 0, endings: [Int; 2] = [0, 0], is_kept: [Bool; 2] = [false, false] }
+
+const countries = ["Ireland", "Wales"]
+
+fn Abroad.text(self, other_program: Str) -> Text {
+  var text = "# {["Abroad", "Elsewhere"][@heading]}"
+  for at, country in countries {
+    ending = ["too", "as well", "and also {other_program}"][@endings[at]]
+    text.add("\n\n{country} has Child Benefit {ending}.")
+  }
+
+  text
+}
+
+fn Abroad.words(self, at: Int) -> (Int, Int) { (@heading, @endings[at]) }
+
+fn Abroad.expect_kept_in(self, page: Str) {
+  for at, country in countries {
+    if @is_kept[at] { expect page.contains("{country} has Child Benefit") }
+  }
+}
+
+// This knows nothing of how keeps lapse. It follows each mention through all that rewords it.
+test "whatever the staff do, a mention isn't replaced if its owner last chose to keep it" (
+  seed: u64,
+) with scenarios {
+  set_time_limit(5m)
+  with_server(() => {
+    ada = enter("/login", "ada")
+    team = Team { ada, pat: ada, ed: ada, olga: ada, omar: ada }
+    var rng = random.new(seed), public = Abroad {}, draft = Abroad {}
+    var new_name = "Early Pay", other_program = "Carer Aid", revision = 1
+    _ = create(ada, "abroad", public.text(other_program), owner: "ada")
+    _ = publish(ada, "abroad", 1)
+    rename = team.propose(proposal("Child Benefit", new_name))
+    other = team.propose(proposal("Carer Aid", "Carer Pay"))
+    for _ in 0..60 {
+      at = rng.below(2)
+      match rng.below(16) {
+        0..=3 => {
+          if rng.below(4) == 0 { draft.heading = at } else { draft.endings[at] = rng.below(3) }
+
+          // A draft that goes back to the public words goes back to their approval too.
+          for it in 0..2 {
+            if draft.words(it) == public.words(it) and not public.is_kept[it] {
+              draft.is_kept[it] = false
+            }
+          }
+        }
+        4..=6 => if team.rewrite("abroad", draft.text(other_program)).status() == 204 {
+          public = copy draft
+        }
+        7..=11 => {
+          is_public = rng.below(2) == 0 or draft.words(at) == public.words(at)
+          choice = pick(edit rng, ["keep", "replace"])
+          _ = team.redraft("abroad", draft.text(other_program))
+          text = (if is_public { public } else { draft }).text(other_program)
+          id = reviews.decidable_ids(text, Target(plain_names("Child Benefit", new_name)))[at]
+          expect decide(ada, rename, "abroad", id, choice).status() == 204
+          draft.is_kept[at] = choice == "keep"
+          if is_public { public.is_kept[at] = choice == "keep" }
+        }
+        12 => {
+          name = ["Early Pay", "Erly Pay"][at]
+          if ada.put(rename, revised(proposal("Child Benefit", name), revision)).status() == 200 {
+            new_name = name
+            revision += 1
+          }
+        }
+        13 => if ada.put("{other}/schedule", at_once).status() == 200 {
+          other_program = "Carer Pay"
+        }
+        14 => _ = ada.put("{rename}/schedule", starting_in(day, revision))
+        else => if at == 0 {
+          _ = ada.delete("{rename}/schedule")
+        } else {
+          kill()
+          start([])
+        }
+      }
+
+      public.expect_kept_in(ada.get("{rename}/preview/abroad").text_at("text"))
+    }
+
+    for at in 0..2 {
+      if ada.get("{rename}/documents/abroad").text_at("mentions.{at}.outcome") == "unsettled" {
+        team.choose(rename, at, "keep")
+      }
+    }
+
+    _ = ada.put("{rename}/schedule", starting_in(day, revision))
+    wait(day)
+    expect ada.get(rename).text_at("stage") == "transition"
+    public.expect_kept_in(public_text("abroad"))
   })
 }
 

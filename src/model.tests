@@ -63,6 +63,12 @@ pub type Site {
 
   // Whether the owner chose to replace a mention, by the text of its paragraph.
   approvals: Map<(Change, Slug, Text), Bool> = Map(),
+
+  // Where an owner has ever kept a mention, where a keep has lapsed, and where one will once a
+  // draft is published, since the draft that it was made on has gone.
+  has_kept: Set<(Change, Slug)> = Set(),
+  lapsed: Set<(Change, Slug)> = Set(),
+  will_lapse: Set<(Change, Slug)> = Set(),
 }
 
 pub fn Site.new() -> Site { Site {} }
@@ -76,9 +82,30 @@ fn Site.approval(self, change: Change, slug: Slug, paragraph: Paragraph) -> Bool
   @approvals.get((change, slug, paragraph.text()))
 }
 
-fn Site.is_settled(self, change: Change, slug: Slug, paragraph: Paragraph) -> Bool {
-  if not paragraph.mentions(change.before) or paragraph.style is :plain { return true }
-  paragraph.style is :doubtful and @approval(change, slug, paragraph) is not none
+fn texts_of(paragraphs: [Paragraph]) -> List<Text> { paragraphs.map(it => it.text()) }
+
+// Whether a keep has lapsed, or would if these paragraphs were published.
+fn Site.lapses(self, change: Change, slug: Slug, paragraphs: [Paragraph]) -> Bool {
+  texts = texts_of(paragraphs)
+  @lapsed.has((change, slug))
+    or @will_lapse.has((change, slug))
+    or @approvals.any((key, replaces) => {
+      key.0 == change and key.1 == slug and not replaces and not texts.has(key.2)
+    })
+}
+
+fn Site.is_settled(self, change: Change, slug: Slug, paragraph: Paragraph, lapsed: Bool) -> Bool {
+  if not paragraph.mentions(change.before) { return true }
+  if paragraph.style is :plain and not lapsed { return true }
+  paragraph.style is not :explaining and @approval(change, slug, paragraph) is not none
+}
+
+// Forgets the owner's approvals of any words but these.
+fn Site.drop_approvals(edit self, change: Change, slug: Slug, paragraphs: [Paragraph]) {
+  texts = texts_of(paragraphs)
+  @approvals.retain((key, replaces) => {
+    key.0 != change or key.1 != slug or not replaces or texts.has(key.2)
+  })
 }
 
 // Whether this rename has started, and no later one has brought its old name back.
@@ -89,7 +116,11 @@ fn Site.has_retired(self, change: Change) -> Bool {
 
 // Whether a paragraph keeps its draft from being published.
 fn Site.holds_up(self, change: Change, slug: Slug, paragraph: Paragraph) -> Bool {
-  if @waiting?.change == change { return not @is_settled(change, slug, paragraph) }
+  if @waiting?.change == change {
+    lapsed = @lapses(change, slug, @documents[Int(slug)].draft else [])
+    return not @is_settled(change, slug, paragraph, lapsed)
+  }
+
   if not (@has_retired(change) and paragraph.mentions(change.before)) { return false }
   is_public = @documents[Int(slug)].public.any(it => it.text() == paragraph.text())
   paragraph.style is :explaining or (@approval(change, slug, paragraph) else (not is_public))
@@ -97,8 +128,13 @@ fn Site.holds_up(self, change: Change, slug: Slug, paragraph: Paragraph) -> Bool
 
 // Returns whether the draft may be published.
 pub fn Site.publish(edit self, slug: Slug) -> Bool {
-  draft = @documents[Int(slug)].draft else return false
+  draft = copy @documents[Int(slug)].draft else return false
   if draft.any(it => Change.all.any(change => @holds_up(change, slug, it))) { return false }
+  for change in Change.all.filter(change => not @started.any(it => it.change == change)) {
+    if @lapses(change, slug, draft) { @lapsed.add((change, slug)) }
+    if @has_kept.has((change, slug)) { @drop_approvals(change, slug, draft) }
+  }
+
   @documents[Int(slug)].public = draft
   @documents[Int(slug)].draft = none
   true
@@ -108,11 +144,24 @@ pub fn Site.publish(edit self, slug: Slug) -> Bool {
 // up the draft.
 pub fn Site.settle(edit self, change: Change, slug: Slug, replaces: Bool) {
   Document { public, draft, .. } = copy @documents[Int(slug)]
-  texts = (public + (draft else [])).map(paragraph => paragraph.text())
+  open = (public + (draft else []).filter(it => @holds_up(change, slug, it))).filter(
+    it => it.mentions(change.before) and it.style is not :explaining
+  )
+  if open.is_empty() { return }
+
+  both = public + (draft else [])
+  if @lapses(change, slug, both) { @will_lapse.add((change, slug)) }
+  texts = texts_of(both)
   @approvals.retain((key, _) => key.0 != change or key.1 != slug or texts.has(key.2))
-  for paragraph in public + (draft else []).filter(it => @holds_up(change, slug, it)) {
-    if paragraph.mentions(change.before) { @approvals[(change, slug, paragraph.text())] = replaces }
+  if not replaces {
+    @has_kept.add((change, slug))
+
+    // A keep overrules earlier approvals of a draft that lacks its words.
+    drafted = texts_of(draft else [])
+    if open.any(it => not drafted.has(it.text())) { @drop_approvals(change, slug, public) }
   }
+
+  for paragraph in open { @approvals[(change, slug, paragraph.text())] = replaces }
 }
 
 // Returns whether the rename may be scheduled.
@@ -128,7 +177,10 @@ pub fn Site.schedule(edit self, change: Change, in_hours: Int) -> Bool {
   }
 
   for slug in Slug.all {
-    if not @documents[Int(slug)].public.all(it => @is_settled(change, slug, it)) { return false }
+    lapsed = @lapsed.has((change, slug))
+    if not @documents[Int(slug)].public.all(it => @is_settled(change, slug, it, lapsed)) {
+      return false
+    }
   }
 
   @waiting = Booking { change, starts }
@@ -149,6 +201,10 @@ pub fn Site.pass(edit self, hours: Int) {
   for slug in Slug.all {
     for at, paragraph in copy @documents[Int(slug)].public {
       if paragraph.mentions(change.before) and (@approval(change, slug, paragraph) else true) {
+        for other in Change.all {
+          if @approval(other, slug, paragraph) == false { @lapsed.add((other, slug)) }
+        }
+
         former = paragraph.former + [change.before]
         @documents[Int(slug)].public[at] = Paragraph { ..paragraph, program: change.after, former }
       }
