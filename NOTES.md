@@ -21,9 +21,6 @@
 - **Is a name a mention if a link begins or ends inside it?** Today "Child [Benefit](/b)" isn't one,
   since "[Your child](/a) [Benefit rates](/b)" isn't. So it's neither renamed nor held up in a later
   draft. The alternative is to make its owner reword it.
-- **Should a `keep` outlast an edit?** Today it lapses when its paragraph or heading changes, even if
-  another rename made the change. A plain mention, as in "Ireland has Child Benefit", is then replaced
-  with nobody asked. The alternative is to doubt that document's mentions until its owner looks again.
 
 ## Rules that must always hold
 1. A quotation or a historical passage that I marked stays exactly as I wrote it.
@@ -40,6 +37,7 @@
 8. When a rename changes a name's number, a mention outside the safe places that README.md lists
    changes only if its owner says so.
 9. A rename never changes where a link leads.
+10. A mention that I chose to keep is never replaced unless I choose that later.
 
 ## Other rules
 - A name matches whole words, whatever its capitals, spacing, line wrapping or style of apostrophe.
@@ -67,6 +65,14 @@
   name, or inside a name that a later rename brought in.
 - A decision lasts until its paragraph, the heading above it, or the old or new name is edited.
   That includes a change to its number. Identical paragraphs under one heading share their decisions.
+- Once a keep has lapsed, for any reason, each undecided mention in that document that would be
+  `current` is `kept_before`, until that rename starts. Settling one doesn't clear the others, and nor
+  does bringing the words back. Editing one of two identical paragraphs makes their keep lapse, but
+  marking or protecting a mention doesn't.
+- A draft that would make a keep lapse is checked in that way too, but changes nothing until it's
+  published. Nor does a keep that only a draft has, which lapses if another draft is published.
+- A keep overrules its owner's earlier approvals in a draft that lacks the kept words. In a document
+  that has had a keep, an approval doesn't come back with its words once they've been unpublished.
 - An include can't have a mark inside it.
 - Shared text has its own owner, whose decisions apply to every page that includes it.
 - The first suitable place is the first use of the full new name that's outside headings, brackets,

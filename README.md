@@ -78,8 +78,12 @@ is guessed from the spelling, unless you give `article` or `abbreviation_article
 |-|-|
 | `quotation`, `history`, `protected_name` | It never changes |
 | `current` | It's replaced, unless its owner keeps it |
-| `in_quotation_marks`, `beside_new_name`, `maybe_history`, `joined`, `maybe_longer_name`, `plural`, `other_spelling`, `lone_abbreviation`, `unclear_article`, `unclear_number` | Its owner chooses `keep`, `replace`, or `replace_name_only`, which leaves the article and the possessive alone |
+| `in_quotation_marks`, `beside_new_name`, `maybe_history`, `joined`, `maybe_longer_name`, `plural`, `other_spelling`, `lone_abbreviation`, `unclear_article`, `unclear_number`, `kept_before` | Its owner chooses `keep`, `replace`, or `replace_name_only`, which leaves the article and the possessive alone |
 | `explanation` | It's an author's own "formerly called", and has to be reworded or marked as history |
+
+A decision lasts until its paragraph, its heading or the names change. Once a `keep` has lapsed in
+that way, each undecided mention in its document that would be `current` is `kept_before`, until the
+rename starts.
 
 A marked "formerly called Child Benefit" is its page's explanation if its sentence has the full new
 name, and the service then adds none. Marked passages never change, so a page whose authors marked two
@@ -107,6 +111,7 @@ state. They take the store's word for its tables, and say nothing of a request t
 | 7. Search | A search for just the old name or its abbreviation lists each page that the rename rewrote, even through shared text, and each whose own text has the new name's words | Splitting a text or a query into words. Longer queries, articles, plurals, a later draft of shared text, chains of renames, ranking, paging and leaving other pages out |
 | 8. Number | When just one name is plural, a mention outside the safe places keeps its bytes unless its owner chose to replace it | A name's number, recognizing headings and items, and that the safe places do change |
 | 9. Links | No mention starts in a link's target | Where a target begins and ends, and that repairing the words around a link leaves its target alone |
+| 10. Keeps | A rewrite leaves a mention that's kept. If a keep is recorded as lapsed, or the text has fewer mentions with a kept id than were recorded, it replaces nothing that the owner didn't choose | Recording each keep and each lapse, and dropping the approvals that a keep overrules |
 
 It's also proved that no route publishes a page that includes anything but published shared text, or
 removes a text that a page includes. src/passages.stet defines a marked passage, and src/privacy.stet
@@ -119,6 +124,8 @@ The tests of the whole server include:
 - A plain model (src/model.tests), which has to agree with every page, explanation and search while
   staff act at random, with shared text, later drafts, crashes, and renames that overlap, follow or
   reverse each other.
+- A page whose mentions are followed through random edits, decisions, corrected names and restarts,
+  to see that none that was kept is replaced.
 - Each kind of secret, played with and without, while the public tries every route.
 - The roles, races, disk faults, a clock that goes back, and a site of the largest size.
 

@@ -889,6 +889,35 @@ test "a keep outlasts a time in which its mention is marked" with scenarios {
   })
 }
 
+test "a keep doesn't lapse with another paragraph, a protected name or a change of mind"
+    with scenarios {
+  with_team(team => {
+    team.add("abroad", ireland)
+    rename = team.propose()
+    team.choose(rename, 0, "keep")
+    _ = team.rewrite("abroad", ireland.replace("online", "by post"))
+    _ = team.ed.put(rename, revised(benefit_proposal.replace("Act", "Office"), 1))
+    expect team.classes(rename, "abroad") == ["current", "current"]
+
+    team.choose(rename, 0, "replace")
+    _ = team.rewrite("abroad", ireland.replace("too", "as well"))
+    _ = team.ed.put(rename, revised(benefit_proposal.replace("EYS", "ES"), 2))
+    expect team.classes(rename, "abroad") == ["current", "current"]
+  })
+}
+
+test "a document that's made again starts with no lapsed keep" with scenarios {
+  with_team(team => {
+    team.add("abroad", ireland)
+    rename = team.propose()
+    team.choose(rename, 0, "keep")
+    _ = team.rewrite("abroad", "Get Child Benefit.")
+    expect team.pat.delete("/documents/abroad").status() == 204
+    team.add("abroad", ireland)
+    expect team.classes(rename, "abroad") == ["current", "current"]
+  })
+}
+
 type Lapse = edited | name_corrected | other_renamed
 
 test "a keep that has lapsed is remembered until the start, even if its words come back"

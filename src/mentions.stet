@@ -26,6 +26,7 @@ pub table Class      | handling: Handling {
   lone_abbreviation  | :doubtful  // The text never has the full name, so it may mean another.
   unclear_article    | :doubtful
   unclear_number     | :doubtful  // Just one of the names is plural, so a verb may not agree.
+  kept_before        | :doubtful  // A keep in its document has lapsed, and may have been its own.
 }
 
 pub type Variation = exact | plural | misspelled

@@ -4,7 +4,9 @@ import json { Json }
 import server/http { Created, Reply, Request, Response }
 import server/verbs { Verbs }
 import ./documents { check_revision }
+import ./keeps
 import ./names { Name, Names, ProtectedNames }
+import ./reviews
 import ./roles { Editor, Staff }
 import ./stages { Rename, Stage, TransitionDays }
 import ./state { database }
@@ -87,6 +89,10 @@ fn revise(editor: Editor, request: Request, id: Str, proposal: Proposal) -> Resp
     check_is_draft(current)
     check_revision(current.revision, seen)
     rename = proposal.rename(current.revision + 1)
+    if reviews.digest_of(rename.names) != reviews.digest_of(current.names) {
+      keeps.record_new_ids(edit state, id)
+    }
+
     state.renames.put(id, rename)
     http.json_of(200, view(id, rename, tx.now))
   })
@@ -97,6 +103,7 @@ fn delete(editor: Editor, request: Request, id: Str) -> Response {
     check_is_draft(state.rename(id))
     state.renames.remove(id)
     _ = state.decisions.remove_range(:under(id))
+    _ = state.keeps.remove_range(:under(id))
     http.empty(204)
   })
 }

@@ -5,7 +5,7 @@ import ./english
 import ./grammar { Edit, Repair }
 import ./markup { gap_start, Script, Token }
 import ./mentions { Class, Handling, Mention, Target }
-import ./names { Name }
+import ./names { Name, Names }
 import ./passages
 import ./phrases
 import ./splices { moved, Splice }
@@ -16,6 +16,30 @@ pub type Choice = replace | replace_name_only | keep
 
 // By the mentions' ids.
 pub type Choices = Map<Text, Choice>
+
+// How many times a text had each kept id, since identical paragraphs share theirs.
+pub data Kept { counts: Map<Text, Int> = Map(), has_lapsed: Bool = false }
+
+pub fn Kept.new(ids: [Text], choices: Choices) -> Kept {
+  Kept { counts: tally(ids).filter((id, _) => choices.get(id) == :keep) }
+}
+
+// Whether a keep has lapsed, or does so in a text whose mentions have these ids.
+pub fn Kept.lapses_in(self, ids: [Text]) -> Bool {
+  claim result == (@has_lapsed or any id, count in @counts { ids.count(it => it == id) < count })
+
+  if @has_lapsed or @counts.is_empty() { return @has_lapsed }
+  present = tally(ids)
+  @counts.any((id, count) => (present.get(id) else 0) < count)
+}
+
+fn tally(ids: [Text]) -> Map<Text, Int> {
+  claim every id: Text { (result.get(id) else 0) == ids.count(it => it == id) }
+
+  var counts = Map<Text, Int>()
+  for id in ids { counts.increment(id) }
+  counts
+}
 
 pub type Outcome = kept | replaced | name_replaced | unsettled
 
@@ -111,12 +135,20 @@ pub type Review {
     every at in 0..later { @findings[at].end() <= reach(@findings[later]) }
   }
 
-pub fn review(text: Str, target: Target, choices: Choices) -> Review {
+// `kept` is for a rename that hasn't started, and comes from the module keeps.
+pub fn review(text: Str, target: Target, choices: Choices, kept: Kept = Kept {}) -> Review {
   from text
   claim result.script.source == text
   claim every finding in result.findings { finding.choice == choices.get(finding.id) }
   claim every finding in result.findings {
     if is_approved(finding) { finding.repair is not none }
+  }
+
+  // Once a keep has lapsed, or a kept mention is missing, nothing is replaced unasked.
+  claim if kept.lapses_in(result.findings.map(finding => finding.id)) {
+    every finding in result.findings {
+      if is_approved(finding) { finding.choice is not none }
+    }
   }
 
   claim phrases.covers(result.locked, result.script.tokens, target.protected)
@@ -133,6 +165,7 @@ pub fn review(text: Str, target: Target, choices: Choices) -> Review {
   places = surroundings.places(tokens)
   found = mentions.find(tokens, locked, places, target)
   ids = mention_ids(script, found, target)
+  has_lapsed = kept.lapses_in(ids)
   var findings = List<Finding>()
   for index, each_found in found {
     invariant findings.size == index and every at in 0..index {
@@ -156,6 +189,10 @@ pub fn review(text: Str, target: Target, choices: Choices) -> Review {
         mention.class = :maybe_longer_name
       }
 
+      if mention.class is :current and has_lapsed and not choices.has(ids[index]) {
+        mention.class = :kept_before
+      }
+
       repair = proposed
     }
 
@@ -163,6 +200,11 @@ pub fn review(text: Str, target: Target, choices: Choices) -> Review {
   }
 
   Review { script, locked, findings }
+}
+
+// The ids of all of a text's mentions. A mention keeps its id while it's marked or protected.
+pub fn ids_in(text: Str, names: Names) -> List<Text> {
+  review(text, Target(names), Choices()).findings.map(it => it.id)
 }
 
 // The ids of the mentions that a text's owner may decide about.
@@ -193,7 +235,7 @@ fn end_of_free(locked: [Bool], end: Size, ceiling: Size) -> Size {
 // A decision is about particular words. So a mention's id is made from the two names, its block and
 // the heading above it, and the decision lasts just as long as none of those is edited.
 fn mention_ids(script: Script, found: [Mention], target: Target) -> List<Text> {
-  names_digest = digest("{identity(target.names.old_name)}{identity(target.names.new_name)}")
+  names_digest = digest_of(target.names)
   var ids = List<Text>(), heading_digest = "", start = 0
   while ids.size < found.size {
     end = script.block_end(start)
@@ -209,6 +251,11 @@ fn mention_ids(script: Script, found: [Mention], target: Target) -> List<Text> {
   }
 
   ids
+}
+
+// What the names add to each id.
+pub fn digest_of(names: Names) -> Text {
+  digest("{identity(names.old_name)}{identity(names.new_name)}")
 }
 
 // Decisions are saved under ids that are made from this, so a saved name's must never change.

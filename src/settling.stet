@@ -6,12 +6,13 @@ import server/http { Request, Response }
 import server/verbs { Verbs }
 import ./documents { owner_name }
 import ./drafts
-import ./mentions { Class }
+import ./keeps
+import ./mentions { Class, Target }
 import ./pages { Page }
 import ./reviews { Choice, Choices, Finding, Outcome, Review }
 import ./roles { Staff }
-import ./site
-import ./state { database }
+import ./site { Calendar }
+import ./state { database, State }
 
 // For a route that reads every document.
 pub const whole_site = http.Options { time_limit: 120s, memory: 1 << 30 }
@@ -41,7 +42,7 @@ fn report(_: Staff, request: Request, id: Str, filter: ReportFilter) -> Report {
       owner = owner_name(everyone, state.document(slug))
       if filter.owner is some(name) and not unicode.equals_no_case(name, owner) { continue }
       edition = site.edition(state, calendar.started, slug) else panic("it's published")
-      review = reviews.review(edition.text, target, site.choices(state, calendar, id, slug, target))
+      review = public_review(state, calendar, id, slug, target, edition.text)
       if review.findings.is_empty() { continue }
       tallies.push(Tally {
         slug,
@@ -54,6 +55,20 @@ fn report(_: Staff, request: Request, id: Str, filter: ReportFilter) -> Report {
 
     Report { unsettled: tallies.sum(tally => tally.unsettled), documents: tallies }
   })
+}
+
+fn public_review(
+  state: State,
+  calendar: Calendar,
+  id: Str,
+  slug: Str,
+  target: Target,
+  text: Str,
+) -> Review {
+  from text
+
+  kept = keeps.for_public(state, calendar.started, id, slug, target.names)
+  reviews.review(text, target, site.choices(state, calendar, id, slug, target), kept)
 }
 
 // `text` is what a replacement would take out, which may have an article or a possessive.
@@ -99,7 +114,7 @@ fn list_mentions(_: Staff, request: Request, id: Str, slug: Str) -> Mentions {
     calendar = site.calendar(state, now)
     target = site.target(state, calendar, id)
     edition = error.found(site.edition(state, calendar.started, slug))
-    review = reviews.review(edition.text, target, site.choices(state, calendar, id, slug, target))
+    review = public_review(state, calendar, id, slug, target, edition.text)
     Mentions { mentions: review.findings.map(finding => mention_view(review, finding)) }
   })
 }
@@ -115,8 +130,9 @@ fn decide(caller: Staff, request: Request, id: Str, slug: Str, decisions: Decisi
       fail error.forbidden("only a document's owner settles its mentions", code: "not_owner")
     }
 
+    public = site.edition(state, calendar.started, slug)?.text
     var open_ids = Set<Text>()
-    for text in [site.edition(state, calendar.started, slug)?.text, document.draft] {
+    for text in [public, document.draft] {
       if text is some(written) { open_ids.extend(reviews.decidable_ids(written, target)) }
     }
 
@@ -127,10 +143,9 @@ fn decide(caller: Staff, request: Request, id: Str, slug: Str, decisions: Decisi
       )
     }
 
-    // Decisions about words that have since been edited are dropped here.
-    var choices = state.choices(id, slug)
-    choices.retain((mention_id, _) => open_ids.has(mention_id))
-    for mention_id, choice in decisions.choices { choices[mention_id] = choice }
+    listed = keeps.Listed(public, document.draft, target.names)
+    choices = listed.merged(state.choices(id, slug), decisions.choices)
+    keeps.record_choices(edit state, calendar, id, slug, listed, choices)
     state.decisions.put((id, slug), choices)
     site.refresh(edit state, calendar, slug)
     http.empty(204)

@@ -4,6 +4,7 @@
 // them is read depends only on the time, so every page switches at once, even after an outage.
 import error
 import ./editions { Edition }
+import ./keeps
 import ./mentions { Target }
 import ./names { Name, Names }
 import ./reviews
@@ -211,23 +212,28 @@ pub fn Obstacle.refusal(self) -> error.Error {
 }
 
 // Returns what a rename makes of this text, or none if it changes nothing.
-pub fn renamed_edition(text: Str, sought: Target, decided: reviews.Choices) -> Edition? {
+pub fn renamed_edition(
+  text: Str,
+  sought: Target,
+  decided: reviews.Choices,
+  kept: reviews.Kept,
+) -> Edition? {
   claim if succeeds {
-    every finding in reviews.review(text, sought, decided).findings {
+    every finding in reviews.review(text, sought, decided, kept).findings {
       finding.mention.class.handling is not :to_reword
         and (finding.mention.class.handling is not :doubtful or finding.choice is not none)
     }
   }
 
   claim if succeeds and result is none {
-    reviews.review(text, sought, decided).replacements().is_empty()
+    reviews.review(text, sought, decided, kept).replacements().is_empty()
   }
 
   claim if succeeds and result is some(made) {
-    made.text == reviews.review(text, sought, decided).rewritten()
+    made.text == reviews.review(text, sought, decided, kept).rewritten()
   }
 
-  review = reviews.review(text, sought, decided)
+  review = reviews.review(text, sought, decided, kept)
   if review.count(:unsettled) > 0 { fail Obstacle.unsettled }
   if review.changes() == 0 { return none }
   rewritten = review.rewritten()
@@ -253,6 +259,7 @@ pub fn publish(edit state: State, clock: Moment, slug: Str, text: Edition) {
   }
 
   dates = calendar(state, clock)
+  keeps.record_publishing(edit state, dates, slug, text.text)
   state.published.put(slug, text)
   for id in state.renames.all().keys() { state.renamed.remove((id, slug)) }
   refresh(edit state, dates, slug)
@@ -269,6 +276,7 @@ pub fn refresh(edit state: State, calendar: Calendar, slug: Str) {
       found.text,
       target_after(calendar.started, next.rename.names),
       (old state).choices(next.id, slug),
+      keeps.for_public(old state, calendar.started, next.id, slug, next.rename.names),
     ) returns made {
       identical(state.renamed.row((next.id, slug)), made)
     }
@@ -284,7 +292,8 @@ pub fn refresh(edit state: State, calendar: Calendar, slug: Str) {
   Scheduled { id, rename } = calendar.waiting else return
   current = edition(state, calendar.started, slug) else return
   sought = target_after(calendar.started, rename.names)
-  renamed = renamed_edition(current.text, sought, state.choices(id, slug)) catch e {
+  kept = keeps.for_public(state, calendar.started, id, slug, rename.names)
+  renamed = renamed_edition(current.text, sought, state.choices(id, slug), kept) catch e {
     if e is not :unsettled { fail e.refusal() }
     none
   }
@@ -300,7 +309,8 @@ spec fn is_up_to_date(state: State, calendar: Calendar, next: Scheduled, slug: T
   saved = state.renamed.row((next.id, slug)) else return true
   current = latest(state, calendar.started, slug) else return false
   sought = target_after(calendar.started, next.rename.names)
-  found = reviews.review(current.text, sought, state.choices(next.id, slug))
+  kept = keeps.for_public(state, calendar.started, next.id, slug, next.rename.names)
+  found = reviews.review(current.text, sought, state.choices(next.id, slug), kept)
   saved.text == found.rewritten()
 }
 
@@ -326,7 +336,8 @@ pub fn unapproved(state: State, calendar: Calendar) -> List<(Text, Text)> {
 
     saved = state.renamed.get((next.id, slug)) else continue
     current = edition(state, calendar.started, slug) else panic("it's published")
-    review = reviews.review(current.text, sought, state.choices(next.id, slug))
+    kept = keeps.for_public(state, calendar.started, next.id, slug, next.rename.names)
+    review = reviews.review(current.text, sought, state.choices(next.id, slug), kept)
     if saved.text != review.rewritten() { keys.push((next.id, slug)) }
   }
 

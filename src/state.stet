@@ -4,6 +4,7 @@ import server/saved_state { Tx }
 import server/store
 import ./drafts
 import ./editions { Edition }
+import ./keeps { Keeps }
 import ./reviews { Choices }
 import ./roles
 import ./stages { Rename }
@@ -46,10 +47,13 @@ pub type State {
   // What owners have decided, by the rename's id and the document's slug.
   pub decisions: store.Table<(Text, Text), Choices> = store.Table(),
 
+  // What has become of their keeps, by the same key. There's a row once they've kept a mention.
+  pub keeps: store.Table<(Text, Text), Keeps> = store.Table(),
+
   // What each scheduled rename makes of the documents that it changes, by the same key.
   pub renamed: store.Table<(Text, Text), Edition> = store.Table(),
 
-  // Goes up whenever a published or renamed text, a rename or a decision changes.
+  // Goes up whenever a published or renamed text, a rename, a decision or a keep changes.
   pub readonly version: Int = 0,
 
   // The start of the last rename that a change has seen start.
@@ -70,7 +74,9 @@ pub fn State.document(self, slug: Str) -> Document { error.found(@documents.get(
 pub fn State.rename(self, id: Str) -> Rename { error.found(@renames.get(id)) }
 
 pub fn State.choices(self, id: Str, slug: Str) -> Choices {
-  @decisions.get((id, slug)) else Choices()
+  choices = @decisions.get((id, slug)) else return Choices()
+  outdated = @keeps.read((id, slug), row => row.outdated) else return choices
+  choices.filter((mention_id, _) => not outdated.has(mention_id))
 }
 
 pub fn State.kind_of(self, slug: Str) -> Kind? { @documents.read(slug, document => document.kind) }
@@ -96,6 +102,7 @@ fn State.is_same_version(self, before: State) -> Bool {
     and @renamed.all_changes(before.renamed, (_, _, _) => false)
     and @renames.all_changes(before.renames, (_, _, _) => false)
     and @decisions.all_changes(before.decisions, (_, _, _) => false)
+    and @keeps.all_changes(before.keeps, (_, _, _) => false)
 }
 
 fn State.last_start_by(self, now: Moment) -> Moment {
@@ -119,7 +126,8 @@ pub State is saved_state.Stored {
 
   fn rules(before: State, after: State, edit tx: Tx) {
     // A new table won't compile until it's listed here.
-    State { documents, published, renames, decisions, renamed, version: _, last_start: _ } = after
+    State { documents, published, renames, decisions, keeps, renamed, version: _, last_start: _ } =
+      after
 
     time = before.time(tx.now)
     is_editor = roles.acts_as(tx, :editor)
@@ -197,6 +205,16 @@ pub State is saved_state.Stored {
       }),
     )
     proved require settled_by_owner
+
+    tx.guard_rule(
+      "a keep that has lapsed is remembered until its rename starts",
+      keeps.all_changes(before.keeps, ((id, slug), was, now) => {
+        was?.public.has_lapsed != true
+          or now?.public.has_lapsed == true
+          or not (renames.get(id) is some(rename) and not rename.has_started(time))
+          or not documents.has(slug)
+      }),
+    )
 
     tx.guard_rule(
       "there are at most 100 renames",

@@ -5,11 +5,13 @@ import ./samples
 import ./site
 
 // Returns whether the rules let a member make this edit, starting from a State in which Olga owns
-// one page, and one rename has started.
+// one page, one rename has started, and a keep of hers has lapsed in another.
 fn is_allowed(user_id: Str, role: roles.Role, make_edit: fn(edit State)) -> Bool {
   var before = State {}
   add_page(edit before, "rates")
   add_rename(edit before, "started", starts: Moment.epoch() - 1h)
+  add_rename(edit before, "lapsed")
+  before.keeps.put(("lapsed", "rates"), Keeps { public: reviews.Kept { has_lapsed: true } })
   var after = copy before, tx = saved_state.fake_tx(user_id, Moment.epoch(), role: role.rank)
   make_edit(edit after)
   saved_state.run_rules(before, after, edit tx)
@@ -73,8 +75,8 @@ test "only an editor changes a rename" {
 }
 
 test "there are at most 100 renames" {
-  expect is_allowed("ed", :editor, state => for i in 1..100 { add_rename(edit state, "{i}") })
-  expect not is_allowed("ed", :editor, state => for i in 1..101 { add_rename(edit state, "{i}") })
+  expect is_allowed("ed", :editor, state => for i in 2..100 { add_rename(edit state, "{i}") })
+  expect not is_allowed("ed", :editor, state => for i in 2..101 { add_rename(edit state, "{i}") })
 }
 
 fn settle(edit state: State) {
@@ -84,6 +86,16 @@ fn settle(edit state: State) {
 test "only a document's owner settles its mentions" {
   expect is_allowed("olga", :owner, settle)
   expect not is_allowed("ada", :admin, settle)
+}
+
+test "a keep that has lapsed is remembered until its rename starts" {
+  key = ("lapsed", "rates")
+  expect not is_allowed("olga", :owner, state => state.keeps.put(key, Keeps {}))
+  expect not is_allowed("ada", :admin, state => state.keeps.remove(key))
+  expect is_allowed("ed", :editor, state => {
+    state.renames.remove("lapsed")
+    state.keeps.remove(key)
+  })
 }
 
 test "only a publisher schedules a rename, and nobody changes one that has started" {

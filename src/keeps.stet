@@ -1,0 +1,122 @@
+// Remembers which mentions each document's owner has kept, so that no keep lapses unnoticed.
+//
+// A decision belongs to a mention's id, which changes with its words and with the names. So a keep
+// has lapsed once a text lacks its id. Each change that can cause that is recorded here, apart from
+// the start of another rename, which saves nothing and is looked for when a row is read.
+import ./names { Names }
+import ./reviews { Choices, Kept }
+import ./site { Calendar, Scheduled }
+import ./state { State }
+
+pub data Keeps {
+  public: Kept = Kept {},
+
+  // The keeps that only the draft has. They don't affect the public text until one is published.
+  draft: Kept = Kept {},
+
+  // Approvals of words that are no longer published. If those came back, they could undo a later
+  // keep.
+  outdated: Set<Text> = Set(),
+
+  // How many renames had started when this was saved.
+  renames_seen: Size = 0,
+}
+
+// All that a draft has to have, if publishing it is to make no keep lapse.
+fn Keeps.of_both(self) -> Kept {
+  var counts = copy @public.counts
+  for id, count in @draft.counts { counts[id] = count }
+  Kept { counts, has_lapsed: @public.has_lapsed or @draft.has_lapsed }
+}
+
+// A document's keeps once the `earlier` renames have been made. None matters after its own starts.
+fn current(state: State, earlier: [Scheduled], id: Str, slug: Str, names: Names) -> Keeps {
+  var found = state.keeps.get((id, slug)) else return Keeps {}
+  if earlier.any(entry => entry.id == id) { return Keeps {} }
+  for entry in earlier[found.renames_seen..] {
+    renamed = state.renamed.get((entry.id, slug)) else continue
+    if found.public.lapses_in(reviews.ids_in(renamed.text, names)) {
+      found.public.has_lapsed = true
+    }
+  }
+
+  found
+}
+
+// What to review a document's public text with, and what to review a draft of it with.
+pub fn for_public(state: State, earlier: [Scheduled], id: Str, slug: Str, names: Names) -> Kept {
+  current(state, earlier, id, slug, names).public
+}
+
+pub fn for_draft(state: State, earlier: [Scheduled], id: Str, slug: Str, names: Names) -> Kept {
+  current(state, earlier, id, slug, names).of_both()
+}
+
+// The ids of the mentions in a document's public text and in its draft.
+pub data Listed { public: List<Text>, draft: List<Text> }
+
+pub fn Listed.new(public: Str?, draft: Str?, names: Names) -> Listed {
+  Listed {
+    public: reviews.ids_in(public else "", names),
+    draft: reviews.ids_in(draft else "", names),
+  }
+}
+
+// The keeps that these choices make, none of which has lapsed.
+fn Listed.keeps(self, choices: Choices) -> Keeps {
+  public = Kept(@public, choices)
+  extra = Kept(@draft, choices).counts.filter((id, count) => count > (public.counts.get(id) else 0))
+  Keeps { public, draft: Kept { counts: extra } }
+}
+
+// An owner's choices once they've made these. Those about words that have since been edited are
+// dropped. So are approvals in a draft that would make one of the new keeps lapse.
+pub fn Listed.merged(self, take choices: Choices, new: Choices) -> Choices {
+  (public, draft) = (Set.of(@public), Set.of(@draft))
+  overrules_draft = Kept(@public, new).lapses_in(@draft)
+  choices.retain((id, choice) => {
+    public.has(id) or (draft.has(id) and (choice is :keep or not overrules_draft))
+  })
+
+  for id, choice in new { choices[id] = choice }
+  choices
+}
+
+// Call this with an owner's merged choices, when they're saved.
+pub fn record_choices(
+  edit state: State,
+  calendar: Calendar,
+  id: Str,
+  slug: Str,
+  listed: Listed,
+  choices: Choices,
+) {
+  if not state.keeps.has((id, slug)) and not choices.any((_, choice) => choice is :keep) { return }
+  before = current(state, calendar.started, id, slug, state.rename(id).names)
+  var after = Keeps { ..listed.keeps(choices), renames_seen: calendar.started.size }
+  after.public.has_lapsed = before.public.lapses_in(listed.public)
+  after.draft.has_lapsed = before.draft.lapses_in(listed.draft)
+  state.keeps.put((id, slug), after)
+}
+
+// Call this just before a text is published.
+pub fn record_publishing(edit state: State, calendar: Calendar, slug: Str, text: Str) {
+  for (id, rename) in state.renames.all().to_list() {
+    if rename.has_started(calendar.now) or not state.keeps.has((id, slug)) { continue }
+    before = current(state, calendar.started, id, slug, rename.names)
+    (ids, choices) = (reviews.ids_in(text, rename.names), state.choices(id, slug))
+    approved = Set.of(choices.filter((_, choice) => choice is not :keep).keys())
+    state.keeps.put((id, slug), Keeps {
+      public: Kept { ..Kept(ids, choices), has_lapsed: before.of_both().lapses_in(ids) },
+      outdated: before.outdated.union(approved.difference(Set.of(ids))),
+      renames_seen: calendar.started.size,
+    })
+  }
+}
+
+// Call this when a rename's names change in a way that gives every mention a new id.
+pub fn record_new_ids(edit state: State, id: Str) {
+  for key in state.keeps.keys_in(:under(id)) {
+    _ = state.keeps.update(key, row => { row.public.has_lapsed = row.of_both().lapses_in([]) })
+  }
+}
