@@ -82,6 +82,8 @@ pub fn Listed.merged(self, take choices: Choices, new: Choices) -> Choices {
   choices
 }
 
+fn has_a_keep(choices: Choices) -> Bool { choices.any((_, choice) => choice is :keep) }
+
 // Call this with an owner's merged choices, when they're saved.
 pub fn record_choices(
   edit state: State,
@@ -91,7 +93,7 @@ pub fn record_choices(
   listed: Listed,
   choices: Choices,
 ) {
-  if not state.keeps.has((id, slug)) and not choices.any((_, choice) => choice is :keep) { return }
+  if not state.keeps.has((id, slug)) and not has_a_keep(choices) { return }
   before = current(state, calendar.started, id, slug, state.rename(id).names)
   var after = Keeps { ..listed.keeps(choices), renames_seen: calendar.started.size }
   after.public.has_lapsed = before.public.lapses_in(listed.public)
@@ -119,4 +121,32 @@ pub fn record_new_ids(edit state: State, id: Str) {
   for key in state.keeps.keys_in(:under(id)) {
     _ = state.keeps.update(key, row => { row.public.has_lapsed = row.of_both().lapses_in([]) })
   }
+}
+
+// The keys of the decisions whose keeps have no record, since an earlier release saved them.
+pub fn unrecorded(state: State, now: Moment) -> List<(Text, Text)> {
+  state.decisions.all().keys().filter(((id, slug)) => {
+    not state.keeps.has((id, slug))
+      and not state.rename(id).has_started(now)
+      and has_a_keep(state.choices(id, slug))
+  })
+}
+
+// Makes one of those records. A keep that the public text lacks has lapsed, unless it's on a link's
+// target or was made on the draft.
+pub fn record_saved(edit state: State, calendar: Calendar, id: Str, slug: Str) {
+  (names, choices) = (state.rename(id).names, state.choices(id, slug))
+  public = site.edition(state, calendar.started, slug)?.text
+  (unrenamed, draft) = (state.published.get(slug)?.text, state.document(slug).draft)
+  listed = Listed(public, draft, names)
+  var known = Set.of(listed.draft).difference(Set.of(reviews.ids_in(unrenamed else "", names)))
+  known.extend(listed.public)
+  for text in [public, unrenamed, draft] {
+    known.extend(reviews.link_target_ids(text else "", names))
+  }
+
+  var row = Keeps { ..listed.keeps(choices), renames_seen: calendar.started.size }
+  row.public.has_lapsed =
+    choices.any((mention, choice) => choice is :keep and not known.has(mention))
+  state.keeps.put((id, slug), row)
 }

@@ -46,6 +46,7 @@ fn main() {
   http_config.validate(host)
   with saved_state.Store = database.open() {
     members.add_admin_from_env("ADMIN_NAME", "ADMIN_PASSWORD", database, Role.admin.rank)
+    settling.record_saved_keeps()
     scheduling.remake_unapproved()
     cores.each(config.core_count(port), _ => {
       http.serve(

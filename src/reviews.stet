@@ -164,7 +164,7 @@ pub fn review(text: Str, target: Target, choices: Choices, kept: Kept = Kept {})
   in_earlier_name = phrases.inside(tokens, target.earlier)
   places = surroundings.places(tokens)
   found = mentions.find(tokens, locked, places, target)
-  ids = mention_ids(script, found, target)
+  ids = ids_at(script, found.map(mention => mention.start), target.names)
   has_lapsed = kept.lapses_in(ids)
   var findings = List<Finding>()
   for index, each_found in found {
@@ -234,23 +234,32 @@ fn end_of_free(locked: [Bool], end: Size, ceiling: Size) -> Size {
 
 // A decision is about particular words. So a mention's id is made from the two names, its block and
 // the heading above it, and the decision lasts just as long as none of those is edited.
-fn mention_ids(script: Script, found: [Mention], target: Target) -> List<Text> {
-  names_digest = digest_of(target.names)
+fn ids_at(script: Script, starts: [Size], names: Names) -> List<Text> {
+  names_digest = digest_of(names)
   var ids = List<Text>(), heading_digest = "", start = 0
-  while ids.size < found.size {
+  while ids.size < starts.size {
     end = script.block_end(start)
     if script.tokens[start].in_heading { heading_digest = digest(script.excerpt(start, end)) }
-    if found[ids.size].start < end {
+    if starts[ids.size] < end {
       block = digest("{names_digest} {heading_digest} {script.excerpt(start, end)}")
-      while found.get(ids.size) is some(mention) and mention.start < end {
-        ids.push("{block}-{mention.start - start}")
-      }
+      while starts.get(ids.size) is some(at) and at < end { ids.push("{block}-{at - start}") }
     }
 
     start = end
   }
 
   ids
+}
+
+// Earlier releases found mentions in links' targets too. These are the ids that those may have had.
+pub fn link_target_ids(text: Str, names: Names) -> List<Text> {
+  script = markup.reparse(text)
+  var starts = List<Size>()
+  for at, token in script.tokens {
+    if token.in_link_target { starts.push(at) }
+  }
+
+  ids_at(script, starts, names)
 }
 
 // What the names add to each id.

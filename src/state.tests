@@ -1,5 +1,6 @@
 // These tests break each rule in `State.rules` on purpose. The routes never do, so nothing else
 // would notice if a rule were weakened.
+import ./keeps
 import ./reviews
 import ./samples
 import ./site
@@ -198,4 +199,64 @@ test "a waiting text stays if it's right, or if its rename has started" {
   var started = scheduled_blindly("Get Scottish **Child Benefit**.")
   site.remake(edit started, credit_start, "rates")
   expect started.renamed.has(("r", "rates"))
+}
+
+const abroad = "Ireland has Child Benefit too. See [this](/child-benefit).\n\nGet Child Benefit."
+
+fn first_id(text: Str) -> Text { reviews.ids_in(text, samples.benefit_names())[0] }
+
+// Its rename is waiting, and Olga has kept the mention with this id. It has no record of that.
+fn kept_unrecorded(mention_id: Str, draft: Body? = none) -> State {
+  var state = State {}
+  add_rename(edit state, "r", starts: credit_start)
+  state.documents.put("rates", Document { kind: :page, owner: "olga", draft })
+  state.published.put("rates", Edition(abroad))
+  state.decisions.put(("r", "rates"), Map.of_pairs([(copy mention_id, :keep)]))
+  state
+}
+
+// Records Olga's keep, publishes these texts, and says whether it has lapsed.
+fn has_lapsed(saved: State, later_texts: [Str] = []) -> Bool {
+  var state = copy saved
+  now = credit_start - 1ms
+  expect keeps.unrecorded(state, now) == [("r", "rates")]
+  waiting = site.calendar(state, now)
+  keeps.record_saved(edit state, waiting, "r", "rates")
+  expect keeps.unrecorded(state, now) == []
+  for text in later_texts { site.publish(edit state, now, "rates", Edition(text)) }
+  keeps.for_public(state, waiting.started, "r", "rates", samples.benefit_names()).has_lapsed
+}
+
+test "a saved keep lapses like any other, and may have already" {
+  edited = abroad.replace("too", "as well")
+  expect not has_lapsed(kept_unrecorded(first_id(abroad)))
+  expect has_lapsed(kept_unrecorded(first_id(abroad)), [edited])
+  expect has_lapsed(kept_unrecorded(first_id(edited)))
+  expect not has_lapsed(kept_unrecorded(first_id(edited), draft: edited))
+  expect not has_lapsed(kept_unrecorded(first_id(edited), draft: edited), [edited])
+  expect has_lapsed(kept_unrecorded(first_id(edited), draft: edited), [abroad])
+}
+
+test "a saved keep on a link's target never lapses" {
+  // "child" is the 13th token of its paragraph.
+  state = kept_unrecorded("{first_id(abroad).cut('-').0}-12")
+  expect not has_lapsed(state) and not has_lapsed(state, ["Get Child Benefit."])
+}
+
+test "a saved keep has lapsed if a rename changed its words, even if the draft still has them" {
+  var state = kept_unrecorded(first_id(abroad), draft: abroad)
+  names = samples.plain_names("Ireland", "Eire")
+  state.renames.put("q", Rename { names, transition_days: 1, revision: 1, starts: Moment.epoch() })
+  state.renamed.put(("q", "rates"), Edition(abroad.replace("Ireland", "Eire")))
+  expect has_lapsed(state)
+}
+
+test "a waiting text that replaced a mention after its keep had lapsed is dropped" {
+  var state = kept_unrecorded(first_id(abroad.replace("too", "as well")))
+  state.renamed.put(("r", "rates"), Edition(abroad.replace("Child Benefit", "Early Years Support")))
+  waiting = site.calendar(state, credit_start - 1ms)
+  keeps.record_saved(edit state, waiting, "r", "rates")
+  expect site.unapproved(state, waiting) == [("r", "rates")]
+  site.remake(edit state, waiting.now, "rates")
+  expect site.edition(state, site.scheduled(state), "rates")?.text == abroad
 }
