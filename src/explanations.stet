@@ -183,6 +183,8 @@ data Span { start: Size, end: Size }
 
 // Where the phrase is written, whatever its capitals.
 fn spans_of(phrase: [Text], tokens: [Token]) -> List<Span> {
+  claim every span in result { span.start < span.end }
+
   var spans = List<Span>()
   for start, token in tokens {
     if token.key == phrase[0] and phrases.end_despite_emphasis(tokens, start, phrase) is some(end) {

@@ -31,6 +31,14 @@ spec fn covers_names_at(locked: [Bool], tokens: [Token], start: Int, protected: 
   }
 }
 
+pub spec fn is_inside(tokens: [Token], at: Int, names: [Phrase]) -> Bool {
+  any start in 0..tokens.size {
+    any phrase in names {
+      is_written_at(tokens, start, phrase) and start <= at < start + phrase.size
+    }
+  }
+}
+
 pub fn occurs_at(tokens: [Token], start: Size, phrase: [Text]) -> Bool {
   claim result == is_written_at(tokens, start, phrase)
 

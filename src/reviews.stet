@@ -151,6 +151,13 @@ pub fn review(text: Str, target: Target, choices: Choices, kept: Kept = Kept {})
     }
   }
 
+  // Nor is a mention that starts inside an earlier rename's longer name.
+  claim every finding in result.findings {
+    if is_approved(finding) and finding.choice is none {
+      not phrases.is_inside(result.script.tokens, finding.mention.start, target.earlier)
+    }
+  }
+
   claim phrases.covers(result.locked, result.script.tokens, target.protected)
   claim if target.names.changes_number() {
     every finding in result.findings {
@@ -171,6 +178,11 @@ pub fn review(text: Str, target: Target, choices: Choices, kept: Kept = Kept {})
     invariant findings.size == index and every at in 0..index {
       findings[at].end() <= findings[index - 1].end()
         and (index == found.size or findings[at].end() <= found[index].start)
+    }
+
+    invariant every at in 0..index { findings[at].id == ids[at] }
+    invariant every finding in findings {
+      if has_lapsed and is_approved(finding) { finding.choice is not none }
     }
 
     var mention = copy each_found, repair: Repair? = none
@@ -199,6 +211,7 @@ pub fn review(text: Str, target: Target, choices: Choices, kept: Kept = Kept {})
     findings.push(Finding { id: ids[index], mention, repair, choice: choices.get(ids[index]) })
   }
 
+  prove findings.map(finding => finding.id) == ids
   Review { script, locked, findings }
 }
 
@@ -235,6 +248,8 @@ fn end_of_free(locked: [Bool], end: Size, ceiling: Size) -> Size {
 // A decision is about particular words. So a mention's id is made from the two names, its block and
 // the heading above it, and the decision lasts just as long as none of those is edited.
 fn ids_at(script: Script, starts: [Size], names: Names) -> List<Text> {
+  claim result.size == starts.size
+
   names_digest = digest_of(names)
   var ids = List<Text>(), heading_digest = "", start = 0
   while ids.size < starts.size {
