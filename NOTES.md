@@ -3,24 +3,6 @@
 ## Open questions about the spec
 - **What's the possessive of an abbreviation's plural?** An abbreviation takes "'s", but we took that
   to mean its singular. So "two CBs' rates" becomes "two EYSs' rates", and not "two EYSs's rates".
-- **Which stages are there?** We chose two: the transition, which has the new name and an
-  explanation, and what follows it, which has the new name alone. The publisher chooses the start,
-  and the editors' period sets the end. All pages switch at the same moment.
-- **Does the check of a later draft warn or refuse?** It refuses to publish, and suggests a text.
-- **Can several renames be under way?** Their transitions may overlap, but only one may be waiting
-  to start, since the next would have to be reviewed against text that might still be called off.
-- **Is a mention in a safe place if punctuation is in the way?** We chose no, so a change of number
-  waits for the owner in "for **Tax Credits**", "- Tax Credits." and "add-on Tax Credits". A numbered
-  line isn't a list item.
-- **What about a rename that an earlier release scheduled, with fewer doubts or protections?** If it
-  has started, its pages stay as they are, for their owners to correct. If it's still waiting, it keeps
-  its start, since only a publisher may call it off, and the server makes any out-of-date text again
-  as it starts up. But where that text changed a mention that's now unsettled, the document stays
-  wholly unchanged unless its owner settles it in time. After the start its mentions count as kept,
-  although nobody chose that. The alternative is to call the rename off.
-- **Is a name a mention if a link begins or ends inside it?** Today "Child [Benefit](/b)" isn't one,
-  since "[Your child](/a) [Benefit rates](/b)" isn't. So it's neither renamed nor held up in a later
-  draft. The alternative is to make its owner reword it.
 
 ## Rules that must always hold
 1. A quotation or a historical passage that I marked stays exactly as I wrote it.
@@ -40,8 +22,22 @@
 10. A mention that I chose to keep is never replaced unless I choose that later.
 
 ## Other rules
+- There are two stages: the transition, which has the new name and an explanation, and what follows
+  it, which has the new name alone. The publisher chooses the start, and the editors' period sets the
+  end. All pages switch at the same moment.
+- Transitions may overlap, but only one rename may be waiting to start.
+- The check of a later draft refuses to publish it, and suggests a text.
+- A mention isn't in a safe place if punctuation is in the way, so a change of number waits for the
+  owner in "for **Tax Credits**", "- Tax Credits." and "add-on Tax Credits". A numbered line isn't a
+  list item.
+- A rename that an earlier release scheduled keeps its start. If it has started, its pages stay as
+  they are. If it's still waiting, the server makes any out-of-date text again as it starts up. Where
+  that text changed a mention that's now unsettled, the document stays wholly unchanged unless its
+  owner settles it in time, and after the start its mentions count as kept.
+- A name isn't a mention if a link begins or ends inside it.
 - A name matches whole words, whatever its capitals, spacing, line wrapping or style of apostrophe.
-  An abbreviation needs its capitals. Nothing inside a web address is a mention, or a use of the new name.
+  An abbreviation needs its capitals. Nothing inside a web address is a mention, or a use of the
+  new name.
 - A link's target is a web address. It runs to the bracket that closes it, but a space inside the
   address ends it sooner, unless that's between "<" and ">".
 - A mention with emphasis or an invisible character between its words is `other_spelling`. If it's
@@ -104,9 +100,10 @@
   since it did.
 - A search by an old name works for good, and names its replacement once the rename has started.
   A name's plural counts as the name, and so does its spelling without an apostrophe. "A", "an" or
-  "the" just before a name is ignored, and so is "'s" after it. Pages whose titles match come first. The search follows a later
-  rename whose full old name is the new name or a part of it. If they overlap in another way, the
-  first name finds a page that both changed only until its next draft is published.
+  "the" just before a name is ignored, and so is "'s" after it. Pages whose titles match come first.
+  The search follows a later rename whose full old name is the new name or a part of it. If they
+  overlap in another way, the first name finds a page that both changed only until its next draft is
+  published.
 - Only a document's current text and draft can be read. There's no history of revisions.
 - An admin can't change their own role. Members aren't deleted, but can be made visitors.
 - The limits are 2,000 documents of 50,000 bytes, before and after renaming; 10 includes on a page,

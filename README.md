@@ -41,6 +41,9 @@ paragraph that's just `[include slug]` brings in shared text. Pages are sent wit
 front end to style and escape. Emphasis with `*` or `_`, and links like `[Rates](/rates)`, are plain
 text that a rename looks past. A link's target is a web address, so nothing in it is a mention.
 
+A name that a link splits, as in "Child [Benefit](/b)", isn't found, since it can't be told from
+"[Your child](/a) [Benefit rates](/b)". So it's neither renamed nor held up in a later draft.
+
 ## Routes
 
 Each role includes those before it: `visitor`, `owner`, `editor`, `publisher` and `admin`. Staff are
