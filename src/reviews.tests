@@ -234,6 +234,15 @@ test "no choice changes where a link leads, and its target changes nothing else"
   }
 }
 
+test "an article that's added doesn't come between a link's address and its title" {
+  var names = benefit_names()
+  names.new_name.takes_the = true
+  for address in ["/cb", "/cb_(old)"] {
+    expect rewrite_all("See [rates]({address} \"Child Benefit\").", :replace, names)
+      == "See [rates]({address} \"the Early Years Support\")."
+  }
+}
+
 test "a name that's only like a protected one is still replaced" {
   names = Names {
     ..plain_names("Tax Credits", "Top Ups"),
