@@ -255,7 +255,10 @@ fn added_the(
 
   starts_sentence = places[lead].starts_sentence
   begins_phrase = starts_sentence or is_boundary(last_key) or english.leading_verbs.has(last_key)
-  is_bracketed = lead < mention.start and tokens[lead].key == "("
+
+  // It goes inside a bracket, or the title of a link, as in [Rates](/rates "the Family Grant").
+  is_title = places[lead].in_brackets and before(tokens, lead)?.in_link_target == true
+  is_bracketed = lead < mention.start and (tokens[lead].key == "(" or is_title)
   start = if is_bracketed { lead + 1 } else { lead }
   ArticleChange {
     start,
