@@ -217,7 +217,7 @@ pub fn review(text: Str, target: Target, choices: Choices, kept: Kept = Kept {})
 
 // The ids of all of a text's mentions. A mention keeps its id while it's marked or protected.
 pub fn ids_in(text: Str, names: Names) -> List<Text> {
-  review(text, Target(names), Choices()).findings.map(it => it.id)
+  review(text, Target(Names { ..names, protected_names: [] }), Choices()).findings.map(it => it.id)
 }
 
 // The ids of the mentions that a text's owner may decide about.
