@@ -108,7 +108,7 @@ state. They take the store's word for its tables, and say nothing of a request t
 | 1. Marked passages | A rewrite keeps each passage byte for byte, with its marks, in its own place. Each passage of a page's current text, or of its shared text, is in the text that the public reads. Passages are defined by their bytes, so this covers the parser too | That a rewrite leaves well-formed marks |
 | 2. Protected names | Where a text's words match a name that the editors listed, a rewrite keeps those bytes | Where words begin and end, and which spellings match, such as a plural, or one with emphasis or a link inside it |
 | 3. One explanation | A page is its text, with its shared text in place, plus at most one explanation for each rename that's in transition, and nothing for any other. If a marked explanation was found, it has none added. Otherwise it has that one if the rename rewrote the page or its shared text, and it's never inside a marked passage. No text in which an unmarked explanation was found is renamed, or published once the rename has started | Finding an author's explanation, marked or not. Choosing the place. Explaining a page that has had a later draft, which goes by its use of the new name |
-| 4. Doubtful mentions | A rewrite replaces the mentions that are plain and weren't kept, or were approved, and changes nothing else but unprotected words next to them. No mention that starts inside a longer name from an earlier rename is replaced unasked. A rename's plan is refused while any published document has an unsettled mention, and its texts are those rewrites. No route saves a decision for anyone but the document's owner | Finding and classifying mentions, and wording their replacements. That those words are only articles and possessives. Tying a decision to its paragraph. Listing the earlier renames' names, and refusing an overlap. That scheduling saves just its plan, and only if the site hasn't changed meanwhile |
+| 4. Doubtful mentions | A rewrite replaces the mentions that are plain and weren't kept, or were approved, and changes nothing else but unprotected words next to them. Given the earlier renames' longer names, it replaces no mention that starts inside one unasked. A rename's plan is refused while any published document has an unsettled mention, and its texts are those rewrites. No route saves a decision for anyone but the document's owner | Finding and classifying mentions, and wording their replacements. That those words are only articles and possessives. Tying a decision to its paragraph. Listing those longer names, matching them past formatting, and refusing an overlap. That scheduling saves just its plan, and only if the site hasn't changed meanwhile |
 | 5. Secrets | No page, missing page or search result, including its count and order, depends on a draft, a decision or a rename that hasn't started. A rename doesn't count as started before its time, its stages only advance as time does, and no route changes it afterward | That the two public routes send just those results, and that the other routes tell the public nothing. Nothing checks how long a reply takes |
 | 6. Later drafts | No route publishes a text unless, for each rename that has started, every mention that's found is marked, protected or kept. The same goes for undoing a rename's rewrite. It's kept only if its owner said so, or it has the id of one in the public text | Finding mentions and giving them ids. Which names a later rename protects. That a good draft is accepted |
 | 7. Search | A search for just the old name or its abbreviation lists each page that the rename rewrote, even through shared text, and each whose own text has the new name's words | Splitting a text or a query into words. Longer queries, articles, plurals, a later draft of shared text, chains of renames, ranking, paging and leaving other pages out |
@@ -120,8 +120,8 @@ It's also proved that no route publishes a page that includes anything but publi
 removes a text that a page includes. src/passages.stet defines a marked passage, and src/privacy.stet
 says what counts as a secret. Its proof compares two sites at the same time on the service's clock.
 
-The rules about roles, such as that only a publisher schedules, the limits on documents and renames,
-and that a keep's lapse is never forgotten aren't proved. They're checked as each change is saved.
+Some rules aren't proved, but are checked as each change is saved: those about roles, such as that only
+a publisher schedules, the limits on documents and renames, and that a recorded lapse is remembered.
 
 The tests of the whole server include:
 - A plain model (src/model.tests), which has to agree with every page, explanation and search while
@@ -136,6 +136,7 @@ Other tests put emphasis, links and invisible characters around each run of word
 check its protected names, classes, articles and explanation.
 
 If an earlier release scheduled the waiting rename, it's proved that the check at startup finds each
-saved text that differs from this release's rewrite. Making those again is only tested, on examples.
+saved text that differs from this release's rewrite. Making those again is only tested, on examples,
+and so is recording the keeps that an earlier release saved.
 
 The classes and the grammar are rules of thumb for English, so read the preview.

@@ -135,7 +135,7 @@ pub type Review {
     every at in 0..later { @findings[at].end() <= reach(@findings[later]) }
   }
 
-// `kept` is for a rename that hasn't started, and comes from the module keeps.
+// A rename that hasn't started needs `kept`, from src/keeps.stet, to notice a keep that has lapsed.
 pub fn review(text: Str, target: Target, choices: Choices, kept: Kept = Kept {}) -> Review {
   from text
   claim result.script.source == text
