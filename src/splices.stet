@@ -29,8 +29,9 @@ pub fn apply(source: Str, splices: [Splice]) -> Text {
 
   var text = "", done = 0
   for at, splice in splices {
-    // `text` is what the earlier splices make of the source's first `done` bytes.
     invariant done == if at == 0 { 0 } else { splices[at - 1].end }
+
+    // `text` is what the earlier splices make of the source's first `done` bytes.
     invariant every size in done..source.size + 1 {
       spliced(source, size, splices[..at]) == text.bytes + source.bytes[done..size]
     }
