@@ -358,7 +358,11 @@ fn link_target_size(text: Str) -> Int {
   }
 
   closing = text.skip(size, " ")
-  if open > 0 and text.get(closing) == ')' { closing + 1 } else { size }
+  if open == 0 or text.get(closing) == '"' { return size }
+  if text.get(closing) == ')' { return closing + 1 }
+
+  // A bracket with a space after it, and then several words, is more likely an aside.
+  if text.starts_with("( ") { 1 } else { size }
 }
 
 spec fn has_no_bracket(text: [u8], start: Int, end: Int) -> Bool {

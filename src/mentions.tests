@@ -135,6 +135,7 @@ test "emphasis or a link around a mention doesn't hide a doubt" {
 test "a link's words may be a mention, but its target isn't one" {
   expect classes("Get [Child Benefit](CB).") == [:current]
   expect classes("See [this](/a)(CB), [that](<CB or Child Benefit.") == [:current, :current]
+  expect classes("See [1]( Child Benefit is paid ), or [this]( /CB \"rates\").") == [:current]
 }
 
 // The name's space doesn't break, so the formatting goes around it, and never between its words.
