@@ -1,8 +1,12 @@
 # Notes
 
 ## Open questions about the spec
-- **What's the possessive of an abbreviation's plural?** An abbreviation takes "'s", but we took that
-  to mean its singular. So "two CBs' rates" becomes "two EYSs' rates", and not "two EYSs's rates".
+- **Does taking marks off a paragraph make its wording lapse?** A keep wouldn't lapse, and the text
+  wouldn't be refused. But the wording would put the marks back, and so undo an edit. We made it lapse.
+  A change of spacing or line wrapping alone doesn't, since that's still the same paragraph.
+- **Does a later keep overrule a wording that only a draft has?** The ticket lets only a choice in the
+  same paragraph withdraw one. But the draft's paragraph may be the kept one, edited, so rule 10 has it
+  withdrawn where an approval would be.
 
 ## Rules that must always hold
 1. A quotation or a historical passage that I marked stays exactly as I wrote it.
@@ -12,7 +16,8 @@
    transition, the service adds none.
 4. A doubtful mention changes only if the owner of its text said so, and no rename is scheduled
    while one is unsettled.
-5. The public sees no draft, and nothing of a rename before the time that a publisher chose.
+5. The public sees no draft, and nothing of a rename or a wording before the time that a publisher
+   chose.
 6. Once a rename has started, a later draft can't bring the old name back unless its owner chooses
    to keep it.
 7. Someone who searches for the old name still finds the renamed pages.
@@ -20,6 +25,9 @@
    changes only if its owner says so.
 9. A rename never changes where a link leads.
 10. A mention that I chose to keep is never replaced unless I choose that later.
+11. A wording only ever takes the place of the very paragraph that I wrote it for, so it never undoes
+    anyone's later edit.
+12. No wording loses or alters a marked passage, a protected name or a link's target.
 
 ## Other rules
 - There are two stages: the transition, which has the new name and an explanation, and what follows
@@ -53,9 +61,10 @@
 - A "the" that has to go, but is inside formatting that the name isn't, as in "**Claim the** Family
   Grant", is `unclear_article`. Replacing leaves it in, so its owner may want to reword it.
 - Replacing a mention repairs its possessive, even past emphasis or a link. A plural full name that
-  ends in "s" takes the apostrophe alone. Any other name, or an abbreviation, takes the apostrophe and
-  "s". The apostrophe keeps its style. A bare one is a possessive only after an "s", and outside
-  quotation marks. One that's marked or protected stays as it is.
+  ends in "s" takes the apostrophe alone, and so does an abbreviation's plural, as in "two EYSs'
+  rates". Any other name or abbreviation takes the apostrophe and "s". The apostrophe keeps its style.
+  A bare one is a possessive only after an "s", and outside quotation marks. One that's marked or
+  protected stays as it is.
 - A line that starts with ">" counts as being in quotation marks, and so does the rest of its paragraph.
 - A mention that only partly overlaps a protected name is protected too. So is one inside the new
   name, or inside a name that a later rename brought in.
@@ -70,8 +79,23 @@
 - A keep that an earlier release saved has lapsed if neither the public text nor the draft has its
   words. One on a link's target doesn't count as lapsed, provided that its paragraph was still there at
   the upgrade.
-- A keep overrules its owner's earlier approvals in a draft that lacks the kept words. In a document
-  that has had a keep, an approval doesn't come back with its words once they've been unpublished.
+- A keep overrules its owner's earlier approvals and wordings in a draft that lacks the kept words. In
+  a document that has had a keep or a wording, an approval doesn't come back with its words once
+  they've been unpublished.
+- Until a rename starts, a document's owner may give a paragraph, a heading or an item its own wording,
+  which replaces it exactly. Its "# " or "- " stays, and so do the spaces around it.
+- Paragraphs that share decisions share a wording, even if their marks differ or one is in the draft.
+  So it's refused unless it suits them all. The public text or the draft is left out of that if none of
+  the paragraph's mentions can change there.
+- A wording has to have the names that its own rename protects, and each link's address. A link's words
+  and title may change. It can't end in half of an include, or in a line that's just "#", "-" or "*".
+- A wording may use its rename's new name, even if that's a started rename's old one.
+- A wording lapses when a keep would, when it would now be refused, or when marks are taken off its
+  paragraph. It's then gone for good, and counts as a lapsed keep. Withdrawing one isn't a lapse.
+- A wording that's the same as its paragraph settles the mentions, but doesn't change the page.
+- Once a rename has started, the choices that a wording had replaced no longer count. A page that a
+  wording left with neither name is explained, and found by the old name, until that text's next draft
+  is published.
 - An include can't have a mark inside it.
 - Shared text has its own owner, whose decisions apply to every page that includes it.
 - The first suitable place is the first use of the full new name that's outside headings, brackets,
