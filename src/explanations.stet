@@ -4,7 +4,7 @@
 // is in place, so it appears once however the page is made up, and is gone when the transition is.
 // An author's own can be on a page only if it's marked, and then the service adds none.
 import ./english
-import ./markup { Script, Token }
+import ./markup { Script, Span, Token }
 import ./mentions
 import ./names { Name, Names }
 import ./passages
@@ -178,8 +178,6 @@ fn longer_names(inner: Name, transition: Transition) -> (List<Phrase>, List<Phra
     .filter(phrase => not phrases.contains(own[0], phrase))
   (spellings, longer.filter_map(name => mentions.capitalized_plural(name, inner)))
 }
-
-data Span { start: Size, end: Size }
 
 // Where the phrase is written, whatever its capitals.
 fn spans_of(phrase: [Text], tokens: [Token]) -> List<Span> {

@@ -246,6 +246,23 @@ test "mentions are classified, and only their owner settles the doubtful ones" w
   })
 }
 
+test "a mention is listed with its whole paragraph, in the public text or a draft" with scenarios {
+  long =
+    "[quote]Yes[/quote], get  any\nchild benefit. {"It helps. ".repeat(9)}[history]CB[/history]"
+  with_team(team => {
+    team.add("rates", "# About CB\n{long}\n- Child Benefit\n")
+    rename = team.propose()
+    found = team.olga.get("{rename}/documents/rates")
+    expect List.filled_by(4, at => found.text_at("mentions.{at}.paragraph"))
+      == ["About CB", long, long, "Child Benefit"]
+
+    team.rename("Old Fund", "Fresh Gift")
+    _ = team.redraft("rates", "Hello.\n- Get Old Fund.")
+    expect team.olga.get("/documents/rates/check").text_at("problems.0.mention.paragraph")
+      == "Get Old Fund."
+  })
+}
+
 test "a decision lasts until its paragraph or the new name changes" with scenarios {
   with_team(team => {
     team.add("rates", "Any child benefit.\n\nOne")

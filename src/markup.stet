@@ -160,6 +160,28 @@ pub proof fn passages_are_contained(script: Script, changes: [Splice], passage: 
   }
 }
 
+pub data Span { start: Size, end: Size }
+
+// The bytes of each marked passage that isn't inside another, with its marks.
+pub fn marked_spans(source: [u8]) -> List<Span> {
+  var spans = List<Span>(), open = 0
+  for at, byte in source {
+    if byte == '[' and passage_mark(source[at + 1..]) is not none {
+      if open == 0 { spans.push(Span { start: at, end: source.size }) }
+      open += 1
+    } else if byte == ']' and ends_with_closing_mark(source[..at + 1]) {
+      open -= 1
+      if open == 0 { spans[spans.size - 1].end = at + 1 }
+    }
+  }
+
+  spans
+}
+
+fn ends_with_closing_mark(text: [u8]) -> Bool {
+  text.ends_with("[/quote]") or text.ends_with("[/history]")
+}
+
 // Returns this text, ended so that no space after it can make its last word the start of an
 // include.
 pub fn sealed(text: Str) -> Text {
@@ -376,7 +398,7 @@ fn first_char(text: Str) -> (Char, Int) {
 }
 
 // The size of a heading's "## " or a bullet's "- ".
-fn block_prefix_size(line: Str) -> Int? {
+pub fn block_prefix_size(line: Str) -> Int? {
   claim if result is some(size) { has_no_bracket(line, 0, size) }
 
   size = if line[0] is '-' | '*' { 1 } else { line.skip(0, "#") }

@@ -1,6 +1,6 @@
 // Finds names among tokens. A name matches whole words, whatever their case and spacing.
 import ./english
-import ./markup { Token }
+import ./markup { Span, Token }
 
 // The keys of a name's tokens.
 pub type Phrase = List<Text>
@@ -125,13 +125,30 @@ pub fn inside(tokens: [Token], names: [Phrase], plurals: [Phrase] = []) -> List<
     }
 
     for phrase in plurals {
-      end = end_despite_formatting(tokens, start, phrase) else continue
-      if not english.is_capitalized(tokens[end - 1].text) { continue }
+      end = plural_end(tokens, start, phrase) else continue
       for at in start..end { found[at] = true }
     }
   }
 
   found
+}
+
+// The tokens of each of those names.
+pub fn occurrences(tokens: [Token], names: [Phrase], plurals: [Phrase]) -> List<Span> {
+  var spans = List<Span>()
+  for start, is_in_name in inside(tokens, names, plurals) {
+    if not is_in_name { continue }
+    var ends = names.filter_map(phrase => end_despite_formatting(tokens, start, phrase))
+    ends.extend(plurals.filter_map(phrase => plural_end(tokens, start, phrase)))
+    for end in Set.of(ends) { spans.push(Span { start, end }) }
+  }
+
+  spans
+}
+
+fn plural_end(tokens: [Token], start: Size, phrase: [Text]) -> Size? {
+  end = try end_despite_formatting(tokens, start, phrase)
+  if english.is_capitalized(tokens[end - 1].text) { end } else { none }
 }
 
 fn keys_at(offset: Size, names: [Phrase], plurals: [Phrase]) -> Set<Text> {

@@ -10,6 +10,7 @@ import ./passages
 import ./phrases
 import ./splices { moved, Splice }
 import ./surroundings
+import ./wordings { Layout }
 
 // What a text's owner can decide about a mention.
 pub type Choice = replace | replace_name_only | keep
@@ -223,6 +224,14 @@ pub fn ids_in(text: Str, names: Names) -> List<Text> {
 // The ids of the mentions that a text's owner may decide about.
 pub fn decidable_ids(text: Str, target: Target) -> List<Text> {
   review(text, target, Choices()).findings.filter(it => it.repair is not none).map(it => it.id)
+}
+
+// What to try a wording against.
+pub fn layout(text: Str, target: Target) -> Layout {
+  from text
+
+  Review { script, findings, .. } = review(text, target, Choices())
+  Layout(text, script.tokens, findings.map(it => it.mention), findings.map(it => it.id))
 }
 
 // The start of the run of unlocked tokens before `start`, going back no further than `floor`.

@@ -10,6 +10,7 @@ import ./drafts
 import ./keeps
 import ./mentions { Class, Target }
 import ./pages { Page }
+import ./paragraphs { Paragraph }
 import ./reviews { Choice, Choices, Finding, Outcome, Review }
 import ./roles { Staff }
 import ./site { Calendar }
@@ -81,11 +82,12 @@ pub data MentionView is Json {
   text: Text,
   replacement: Text?,
   context: Text,
+  paragraph: Text,
 }
 
 const context_tokens = 10
 
-pub fn mention_view(review: Review, finding: Finding) -> MentionView {
+pub fn mention_view(review: Review, all: [Paragraph], finding: Finding) -> MentionView {
   (script, mention) = (review.script, finding.mention)
   change = if finding.choice is :replace_name_only {
     finding.repair?.name_only
@@ -104,6 +106,7 @@ pub fn mention_view(review: Review, finding: Finding) -> MentionView {
       max(mention.start - context_tokens, 0),
       min(mention.end + context_tokens, script.tokens.size),
     ),
+    paragraph: paragraphs.around(all, script.tokens[mention.start]).text_in(script.source),
   }
 }
 
@@ -116,7 +119,8 @@ fn list_mentions(_: Staff, request: Request, id: Str, slug: Str) -> Mentions {
     target = site.target(state, calendar, id)
     edition = error.found(site.edition(state, calendar.started, slug))
     review = public_review(state, calendar, id, slug, target, edition.text)
-    Mentions { mentions: review.findings.map(finding => mention_view(review, finding)) }
+    all = paragraphs.of(edition.text)
+    Mentions { mentions: review.findings.map(finding => mention_view(review, all, finding)) }
   })
 }
 
@@ -162,9 +166,10 @@ fn check_draft(_: Staff, request: Request, slug: Str) -> DraftCheck {
     document = state.document(slug)
     draft = document.draft else fail error.conflict("there's no draft", code: "no_draft")
     calendar = site.calendar(state, now)
+    all = paragraphs.of(draft)
     var problems = List<Problem>()
     drafts.each_problem(state, calendar, slug, draft, (rename, review, finding) => {
-      problems.push(Problem { rename, mention: mention_view(review, finding) })
+      problems.push(Problem { rename, mention: mention_view(review, all, finding) })
     })
 
     DraftCheck {

@@ -1,0 +1,136 @@
+// Decides whether an owner's own text may take the place of a paragraph.
+import unicode
+import ./markup { Script, Span, Token }
+import ./mentions { Mention, Target }
+import ./paragraphs { Paragraph }
+import ./phrases
+import ./surroundings
+
+// `paragraph` is the part that its mentions' ids have in common.
+pub data Wording { paragraph: Text, text: Text, keeps_old_names: Bool = false }
+
+pub fn paragraph_of(mention_id: Str) -> Text { mention_id.cut('-').0 }
+
+// A wording gets the first of these that applies.
+pub table Refusal | advice: Literal {
+  not_decidable   | "the mention isn't open to a wording, or a marked passage crosses its paragraph"
+  bad_markup      | "a wording has to be one well-formed paragraph of the same kind, with no include"
+  must_stay       | "a wording has to keep each marked passage, protected name and link's target"
+  old_wording     | "the wording still has an old name"
+}
+
+// The paragraphs of one text that share their decisions. They have the same words, but their marks,
+// spacing and kinds may differ. `is_open` says whether any of their mentions can change.
+data Twins { paragraphs: List<Paragraph> = [], is_open: Bool = false }
+
+// A text's paragraphs that have mentions.
+pub type Layout { source: Str, passages: List<Span>, twins: Map<Text, Twins> }
+
+pub fn Layout.new(source: Str, tokens: [Token], found: [Mention], ids: [Text]) -> Layout {
+  from source
+
+  all = paragraphs.of(source)
+  var twins = Map<Text, Twins>()
+  for index, mention in found {
+    paragraph = paragraphs.around(all, tokens[mention.start])
+    edit group = twins.get_or_insert(paragraph_of(ids[index]), Twins {})
+    if mention.class.handling is not :never_changed { group.is_open = true }
+    if group.paragraphs.last() != paragraph { group.paragraphs.push(paragraph) }
+  }
+
+  Layout { source, passages: markup.marked_spans(source), twins }
+}
+
+// Says why this wording can't take the place of its paragraphs here, if it can't.
+pub fn Layout.refusal(self, wording: Wording, target: Target) -> Refusal? {
+  twins = @twins.get(wording.paragraph) else return :not_decidable
+  if not twins.is_open or twins.paragraphs.any(it => @is_crossed(it)) { return :not_decidable }
+
+  distinct = Map.of(twins.paragraphs, it => (@source[it.opening..it.end], it)).values()
+  if not distinct.all(it => @stays_one_paragraph(it, wording.text)) { return :bad_markup }
+
+  given = fixed_parts(wording.text, target)
+  if not distinct.all(it => has_all(given, fixed_parts(it.text_in(@source), target)))
+      or not twins.paragraphs.all(it => @keeps_passages(it, wording.text)) {
+    return :must_stay
+  }
+
+  if wording.has_old_wording(target) { :old_wording } else { none }
+}
+
+// Whether a marked passage runs into it or out of it.
+fn Layout.is_crossed(self, paragraph: Paragraph) -> Bool {
+  @passages.any(it => it.start < paragraph.start < it.end or it.start < paragraph.end < it.end)
+}
+
+fn Layout.stays_one_paragraph(self, paragraph: Paragraph, text: Str) -> Bool {
+  // A space may follow it, which would complete a prefix or an include.
+  whole = "{@source[paragraph.opening..paragraph.start]}{text} "
+  script = markup.parse(whole) catch _ { return false }
+  [only] = paragraphs.of(whole) else return false
+  only.kind == paragraph.kind
+    and only.text_in(whole) == unicode.trim(text)
+    and script.includes().is_empty()
+}
+
+fn Layout.keeps_passages(self, paragraph: Paragraph, text: Str) -> Bool {
+  @passages.all(span => {
+    passage = @source[span.start..span.end]
+    span.end <= paragraph.start
+      or paragraph.end <= span.start
+      or text.count(passage) >= paragraph.text_in(@source).count(passage)
+  })
+}
+
+// A paragraph's text reads the same by itself once it has a prefix, even if it starts with one.
+fn as_item(text: Str) -> Text { "- {text}" }
+
+type Part = protected_name(Text) | link_target(Text)
+
+// What a paragraph has that must stay, apart from its marked passages.
+fn fixed_parts(text: Str, target: Target) -> List<Part> {
+  item = as_item(text)
+  tokens = markup.reparse(item).tokens
+  var parts = List<Part>()
+  for Span { start, end } in phrases.occurrences(tokens, target.protected, target.plurals) {
+    parts.push(:protected_name(item[tokens[start].start..tokens[end - 1].end()]))
+  }
+
+  for run in tokens.chunks_by(token => token.in_link_target) {
+    // A bracket by itself opens an aside.
+    if run[0].in_link_target and run.size > 1 { parts.push(:link_target(link_target(item, run))) }
+  }
+
+  parts
+}
+
+// A title may come or go, so a target that has one is given the bracket that follows that.
+fn link_target(source: Str, tokens: [Token]) -> Text {
+  end = tokens[tokens.size - 1].end()
+  written = source[tokens[0].start..end]
+  has_title =
+    written.count("(") > written.count(")") and source[end..].trim_start().starts_with("\"")
+  if has_title { "{written})" } else { written }
+}
+
+// Whether `whole` has each of these, at least as often.
+fn has_all<T: Key + Copy>(whole: [T], wanted: [T]) -> Bool {
+  var spare = Map<T, Int>()
+  for item in whole { spare.get_or_insert(item, 0) += 1 }
+  for item in wanted { spare.get_or_insert(item, 0) -= 1 }
+  spare.all((_, count) => count >= 0)
+}
+
+// Whether it has a mention of this rename's old name that it mayn't have.
+pub fn Wording.has_old_wording(self, target: Target) -> Bool {
+  item = as_item(@text)
+  tokens = markup.reparse(item).tokens
+  locked = phrases.locks(tokens, target.protected, target.plurals)
+  mentions.find(tokens, locked, surroundings.places(tokens), target).any(mention => {
+    match mention.class.handling {
+      :never_changed => false
+      :to_reword => true
+      :replaced | :doubtful => not @keeps_old_names
+    }
+  })
+}
