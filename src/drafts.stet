@@ -10,10 +10,10 @@ import ./state { EditionIndexes, max_text_bytes, State }
 // Until a rename starts, the old name is still the right one, and the service will replace it. From
 // then on the draft itself has to change.
 table holds_up(outcome: Outcome, has_started: Bool) -> Bool {
-  :kept                       | _     => false
-  :unsettled                  | _     => true
-  :replaced or :name_replaced | true  => true
-  :replaced or :name_replaced | false => false
+  :kept                                    | _     => false
+  :unsettled                               | _     => true
+  :replaced or :name_replaced or :reworded | true  => true
+  :replaced or :name_replaced or :reworded | false => false
 }
 
 // Calls `report` with each mention that keeps this draft from being published, and its rename's id.

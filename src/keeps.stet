@@ -26,7 +26,11 @@ pub data Keeps {
 fn Keeps.of_both(self) -> Kept {
   var counts = copy @public.counts
   for id, count in @draft.counts { counts[id] = count }
-  Kept { counts, has_lapsed: @public.has_lapsed or @draft.has_lapsed }
+  Kept {
+    counts,
+    has_lapsed: @public.has_lapsed or @draft.has_lapsed,
+    wordings: @draft.wordings + @public.wordings,
+  }
 }
 
 // A document's keeps once the `earlier` renames have been made. None matters after its own starts.

@@ -102,7 +102,7 @@ pub fn preview(state: State, id: Str, slug: Str, clock: Moment, is_complete: Boo
       current = site.edition(state, earlier, part) else panic("included text is published")
       kept = keeps.for_public(state, earlier, id, part, rename.names)
       review = reviews.review(current.text, target, state.choices(id, part), kept)
-      if review.changes() > 0 { trial.renamed.put((id, part), Edition(review.rewritten())) }
+      if review.changes_text() { trial.renamed.put((id, part), Edition(review.rewritten())) }
     }
   }
 

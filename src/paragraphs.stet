@@ -2,7 +2,7 @@
 //
 // A parsed block only knows its tokens. This goes by lines, so it also has the marks around them.
 import unicode
-import ./markup
+import ./markup { Token }
 
 pub type Kind = plain | heading | item
 
@@ -44,8 +44,15 @@ pub fn of(source: Str) -> List<Paragraph> {
 fn unindented(line: Str) -> Str { unicode.split_prefix_where(line, char => char.is_space()).1 }
 
 // The one that has this token.
-pub fn around(all: [Paragraph], token: markup.Token) -> Paragraph {
+pub fn around(all: [Paragraph], token: Token) -> Paragraph {
   all[all.partition_point(paragraph => paragraph.end <= token.start)]
 }
 
 pub fn Paragraph.text_in(self, source: Str) -> Str { source[@start..@end] }
+
+pub fn Paragraph.tokens_in(self, tokens: [Token]) -> [Token] {
+  from tokens
+
+  rest = tokens[tokens.partition_point(token => token.start < @start)..]
+  rest[..rest.partition_point(token => token.start < @end)]
+}

@@ -10,7 +10,7 @@ import ./passages
 import ./phrases
 import ./splices { moved, Splice }
 import ./surroundings
-import ./wordings { Layout }
+import ./wordings { Fit, Layout, Rewording, Wording }
 
 // What a text's owner can decide about a mention.
 pub type Choice = replace | replace_name_only | keep
@@ -18,8 +18,13 @@ pub type Choice = replace | replace_name_only | keep
 // By the mentions' ids.
 pub type Choices = Map<Text, Choice>
 
-// How many times a text had each kept id, since identical paragraphs share theirs.
-pub data Kept { counts: Map<Text, Int> = Map(), has_lapsed: Bool = false }
+// The decisions that mustn't lapse unnoticed. `counts` says how many times a text had each kept id,
+// since identical paragraphs share theirs. A wording that lapses counts as a keep that has.
+pub data Kept {
+  counts: Map<Text, Int> = Map(),
+  has_lapsed: Bool = false,
+  wordings: List<Wording> = [],
+}
 
 pub fn Kept.new(ids: [Text], choices: Choices) -> Kept {
   Kept { counts: tally(ids).filter((id, _) => choices.get(id) == :keep) }
@@ -42,7 +47,7 @@ fn tally(ids: [Text]) -> Map<Text, Int> {
   counts
 }
 
-pub type Outcome = kept | replaced | name_replaced | unsettled
+pub type Outcome = kept | replaced | name_replaced | reworded | unsettled
 
 table outcome_of(handling: Handling, choice: Choice?) -> Outcome {
   :never_changed | _                        => :kept
@@ -54,13 +59,24 @@ table outcome_of(handling: Handling, choice: Choice?) -> Outcome {
   :doubtful      | none                     => :unsettled
 }
 
-// `repair` is none for a mention that nobody may replace.
-pub data Finding { id: Text, mention: Mention, repair: Repair?, choice: Choice? }
+// `repair` is none for a mention that nobody may replace. `wording` is its paragraph's, and is none
+// for a mention that never changes.
+pub data Finding {
+  id: Text,
+  mention: Mention,
+  repair: Repair?,
+  choice: Choice?,
+  wording: Frozen<Text>?,
+}
 
-pub fn Finding.outcome(self) -> Outcome { outcome_of(@mention.class.handling, @choice) }
+pub fn Finding.outcome(self) -> Outcome {
+  if @wording is not none { :reworded } else { outcome_of(@mention.class.handling, @choice) }
+}
 
-// Whether a mention is one to replace: its owner said so, or it's plain and they didn't object.
+// Whether a mention is one to replace by itself: its paragraph has no wording, and its owner said
+// so, or it's plain and they didn't object.
 spec fn is_approved(finding: Finding) -> Bool {
+  if finding.wording is not none { return false }
   handling = finding.mention.class.handling
   if finding.choice is some(choice) {
     choice is not :keep and handling is :replaced | :doubtful
@@ -76,7 +92,7 @@ fn Finding.chosen_edit(self) -> read Edit? {
   match @outcome() {
     :replaced => repair.full
     :name_replaced => repair.name_only
-    :kept | :unsettled => none
+    :kept | :reworded | :unsettled => none
   }
 }
 
@@ -128,6 +144,7 @@ pub type Review {
   pub readonly script: Script,
   locked: List<Bool>,
   pub readonly findings: List<Finding>,
+  pub readonly rewordings: List<Rewording>,
 }
   claim @locked.size == @script.tokens.size
   claim every at, token in @script.tokens { token.zone is :prose or @locked[at] }
@@ -136,7 +153,8 @@ pub type Review {
     every at in 0..later { @findings[at].end() <= reach(@findings[later]) }
   }
 
-// A rename that hasn't started needs `kept`, from src/keeps.stet, to notice a keep that has lapsed.
+// A rename that hasn't started needs `kept`, from src/keeps.stet, for its wordings and to notice a
+// keep that has lapsed.
 pub fn review(text: Str, target: Target, choices: Choices, kept: Kept = Kept {}) -> Review {
   from text
   claim result.script.source == text
@@ -173,7 +191,13 @@ pub fn review(text: Str, target: Target, choices: Choices, kept: Kept = Kept {})
   places = surroundings.places(tokens)
   found = mentions.find(tokens, locked, places, target)
   ids = ids_at(script, found.map(mention => mention.start), target.names)
-  has_lapsed = kept.lapses_in(ids)
+  fit = if kept.wordings.is_empty() {
+    Fit {}
+  } else {
+    Layout(text, tokens, found, ids).fit(kept.wordings, target)
+  }
+
+  has_lapsed = kept.lapses_in(ids) or fit.has_lapsed
   var findings = List<Finding>()
   for index, each_found in found {
     invariant findings.size == index and every at in 0..index {
@@ -187,6 +211,7 @@ pub fn review(text: Str, target: Target, choices: Choices, kept: Kept = Kept {})
     }
 
     var mention = copy each_found, repair: Repair? = none
+    wording = wording_at(mention, tokens, fit.rewordings)
     if mention.class.handling is :replaced | :doubtful {
       earliest = earliest_free(locked, findings.last()?.end() else 0, mention.start)
       limit = end_of_free(locked, mention.end, found.get(index + 1)?.start else tokens.size)
@@ -202,18 +227,33 @@ pub fn review(text: Str, target: Target, choices: Choices, kept: Kept = Kept {})
         mention.class = :maybe_longer_name
       }
 
-      if mention.class is :current and has_lapsed and not choices.has(ids[index]) {
+      if mention.class is :current
+          and has_lapsed
+          and wording is none
+          and not choices.has(ids[index]) {
         mention.class = :kept_before
       }
 
       repair = proposed
     }
 
-    findings.push(Finding { id: ids[index], mention, repair, choice: choices.get(ids[index]) })
+    findings.push(Finding {
+      id: ids[index],
+      mention,
+      repair,
+      choice: choices.get(ids[index]),
+      wording,
+    })
   }
 
   prove findings.map(finding => finding.id) == ids
-  Review { script, locked, findings }
+  Review { script, locked, findings, rewordings: fit.rewordings }
+}
+
+fn wording_at(mention: Mention, tokens: [Token], rewordings: [Rewording]) -> Frozen<Text>? {
+  if mention.class.handling is :never_changed { return none }
+  (start, end) = (tokens[mention.start].start, tokens[mention.end - 1].end())
+  rewordings.first_where(it => it.start < end and start < it.end)?.text
 }
 
 // The ids of all of a text's mentions. A mention keeps its id while it's marked or protected.
@@ -309,6 +349,11 @@ pub fn Review.changes(self) -> Int {
   @count(:replaced) + @count(:name_replaced)
 }
 
+// A wording may be the same as its paragraph.
+pub fn Review.changes_text(self) -> Bool {
+  @changes() > 0 or @rewordings.any(it => it.text.value != @script.source[it.start..it.end])
+}
+
 // Whether this splice replaces this mention, in the way that its owner chose.
 spec fn carries_out(splice: Splice, finding: Finding, tokens: [Token]) -> Bool {
   repair = finding.repair else return false
@@ -357,11 +402,17 @@ pub fn Review.replacements(self) -> List<Splice> {
   made
 }
 
-// The text with its replacements made. Unsettled mentions are left as they are.
-pub fn Review.rewritten(self) -> Text {
-  claim result == splices.spliced(@script.source, @script.source.size, @replacements())
+// The replacements and the rewordings. They're apart, since a repair stays in its own paragraph.
+pub fn Review.splices(self) -> List<Splice> {
+  reworded = @rewordings.map(it => Splice { start: it.start, end: it.end, text: it.text.value })
+  splices.merged(@replacements(), reworded, @script.source.size)
+}
 
-  splices.apply(@script.source, @replacements())
+// The text with those made. Unsettled mentions are left as they are.
+pub fn Review.rewritten(self) -> Text {
+  claim result == splices.spliced(@script.source, @script.source.size, @splices())
+
+  splices.apply(@script.source, @splices())
 }
 
 // Whether these splices leave the bytes of the tokens from `start` up to `end`, in their own place.

@@ -235,7 +235,10 @@ pub fn renamed_edition(
 
   review = reviews.review(text, sought, decided, kept)
   if review.count(:unsettled) > 0 { fail Obstacle.unsettled }
-  if review.changes() == 0 { return none }
+  if not review.changes_text() { return none }
+
+  // A long wording that many paragraphs share could be too long even to build.
+  if review.rewordings.sum(it => it.text.size) > max_text_bytes { fail Obstacle.too_long }
   rewritten = review.rewritten()
   if rewritten.size > max_text_bytes { fail Obstacle.too_long }
   Edition(rewritten)

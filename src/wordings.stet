@@ -6,8 +6,21 @@ import ./paragraphs { Paragraph }
 import ./phrases
 import ./surroundings
 
-// `paragraph` is the part that its mentions' ids have in common.
-pub data Wording { paragraph: Text, text: Text, keeps_old_names: Bool = false }
+pub data Wording {
+  paragraph: Text,  // The part that its mentions' ids have in common.
+  text: Text,
+  keeps_old_names: Bool = false,
+  written_for: Basis = Basis {},
+}
+
+// What an id doesn't say of the paragraphs that share it: how many there are, and which of their
+// tokens are marked, counting from the start of each.
+pub data Basis { copies: Int = 0, marked: List<Size> = [] }
+
+// Otherwise one of them has been edited, or has had marks taken off that a wording would put back.
+fn Basis.is_still_in(self, now: Basis) -> Bool {
+  @copies <= now.copies and has_all(now.marked, @marked)
+}
 
 pub fn paragraph_of(mention_id: Str) -> Text { mention_id.cut('-').0 }
 
@@ -21,7 +34,7 @@ pub table Refusal | advice: Literal {
 
 // The paragraphs of one text that share their decisions. They have the same words, but their marks,
 // spacing and kinds may differ. `is_open` says whether any of their mentions can change.
-data Twins { paragraphs: List<Paragraph> = [], is_open: Bool = false }
+data Twins { paragraphs: List<Paragraph> = [], basis: Basis = Basis {}, is_open: Bool = false }
 
 // A text's paragraphs that have mentions.
 pub type Layout { source: Str, passages: List<Span>, twins: Map<Text, Twins> }
@@ -35,10 +48,47 @@ pub fn Layout.new(source: Str, tokens: [Token], found: [Mention], ids: [Text]) -
     paragraph = paragraphs.around(all, tokens[mention.start])
     edit group = twins.get_or_insert(paragraph_of(ids[index]), Twins {})
     if mention.class.handling is not :never_changed { group.is_open = true }
-    if group.paragraphs.last() != paragraph { group.paragraphs.push(paragraph) }
+    if group.paragraphs.last() == paragraph { continue }
+    group.paragraphs.push(paragraph)
+    group.basis.copies += 1
+    for at, token in paragraph.tokens_in(tokens) {
+      if token.zone is not :prose { group.basis.marked.push(at) }
+    }
   }
 
   Layout { source, passages: markup.marked_spans(source), twins }
+}
+
+// Puts a wording's text in place of the bytes from `start` up to `end`.
+pub data Rewording { start: Size, end: Size, text: Frozen<Text> }
+
+// What becomes of some wordings in one text. Those that are `standing` are now written for it.
+pub data Fit {
+  standing: List<Wording> = [],
+  rewordings: List<Rewording> = [],
+  has_lapsed: Bool = false,
+}
+
+// If a paragraph is listed twice, only its first wording may stand, but either may lapse.
+pub fn Layout.fit(self, wordings: [Wording], target: Target) -> Fit {
+  var fit = Fit {}, seen = Set<Text>()
+  for wording in wordings {
+    is_first = seen.add(wording.paragraph)
+    if @twins.get(wording.paragraph) is some(twins)
+        and wording.written_for.is_still_in(twins.basis)
+        and @refusal(wording, target) is none {
+      if not is_first { continue }
+      fit.standing.push(Wording { ..wording, written_for: twins.basis })
+      text = Frozen.of(copy wording.text)
+      for it in twins.paragraphs {
+        fit.rewordings.push(Rewording { start: it.start, end: it.end, text })
+      }
+    } else {
+      fit.has_lapsed = true
+    }
+  }
+
+  fit
 }
 
 // Says why this wording can't take the place of its paragraphs here, if it can't.

@@ -1,6 +1,8 @@
 import ./names { Names }
 import ./reviews
-import ./samples { Format, formattings, plain_names }
+import ./samples {
+  benefit_names, Format, formattings, marked_passages, plain_names, Stretch, text_of,
+}
 
 fn credit_target() -> Target {
   names = plain_names("Tax Credits", "Universal Credit")
@@ -120,5 +122,82 @@ test "an old name has to be marked, protected or kept, and an explanation has to
   expect refusal_of("Tax Credits", "Formerly Tax Credits", keeps_old_names: true) == :old_wording
   for text in ["Formerly [history]Tax Credits[/history]", "Tax Credits Act", "[a](/tax-credits)"] {
     expect refusal_of("Tax Credits", text) is none
+  }
+}
+
+// A wording for the paragraph of a text's first mention, as it's saved.
+fn written(source: Str, text: Str) -> List<Wording> {
+  target = credit_target()
+  paragraph = paragraph_of(reviews.ids_in(source, target.names)[0])
+  reviews.layout(source, target).fit([Wording { paragraph, text }], target).standing
+}
+
+fn reviewed(source: Str, given: [Wording]) -> reviews.Review {
+  from source
+
+  reviews.review(source, credit_target(), Map(), reviews.Kept { wordings: given })
+}
+
+test "a wording takes the place of each paragraph that shares it, with no repairs" {
+  source = "Ask about Tax Credits\r\n*  Ask about\n Tax Credits \n\nFor Tax Credits\n# a\nAsk about Tax Credits"
+  found = reviewed(source, written(source, "an  universal credit's"))
+  expect found.rewritten()
+    == "an  universal credit's\r\n*  an  universal credit's \n\nFor Universal Credit\n# a\nAsk about Universal Credit"
+  expect found.findings.map(it => it.outcome()) == [:reworded, :reworded, :replaced, :replaced]
+}
+
+test "a wording that's the same as its paragraph changes nothing" {
+  source = "Tax Credits are paid."
+  paragraph = written(source, "a")[0].paragraph
+  found = reviewed(source, [Wording { paragraph, text: source, keeps_old_names: true }])
+  expect found.count(:reworded) == 1 and not found.changes_text()
+}
+
+test "a wording outlasts an edit only if it would undo none of it" {
+  first = "Tax Credits [quote]help[/quote] a lot, and help"
+  given = written("{first}\n\n{first}", "We [quote]help[/quote] [history]a lot[/history]")
+  (edited, stands) = each(
+    (first.replace(" a ", "\n a  "), true),
+    ("- {first}", true),
+    (first.replace("a lot", "[history]a lot[/history]"), true),
+    (first.replace("and", "[history]and[/history]"), false),
+    (first.replace("quote", "history"), false),
+    ("Tax Credits help a lot, and help", false),
+    ("Tax Credits help a lot, and [quote]help[/quote]", false),
+    (first.replace("lot", "bit"), false),
+    ("# Other\n{first}", false),
+    ("Gone", false),
+  )
+
+  source = "{first}\n\n{edited}\n\nAsk about Tax Credits."
+  found = reviewed(source, given)
+  expect found.rewritten().count("We ") == if stands { 2 } else { 0 }
+  expect found.findings.last()?.mention.class == if stands { :current } else { :kept_before }
+}
+
+// A wording is made of the same scraps as the text, and may have the whole paragraph after them.
+test "no wording that stands loses a marked passage or a protected name" (
+  stretches: List<Stretch>,
+  extra: List<Stretch>,
+  has_paragraph: Bool,
+) {
+  (source, target) = (text_of(stretches), Target(benefit_names()))
+  found = reviews.review(source, target, Map())
+  given = found.findings.map(finding => {
+    paragraph = paragraphs.around(paragraphs.of(source), found.script.tokens[finding.mention.start])
+    text = "{text_of(extra)}, {if has_paragraph { paragraph.text_in(source) } else { "" }}"
+    Wording { paragraph: paragraph_of(finding.id), text, keeps_old_names: true }
+  })
+
+  choices = Map.of(found.findings, it => (it.id, reviews.Choice.replace))
+  after = reviews.review(source, target, choices, reviews.Kept { wordings: given }).rewritten()
+  _ = markup.parse(after)
+  expect paragraphs.of(after).map(it => it.kind) == paragraphs.of(source).map(it => it.kind)
+  for passage in marked_passages(source) {
+    expect after.count("[{passage}[/") >= source.count("[{passage}[/")
+  }
+
+  for name in ["Child Benefit Act ", "Scottish Child Benefit ", "Schedule A "] {
+    expect after.count(name.trim()) >= source.count(name)
   }
 }
