@@ -1,17 +1,21 @@
-// Remembers which mentions each document's owner has kept, so that no keep lapses unnoticed.
+// Remembers which mentions each document's owner has kept, and the wordings that they've given, so
+// that none lapses unnoticed.
 //
 // A decision belongs to a mention's id, which changes with its words and with the names. So a keep
 // has lapsed once a text lacks its id. Each change that can cause that is recorded here, apart from
 // the start of another rename, which saves nothing and is looked for when a row is read.
+import ./mentions { Target }
 import ./names { Names }
 import ./reviews { Choices, Kept }
 import ./site { Calendar, Scheduled }
 import ./state { State }
+import ./wordings { Layout, Wording }
 
 pub data Keeps {
   public: Kept = Kept {},
 
-  // The keeps that only the draft has. They don't affect the public text until one is published.
+  // The keeps and wordings that only the draft has. They don't affect the public text until one is
+  // published.
   draft: Kept = Kept {},
 
   // Approvals of words that are no longer published. If those came back, they could undo a later
@@ -35,7 +39,7 @@ fn Keeps.of_both(self) -> Kept {
 
 // A document's keeps once the `earlier` renames have been made. None matters after its own starts.
 fn current(state: State, earlier: [Scheduled], id: Str, slug: Str, names: Names) -> Keeps {
-  var found = state.keeps.get((id, slug)) else return Keeps {}
+  var found = state.keeps.get((id, slug)) else return Keeps { renames_seen: earlier.size }
   if earlier.any(entry => entry.id == id) { return Keeps {} }
   for entry in earlier[found.renames_seen..] {
     renamed = state.renamed.get((entry.id, slug)) else continue
@@ -44,6 +48,7 @@ fn current(state: State, earlier: [Scheduled], id: Str, slug: Str, names: Names)
     }
   }
 
+  found.renames_seen = earlier.size
   found
 }
 
@@ -102,7 +107,30 @@ pub fn record_choices(
   var after = Keeps { ..listed.keeps(choices), renames_seen: calendar.started.size }
   after.public.has_lapsed = before.public.lapses_in(listed.public)
   after.draft.has_lapsed = before.draft.lapses_in(listed.draft)
+  after.public.wordings = before.public.wordings
+  after.draft.wordings = before.draft.wordings
   state.keeps.put((id, slug), after)
+}
+
+// Saves a new wording for the public text and the draft, where they have its paragraph.
+pub fn record_wording(
+  edit state: State,
+  calendar: Calendar,
+  id: Str,
+  slug: Str,
+  wording: Wording,
+  public: Layout,
+  draft: Layout,
+  target: Target,
+) {
+  var row = current(state, calendar.started, id, slug, target.names)
+  row.public.wordings.retain(it => it.paragraph != wording.paragraph)
+  row.draft.wordings.retain(it => it.paragraph != wording.paragraph)
+  row.public.wordings.append(public.fit([wording], target).standing)
+  row.draft.wordings.append(
+    draft.fit([wording], target).standing.filter(it => not row.public.wordings.has(it))
+  )
+  state.keeps.put((id, slug), row)
 }
 
 // Call this just before a text is published.

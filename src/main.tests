@@ -227,7 +227,7 @@ test "mentions are classified, and only their owner settles the doubtful ones" w
     team.add("other", "Nothing to see")
     rename = team.propose()
     expect team.ed.get("{rename}/documents").json_at("documents")
-      == `[{"slug":"rates","owner":"olga","replaced":1,"kept":1,"unsettled":1}]`
+      == `[{"slug":"rates","owner":"olga","replaced":1,"reworded":0,"kept":1,"unsettled":1}]`
     expect team.ed.get("{rename}/documents?owner=omar").int_at("documents.size") == 0
 
     found = team.ed.get("{rename}/documents/rates")
@@ -1066,6 +1066,192 @@ test "whatever the staff do, a mention isn't replaced if its owner last chose to
   })
 }
 
+fn wording_path(rename: Str, slug: Str, mention_id: Str) -> Text {
+  "{rename}/documents/{slug}/wordings/{mention_id}"
+}
+
+fn give(by: TestClient, path: Str, text: Str, keeps_old_names: Bool = false) -> Reply {
+  body = json.object().put("text", text)
+  by.put(path, (if keeps_old_names { body.put("keep_old_names", true) } else { body }).finish())
+}
+
+// Olga gives a wording for a mention in the public text.
+fn Team.word(
+  self,
+  rename: Str,
+  slug: Str,
+  index: Int,
+  text: Str,
+  keeps_old_names: Bool = false,
+) -> Reply {
+  give(@olga, wording_path(rename, slug, @mention_id(rename, slug, index)), text, keeps_old_names)
+}
+
+fn refusal(reply: Reply) -> Text { "{reply.status()} {reply.text_at("error")}" }
+
+fn Team.outcomes(self, rename: Str, slug: Str) -> List<Text> {
+  found = @olga.get("{rename}/documents/{slug}")
+  List.filled_by(found.int_at("mentions.size"), at => found.text_at("mentions.{at}.outcome"))
+}
+
+fn credit_proposal() -> Text {
+  protecting(proposal("Tax Credits", "Universal Credit"), "Tax Credits Act")
+}
+
+const credit_explained = "Universal Credit (formerly called Tax Credits)"
+const credit_notice = "Universal Credit was formerly called Tax Credits."
+
+test "an owner's wording takes its paragraph's place at the start" with scenarios {
+  first = "Tax Credits help with living costs. They are not taxed."
+  (text, wording) = (
+    "{first}\n\nApply for Tax Credits online.",
+    "Universal Credit helps with living costs. It is not taxed.",
+  )
+  after = "{wording}\n\nApply for Universal Credit online."
+  during = "{credit_explained}{after.trim_prefix("Universal Credit")}"
+  with_team(team => {
+    team.add("costs", text)
+    rename = team.propose(credit_proposal())
+    path = wording_path(rename, "costs", team.mention_id(rename, "costs", 0))
+    expect give(team.olga, path, "A first try").status() == 204
+    expect give(team.olga, path, wording).status() == 204
+    expect refusal(give(team.ada, path, wording)) == "403 not_owner"
+    found = team.ed.get("{rename}/documents/costs")
+    expect found.text_at("mentions.0.paragraph") == first
+    expect found.text_at("mentions.0.wording") == wording
+    expect team.ed.get("{rename}/documents").json_at("documents")
+      == `[{"slug":"costs","owner":"olga","replaced":1,"reworded":1,"kept":0,"unsettled":0}]`
+    expect team.ed.get("{rename}/preview/costs").text_at("text") == during
+
+    expect team.pat.put("{rename}/schedule", in_two_days).status() == 200
+    kill()
+    start([])
+    expect public_text("costs") == text and found_slugs("helps") == []
+    wait(2 * day)
+    expect public_text("costs") == during
+    expect refusal(give(team.olga, path, wording)) == "409 started"
+    wait(day)
+    expect public_text("costs") == after
+  })
+}
+
+test "a heading's wording stays a heading" with scenarios {
+  with_team(team => {
+    team.add("what", "# What Tax Credits are\n\nAsk us.")
+    rename = team.propose(credit_proposal())
+    expect team.olga.get("{rename}/documents/what").text_at("mentions.0.paragraph")
+      == "What Tax Credits are"
+    for text in ["What it is\n\nRead on.", ""] {
+      expect refusal(team.word(rename, "what", 0, text)) == "400 bad_markup"
+    }
+
+    expect team.word(rename, "what", 0, "What Universal Credit is").status() == 204
+    expect team.pat.put("{rename}/schedule", at_once).status() == 200
+    expect public_text("what") == "# What Universal Credit is\n\n{credit_notice}\n\nAsk us."
+  })
+}
+
+test "a page that shared text's wording changes is explained and found, with neither name"
+    with scenarios {
+  with_team(team => {
+    team.add("paid", "Tax Credits are paid weekly.", kind: "shared_text")
+    team.add("payments", "# Payments\n\n[include paid]\n\n[include paid]")
+    rename = team.propose(credit_proposal())
+    expect team.word(rename, "paid", 0, "We pay you weekly.").status() == 204
+    expect team.pat.put("{rename}/schedule", at_once).status() == 200
+    expect public_text("payments")
+      == "# Payments\n\n{credit_notice}\n\nWe pay you weekly.\n\nWe pay you weekly."
+    expect found_slugs("Tax Credits") == ["payments"]
+  })
+}
+
+test "a wording has to keep a protected name, a quotation and a link's target" with scenarios {
+  rest = " set by the Tax Credits Act. She said [quote]Tax Credits help[/quote]. See [the rates](/rates)."
+  wording = "Universal Credit is{rest}"
+  with_team(team => {
+    team.add("law", "Tax Credits are{rest}")
+    rename = team.propose(credit_proposal())
+    expect team.word(rename, "law", 0, wording).status() == 204
+    for (part, altered) in [
+      ("Tax Credits Act", "Universal Credit Act"),
+      ("help", "helps"),
+      ("/rates", "/uc-rates"),
+    ] {
+      expect refusal(team.word(rename, "law", 0, wording.replace(part, altered))) == "409 must_stay"
+    }
+
+    expect refusal(team.word(rename, "law", 1, wording)) == "409 not_decidable"
+    expect refusal(give(team.olga, wording_path(rename, "law", "unknown"), wording))
+      == "409 not_decidable"
+    expect team.outcomes(rename, "law") == ["reworded", "kept", "kept"]
+    expect team.pat.put("{rename}/schedule", at_once).status() == 200
+    expect public_text("law") == "{credit_explained} is{rest}"
+  })
+}
+
+test "a wording has the old name only if its owner keeps that" with scenarios {
+  wording = "Universal Credit is paid weekly. Ireland has Tax Credits too."
+  with_team(team => {
+    team.add("abroad", "Tax Credits are paid weekly. Ireland has Tax Credits too.")
+    rename = team.propose(credit_proposal())
+    expect refusal(team.word(rename, "abroad", 0, wording)) == "409 old_wording"
+    expect team.word(rename, "abroad", 0, wording, keeps_old_names: true).status() == 204
+    expect team.pat.put("{rename}/schedule", at_once).status() == 200
+    expect public_text("abroad")
+      == "{credit_explained} is paid weekly. Ireland has Tax Credits too."
+    expect team.rewrite("abroad", "{wording}\n\nAsk us.").status() == 204
+  })
+}
+
+test "a wording can take an author's explanation out, but can't have one" with scenarios {
+  text = "Universal Credit, formerly called Tax Credits, is paid monthly."
+  with_team(team => {
+    team.add("paid", text)
+    rename = team.propose(credit_proposal())
+    expect team.classes(rename, "paid") == ["explanation"]
+    weekly = text.replace("monthly", "weekly")
+    expect refusal(team.word(rename, "paid", 0, weekly, keeps_old_names: true)) == "409 old_wording"
+    expect team.word(rename, "paid", 0, "Universal Credit is paid monthly.").status() == 204
+    expect team.pat.put("{rename}/schedule", at_once).status() == 200
+    expect public_text("paid") == "{credit_explained} is paid monthly."
+  })
+}
+
+test "a wording can't bring back a started rename's old name, unless that's kept or restored"
+    with scenarios {
+  with_team(team => {
+    team.add("rates", "Get Red Pay.\n\nTax Credits are paid.")
+    team.rename("Red Pay", "Green Aid")
+    rename = team.propose(credit_proposal())
+    expect refusal(team.word(rename, "rates", 0, "Red Pay is paid.")) == "409 old_wording"
+    expect refusal(team.word(rename, "rates", 0, "Formerly Red Pay.", keeps_old_names: true))
+      == "409 old_wording"
+    expect team.word(rename, "rates", 0, "Red Pay is paid.", keeps_old_names: true).status() == 204
+    expect team.pat.put("{rename}/schedule", at_once).status() == 200
+    expect team.rewrite("rates", "Get Green Aid now.\n\nRed Pay is paid.").status() == 204
+
+    wait(day)
+    reversal = team.propose(proposal("Green Aid", "Red Pay"))
+    expect team.word(reversal, "rates", 0, "Red Pay is back.").status() == 204
+  })
+}
+
+test "a wording that makes its text too long is refused as any rewrite is" with scenarios {
+  with_team(team => {
+    team.add("long", "Tax Credits\n\n".repeat(1_000))
+    rename = team.propose(credit_proposal())
+    path = wording_path(rename, "long", team.mention_id(rename, "long", 0))
+    too_long = "x".repeat(each(49, 300_000))
+    expect give(team.olga, path, too_long).status() == 204
+    expect refusal(team.pat.put("{rename}/schedule", in_two_days)) == "409 too_long"
+    expect give(team.olga, path, "x".repeat(48)).status() == 204
+    expect team.pat.put("{rename}/schedule", in_two_days).status() == 200
+    expect refusal(give(team.olga, path, too_long)) == "409 too_long"
+    wait(3 * day)
+    expect public_text("long") == "{"x".repeat(48)}\n\n".repeat(1_000)
+  })
+}
+
 fn found_slugs(query: Str) -> List<Text> {
   found = anonymous().get("/search?q={query.percent_encode()}")
   List.filled_by(found.int_at("pages.size"), at => found.text_at("pages.{at}.slug"))
@@ -1363,10 +1549,21 @@ test "the public reads and finds what a plain model says, whatever the staff do"
   })
 }
 
-type Secret = new_page | later_draft | shared_draft | proposed_rename | decision | waiting_rename
+type Secret =
+  | new_page
+  | later_draft
+  | shared_draft
+  | proposed_rename
+  | decision
+  | wording
+  | waiting_rename
+
+// Making up requests for a path of three parameters goes over the test runner's limit on a message.
+const sent_by_hand = ["PUT /renames/:id/documents/:slug/wordings/:mention"]
 
 // The scene is played with the secret and without it, and the public tries every route in both.
-test "no reply to the public shows a draft, a decision or a waiting rename" with scenarios {
+test "no reply to the public shows a draft, a decision, a wording or a waiting rename"
+    with scenarios {
   set_time_limit(5m)
   secret = each(Secret.all)
   two_worlds.run(with_server, worlds => {
@@ -1392,12 +1589,17 @@ test "no reply to the public shows a draft, a decision or a waiting rename" with
       :shared_draft => save_draft(ada, "help", 1, "Plans")
       :proposed_rename => ada.post("/renames", proposal("Fresh Gift", "Plans"))
       :decision => decide(ada, rename, "contact", mention, "keep")
+      :wording => give(ada, wording_path(rename, "contact", mention), "Call about our plans.")
       :waiting_rename => ada.put("{rename}/schedule", in_two_days)
     })
 
     // It can't make up these requests by itself.
     for outsider in outsiders {
       _ = decide(outsider, rename, "contact", mention, "replace")
+      for slug in ["contact", "plans", "help"] {
+        _ = give(outsider, wording_path(rename, slug, mention), "Call us.")
+      }
+
       _ = outsider.put(rename, revised(benefit_proposal, 1))
       _ = outsider.put("/members/vic/role", `{"role":"owner"}`)
     }
@@ -1405,7 +1607,7 @@ test "no reply to the public shows a draft, a decision or a waiting rename" with
     queries = ["child+benefit", "cb&skip=1", "early+years+support", "eys", "fresh+gift", "plans"]
     worlds.also_get(queries.map(query => "/search?q={query}"))
     worlds.also_get(["plans", "help", "rates", "contact"].map(slug => "/pages/{slug}"))
-  })
+  }, except: sent_by_hand)
 }
 
 // `only: []` injects no faults, and just varies the order of the server's tasks.
@@ -1477,6 +1679,7 @@ fn set_up_office(name: Str) -> Customer {
     "{rename}/documents/{slug}/decisions",
     json.object().object("choices", choices).finish(),
   )
+  _ = team.word(rename, slug, 0, "{name} will hear from us.")
   _ = ed.put(rename, revised(names, 1))
   _ = pat.put("{rename}/schedule", `{"revision":2,"starts":"2027-03-03T09:00:00Z"}`)
   _ = pat.delete("{rename}/schedule")
@@ -1488,7 +1691,10 @@ fn set_up_office(name: Str) -> Customer {
     refused: [
       (visitor, "/documents/*"),
       (visitor, "/renames/*"),
-      (olga, "POST PUT DELETE /renames/* except /renames/:id/documents/:slug/decisions"),
+      (
+        olga,
+        "POST PUT DELETE /renames/* except /renames/:id/documents/:slug/decisions /renames/:id/documents/:slug/wordings/*",
+      ),
       (olga, "POST /documents"),
       (ed, "/renames/:id/schedule"),
       (ed, "/documents/:slug/owner"),

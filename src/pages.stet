@@ -87,10 +87,7 @@ pub fn assembled(slug: Str, parts: Parts) -> Page {
 pub fn preview(state: State, id: Str, slug: Str, clock: Moment, is_complete: Bool) -> Page {
   now = state.time(clock)
   var trial = copy state, rename = state.rename(id)
-  if rename.has_started(now) {
-    fail error.conflict("the rename has started", code: "started")
-  }
-
+  site.check_not_started(rename, now)
   if rename.starts is none {
     earlier = site.scheduled(state)
     rename.starts = max(now, earlier.last()?.rename.starts else now) + 1ms

@@ -1,9 +1,10 @@
-// The routes that show what a rename would do, and by which owners settle its doubtful mentions.
+// The routes that show what a rename would do, and by which owners settle its mentions.
 import error
 import json { Json }
 import unicode
 import server/http { Request, Response }
 import server/rules
+import server/saved_state { Tx }
 import server/verbs { Verbs }
 import ./documents { owner_name }
 import ./drafts
@@ -14,7 +15,8 @@ import ./paragraphs { Paragraph }
 import ./reviews { Choice, Choices, Finding, Outcome, Review }
 import ./roles { Staff }
 import ./site { Calendar }
-import ./state { database, State }
+import ./state { database, Document, State }
+import ./wordings { Wording }
 
 // For a route that reads every document.
 pub const whole_site = http.Options { time_limit: 120s, memory: 1 << 30 }
@@ -23,11 +25,12 @@ pub fn add_routes(edit router: http.Router<Text>) {
   router.with(whole_site, group => group.read("GET /renames/:id/documents", report))
   router.read("GET /renames/:id/documents/:slug", list_mentions)
   router.write("POST /renames/:id/documents/:slug/decisions", decide)
+  router.write("PUT /renames/:id/documents/:slug/wordings/:mention", give_wording)
   router.read("GET /documents/:slug/check", check_draft)
   router.read("GET /renames/:id/preview/:slug", preview)
 }
 
-data Tally { slug: Text, owner: Text, replaced: Int, kept: Int, unsettled: Int }
+data Tally { slug: Text, owner: Text, replaced: Int, reworded: Int, kept: Int, unsettled: Int }
 data Report is Json { unsettled: Int, documents: List<Tally> }
 
 // With `owner`, it's one person's list of work.
@@ -50,6 +53,7 @@ fn report(_: Staff, request: Request, id: Str, filter: ReportFilter) -> Report {
         slug,
         owner,
         replaced: review.changes(),
+        reworded: review.count(:reworded),
         kept: review.count(:kept),
         unsettled: review.count(:unsettled),
       })
@@ -83,6 +87,7 @@ pub data MentionView is Json {
   replacement: Text?,
   context: Text,
   paragraph: Text,
+  wording: Text?,
 }
 
 const context_tokens = 10
@@ -107,6 +112,7 @@ pub fn mention_view(review: Review, all: [Paragraph], finding: Finding) -> Menti
       min(mention.end + context_tokens, script.tokens.size),
     ),
     paragraph: paragraphs.around(all, script.tokens[mention.start]).text_in(script.source),
+    wording: finding.wording?.value,
   }
 }
 
@@ -130,11 +136,7 @@ fn decide(caller: Staff, request: Request, id: Str, slug: Str, decisions: Decisi
   database.write(request, caller, (state, tx) => {
     calendar = site.calendar(state, tx.now)
     target = site.target(state, calendar, id)
-    document = state.document(slug)
-    if document.owner != tx.user_id {
-      fail error.forbidden("only a document's owner settles its mentions", code: "not_owner")
-    }
-
+    document = own_document(state, tx, slug)
     public = site.edition(state, calendar.started, slug)?.text
     var open_ids = Set<Text>()
     for text in [public, document.draft] {
@@ -152,6 +154,54 @@ fn decide(caller: Staff, request: Request, id: Str, slug: Str, decisions: Decisi
     choices = listed.merged(state.choices(id, slug), decisions.choices)
     keeps.record_choices(edit state, calendar, id, slug, listed, choices)
     state.decisions.put((id, slug), choices)
+    site.refresh(edit state, calendar, slug)
+    http.empty(204)
+  })
+}
+
+fn own_document(state: State, tx: Tx, slug: Str) -> Document {
+  document = state.document(slug)
+  if document.owner != tx.user_id {
+    fail error.forbidden("only a document's owner settles its mentions", code: "not_owner")
+  }
+
+  document
+}
+
+data NewWording is Json { text: Text, keep_old_names: Bool = false }
+
+fn give_wording(
+  caller: Staff,
+  request: Request,
+  id: Str,
+  slug: Str,
+  mention: Str,
+  new: NewWording,
+) -> Response {
+  wording = Wording {
+    paragraph: wordings.paragraph_of(mention),
+    text: new.text,
+    keeps_old_names: new.keep_old_names,
+  }
+
+  database.write(request, caller, (state, tx) => {
+    calendar = site.calendar(state, tx.now)
+    target = site.target(state, calendar, id)
+    document = own_document(state, tx, slug)
+    site.check_not_started(state.rename(id), calendar.now)
+
+    edition = site.edition(state, calendar.started, slug)
+    texts = [
+      reviews.layout(edition?.text else "", target),
+      reviews.layout(document.draft else "", target),
+    ]
+    retired =
+      List.filled_by(calendar.started.size, at => site.retired(calendar.started, at, target.names))
+    if wordings.first_refusal(mention, wording, texts, target, retired) is some(refusal) {
+      fail refusal.error()
+    }
+
+    keeps.record_wording(edit state, calendar, id, slug, wording, texts[0], texts[1], target)
     site.refresh(edit state, calendar, slug)
     http.empty(204)
   })

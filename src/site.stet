@@ -171,6 +171,13 @@ pub fn target_after(earlier: [Scheduled], names: Names) -> Target {
   Target(names, new_names(earlier))
 }
 
+// What to look for in a wording for the rename with these names, on behalf of one that starts
+// before it. The new name that the wording is to have may be that one's old name.
+pub fn retired(earlier: [Scheduled], position: Size, names: Names) -> Target {
+  later = new_names(earlier[position + 1..]) + [copy names.new_name]
+  Target(earlier[position].rename.names, [], later)
+}
+
 fn new_names(entries: [Scheduled]) -> List<Name> { entries.map(it => it.rename.names.new_name) }
 
 // What a document's owner has decided for a rename. Once that has started, any mention that's still
@@ -198,6 +205,12 @@ pub fn choices(
   }
 
   decided
+}
+
+pub fn check_not_started(rename: Rename, now: Moment) {
+  if rename.has_started(now) {
+    fail error.conflict("the rename has started", code: "started")
+  }
 }
 
 // Why a text can't be renamed yet.

@@ -97,6 +97,16 @@ fn State.is_owner(self, tx: Tx, slug: Str) -> Bool {
   @documents.get(slug) is some(document) and document.owner == tx.user_id
 }
 
+// What an owner said in each wording. Anyone's change may move one from a draft to the public text.
+fn given_in(row: Keeps?) -> Set<(Text, Text, Bool)> {
+  found = row else return Set()
+  Set.of(
+    (found.public.wordings + found.draft.wordings).map(
+      it => (it.paragraph, it.text, it.keeps_old_names)
+    )
+  )
+}
+
 fn State.is_same_version(self, before: State) -> Bool {
   @published.all_changes(before.published, (_, _, _) => false)
     and @renamed.all_changes(before.renamed, (_, _, _) => false)
@@ -205,6 +215,13 @@ pub State is saved_state.Stored {
       }),
     )
     proved require settled_by_owner
+
+    tx.guard_rule(
+      "only a document's owner gives a wording",
+      keeps.all_changes(before.keeps, ((_, slug), was, now) => {
+        before.is_owner(tx, slug) or given_in(was).has_all(given_in(now))
+      }),
+    )
 
     tx.guard_rule(
       "a keep that has lapsed is remembered until its rename starts",

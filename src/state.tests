@@ -4,6 +4,7 @@ import ./keeps
 import ./reviews
 import ./samples
 import ./site
+import ./wordings
 
 // Returns whether the rules let a member make this edit, starting from a State in which Olga owns
 // one page, one rename has started, and a keep of hers has lapsed in another.
@@ -87,6 +88,16 @@ fn settle(edit state: State) {
 test "only a document's owner settles its mentions" {
   expect is_allowed("olga", :owner, settle)
   expect not is_allowed("ada", :admin, settle)
+}
+
+fn reword(edit state: State) {
+  kept = reviews.Kept { wordings: [wordings.Wording { paragraph: "p", text: "Hi" }] }
+  state.keeps.put(("r", "rates"), each(Keeps { public: kept }, Keeps { draft: kept }))
+}
+
+test "only a document's owner gives a wording" {
+  expect is_allowed("olga", :owner, reword)
+  expect not is_allowed("ada", :admin, reword)
 }
 
 test "a keep that has lapsed is remembered until its rename starts" {

@@ -1,4 +1,5 @@
 // Decides whether an owner's own text may take the place of a paragraph.
+import error
 import unicode
 import ./markup { Script, Span, Token }
 import ./mentions { Mention, Target }
@@ -25,16 +26,33 @@ fn Basis.is_still_in(self, now: Basis) -> Bool {
 pub fn paragraph_of(mention_id: Str) -> Text { mention_id.cut('-').0 }
 
 // A wording gets the first of these that applies.
-pub table Refusal | advice: Literal {
-  not_decidable   | "the mention isn't open to a wording, or a marked passage crosses its paragraph"
-  bad_markup      | "a wording has to be one well-formed paragraph of the same kind, with no include"
-  must_stay       | "a wording has to keep each marked passage, protected name and link's target"
-  old_wording     | "the wording still has an old name"
+pub type Refusal = not_decidable | bad_markup | must_stay | old_wording
+
+pub fn Refusal.error(self) -> error.Error {
+  match self {
+    :not_decidable => error.conflict(
+      "the mention isn't open to a wording, or a marked passage runs into or out of its paragraph",
+      code: "not_decidable",
+    )
+    :bad_markup => error.bad_request(
+      "a wording has to be one paragraph of the same kind, with good marks and no include",
+      code: "bad_markup",
+    )
+    :must_stay => error.conflict(
+      "a wording has to keep each marked passage, protected name and link's target",
+      code: "must_stay",
+    )
+    :old_wording => error.conflict("the wording has an old name", code: "old_wording")
+  }
 }
 
 // The paragraphs of one text that share their decisions. They have the same words, but their marks,
-// spacing and kinds may differ. `is_open` says whether any of their mentions can change.
-data Twins { paragraphs: List<Paragraph> = [], basis: Basis = Basis {}, is_open: Bool = false }
+// spacing and kinds may differ. `open_ids` are those of their mentions that can change.
+data Twins {
+  paragraphs: List<Paragraph> = [],
+  basis: Basis = Basis {},
+  open_ids: Set<Text> = Set(),
+}
 
 // A text's paragraphs that have mentions.
 pub type Layout { source: Str, passages: List<Span>, twins: Map<Text, Twins> }
@@ -47,7 +65,7 @@ pub fn Layout.new(source: Str, tokens: [Token], found: [Mention], ids: [Text]) -
   for index, mention in found {
     paragraph = paragraphs.around(all, tokens[mention.start])
     edit group = twins.get_or_insert(paragraph_of(ids[index]), Twins {})
-    if mention.class.handling is not :never_changed { group.is_open = true }
+    if mention.class.handling is not :never_changed { group.open_ids.add(ids[index]) }
     if group.paragraphs.last() == paragraph { continue }
     group.paragraphs.push(paragraph)
     group.basis.copies += 1
@@ -91,10 +109,34 @@ pub fn Layout.fit(self, wordings: [Wording], target: Target) -> Fit {
   fit
 }
 
+// Says why a new wording can't be given for this mention, which may be in any of these texts.
+// `retired` are the renames that have started.
+pub fn first_refusal(
+  mention_id: Str,
+  wording: Wording,
+  texts: [Layout],
+  target: Target,
+  retired: [Target],
+) -> Refusal? {
+  var is_open = false, refusals = List<Refusal>()
+  for text in texts {
+    twins = text.twins.get(wording.paragraph) else continue
+    if twins.open_ids.is_empty() { continue }
+    if twins.open_ids.has(mention_id) { is_open = true }
+    if text.refusal(wording, target) is some(refusal) { refusals.push(refusal) }
+  }
+
+  if not is_open { return :not_decidable }
+  if refusals.min_by(refusal => Int(refusal)) is some(first) { return first }
+  if retired.any(other => wording.has_old_wording(other)) { :old_wording } else { none }
+}
+
 // Says why this wording can't take the place of its paragraphs here, if it can't.
-pub fn Layout.refusal(self, wording: Wording, target: Target) -> Refusal? {
+fn Layout.refusal(self, wording: Wording, target: Target) -> Refusal? {
   twins = @twins.get(wording.paragraph) else return :not_decidable
-  if not twins.is_open or twins.paragraphs.any(it => @is_crossed(it)) { return :not_decidable }
+  if twins.open_ids.is_empty() or twins.paragraphs.any(it => @is_crossed(it)) {
+    return :not_decidable
+  }
 
   distinct = Map.of(twins.paragraphs, it => (@source[it.opening..it.end], it)).values()
   if not distinct.all(it => @stays_one_paragraph(it, wording.text)) { return :bad_markup }
