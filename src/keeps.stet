@@ -37,6 +37,16 @@ fn Keeps.of_both(self) -> Kept {
   }
 }
 
+pub type Withdrawn = nothing | from_draft | from_public
+
+fn Keeps.remove_wordings(edit self, paragraphs: Set<Text>) -> Withdrawn {
+  (public, draft) = (@public.wordings.size, @draft.wordings.size)
+  @public.wordings.retain(it => not paragraphs.has(it.paragraph))
+  @draft.wordings.retain(it => not paragraphs.has(it.paragraph))
+  if @public.wordings.size < public { return :from_public }
+  if @draft.wordings.size < draft { :from_draft } else { :nothing }
+}
+
 // A document's keeps once the `earlier` renames have been made. None matters after its own starts.
 fn current(state: State, earlier: [Scheduled], id: Str, slug: Str, names: Names) -> Keeps {
   var found = state.keeps.get((id, slug)) else return Keeps { renames_seen: earlier.size }
@@ -124,13 +134,26 @@ pub fn record_wording(
   target: Target,
 ) {
   var row = current(state, calendar.started, id, slug, target.names)
-  row.public.wordings.retain(it => it.paragraph != wording.paragraph)
-  row.draft.wordings.retain(it => it.paragraph != wording.paragraph)
+  _ = row.remove_wordings(Set.of([copy wording.paragraph]))
   row.public.wordings.append(public.fit([wording], target).standing)
   row.draft.wordings.append(
     draft.fit([wording], target).standing.filter(it => not row.public.wordings.has(it))
   )
   state.keeps.put((id, slug), row)
+}
+
+// Withdraws the wordings of these mentions' paragraphs. That isn't a lapse.
+pub fn withdraw(
+  edit state: State,
+  calendar: Calendar,
+  id: Str,
+  slug: Str,
+  mention_ids: [Text],
+) -> Withdrawn {
+  var row = current(state, calendar.started, id, slug, state.rename(id).names)
+  withdrawn = row.remove_wordings(Set.of(mention_ids.map(it => wordings.paragraph_of(it))))
+  if withdrawn is not :nothing { state.keeps.put((id, slug), row) }
+  withdrawn
 }
 
 // Call this just before a text is published.

@@ -1252,6 +1252,69 @@ test "a wording that makes its text too long is refused as any rewrite is" with 
   })
 }
 
+const paid = "Tax Credits are paid weekly."
+const paid_wording = "Universal Credit is paid weekly."
+
+// Gives a wording for the first mention in the page "abroad", and returns its path.
+fn Team.word_first(self, rename: Str, text: Str) -> Text {
+  path = wording_path(rename, "abroad", @mention_id(rename, "abroad", 0))
+  expect give(@olga, path, text).status() == 204
+  path
+}
+
+test "a scheduled rename's wording is withdrawn only if its mentions stay settled" with scenarios {
+  with_team(team => {
+    team.add("abroad", paid)
+    rename = team.propose(credit_proposal())
+    path = team.word_first(rename, paid_wording)
+    expect team.pat.put("{rename}/schedule", in_two_days).status() == 200
+    expect refusal(team.ada.delete(path)) == "403 not_owner"
+    expect refusal(team.olga.delete(path)) == "409 unsettled"
+    expect team.olga.get("{rename}/preview/abroad?stage=complete").text_at("text") == paid_wording
+
+    team.choose(rename, 0, "keep")
+    expect team.olga.delete(path).status() == 404
+    wait(2 * day)
+    expect public_text("abroad") == paid
+    expect refusal(team.olga.delete(path)) == "409 started"
+  })
+}
+
+test "withdrawing a wording brings back an earlier keep, which hasn't lapsed" with scenarios {
+  with_team(team => {
+    team.add("abroad", "{paid}\n\nAsk about Tax Credits.")
+    rename = team.propose(credit_proposal())
+    team.choose(rename, 0, "keep")
+    path = team.word_first(rename, paid_wording)
+    expect team.pat.put("{rename}/schedule", in_two_days).status() == 200
+    expect team.olga.get("{rename}/preview/abroad?stage=complete").text_at("text")
+      == "{paid_wording}\n\nAsk about Universal Credit."
+    expect team.olga.delete(path).status() == 204
+    expect team.outcomes(rename, "abroad") == ["kept", "replaced"]
+    wait(3 * day)
+    expect public_text("abroad") == "{paid}\n\nAsk about Universal Credit."
+  })
+}
+
+test "a choice withdraws just its own paragraph's wording, and the other choices apply again"
+    with scenarios {
+  with_team(team => {
+    team.add("abroad", "{paid} Tax Credits help. Tax Credits stop.\n\nTax Credits are taxed.")
+    rename = team.propose(credit_proposal())
+    team.choose(rename, 1, "keep")
+    _ = team.word_first(rename, paid_wording)
+    team.choose(rename, 3, "keep")
+    expect team.pat.put("{rename}/schedule", in_two_days).status() == 200
+    first = team.mention_id(rename, "abroad", 0)
+    expect refusal(decide(team.olga, rename, "abroad", first, "replace")) == "409 unsettled"
+    expect team.outcomes(rename, "abroad") == ["reworded", "reworded", "reworded", "kept"]
+
+    expect team.pat.delete("{rename}/schedule").status() == 204
+    team.choose(rename, 0, "replace")
+    expect team.outcomes(rename, "abroad") == ["replaced", "kept", "unsettled", "kept"]
+  })
+}
+
 fn found_slugs(query: Str) -> List<Text> {
   found = anonymous().get("/search?q={query.percent_encode()}")
   List.filled_by(found.int_at("pages.size"), at => found.text_at("pages.{at}.slug"))
@@ -1559,7 +1622,10 @@ type Secret =
   | waiting_rename
 
 // Making up requests for a path of three parameters goes over the test runner's limit on a message.
-const sent_by_hand = ["PUT /renames/:id/documents/:slug/wordings/:mention"]
+const sent_by_hand = [
+  "PUT /renames/:id/documents/:slug/wordings/:mention",
+  "DELETE /renames/:id/documents/:slug/wordings/:mention",
+]
 
 // The scene is played with the secret and without it, and the public tries every route in both.
 test "no reply to the public shows a draft, a decision, a wording or a waiting rename"
@@ -1598,6 +1664,7 @@ test "no reply to the public shows a draft, a decision, a wording or a waiting r
       _ = decide(outsider, rename, "contact", mention, "replace")
       for slug in ["contact", "plans", "help"] {
         _ = give(outsider, wording_path(rename, slug, mention), "Call us.")
+        _ = outsider.delete(wording_path(rename, slug, mention))
       }
 
       _ = outsider.put(rename, revised(benefit_proposal, 1))
@@ -1679,7 +1746,10 @@ fn set_up_office(name: Str) -> Customer {
     "{rename}/documents/{slug}/decisions",
     json.object().object("choices", choices).finish(),
   )
-  _ = team.word(rename, slug, 0, "{name} will hear from us.")
+  wording = wording_path(rename, slug, team.mention_id(rename, slug, 0))
+  _ = give(olga, wording, "We pay {name}.")
+  _ = olga.delete(wording)
+  _ = give(olga, wording, "We write to {name}.")
   _ = ed.put(rename, revised(names, 1))
   _ = pat.put("{rename}/schedule", `{"revision":2,"starts":"2027-03-03T09:00:00Z"}`)
   _ = pat.delete("{rename}/schedule")

@@ -14,7 +14,7 @@ import ./pages { Page }
 import ./paragraphs { Paragraph }
 import ./reviews { Choice, Choices, Finding, Outcome, Review }
 import ./roles { Staff }
-import ./site { Calendar }
+import ./site { Calendar, Obstacle }
 import ./state { database, Document, State }
 import ./wordings { Wording }
 
@@ -26,6 +26,7 @@ pub fn add_routes(edit router: http.Router<Text>) {
   router.read("GET /renames/:id/documents/:slug", list_mentions)
   router.write("POST /renames/:id/documents/:slug/decisions", decide)
   router.write("PUT /renames/:id/documents/:slug/wordings/:mention", give_wording)
+  router.write("DELETE /renames/:id/documents/:slug/wordings/:mention", withdraw_wording)
   router.read("GET /documents/:slug/check", check_draft)
   router.read("GET /renames/:id/preview/:slug", preview)
 }
@@ -152,8 +153,10 @@ fn decide(caller: Staff, request: Request, id: Str, slug: Str, decisions: Decisi
 
     listed = keeps.Listed(public, document.draft, target.names)
     choices = listed.merged(state.choices(id, slug), decisions.choices)
+    withdrawn = keeps.withdraw(edit state, calendar, id, slug, decisions.choices.keys())
     keeps.record_choices(edit state, calendar, id, slug, listed, choices)
     state.decisions.put((id, slug), choices)
+    if withdrawn is :from_public { check_still_settled(state, calendar, id, slug) }
     site.refresh(edit state, calendar, slug)
     http.empty(204)
   })
@@ -205,6 +208,33 @@ fn give_wording(
     site.refresh(edit state, calendar, slug)
     http.empty(204)
   })
+}
+
+fn withdraw_wording(caller: Staff, request: Request, id: Str, slug: Str, mention: Str) -> Response {
+  database.write(request, caller, (state, tx) => {
+    calendar = site.calendar(state, tx.now)
+    rename = state.rename(id)
+    _ = own_document(state, tx, slug)
+    site.check_not_started(rename, calendar.now)
+    match keeps.withdraw(edit state, calendar, id, slug, [copy mention]) {
+      :nothing => fail error.not_found()
+      :from_draft => {}
+      :from_public => check_still_settled(state, calendar, id, slug)
+    }
+
+    site.refresh(edit state, calendar, slug)
+    http.empty(204)
+  })
+}
+
+// Refuses a change that leaves a scheduled rename with an unsettled mention in this public text.
+fn check_still_settled(state: State, calendar: Calendar, id: Str, slug: Str) {
+  if calendar.waiting?.id != id { return }
+  edition = site.edition(state, calendar.started, slug) else panic("it's published")
+  target = site.target(state, calendar, id)
+  if public_review(state, calendar, id, slug, target, edition.text).count(:unsettled) > 0 {
+    fail Obstacle.unsettled.refusal()
+  }
 }
 
 data Problem { rename: Text, mention: MentionView }
