@@ -92,7 +92,7 @@ fn Listed.keeps(self, choices: Choices) -> Keeps {
 // dropped. So are approvals in a draft that would make one of the new keeps lapse.
 pub fn Listed.merged(self, take choices: Choices, new: Choices) -> Choices {
   (public, draft) = (Set.of(@public), Set.of(@draft))
-  overrules_draft = Kept(@public, new).lapses_in(@draft)
+  overrules_draft = @overrules_draft(new)
   choices.retain((id, choice) => {
     public.has(id) or (draft.has(id) and (choice is :keep or not overrules_draft))
   })
@@ -101,9 +101,15 @@ pub fn Listed.merged(self, take choices: Choices, new: Choices) -> Choices {
   choices
 }
 
+fn Listed.overrules_draft(self, new: Choices) -> Bool { Kept(@public, new).lapses_in(@draft) }
+
+fn paragraphs_of(mention_ids: [Text]) -> Set<Text> {
+  Set.of(mention_ids.map(it => wordings.paragraph_of(it)))
+}
+
 fn has_a_keep(choices: Choices) -> Bool { choices.any((_, choice) => choice is :keep) }
 
-// Call this with an owner's merged choices, when they're saved.
+// Call this with an owner's merged choices, and the new ones among them, when they're saved.
 pub fn record_choices(
   edit state: State,
   calendar: Calendar,
@@ -111,6 +117,7 @@ pub fn record_choices(
   slug: Str,
   listed: Listed,
   choices: Choices,
+  new: Choices,
 ) {
   if not state.keeps.has((id, slug)) and not has_a_keep(choices) { return }
   before = current(state, calendar.started, id, slug, state.rename(id).names)
@@ -118,7 +125,12 @@ pub fn record_choices(
   after.public.has_lapsed = before.public.lapses_in(listed.public)
   after.draft.has_lapsed = before.draft.lapses_in(listed.draft)
   after.public.wordings = before.public.wordings
+
+  // A wording that only a draft has would otherwise undo a later keep, as an approval would.
+  (public, draft) = (paragraphs_of(listed.public), paragraphs_of(listed.draft))
   after.draft.wordings = before.draft.wordings
+  after.draft.lapse_wordings(it => not draft.has(it.paragraph))
+  if listed.overrules_draft(new) { after.draft.wordings.retain(it => public.has(it.paragraph)) }
   state.keeps.put((id, slug), after)
 }
 
@@ -151,7 +163,7 @@ pub fn withdraw(
   mention_ids: [Text],
 ) -> Withdrawn {
   var row = current(state, calendar.started, id, slug, state.rename(id).names)
-  withdrawn = row.remove_wordings(Set.of(mention_ids.map(it => wordings.paragraph_of(it))))
+  withdrawn = row.remove_wordings(paragraphs_of(mention_ids))
   if withdrawn is not :nothing { state.keeps.put((id, slug), row) }
   withdrawn
 }
@@ -163,8 +175,14 @@ pub fn record_publishing(edit state: State, calendar: Calendar, slug: Str, text:
     before = current(state, calendar.started, id, slug, rename.names)
     (ids, choices) = (reviews.ids_in(text, rename.names), state.choices(id, slug))
     approved = Set.of(choices.filter((_, choice) => choice is not :keep).keys())
+    var both = before.of_both()
+    both.refit(text, rename.names)
     state.keeps.put((id, slug), Keeps {
-      public: Kept { ..Kept(ids, choices), has_lapsed: before.of_both().lapses_in(ids) },
+      public: Kept {
+        ..Kept(ids, choices),
+        has_lapsed: both.lapses_in(ids),
+        wordings: both.wordings,
+      },
       outdated: before.outdated.union(approved.difference(Set.of(ids))),
       renames_seen: calendar.started.size,
     })
@@ -174,7 +192,12 @@ pub fn record_publishing(edit state: State, calendar: Calendar, slug: Str, text:
 // Call this when a rename's names change in a way that gives every mention a new id.
 pub fn record_new_ids(edit state: State, id: Str) {
   for key in state.keeps.keys_in(:under(id)) {
-    _ = state.keeps.update(key, row => { row.public.has_lapsed = row.of_both().lapses_in([]) })
+    _ = state.keeps.update(key, row => {
+      both = row.of_both()
+      row.public.has_lapsed = both.lapses_in([]) or not both.wordings.is_empty()
+      row.public.wordings.clear()
+      row.draft.wordings.clear()
+    })
   }
 }
 

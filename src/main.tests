@@ -1315,6 +1315,126 @@ test "a choice withdraws just its own paragraph's wording, and the other choices
   })
 }
 
+fn Team.previewed(self, rename: Str) -> Text {
+  @olga.get("{rename}/preview/abroad?stage=complete").text_at("text")
+}
+
+// The id of a mention in any text, for Tax Credits.
+fn credit_id(text: Str, index: Int = 0) -> Text {
+  reviews.ids_in(text, plain_names("Tax Credits", "Universal Credit"))[index]
+}
+
+const find_out =
+  "Find out about Tax Credits, which are paid weekly.\n\nApply for Tax Credits online."
+
+const find_out_wording = "Find out about Universal Credit, which is paid weekly."
+
+test "a draft that would make a wording lapse is held up until it has its own" with scenarios {
+  is_published = each(true, false)
+  with_team(team => {
+    team.add("abroad", find_out)
+    rename = team.propose(credit_proposal())
+    expect team.classes(rename, "abroad") == ["current", "current"]
+    _ = team.word_first(rename, find_out_wording)
+    expect team.pat.put("{rename}/schedule", in_two_days).status() == 200
+    expect refusal(team.rewrite("abroad", find_out.replace("weekly", "monthly")))
+      == "409 old_wording"
+    checked = team.olga.get("/documents/abroad/check")
+    expect checked.int_at("problems.size") == 2
+    for at in 0..2 {
+      expect checked.text_at("problems.{at}.mention.class") == "kept_before"
+    }
+
+    path = wording_path(rename, "abroad", checked.text_at("problems.0.mention.id"))
+    expect give(team.olga, path, find_out_wording.replace("weekly", "monthly")).status() == 204
+    _ = decide(team.olga, rename, "abroad", checked.text_at("problems.1.mention.id"), "replace")
+    if is_published { expect publish(team.olga, "abroad", 2).status() == 204 }
+    wait(2 * day)
+    often = if is_published { "monthly" } else { "weekly" }
+    expect public_text("abroad")
+      == "Find out about {credit_explained}, which is paid {often}.\n\nApply for Universal Credit online."
+  })
+}
+
+test "a draft that only takes off marks, or edits one of two twins, can have its own wording"
+    with scenarios {
+  (public, draft) = each(
+    ("Tax Credits [quote]help[/quote].", "Tax Credits help."),
+    ("Tax Credits help.\n\nTax Credits help.", "Tax Credits help.\n\nHello."),
+  )
+
+  wording = "We [quote]help[/quote]."
+  with_team(team => {
+    team.add("abroad", public)
+    rename = team.propose(credit_proposal())
+    path = team.word_first(rename, wording)
+    expect team.pat.put("{rename}/schedule", in_two_days).status() == 200
+    expect refusal(team.rewrite("abroad", draft)) == "409 old_wording"
+    expect give(team.olga, path, wording).status() == 204
+    expect publish(team.olga, "abroad", 2).status() == 204
+    expect team.previewed(rename) == draft.replace("Tax Credits help.", wording)
+  })
+}
+
+test "a wording that has lapsed is never applied, even if its words come back" with scenarios {
+  edited = each(
+    none,
+    some(find_out.replace("weekly", "monthly")),
+    some(find_out.replace("weekly", "[quote]weekly[/quote]")),
+    some("# Help\n{find_out}"),
+  )
+
+  with_team(team => {
+    team.add("abroad", find_out)
+    rename = team.propose(credit_proposal())
+    path = team.word_first(rename, find_out_wording)
+    if edited is some(draft) {
+      for text in [draft[..], find_out] { expect team.rewrite("abroad", text).status() == 204 }
+    } else {
+      for at, names in [credit_proposal().replace("Universal", "Single"), credit_proposal()] {
+        expect team.ed.put(rename, revised(names, at + 1)).status() == 200
+      }
+    }
+
+    expect team.classes(rename, "abroad") == ["kept_before", "kept_before"]
+    expect team.previewed(rename) == find_out
+    expect team.olga.delete(path).status() == 404
+  })
+}
+
+test "a wording outlasts other edits, and one for a draft waits for it to be published"
+    with scenarios {
+  with_team(team => {
+    team.add("abroad", find_out)
+    rename = team.propose(credit_proposal())
+    _ = team.word_first(rename, find_out_wording)
+    draft = "{find_out.replace(" which", "\nwhich").replace("online", "now")}\n\n{paid}"
+    revision = team.redraft("abroad", draft)
+    expect give(team.olga, wording_path(rename, "abroad", credit_id(paid)), paid_wording).status()
+      == 204
+    expect team.previewed(rename) == "{find_out_wording}\n\nApply for Universal Credit online."
+    expect publish(team.pat, "abroad", revision).status() == 204
+    expect team.previewed(rename)
+      == "{find_out_wording}\n\nApply for Universal Credit now.\n\n{paid_wording}"
+  })
+}
+
+test "a draft's wording doesn't undo a later keep of the words that it edits" with scenarios {
+  draft = paid.replace("weekly", "monthly")
+  is_draft_away = each(false, true)
+  with_team(team => {
+    team.add("abroad", paid)
+    rename = team.propose(credit_proposal())
+    _ = team.redraft("abroad", draft)
+    expect give(team.olga, wording_path(rename, "abroad", credit_id(draft)), "Monthly.").status()
+      == 204
+    if is_draft_away { _ = team.redraft("abroad", paid) }
+    team.choose(rename, 0, "keep")
+    expect team.rewrite("abroad", draft).status() == 204
+    expect team.previewed(rename) == draft
+  })
+}
+
 fn found_slugs(query: Str) -> List<Text> {
   found = anonymous().get("/search?q={query.percent_encode()}")
   List.filled_by(found.int_at("pages.size"), at => found.text_at("pages.{at}.slug"))

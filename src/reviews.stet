@@ -39,6 +39,22 @@ pub fn Kept.lapses_in(self, ids: [Text]) -> Bool {
   @counts.any((id, count) => (present.get(id) else 0) < count)
 }
 
+// Carries the wordings over to this text, and drops those that lapse in it.
+pub fn Kept.refit(edit self, text: Str, names: Names) {
+  if @wordings.is_empty() { return }
+  target = Target(names)
+  fit = layout(text, target).fit(@wordings, target)
+  @wordings = fit.standing
+  if fit.has_lapsed { @has_lapsed = true }
+}
+
+// Drops the wordings that have lapsed for another reason.
+pub fn Kept.lapse_wordings(edit self, lapses: fn(Wording) -> Bool) {
+  count = @wordings.size
+  @wordings.retain(wording => not lapses(wording))
+  if @wordings.size < count { @has_lapsed = true }
+}
+
 fn tally(ids: [Text]) -> Map<Text, Int> {
   claim every id: Text { (result.get(id) else 0) == ids.count(it => it == id) }
 

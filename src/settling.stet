@@ -154,7 +154,7 @@ fn decide(caller: Staff, request: Request, id: Str, slug: Str, decisions: Decisi
     listed = keeps.Listed(public, document.draft, target.names)
     choices = listed.merged(state.choices(id, slug), decisions.choices)
     withdrawn = keeps.withdraw(edit state, calendar, id, slug, decisions.choices.keys())
-    keeps.record_choices(edit state, calendar, id, slug, listed, choices)
+    keeps.record_choices(edit state, calendar, id, slug, listed, choices, decisions.choices)
     state.decisions.put((id, slug), choices)
     if withdrawn is :from_public { check_still_settled(state, calendar, id, slug) }
     site.refresh(edit state, calendar, slug)
