@@ -5,7 +5,7 @@
 // has lapsed once a text lacks its id. Each change that can cause that is recorded here, apart from
 // the start of another rename, which saves nothing and is looked for when a row is read.
 import ./mentions { Target }
-import ./names { Names }
+import ./names { Names, ProtectedNames }
 import ./reviews { Choices, Kept }
 import ./site { Calendar, Scheduled }
 import ./state { State }
@@ -37,6 +37,8 @@ fn Keeps.of_both(self) -> Kept {
   }
 }
 
+fn Keeps.count_wordings(self) -> Int { @public.wordings.size + @draft.wordings.size }
+
 pub type Withdrawn = nothing | from_draft | from_public
 
 fn Keeps.remove_wordings(edit self, paragraphs: Set<Text>) -> Withdrawn {
@@ -51,8 +53,15 @@ fn Keeps.remove_wordings(edit self, paragraphs: Set<Text>) -> Withdrawn {
 fn current(state: State, earlier: [Scheduled], id: Str, slug: Str, names: Names) -> Keeps {
   var found = state.keeps.get((id, slug)) else return Keeps { renames_seen: earlier.size }
   if earlier.any(entry => entry.id == id) { return Keeps {} }
-  for entry in earlier[found.renames_seen..] {
-    renamed = state.renamed.get((entry.id, slug)) else continue
+  for at in found.renames_seen..earlier.size {
+    if found.count_wordings() > 0 {
+      retired = site.retired(earlier[..at + 1], at, names)
+      found.public.lapse_wordings(it => it.has_old_wording(retired))
+      found.draft.lapse_wordings(it => it.has_old_wording(retired))
+    }
+
+    renamed = state.renamed.get((earlier[at].id, slug)) else continue
+    found.public.refit(renamed.text, names)
     if found.public.lapses_in(reviews.ids_in(renamed.text, names)) {
       found.public.has_lapsed = true
     }
@@ -199,6 +208,30 @@ pub fn record_new_ids(edit state: State, id: Str) {
       row.draft.wordings.clear()
     })
   }
+}
+
+// The documents that have a wording that would lapse if just the protected names became these, with
+// the rows to save for them then.
+pub fn lapsed_by_protecting(
+  state: State,
+  clock: Moment,
+  id: Str,
+  protected_names: ProtectedNames,
+) -> List<(Text, Keeps)> {
+  before = state.rename(id).names
+  if protected_names == before.protected_names { return [] }
+  (after, started) = (Names { ..before, protected_names }, site.calendar(state, clock).started)
+  var rows = List<(Text, Keeps)>()
+  for (_, slug) in state.keeps.keys_in(:under(id)) {
+    var row = current(state, started, id, slug, before)
+    count = row.count_wordings()
+    if count == 0 { continue }
+    row.public.refit(site.edition(state, started, slug)?.text else "", after)
+    row.draft.refit(state.document(slug).draft else "", after)
+    if row.count_wordings() < count { rows.push((slug, row)) }
+  }
+
+  rows
 }
 
 // The keys of the decisions whose keeps have no record, since an earlier release saved them.

@@ -1435,6 +1435,80 @@ test "a draft's wording doesn't undo a later keep of the words that it edits" wi
   })
 }
 
+test "a wording lapses for good if the protected names come to refuse it" with scenarios {
+  (wording, protected, lapses) = each(
+    ("Get Universal Credit.", "Pay Office", true),
+    ("Ask the Pay Office.", "Pay Office", false),
+    ("See the Tax Credits Act.", "Other Act", true),
+    ("Get Universal Credit.", "for Tax Credits", true),
+  )
+
+  text = "Apply for Tax Credits at the Pay Office.\n\nAsk about Tax Credits."
+  is_draft = each(false, true)
+  with_team(team => {
+    expect create(team.ed, "abroad", text).status() == 201
+    if not is_draft { _ = publish(team.olga, "abroad", 1) }
+    rename = team.propose(credit_proposal())
+    expect give(team.olga, wording_path(rename, "abroad", credit_id(text)), wording).status() == 204
+    for at, names in [credit_proposal().replace("Tax Credits Act", protected), credit_proposal()] {
+      expect team.ed.put(rename, revised(names, at + 1)).status() == 200
+    }
+
+    if is_draft { _ = publish(team.olga, "abroad", 1) }
+    expect team.previewed(rename)
+      == if lapses { copy text } else { "{wording}\n\nAsk about Universal Credit." }
+  })
+}
+
+test "a wording that's given while a name is being protected is refused or lapses" with scenarios {
+  text = "Apply for Tax Credits at the Pay Office."
+  with_team(team => {
+    team.add("abroad", text)
+    rename = team.propose(credit_proposal())
+    protecting_office = revised(credit_proposal().replace("Tax Credits Act", "Pay Office"), 1)
+    path = wording_path(rename, "abroad", credit_id(text))
+    replies = simulate(only: [], () => tasks.map_index(2, task => {
+      if task == 0 {
+        team.ed.put(rename, protecting_office)
+      } else {
+        give(team.olga, path, "Apply.")
+      }
+    }))
+
+    expect replies[0].status() == 200
+    expect team.ed.put(rename, revised(credit_proposal(), 2)).status() == 200
+    if replies[1].status() == 204 {
+      expect team.previewed(rename) == text
+    } else {
+      expect refusal(replies[1]) == "409 must_stay"
+    }
+  })
+}
+
+test "a wording lapses for good if another rename changes its paragraph or retires its words"
+    with scenarios {
+  (text, wording, keeps_old_names, lapses) = each(
+    ("Ask about Tax Credits, or Carer Aid.", "Ask us.", false, true),
+    ("Ask about Tax Credits.", "Ask about Carer Aid.", false, true),
+    ("Ask about Tax Credits.", "Ask about Carer Aid.", true, false),
+    ("Ask about Tax Credits.", "It was called Carer Aid.", true, true),
+    ("Ask about Tax Credits.\n\nGet Carer Aid.", "Ask us.", false, false),
+  )
+
+  with_team(team => {
+    team.add("abroad", text)
+    rename = team.propose(credit_proposal())
+    _ = team.pat.put("{team.propose(proposal("Carer Aid", "Carer Pay"))}/schedule", starting_in(1h))
+    expect team.word(rename, "abroad", 0, wording, keeps_old_names).status() == 204
+    expect team.outcomes(rename, "abroad") == ["reworded"]
+    expect team.previewed(rename).starts_with(wording) == not lapses
+    wait(2 * day)
+    team.rename("Carer Pay", "Carer Aid")
+    expect team.classes(rename, "abroad") == [if lapses { "kept_before" } else { "current" }]
+    expect team.previewed(rename).starts_with(wording) == not lapses
+  })
+}
+
 fn found_slugs(query: Str) -> List<Text> {
   found = anonymous().get("/search?q={query.percent_encode()}")
   List.filled_by(found.int_at("pages.size"), at => found.text_at("pages.{at}.slug"))

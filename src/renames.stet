@@ -84,6 +84,14 @@ fn show(_: Staff, id: Str) -> RenameView {
 
 fn revise(editor: Editor, request: Request, id: Str, proposal: Proposal) -> Response {
   seen = error.check_field("revision", proposal.revision, "is needed")
+
+  // Trying every wording again may take too long for a change, so it's done first. The change only
+  // repeats that if the site has changed meanwhile.
+  (protected_names, now) = (proposal.protected_names, Clock.now())
+  (version, found) = database.read(request, state => {
+    (state.version, Frozen.of(keeps.lapsed_by_protecting(state, now, id, protected_names)))
+  })
+
   database.write(request, editor.caller, (state, tx) => {
     current = state.rename(id)
     check_is_draft(current)
@@ -91,6 +99,14 @@ fn revise(editor: Editor, request: Request, id: Str, proposal: Proposal) -> Resp
     rename = proposal.rename(current.revision + 1)
     if reviews.digest_of(rename.names) != reviews.digest_of(current.names) {
       keeps.record_new_ids(edit state, id)
+    } else {
+      lapsed = if version == state.version {
+        found.value
+      } else {
+        keeps.lapsed_by_protecting(state, tx.now, id, protected_names)
+      }
+
+      for (slug, row) in lapsed { state.keeps.put((id, slug), row) }
     }
 
     state.renames.put(id, rename)
