@@ -39,6 +39,11 @@ fn Keeps.of_both(self) -> Kept {
 
 fn Keeps.count_wordings(self) -> Int { @public.wordings.size + @draft.wordings.size }
 
+// The paragraphs that have a wording.
+pub fn Keeps.reworded(self) -> Set<Text> {
+  Set.of(@public.wordings.map(it => it.paragraph) + @draft.wordings.map(it => it.paragraph))
+}
+
 pub type Withdrawn = nothing | from_draft | from_public
 
 fn Keeps.remove_wordings(edit self, paragraphs: Set<Text>) -> Withdrawn {

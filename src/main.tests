@@ -1509,6 +1509,37 @@ test "a wording lapses for good if another rename changes its paragraph or retir
   })
 }
 
+test "after the start, a draft can't undo a wording by the keep that it replaced" with scenarios {
+  with_team(team => {
+    team.add("abroad", paid)
+    rename = team.propose(credit_proposal())
+    team.choose(rename, 0, "keep")
+    _ = team.word_first(rename, paid_wording)
+    expect team.pat.put("{rename}/schedule", at_once).status() == 200
+    other = "Ireland has Tax Credits."
+    revision = team.redraft("abroad", "{paid}\n\n{other}")
+    expect team.olga.get("/documents/abroad/check").int_at("problems.size") == 2
+    expect decide(team.olga, rename, "abroad", credit_id(other), "keep").status() == 204
+    expect refusal(publish(team.olga, "abroad", revision)) == "409 old_wording"
+    expect decide(team.olga, rename, "abroad", credit_id(paid), "keep").status() == 204
+    expect publish(team.olga, "abroad", revision).status() == 204
+  })
+}
+
+test "a wording that changes nothing keeps its old names, whatever was chosen before"
+    with scenarios {
+  with_team(team => {
+    team.add("abroad", paid)
+    rename = team.propose(credit_proposal())
+    team.choose(rename, 0, "replace")
+    expect team.word(rename, "abroad", 0, paid, keeps_old_names: true).status() == 204
+    expect team.pat.put("{rename}/schedule", at_once).status() == 200
+    expect public_text("abroad") == paid
+    expect team.outcomes(rename, "abroad") == ["kept"]
+    expect team.rewrite("abroad", "{paid}\n\nAsk us.").status() == 204
+  })
+}
+
 fn found_slugs(query: Str) -> List<Text> {
   found = anonymous().get("/search?q={query.percent_encode()}")
   List.filled_by(found.int_at("pages.size"), at => found.text_at("pages.{at}.slug"))

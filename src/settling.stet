@@ -152,7 +152,7 @@ fn decide(caller: Staff, request: Request, id: Str, slug: Str, decisions: Decisi
     }
 
     listed = keeps.Listed(public, document.draft, target.names)
-    choices = listed.merged(state.choices(id, slug), decisions.choices)
+    choices = listed.merged(site.saved_choices(state, calendar, id, slug), decisions.choices)
     withdrawn = keeps.withdraw(edit state, calendar, id, slug, decisions.choices.keys())
     keeps.record_choices(edit state, calendar, id, slug, listed, choices, decisions.choices)
     state.decisions.put((id, slug), choices)

@@ -10,6 +10,7 @@ import ./names { Name, Names }
 import ./reviews
 import ./stages { Rename }
 import ./state { max_text_bytes, State }
+import ./wordings
 
 pub data Scheduled { id: Text, rename: Rename }
 
@@ -180,6 +181,19 @@ pub fn retired(earlier: [Scheduled], position: Size, names: Names) -> Target {
 
 fn new_names(entries: [Scheduled]) -> List<Name> { entries.map(it => it.rename.names.new_name) }
 
+// The choices that a document's owner has saved for a rename. Once that has started, no wording can
+// be withdrawn, so the choices that one had replaced are left out.
+pub fn saved_choices(state: State, calendar: Calendar, id: Str, slug: Str) -> reviews.Choices {
+  claim every mention: Text {
+    result.get(mention) is none or result.get(mention) == state.choices(id, slug).get(mention)
+  }
+
+  decided = state.choices(id, slug)
+  if not calendar.started.any(entry => entry.id == id) { return decided }
+  reworded = state.keeps.read((id, slug), row => row.reworded()) else return decided
+  decided.filter((mention_id, _) => not reworded.has(wordings.paragraph_of(mention_id)))
+}
+
 // What a document's owner has decided for a rename. Once that has started, any mention that's still
 // in the public text is one that they kept, and they aren't asked about those words again.
 pub fn choices(
@@ -190,14 +204,14 @@ pub fn choices(
   sought: Target,
 ) -> reviews.Choices {
   claim every mention: Text {
-    result.get(mention) == state.choices(id, slug).get(mention)
+    result.get(mention) == saved_choices(state, calendar, id, slug).get(mention)
       or (result.get(mention) == :keep
-        and not state.choices(id, slug).has(mention)
+        and not saved_choices(state, calendar, id, slug).has(mention)
         and edition(state, calendar.started, slug) is some(public)
         and reviews.decidable_ids(public.text, sought).has(mention))
   }
 
-  var decided = state.choices(id, slug)
+  var decided = saved_choices(state, calendar, id, slug)
   if not calendar.started.any(entry => entry.id == id) { return decided }
   current = edition(state, calendar.started, slug) else return decided
   for mention_id in reviews.decidable_ids(current.text, sought) {
