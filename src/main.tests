@@ -1700,6 +1700,8 @@ type Action =
   | write(Slug, Program, Style, keeps_text: Bool)
   | publish(Slug)
   | settle(Change, replaces: Bool)
+  | reword(Change, Program, Style, keeps_old_names: Bool)
+  | withdraw
   | schedule(Change, is_at_once: Bool)
   | call_off(Change)
   | next_day
@@ -1712,13 +1714,20 @@ fn draw_action(edit rng: random.Rng) -> Action {
   (slug, change) = (pick(edit rng, Slug.all), pick(edit rng, Change.all))
   program = pick(edit rng, [change.before, change.before, change.after])
   style = pick(edit rng, [Style.plain, :plain, :plain, :doubtful, :doubtful, :quoted, :explaining])
-  match rng.below(32) {
+  match rng.below(40) {
     0..=11 => :write(slug, program, style, keeps_text: rng.below(3) > 0)
     12..=14 => :publish(slug)
     15..=21 => :settle(change, replaces: rng.below(2) == 0)
     22..=25 => :schedule(change, is_at_once: rng.below(3) == 0)
     26..=28 => :call_off(change)
     29..=30 => :next_day
+    31..=37 => :reword(
+      change,
+      pick(edit rng, Program.all),
+      pick(edit rng, [style, style, :nameless]),
+      keeps_old_names: rng.below(3) == 0,
+    )
+    38 => :withdraw
     else => :crash
   }
 }
@@ -1756,6 +1765,27 @@ fn Trial.act(edit self, action: Action, week: Int) {
       expect reply.status() == if @site.publish(slug) { 204 } else { 409 }
     }
     :settle(change, replaces) => for slug in Slug.all { @settle(change, slug, replaces) }
+    :reword(change, program, style, keeps_old_names) => for slug in Slug.all {
+      model.Document { public, draft, .. } = copy @site.documents[Int(slug)]
+      open = (public + (draft else [])).filter(it => it.mentions(change.before))
+      if open.is_empty() { continue }
+      new = Paragraph { program, style, week }
+      wording = model.Wording {
+        change,
+        slug,
+        original: open[week % open.size].text(),
+        new,
+        keeps_old_names,
+      }
+
+      reply = give(@ada, @path_of(wording), new.text(), keeps_old_names)
+      expect reply.status() == if @site.give(wording) { 204 } else { 409 }
+    }
+    :withdraw => if not @site.wordings.is_empty() {
+      at = week % @site.wordings.size
+      reply = @ada.delete(@path_of(@site.wordings[at]))
+      expect reply.status() == if @site.withdraw(at) { 204 } else { 409 }
+    }
     :schedule(change, is_at_once) => {
       later = starting_in(12h)
       reply = @ada.put("{@renames[Int(change)]}/schedule", if is_at_once { at_once } else { later })
@@ -1775,6 +1805,15 @@ fn Trial.act(edit self, action: Action, week: Int) {
       start([])
     }
   }
+}
+
+fn Trial.path_of(self, wording: model.Wording) -> Text {
+  names = plain_names(wording.change.before.title, wording.change.after.title)
+  wording_path(
+    @renames[Int(wording.change)],
+    wording.slug.name,
+    reviews.ids_in(wording.original, names)[0],
+  )
 }
 
 fn Trial.settle(edit self, change: Change, slug: Slug, replaces: Bool) {
@@ -1830,7 +1869,7 @@ test "the public reads and finds what a plain model says, whatever the staff do"
   set_time_limit(5m)
   with_server(() => {
     var trial = Trial(), rng = random.new(seed)
-    for week in 0..100 {
+    for week in 0..125 {
       trial.act(draw_action(edit rng), week)
       trial.compare()
     }

@@ -21,22 +21,23 @@ pub table Change | before: Program | after: Program {
 pub const transition_hours = 48
 
 // `doubtful` is a plural, and `explaining` is an author's own explanation.
-pub type Style = plain | doubtful | quoted | explaining
+pub type Style = plain | doubtful | quoted | explaining | nameless
 
 // `week` makes each paragraph unique. `former` lists the names that renames have taken out of it.
 pub data Paragraph { program: Program, style: Style, week: Int, former: List<Program> = [] }
 
-fn Paragraph.text(self) -> Text {
+pub fn Paragraph.text(self) -> Text {
   match @style {
     :plain => "Get {@program.title} in week {@week}."
     :doubtful => "Get two {@program.title}s in week {@week}."
     :quoted => "[quote]Get {@program.title} in week {@week}.[/quote]"
     :explaining => "It was called {@program.title} in week {@week}."
+    :nameless => "We pay in week {@week}."
   }
 }
 
-fn Paragraph.mentions(self, program: Program) -> Bool {
-  @program == program and @style is not :quoted
+pub fn Paragraph.mentions(self, program: Program) -> Bool {
+  @program == program and @style is not :quoted | :nameless
 }
 
 // `help` is shared text. One page includes it twice, and the other not at all.
@@ -53,6 +54,25 @@ pub fn source(slug: Slug, paragraphs: [Paragraph], help: Str = "[include help]")
   if slug is :rates { "Hello.\n\n{help}{own}\n\n{help}" } else { "Hello.{own}" }
 }
 
+// An owner's new paragraph for the one whose text is `original`.
+pub data Wording {
+  change: Change,
+  slug: Slug,
+  original: Text,
+  new: Paragraph,
+  keeps_old_names: Bool,
+  is_public: Bool = false,
+}
+
+fn Wording.is_for(self, change: Change, slug: Slug) -> Bool { @change == change and @slug == slug }
+
+// Whether it has an old name that it mayn't, once this rename has started.
+fn Wording.breaks(self, change: Change) -> Bool {
+  @new.mentions(change.before)
+    and change.before != @change.after
+    and (@new.style is :explaining or not @keeps_old_names)
+}
+
 data Booking { change: Change, starts: Int }
 
 pub type Site {
@@ -64,8 +84,13 @@ pub type Site {
   // Whether the owner chose to replace a mention, by the text of its paragraph.
   approvals: Map<(Change, Slug, Text), Bool> = Map(),
 
-  // Where an owner has ever kept a mention, where a keep has lapsed, and where one will once a
-  // draft is published, since the draft that it was made on has gone.
+  pub wordings: List<Wording> = [],
+
+  // The documents that each rename has changed since they were last published.
+  changed: Set<(Change, Slug)> = Set(),
+
+  // Where an owner has ever kept a mention or given a wording, where a keep has lapsed, and where
+  // one will once a draft is published, since the draft that it was made on has gone.
   has_kept: Set<(Change, Slug)> = Set(),
   lapsed: Set<(Change, Slug)> = Set(),
   will_lapse: Set<(Change, Slug)> = Set(),
@@ -92,8 +117,56 @@ fn Site.lapses(self, change: Change, slug: Slug, paragraphs: [Paragraph]) -> Boo
     or @approvals.any((key, replaces) => {
       key.0 == change and key.1 == slug and not replaces and not texts.has(key.2)
     })
+    or @wordings.any(it => it.is_for(change, slug) and not texts.has(it.original))
 }
 
+fn Site.wording(self, change: Change, slug: Slug, paragraph: Paragraph) -> Wording? {
+  @wordings.first_where(it => it.is_for(change, slug) and it.original == paragraph.text())
+}
+
+fn Site.has_started(self, change: Change) -> Bool { @started.any(it => it.change == change) }
+
+// Returns whether the wording is accepted.
+pub fn Site.give(edit self, wording: Wording) -> Bool {
+  Wording { change, slug, original, .. } = wording
+  if @has_started(change)
+      or Change.all.any(it => (it == change or @has_retired(it)) and wording.breaks(it)) {
+    return false
+  }
+
+  is_public = texts_of(@documents[Int(slug)].public).has(original)
+  @wordings.retain(it => not (it.is_for(change, slug) and it.original == original))
+  @wordings.push(Wording { ..wording, is_public })
+  @has_kept.add((change, slug))
+  true
+}
+
+// Returns whether the wording may be withdrawn.
+pub fn Site.withdraw(edit self, at: Int) -> Bool {
+  Wording { change, slug, original, is_public, .. } = copy @wordings[at]
+  lapsed = @lapsed.has((change, slug))
+  if is_public
+      and @waiting?.change == change
+      and @documents[Int(slug)].public.any(
+        it => it.text() == original and not @is_settled(change, slug, it, lapsed)
+      ) {
+    return false
+  }
+
+  _ = @wordings.remove(at)
+  true
+}
+
+fn Site.lapse_wordings(edit self, lapses: fn(Wording) -> Bool) {
+  for wording in @wordings.filter(lapses) {
+    key = (wording.change, wording.slug)
+    if wording.is_public { @lapsed.add(key) } else { @will_lapse.add(key) }
+  }
+
+  @wordings.retain(it => not lapses(it))
+}
+
+// Whether a paragraph is settled without a wording.
 fn Site.is_settled(self, change: Change, slug: Slug, paragraph: Paragraph, lapsed: Bool) -> Bool {
   if not paragraph.mentions(change.before) { return true }
   if paragraph.style is :plain and not lapsed { return true }
@@ -118,7 +191,8 @@ fn Site.has_retired(self, change: Change) -> Bool {
 fn Site.holds_up(self, change: Change, slug: Slug, paragraph: Paragraph) -> Bool {
   if @waiting?.change == change {
     lapsed = @lapses(change, slug, @documents[Int(slug)].draft else [])
-    return not @is_settled(change, slug, paragraph, lapsed)
+    return @wording(change, slug, paragraph) is none
+      and not @is_settled(change, slug, paragraph, lapsed)
   }
 
   if not (@has_retired(change) and paragraph.mentions(change.before)) { return false }
@@ -135,6 +209,12 @@ pub fn Site.publish(edit self, slug: Slug) -> Bool {
     if @has_kept.has((change, slug)) { @drop_approvals(change, slug, draft) }
   }
 
+  @wordings.retain(it => it.slug != slug or texts_of(draft).has(it.original))
+  for edit wording in @wordings {
+    if wording.slug == slug { wording.is_public = true }
+  }
+
+  for change in Change.all { _ = @changed.swap_remove((change, slug)) }
   @documents[Int(slug)].public = draft
   @documents[Int(slug)].draft = none
   true
@@ -153,12 +233,19 @@ pub fn Site.settle(edit self, change: Change, slug: Slug, replaces: Bool) {
   if @lapses(change, slug, both) { @will_lapse.add((change, slug)) }
   texts = texts_of(both)
   @approvals.retain((key, _) => key.0 != change or key.1 != slug or texts.has(key.2))
+  drafted = texts_of(draft else [])
+  @lapse_wordings(
+    it => it.is_for(change, slug) and not it.is_public and not drafted.has(it.original)
+  )
+  @wordings.retain(it => not (it.is_for(change, slug) and texts_of(open).has(it.original)))
   if not replaces {
     @has_kept.add((change, slug))
 
-    // A keep overrules earlier approvals of a draft that lacks its words.
-    drafted = texts_of(draft else [])
-    if open.any(it => not drafted.has(it.text())) { @drop_approvals(change, slug, public) }
+    // A keep overrules earlier approvals and wordings of a draft that lacks its words.
+    if open.any(it => not drafted.has(it.text())) {
+      @drop_approvals(change, slug, public)
+      @wordings.retain(it => not it.is_for(change, slug) or texts_of(public).has(it.original))
+    }
   }
 
   for paragraph in open { @approvals[(change, slug, paragraph.text())] = replaces }
@@ -178,7 +265,9 @@ pub fn Site.schedule(edit self, change: Change, in_hours: Int) -> Bool {
 
   for slug in Slug.all {
     lapsed = @lapsed.has((change, slug))
-    if not @documents[Int(slug)].public.all(it => @is_settled(change, slug, it, lapsed)) {
+    if not @documents[Int(slug)].public.all(
+      it => @wording(change, slug, it)?.is_public == true or @is_settled(change, slug, it, lapsed)
+    ) {
       return false
     }
   }
@@ -200,19 +289,44 @@ pub fn Site.pass(edit self, hours: Int) {
   if @hour < starts { return }
   for slug in Slug.all {
     for at, paragraph in copy @documents[Int(slug)].public {
-      if paragraph.mentions(change.before) and (@approval(change, slug, paragraph) else true) {
-        for other in Change.all {
-          if @approval(other, slug, paragraph) == false { @lapsed.add((other, slug)) }
-        }
-
-        former = paragraph.former + [change.before]
-        @documents[Int(slug)].public[at] = Paragraph { ..paragraph, program: change.after, former }
+      new = @renamed(change, slug, paragraph) else continue
+      for other in Change.all {
+        if @approval(other, slug, paragraph) == false { @lapsed.add((other, slug)) }
       }
+
+      @lapse_wordings(
+        it => it.change != change
+          and it.slug == slug
+          and it.is_public
+          and it.original == paragraph.text()
+      )
+      @documents[Int(slug)].public[at] = new
+      @changed.add((change, slug))
     }
   }
 
+  for wording in @wordings.filter(it => it.change == change) {
+    _ = @approvals.swap_remove((change, wording.slug, wording.original))
+  }
+
+  @wordings.retain(it => it.change != change)
+  @lapse_wordings(it => it.breaks(change))
   @started.push(Booking { change, starts })
   @waiting = none
+}
+
+// What a rename makes of a public paragraph, if it changes it.
+fn Site.renamed(self, change: Change, slug: Slug, paragraph: Paragraph) -> Paragraph? {
+  if @wording(change, slug, paragraph) is some(wording) and wording.is_public { return wording.new }
+  if not (paragraph.mentions(change.before) and (@approval(change, slug, paragraph) else true)) {
+    return none
+  }
+
+  Paragraph { ..paragraph, program: change.after, former: paragraph.former + [change.before] }
+}
+
+fn Site.has_changed(self, change: Change, page: Slug) -> Bool {
+  @changed.has((change, page)) or (page is :rates and @changed.has((change, :help)))
 }
 
 fn Site.paragraphs(self, page: Slug) -> List<Paragraph> {
@@ -227,12 +341,15 @@ pub fn Site.text(self, page: Slug) -> Text {
 
 pub fn Site.explains(self, page: Slug, change: Change) -> Bool {
   @started.any(it => it.change == change and @hour < it.starts + transition_hours)
-    and @paragraphs(page).any(paragraph => paragraph.mentions(change.after))
+    and (@has_changed(change, page)
+      or @paragraphs(page).any(paragraph => paragraph.mentions(change.after)))
 }
 
 pub fn Site.must_find(self, page: Slug, program: Program) -> Bool {
-  @paragraphs(page)
-    .any(it => it.former.has(program) or (it.program == program and it.style is not :doubtful))
+  @paragraphs(page).any(
+    it => it.former.has(program)
+      or (it.program == program and it.style is not :doubtful | :nameless)
+  ) or Change.all.any(change => change.before == program and @has_changed(change, page))
 }
 
 // A search may follow only the renames that have started.
@@ -246,5 +363,7 @@ pub fn Site.may_find(self, page: Slug, program: Program) -> Bool {
     }
   }
 
-  @paragraphs(page).any(paragraph => linked.has(paragraph.program))
+  @paragraphs(page)
+      .any(paragraph => paragraph.style is not :nameless and linked.has(paragraph.program))
+    or Change.all.any(change => linked.has(change.before) and @has_changed(change, page))
 }
