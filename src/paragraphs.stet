@@ -44,8 +44,10 @@ pub fn of(source: Str) -> List<Paragraph> {
 fn unindented(line: Str) -> Str { unicode.split_prefix_where(line, char => char.is_space()).1 }
 
 // The one that has this token.
-pub fn around(all: [Paragraph], token: Token) -> Paragraph {
-  all[all.partition_point(paragraph => paragraph.end <= token.start)]
+pub fn around(all: [Paragraph], token: Token) -> Paragraph { all[position(all, token)] }
+
+fn position(all: [Paragraph], token: Token) -> Int {
+  all.partition_point(paragraph => paragraph.end <= token.start)
 }
 
 pub fn Paragraph.text_in(self, source: Str) -> Str { source[@start..@end] }
@@ -56,3 +58,13 @@ pub fn Paragraph.tokens_in(self, tokens: [Token]) -> [Token] {
   rest = tokens[tokens.partition_point(token => token.start < @start)..]
   rest[..rest.partition_point(token => token.start < @end)]
 }
+
+// One copy of each paragraph, for its mentions to share.
+pub type Texts { all: List<Paragraph>, texts: List<Frozen<Text>> }
+
+pub fn Texts.new(source: Str) -> Texts {
+  all = of(source)
+  Texts { texts: all.map(it => Frozen.of(copy it.text_in(source))), all }
+}
+
+pub fn Texts.around(self, token: Token) -> Frozen<Text> { @texts[position(@all, token)] }

@@ -11,7 +11,7 @@ import ./drafts
 import ./keeps
 import ./mentions { Class, Target }
 import ./pages { Page }
-import ./paragraphs { Paragraph }
+import ./paragraphs { Texts }
 import ./reviews { Choice, Choices, Finding, Outcome, Review }
 import ./roles { Staff }
 import ./site { Calendar, Obstacle }
@@ -23,11 +23,11 @@ pub const whole_site = http.Options { time_limit: 120s, memory: 1 << 30 }
 
 pub fn add_routes(edit router: http.Router<Text>) {
   router.with(whole_site, group => group.read("GET /renames/:id/documents", report))
-  router.read("GET /renames/:id/documents/:slug", list_mentions)
+  router.stream("GET /renames/:id/documents/:slug", list_mentions)
   router.write("POST /renames/:id/documents/:slug/decisions", decide)
   router.write("PUT /renames/:id/documents/:slug/wordings/:mention", give_wording)
   router.write("DELETE /renames/:id/documents/:slug/wordings/:mention", withdraw_wording)
-  router.read("GET /documents/:slug/check", check_draft)
+  router.stream("GET /documents/:slug/check", check_draft)
   router.read("GET /renames/:id/preview/:slug", preview)
 }
 
@@ -87,13 +87,13 @@ pub data MentionView is Json {
   text: Text,
   replacement: Text?,
   context: Text,
-  paragraph: Text,
-  wording: Text?,
+  paragraph: Frozen<Text>,
+  wording: Frozen<Text>?,
 }
 
 const context_tokens = 10
 
-pub fn mention_view(review: Review, all: [Paragraph], finding: Finding) -> MentionView {
+pub fn mention_view(review: Review, texts: Texts, finding: Finding) -> MentionView {
   (script, mention) = (review.script, finding.mention)
   change = if finding.choice is :replace_name_only {
     finding.repair?.name_only
@@ -112,23 +112,36 @@ pub fn mention_view(review: Review, all: [Paragraph], finding: Finding) -> Menti
       max(mention.start - context_tokens, 0),
       min(mention.end + context_tokens, script.tokens.size),
     ),
-    paragraph: paragraphs.around(all, script.tokens[mention.start]).text_in(script.source),
-    wording: finding.wording?.value,
+    paragraph: texts.around(script.tokens[mention.start]),
+    wording: finding.wording,
   }
 }
 
-data Mentions is Json { mentions: List<MentionView> }
+// Each mention repeats its paragraph, so the list for a long one may not fit in memory as JSON.
+fn send_list<T: Json>(edit out: http.Stream, opening: Str, items: [T], closing: Str) {
+  out.send_with(http.json(200, ""), to => {
+    to.add("{opening}[")
+    for at, item in items {
+      if at > 0 { to.add(",") }
+      to.add(json.encode(item))
+    }
 
-fn list_mentions(_: Staff, request: Request, id: Str, slug: Str) -> Mentions {
+    to.add("]{closing}")
+  })
+}
+
+fn list_mentions(_: Staff, edit out: http.Stream, request: Request, id: Str, slug: Str) {
   now = Clock.now()
-  database.read(request, state => {
+  views = database.read(request, state => {
     calendar = site.calendar(state, now)
     target = site.target(state, calendar, id)
     edition = error.found(site.edition(state, calendar.started, slug))
     review = public_review(state, calendar, id, slug, target, edition.text)
-    all = paragraphs.of(edition.text)
-    Mentions { mentions: review.findings.map(finding => mention_view(review, all, finding)) }
+    texts = Texts(edition.text)
+    review.findings.map(finding => mention_view(review, texts, finding))
   })
+
+  send_list(edit out, `{"mentions":`, views, "}")
 }
 
 data Decisions is Json { choices: Choices }
@@ -237,19 +250,19 @@ fn check_still_settled(state: State, calendar: Calendar, id: Str, slug: Str) {
   }
 }
 
-data Problem { rename: Text, mention: MentionView }
-data DraftCheck is Json { revision: Int, problems: List<Problem>, suggestion: Text? }
+data Problem is Json { rename: Text, mention: MentionView }
+data DraftCheck { revision: Int, problems: List<Problem>, suggestion: Text? }
 
-fn check_draft(_: Staff, request: Request, slug: Str) -> DraftCheck {
+fn check_draft(_: Staff, edit out: http.Stream, request: Request, slug: Str) {
   now = Clock.now()
-  database.read(request, state => {
+  checked = database.read(request, state => {
     document = state.document(slug)
     draft = document.draft else fail error.conflict("there's no draft", code: "no_draft")
     calendar = site.calendar(state, now)
-    all = paragraphs.of(draft)
+    texts = Texts(draft)
     var problems = List<Problem>()
     drafts.each_problem(state, calendar, slug, draft, (rename, review, finding) => {
-      problems.push(Problem { rename, mention: mention_view(review, all, finding) })
+      problems.push(Problem { rename, mention: mention_view(review, texts, finding) })
     })
 
     DraftCheck {
@@ -258,6 +271,14 @@ fn check_draft(_: Staff, request: Request, slug: Str) -> DraftCheck {
       suggestion: drafts.suggestion(state, calendar, slug, draft),
     }
   })
+
+  closing = if checked.suggestion is some(text) {
+    ",\"suggestion\":{json.quote(text)}}"
+  } else {
+    "}"
+  }
+
+  send_list(edit out, "\{\"revision\":{checked.revision},\"problems\":", checked.problems, closing)
 }
 
 type PreviewStage = transition | complete

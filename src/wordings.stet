@@ -166,12 +166,9 @@ fn Layout.stays_one_paragraph(self, paragraph: Paragraph, text: Str) -> Bool {
 }
 
 fn Layout.keeps_passages(self, paragraph: Paragraph, text: Str) -> Bool {
-  @passages.all(span => {
-    passage = @source[span.start..span.end]
-    span.end <= paragraph.start
-      or paragraph.end <= span.start
-      or text.count(passage) >= paragraph.text_in(@source).count(passage)
-  })
+  inside = @passages.filter(span => span.start < paragraph.end and paragraph.start < span.end)
+  Set.of(inside.map(span => @source[span.start..span.end]))
+    .all(passage => text.count(passage) >= paragraph.text_in(@source).count(passage))
 }
 
 // A paragraph's text reads the same by itself once it has a prefix, even if it starts with one.
