@@ -39,7 +39,9 @@ pub fn each_problem(
 spec fn has_no_old_wording(review: Review) -> Bool {
   every finding in review.findings {
     finding.mention.class is :quotation | :history | :protected_name
-      or (finding.choice is :keep and finding.mention.class is not :explanation)
+      or (finding.choice is :keep
+        and finding.mention.class is not :explanation
+        and finding.wording is none)
   }
 }
 

@@ -162,14 +162,47 @@ pub proof fn passages_are_contained(script: Script, changes: [Splice], passage: 
 
 pub data Span { start: Size, end: Size }
 
+// Whether each position that's inside a passage is inside a span, which doesn't end before that
+// does.
+pub spec fn cover_the_marks(spans: [Span], source: [u8]) -> Bool {
+  (every span in spans {
+    span.start < span.end <= source.size
+      and (span.end == source.size or depth(source, span.end) == 0)
+  })
+    and every at in 0..source.size {
+      if depth(source, at) > 0 {
+        any span in spans { span.start < at < span.end }
+      }
+    }
+}
+
 // The bytes of each marked passage that isn't inside another, with its marks.
-pub fn marked_spans(source: [u8]) -> List<Span> {
+pub fn Script.marked_spans(self) -> List<Span> {
+  claim cover_the_marks(result, @source)
+
+  source = @source.bytes
   var spans = List<Span>(), open = 0
   for at, byte in source {
+    invariant open == depth(source, at)
+    invariant if open > 0 {
+      spans.last() is some(last) and last.start < at and last.end == source.size
+    }
+
+    invariant every span in spans {
+      span.start < span.end <= source.size
+        and (span.end == source.size or depth(source, span.end) == 0)
+    }
+
+    invariant every done in 0..at {
+      if depth(source, done) > 0 {
+        any span in spans { span.start < done < span.end }
+      }
+    }
+
     if byte == '[' and passage_mark(source[at + 1..]) is not none {
       if open == 0 { spans.push(Span { start: at, end: source.size }) }
       open += 1
-    } else if byte == ']' and ends_with_closing_mark(source[..at + 1]) {
+    } else if byte == ']' and ends_closing_mark(source, at + 1) {
       open -= 1
       if open == 0 { spans[spans.size - 1].end = at + 1 }
     }
@@ -178,8 +211,11 @@ pub fn marked_spans(source: [u8]) -> List<Span> {
   spans
 }
 
-fn ends_with_closing_mark(text: [u8]) -> Bool {
-  text.ends_with("[/quote]") or text.ends_with("[/history]")
+fn ends_closing_mark(text: [u8], end: Size) -> Bool {
+  claim result
+    == (passages.closing_size(text, end - 8) == 8 or passages.closing_size(text, end - 10) == 10)
+
+  text[..end].ends_with("[/quote]") or text[..end].ends_with("[/history]")
 }
 
 // Returns this text, ended so that no space after it can make its last word the start of an

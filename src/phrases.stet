@@ -133,14 +133,32 @@ pub fn inside(tokens: [Token], names: [Phrase], plurals: [Phrase] = []) -> List<
   found
 }
 
+spec fn lists_names_at(spans: [Span], tokens: [Token], start: Int, names: [Phrase]) -> Bool {
+  every phrase in names {
+    if phrase.size > 0 and is_written_at(tokens, start, phrase) {
+      any span in spans { span.start == start and span.end == start + phrase.size }
+    }
+  }
+}
+
 // The tokens of each of those names.
 pub fn occurrences(tokens: [Token], names: [Phrase], plurals: [Phrase]) -> List<Span> {
+  claim every start in 0..tokens.size { lists_names_at(result, tokens, start, names) }
+
   var spans = List<Span>()
   for start, is_in_name in inside(tokens, names, plurals) {
+    invariant every done in 0..start { lists_names_at(spans, tokens, done, names) }
+
     if not is_in_name { continue }
     var ends = names.filter_map(phrase => end_despite_formatting(tokens, start, phrase))
     ends.extend(plurals.filter_map(phrase => plural_end(tokens, start, phrase)))
-    for end in Set.of(ends) { spans.push(Span { start, end }) }
+    prove every phrase in names {
+      if phrase.size > 0 and is_written_at(tokens, start, phrase) { ends.has(start + phrase.size) }
+    }
+
+    here = Set.of(ends).keys().map(end => Span { start, end })
+    prove every end in ends { here.has(Span { start, end }) }
+    spans.append(here)
   }
 
   spans

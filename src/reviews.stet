@@ -156,6 +156,20 @@ spec fn is_safe_or_chosen(finding: Finding, tokens: [Token]) -> Bool {
     or finding.choice is :replace | :replace_name_only
 }
 
+// Whether no rewording touches the tokens from `start` up to `end`.
+spec fn is_outside(rewordings: [Rewording], tokens: [Token], start: Int, end: Int) -> Bool {
+  0 <= start < end <= tokens.size and every it in rewordings {
+    it.end <= tokens[start].start or gap_start(tokens, end) <= it.start
+  }
+}
+
+// A mention that can change has a wording just if a rewording takes its place.
+spec fn knows_its_wording(finding: Finding, tokens: [Token], rewordings: [Rewording]) -> Bool {
+  Mention { start, end, class, .. } = finding.mention
+  (finding.wording is none)
+    == (class.handling is :never_changed or is_outside(rewordings, tokens, start, end))
+}
+
 pub type Review {
   pub readonly script: Script,
   locked: List<Bool>,
@@ -165,6 +179,8 @@ pub type Review {
   claim @locked.size == @script.tokens.size
   claim every at, token in @script.tokens { token.zone is :prose or @locked[at] }
   claim every finding in @findings { is_harmless(finding, @locked) }
+  claim every finding in @findings { knows_its_wording(finding, @script.tokens, @rewordings) }
+  claim every it in @rewordings { wordings.carries_passages(it, @script.source) }
   claim every later in 0..@findings.size {
     every at in 0..later { @findings[at].end() <= reach(@findings[later]) }
   }
@@ -177,6 +193,12 @@ pub fn review(text: Str, target: Target, choices: Choices, kept: Kept = Kept {})
   claim every finding in result.findings { finding.choice == choices.get(finding.id) }
   claim every finding in result.findings {
     if is_approved(finding) { finding.repair is not none }
+  }
+
+  // A paragraph is only ever reworded with its owner's text, which has its protected names.
+  claim every it in result.rewordings {
+    wordings.carries_names(it, result.script, target.protected)
+      and any wording in kept.wordings { wording.text == it.text.value }
   }
 
   // Once a keep has lapsed, or a kept mention is missing, nothing is replaced unasked.
@@ -210,7 +232,7 @@ pub fn review(text: Str, target: Target, choices: Choices, kept: Kept = Kept {})
   fit = if kept.wordings.is_empty() {
     Fit {}
   } else {
-    Layout(text, tokens, found, ids).fit(kept.wordings, target)
+    Layout(text, script, found, ids, target).fit(kept.wordings, target)
   }
 
   has_lapsed = kept.lapses_in(ids) or fit.has_lapsed
@@ -267,6 +289,11 @@ pub fn review(text: Str, target: Target, choices: Choices, kept: Kept = Kept {})
 }
 
 fn wording_at(mention: Mention, tokens: [Token], rewordings: [Rewording]) -> Frozen<Text>? {
+  require mention.start < mention.end <= tokens.size
+  claim (result is none)
+    == (mention.class.handling is :never_changed
+      or is_outside(rewordings, tokens, mention.start, mention.end))
+
   if mention.class.handling is :never_changed { return none }
   (start, end) = (tokens[mention.start].start, tokens[mention.end - 1].end())
   rewordings.first_where(it => it.start < end and start < it.end)?.text
@@ -287,7 +314,7 @@ pub fn layout(text: Str, target: Target) -> Layout {
   from text
 
   Review { script, findings, .. } = review(text, target, Choices())
-  Layout(text, script.tokens, findings.map(it => it.mention), findings.map(it => it.id))
+  Layout(text, script, findings.map(it => it.mention), findings.map(it => it.id), target)
 }
 
 // The start of the run of unlocked tokens before `start`, going back no further than `floor`.
@@ -418,8 +445,24 @@ pub fn Review.replacements(self) -> List<Splice> {
   made
 }
 
+spec fn rewords(splice: Splice, rewording: Rewording) -> Bool {
+  splice.start == rewording.start
+    and splice.end == rewording.end
+    and splice.text == rewording.text.value
+}
+
 // The replacements and the rewordings. They're apart, since a repair stays in its own paragraph.
 pub fn Review.splices(self) -> List<Splice> {
+  claim splices.are_in_order(result, @script.source.size)
+  claim every splice in result {
+    @replacements().has(splice) or any it in @rewordings { rewords(splice, it) }
+  }
+
+  claim every splice in @replacements() { result.has(splice) }
+  claim every it in @rewordings {
+    any splice in result { rewords(splice, it) }
+  }
+
   reworded = @rewordings.map(it => Splice { start: it.start, end: it.end, text: it.text.value })
   splices.merged(@replacements(), reworded, @script.source.size)
 }
@@ -438,23 +481,44 @@ spec fn leave_words(made: [Splice], script: Script, start: Int, end: Int) -> Boo
 }
 
 proof fn words_stay(found: Review, start: Int, end: Int) {
-  require 0 <= start < end <= found.script.tokens.size
+  require is_outside(found.rewordings, found.script.tokens, start, end)
   require every finding in found.findings {
     if is_approved(finding) and finding.repair is not none {
       finding.end() <= start or end <= reach(finding)
     }
   }
 
-  claim leave_words(found.replacements(), found.script, start, end)
+  claim leave_words(found.splices(), found.script, start, end)
 
   Script { source, tokens, .. } = found.script
   splices.the_rest_stays(
     source,
     source.size,
-    found.replacements(),
+    found.splices(),
     tokens[start].start,
     gap_start(tokens, end),
   )
+}
+
+proof fn bytes_stay_or_move(found: Review, start: Int, end: Int) {
+  spec source = found.script.source
+
+  require 0 <= start < end <= source.size, splices.avoid(found.replacements(), start, end)
+  require every it in found.rewordings { wordings.carries(it, source, start, end) }
+
+  claim splices.spliced(source, source.size, found.splices()).contains(source.bytes[start..end])
+  claim if every it in found.rewordings { it.end <= start or end <= it.start } {
+    splices.leave(found.splices(), source, start, end)
+  }
+
+  made = found.splices()
+  if made.find_where(splice => splice.start < end and start < splice.end) is some(index) {
+    prove not found.replacements().has(made[index])
+    prove made[index].text.contains(source.bytes[start..end])
+    splices.each_text_is_put_in(source, source.size, made, index)
+  } else {
+    splices.the_rest_stays(source, source.size, made, start, end)
+  }
 }
 
 // The rest say what the claims above come to, for any text and whatever its owner decides.
@@ -462,33 +526,48 @@ pub proof fn marked_passages_stay(
   text: Str,
   target: Target,
   choices: Choices,
+  kept: Kept,
   passage: Str,
   at: Size,
 ) {
   require passages.is_passage(passage), appears_at(text, passage, at)
-  claim if review(text, target, choices) returns found and found.rewritten() returns after {
-    appears_at(after, passage, moved(found.replacements(), at))
+  claim if review(text, target, choices, kept) returns found and found.rewritten() returns after {
+    after.contains(passage)
+      and if every it in found.rewordings { it.end <= at or at + passage.size <= it.start } {
+        appears_at(after, passage, moved(found.splices(), at))
+      }
   }
 
-  found = review(text, target, choices)
-  markup.passages_survive(found.script, found.replacements(), passage, at)
+  (found, end) = (review(text, target, choices, kept), at + passage.size)
+  passages.passage_is_marked(text, passage, at)
+  prove wordings.is_passage_at(text, at, end)
+  prove every change in found.replacements() { change.end <= at or end <= change.start } by {
+    prove passages.depth(text, change.start) == 0 and passages.depth(text, at + 1) > 0
+  }
+
+  bytes_stay_or_move(found, at, end)
 }
 
 pub proof fn protected_names_stay(
   text: Str,
   target: Target,
   choices: Choices,
+  kept: Kept,
   name: phrases.Phrase,
   start: Size,
 ) {
   require target.protected.has(name), name.size > 0
-  claim if review(text, target, choices) returns found {
-    if phrases.is_written_at(found.script.tokens, start, name) {
-      leave_words(found.replacements(), found.script, start, start + name.size)
+  claim if review(text, target, choices, kept) returns found and found.rewritten() returns after {
+    tokens = found.script.tokens
+    if phrases.is_written_at(tokens, start, name) {
+      after.contains(text.bytes[tokens[start].start..gap_start(tokens, start + name.size)])
+        and if is_outside(found.rewordings, tokens, start, start + name.size) {
+          leave_words(found.splices(), found.script, start, start + name.size)
+        }
     }
   }
 
-  found = review(text, target, choices)
+  found = review(text, target, choices, kept)
   if phrases.is_written_at(found.script.tokens, start, name) {
     prove every finding in found.findings {
       if finding.repair is not none {
@@ -496,7 +575,11 @@ pub proof fn protected_names_stay(
       }
     }
 
-    words_stay(found, start, start + name.size)
+    bytes_stay_or_move(
+      found,
+      found.script.tokens[start].start,
+      gap_start(found.script.tokens, start + name.size),
+    )
   }
 }
 
@@ -504,7 +587,10 @@ pub proof fn unapproved_mentions_stay(found: Review, index: Size) {
   require index < found.findings.size, not is_approved(found.findings[index])
 
   spec mention = found.findings[index].mention
-  claim leave_words(found.replacements(), found.script, mention.start, mention.end)
+
+  require is_outside(found.rewordings, found.script.tokens, mention.start, mention.end)
+
+  claim leave_words(found.splices(), found.script, mention.start, mention.end)
 
   words_stay(found, mention.start, mention.end)
 }
@@ -513,23 +599,26 @@ pub proof fn number_changes_only_safely_or_by_choice(
   text: Str,
   target: Target,
   choices: Choices,
+  kept: Kept,
   index: Size,
 ) {
   require target.names.old_name.is_plural() != target.names.new_name.is_plural()
-  claim if review(text, target, choices) returns found {
+  claim if review(text, target, choices, kept) returns found {
     if found.findings.get(index) is some(finding) {
       is_safe_or_chosen(finding, found.script.tokens)
-        or leave_words(
-          found.replacements(),
-          found.script,
-          finding.mention.start,
-          finding.mention.end,
+        or not is_outside(
+          found.rewordings, found.script.tokens, finding.mention.start, finding.mention.end,
         )
+        or leave_words(found.splices(), found.script, finding.mention.start, finding.mention.end)
     }
   }
 
-  found = review(text, target, choices)
-  if index < found.findings.size and not is_approved(found.findings[index]) {
+  found = review(text, target, choices, kept)
+  if found.findings.get(index) is some(finding)
+      and not is_approved(finding)
+      and is_outside(
+        found.rewordings, found.script.tokens, finding.mention.start, finding.mention.end,
+      ) {
     unapproved_mentions_stay(found, index)
   }
 }

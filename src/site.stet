@@ -247,13 +247,17 @@ pub fn renamed_edition(
 ) -> Edition? {
   claim if succeeds {
     every finding in reviews.review(text, sought, decided, kept).findings {
-      finding.mention.class.handling is not :to_reword
-        and (finding.mention.class.handling is not :doubtful or finding.choice is not none)
+      finding.wording is not none
+        or (finding.mention.class.handling is not :to_reword
+          and (finding.mention.class.handling is not :doubtful or finding.choice is not none))
     }
   }
 
   claim if succeeds and result is none {
     reviews.review(text, sought, decided, kept).replacements().is_empty()
+      and every it in reviews.review(text, sought, decided, kept).rewordings {
+        it.text.value == text.bytes[it.start..it.end]
+      }
   }
 
   claim if succeeds and result is some(made) {

@@ -1,10 +1,11 @@
 // Decides whether an owner's own text may take the place of a paragraph.
 import error
 import unicode
-import ./markup { Script, Span, Token }
+import ./markup { gap_start, Script, Span, Token }
 import ./mentions { Mention, Target }
 import ./paragraphs { Paragraph }
-import ./phrases
+import ./passages
+import ./phrases { Phrase }
 import ./surroundings
 
 pub data Wording {
@@ -54,12 +55,28 @@ data Twins {
   open_ids: Set<Text> = Set(),
 }
 
-// A text's paragraphs that have mentions.
-pub type Layout { source: Str, passages: List<Span>, twins: Map<Text, Twins> }
+// A text's paragraphs that have mentions, and the bytes of each part that a wording has to keep.
+pub type Layout {
+  pub readonly source: Str,
+  passages: List<Span>,
+  pub readonly names: List<Span>,
+  link_targets: List<Span>,
+  twins: Map<Text, Twins>,
+}
+  claim markup.cover_the_marks(@passages, @source)
 
-pub fn Layout.new(source: Str, tokens: [Token], found: [Mention], ids: [Text]) -> Layout {
+pub fn Layout.new(
+  source: Str,
+  script: Script,
+  found: [Mention],
+  ids: [Text],
+  target: Target,
+) -> Layout {
   from source
+  proved require source == script.source
+  claim result.source == source and has_every_name(result.names, script.tokens, target.protected)
 
+  tokens = script.tokens[..]
   all = paragraphs.of(source)
   var twins = Map<Text, Twins>()
   for index, mention in found {
@@ -74,11 +91,93 @@ pub fn Layout.new(source: Str, tokens: [Token], found: [Mention], ids: [Text]) -
     }
   }
 
-  Layout { source, passages: markup.marked_spans(source), twins }
+  Layout {
+    source,
+    passages: script.marked_spans(),
+    names: name_spans(script, target),
+    link_targets: link_spans(tokens),
+    twins,
+  }
 }
 
 // Puts a wording's text in place of the bytes from `start` up to `end`.
 pub data Rewording { start: Size, end: Size, text: Frozen<Text> }
+
+// Whether a rewording leaves the bytes from `start` up to `end` alone, or has them in its text.
+pub spec fn carries(rewording: Rewording, source: [u8], start: Int, end: Int) -> Bool {
+  end <= rewording.start
+    or rewording.end <= start
+    or (0 <= start <= end <= source.size
+      and rewording.text.value.bytes.contains(source[start..end]))
+}
+
+pub spec fn carries_passages(rewording: Rewording, source: [u8]) -> Bool {
+  every start: Int {
+    every end: Int {
+      if is_passage_at(source, start, end) { carries(rewording, source, start, end) }
+    }
+  }
+}
+
+pub spec fn is_passage_at(source: [u8], start: Int, end: Int) -> Bool {
+  0 <= start
+    and start + 1 < end <= source.size
+    and every at in start + 1..end { passages.depth(source, at) > 0 }
+}
+
+pub spec fn carries_names(rewording: Rewording, script: Script, names: [Phrase]) -> Bool {
+  every start in 0..script.tokens.size {
+    every name in names {
+      if name.size > 0 and phrases.is_written_at(script.tokens, start, name) {
+        carries(
+          rewording,
+          script.source,
+          script.tokens[start].start,
+          gap_start(script.tokens, start + name.size),
+        )
+      }
+    }
+  }
+}
+
+pub spec fn has_every_name(spans: [Span], tokens: [Token], names: [Phrase]) -> Bool {
+  every start in 0..tokens.size {
+    every name in names {
+      if name.size > 0 and phrases.is_written_at(tokens, start, name) {
+        any span in spans {
+          span.start == tokens[start].start and span.end == gap_start(tokens, start + name.size)
+        }
+      }
+    }
+  }
+}
+
+// Whether this text has the bytes of each span that overlaps those from `start` up to `end`.
+pub spec fn has_each(text: [u8], source: [u8], spans: [Span], start: Int, end: Int) -> Bool {
+  every span in spans {
+    span.end <= start
+      or end <= span.start
+      or (span.start <= span.end <= source.size and text.contains(source[span.start..span.end]))
+  }
+}
+
+proof fn passages_are_carried(rewording: Rewording, source: [u8], spans: [Span]) {
+  require markup.cover_the_marks(spans, source),
+    has_each(rewording.text.value, source, spans, rewording.start, rewording.end)
+  claim carries_passages(rewording, source)
+
+  prove every start: Int {
+    every end: Int {
+      if is_passage_at(source, start, end) { carries(rewording, source, start, end) }
+    }
+  } by {
+    prove passages.depth(source, start + 1) > 0
+    if spans.first_where(span => span.start < start + 1 < span.end) is some(span) {
+      prove end <= span.end
+      prove appears_at(source[span.start..span.end], source[start..end], start - span.start)
+    }
+  }
+}
 
 // What becomes of some wordings in one text. Those that are `standing` are now written for it.
 pub data Fit {
@@ -89,6 +188,12 @@ pub data Fit {
 
 // If a paragraph is listed twice, only its first wording may stand, but either may lapse.
 pub fn Layout.fit(self, wordings: [Wording], target: Target) -> Fit {
+  claim every it in result.rewordings {
+    carries_passages(it, @source)
+      and has_each(it.text.value, @source, @names, it.start, it.end)
+      and any wording in wordings { wording.text == it.text.value }
+  }
+
   var fit = Fit {}, seen = Set<Text>()
   for wording in wordings {
     is_first = seen.add(wording.paragraph)
@@ -99,7 +204,9 @@ pub fn Layout.fit(self, wordings: [Wording], target: Target) -> Fit {
       fit.standing.push(Wording { ..wording, written_for: twins.basis })
       text = Frozen.of(copy wording.text)
       for it in twins.paragraphs {
-        fit.rewordings.push(Rewording { start: it.start, end: it.end, text })
+        rewording = Rewording { start: it.start, end: it.end, text }
+        proof passages_are_carried(rewording, @source, @passages)
+        fit.rewordings.push(rewording)
       }
     } else {
       fit.has_lapsed = true
@@ -133,6 +240,13 @@ pub fn first_refusal(
 
 // Says why this wording can't take the place of its paragraphs here, if it can't.
 fn Layout.refusal(self, wording: Wording, target: Target) -> Refusal? {
+  claim if result is none and @twins.get(wording.paragraph) is some(group) {
+    every it in group.paragraphs {
+      has_each(wording.text, @source, @passages, it.start, it.end)
+        and has_each(wording.text, @source, @names, it.start, it.end)
+    }
+  }
+
   twins = @twins.get(wording.paragraph) else return :not_decidable
   if twins.open_ids.is_empty() or twins.paragraphs.any(it => @is_crossed(it)) {
     return :not_decidable
@@ -141,9 +255,14 @@ fn Layout.refusal(self, wording: Wording, target: Target) -> Refusal? {
   distinct = Map.of(twins.paragraphs, it => (@source[it.opening..it.end], it)).values()
   if not distinct.all(it => @stays_one_paragraph(it, wording.text)) { return :bad_markup }
 
-  given = fixed_parts(wording.text, target)
-  if not distinct.all(it => has_all(given, fixed_parts(it.text_in(@source), target)))
-      or not twins.paragraphs.all(it => @keeps_passages(it, wording.text)) {
+  script = markup.reparse(wording.text)
+  names = slices(wording.text, name_spans(script, target))
+  addresses = addresses_of(wording.text, link_spans(script.tokens))
+  if not twins.paragraphs.all(it => {
+    @keeps_passages(it, wording.text)
+      and @keeps_names(it, wording.text, names)
+      and has_all(addresses, addresses_of(@source, spans_in(it, @link_targets)))
+  }) {
     return :must_stay
   }
 
@@ -165,54 +284,94 @@ fn Layout.stays_one_paragraph(self, paragraph: Paragraph, text: Str) -> Bool {
     and script.includes().is_empty()
 }
 
+// A passage counts even if the wording has it inside another.
 fn Layout.keeps_passages(self, paragraph: Paragraph, text: Str) -> Bool {
-  inside = @passages.filter(span => span.start < paragraph.end and paragraph.start < span.end)
-  Set.of(inside.map(span => @source[span.start..span.end]))
-    .all(passage => text.count(passage) >= paragraph.text_in(@source).count(passage))
+  claim if result {
+    has_each(text, @source, @passages, paragraph.start, paragraph.end)
+  }
+
+  Set.of(slices(@source, spans_in(paragraph, @passages))).all(passage => {
+    text.contains(passage) and text.count(passage) >= paragraph.text_in(@source).count(passage)
+  })
 }
 
-// A paragraph's text reads the same by itself once it has a prefix, even if it starts with one.
-fn as_item(text: Str) -> Text { "- {text}" }
-
-type Part = protected_name(Text) | link_target(Text)
-
-// What a paragraph has that must stay, apart from its marked passages.
-fn fixed_parts(text: Str, target: Target) -> List<Part> {
-  item = as_item(text)
-  tokens = markup.reparse(item).tokens
-  var parts = List<Part>()
-  for Span { start, end } in phrases.occurrences(tokens, target.protected, target.plurals) {
-    parts.push(:protected_name(item[tokens[start].start..tokens[end - 1].end()]))
+fn Layout.keeps_names(self, paragraph: Paragraph, text: Str, names: [Str]) -> Bool {
+  proved require every name in names { text.contains(name) }
+  claim if result {
+    has_each(text, @source, @names, paragraph.start, paragraph.end)
   }
 
-  for run in tokens.chunks_by(token => token.in_link_target) {
-    // A bracket by itself opens an aside.
-    if run[0].in_link_target and run.size > 1 { parts.push(:link_target(link_target(item, run))) }
+  has_all(names, slices(@source, spans_in(paragraph, @names)))
+}
+
+fn spans_in(paragraph: Paragraph, spans: [Span]) -> List<Span> {
+  spans.filter(span => span.start < paragraph.end and paragraph.start < span.end)
+}
+
+fn slices(source: Str, spans: [Span]) -> List<Str> {
+  from source
+  claim every part in result { source.contains(part) }
+  claim every span in spans {
+    span.start <= span.end <= source.size
+      and any part in result { part == source.bytes[span.start..span.end] }
   }
 
+  parts = spans.map(span => source[span.start..span.end])
+  prove every at, span in spans { appears_at(source, parts[at], span.start) }
   parts
 }
 
-// A title may come or go, so a target that has one is given the bracket that follows that.
-fn link_target(source: Str, tokens: [Token]) -> Text {
-  end = tokens[tokens.size - 1].end()
-  written = source[tokens[0].start..end]
-  has_title =
-    written.count("(") > written.count(")") and source[end..].trim_start().starts_with("\"")
-  if has_title { "{written})" } else { written }
+fn name_spans(script: Script, target: Target) -> List<Span> {
+  claim has_every_name(result, script.tokens, target.protected)
+
+  tokens = script.tokens[..]
+  phrases.occurrences(tokens, target.protected, target.plurals)
+    .map(it => Span { start: tokens[it.start].start, end: tokens[it.end - 1].end() })
+}
+
+fn link_spans(tokens: [Token]) -> List<Span> {
+  var spans = List<Span>()
+  for run in tokens.chunks_by(token => token.in_link_target) {
+    // A bracket by itself opens an aside.
+    if run[0].in_link_target and run.size > 1 {
+      spans.push(Span { start: run[0].start, end: run[run.size - 1].end() })
+    }
+  }
+
+  spans
+}
+
+// A title may come or go, so a link's target that has one is given the bracket that follows that.
+fn addresses_of(source: Str, link_targets: [Span]) -> List<Text> {
+  link_targets.map(span => {
+    address = source[span.start..span.end]
+    has_title =
+      address.count("(") > address.count(")") and source[span.end..].trim_start().starts_with("\"")
+    if has_title { "{address})" } else { copy address }
+  })
 }
 
 // Whether `whole` has each of these, at least as often.
 fn has_all<T: Key + Copy>(whole: [T], wanted: [T]) -> Bool {
+  claim if result {
+    every item in wanted { whole.has(item) }
+  }
+
   var spare = Map<T, Int>()
   for item in whole { spare.get_or_insert(item, 0) += 1 }
-  for item in wanted { spare.get_or_insert(item, 0) -= 1 }
-  spare.all((_, count) => count >= 0)
+  for item in wanted {
+    edit count = spare.get(item) else return false
+    if count == 0 { return false }
+    count -= 1
+  }
+
+  true
 }
 
 // Whether it has a mention of this rename's old name that it mayn't have.
 pub fn Wording.has_old_wording(self, target: Target) -> Bool {
-  item = as_item(@text)
+  // Behind a prefix it's read as one paragraph, even if it starts with another.
+  item = "- {@text}"
   tokens = markup.reparse(item).tokens
   locked = phrases.locks(tokens, target.protected, target.plurals)
   mentions.find(tokens, locked, surroundings.places(tokens), target).any(mention => {
