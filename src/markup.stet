@@ -188,11 +188,6 @@ pub fn Script.marked_spans(self) -> List<Span> {
       spans.last() is some(last) and last.start < at and last.end == source.size
     }
 
-    invariant every span in spans {
-      span.start < span.end <= source.size
-        and (span.end == source.size or depth(source, span.end) == 0)
-    }
-
     invariant every done in 0..at {
       if depth(source, done) > 0 {
         any span in spans { span.start < done < span.end }

@@ -152,9 +152,6 @@ pub fn occurrences(tokens: [Token], names: [Phrase], plurals: [Phrase]) -> List<
     if not is_in_name { continue }
     var ends = names.filter_map(phrase => end_despite_formatting(tokens, start, phrase))
     ends.extend(plurals.filter_map(phrase => plural_end(tokens, start, phrase)))
-    prove every phrase in names {
-      if phrase.size > 0 and is_written_at(tokens, start, phrase) { ends.has(start + phrase.size) }
-    }
 
     here = Set.of(ends).keys().map(end => Span { start, end })
     prove every end in ends { here.has(Span { start, end }) }

@@ -513,8 +513,6 @@ proof fn bytes_stay_or_move(found: Review, start: Int, end: Int) {
 
   made = found.splices()
   if made.find_where(splice => splice.start < end and start < splice.end) is some(index) {
-    prove not found.replacements().has(made[index])
-    prove made[index].text.contains(source.bytes[start..end])
     splices.each_text_is_put_in(source, source.size, made, index)
   } else {
     splices.the_rest_stays(source, source.size, made, start, end)
@@ -540,7 +538,6 @@ pub proof fn marked_passages_stay(
 
   (found, end) = (review(text, target, choices, kept), at + passage.size)
   passages.passage_is_marked(text, passage, at)
-  prove wordings.is_passage_at(text, at, end)
   prove every change in found.replacements() { change.end <= at or end <= change.start } by {
     prove passages.depth(text, change.start) == 0 and passages.depth(text, at + 1) > 0
   }

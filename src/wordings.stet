@@ -171,9 +171,7 @@ proof fn passages_are_carried(rewording: Rewording, source: [u8], spans: [Span])
       if is_passage_at(source, start, end) { carries(rewording, source, start, end) }
     }
   } by {
-    prove passages.depth(source, start + 1) > 0
     if spans.first_where(span => span.start < start + 1 < span.end) is some(span) {
-      prove end <= span.end
       prove appears_at(source[span.start..span.end], source[start..end], start - span.start)
     }
   }
