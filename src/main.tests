@@ -1962,6 +1962,27 @@ test "a page that's published while a rename is being scheduled isn't missed" wi
   })
 }
 
+test "a wording that races with an edit and with scheduling never undoes the edit" with scenarios {
+  (text, edited) = ("Ask about Tax Credits.", "Write about Tax Credits.")
+  with_team(team => {
+    team.add("abroad", text)
+    revision = team.redraft("abroad", edited)
+    rename = team.propose(credit_proposal())
+    replies = simulate(only: [], () => tasks.map_index(3, task => match task {
+      0 => give(team.olga, wording_path(rename, "abroad", credit_id(text)), "Ask us.")
+      1 => publish(team.pat, "abroad", revision)
+      else => team.ada.put("{rename}/schedule", in_two_days)
+    }))
+
+    expect team.previewed(rename) == match (replies[0].status(), replies[1].status()) {
+      (204, 204) => edited
+      (204, 409) => "Ask us."
+      (409, 204) => "Write about Universal Credit."
+      else => "one of them succeeds"
+    }
+  })
+}
+
 test "whatever fails, a rename reaches all of its pages or none" with scenarios {
   with_team(team => {
     for slug in ["one", "two"] { team.add(slug, "Get Child Benefit.") }

@@ -1,5 +1,6 @@
 // Renames a full site on the built server, with real sockets and files: 2,000 documents of the
-// longest size, 900 of which mention the program. Tests of behavior are in src/main.tests.
+// longest size, 900 of which mention the program, and half of those with a wording for each
+// paragraph. Tests of behavior are in src/main.tests.
 import exec
 import json { Json }
 import settings
@@ -12,6 +13,8 @@ const longest_text = 50_000
 data Login is Json { token: Text }
 data Created is Json { id: Text }
 data Report is Json { unsettled: Int }
+data Mention { id: Text, paragraph: Text }
+data Mentions is Json { mentions: List<Mention> }
 data Page is Json { text: Text }
 data Results is Json { total: Int }
 
@@ -43,8 +46,27 @@ fn long_text(sentence: Str) -> Text {
   paragraph.repeat(longest_text / paragraph.size).pad_end(longest_text, '.')
 }
 
+fn reworded(text: Str) -> Text {
+  text.replace("Make a Child Benefit claim.", "Aid for Kids helps.")
+}
+
 fn send(api: web.Client, method: Str, path: Url, body: Str) {
   _ = api.request(path, web.Request { method, body: :bytes("application/json", body.bytes) })
+}
+
+// Each mention is listed with its paragraph, so a page that's all one makes the longest list.
+fn list_longest_paragraph(api: web.Client, id: Str) {
+  text = "Get Child Benefit. ".repeat(longest_text / "Get Child Benefit. ".size)
+  document = json.object().put("slug", "long").put("owner", "ada").put("text", text)
+  send(api, "POST", "/documents", document.finish())
+  send(api, "POST", "/documents/long/publish", `{"revision":1}`)
+  listed = api.request("/renames/{id}/documents/long", web.Request { max_body: 200 << 20 })
+  mentions = json.decode<Mentions>(listed.body).mentions
+  if mentions.size != text.count("Child") or mentions.any(it => it.paragraph != text.trim()) {
+    panic("the list is wrong")
+  }
+
+  _ = api.request("/documents/long", web.Request { method: "DELETE" })
 }
 
 fn main() {
@@ -52,6 +74,9 @@ fn main() {
   var api = web.Client { site: web.site(url), timeout: 120s }, server = start()
   token = api.post_json<Login>("/login", `{"name":"ada","password":"a long password"}`).token
   api.auth = web.bearer_from_secret(copy token, url)
+
+  id = api.post_json<Created>("/renames", proposal).id
+  list_longest_paragraph(api, id)
 
   (changing, steady) = (long_text("Make a Child Benefit claim."), long_text("Make a claim."))
   for number in 0..documents {
@@ -61,9 +86,21 @@ fn main() {
     send(api, "POST", "/documents/p{number}/publish", `{"revision":1}`)
   }
 
-  id = api.post_json<Created>("/renames", proposal).id
+  mention = api.get_json<Mentions>("/renames/{id}/documents/p0").mentions[0]
+  wording = json.object().put("text", reworded(mention.paragraph)).finish()
+  for number in 1..documents_to_change by 2 {
+    send(api, "PUT", "/renames/{id}/documents/p{number}/wordings/{mention.id}", wording)
+  }
+
+  // Each wording is tried again.
+  send(
+    api,
+    "PUT",
+    "/renames/{id}",
+    `{"revision":1,"protected_names":["Child Benefit Act"],` + proposal[1..],
+  )
   if api.get_json<Report>("/renames/{id}/documents").unsettled != 0 { panic("there are doubts") }
-  send(api, "PUT", "/renames/{id}/schedule", `{"revision":1}`)
+  send(api, "PUT", "/renames/{id}/schedule", `{"revision":2}`)
 
   // The rename is really on the disk.
   _ = exec.stop(server, :kill, 0s)
@@ -71,6 +108,11 @@ fn main() {
   renamed = changing.replace("a Child Benefit claim", "an Aid for Kids claim")
   explained = "Make an Aid for Kids (formerly called Child Benefit){renamed.trim_prefix("Make an Aid for Kids")}"
   if api.get_json<Page>("/pages/p0").text != explained { panic("a page wasn't renamed") }
+  if api.get_json<Page>("/pages/p1").text.replace(" (formerly called Child Benefit)", "")
+      != reworded(changing) {
+    panic("a page wasn't reworded")
+  }
+
   if api.get_json<Page>("/pages/p1999").text != steady { panic("a page was changed") }
   if api.get_json<Results>("/search?q=aid+kids").total != documents_to_change {
     panic("some pages weren't renamed")
