@@ -1509,6 +1509,21 @@ test "a wording lapses for good if another rename changes its paragraph or retir
   })
 }
 
+test "a heading's wording makes no keep under it lapse" with scenarios {
+  kept = "Ireland has Tax Credits."
+  with_team(team => {
+    team.add("abroad", "# What Tax Credits are\n{kept}\n\nAsk about Tax Credits.")
+    rename = team.propose(credit_proposal())
+    team.choose(rename, 1, "keep")
+    expect team.olga.delete(team.word_first(rename, "Abroad")).status() == 204
+    _ = team.word_first(rename, "Abroad")
+    expect team.outcomes(rename, "abroad") == ["reworded", "kept", "replaced"]
+    expect team.pat.put("{rename}/schedule", at_once).status() == 200
+    expect public_text("abroad") == "# Abroad\n{kept}\n\nAsk about {credit_explained}."
+    expect team.rewrite("abroad", "# Abroad\n{kept}").status() == 204
+  })
+}
+
 test "after the start, a draft can't undo a wording by the keep that it replaced" with scenarios {
   with_team(team => {
     team.add("abroad", paid)
