@@ -92,6 +92,8 @@
 - A wording may use its rename's new name, even if that's a started rename's old one.
 - A wording lapses when a keep would, when it would now be refused, or when marks are taken off its
   paragraph. It's then gone for good, and counts as a lapsed keep. Withdrawing one isn't a lapse.
+- A wording of any length is saved while its rename is a draft. A text that it makes too long gets
+  409 `too_long` at scheduling, or at once if the rename is already scheduled.
 - A wording that's the same as its paragraph settles the mentions, but doesn't change the page.
 - Once a rename has started, the choices that a wording had replaced no longer count. A page that a
   wording left with neither name is explained, and found by the old name, until that text's next draft

@@ -65,9 +65,10 @@ all but visitors. `revision` is the one that you last read, and a stale one gets
 | `POST /renames` | editor | `old_name`, `new_name`, `protected_names`, `transition_days` |
 | `PUT`, `DELETE /renames/:id` | editor | Until it's scheduled. `PUT` takes the same, and `revision` |
 | `GET /renames`, `/renames/:id` | staff | With its stage: `draft`, `scheduled`, `transition` or `complete` |
-| `GET /renames/:id/documents?owner=` | staff | How many mentions each document has to replace, keep or settle |
-| `GET /renames/:id/documents/:slug` | staff | Each mention's `id`, `class`, context and replacement |
+| `GET /renames/:id/documents?owner=` | staff | How many mentions each document has to replace, reword, keep or settle |
+| `GET /renames/:id/documents/:slug` | staff | Each mention's `id`, `class`, context, `paragraph`, and replacement or `wording` |
 | `POST /renames/:id/documents/:slug/decisions` | its owner alone | `{"choices": {"MENTION_ID": "keep"}}` |
+| `PUT`, `DELETE /renames/:id/documents/:slug/wordings/:mention` | its owner alone | Until it starts. `PUT` takes `text`, and may have `keep_old_names` |
 | `GET /renames/:id/preview/:slug?stage=` | staff | The page at `transition` or `complete` |
 | `PUT /renames/:id/schedule` | publisher | `revision`, and `starts` (RFC 3339) unless it's to start now |
 | `DELETE /renames/:id/schedule` | publisher | Calls it off before it starts |
@@ -82,7 +83,7 @@ is guessed from the spelling, unless you give `article` or `abbreviation_article
 | `quotation`, `history`, `protected_name` | It never changes |
 | `current` | It's replaced, unless its owner keeps it |
 | `in_quotation_marks`, `beside_new_name`, `maybe_history`, `joined`, `maybe_longer_name`, `plural`, `other_spelling`, `lone_abbreviation`, `unclear_article`, `unclear_number`, `kept_before` | Its owner chooses `keep`, `replace`, or `replace_name_only`, which leaves the article and the possessive alone |
-| `explanation` | It's an author's own "formerly called", and has to be reworded or marked as history |
+| `explanation` | It's an author's own "formerly called", and has to be edited out, given a wording or marked as history |
 
 A decision lasts until its paragraph, its heading or the names change. Once a `keep` has lapsed in
 that way, each undecided mention in its document that would be `current` is `kept_before`, until the
@@ -98,35 +99,62 @@ places: as the whole of a heading or of a list item, and directly after one of t
 sentence: a, an, about, for, from, in, into, of, on, to, with, without. Verbs are never changed. Words
 farther off, as in "about Tax Credits, which are…" or a later "They…", are neither repaired nor flagged.
 
+## A paragraph's own wording
+
+No choice can turn "Tax Credits are paid weekly" into "Universal Credit is paid weekly", so an owner
+can write the whole paragraph beforehand. Send it to the id of any of its mentions that's open to a
+choice or is an `explanation`, in the public text or the draft. A heading or an item counts as a
+paragraph, without its "# " or "- ". A paragraph with no mention can't be reworded.
+
+From the start, and in previews, the paragraph is exactly that text. Its mentions are `reworded`, apart
+from those that never change, and its page is explained and found like any other changed page. A
+wording is refused for the first of these:
+
+| Refusal | When |
+|-|-|
+| 409 `not_decidable` | It's for any other mention, or a marked passage runs into or out of the paragraph |
+| 400 `bad_markup` | It's blank, has bad marks or an include, or wouldn't stay one paragraph of the same kind |
+| 409 `must_stay` | It lacks one of the paragraph's marked passages, protected names or links' targets, byte for byte and as often as before |
+| 409 `old_wording` | It has this rename's old name or a started rename's, neither marked nor protected. `"keep_old_names": true` allows those, but never an unmarked explanation |
+
+A second wording replaces the first. `DELETE` withdraws it, and so does a later choice in its
+paragraph, and the earlier choices there then apply again. Once the rename is scheduled, either gets
+409 `unsettled` if it would leave a public mention unsettled. A wording lapses when a keep would, when
+it would now be refused, or when marks are taken off its paragraph. It's then never applied, and counts
+as a lapsed keep. A draft's paragraph can be given its own before that's published.
+
 ## What's proved, and what's tested
 
-The numbers are those of the rules in NOTES.md. The proofs are for every text, decision and stored
-state. They take the store's word for its tables, and say nothing of a request that panics.
+The numbers are those of the rules in NOTES.md. The proofs are for every text, decision, wording and
+stored state. They take the store's word for its tables, and say nothing of a request that panics.
 
 | Rule | Proved | Only tested |
 |-|-|-|
-| 1. Marked passages | A rewrite keeps each passage byte for byte, with its marks, in its own place. Each passage of a page's current text, or of its shared text, is in the text that the public reads. Passages are defined by their bytes, so this covers the parser too | That a rewrite leaves well-formed marks |
-| 2. Protected names | Where a text's words match a name that the editors listed, a rewrite keeps those bytes | Where words begin and end, and which spellings match, such as a plural, or one with emphasis or a link inside it |
-| 3. One explanation | A page is its text, with its shared text in place, plus at most one explanation for each rename that's in transition, and nothing for any other. If a marked explanation was found, it has none added. Otherwise it has that one if the rename rewrote the page or its shared text, and it's never inside a marked passage. No text in which an unmarked explanation was found is renamed, or published once the rename has started | Finding an author's explanation, marked or not. Choosing the place. Explaining a page that has had a later draft, which goes by its use of the new name |
-| 4. Doubtful mentions | A rewrite replaces the mentions that are plain and weren't kept, or were approved, and changes nothing else but unprotected words next to them. Given the earlier renames' longer names, it replaces no mention that starts inside one unasked. A rename's plan is refused while any published document has an unsettled mention, and its texts are those rewrites. No route saves a decision for anyone but the document's owner | Finding and classifying mentions, and wording their replacements. That those words are only articles and possessives. Tying a decision to its paragraph. Listing those longer names, matching them past formatting, and refusing an overlap. That scheduling saves just its plan, and only if the site hasn't changed meanwhile |
-| 5. Secrets | No page, missing page or search result, including its count and order, depends on a draft, a decision or a rename that hasn't started. A rename doesn't count as started before its time, its stages only advance as time does, and no route changes it afterward | That the two public routes send just those results, and that the other routes tell the public nothing. Nothing checks how long a reply takes |
-| 6. Later drafts | No route publishes a text unless, for each rename that has started, every mention that's found is marked, protected or kept. The same goes for undoing a rename's rewrite. It's kept only if its owner said so, or it has the id of one in the public text | Finding mentions and giving them ids. Which names a later rename protects. That a good draft is accepted |
+| 1. Marked passages | A rewrite keeps each passage byte for byte, with its marks, in its own place or in the wording that replaces it. Each passage of a page's current text, or of its shared text, is in the text that the public reads. Passages are defined by their bytes, so this covers the parser too | That a rewrite leaves well-formed marks |
+| 2. Protected names | Where a text's words match a name that the editors listed, a rewrite keeps those bytes, in their own place or in the wording that replaces them | Where words begin and end, and which spellings match, such as a plural, or one with emphasis or a link inside it |
+| 3. One explanation | A page is its text, with its shared text in place, plus at most one explanation for each rename that's in transition, and nothing for any other. If a marked explanation was found, it has none added. Otherwise it has that one if the rename rewrote the page or its shared text, and it's never inside a marked passage. No text in which an unmarked explanation was found is renamed unless a wording replaces that, or is published once the rename has started | Finding an author's explanation, marked or not, and refusing a wording that has an unmarked one. Choosing the place. Explaining a page that has had a later draft, which goes by its use of the new name |
+| 4. Doubtful mentions | Apart from what its wordings replace, a rewrite replaces the mentions that are plain and weren't kept, or were approved, and changes nothing else but unprotected words next to them. Given the earlier renames' longer names, it replaces no mention that starts inside one unasked. A rename's plan is refused while any published document has an unsettled mention, and its texts are those rewrites. No route saves a choice for anyone but the document's owner | Finding and classifying mentions, and wording their replacements. That those words are only articles and possessives. Tying a decision to its paragraph. Listing those longer names, matching them past formatting, and refusing an overlap. That scheduling saves just its plan, and only if the site hasn't changed meanwhile |
+| 5. Secrets | No page, missing page or search result, including its count and order, depends on a draft, a decision, a wording or a rename that hasn't started. A rename doesn't count as started before its time, its stages only advance as time does, and no route changes it afterward | That the two public routes send just those results, and that the other routes tell the public nothing. Nothing checks how long a reply takes |
+| 6. Later drafts | No route publishes a text unless, for each rename that has started, every mention that's found is marked, protected or kept. The same goes for undoing a rename's rewrite. It's kept only if its owner said so, or it has the id of one in the public text | Finding mentions and giving them ids. Which names a later rename protects. That a good draft is accepted. That a wording brings no old name back |
 | 7. Search | A search for just the old name or its abbreviation lists each page that the rename rewrote, even through shared text, and each whose own text has the new name's words | Splitting a text or a query into words. Longer queries, articles, plurals, a later draft of shared text, chains of renames, ranking, paging and leaving other pages out |
-| 8. Number | When just one name is plural, a mention outside the safe places keeps its bytes unless its owner chose to replace it | A name's number, recognizing headings and items, and that the safe places do change |
+| 8. Number | When just one name is plural, a mention outside the safe places keeps its bytes unless its owner chose to replace it, or a wording does | A name's number, recognizing headings and items, and that the safe places do change |
 | 9. Links | No mention starts in a link's target | Where a target begins and ends, and that repairing the words around a link leaves its target alone |
-| 10. Keeps | A rewrite leaves a mention that's kept. If a keep is recorded as lapsed, or the text has fewer mentions with a kept id than were recorded, it replaces nothing that the owner didn't choose | Recording each keep and each lapse, and dropping the approvals that a keep overrules |
+| 10. Keeps | A rewrite leaves a mention that's kept, unless a wording replaces it. If a keep is recorded as lapsed, or the text has fewer mentions with a kept id than were recorded, it replaces nothing that the owner didn't choose | Recording each keep and each lapse, and dropping the approvals and wordings that a keep overrules |
+| 11. A wording's place | A rewrite puts in no wording but those that it's given | That each replaces just the paragraphs that it was written for. When it lapses or is withdrawn |
+| 12. What a wording keeps | Rules 1 and 2 above hold with any wordings | That a passage or a name stays as often as before. That links' targets stay |
 
 It's also proved that no route publishes a page that includes anything but published shared text, or
 removes a text that a page includes. src/passages.stet defines a marked passage, and src/privacy.stet
 says what counts as a secret. Its proof compares two sites at the same time on the service's clock.
 
 Some rules aren't proved, but are checked as each change is saved: those about roles, such as that only
-a publisher schedules, the limits on documents and renames, and that a recorded lapse is remembered.
+a publisher schedules and only an owner gives a wording, the limits on documents and renames, and that
+a recorded lapse is remembered. Each rewrite checks that no wording overlaps another change.
 
 The tests of the whole server include:
 - A plain model (src/model.tests), which has to agree with every page, explanation and search while
-  staff act at random, with shared text, later drafts, crashes, and renames that overlap, follow or
-  reverse each other.
+  staff act at random, with shared text, later drafts, wordings, crashes, and renames that overlap,
+  follow or reverse each other.
 - A page whose mentions are followed through random edits, decisions, corrected names and restarts,
   to see that none that was kept is replaced.
 - Each kind of secret, played with and without, while the public tries every route.

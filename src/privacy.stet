@@ -7,8 +7,8 @@ import ./site { Scheduled }
 import ./state { State }
 
 // Two States that agree on what's been published, and on the renames that have started. They may
-// differ in all else: drafts, unpublished documents, owners, decisions, other renames and the texts
-// that those have made.
+// differ in all else: drafts, unpublished documents, owners, decisions, wordings, other renames and
+// the texts that those have made.
 pub spec fn differ_only_in_secrets(one: State, other: State, clock: Moment) -> Bool {
   now = one.time(clock)
   other.time(clock) == now

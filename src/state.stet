@@ -47,13 +47,15 @@ pub type State {
   // What owners have decided, by the rename's id and the document's slug.
   pub decisions: store.Table<(Text, Text), Choices> = store.Table(),
 
-  // What has become of their keeps, by the same key. There's a row once they've kept a mention.
+  // What has become of their keeps, and their wordings, by the same key. There's a row once they've
+  // kept a mention or given a wording.
   pub keeps: store.Table<(Text, Text), Keeps> = store.Table(),
 
   // What each scheduled rename makes of the documents that it changes, by the same key.
   pub renamed: store.Table<(Text, Text), Edition> = store.Table(),
 
-  // Goes up whenever a published or renamed text, a rename, a decision or a keep changes.
+  // Goes up whenever a published or renamed text, a rename, a decision, a keep or a wording
+  // changes.
   pub readonly version: Int = 0,
 
   // The start of the last rename that a change has seen start.
