@@ -253,17 +253,7 @@ fn Layout.refusal(self, wording: Wording, target: Target) -> Refusal? {
   distinct = Map.of(twins.paragraphs, it => (@source[it.opening..it.end], it)).values()
   if not distinct.all(it => @stays_one_paragraph(it, wording.text)) { return :bad_markup }
 
-  script = markup.reparse(wording.text)
-  names = slices(wording.text, name_spans(script, target))
-  addresses = addresses_of(wording.text, link_spans(script.tokens))
-  if not twins.paragraphs.all(it => {
-    @keeps_passages(it, wording.text)
-      and @keeps_names(it, wording.text, names)
-      and has_all(addresses, addresses_of(@source, spans_in(it, @link_targets)))
-  }) {
-    return :must_stay
-  }
-
+  if not @keeps_fixed_parts(twins.paragraphs, wording.text, target) { return :must_stay }
   if wording.has_old_wording(target) { :old_wording } else { none }
 }
 
@@ -280,6 +270,28 @@ fn Layout.stays_one_paragraph(self, paragraph: Paragraph, text: Str) -> Bool {
   only.kind == paragraph.kind
     and only.text_in(whole) == unicode.trim(text)
     and script.includes().is_empty()
+}
+
+fn Layout.keeps_fixed_parts(self, originals: [Paragraph], text: Str, target: Target) -> Bool {
+  claim if result {
+    every it in originals {
+      has_each(text, @source, @passages, it.start, it.end)
+        and has_each(text, @source, @names, it.start, it.end)
+    }
+  }
+
+  script = markup.reparse(text)
+  names = slices(text, name_spans(script, target))
+  addresses = addresses_of(text, link_spans(script.tokens))
+  for paragraph in originals {
+    if not (@keeps_passages(paragraph, text)
+        and @keeps_names(paragraph, text, names)
+        and has_all(addresses, addresses_of(@source, spans_in(paragraph, @link_targets)))) {
+      return false
+    }
+  }
+
+  true
 }
 
 // A passage counts even if the wording has it inside another.
