@@ -1,12 +1,13 @@
 # Notes
 
 ## Open questions about the spec
-- **Does taking marks off a paragraph make its wording lapse?** A keep wouldn't lapse, and the text
-  wouldn't be refused. But the wording would put the marks back, and so undo an edit. We made it lapse.
-  A change of spacing or line wrapping alone doesn't, since that's still the same paragraph.
-- **Does a later keep overrule a wording that only a draft has?** The ticket lets only a choice in the
-  same paragraph withdraw one. But the draft's paragraph may be the kept one, edited, so rule 10 has it
-  withdrawn where an approval would be.
+- **Should settling a class reach shared text that someone else owns?** The ticket has it cover the
+  caller's pages "with their shared text", but rule 4 leaves a mention to the owner of its own text. We
+  kept the rule, so those mentions stay unsettled and uncounted until that owner settles them.
+- **Should keeping a whole class overrule what its owner chose for a draft?** By rule 10, a keep
+  withdraws the earlier approvals and wordings of a draft that may have edited the kept words, and rule
+  13 forbids that here. We kept both, so the request leaves such a mention unsettled and uncounted. Its
+  owner can still keep it by its id.
 
 ## Rules that must always hold
 1. A quotation or a historical passage that I marked stays exactly as I wrote it.
@@ -28,6 +29,8 @@
 11. A wording only ever takes the place of the very paragraph that I wrote it for, so it never undoes
     anyone's later edit.
 12. No wording loses or alters a marked passage, a protected name or a link's target.
+13. Settling a whole class never changes a choice or a wording that I've already given.
+14. Settling a whole class saves all of its choices or none.
 
 ## Other rules
 - There are two stages: the transition, which has the new name and an explanation, and what follows
@@ -82,6 +85,10 @@
 - A keep overrules its owner's earlier approvals and wordings in a draft that lacks the kept words. In
   a document that has had a keep or a wording, an approval doesn't come back with its words once
   they've been unpublished.
+- Until a rename starts, an owner may give one choice to every unsettled mention of a class in their
+  own published documents. Those are ordinary choices, and set no standing rule. So an identical
+  paragraph shares them, even if it's in the draft or its mention has another class. Decisions about
+  words that neither the public text nor the draft has any more are then forgotten, as after any choice.
 - Until a rename starts, a document's owner may give a paragraph, a heading or an item its own wording,
   which replaces it exactly. Its "# " or "- " stays, and so do the spaces around it.
 - Paragraphs that share decisions share a wording, even if their marks differ or one is in the draft.
