@@ -9,6 +9,7 @@ import server/http
 import server/members
 import server/saved_state
 import ./accounts
+import ./bulk
 import ./documents
 import ./privacy
 import ./public
@@ -24,6 +25,7 @@ fn add_routes(edit router: http.Router<Text>) {
   public.add_routes(edit router)
   renames.add_routes(edit router)
   settling.add_routes(edit router)
+  bulk.add_routes(edit router)
   scheduling.add_routes(edit router)
   router.health("/healthz", () => true)
 }

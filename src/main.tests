@@ -1555,6 +1555,166 @@ test "a wording that changes nothing keeps its old names, whatever was chosen be
   })
 }
 
+fn settle_class(by: TestClient, rename: Str, choice: Str, class: Str = "maybe_history") -> Reply {
+  by.post("{rename}/decisions", json.object().put("class", class).put("choice", choice).finish())
+}
+
+fn settled(count: Int, slugs: [Text]) -> Text {
+  json.object().put("settled", count).put("documents", slugs).finish()
+}
+
+fn Team.propose_support(self) -> Text { @propose(proposal("Child Benefit", "Early Years Support")) }
+
+fn Team.unsettled(self, rename: Str) -> Int { @olga.get("{rename}/documents").int_at("unsettled") }
+
+fn Team.preview(self, rename: Str, slug: Str) -> Text {
+  @olga.get("{rename}/preview/{slug}").text_at("text")
+}
+
+const support_explained = "Early Years Support (formerly called Child Benefit)"
+const rose = "In 2019 Child Benefit rose."
+const fell = "In 2020 Child Benefit fell."
+const doubled = "In 2021 Child Benefit doubled."
+
+test "an owner settles one class of doubts on all of their own pages" with scenarios {
+  with_team(team => {
+    team.add("b", fell)
+    team.add("a", "{rose}\n\nCall the Child Benefit Office.")
+    _ = create(team.ed, "c", doubled, owner: "omar")
+    _ = publish(team.omar, "c", 1)
+    rename = team.propose_support()
+    reply = settle_class(team.olga, rename, "replace")
+    expect reply.status() == 200 and reply.body == `{"settled":2,"documents":["a","b"]}`
+    report = team.olga.get("{rename}/documents")
+    expect report.int_at("unsettled") == 2
+    expect List.filled_by(3, at => report.int_at("documents.{at}.unsettled")) == [1, 0, 1]
+    expect settle_class(team.olga, rename, "replace").body == settled(0, [])
+    expect settle_class(team.ada, rename, "replace").body == settled(0, [])
+    expect settle_class(team.olga, rename, "keep", "maybe_longer_name").body == settled(1, ["a"])
+
+    kill()
+    start([])
+    expect team.preview(rename, "a")
+      == "In 2019 {support_explained} rose.\n\nCall the Child Benefit Office."
+  })
+}
+
+test "a class is settled once in shared text, however often that's included" with scenarios {
+  with_team(team => {
+    team.add("rates", rose, kind: "shared_text")
+    team.add("a", "# Rates\n\n[include rates]\n\n[include rates]")
+    team.add("b", "[include rates]\n\n{fell}")
+    rename = team.propose_support()
+    expect settle_class(team.olga, rename, "replace").body == settled(2, ["b", "rates"])
+    expect team.pat.put("{rename}/schedule", at_once).status() == 200
+    expect public_text("a")
+      == "# Rates\n\nIn 2019 {support_explained} rose.\n\nIn 2019 Early Years Support rose."
+  })
+}
+
+test "settling a class leaves another owner's shared text to them" with scenarios {
+  with_team(team => {
+    _ = create(team.ed, "rates", rose, owner: "omar", kind: "shared_text")
+    _ = publish(team.omar, "rates", 1)
+    team.add("a", "[include rates]\n\n{fell}")
+    rename = team.propose_support()
+    expect settle_class(team.olga, rename, each("replace", "keep")).body == settled(1, ["a"])
+    expect team.outcomes(rename, "rates") == ["unsettled"]
+    expect refusal(team.pat.put("{rename}/schedule", at_once)) == "409 unsettled"
+    expect settle_class(team.omar, rename, "keep").body == settled(1, ["rates"])
+    expect team.pat.put("{rename}/schedule", at_once).status() == 200
+  })
+}
+
+test "settling a class leaves earlier choices and wordings alone" with scenarios {
+  with_team(team => {
+    team.add("a", "{rose}\n\n{fell}\n\n{doubled}")
+    rename = team.propose_support()
+    expect decide(team.olga, rename, "a", team.mention_id(rename, "a", 0), "keep").status() == 204
+    expect team.word(rename, "a", 1, "In 2020 it fell.").status() == 204
+    expect settle_class(team.olga, rename, "replace").body == settled(1, ["a"])
+    expect team.preview(rename, "a")
+      == "{rose}\n\nIn 2020 it fell.\n\nIn 2021 {support_explained} doubled."
+
+    // The reworded mention wasn't given a choice to fall back on.
+    _ = team.olga.delete(wording_path(rename, "a", team.mention_id(rename, "a", 1)))
+    expect team.outcomes(rename, "a") == ["kept", "unsettled", "replaced"]
+  })
+}
+
+test "a keep that was given to a whole class lapses as any other does" with scenarios {
+  text = "{rose}\n\nApply for Child Benefit online."
+  with_team(team => {
+    team.add("a", text)
+    rename = team.propose_support()
+    expect settle_class(team.olga, rename, "keep").body == settled(1, ["a"])
+    expect team.rewrite("a", text.replace("rose", "fell")).status() == 204
+    expect team.classes(rename, "a") == ["maybe_history", "kept_before"]
+    expect team.outcomes(rename, "a") == ["unsettled", "unsettled"]
+    expect settle_class(team.olga, rename, "replace", "kept_before").body == settled(1, ["a"])
+    expect team.outcomes(rename, "a") == ["unsettled", "replaced"]
+  })
+}
+
+test "a class can have just its names replaced, and each choice can then be changed"
+    with scenarios {
+  with_team(team => {
+    team.add("a", "In 2019 a Child Benefit claim took weeks.")
+    rename = team.propose_support()
+    expect settle_class(team.olga, rename, "replace_name_only").body == settled(1, ["a"])
+    expect team.preview(rename, "a") == "In 2019 a {support_explained} claim took weeks."
+    expect decide(team.olga, rename, "a", team.mention_id(rename, "a", 0), "keep").status() == 204
+    expect team.outcomes(rename, "a") == ["kept"]
+  })
+}
+
+test "settling a class sets no rule for drafts, and counts each identical paragraph"
+    with scenarios {
+  with_team(team => {
+    team.add("a", "{rose}\n\n{rose}")
+    revision = team.redraft("a", "{rose}\n\n{rose}\n\n{fell}")
+    _ = create(team.ed, "b", doubled)
+    rename = team.propose_support()
+    expect settle_class(team.olga, rename, "replace").body == settled(2, ["a"])
+    expect publish(team.olga, "a", revision).status() == 204
+    expect publish(team.olga, "b", 1).status() == 204
+    expect team.unsettled(rename) == 2
+  })
+}
+
+test "an identical paragraph of another class shares the choice, and is counted if it's settled"
+    with scenarios {
+  with_team(team => {
+    team.add("a", "Tax Credits\n\n- Tax Credits\n\n[quote]Tax Credits[/quote]")
+    team.add("b", "Get > Tax Credits.\n\nGet\n> Tax Credits.")
+    rename = team.propose_credit()
+    expect team.classes(rename, "a") == ["unclear_number", "current", "quotation"]
+    expect team.classes(rename, "b") == ["unclear_number", "in_quotation_marks"]
+    reply = settle_class(team.olga, rename, "replace", "unclear_number")
+    expect reply.body == settled(3, ["a", "b"]) and team.unsettled(rename) == 0
+    expect team.outcomes(rename, "a") == ["replaced", "replaced", "kept"]
+  })
+}
+
+test "only staff settle a class, and only a doubtful one before the start" with scenarios {
+  with_team(team => {
+    rename = team.propose_support()
+    for class in ["quotation", "history", "protected_name", "current", "explanation"] {
+      expect refusal(settle_class(team.olga, rename, "replace", class)) == "409 not_decidable"
+    }
+
+    expect settle_class(team.olga, rename, "replace", "year").status() == 400
+    expect settle_class(team.olga, rename, "maybe").status() == 400
+    expect settle_class(team.olga, "/renames/missing", "replace").status() == 404
+    expect settle_class(enter("/join", "vic"), rename, "replace").status() == 403
+    expect settle_class(anonymous(), rename, "replace").status() == 401
+    expect team.pat.put("{rename}/schedule", starting_in(1h)).status() == 200
+    expect settle_class(team.olga, rename, "replace").body == settled(0, [])
+    wait(1h)
+    expect refusal(settle_class(team.olga, rename, "replace")) == "409 started"
+  })
+}
+
 fn found_slugs(query: Str) -> List<Text> {
   found = anonymous().get("/search?q={query.percent_encode()}")
   List.filled_by(found.int_at("pages.size"), at => found.text_at("pages.{at}.slug"))
@@ -1941,6 +2101,7 @@ test "no reply to the public shows a draft, a decision, a wording or a waiting r
     // It can't make up these requests by itself.
     for outsider in outsiders {
       _ = decide(outsider, rename, "contact", mention, "replace")
+      _ = settle_class(outsider, rename, "replace")
       for slug in ["contact", "plans", "help"] {
         _ = give(outsider, wording_path(rename, slug, mention), "Call us.")
         _ = outsider.delete(wording_path(rename, slug, mention))
@@ -2039,6 +2200,10 @@ fn set_up_office(name: Str) -> Customer {
   _ = save_draft(olga, slug, 1, "A draft by {name} about {name} Pay")
   names = benefit_proposal.replace("Child Benefit", "{name} Pay")
   rename = team.propose(names)
+  for choice in ["replace", "replace_name_only", "keep"] {
+    _ = settle_class(olga, rename, choice, "other_spelling")
+  }
+
   choices = json.object()
     .put(team.mention_id(rename, slug, 0), "replace")
     .put(team.mention_id(rename, slug, 1), "keep")
@@ -2063,7 +2228,7 @@ fn set_up_office(name: Str) -> Customer {
       (visitor, "/renames/*"),
       (
         olga,
-        "POST PUT DELETE /renames/* except /renames/:id/documents/:slug/decisions /renames/:id/documents/:slug/wordings/*",
+        "POST PUT DELETE /renames/* except /renames/:id/decisions /renames/:id/documents/:slug/decisions /renames/:id/documents/:slug/wordings/*",
       ),
       (olga, "POST /documents"),
       (ed, "/renames/:id/schedule"),

@@ -64,7 +64,7 @@ fn report(_: Staff, request: Request, id: Str, filter: ReportFilter) -> Report {
   })
 }
 
-fn public_review(
+pub fn public_review(
   state: State,
   calendar: Calendar,
   id: Str,
