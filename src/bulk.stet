@@ -34,13 +34,17 @@ fn settle_class(caller: Staff, request: Request, id: Str, answer: Answer) -> Res
       edition = site.edition(state, calendar.started, slug) else panic("it's published")
       review = public_review(state, calendar, id, slug, target, edition.text)
       open = review.findings.filter(it => it.outcome() is :unsettled and it.repair is not none)
-      new = Map.of(
-        open.filter(it => it.mention.class == answer.class),
-        it => (it.id, answer.choice),
-      )
+      var new =
+        Map.of(open.filter(it => it.mention.class == answer.class), it => (it.id, answer.choice))
       if new.is_empty() { continue }
 
       listed = keeps.Listed(edition.text, document.draft, target.names)
+      if answer.choice is :keep {
+        contested = keeps.contested(state, calendar, id, slug, listed)
+        new.retain((mention, _) => not contested.has(mention))
+        if new.is_empty() { continue }
+      }
+
       choices = listed.merged(state.choices(id, slug), new)
       keeps.record_choices(edit state, calendar, id, slug, listed, choices, new)
       state.decisions.put((id, slug), choices)

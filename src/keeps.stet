@@ -121,6 +121,28 @@ fn paragraphs_of(mention_ids: [Text]) -> Set<Text> {
   Set.of(mention_ids.map(it => wordings.paragraph_of(it)))
 }
 
+// The public mentions that can't be kept without overruling an approval or a wording in the draft.
+pub fn contested(
+  state: State,
+  calendar: Calendar,
+  id: Str,
+  slug: Str,
+  listed: Listed,
+) -> Set<Text> {
+  row = current(state, calendar.started, id, slug, state.rename(id).names)
+  (public, draft) = (reviews.tally(listed.public), reviews.tally(listed.draft))
+  reworded = row.reworded().intersection(paragraphs_of(listed.draft))
+  has_own_answer = not paragraphs_of(listed.public).has_all(reworded)
+    or state.choices(id, slug).any((mention, choice) => {
+      choice is not :keep and draft.has(mention) and not public.has(mention)
+    })
+
+  Set.of(listed.public.filter(mention => {
+    reworded.has(wordings.paragraph_of(mention))
+      or (has_own_answer and (draft.get(mention) else 0) < (public.get(mention) else 0))
+  }))
+}
+
 fn has_a_keep(choices: Choices) -> Bool { choices.any((_, choice) => choice is :keep) }
 
 // Call this with an owner's merged choices, and the new ones among them, when they're saved.

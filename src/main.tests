@@ -1696,6 +1696,78 @@ test "an identical paragraph of another class shares the choice, and is counted 
   })
 }
 
+fn support_id(text: Str) -> Text {
+  reviews.ids_in(text, plain_names("Child Benefit", "Early Years Support"))[0]
+}
+
+// The draft edits `rose`, or one of two copies of it. So keeping that would overrule its answer.
+test "keeping a class passes over a mention whose keep would overrule the draft's answer"
+    with scenarios {
+  edited = "In 2019 Child Benefit grew."
+  (copies, is_worded) = (each("", "\n\n{rose}"), each(false, true))
+  with_team(team => {
+    team.add("a", "{rose}\n\n{fell}{copies}")
+    revision = team.redraft("a", "{edited}\n\n{fell}{copies}")
+    rename = team.propose_support()
+    reply = if is_worded {
+      give(team.olga, wording_path(rename, "a", support_id(edited)), "In 2019 it grew.")
+    } else {
+      decide(team.olga, rename, "a", support_id(edited), "replace")
+    }
+
+    expect reply.status() == 204
+    expect settle_class(team.olga, rename, "keep").body == settled(1, ["a"])
+    expect settle_class(team.olga, rename, "keep").body == settled(0, [])
+    expect team.outcomes(rename, "a")[..2] == ["unsettled", "kept"]
+    expect publish(team.olga, "a", revision).status() == 204
+    expect team.outcomes(rename, "a")[..2]
+      == [if is_worded { "reworded" } else { "replaced" }, "kept"]
+  })
+}
+
+test "a draft's answer holds up no choice for a class that wouldn't overrule it" with scenarios {
+  (earlier, later, outcome) = each(("keep", "keep", "kept"), ("replace", "replace", "replaced"))
+  with_team(team => {
+    team.add("a", rose)
+    revision = team.redraft("a", fell)
+    rename = team.propose_support()
+    expect decide(team.olga, rename, "a", support_id(fell), earlier).status() == 204
+    expect settle_class(team.olga, rename, later).body == settled(1, ["a"])
+    expect publish(team.olga, "a", revision).status() == 204
+    expect team.outcomes(rename, "a") == [outcome]
+  })
+}
+
+test "settling a class doesn't withdraw a draft's wording of the same paragraph" with scenarios {
+  text = "{rose} Get Carer Pay."
+  (choice, expected) = each(("replace", settled(1, ["a"])), ("keep", settled(0, [])))
+  with_team(team => {
+    team.add("a", text.replace("Carer Pay", "Carer Aid"))
+    revision = team.redraft("a", text)
+    rename = team.propose_support()
+    expect give(team.olga, wording_path(rename, "a", support_id(text)), "They rose.").status()
+      == 204
+
+    // This gives the public text the draft's paragraph, without its wording.
+    team.rename("Carer Aid", "Carer Pay")
+    expect settle_class(team.olga, rename, choice).body == expected
+    expect publish(team.olga, "a", revision).status() == 204
+    expect team.outcomes(rename, "a") == ["reworded"]
+  })
+}
+
+test "an approval of words that were edited doesn't undo a later keep of a class" with scenarios {
+  with_team(team => {
+    team.add("a", rose)
+    rename = team.propose_support()
+    expect settle_class(team.olga, rename, "replace").body == settled(1, ["a"])
+    expect team.rewrite("a", fell).status() == 204
+    expect settle_class(team.olga, rename, "keep").body == settled(1, ["a"])
+    expect team.rewrite("a", rose).status() == 204
+    expect team.outcomes(rename, "a") == ["unsettled"]
+  })
+}
+
 test "only staff settle a class, and only a doubtful one before the start" with scenarios {
   with_team(team => {
     rename = team.propose_support()

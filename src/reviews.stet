@@ -55,7 +55,7 @@ pub fn Kept.lapse_wordings(edit self, lapses: fn(Wording) -> Bool) {
   if @wordings.size < count { @has_lapsed = true }
 }
 
-fn tally(ids: [Text]) -> Map<Text, Int> {
+pub fn tally(ids: [Text]) -> Map<Text, Int> {
   claim every id: Text { (result.get(id) else 0) == ids.count(it => it == id) }
 
   var counts = Map<Text, Int>()
