@@ -1787,6 +1787,94 @@ test "only staff settle a class, and only a doubtful one before the start" with 
   })
 }
 
+test "a class is settled on 2,000 pages" with scenarios {
+  set_time_limit(5m)
+  slugs = List.filled_by(2_000, at => "p{at}").sorted()
+  with_team(team => {
+    for slug in slugs { team.add(slug, "In 2019 a Child Benefit claim took weeks.") }
+    rename = team.propose_support()
+    expect settle_class(team.olga, rename, "replace").body == settled(2_000, slugs)
+    expect team.pat.put("{rename}/schedule", at_once).status() == 200
+    for slug in slugs {
+      expect public_text(slug) == "In 2019 an {support_explained} claim took weeks."
+    }
+  })
+}
+
+test "whatever fails, a class is settled everywhere or nowhere" with scenarios {
+  with_team(team => {
+    for slug in ["a", "b"] { team.add(slug, rose) }
+    rename = team.propose_support()
+    olga = team.olga.with_header("idempotency-key", "k")
+    reply = simulate(() => settle_class(olga, rename, "keep"))
+    expect team.unsettled(rename) is 0 | 2
+    if reply.end is :status(200) { expect team.unsettled(rename) == 0 }
+
+    // An owner who got no reply tries again, and gets the same one even after the start.
+    expect settle_class(olga, rename, "keep").body == settled(2, ["a", "b"])
+    expect team.pat.put("{rename}/schedule", at_once).status() == 200
+    expect settle_class(olga, rename, "keep").body == settled(2, ["a", "b"])
+  })
+}
+
+type Rival =
+  | choice
+  | wording
+  | same_class
+  | edit_published
+  | draft_saved
+  | new_owner
+  | name_protected
+  | other_renamed
+
+// How a race ends if the class is kept first, and if its rival goes first. Each has the number that
+// was settled, and the outcomes of page a's mentions. Its draft has an approval, so a paragraph is
+// passed over once the draft lacks it.
+table endings(rival: Rival) -> (Str, Str) {
+  :choice         => ("3 replaced kept", "2 replaced kept")
+  :wording        => ("3 reworded kept", "2 reworded kept")
+  :same_class     => ("3 kept kept", "0 replaced replaced")
+  :edit_published => ("3 kept kept replaced unsettled", "4 kept kept replaced kept")
+  :draft_saved    => ("3 kept kept", "1 unsettled unsettled")
+  :new_owner      => ("3 kept kept", "1 unsettled unsettled")
+  :name_protected => ("3 kept kept", "2 kept kept")
+  :other_renamed  => ("3 unsettled kept", "2 unsettled kept")
+}
+
+test "settling a class in a race ends as if one request came after the other" with scenarios {
+  rival = each(Rival.all)
+  text = "{rose} Get Carer Aid.\n\n{fell}"
+  protected = protecting(proposal("Child Benefit", "Early Years Support"), "Child Benefit fell")
+  with_team(team => {
+    team.add("a", text)
+    team.add("b", rose)
+    revision = team.redraft("a", "{text}\n\n{doubled}\n\n{rose}")
+    (rename, other) = (team.propose_support(), team.propose(proposal("Carer Aid", "Carer Pay")))
+    expect decide(team.olga, rename, "a", support_id(doubled), "replace").status() == 204
+    replies = simulate(only: [], () => tasks.map_index(2, task => {
+      if task == 0 { return settle_class(team.olga, rename, "keep") }
+      match rival {
+        :choice => decide(team.olga, rename, "a", support_id(text), "replace")
+        :wording => give(team.olga, wording_path(rename, "a", support_id(text)), "It rose.")
+        :same_class => settle_class(team.olga, rename, "replace")
+        :edit_published => publish(team.pat, "a", revision)
+        :draft_saved => save_draft(team.ed, "a", revision, doubled)
+        :new_owner => team.pat.put("/documents/a/owner", `{"owner":"omar"}`)
+        :name_protected => team.ed.put(rename, revised(protected, 1))
+        :other_renamed => team.pat.put("{other}/schedule", at_once)
+      }
+    }))
+
+    ending = "{replies[0].int_at("settled")} {team.outcomes(rename, "a").join(" ")}"
+    if rival is :other_renamed and replies[1].status() != 200 {
+      expect refusal(replies[1]) == "409 site_changed" and ending == "3 kept kept"
+    } else {
+      expect replies[1].status() < 300
+      expect ending == endings(rival).0 or ending == endings(rival).1
+    }
+  })
+}
+
 fn found_slugs(query: Str) -> List<Text> {
   found = anonymous().get("/search?q={query.percent_encode()}")
   List.filled_by(found.int_at("pages.size"), at => found.text_at("pages.{at}.slug"))

@@ -8,6 +8,7 @@ import ./keeps
 import ./names { Name, Names, ProtectedNames }
 import ./reviews
 import ./roles { Editor, Staff }
+import ./settling { every_mention }
 import ./stages { Rename, Stage, TransitionDays }
 import ./state { database }
 
@@ -15,8 +16,10 @@ pub fn add_routes(edit router: http.Router<Text>) {
   router.write("POST /renames", create)
   router.read("GET /renames", list)
   router.read("GET /renames/:id", show)
-  router.write("PUT /renames/:id", revise)
-  router.write("DELETE /renames/:id", delete)
+  router.with(every_mention, group => {
+    group.write("PUT /renames/:id", revise)
+    group.write("DELETE /renames/:id", delete)
+  })
 }
 
 // `revision` is the one that the editor started from, and is only for revising.

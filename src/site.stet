@@ -332,6 +332,11 @@ pub fn refresh(edit state: State, calendar: Calendar, slug: Str) {
     none
   }
 
+  save_renamed(edit state, id, slug, renamed)
+}
+
+// With none, the rename leaves this document alone.
+pub fn save_renamed(edit state: State, id: Str, slug: Str, renamed: Edition?) {
   match renamed {
     some(changed) => state.renamed.put((id, slug), changed)
     none => state.renamed.remove((id, slug))

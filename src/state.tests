@@ -1,5 +1,6 @@
 // These tests break each rule in `State.rules` on purpose. The routes never do, so nothing else
 // would notice if a rule were weakened.
+import ./bulk
 import ./keeps
 import ./reviews
 import ./samples
@@ -174,6 +175,29 @@ test "a waiting rename leaves a document alone until its last mention is settled
   expect site.edition(state, site.scheduled(state), "doubtful")?.text
     == "Tax Credits are paid. Get Universal Credit."
   expect site.unapproved(state, waiting) == []
+}
+
+test "a waiting rename keeps up with a class that's settled" {
+  var state = scheduled_unasked()
+  add_page(edit state, "doubtful")
+  waiting = site.calendar(state, credit_start - 1ms)
+  site.remake(edit state, waiting.now, "doubtful")
+  (choice, expected) = each(
+    (reviews.Choice.replace, "Universal Credit are paid. Get Universal Credit."),
+    (reviews.Choice.keep, doubtful),
+  )
+
+  answer = bulk.Answer { class: :unclear_number, choice }
+  settled = bulk.settlement(
+    state,
+    waiting,
+    "r",
+    "doubtful",
+    site.target(state, waiting, "r"),
+    answer,
+  ) else panic("it has mentions to settle")
+  settled.save(edit state, waiting, "r", "doubtful")
+  expect site.edition(state, site.scheduled(state), "doubtful")?.text == expected
 }
 
 // Its waiting rename has replaced every "Child Benefit" in this text.
