@@ -1,6 +1,7 @@
 // Renames a full site on the built server, with real sockets and files: 2,000 documents of the
 // longest size, 900 of which mention the program, and half of those with a wording for each
-// paragraph. Tests of behavior are in src/main.tests.
+// paragraph. Then it fills them all with doubts, and settles those in one request. Tests of
+// behavior are in src/main.tests.
 import exec
 import json { Json }
 import settings
@@ -17,6 +18,7 @@ data Mention { id: Text, paragraph: Text }
 data Mentions is Json { mentions: List<Mention> }
 data Page is Json { text: Text }
 data Results is Json { total: Int }
+data Summary is Json { settled: Int, documents: List<Text> }
 
 const proposal =
   `{"old_name":{"full":"Child Benefit"},"new_name":{"full":"Aid for Kids"},"transition_days":30}`
@@ -69,6 +71,35 @@ fn list_longest_paragraph(api: web.Client, id: Str) {
   _ = api.request("/documents/long", web.Request { method: "DELETE" })
 }
 
+// Each paragraph needs its own choice, and there are over 64 MiB of those.
+fn keep_every_doubt(api: web.Client) {
+  count = longest_text / "In 2019 Carer Aid was worth 0000.\n\n".size
+  text = List.filled_by(count, at => "In 2019 Carer Aid was worth {at.zero_pad(4)}.\n\n").join("")
+  draft = json.object().put("revision", 1).put("text", text).finish()
+  for number in 0..documents {
+    send(api, "PUT", "/documents/p{number}/draft", draft)
+    send(api, "POST", "/documents/p{number}/publish", `{"revision":2}`)
+  }
+
+  names = proposal.replace("Child Benefit", "Carer Aid").replace("Aid for Kids", "Carer Pay")
+  id = api.post_json<Created>("/renames", names).id
+  summary =
+    api.post_json<Summary>("/renames/{id}/decisions", `{"class":"maybe_history","choice":"keep"}`)
+  if summary.settled != count * documents or summary.documents.size != documents {
+    panic("some doubts weren't settled")
+  }
+
+  if api.get_json<Report>("/renames/{id}/documents").unsettled != 0 { panic("there are doubts") }
+
+  // Correcting the new name makes every keep lapse.
+  send(
+    api,
+    "PUT",
+    "/renames/{id}",
+    `{"revision":1,` + names[1..].replace("Carer Pay", "Carer Grant"),
+  )
+}
+
 fn main() {
   url = settings.url("URL") else panic("URL isn't set")
   var api = web.Client { site: web.site(url), timeout: 120s }, server = start()
@@ -118,5 +149,6 @@ fn main() {
     panic("some pages weren't renamed")
   }
 
+  keep_every_doubt(api)
   if exec.stop(server, :term, 10s) is not :exited(0) { panic("the server didn't stop cleanly") }
 }
