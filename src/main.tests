@@ -2035,6 +2035,7 @@ type Action =
   | write(Slug, Program, Style, keeps_text: Bool)
   | publish(Slug)
   | settle(Change, replaces: Bool)
+  | settle_class(Change, Style, replaces: Bool)
   | reword(Change, Program, Style, keeps_old_names: Bool)
   | withdraw
   | schedule(Change, is_at_once: Bool)
@@ -2049,7 +2050,7 @@ fn draw_action(edit rng: random.Rng) -> Action {
   (slug, change) = (pick(edit rng, Slug.all), pick(edit rng, Change.all))
   program = pick(edit rng, [change.before, change.before, change.after])
   style = pick(edit rng, [Style.plain, :plain, :plain, :doubtful, :doubtful, :quoted, :explaining])
-  match rng.below(40) {
+  match rng.below(46) {
     0..=11 => :write(slug, program, style, keeps_text: rng.below(3) > 0)
     12..=14 => :publish(slug)
     15..=21 => :settle(change, replaces: rng.below(2) == 0)
@@ -2063,6 +2064,11 @@ fn draw_action(edit rng: random.Rng) -> Action {
       keeps_old_names: rng.below(3) == 0,
     )
     38 => :withdraw
+    39..=44 => :settle_class(
+      change,
+      pick(edit rng, [Style.plain, :doubtful, :doubtful]),
+      replaces: rng.below(2) == 0,
+    )
     else => :crash
   }
 }
@@ -2100,6 +2106,7 @@ fn Trial.act(edit self, action: Action, week: Int) {
       expect reply.status() == if @site.publish(slug) { 204 } else { 409 }
     }
     :settle(change, replaces) => for slug in Slug.all { @settle(change, slug, replaces) }
+    :settle_class(change, style, replaces) => @settle_class(change, style, replaces)
     :reword(change, program, style, keeps_old_names) => for slug in Slug.all {
       model.Document { public, draft, .. } = copy @site.documents[Int(slug)]
       open = (public + (draft else [])).filter(it => it.mentions(change.before))
@@ -2172,6 +2179,25 @@ fn Trial.settle(edit self, change: Change, slug: Slug, replaces: Bool) {
   @site.settle(change, slug, replaces)
 }
 
+fn Trial.settle_class(edit self, change: Change, style: Style, replaces: Bool) {
+  class = if style is :plain { "kept_before" } else { "plural" }
+  reply =
+    settle_class(@ada, @renames[Int(change)], if replaces { "replace" } else { "keep" }, class)
+  if @site.has_started(change) {
+    expect refusal(reply) == "409 started"
+    return
+  }
+
+  var total = 0, slugs = List<Text>()
+  for slug in Slug.all {
+    count = @site.settle_style(change, slug, style, replaces)
+    total += count
+    if count > 0 { slugs.push(slug.name) }
+  }
+
+  expect reply.body == settled(total, slugs.sorted())
+}
+
 fn Trial.compare(self) {
   pages = [Slug.rates, :contact]
   for page in pages {
@@ -2204,7 +2230,7 @@ test "the public reads and finds what a plain model says, whatever the staff do"
   set_time_limit(5m)
   with_server(() => {
     var trial = Trial(), rng = random.new(seed)
-    for week in 0..125 {
+    for week in 0..144 {
       trial.act(draw_action(edit rng), week)
       trial.compare()
     }

@@ -124,7 +124,7 @@ fn Site.wording(self, change: Change, slug: Slug, paragraph: Paragraph) -> Wordi
   @wordings.first_where(it => it.is_for(change, slug) and it.original == paragraph.text())
 }
 
-fn Site.has_started(self, change: Change) -> Bool { @started.any(it => it.change == change) }
+pub fn Site.has_started(self, change: Change) -> Bool { @started.any(it => it.change == change) }
 
 // Returns whether the wording is accepted.
 pub fn Site.give(edit self, wording: Wording) -> Bool {
@@ -220,6 +220,19 @@ pub fn Site.publish(edit self, slug: Slug) -> Bool {
   true
 }
 
+// A choice forgets the decisions about words that neither the public text nor the draft has.
+fn Site.forget_edited(edit self, change: Change, slug: Slug) {
+  Document { public, draft, .. } = copy @documents[Int(slug)]
+  both = public + (draft else [])
+  if @lapses(change, slug, both) { @will_lapse.add((change, slug)) }
+  texts = texts_of(both)
+  @approvals.retain((key, _) => key.0 != change or key.1 != slug or texts.has(key.2))
+  drafted = texts_of(draft else [])
+  @lapse_wordings(
+    it => it.is_for(change, slug) and not it.is_public and not drafted.has(it.original)
+  )
+}
+
 // The owner makes one choice for every mention in the public text, and for each one that's holding
 // up the draft.
 pub fn Site.settle(edit self, change: Change, slug: Slug, replaces: Bool) {
@@ -229,14 +242,8 @@ pub fn Site.settle(edit self, change: Change, slug: Slug, replaces: Bool) {
   )
   if open.is_empty() { return }
 
-  both = public + (draft else [])
-  if @lapses(change, slug, both) { @will_lapse.add((change, slug)) }
-  texts = texts_of(both)
-  @approvals.retain((key, _) => key.0 != change or key.1 != slug or texts.has(key.2))
+  @forget_edited(change, slug)
   drafted = texts_of(draft else [])
-  @lapse_wordings(
-    it => it.is_for(change, slug) and not it.is_public and not drafted.has(it.original)
-  )
   @wordings.retain(it => not (it.is_for(change, slug) and texts_of(open).has(it.original)))
   if not replaces {
     @has_kept.add((change, slug))
@@ -249,6 +256,38 @@ pub fn Site.settle(edit self, change: Change, slug: Slug, replaces: Bool) {
   }
 
   for paragraph in open { @approvals[(change, slug, paragraph.text())] = replaces }
+}
+
+// The owner makes one choice for a document's unsettled public mentions of this style, and changes
+// no earlier answer. Returns how many there were.
+pub fn Site.settle_style(
+  edit self,
+  change: Change,
+  slug: Slug,
+  style: Style,
+  replaces: Bool,
+) -> Int {
+  Document { public, draft, .. } = copy @documents[Int(slug)]
+  answered = (draft else []).filter(it => {
+    @wording(change, slug, it) is not none or @approval(change, slug, it) == true
+  })
+
+  has_own_answer = not texts_of(answered).all(text => texts_of(public).has(text))
+  open = public.filter(it => {
+    is_overruling = (@wording(change, slug, it) is not none and texts_of(answered).has(it.text()))
+      or (has_own_answer and not texts_of(draft else []).has(it.text()))
+    it.style == style
+      and @wording(change, slug, it)?.is_public != true
+      and not @is_settled(change, slug, it, @lapsed.has((change, slug)))
+      and (replaces or not is_overruling)
+  })
+
+  if open.is_empty() { return 0 }
+
+  @forget_edited(change, slug)
+  if not replaces { @has_kept.add((change, slug)) }
+  for paragraph in open { @approvals[(change, slug, paragraph.text())] = replaces }
+  open.size
 }
 
 // Returns whether the rename may be scheduled.
