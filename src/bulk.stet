@@ -4,11 +4,11 @@ import json { Json }
 import server/http { Request, Response }
 import server/verbs { Verbs }
 import ./editions { Edition }
-import ./keeps { Keeps }
+import ./keeps { Keeps, Listed }
 import ./mentions { Class, Target }
-import ./reviews { Choice, Choices }
+import ./reviews { Choice, Choices, Finding }
 import ./roles { Staff }
-import ./settling { every_mention, public_review }
+import ./settling { every_mention }
 import ./site { Calendar }
 import ./state { database, State }
 
@@ -17,11 +17,14 @@ pub fn add_routes(edit router: http.Router<Text>) {
 }
 
 pub data Answer is Json { class: Class, choice: Choice }
-data Summary is Json { settled: Int = 0, documents: List<Text> = [] }
+data Summary is Json { settled: Int, documents: List<Text> }
 
 // How many of a document's mentions an answer settles, and the rows to save for that. `renamed` is
 // only for a rename that's waiting to start.
 pub data Settlement { count: Int, choices: Choices, keeps: Keeps?, renamed: Edition? }
+
+// It has an entry for each of one owner's published documents, by slug.
+type Plan = Map<Text, Frozen<Settlement>?>
 
 // Reviewing every document would hold up other writers, so that's done first. The change only does
 // it again for those that have changed meanwhile.
@@ -29,100 +32,107 @@ fn settle_class(caller: Staff, request: Request, id: Str, answer: Answer) -> Res
   (seen, now) = (database.state(), Clock.now())
   plan = request.compute(() => {
     // Refusing is left to the change, so that a repeated request still gets its first reply.
-    Frozen.of(plan_for(seen, site.calendar(seen, now), id, caller.id, answer) catch _ { Map() })
+    Frozen.of(plan_for(seen, site.calendar(seen, now), id, caller.id, answer) catch _ { Plan() })
   })
 
   database.write(request, caller, (state, tx) => {
     calendar = site.calendar(state, tx.now)
-    target = open_target(state, calendar, id, answer.class)
-    is_same_rename = is_same_rename(seen, site.calendar(seen, now), state, calendar, id)
-    var summary = Summary {}
-    for slug in state.published.all().keys() {
-      if not state.is_owned_by(tx.user_id, slug) { continue }
-      found = if is_same_rename
-          and plan.get(slug) is some(planned)
-          and is_same_document(seen, state, calendar, id, slug) {
-        planned
-      } else {
-        settlement(state, calendar, id, slug, target, answer)
-      }
-
-      settled = found else continue
-      settled.save(edit state, calendar, id, slug)
-      summary.settled += settled.count
-      summary.documents.push(slug)
-    }
-
-    http.json_of(200, summary)
+    still_good = unchanged(plan, seen, site.calendar(seen, now), state, calendar, id)
+    final = plan_for(state, calendar, id, tx.user_id, answer, still_good)
+    save(edit state, calendar, id, final)
+    http.json_of(200, Summary {
+      settled: final.values().sum(it => it?.count else 0),
+      documents: final.filter((_, it) => it is not none).keys(),
+    })
   })
 }
 
-// What to search for, if this class can be settled for this rename.
-fn open_target(state: State, calendar: Calendar, id: Str, class: Class) -> Target {
-  rename = state.rename(id)
-  if class.handling is not :doubtful {
-    fail error.conflict("that class isn't one of doubts to settle", code: "not_decidable")
-  }
-
-  site.check_not_started(rename, calendar.now)
-  site.target(state, calendar, id)
-}
-
-// It has an entry for each of this owner's published documents.
-fn plan_for(
+// Its entries are in the order of their slugs. Any that are `known` aren't worked out again.
+pub fn plan_for(
   state: State,
   calendar: Calendar,
   id: Str,
   owner: Str,
   answer: Answer,
-) -> Map<Text, Settlement?> {
-  target = open_target(state, calendar, id, answer.class)
-  slugs = state.published.all().keys().filter(slug => state.is_owned_by(owner, slug))
-  Map.of(slugs, slug => (slug, settlement(state, calendar, id, slug, target, answer)))
+  known: Plan = Plan(),
+) -> Plan {
+  claim if succeeds {
+    state.renames.row(id) is not none and not site.has_started(state.renames.row(id), calendar.now)
+  }
+
+  claim if succeeds {
+    every slug: Text {
+      if result.has(slug) { state.is_owned_by(owner, slug) }
+    }
+  }
+
+  rename = state.rename(id)
+  if answer.class.handling is not :doubtful {
+    fail error.conflict("that class isn't one of doubts to settle", code: "not_decidable")
+  }
+
+  site.check_not_started(rename, calendar.now)
+  target = site.target(state, calendar, id)
+  var plan = Plan()
+  for slug in state.published.all().keys() {
+    invariant every done: Text {
+      if plan.has(done) { state.is_owned_by(owner, done) }
+    }
+
+    if not state.is_owned_by(owner, slug) { continue }
+    plan[slug] = known.get(slug) else settlement(state, calendar, id, slug, target, answer)
+  }
+
+  plan
 }
 
-// These two compare all that a settlement is made from.
-fn is_same_rename(seen: State, then: Calendar, state: State, calendar: Calendar, id: Str) -> Bool {
-  seen.renames.get(id) == state.renames.get(id) and then.started == calendar.started
-}
+// The entries of a plan that was made from `seen`, if all that they were made from is as it was.
+fn unchanged(
+  plan: Plan,
+  seen: State,
+  then: Calendar,
+  state: State,
+  calendar: Calendar,
+  id: Str,
+) -> Plan {
+  if seen.renames.get(id) != state.renames.get(id) or then.started != calendar.started {
+    return Plan()
+  }
 
-fn is_same_document(seen: State, state: State, calendar: Calendar, id: Str, slug: Str) -> Bool {
-  seen.documents.get(slug) == state.documents.get(slug)
-    and (seen.version == state.version
-      or (site.edition(seen, calendar.started, slug)?.text
-          == site.edition(state, calendar.started, slug)?.text
-        and seen.decisions.get((id, slug)) == state.decisions.get((id, slug))
-        and seen.keeps.get((id, slug)) == state.keeps.get((id, slug))))
+  plan.filter((slug, _) => {
+    seen.documents.get(slug) == state.documents.get(slug)
+      and (seen.version == state.version
+        or (site.edition(seen, calendar.started, slug)?.text
+            == site.edition(state, calendar.started, slug)?.text
+          and seen.decisions.get((id, slug)) == state.decisions.get((id, slug))
+          and seen.keeps.get((id, slug)) == state.keeps.get((id, slug))))
+  })
 }
 
 // Returns none if the answer settles nothing in this published document.
-pub fn settlement(
+fn settlement(
   state: State,
   calendar: Calendar,
   id: Str,
   slug: Str,
   target: Target,
   answer: Answer,
-) -> Settlement? {
+) -> Frozen<Settlement>? {
   edition = site.edition(state, calendar.started, slug) else panic("it's published")
-  review = public_review(state, calendar, id, slug, target, edition.text)
-  open = review.findings.filter(it => it.outcome() is :unsettled and it.repair is not none)
-  var new =
-    Map.of(open.filter(it => it.mention.class == answer.class), it => (it.id, answer.choice))
-  if new.is_empty() { return none }
+  earlier = state.choices(id, slug)
+  kept = keeps.for_public(state, calendar.started, id, slug, target.names)
+  findings = reviews.review(edition.text, target, earlier, kept).findings
+  if not findings.any(it => is_open(it) and it.mention.class == answer.class) { return none }
 
-  listed = keeps.Listed {
-    public: review.findings.map(it => it.id),
+  listed = Listed {
+    public: findings.map(it => it.id),
     draft: reviews.ids_in(state.document(slug).draft else "", target.names),
   }
 
-  if answer.choice is :keep {
-    contested = keeps.contested(state, calendar, id, slug, listed)
-    new.retain((mention, _) => not contested.has(mention))
-    if new.is_empty() { return none }
-  }
-
-  choices = listed.merged(state.choices(id, slug), new)
+  wordings = keeps.for_draft(state, calendar.started, id, slug, target.names).wordings
+  new = new_choices(findings, listed, earlier, Set.of(wordings.map(it => it.paragraph)), answer)
+  if new.is_empty() { return none }
+  choices = listed.merged(earlier, new)
   var trial = copy state
 
   // allow(lost-edit): its rows are saved later, by the change
@@ -133,17 +143,83 @@ pub fn settlement(
     site.refresh(edit trial, calendar, slug)
   }
 
-  Settlement {
+  Frozen.of(Settlement {
     // An identical paragraph shares the choice, even if its mention has another class.
-    count: open.count(it => new.has(it.id)),
+    count: findings.count(it => is_open(it) and new.has(it.id)),
     choices,
     keeps: trial.keeps.get((id, slug)),
     renamed: if is_waiting { trial.renamed.get((id, slug)) } else { none },
-  }
+  })
 }
 
-pub fn Settlement.save(self, edit state: State, calendar: Calendar, id: Str, slug: Str) {
-  state.decisions.put((id, slug), @choices)
-  if @keeps is some(row) { state.keeps.put((id, slug), row) }
-  if calendar.waiting?.id == id { site.save_renamed(edit state, id, slug, @renamed) }
+fn is_open(finding: Finding) -> Bool {
+  finding.mention.class.handling is :doubtful and finding.outcome() is :unsettled
+}
+
+// The choices that an answer adds for a public text. `reworded` are the paragraphs that have a
+// wording, there or in the draft.
+fn new_choices(
+  findings: [Finding],
+  listed: Listed,
+  earlier: Choices,
+  reworded: Set<Text>,
+  answer: Answer,
+) -> Choices {
+  proved require every it in findings { it.choice == earlier.get(it.id) }
+
+  // Each is the owner's answer, for a mention of that class that has no choice or wording.
+  claim every id, choice in result {
+    choice == answer.choice and any it in findings {
+      it.id == id and it.mention.class == answer.class and it.choice is none and it.wording is none
+    }
+  }
+
+  // Unless that's a keep, each such mention gets one.
+  claim if answer.choice is not :keep and answer.class.handling is :doubtful {
+    every it in findings {
+      if it.mention.class == answer.class and it.choice is none and it.wording is none {
+        result.has(it.id)
+      }
+    }
+  }
+
+  // No earlier choice changes, if the public text or the draft still has its mention.
+  claim every id, choice in earlier {
+    if listed.public.has(id) or listed.draft.has(id) {
+      listed.merged(earlier, result).get(id) == choice
+    }
+  }
+
+  contested = if answer.choice is :keep { listed.contested(earlier, reworded) } else { Set<Text>() }
+  var new = Choices()
+  for it in findings {
+    invariant every id: Text {
+      if new.has(id) { not earlier.has(id) and not contested.has(id) }
+    }
+
+    if is_open(it) and it.mention.class == answer.class and not contested.has(it.id) {
+      new[it.id] = answer.choice
+    }
+  }
+
+  prove not (listed.has_draft_approval(earlier) and listed.overrules_draft(new))
+  new
+}
+
+pub fn save(edit state: State, calendar: Calendar, id: Str, plan: Plan) {
+  claim every key: (Text, Text) {
+    identical(state.decisions.row(key), (old state).decisions.row(key)) or plan.has(key.1)
+  }
+
+  claim every key: (Text, Text) {
+    identical(state.renamed.row(key), (old state).renamed.row(key))
+      or (key.0 == id and calendar.waiting?.id == id)
+  }
+
+  for slug, entry in plan {
+    settled = entry else continue
+    state.decisions.put((id, slug), settled.choices)
+    if settled.keeps is some(row) { state.keeps.put((id, slug), row) }
+    if calendar.waiting?.id == id { site.save_renamed(edit state, id, slug, settled.renamed) }
+  }
 }

@@ -105,42 +105,85 @@ fn Listed.keeps(self, choices: Choices) -> Keeps {
 // An owner's choices once they've made these. Those about words that have since been edited are
 // dropped. So are approvals in a draft that would make one of the new keeps lapse.
 pub fn Listed.merged(self, take choices: Choices, new: Choices) -> Choices {
+  claim every id: Text {
+    if new.has(id) {
+      result.get(id) == new.get(id)
+    } else if (old choices).get(id) is some(choice)
+        and (@public.has(id)
+          or (@draft.has(id) and (choice is :keep or not @overrules_draft(new)))) {
+      result.get(id) == choice
+    } else {
+      not result.has(id)
+    }
+  }
+
   (public, draft) = (Set.of(@public), Set.of(@draft))
   overrules_draft = @overrules_draft(new)
   choices.retain((id, choice) => {
     public.has(id) or (draft.has(id) and (choice is :keep or not overrules_draft))
   })
 
-  for id, choice in new { choices[id] = choice }
+  spec retained = choices
+  for id, choice in new {
+    invariant every other: Text {
+      choices.get(other)
+        == if new.has(other) and not _rest.has(other) {
+          new.get(other)
+        } else {
+          retained.get(other)
+        }
+    }
+
+    choices[id] = choice
+  }
+
   choices
 }
 
-fn Listed.overrules_draft(self, new: Choices) -> Bool { Kept(@public, new).lapses_in(@draft) }
+pub fn Listed.overrules_draft(self, new: Choices) -> Bool {
+  claim if result {
+    any id in @public { new.get(id) == :keep and @is_edited(id) }
+  }
+
+  Kept(@public, new).lapses_in(@draft)
+}
+
+// Whether the draft lacks this public mention, or one of its copies.
+spec fn Listed.is_edited(self, id: Text) -> Bool {
+  @draft.count(it => it == id) < @public.count(it => it == id)
+}
 
 fn paragraphs_of(mention_ids: [Text]) -> Set<Text> {
   Set.of(mention_ids.map(it => wordings.paragraph_of(it)))
 }
 
 // The public mentions that can't be kept without overruling an approval or a wording in the draft.
-pub fn contested(
-  state: State,
-  calendar: Calendar,
-  id: Str,
-  slug: Str,
-  listed: Listed,
-) -> Set<Text> {
-  row = current(state, calendar.started, id, slug, state.rename(id).names)
-  (public, draft) = (reviews.tally(listed.public), reviews.tally(listed.draft))
-  reworded = row.reworded().intersection(paragraphs_of(listed.draft))
-  has_own_answer = not paragraphs_of(listed.public).has_all(reworded)
-    or state.choices(id, slug).any((mention, choice) => {
-      choice is not :keep and draft.has(mention) and not public.has(mention)
-    })
+// `reworded` are the paragraphs that have a wording.
+pub fn Listed.contested(self, choices: Choices, reworded: Set<Text>) -> Set<Text> {
+  claim if @has_draft_approval(choices) {
+    every id in @public { result.has(id) or not @is_edited(id) }
+  }
 
-  Set.of(listed.public.filter(mention => {
-    reworded.has(wordings.paragraph_of(mention))
-      or (has_own_answer and (draft.get(mention) else 0) < (public.get(mention) else 0))
-  }))
+  (public, draft) = (reviews.tally(@public), reviews.tally(@draft))
+  drafted = reworded.intersection(paragraphs_of(@draft))
+  has_own_answer = @has_draft_approval(choices) or not paragraphs_of(@public).has_all(drafted)
+  var found = Set<Text>()
+  for id in @public {
+    is_edited = (draft.get(id) else 0) < (public.get(id) else 0)
+    if (has_own_answer and is_edited) or drafted.has(wordings.paragraph_of(id)) { found.add(id) }
+  }
+
+  found
+}
+
+// Whether a mention that only the draft has was approved.
+pub fn Listed.has_draft_approval(self, choices: Choices) -> Bool {
+  claim every id, choice in choices {
+    if choice is not :keep and @draft.has(id) and not @public.has(id) { result }
+  }
+
+  (public, draft) = (Set.of(@public), Set.of(@draft))
+  choices.any((id, choice) => choice is not :keep and draft.has(id) and not public.has(id))
 }
 
 fn has_a_keep(choices: Choices) -> Bool { choices.any((_, choice) => choice is :keep) }

@@ -68,7 +68,7 @@ fn report(_: Staff, request: Request, id: Str, filter: ReportFilter) -> Report {
   })
 }
 
-pub fn public_review(
+fn public_review(
   state: State,
   calendar: Calendar,
   id: Str,

@@ -188,15 +188,7 @@ test "a waiting rename keeps up with a class that's settled" {
   )
 
   answer = bulk.Answer { class: :unclear_number, choice }
-  settled = bulk.settlement(
-    state,
-    waiting,
-    "r",
-    "doubtful",
-    site.target(state, waiting, "r"),
-    answer,
-  ) else panic("it has mentions to settle")
-  settled.save(edit state, waiting, "r", "doubtful")
+  bulk.save(edit state, waiting, "r", bulk.plan_for(state, waiting, "r", "olga", answer))
   expect site.edition(state, site.scheduled(state), "doubtful")?.text == expected
 }
 
