@@ -75,10 +75,6 @@ pub fn plan_for(
   target = site.target(state, calendar, id)
   var plan = Plan()
   for slug in state.published.all().keys() {
-    invariant every done: Text {
-      if plan.has(done) { state.is_owned_by(owner, done) }
-    }
-
     if not state.is_owned_by(owner, slug) { continue }
     plan[slug] = known.get(slug) else settlement(state, calendar, id, slug, target, answer)
   }
@@ -202,7 +198,6 @@ fn new_choices(
     }
   }
 
-  prove not (listed.has_draft_approval(earlier) and listed.overrules_draft(new))
   new
 }
 

@@ -140,7 +140,7 @@ pub fn Listed.merged(self, take choices: Choices, new: Choices) -> Choices {
   choices
 }
 
-pub fn Listed.overrules_draft(self, new: Choices) -> Bool {
+fn Listed.overrules_draft(self, new: Choices) -> Bool {
   claim if result {
     any id in @public { new.get(id) == :keep and @is_edited(id) }
   }
@@ -177,7 +177,7 @@ pub fn Listed.contested(self, choices: Choices, reworded: Set<Text>) -> Set<Text
 }
 
 // Whether a mention that only the draft has was approved.
-pub fn Listed.has_draft_approval(self, choices: Choices) -> Bool {
+fn Listed.has_draft_approval(self, choices: Choices) -> Bool {
   claim every id, choice in choices {
     if choice is not :keep and @draft.has(id) and not @public.has(id) { result }
   }
