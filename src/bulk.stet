@@ -62,7 +62,7 @@ pub fn plan_for(
 
   claim if succeeds {
     every slug: Text {
-      if result.has(slug) { state.is_owned_by(owner, slug) }
+      if result.has(slug) { state.documents.row(slug)?.owner == owner }
     }
   }
 
@@ -75,7 +75,7 @@ pub fn plan_for(
   target = site.target(state, calendar, id)
   var plan = Plan()
   for slug in state.published.all().keys() {
-    if not state.is_owned_by(owner, slug) { continue }
+    if state.document(slug).owner != owner { continue }
     plan[slug] = known.get(slug) else settlement(state, calendar, id, slug, target, answer)
   }
 

@@ -95,11 +95,9 @@ pub fn State.is_included(self, slug: Str) -> Bool {
   @published.count_by(it => it.includes, slug) > 0
 }
 
-pub fn State.is_owned_by(self, member_id: Str, slug: Str) -> Bool {
-  @documents.get(slug) is some(document) and document.owner == member_id
+fn State.is_owner(self, tx: Tx, slug: Str) -> Bool {
+  @documents.get(slug) is some(document) and document.owner == tx.user_id
 }
-
-fn State.is_owner(self, tx: Tx, slug: Str) -> Bool { @is_owned_by(tx.user_id, slug) }
 
 // What an owner said in each wording. Anyone's change may move one from a draft to the public text.
 fn given_in(row: Keeps?) -> Set<(Text, Text, Bool)> {

@@ -179,7 +179,7 @@ test "a waiting rename leaves a document alone until its last mention is settled
 
 test "a waiting rename keeps up with a class that's settled" {
   var state = scheduled_unasked()
-  add_page(edit state, "doubtful")
+  for slug in ["doubtful", "safe"] { add_page(edit state, slug) }
   waiting = site.calendar(state, credit_start - 1ms)
   site.remake(edit state, waiting.now, "doubtful")
   (choice, expected) = each(
