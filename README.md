@@ -68,6 +68,7 @@ all but visitors. `revision` is the one that you last read, and a stale one gets
 | `GET /renames/:id/documents?owner=` | staff | How many mentions each document has to replace, reword, keep or settle |
 | `GET /renames/:id/documents/:slug` | staff | Each mention's `id`, `class`, context, `paragraph`, and replacement or `wording` |
 | `POST /renames/:id/documents/:slug/decisions` | its owner alone | `{"choices": {"MENTION_ID": "keep"}}` |
+| `POST /renames/:id/decisions` | staff, for their own documents | Until it starts. `class`, `choice` |
 | `PUT`, `DELETE /renames/:id/documents/:slug/wordings/:mention` | its owner alone | Until it starts. `PUT` takes `text`, and may have `keep_old_names` |
 | `GET /renames/:id/preview/:slug?stage=` | staff | The page at `transition` or `complete` |
 | `PUT /renames/:id/schedule` | publisher | `revision`, and `starts` (RFC 3339) unless it's to start now |
@@ -98,6 +99,27 @@ When just one of the old and new names is plural, a mention that would be `curre
 places: as the whole of a heading or of a list item, and directly after one of these words in its
 sentence: a, an, about, for, from, in, into, of, on, to, with, without. Verbs are never changed. Words
 farther off, as in "about Tax Credits, which are…" or a later "They…", are neither repaired nor flagged.
+
+## Settling a whole class
+
+    staff $S/renames/$ID/decisions --json '{"class":"maybe_history","choice":"replace"}'
+
+This gives one choice to every unsettled mention of that class in the published pages and shared texts
+that you own. It answers with `{"settled": 2, "documents": ["a", "b"]}`: how many mentions it settled, as
+the report counts them, and the documents whose own text has them. Each is an ordinary choice, and all
+are saved or none. A class that isn't one of doubts, `explanation` included, gets 409 `not_decidable`, and
+a rename that has started gets 409 `started`.
+
+It never changes a choice or withdraws a wording. These stay unsettled, and aren't counted:
+- A mention that only a draft has.
+- One in someone else's shared text, even on your page.
+- For `keep`, one whose keep would overrule an approval or a wording in your draft. That's when the draft
+  has a wording for its paragraph, or lacks that paragraph and has an approval or a wording for one that
+  isn't public. You can still keep it by its id.
+
+On 2,000 documents of the longest size, 300,000 choices take under 10 seconds, and so do 3 million keeps,
+which need 2 GB. Texts that are nothing but an abbreviation can have 33 million, and keeping those took
+73 seconds and 15 GB.
 
 ## A paragraph's own wording
 
@@ -142,6 +164,8 @@ stored state. They take the store's word for its tables, and say nothing of a re
 | 10. Keeps | A rewrite leaves a mention that's kept, unless a wording replaces it. If a keep is recorded as lapsed, or the text has fewer mentions with a kept id than were recorded, it replaces nothing that the owner didn't choose | Recording each keep and each lapse, and dropping the approvals and wordings that a keep overrules |
 | 11. A wording's place | A rewrite puts in no wording but those that it's given | That each replaces just the paragraphs that it was written for. When it lapses or is withdrawn |
 | 12. What a wording keeps | Rules 1 and 2 above hold with any wordings | That a passage or a name stays as often as before. That links' targets stay |
+| 13. Settling a class | The new choices that are worked out for a text are the owner's answer, for mentions of that class with no choice or wording. Unless it's `keep`, each such mention gets one. Adding them changes no earlier choice whose mention is listed in the public text or the draft | That the route lists those mentions and saves just that result, even if the site changes meanwhile. That wordings stay. Which keeps are passed over, and the reply |
+| 14. All or none | Nothing | That a crash or a disk fault leaves all of the choices or none |
 
 It's also proved that no route publishes a page that includes anything but published shared text, or
 removes a text that a page includes. src/passages.stet defines a marked passage, and src/privacy.stet
@@ -153,8 +177,8 @@ a recorded lapse is remembered. Each rewrite checks that no wording overlaps ano
 
 The tests of the whole server include:
 - A plain model (src/model.tests), which has to agree with every page, explanation and search while
-  staff act at random, with shared text, later drafts, wordings, crashes, and renames that overlap,
-  follow or reverse each other.
+  staff act at random, with shared text, later drafts, wordings, whole classes settled, crashes, and
+  renames that overlap, follow or reverse each other.
 - A page whose mentions are followed through random edits, decisions, corrected names and restarts,
   to see that none that was kept is replaced.
 - Each kind of secret, played with and without, while the public tries every route.
