@@ -147,29 +147,37 @@ as a lapsed keep. A draft's paragraph can be given its own before that's publish
 
 ## What's proved, and what's tested
 
-The numbers are those of the rules in NOTES.md. The proofs are for every text, decision, wording and
-stored state. They take the store's word for its tables, and say nothing of a request that panics.
+The numbers are those of the rules in NOTES.md. A *rewrite* is what a rename makes of one document's
+text. The proofs hold for every text, choice, wording and stored state. They trust the store, and say
+nothing of a request that panics.
 
-| Rule | Proved | Only tested |
+Three jobs that many rules rely on are only tested, and REVIEWS.md has cases where the first two go wrong:
+- **Reading a text:** finding its words, links, headings, names and authors' explanations, and
+  classifying each mention. The proofs about mentions cover just those that were found.
+- **Tying a choice or a wording to its paragraph,** and noticing when that has been edited.
+- **Saving the right rewrite:** that it's made from the rename's names and the owner's choices, and that
+  scheduling saves just what it worked out, and only if the site hasn't changed meanwhile.
+
+| Rule | Proved | Also only tested |
 |-|-|-|
-| 1. Marked passages | A rewrite keeps each passage byte for byte, with its marks, in its own place or in the wording that replaces it. Each passage of a page's current text, or of its shared text, is in the text that the public reads. Passages are defined by their bytes, so this covers the parser too | That a rewrite leaves well-formed marks |
-| 2. Protected names | Where a text's words match a name that the editors listed, a rewrite keeps those bytes, in their own place or in the wording that replaces them | Where words begin and end, and which spellings match, such as a plural, or one with emphasis or a link inside it |
-| 3. One explanation | A page is its text, with its shared text in place, plus at most one explanation for each rename that's in transition, and nothing for any other. If a marked explanation was found, it has none added. Otherwise it has that one if the rename rewrote the page or its shared text, and it's never inside a marked passage. No text in which an unmarked explanation was found is renamed unless a wording replaces that, or is published once the rename has started | Finding an author's explanation, marked or not, and refusing a wording that has an unmarked one. Choosing the place. Explaining a page that has had a later draft, which goes by its use of the new name |
-| 4. Doubtful mentions | Apart from what its wordings replace, a rewrite replaces the mentions that are plain and weren't kept, or were approved, and changes nothing else but unprotected words next to them. Given the earlier renames' longer names, it replaces no mention that starts inside one unasked. A rename's plan is refused while any published document has an unsettled mention, and its texts are those rewrites. No route saves a choice for anyone but the document's owner | Finding and classifying mentions, and wording their replacements. That those words are only articles and possessives. Tying a decision to its paragraph. Listing those longer names, matching them past formatting, and refusing an overlap. That scheduling saves just its plan, and only if the site hasn't changed meanwhile |
-| 5. Secrets | No page, missing page or search result, including its count and order, depends on a draft, a decision, a wording or a rename that hasn't started. A rename doesn't count as started before its time, its stages only advance as time does, and no route changes it afterward | That the two public routes send just those results, and that the other routes tell the public nothing. Nothing checks how long a reply takes |
-| 6. Later drafts | No route publishes a text unless, for each rename that has started, every mention that's found is marked, protected or kept. The same goes for undoing a rename's rewrite. It's kept only if its owner said so, or it has the id of one in the public text | Finding mentions and giving them ids. Which names a later rename protects. That a good draft is accepted. That a wording brings no old name back |
-| 7. Search | A search for just the old name or its abbreviation lists each page that the rename rewrote, even through shared text, and each whose own text has the new name's words | Splitting a text or a query into words. Longer queries, articles, plurals, a later draft of shared text, chains of renames, ranking, paging and leaving other pages out |
-| 8. Number | When just one name is plural, a mention outside the safe places keeps its bytes unless its owner chose to replace it, or a wording does | A name's number, recognizing headings and items, and that the safe places do change |
-| 9. Links | No mention starts in a link's target | Where a target begins and ends, and that repairing the words around a link leaves its target alone |
-| 10. Keeps | A rewrite leaves a mention that's kept, unless a wording replaces it. If a keep is recorded as lapsed, or the text has fewer mentions with a kept id than were recorded, it replaces nothing that the owner didn't choose | Recording each keep and each lapse, and dropping the approvals and wordings that a keep overrules |
-| 11. A wording's place | A rewrite puts in no wording but those that it's given | That each replaces just the paragraphs that it was written for. When it lapses or is withdrawn |
-| 12. What a wording keeps | Rules 1 and 2 above hold with any wordings | That a passage or a name stays as often as before. That links' targets stay |
-| 13. Settling a class | The new choices that are worked out for a text are the owner's answer, for mentions of that class with no choice or wording. Unless it's `keep`, each such mention gets one. Adding them changes no earlier choice whose mention is listed in the public text or the draft | That the route lists those mentions and saves just that result, even if the site changes meanwhile. That wordings stay. Which keeps are passed over, and the reply |
+| 1. Marked passages | A rewrite keeps each passage and its marks byte for byte, in place or in its paragraph's wording. Each passage of a page or its shared text reaches the public. This includes finding the passages | That a rewrite leaves well-formed marks |
+| 2. Protected names | A rewrite keeps a listed name byte for byte, in place or in its paragraph's wording, where its words stand together with only spaces or marks between them | Its other spellings, such as a plural, and a name with emphasis or a link inside it. A link's title or a quotation's ">" inside it is known to leave it unprotected |
+| 3. One explanation | The service adds text to a page in at most one place for each rename in transition, never inside a marked passage, and adds nothing for any other rename. If the rename rewrote the page or its shared text, that text says "formerly called" and the old name. If the page has a marked explanation, nothing is added. An unmarked one stops scheduling unless a wording replaces it, and stops publishing after the start | Where the added text goes, and the rest of what it says. That each shared text goes in its own place. Refusing a wording that has an unmarked explanation. Explaining a page that has had a later draft |
+| 4. Doubtful mentions | Wordings aside, a rewrite replaces just the mentions that were approved, or are `current` and weren't kept. It changes nothing else but unprotected words next to them. It replaces none unasked that starts inside an earlier rename's longer name. Scheduling's check fails while a published document has an unsettled mention. Only a document's owner can save a choice for it | What each replacement says, and that the words next to it are only articles and possessives. Listing those longer names, matching them past formatting, and refusing an overlap |
+| 5. Secrets | Pages, missing pages and search results, with their count and order, depend only on the time, what's published, and the renames that have started. No rename starts before its time, its stages only advance as time does, and no route changes it once it has started | That a draft is published only on request. That the two public routes send just those results, and the others tell the public nothing. Nothing checks how long a reply takes |
+| 6. Later drafts | Once a rename has started, no route publishes or restores a text unless each mention in it is marked, protected or kept. A mention counts as kept only if its owner said so, or the public text already has it | Which names a later rename protects. That a good draft is accepted. That a wording brings no old name back |
+| 7. Search | A search for just the old name or its abbreviation lists each page that the rename rewrote, even through shared text, and each whose own text has the new name's words | Leaving other pages out, which is known to fail if an abbreviation spells a word. Ranking, paging, longer queries, articles, plurals, chains of renames and a later draft of shared text |
+| 8. Number | When just one name is plural, a mention outside the safe places changes only by its owner's choice or wording | Telling whether a name is plural, and that the safe places do change |
+| 9. Links | No mention starts in a link's target | That repairing the words around a link leaves its target alone |
+| 10. Keeps | A rewrite leaves a kept mention alone, unless a wording replaces it. If a document has lost a kept mention, or has a lapse on record, nothing in it is replaced without a choice. That doesn't follow words that move to another document | Recording each keep and each lapse, and dropping the approvals and wordings that a keep overrules |
+| 11. A wording's place | Only that a rewrite makes up no wording of its own | That each replaces just the paragraphs that it was written for. When it lapses or is withdrawn |
+| 12. What a wording keeps | What's proved of rules 1 and 2 holds with any wordings | That a passage or a name stays as often as before. That links' targets stay |
+| 13. Settling a class | The choices worked out for a document are all the owner's answer, for mentions of that class with no choice or wording. Unless it's `keep`, each such mention gets one. Adding them changes no earlier choice whose mention is still in the public text or the draft | That the route saves just those choices, even if the site changes meanwhile. That wordings stay. Which keeps are passed over, and the reply |
 | 14. All or none | Nothing | That a crash or a disk fault leaves all of the choices or none |
 
 It's also proved that no route publishes a page that includes anything but published shared text, or
 removes a text that a page includes. src/passages.stet defines a marked passage, and src/privacy.stet
-says what counts as a secret. Its proof compares two sites at the same time on the service's clock.
+says what counts as a secret.
 
 Some rules aren't proved, but are checked as each change is saved: those about roles, such as that only
 a publisher schedules and only an owner gives a wording, the limits on documents and renames, and that
