@@ -83,3 +83,91 @@ README.md or NOTES.md allows each of these or names its gap, but each could hurt
 - **How should an owner learn the id of a mention that only a draft has?** README.md offers wordings for
   those, but no route lists them until the rename is scheduled, and then only the unsettled ones. I got
   one by publishing the same words in another document.
+
+## 2027-01-09, a second look, at 4a77c52
+
+The code hasn't changed since the review above, so its bugs still stand, and its conventions apply here.
+I looked where it hadn't: renames that meet, pages with repeated sections, choices after the start, some
+110 more sentences, and names with punctuation. These held up:
+- Data from the first release (fd49c4f), upgraded with a rename drafted, waiting or started.
+- Each data file cut short, a second server on the same data, and data reached through a link.
+- A demoted owner, two admins demoting each other at once, and malformed or misspelled start times.
+- A 540 KB page under 100 transitions, which took up to 1.2 seconds, and searches of 2,000 documents of
+  49 KB after 30 renames, which took under 0.1.
+
+### Bugs, worst first
+
+1. **A wording or a choice reaches another section, if its heading has the same words.**
+   - Input: publish `## England\n\n### How to claim\n\nApply for Child Benefit online.`, and give that
+     paragraph the wording `Ask your English council.` Publish it again with a second section that's the
+     same but for `## Scotland`, and schedule.
+   - Right: Scotland's reads "Apply for Early Years Support online." By rule 11 a wording takes the place
+     of "the very paragraph that I wrote it for", and NOTES.md shares decisions only "under one heading".
+   - Got: both sections read "Ask your English council.", with no refusal or doubt.
+   - Such mentions have one id, so keeping Scotland's and then approving England's replaces both (rule 10).
+2. **A search mixes up two programs that share an abbreviation.**
+   - Input: the pages `Apply for Housing Aid online.` and `Go to Urgent Care.` Start Housing Aid (HA) →
+     Universal Credit (UC), and then Urgent Care (UC) → Walk-in Service (WS). Search for `Housing Aid`.
+   - Right: the first page and one notice. NOTES.md follows a later rename only by its "full old name".
+   - Got: both pages, and a second notice, that Urgent Care became Walk-in Service.
+   - Two old abbreviations do it too. After Child Benefit (CB) and Carer Bonus (CB) get separate new
+     names, `Child Benefit` and `Early Years Support` each list the page `Claim Carer Bonus.`
+3. **A quotation is rewritten unasked if it has another inside it.**
+   - Input: `“The “new” Child Benefit is a joke,” she said.`, or `“They call it "Child Benefit" now,” she said.`
+   - Right: `in_quotation_marks`, which waits for its owner (rule 4). No explanation goes there either.
+   - Got: `current`, and `“The “new” Early Years Support (formerly called Child Benefit) is a joke,” she said.`
+   - An inch mark does the same: `Send a 2" photo, and write "Child Benefit" on it.`
+4. **After the start, the report says that a mention was replaced when it wasn't.**
+   - Input: publish `Apply for Child Benefit online.`, keep the mention, and start. Then choose `replace`
+     for it by its id.
+   - Right: either the page changes, or the owner is told that it takes a new draft.
+   - Got: 204. The report has `replaced: 1` and `kept: 0`, and the mention's outcome is `replaced`, but the
+     public still reads "Child Benefit", even after a restart.
+5. **A publisher can publish a draft that they never saw, if its slug was used again.**
+   - Input: a publisher reads the draft of x at revision 1. Someone deletes x, and an editor creates it
+     with other text. The publisher then publishes x with `{"revision":1}`.
+   - Right: 409, since by README.md a revision that's stale is refused.
+   - Got: 204, and the other text is public.
+6. **Some apostrophes hide a name,** though NOTES.md matches any "style of apostrophe".
+   - Input: rename Jobseeker's Allowance, with the page `Apply for Jobseekerʼs Allowance.` (U+02BC).
+   - Right: a mention, as with ’.
+   - Got: none, so the page keeps the old name, and the same text can be published after the start
+     (rule 6). An acute or a grave accent typed for the apostrophe isn't found either.
+7. **An explanation can be misplaced.**
+   - With the new name `Kids First Inc.`, `Apply to Child Benefit. We can help.` becomes `Apply to Kids
+     First Inc. (formerly called Child Benefit) We can help.` Its first sentence should still have a stop.
+   - `# About Child Benefit: [quote]a lifeline[/quote]\n\nRates.` gets its sentence above the title, and so
+     does a page with a line before its title. NOTES.md puts it "under its title".
+   - If a text starts with a byte order mark (U+FEFF), as a pasted file may, `# Child Benefit` isn't a
+     heading. The page has no title, and the explanation goes in that line.
+8. **A link whose words start with "/" is refused.** `See [/rates](/rates).` should be saved, since
+   README.md says that links are plain text. It gets 400 `bad_markup`, about a closing mark.
+
+### For the owner to decide
+
+- **Should settling a class pass over a mention that has a second doubt?** A mention shows only its first.
+  So `replace` for `maybe_history`, the ticket's own example, also changes "From April 2027, call the Child
+  Benefit Office" and an address like `help@CB.org` in such a sentence. It gives "From April 2027,
+  Universal Credit … are paid weekly" and "From April 2027, your new the Family Grant". The owner never
+  sees `maybe_longer_name`, `joined`, `unclear_number` or `unclear_article` for those.
+- **Should an earlier rename's new abbreviation be a doubt?** With bug 2's renames, "Apply for Housing Aid
+  online. Your HA is paid monthly." ends up as "Your WS is paid monthly", unasked, if its page also
+  mentions Urgent Care.
+- **What should a page say when two programs merge?** Income Support and Housing Benefit can't both be in
+  transition to Universal Credit. If one follows the other, a page that only ever had Income Support reads
+  "Universal Credit (formerly called Housing Benefit)" in the second's preview.
+- **Should a part of the old name still find a page (rule 7)?** `jobseeker`, `jobseeker allowance` and
+  `benefit rates` each found their page before its rename, and nothing after it. That's even while the
+  page reads "(formerly called Child Benefit) rates".
+- **Should near spellings be doubts?** These aren't mentions, so they stay and nobody is told: "a Tax
+  Credit claim" for Tax Credits, "Jobseekers' Allowance", "Employment & Support Allowance" for a name with
+  "and", and "E.S.A." for ESA.
+- **Should these be doubts too?** Each is changed unasked: "Child Benefit began on 4 Apr. 1977", "In 1977
+  Mr. Ennals launched Child Benefit", a quotation that runs on into a list or a second paragraph, "Child
+  Benefit is changing its name", and "Section 8(a)" when Section 8 is renamed. "You may get a Tax Credit."
+  becomes "…a Family Payments", since "a" is a safe place. With `takes_the`, replacing in the image
+  `![Child Benefit](/logo.png)` is a doubt, but `replace` breaks it: `!The [Family Grant](/logo.png)`.
+- **Should an editor's slip erase owners' wordings?** Changing the new abbreviation and changing it back
+  loses them for good, and the editor gets no warning.
+- **Should `too_long` name its document?** One page near 50,000 bytes stops the whole rename, and neither
+  the refusal, the report nor the preview says which.
