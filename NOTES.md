@@ -1,13 +1,7 @@
 # Notes
 
 ## Open questions about the spec
-- **Should settling a class reach shared text that someone else owns?** The ticket has it cover the
-  caller's pages "with their shared text", but rule 4 leaves a mention to the owner of its own text. We
-  kept the rule, so those mentions stay unsettled and uncounted until that owner settles them.
-- **Should keeping a whole class overrule what its owner chose for a draft?** By rule 10, a keep
-  withdraws the earlier approvals and wordings of a draft that may have edited the kept words, and rule
-  13 forbids that here. We kept both, so the request leaves such a mention unsettled and uncounted. Its
-  owner can still keep it by its id.
+None.
 
 ## Rules that must always hold
 1. A quotation or a historical passage that I marked stays exactly as I wrote it.
@@ -89,6 +83,8 @@
   own published documents. Those are ordinary choices, and set no standing rule. So an identical
   paragraph shares them, even if it's in the draft or its mention has another class. Decisions about
   words that neither the public text nor the draft has any more are then forgotten, as after any choice.
+- Settling a class leaves someone else's shared text unsettled, even on the caller's own page. Keeping a
+  class passes over a mention if its keep would overrule a draft's approval or wording.
 - Until a rename starts, a document's owner may give a paragraph, a heading or an item its own wording,
   which replaces it exactly. Its "# " or "- " stays, and so do the spaces around it.
 - Paragraphs that share decisions share a wording, even if their marks differ or one is in the draft.
