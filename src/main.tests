@@ -1875,6 +1875,69 @@ test "settling a class in a race ends as if one request came after the other" wi
   })
 }
 
+const england = "## England\n\n### How to claim\n\nApply for Child Benefit online."
+const scotland = "## Scotland\n\n### How to claim\n\nApply for Child Benefit online."
+
+test "a wording doesn't reach a section that's added under another higher heading" with scenarios {
+  with_team(team => {
+    team.add("help", "# Help\n\n{england}")
+    rename = team.propose()
+    expect team.word(rename, "help", 0, "Ask your English council.").status() == 204
+    expect team.rewrite("help", "# Help\n\n{england}\n\n{scotland}").status() == 204
+    expect team.pat.put("{rename}/schedule", at_once).status() == 200
+    expect public_text("help")
+      == "# Help\n\n## England\n\n### How to claim\n\nAsk your English council.\n\n## Scotland\n\n### How to claim\n\n{apply_explained}"
+  })
+}
+
+test "a wording lapses when a higher heading is edited" with scenarios {
+  with_team(team => {
+    team.add("help", "# Help\n\n{england}")
+    rename = team.propose()
+    expect team.word(rename, "help", 0, "Ask your English council.").status() == 204
+    wales = "# Help\n\n{england.replace("England", "Wales")}"
+    expect team.rewrite("help", wales).status() == 204
+    expect team.classes(rename, "help") == ["kept_before"]
+    expect team.preview(rename, "help") == wales
+  })
+}
+
+test "approving one section's mention doesn't overrule the keep of another's" with scenarios {
+  with_team(team => {
+    team.add("abroad", "{england}\n\n{scotland}")
+    rename = team.propose()
+    expect team.mention_id(rename, "abroad", 0) != team.mention_id(rename, "abroad", 1)
+    team.choose(rename, 1, "keep")
+    team.choose(rename, 0, "replace")
+    expect team.pat.put("{rename}/schedule", at_once).status() == 200
+    expect public_text("abroad")
+      == "## England\n\n### How to claim\n\n{apply_explained}\n\n{scotland}"
+  })
+}
+
+test "a heading's wording doesn't reach a paragraph or an item with its words" with scenarios {
+  with_team(team => {
+    team.add("help", "# Child Benefit\n\nChild Benefit\n\n- Child Benefit")
+    rename = team.propose()
+    expect team.word(rename, "help", 0, "Help for families").status() == 204
+    expect team.pat.put("{rename}/schedule", at_once).status() == 200
+    expect public_text("help")
+      == "# Help for families\n\n{support_explained}\n\n- Early Years Support"
+  })
+}
+
+test "a keep outlasts its own rename's change to a higher heading" with scenarios {
+  with_team(team => {
+    team.add("abroad", "# Child Benefit\n\n## Rates\n\n{rose}\n\nAsk uss.")
+    rename = team.propose()
+    team.choose(rename, 1, "keep")
+    expect team.pat.put("{rename}/schedule", at_once).status() == 200
+    current = team.olga.get("/documents/abroad").text_at("text")
+    expect current == "# Early Years Support\n\n## Rates\n\n{rose}\n\nAsk uss."
+    expect team.rewrite("abroad", current.replace("uss", "us")).status() == 204
+  })
+}
+
 fn found_slugs(query: Str) -> List<Text> {
   found = anonymous().get("/search?q={query.percent_encode()}")
   List.filled_by(found.int_at("pages.size"), at => found.text_at("pages.{at}.slug"))
