@@ -383,3 +383,54 @@ test "a change of number is made unasked in the safe places, and only there" (
   expect rewrite_all(text, :replace, names)
     == text.replace(old_name, new_name).replace("an Fam", "a Fam")
 }
+
+// Each of these has one mention, apart from a heading that only names a country.
+table Line      | source: Str            | level: Int {
+  title         | "# Get Child Benefit"  | 1
+  england       | "## England"           | 2
+  scotland      | "## Scotland"          | 2
+  subtitle      | "## Get Child Benefit" | 2
+  small_england | "### England"          | 3
+  how_to        | "### How to claim"     | 3
+  fine_print    | "#### Fine print"      | 4
+  paragraph     | "Get Child Benefit"    | 0
+  item          | "- Get Child Benefit"  | 0
+}
+
+fn page_of(lines: [Line]) -> Text { lines.map(line => line.source).join("\n\n") }
+
+// Each line that has a mention, and then the headings that a reader meets on the way up from it.
+fn whereabouts(lines: [Line]) -> List<List<Line>> {
+  var found = List<List<Line>>()
+  for at, line in lines {
+    if not line.source.contains("Benefit") { continue }
+    var path: List<Line> = [line]
+    for above in reverse lines[..at] {
+      level = path[path.size - 1].level
+      if above.level > 0 and (level == 0 or above.level < level) { path.push(above) }
+    }
+
+    found.push(path)
+  }
+
+  found
+}
+
+// The decision is made on one page, which is then edited into another.
+test "a choice or a wording reaches the place that it was given for, and no other" (
+  given_on: List<Line>,
+  added: List<Line>,
+  skipped: u8,
+) {
+  target = Target(benefit_names())
+  lines = given_on[Int(skipped) % (given_on.size + 1)..] + added + given_on
+  for index, finding in undecided(page_of(given_on)).findings {
+    expected = whereabouts(lines).map(path => path == whereabouts(given_on)[index])
+    chosen = review(page_of(lines), target, Map.of_pairs([(copy finding.id, Choice.keep)]))
+    expect chosen.findings.map(it => it.choice is not none) == expected
+
+    wording = Wording { paragraph: wordings.paragraph_of(finding.id), text: "Ask us" }
+    worded = review(page_of(lines), target, Choices(), Kept { wordings: [wording] })
+    expect worded.findings.map(it => it.wording is not none) == expected
+  }
+}
