@@ -21,7 +21,7 @@ None.
 9. A rename never changes where a link leads.
 10. A mention that I chose to keep is never replaced unless I choose that later.
 11. A wording only ever takes the place of the very paragraph that I wrote it for, so it never undoes
-    anyone's later edit.
+    anyone's later edit. A choice, too, reaches only the place that I gave it for.
 12. No wording loses or alters a marked passage, a protected name or a link's target.
 13. Settling a whole class never changes a choice or a wording that I've already given.
 14. Settling a whole class saves all of its choices or none.
@@ -65,8 +65,11 @@ None.
 - A line that starts with ">" counts as being in quotation marks, and so does the rest of its paragraph.
 - A mention that only partly overlaps a protected name is protected too. So is one inside the new
   name, or inside a name that a later rename brought in.
-- A decision lasts until its paragraph, the heading above it, or the old or new name is edited.
-  That includes a change to its number. Identical paragraphs under one heading share their decisions.
+- A decision lasts until its paragraph, a heading that it's under, or the old or new name is edited.
+  That includes a change to a name's number, or to how many "#" a heading has.
+- Identical paragraphs share their decisions only if they're of one kind (heading, item or plain
+  paragraph), and match in their own heading and in each higher heading that they're under. A higher
+  heading has fewer "#". Only the headings of their own document count.
 - Once a keep has lapsed, for any reason, each undecided mention in that document that would be
   `current` is `kept_before`, until that rename starts. Settling one doesn't clear the others, and nor
   does bringing the words back. Editing one of two identical paragraphs makes their keep lapse, but

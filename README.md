@@ -86,7 +86,8 @@ is guessed from the spelling, unless you give `article` or `abbreviation_article
 | `in_quotation_marks`, `beside_new_name`, `maybe_history`, `joined`, `maybe_longer_name`, `plural`, `other_spelling`, `lone_abbreviation`, `unclear_article`, `unclear_number`, `kept_before` | Its owner chooses `keep`, `replace`, or `replace_name_only`, which leaves the article and the possessive alone |
 | `explanation` | It's an author's own "formerly called", and has to be edited out, given a wording or marked as history |
 
-A decision lasts until its paragraph, its heading or the names change. Once a `keep` has lapsed in
+Identical paragraphs of one kind share a decision if their own heading and all of the higher ones match.
+It lasts until its paragraph, any of those headings or the names change. Once a `keep` has lapsed in
 that way, each undecided mention in its document that would be `current` is `kept_before`, until the
 rename starts.
 

@@ -227,6 +227,9 @@ pub fn Token.follows_space(self) -> Bool {
   false
 }
 
+// How many "#" the heading that starts with this token has.
+pub fn Token.heading_level(self) -> Int { (@gap.cut_last('\n').1 else @gap).count("#") }
+
 // The slug of the shared text that this token includes.
 pub fn Token.included(self) -> Str? {
   if @zone is :include { @text.trim_prefix(include_prefix).trim_suffix("]") } else { none }

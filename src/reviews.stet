@@ -337,25 +337,41 @@ fn end_of_free(locked: [Bool], end: Size, ceiling: Size) -> Size {
   at
 }
 
-// A decision is about particular words. So a mention's id is made from the two names, its block and
-// the heading above it, and the decision lasts just as long as none of those is edited.
+// A decision is about particular words in a particular place. So a mention's id is made from the
+// two names, its block and the headings that it's under, and the decision lasts just as long as
+// none of those is edited. Its first letter is the block's kind.
 fn ids_at(script: Script, starts: [Size], names: Names) -> List<Text> {
   claim result.size == starts.size
 
   names_digest = digest_of(names)
-  var ids = List<Text>(), heading_digest = "", start = 0
+  var ids = List<Text>(), sections = List<Section>(), start = 0
   while ids.size < starts.size {
-    end = script.block_end(start)
-    if script.tokens[start].in_heading { heading_digest = digest(script.excerpt(start, end)) }
+    (first, end) = (script.tokens[start], script.block_end(start))
+    if first.in_heading {
+      enter(edit sections, first.heading_level(), script.excerpt(start, end))
+    }
+
     if starts[ids.size] < end {
-      block = digest("{names_digest} {heading_digest} {script.excerpt(start, end)}")
-      while starts.get(ids.size) is some(at) and at < end { ids.push("{block}-{at - start}") }
+      kind = if first.in_heading { "h" } else if first.in_item { "i" } else { "p" }
+      section = sections.last()?.digest else ""
+      block = digest("{names_digest} {section} {script.excerpt(start, end)}")
+      while starts.get(ids.size) is some(at) and at < end { ids.push("{kind}{block}-{at - start}") }
     }
 
     start = end
   }
 
   ids
+}
+
+// `digest` is of its heading and all of the higher ones that it's under.
+data Section { level: Int, digest: Text }
+
+// A heading ends each open section that isn't a higher one, and opens its own.
+fn enter(edit sections: List<Section>, level: Int, heading: Str) {
+  while sections.last() is some(last) and last.level >= level { _ = sections.pop() }
+  path = digest("{sections.last()?.digest else ""} {level} {heading}")
+  sections.push(Section { level, digest: path })
 }
 
 // Earlier releases found mentions in links' targets too. These are the ids that those may have had.

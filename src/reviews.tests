@@ -275,7 +275,7 @@ test "a mention keeps its id until its block, its heading or the names change" {
 }
 
 test "a mention's id changes with a name's number, and is otherwise as it was saved" {
-  saved = "92339d582c2e9123123d-1"
+  saved = "pf54a646509a0f1eb3ab0-1"
   var names = benefit_names()
   names.new_name.plural = each(none, false)
   expect review("# One\nGet CB", Target(names), Choices()).findings[0].id == saved

@@ -47,8 +47,8 @@ pub fn Refusal.error(self) -> error.Error {
   }
 }
 
-// The paragraphs of one text that share their decisions. They have the same words, but their marks,
-// spacing and kinds may differ. `open_ids` are those of their mentions that can change.
+// The paragraphs of one text that share their decisions. They have the same words, but their marks
+// and spacing may differ. `open_ids` are those of their mentions that can change.
 data Twins {
   paragraphs: List<Paragraph> = [],
   basis: Basis = Basis {},

@@ -107,7 +107,7 @@ test "a wording has to suit each of the paragraphs that share it" {
   marked = "Tax Credits help\n\nTax Credits [quote]help[/quote]"
   expect refusal_of(marked, "We help") == :must_stay
   expect refusal_of(marked, "We [quote]help[/quote]") is none
-  expect refusal_of("- Tax Credits\n\nTax Credits", "- a") == :bad_markup
+  expect refusal_of("- Tax Credits\n\nTax Credits", "- a") is none
   expect refusal_of("Tax Credits\n\n[quote]a\n\nTax Credits\n\nb[/quote]", "a") == :not_decidable
   expect refusal_of("Tax Credits help\n# a\nTax Credits [quote]help[/quote]", "We help") is none
 }
@@ -139,10 +139,10 @@ fn reviewed(source: Str, given: [Wording]) -> reviews.Review {
 }
 
 test "a wording takes the place of each paragraph that shares it, with no repairs" {
-  source = "Ask about Tax Credits\r\n*  Ask about\n Tax Credits \n\nFor Tax Credits\n# a\nAsk about Tax Credits"
+  source = "- Ask about Tax Credits\r\n*  Ask about\n Tax Credits \n\nFor Tax Credits\n# a\nAsk about Tax Credits"
   found = reviewed(source, written(source, "an  universal credit's"))
   expect found.rewritten()
-    == "an  universal credit's\r\n*  an  universal credit's \n\nFor Universal Credit\n# a\nAsk about Universal Credit"
+    == "- an  universal credit's\r\n*  an  universal credit's \n\nFor Universal Credit\n# a\nAsk about Universal Credit"
   expect found.findings.map(it => it.outcome()) == [:reworded, :reworded, :replaced, :replaced]
 }
 
@@ -158,7 +158,7 @@ test "a wording outlasts an edit only if it would undo none of it" {
   given = written("{first}\n\n{first}", "We [quote]help[/quote] [history]a lot[/history]")
   (edited, stands) = each(
     (first.replace(" a ", "\n a  "), true),
-    ("- {first}", true),
+    ("- {first}", false),
     (first.replace("a lot", "[history]a lot[/history]"), true),
     (first.replace("and", "[history]and[/history]"), false),
     (first.replace("quote", "history"), false),
