@@ -76,9 +76,10 @@ None.
   marking or protecting a mention doesn't.
 - A draft that would make a keep lapse is checked in that way too, but changes nothing until it's
   published. Nor does a keep that only a draft has, which lapses if another draft is published.
-- A keep that an earlier release saved has lapsed if neither the public text nor the draft has its
-  words. One on a link's target doesn't count as lapsed, provided that its paragraph was still there at
-  the upgrade.
+- A choice or a wording that an earlier release saved still holds, under a new id. It lapses if it covered
+  paragraphs that no longer share, counting the draft's along with the public text's, or if the document
+  no longer has its words. A keep on something that's no longer a mention doesn't count as lapsed,
+  provided that its paragraph was still there at the upgrade.
 - A keep overrules its owner's earlier approvals and wordings in a draft that lacks the kept words. In
   a document that has had a keep or a wording, an approval doesn't come back with its words once
   they've been unpublished.

@@ -56,6 +56,18 @@ fn Keeps.remove_wordings(edit self, paragraphs: Set<Text>) -> Withdrawn {
 
 // A document's keeps once the `earlier` renames have been made. None matters after its own starts.
 fn current(state: State, earlier: [Scheduled], id: Str, slug: Str, names: Names) -> Keeps {
+  caught_up(state, earlier, id, slug, names, (kept, text) => kept.follow(text, names))
+}
+
+// The same, where `follow` is given each text that those have made since the row was saved.
+pub fn caught_up(
+  state: State,
+  earlier: [Scheduled],
+  id: Str,
+  slug: Str,
+  names: Names,
+  follow: fn(edit Kept, Str),
+) -> Keeps {
   var found = state.keeps.get((id, slug)) else return Keeps { renames_seen: earlier.size }
   if earlier.any(entry => entry.id == id) { return Keeps {} }
   for at in found.renames_seen..earlier.size {
@@ -66,10 +78,7 @@ fn current(state: State, earlier: [Scheduled], id: Str, slug: Str, names: Names)
     }
 
     renamed = state.renamed.get((earlier[at].id, slug)) else continue
-    found.public.refit(renamed.text, names)
-    if found.public.lapses_in(reviews.ids_in(renamed.text, names)) {
-      found.public.has_lapsed = true
-    }
+    follow(edit found.public, renamed.text)
   }
 
   found.renames_seen = earlier.size
@@ -186,7 +195,7 @@ fn Listed.has_draft_approval(self, choices: Choices) -> Bool {
   choices.any((id, choice) => choice is not :keep and draft.has(id) and not public.has(id))
 }
 
-fn has_a_keep(choices: Choices) -> Bool { choices.any((_, choice) => choice is :keep) }
+pub fn has_a_keep(choices: Choices) -> Bool { choices.any((_, choice) => choice is :keep) }
 
 // Call this with an owner's merged choices, and the new ones among them, when they're saved.
 pub fn record_choices(
@@ -302,32 +311,4 @@ pub fn lapsed_by_protecting(
   }
 
   rows
-}
-
-// The keys of the decisions whose keeps have no record, since an earlier release saved them.
-pub fn unrecorded(state: State, now: Moment) -> List<(Text, Text)> {
-  state.decisions.all().keys().filter(((id, slug)) => {
-    not state.keeps.has((id, slug))
-      and not state.rename(id).has_started(now)
-      and has_a_keep(state.choices(id, slug))
-  })
-}
-
-// Makes one of those records. A keep that the public text lacks has lapsed, unless it's on a link's
-// target or was made on the draft.
-pub fn record_saved(edit state: State, calendar: Calendar, id: Str, slug: Str) {
-  (names, choices) = (state.rename(id).names, state.choices(id, slug))
-  public = site.edition(state, calendar.started, slug)?.text
-  (unrenamed, draft) = (state.published.get(slug)?.text, state.document(slug).draft)
-  listed = Listed(public, draft, names)
-  var known = Set.of(listed.draft).difference(Set.of(reviews.ids_in(unrenamed else "", names)))
-  known.extend(listed.public)
-  for text in [public, unrenamed, draft] {
-    known.extend(reviews.link_target_ids(text else "", names))
-  }
-
-  var row = Keeps { ..listed.keeps(choices), renames_seen: calendar.started.size }
-  row.public.has_lapsed =
-    choices.any((mention, choice) => choice is :keep and not known.has(mention))
-  state.keeps.put((id, slug), row)
 }

@@ -18,6 +18,7 @@ import ./roles { Role }
 import ./scheduling
 import ./settling
 import ./state { database }
+import ./upgrades
 
 fn add_routes(edit router: http.Router<Text>) {
   accounts.add_routes(edit router)
@@ -51,7 +52,7 @@ fn main() {
   with saved_state.Store =
       database.open(saved_state.Options { max_change_bytes: system.no_limit }) {
     members.add_admin_from_env("ADMIN_NAME", "ADMIN_PASSWORD", database, Role.admin.rank)
-    settling.record_saved_keeps()
+    upgrades.carry_over_decisions()
     scheduling.remake_unapproved()
     cores.each(config.core_count(port), _ => {
       http.serve(

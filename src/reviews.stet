@@ -48,6 +48,12 @@ pub fn Kept.refit(edit self, text: Str, names: Names) {
   if fit.has_lapsed { @has_lapsed = true }
 }
 
+// The same for a public text, in which a keep that lapses does so for good.
+pub fn Kept.follow(edit self, text: Str, names: Names) {
+  @refit(text, names)
+  if @lapses_in(ids_in(text, names)) { @has_lapsed = true }
+}
+
 // Drops the wordings that have lapsed for another reason.
 pub fn Kept.lapse_wordings(edit self, lapses: fn(Wording) -> Bool) {
   count = @wordings.size
@@ -340,7 +346,7 @@ fn end_of_free(locked: [Bool], end: Size, ceiling: Size) -> Size {
 // A decision is about particular words in a particular place. So a mention's id is made from the
 // two names, its block and the headings that it's under, and the decision lasts just as long as
 // none of those is edited. Its first letter is the block's kind.
-fn ids_at(script: Script, starts: [Size], names: Names) -> List<Text> {
+pub fn ids_at(script: Script, starts: [Size], names: Names) -> List<Text> {
   claim result.size == starts.size
 
   names_digest = digest_of(names)
@@ -374,17 +380,6 @@ fn enter(edit sections: List<Section>, level: Int, heading: Str) {
   sections.push(Section { level, digest: path })
 }
 
-// Earlier releases found mentions in links' targets too. These are the ids that those may have had.
-pub fn link_target_ids(text: Str, names: Names) -> List<Text> {
-  script = markup.reparse(text)
-  var starts = List<Size>()
-  for at, token in script.tokens {
-    if token.in_link_target { starts.push(at) }
-  }
-
-  ids_at(script, starts, names)
-}
-
 // What the names add to each id.
 pub fn digest_of(names: Names) -> Text {
   digest("{identity(names.old_name)}{identity(names.new_name)}")
@@ -396,7 +391,7 @@ fn identity(name: Name) -> Text {
   "[{name.full}][{name.abbreviation else ""}][{name.takes_the}]{number}"
 }
 
-fn digest(text: Str) -> Text { codec.hex(sha256.sha256(text)[..10]) }
+pub fn digest(text: Str) -> Text { codec.hex(sha256.sha256(text)[..10]) }
 
 pub fn Review.count(self, outcome: Outcome) -> Int {
   @findings.count(finding => finding.outcome() == outcome)

@@ -4,7 +4,6 @@ import json { Json }
 import system
 import unicode
 import server/http { Request, Response }
-import server/rules
 import server/saved_state { Tx }
 import server/verbs { Verbs }
 import ./documents { owner_name }
@@ -291,14 +290,4 @@ data PreviewOf is http.Query { stage: PreviewStage = :transition }
 fn preview(_: Staff, request: Request, id: Str, slug: Str, wanted: PreviewOf) -> Page {
   now = Clock.now()
   database.read(request, state => pages.preview(state, id, slug, now, wanted.stage is :complete))
-}
-
-// Call this before anything is reviewed, so that keeps from an earlier release can lapse too.
-pub fn record_saved_keeps() {
-  saved = database.state()
-  for (id, slug) in keeps.unrecorded(saved, saved.time(Clock.now())) {
-    database.change(rules.no_caller(), (state, tx) => {
-      keeps.record_saved(edit state, site.calendar(state, tx.now), id, slug)
-    })
-  }
 }

@@ -8,6 +8,7 @@ import ./keeps { Keeps }
 import ./reviews { Choices }
 import ./roles
 import ./stages { Rename }
+import ./upgrades
 
 pub const max_documents = 2_000
 pub const max_renames = 100
@@ -107,6 +108,12 @@ fn given_in(row: Keeps?) -> Set<(Text, Text, Bool)> {
       it => (it.paragraph, it.text, it.keeps_old_names)
     )
   )
+}
+
+// Whether each of these wordings is one that an earlier release saved, under whatever id.
+fn is_carried_over(was: Set<(Text, Text, Bool)>, now: Set<(Text, Text, Bool)>) -> Bool {
+  former = Set.of(was.filter(it => upgrades.is_former(it.0)).map(it => (it.1, it.2)))
+  now.all(it => former.has((it.1, it.2)))
 }
 
 fn State.is_same_version(self, before: State) -> Bool {
@@ -209,11 +216,15 @@ pub State is saved_state.Stored {
     )
     proved require time_has_come
 
-    // Decisions go when their rename or their document does.
+    // Decisions go when their rename or their document does. Those that an earlier release saved
+    // are given new ids at startup, on nobody's behalf.
+    is_nobody = tx.user_id.is_empty()
     settled_by_owner = tx.keeps_rule(
       "only a document's owner settles its mentions",
-      decisions.all_changes(before.decisions, ((id, slug), _, now) => {
-        before.is_owner(tx, slug) or (now is none and not (renames.has(id) and documents.has(slug)))
+      decisions.all_changes(before.decisions, ((id, slug), was, now) => {
+        before.is_owner(tx, slug)
+          or (now is none and not (renames.has(id) and documents.has(slug)))
+          or (is_nobody and upgrades.has_former_ids(was))
       }),
     )
     proved require settled_by_owner
@@ -221,7 +232,9 @@ pub State is saved_state.Stored {
     tx.guard_rule(
       "only a document's owner gives a wording",
       keeps.all_changes(before.keeps, ((_, slug), was, now) => {
-        before.is_owner(tx, slug) or given_in(was).has_all(given_in(now))
+        before.is_owner(tx, slug)
+          or given_in(was).has_all(given_in(now))
+          or (is_nobody and is_carried_over(given_in(was), given_in(now)))
       }),
     )
 

@@ -1,8 +1,11 @@
 // These tests break each rule in `State.rules` on purpose. The routes never do, so nothing else
 // would notice if a rule were weakened.
+import codec
+import sha256
 import ./bulk
 import ./keeps
-import ./reviews
+import ./mentions
+import ./reviews { Choice, Kept }
 import ./samples
 import ./site
 import ./wordings
@@ -15,6 +18,10 @@ fn is_allowed(user_id: Str, role: roles.Role, make_edit: fn(edit State)) -> Bool
   add_rename(edit before, "started", starts: Moment.epoch() - 1h)
   add_rename(edit before, "lapsed")
   before.keeps.put(("lapsed", "rates"), Keeps { public: reviews.Kept { has_lapsed: true } })
+  before.decisions.put(("former", "rates"), Map.of_pairs([("0a-1", :keep)]))
+  before.decisions.put(("recent", "rates"), Map.of_pairs([("p0a-1", :keep)]))
+  before.keeps.put(("former", "rates"), worded("0a", "Hi"))
+  before.keeps.put(("recent", "rates"), worded("p0a", "Hi"))
   var after = copy before, tx = saved_state.fake_tx(user_id, Moment.epoch(), role: role.rank)
   make_edit(edit after)
   saved_state.run_rules(before, after, edit tx)
@@ -99,6 +106,21 @@ fn reword(edit state: State) {
 test "only a document's owner gives a wording" {
   expect is_allowed("olga", :owner, reword)
   expect not is_allowed("ada", :admin, reword)
+}
+
+fn worded(paragraph: Str, text: Str) -> Keeps {
+  Keeps { public: reviews.Kept { wordings: [wordings.Wording { paragraph, text }] } }
+}
+
+test "only startup gives decisions new ids, and only those that an earlier release saved" {
+  (user_id, id) = (each("", "ada"), each("former", "recent"))
+  is_upgrade = user_id == "" and id == "former"
+  key = (id, "rates")
+  choices: Choices = Map.of_pairs([("p0b-1", :keep)])
+  expect is_allowed(user_id, :admin, state => state.decisions.put(key, choices)) == is_upgrade
+  expect is_allowed(user_id, :admin, state => state.keeps.put(key, worded("p0b", "Hi")))
+    == is_upgrade
+  expect not is_allowed(user_id, :admin, state => state.keeps.put(key, worded("p0b", "Bye")))
 }
 
 test "a keep that has lapsed is remembered until its rename starts" {
@@ -228,30 +250,188 @@ test "a waiting text stays if it's right, or if its rename has started" {
   expect started.renamed.has(("r", "rates"))
 }
 
-const abroad = "Ireland has Child Benefit too. See [this](/child-benefit).\n\nGet Child Benefit."
+const rates = ("r", "rates")
 
-fn first_id(text: Str) -> Text { reviews.ids_in(text, samples.benefit_names())[0] }
+fn hashed(text: Str) -> Text { codec.hex(sha256.sha256(text)[..10]) }
 
-// Its rename is waiting, and Olga has kept the mention with this id. It has no record of that.
-fn kept_unrecorded(mention_id: Str, draft: Body? = none) -> State {
+// What the earlier releases called the mention that starts at this token of a paragraph.
+fn former_id(paragraph: Str, at: Int, heading: Str? = none) -> Text {
+  names = hashed("[Child Benefit][CB][false][Early Years Support][EYS][false]")
+  "{hashed("{names} {heading.map(hashed) else ""} {paragraph}")}-{at}"
+}
+
+test "the former ids here are the ones that were saved" {
+  expect former_id("Get CB", 1, "One") == "92339d582c2e9123123d-1"
+}
+
+// Its rename is waiting to start.
+fn saved(public: Str, draft: Body? = none) -> State {
   var state = State {}
   add_rename(edit state, "r", starts: credit_start)
   state.documents.put("rates", Document { kind: :page, owner: "olga", draft })
-  state.published.put("rates", Edition(abroad))
-  state.decisions.put(("r", "rates"), Map.of_pairs([(copy mention_id, :keep)]))
+  state.published.put("rates", Edition(public))
   state
 }
 
-// Records Olga's keep, publishes these texts, and says whether it has lapsed.
-fn has_lapsed(saved: State, later_texts: [Str] = []) -> Bool {
-  var state = copy saved
-  now = credit_start - 1ms
-  expect keeps.unrecorded(state, now) == [("r", "rates")]
-  waiting = site.calendar(state, now)
-  keeps.record_saved(edit state, waiting, "r", "rates")
-  expect keeps.unrecorded(state, now) == []
+// Another rename has started, and made this of the page.
+fn rename_before(edit state: State, id: Str, text: Str, starts: Moment = Moment.epoch()) {
+  names = samples.plain_names("Ireland", "Eire")
+  state.renames.put(id, Rename { names, transition_days: 1, revision: 1, starts })
+  state.renamed.put((id, "rates"), Edition(text))
+}
+
+// Starts this release on it, and then publishes these texts.
+fn upgraded(before: State, later_texts: [Str] = [], now: Moment = credit_start - 1ms) -> State {
+  var state = copy before, tx = saved_state.fake_tx("", now)
+  expect upgrades.pending(state) == [("r", "rates")]
+  upgrades.carry_over(edit state, site.calendar(state, now), "r", "rates")
+  expect upgrades.pending(state) == []
+  saved_state.run_rules(before, state, edit tx)
+  expect tx.broken_rule is none
+
+  for (_, slug) in site.unapproved(state, site.calendar(state, now)) {
+    site.remake(edit state, now, slug)
+  }
+
   for text in later_texts { site.publish(edit state, now, "rates", Edition(text)) }
-  keeps.for_public(state, waiting.started, "r", "rates", samples.benefit_names()).has_lapsed
+  state
+}
+
+fn public_keeps(state: State) -> Kept {
+  started = site.calendar(state, credit_start - 1ms).started
+  keeps.for_public(state, started, "r", "rates", samples.benefit_names())
+}
+
+// What the rename does to each mention in the public text.
+fn outcomes(state: State) -> Text {
+  text =
+    site.edition(state, site.calendar(state, credit_start - 1ms).started, "rates")?.text else ""
+  found = reviews.review(
+    text,
+    mentions.Target(samples.benefit_names()),
+    state.choices("r", "rates"),
+    public_keeps(state),
+  )
+  found.findings.map(it => "{it.outcome()}").join(" ")
+}
+
+const claiming = "Apply for Child Benefit online."
+const england = "## England\n### How to claim\n{claiming}\n"
+const scotland = "## Scotland\n### How to claim\n{claiming}\n"
+const asking = "## Questions\nAsk about Child Benefit.\n"
+
+table Decision | outcome: Str    | is_guarded: Bool {
+  keep         | "kept"          | true
+  name_only    | "name_replaced" | false
+  wording      | "reworded"      | true
+}
+
+// Saves a decision about `claiming`, which so many paragraphs shared.
+fn decide(edit state: State, decision: Decision, copies: Int, in_draft: Bool = false) {
+  id = former_id(claiming, 2, "How to claim")
+  var kept = Kept {}
+  match decision {
+    :name_only => return state.decisions.put(rates, Map.of_pairs([(id, Choice.replace_name_only)]))
+    :keep => {
+      state.decisions.put(rates, Map.of_pairs([(copy id, Choice.keep)]))
+      kept.counts[id] = copies
+    }
+    :wording => kept.wordings.push(wordings.Wording {
+      paragraph: wordings.paragraph_of(id),
+      text: "Ask your council.",
+      written_for: wordings.Basis { copies },
+    })
+  }
+
+  state.keeps.put(rates, if in_draft { Keeps { draft: kept } } else { Keeps { public: kept } })
+}
+
+test "a saved decision holds, and from then on reaches just its own section" {
+  decision = each(Decision.all)
+  var state = saved("{england}\n{claiming}\n{asking}")
+  decide(edit state, decision, copies: 2)
+  held = "{decision.outcome} {decision.outcome}"
+  expect outcomes(upgraded(state)) == "{held} replaced"
+  expect outcomes(upgraded(state, ["{england}\n{claiming}\n{scotland}"])) == "{held} replaced"
+  expect outcomes(upgraded(state, [england.replace("England", "Wales")]))
+    == if decision.is_guarded { "unsettled" } else { "replaced" }
+}
+
+test "a saved decision lapses if it covered paragraphs that no longer share" {
+  decision = each(Decision.all)
+  (public, draft) = each<(Text, Str?)>(
+    ("{england}{scotland}{asking}", none),
+    ("{england}- {claiming}\n{asking}", none),
+    ("{england}{asking}{asking}", scotland),
+  )
+
+  var state = saved(public, draft.map(text => copy text))
+  decide(edit state, decision, copies: public.count(claiming))
+  expect outcomes(upgraded(state)).words().list()
+    == List.filled(3, if decision.is_guarded { "unsettled" } else { "replaced" })
+}
+
+test "a decision that was saved for a draft holds or lapses only once that's published" {
+  decision = each(Decision.keep, Decision.wording)
+  (draft, expected) = each((england, decision.outcome), (england + scotland, "unsettled unsettled"))
+  var state = saved(asking, draft)
+  decide(edit state, decision, copies: draft.count(claiming), in_draft: true)
+  expect outcomes(upgraded(state)) == "replaced"
+  expect outcomes(upgraded(state, [draft])) == expected
+}
+
+test "a saved decision holds though another rename had changed a higher heading" {
+  decision = each(Decision.all)
+  var state = saved("# Ireland\n{england}")
+  decide(edit state, decision, copies: 1)
+  rename_before(edit state, "q", "# Eire\n{england}")
+  expect outcomes(upgraded(state)) == decision.outcome
+}
+
+test "a lapse that another rename had caused is remembered, though the words came back" {
+  (decision, expected) =
+    each((Decision.keep, "kept unsettled"), (Decision.wording, "unsettled unsettled"))
+  var state = saved(england + asking)
+  decide(edit state, decision, copies: 1)
+  rename_before(edit state, "p", asking, starts: Moment.epoch() - 1h)
+  rename_before(edit state, "q", england + asking)
+  expect outcomes(upgraded(state)) == expected
+}
+
+test "a waiting text is dropped if a wording that it has no longer holds" {
+  var state = saved(england + scotland)
+  decide(edit state, :wording, copies: 2)
+  state.renamed.put(rates, Edition((england + scotland).replace(claiming, "Ask your council.")))
+  expect not upgraded(state).renamed.has(rates)
+}
+
+test "after the start, a saved keep still lets a draft through, unless a wording had replaced it" {
+  is_reworded = each(false, true)
+  (public, draft) = each<(Str, Str?)>((asking, england), (england, none))
+  var state = saved(public, draft.map(text => copy text))
+  state.renamed.put(rates, Edition("Ask your council."))
+  decide(edit state, :keep, copies: 1)
+  if is_reworded { decide(edit state, :wording, copies: 1) }
+  after = upgraded(state, now: credit_start)
+  expect drafts.count_problems(after, site.calendar(after, credit_start), "rates", england)
+    == if is_reworded { 1 } else { 0 }
+  expect site.edition(after, site.scheduled(after), "rates")?.text == "Ask your council."
+}
+
+const ireland = "Ireland has Child Benefit too. See [this](/child-benefit)."
+const abroad = "{ireland}\n\nGet Child Benefit."
+
+fn first_id(text: Str) -> Text { former_id(text.cut('\n').0, 2) }
+
+// Olga has kept the mention with this id, in a release that had no record of keeps.
+fn kept_unrecorded(mention_id: Str, draft: Body? = none) -> State {
+  var state = saved(abroad, draft)
+  state.decisions.put(rates, Map.of_pairs([(copy mention_id, :keep)]))
+  state
+}
+
+fn has_lapsed(state: State, later_texts: [Str] = []) -> Bool {
+  public_keeps(upgraded(state, later_texts)).has_lapsed
 }
 
 test "a saved keep lapses like any other, and may have already" {
@@ -266,24 +446,19 @@ test "a saved keep lapses like any other, and may have already" {
 
 test "a saved keep on a link's target never lapses" {
   // "child" is the 13th token of its paragraph.
-  state = kept_unrecorded("{first_id(abroad).cut('-').0}-12")
+  state = kept_unrecorded(former_id(ireland, 12))
   expect not has_lapsed(state) and not has_lapsed(state, ["Get Child Benefit."])
 }
 
 test "a saved keep has lapsed if a rename changed its words, even if the draft still has them" {
   var state = kept_unrecorded(first_id(abroad), draft: abroad)
-  names = samples.plain_names("Ireland", "Eire")
-  state.renames.put("q", Rename { names, transition_days: 1, revision: 1, starts: Moment.epoch() })
-  state.renamed.put(("q", "rates"), Edition(abroad.replace("Ireland", "Eire")))
+  rename_before(edit state, "q", abroad.replace("Ireland", "Eire"))
   expect has_lapsed(state)
 }
 
 test "a waiting text that replaced a mention after its keep had lapsed is dropped" {
   var state = kept_unrecorded(first_id(abroad.replace("too", "as well")))
-  state.renamed.put(("r", "rates"), Edition(abroad.replace("Child Benefit", "Early Years Support")))
-  waiting = site.calendar(state, credit_start - 1ms)
-  keeps.record_saved(edit state, waiting, "r", "rates")
-  expect site.unapproved(state, waiting) == [("r", "rates")]
-  site.remake(edit state, waiting.now, "rates")
-  expect site.edition(state, site.scheduled(state), "rates")?.text == abroad
+  state.renamed.put(rates, Edition(abroad.replace("Child Benefit", "Early Years Support")))
+  after = upgraded(state)
+  expect site.edition(after, site.scheduled(after), "rates")?.text == abroad
 }

@@ -1,0 +1,173 @@
+// Carries over the choices and wordings that an earlier release saved.
+//
+// Its ids were made from just the names, a block and the nearest heading. So one of those may stand
+// for paragraphs that no longer share their decisions, and then its decision lapses.
+import server/rules
+import ./keeps { Keeps }
+import ./names { Names }
+import ./reviews { Choices, digest, Kept }
+import ./site { Calendar }
+import ./state { database, State }
+import ./wordings { paragraph_of, Wording }
+import ./markup
+
+// Call this before anything is reviewed. If it's cut short, the next start does the rest.
+pub fn carry_over_decisions() {
+  for (id, slug) in pending(database.state()) {
+    database.change(rules.no_caller(), (state, tx) => {
+      carry_over(edit state, site.calendar(state, tx.now), id, slug)
+    })
+  }
+}
+
+// Today's ids start with a letter that isn't a hex digit.
+pub fn is_former(id: Str) -> Bool { id.get(0) is some('0'..='9' | 'a'..='f') }
+
+pub fn has_former_ids(choices: Choices?) -> Bool {
+  choices is some(saved) and saved.any((id, _) => is_former(id))
+}
+
+// The rename and the document of each row that has to be carried over.
+pub fn pending(state: State) -> List<(Text, Text)> {
+  chosen = state.decisions.all().keys().filter(key => has_former_ids(state.decisions.get(key)))
+  reworded = state.keeps.all().keys().filter(key => {
+    state.keeps.read(key, row => row.reworded().any(is_former)) == true
+  })
+
+  Set.of(chosen + reworded).keys()
+}
+
+pub fn carry_over(edit state: State, calendar: Calendar, id: Str, slug: Str) {
+  (rename, choices) = (state.rename(id), site.saved_choices(state, calendar, id, slug))
+  names = rename.names
+  public = site.edition(state, calendar.started, slug)?.text else ""
+  texts = Texts {
+    public: Index(public, names),
+    draft: Index(state.document(slug).draft else "", names),
+    unrenamed: Index(state.published.get(slug)?.text else "", names),
+  }
+
+  if has_former_ids(state.decisions.get((id, slug))) {
+    state.decisions.put((id, slug), texts.moved_choices(choices))
+  }
+
+  // After the start, the row only said which choices to leave out, and those are now gone.
+  if rename.has_started(calendar.now) { return state.keeps.remove((id, slug)) }
+  former = if state.keeps.has((id, slug)) {
+    keeps.caught_up(state, calendar.started, id, slug, names, (kept, text) => {
+      Index(text, names).note_lapses(edit kept)
+    })
+  } else if keeps.has_a_keep(choices) {
+    texts.unrecorded_keeps(choices)
+  } else {
+    return
+  }
+
+  var row = Keeps {
+    public: texts.moved(former.public),
+    draft: texts.moved(former.draft),
+    renames_seen: calendar.started.size,
+  }
+
+  row.public.follow(public, names)
+  state.keeps.put((id, slug), row)
+}
+
+// Today's ids of one text's paragraphs, by their former ones, and the ids of its mentions.
+data Index { paragraphs: Map<Text, List<Text>>, mentions: Set<Text> }
+
+fn Index.new(text: Str, names: Names) -> Index {
+  (script, names_digest) = (markup.reparse(text), reviews.digest_of(names))
+  var starts = List<Size>(), paragraphs = Map<Text, List<Text>>(), heading_digest = ""
+  for at, token in script.tokens {
+    if token.starts_block { starts.push(at) }
+  }
+
+  for at, id in reviews.ids_at(script, starts, names) {
+    words = script.excerpt(starts[at], script.block_end(starts[at]))
+    if script.tokens[starts[at]].in_heading { heading_digest = digest(words) }
+    former = digest("{names_digest} {heading_digest} {words}")
+    paragraphs.get_or_insert(former, []).push(paragraph_of(id))
+  }
+
+  Index { paragraphs, mentions: Set.of(reviews.ids_in(text, names)) }
+}
+
+// How many of its paragraphs had this former id, or a mention with it.
+fn Index.copies(self, id: Str) -> Int { @paragraphs.get(paragraph_of(id))?.size else 0 }
+
+// What the earlier release made of a rename that gave a document this text.
+fn Index.note_lapses(self, edit kept: Kept) {
+  kept.lapse_wordings(it => @copies(it.paragraph) < it.written_for.copies)
+  if kept.counts.any((id, count) => @copies(id) < count) { kept.has_lapsed = true }
+}
+
+// `unrenamed` is the text as it was published, before the renames that have started.
+data Texts { public: Index, draft: Index, unrenamed: Index }
+
+// Today's ids of the paragraphs that a decision covered.
+fn Texts.heirs(self, paragraph: Str) -> List<Text> {
+  found = (@public.paragraphs.get(paragraph) else []) + (@draft.paragraphs.get(paragraph) else [])
+  Set.of(if found.is_empty() { @unrenamed.paragraphs.get(paragraph) else [] } else { found }).keys()
+}
+
+// Earlier releases found mentions in web addresses too.
+type Fate = moved(Text) | lapsed | no_longer_a_mention
+
+fn Texts.fate(self, mention_id: Str) -> Fate {
+  paragraph = paragraph_of(mention_id)
+  heirs = @heirs(paragraph).map(heir => "{heir}{mention_id[paragraph.size..]}")
+  if heirs.is_empty() { return :lapsed }
+  match heirs.filter(
+    id => @public.mentions.has(id) or @draft.mentions.has(id) or @unrenamed.mentions.has(id)
+  ) {
+    [] => :no_longer_a_mention
+    [only] => :moved(only)
+    else => :lapsed
+  }
+}
+
+fn Texts.moved_choices(self, former: Choices) -> Choices {
+  var choices = Choices()
+  for id, choice in former {
+    if @fate(id) is :moved(new_id) { choices[new_id] = choice }
+  }
+
+  choices
+}
+
+fn Texts.moved(self, former: Kept) -> Kept {
+  var kept = Kept { has_lapsed: former.has_lapsed }
+  for id, count in former.counts {
+    match @fate(id) {
+      :moved(new_id) => kept.counts[new_id] = count
+      :lapsed => kept.has_lapsed = true
+      :no_longer_a_mention => {}
+    }
+  }
+
+  for wording in former.wordings {
+    match @heirs(wording.paragraph) {
+      [paragraph] => kept.wordings.push(Wording { ..wording, paragraph })
+      else => kept.has_lapsed = true
+    }
+  }
+
+  kept
+}
+
+// The first releases had no record of keeps. One that the public text lacks has lapsed, unless it
+// was made on the draft.
+fn Texts.unrecorded_keeps(self, choices: Choices) -> Keeps {
+  var row = Keeps {}
+  for id, choice in choices {
+    if choice is not :keep { continue }
+    (in_public, in_draft) = (@public.copies(id), @draft.copies(id))
+    if in_draft > in_public { row.draft.counts[id] = in_draft }
+    if in_public > 0 or in_draft == 0 or @unrenamed.copies(id) > 0 {
+      row.public.counts[id] = max(in_public, 1)
+    }
+  }
+
+  row
+}
