@@ -1938,6 +1938,29 @@ test "a keep outlasts its own rename's change to a higher heading" with scenario
   })
 }
 
+test "a link's title neither exposes a protected name, nor hides a doubt or an article"
+    with scenarios {
+  act = `See the [Child Benefit](/cb "About this benefit") Act for details.`
+  scheme = "Under the [Scottish](/s 'Scotland') Child Benefit scheme."
+  office = `Call the [Child Benefit](/cb "About") Office.`
+  claiming = `[Make a](/claim "Claim form") Child Benefit claim.`
+  with_team(team => {
+    team.add("abroad", [act, scheme, office, claiming].join("\n\n"))
+    rename = team.propose(benefit_proposal.replace(`Act"`, `Act", "Scottish Child Benefit"`))
+    expect team.classes(rename, "abroad")
+      == ["protected_name", "protected_name", "maybe_longer_name", "current"]
+    listed = team.olga.get("{rename}/documents/abroad")
+    expect listed.text_at("mentions.3.text") == `a](/claim "Claim form") Child Benefit`
+    expect listed.text_at("mentions.3.replacement")
+      == `an](/claim "Claim form") Early Years Support`
+
+    team.choose(rename, 2, "keep")
+    expect team.pat.put("{rename}/schedule", at_once).status() == 200
+    repaired = `[Make an](/claim "Claim form") ` + "{support_explained} claim."
+    expect public_text("abroad") == [act, scheme, office, repaired].join("\n\n")
+  })
+}
+
 fn found_slugs(query: Str) -> List<Text> {
   found = anonymous().get("/search?q={query.percent_encode()}")
   List.filled_by(found.int_at("pages.size"), at => found.text_at("pages.{at}.slug"))
