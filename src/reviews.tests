@@ -1,6 +1,6 @@
 import ./names { Name, Names }
 import ./samples {
-  benefit_names, Format, formattings, marked_passages, plain_names, Stretch, text_of,
+  benefit_names, Format, formattings, marked_passages, plain_names, Scrap, Stretch, text_of, Title,
 }
 
 fn undecided(text: Str) -> Review { review(text, Target(benefit_names()), Choices()) }
@@ -241,6 +241,101 @@ test "an article that's added doesn't come between a link's address and its titl
     expect rewrite_all("See [rates]({address} \"Child Benefit\").", :replace, names)
       == "See [rates]({address} \"the Early Years Support\")."
   }
+}
+
+// The classes of the mentions outside the titles, and the text once all of those are replaced.
+fn outside_titles(text: Str, title: Str, names: Names) -> (List<Class>, Text) {
+  outside = review(text, Target(names), Choices()).findings.filter(it => {
+    offset = markup.reparse(text).tokens[it.mention.start].start
+    title.is_empty() or not any at in 0..=offset {
+      text.bytes[at..].starts_with(title) and offset < at + title.size
+    }
+  })
+
+  var choices = Map.of(ids_in(text, names), id => (id, Choice.keep))
+  for it in outside { choices[it.id] = :replace }
+  (outside.map(it => it.mention.class), review(text, Target(names), choices).rewritten())
+}
+
+// A link, and the words that lead up to it.
+data Linked { before: List<Scrap>, words: List<Scrap>, address: Address, is_possessive: Bool }
+
+table Address | source: Str {
+  path        | "/cb"
+  whole       | "https://example.org/a"
+  bracketed   | "/a_(b)."
+  angled      | "<a b>"
+}
+
+fn Linked.text(self, title: Str) -> Text {
+  (before, words) = (@before.map(it => it.source).join(" "), @words.map(it => it.source).join(" "))
+  "{before} [{words}]({@address.source}{title}){if @is_possessive { "'s" } else { "" }} "
+}
+
+test "the words in and around a link get the same class and repairs with a title as without one" (
+  links: List<Linked>,
+  rest: List<Scrap>,
+  title: Title,
+  had_the: Bool,
+  takes_the: Bool,
+  is_plural: Bool,
+) {
+  var names = benefit_names()
+  (names.old_name.takes_the, names.new_name.takes_the) = (had_the, takes_the)
+  if is_plural { names.new_name.full = "Extra Payments" }
+  ending = rest.map(it => it.source).join(" ")
+  (titled, bare) =
+    (links.map(it => it.text(title.source)).join(""), links.map(it => it.text("")).join(""))
+
+  // A heading ends with its line.
+  if title is :wrapped and bare.contains("#") { return }
+  (classes_with, with_title) = outside_titles(titled + ending, title.source + ")", names)
+  expect with_title.count(title.source + ")") == links.size
+  expect (classes_with, with_title.replace(title.source + ")", ")"))
+    == outside_titles(bare + ending, "", names)
+}
+
+test "a title doesn't hide an article or a possessive, whatever it has in it" {
+  var names = benefit_names()
+  names.new_name.full = "Extra Payments"
+  title = each(Title.all).source
+  text = "[Make a](/a{title}) Child Benefit claim at [Child Benefit](/a{title})'s office."
+  expect outside_titles(text, title + ")", names).1
+    == "[Make an](/a{title}) Extra Payments claim at [Extra Payments](/a{title})' office."
+}
+
+test "a mention inside a title is its own, and is repaired inside the title" {
+  text = `[Make a](/a "Child Benefit") [Child Benefit](/b 'Make a CB claim') Act`
+  expect classes(text, benefit_names())
+    == [:in_quotation_marks, :protected_name, :in_quotation_marks]
+  expect rewrite_all(text, :replace)
+    == `[Make a](/a "Early Years Support") [Child Benefit](/b 'Make an EYS claim') Act`
+  expect classes(`[a](/a "Scottish") Child Benefit`, benefit_names()) == [:current]
+  expect classes(`[Scottish](/a "Child Benefit")`, benefit_names()) == [:in_quotation_marks]
+}
+
+test "what only looks like a title isn't looked past" {
+  text = each(
+    `(see [Child Benefit](/cb) "x") Act`,
+    `[Child Benefit](/cb "x" y) Act`,
+    "[Child Benefit](/cb \"x\n\ny\") Act",
+    "[Child Benefit](/cb \"x\n- y\") Act",
+    "# [Child Benefit](/cb \"x\ny\") Act",
+  )
+
+  expect classes(text, benefit_names()) == [:current]
+}
+
+test "a protected name may wrap from one line of a block quotation to the next" {
+  (sign, end) = (each("> ", ">", "> > "), each("\n", "\r\n"))
+  for name in formattings("Scottish Child\u{a0}Benefit", each(Format.all)) + ["Child Benefit Act"] {
+    text =
+      "{sign}{name.replace("Scottish ", "Scottish{end}{sign}").replace("t Act", "t{end}{sign}Act")}"
+    expect (text, rewrite_all(text, :replace)) == (text, text)
+  }
+
+  expect classes(each("> Child Benefit\n>\n> Act now", "> Child Benefit > Act"), benefit_names())
+    == [:in_quotation_marks]
 }
 
 test "a name that's only like a protected one is still replaced" {

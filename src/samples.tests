@@ -72,9 +72,29 @@ pub table Format | opening: Str | closing: Str {
   invisible      | "\u{200b}"   | ""
   link           | "["          | "](/child/act-office)"
   web_link       | "["          | "](https://example.org/a)"
+  titled_link    | "["          | `](/a "Since 2019. Ask Ann's (new) Office")`
+  other_title    | "["          | "](https://example.org/a 'Act')"
 }
 
-pub fn Format.is_link(self) -> Bool { self is :link | :web_link }
+pub fn Format.is_link(self) -> Bool { @opening == "[" }
+
+// What may follow a link's address. Some have a mention or a locked word of their own.
+pub table Title | source: Str {
+  plain         | ` "Claim form"`
+  single        | " 'Scotland's page'"
+  bracketed     | " (Act)"
+  empty         | ` ""`
+  spaced        | `  "About" `
+  wrapped       | "\n\"About\n> this\""
+  dated         | ` "Done. In 2019 it was formerly"`
+  unpaired      | ` "A 2\") photo ( [or 'so"`
+  with_address  | " 'See www.example.org'"
+  with_new_name | ` "Early Years Support"`
+  with_old_name | ` "Child Benefit"`
+  with_mentions | ` "Make a Child Benefit claim, or two CBs' claims"`
+  protected     | ` "Child Benefit Act"`
+  marked        | ` "[quote]Yes[/quote]"`
+}
 
 // The sentence with this format around each run of its words in turn, and last around every word.
 // A "|" shows where else a format may begin or end, and is left out.

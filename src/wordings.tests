@@ -96,7 +96,7 @@ test "a protected name has to stay however it's formatted" {
 }
 
 test "a link's words and title may change, and a passage may be put inside another" {
-  link = each("[b](/a)", "[b](/a \"c\")", "[b](/a) \"c\"")
+  link = each("[b](/a)", "[b](/a \"c\")", "[b](/a) \"c\"", "[b](/a 'c')", "[b](/a (c))")
   expect refusal_of("[Tax Credits](/a)", link) is none
   expect refusal_of("[Tax Credits](/a \"Tax Credits\")", link) is none
   expect refusal_of("Tax Credits [sic]( or so )", "Hello") is none
