@@ -182,7 +182,7 @@ says what counts as a secret.
 
 Some rules aren't proved, but are checked as each change is saved: those about roles, such as that only
 a publisher schedules and only an owner gives a wording, the limits on documents and renames, and that
-a recorded lapse is remembered. Each rewrite checks that no wording overlaps another change.
+a recorded lapse is remembered. Each rewrite checks that no two of its changes overlap.
 
 The tests of the whole server include:
 - A plain model (src/model.tests), which has to agree with every page, explanation and search while

@@ -10,30 +10,35 @@ import ./surroundings { before, following, is_attached, Place }
 // Replaces the tokens from `start` up to `end`, and the gaps between them.
 pub data Edit { start: Size, end: Size, text: Text }
 
-// `full` changes the article and the possessive too, if it needs to. `is_sure` is false if that
-// might be wrong, as when the "A" before the name may be a label, and `name_only` is then the other
-// choice.
-pub data Repair { full: Edit, name_only: Edit, is_sure: Bool = true }
+// `full` changes the article and the possessive too, if it needs to. Its edits are in order, and
+// leave alone any formatting between those and the name. `is_sure` is false if it might be wrong,
+// as when the "A" before the name may be a label, and `name_only` is then the other choice.
+pub data Repair { full: List<Edit>, name_only: Edit, is_sure: Bool = true }
 
-// The repair may change the tokens from `earliest` up to `limit`.
+// Whether each token that it changes is in the mention, or else isn't taken.
+pub spec fn keeps_to(change: Edit, mention: Mention, taken: [Bool]) -> Bool {
+  change.start < change.end <= taken.size
+    and every at in change.start..change.end { mention.start <= at < mention.end or not taken[at] }
+}
+
+// Outside the mention, the repair may change only tokens that aren't `taken`.
 pub fn repair(
   tokens: [Token],
   places: [Place],
   mention: Mention,
-  earliest: Size,
-  limit: Size,
+  taken: [Bool],
   names: Names,
 ) -> Repair {
-  require earliest <= mention.start, mention.end <= limit
-  claim earliest <= result.full.start <= mention.start and mention.end <= result.full.end <= limit
+  require mention.start < mention.end <= taken.size
+  claim every it in result.full { keeps_to(it, mention, taken) }
+  claim any it in result.full { it.start <= mention.start and it.end == mention.end }
   claim result.name_only.start == mention.start and result.name_only.end == mention.end
 
   name = new_wording(tokens, mention, names)
-  var made = with_article(name, tokens, places, mention, earliest, names)
+  var made = with_article(name, tokens, places, mention, taken, names)
   if possessive_change(name, tokens, places, mention, names) is some(ending)
-      and ending.end <= limit {
-    made.full.end = ending.end
-    made.full.text.add(ending.text)
+      and not taken[ending.start..ending.end].has(true) {
+    made.full.push(ending)
   }
 
   made
@@ -44,7 +49,7 @@ fn with_article(
   tokens: [Token],
   places: [Place],
   mention: Mention,
-  earliest: Size,
+  taken: [Bool],
   names: Names,
 ) -> Repair {
   (opening, closing) = inner_emphasis(tokens, mention)
@@ -54,30 +59,25 @@ fn with_article(
     text: "{opening}{cased_like(name, tokens[mention.start], places[mention.start])}{closing}",
   }
 
-  change = article_change(tokens, places, mention, earliest, names)
-    else return Repair { full: name_only, name_only }
-  var text = copy change.article
-  if change.lead > change.start and not text.is_empty() { text.add(tokens[change.lead].gap) }
-  if change.lead == change.start { text.add(" ") }
-  for opener in tokens[change.lead..mention.start] { text.add(opener.text) }
-  text.add(opening)
-  if change.article.is_empty() {
-    text.add(cased_like(name, tokens[change.start], places[change.start]))
+  ArticleChange { start, lead, article, is_sure } = article_change(
+    tokens, places, mention, taken, names,
+  ) else return Repair { full: [copy name_only], name_only }
+  if lead > start and not article.is_empty() {
+    swap_article = Edit { start, end: start + 1, text: article }
+    return Repair { full: [swap_article, copy name_only], name_only, is_sure }
+  }
+
+  openers = tokens[lead..mention.start].map(token => token.text).join("")
+  text = if article.is_empty() {
+    "{openers}{opening}{cased_like(name, tokens[start], places[start])}{closing}"
   } else {
-    text.add(name)
+    "{article} {openers}{opening}{name}{closing}"
   }
 
-  text.add(closing)
-
-  Repair {
-    full: Edit { start: change.start, end: mention.end, text },
-    name_only,
-    is_sure: change.is_sure,
-  }
+  Repair { full: [Edit { start, end: mention.end, text }], name_only, is_sure }
 }
 
-// Adds or drops the "s" after a mention's apostrophe, if `name` needs that. The edit starts where
-// the mention ends, since formatting may close before the apostrophe.
+// Adds or drops the "s" after a mention's apostrophe, if `name` needs that.
 fn possessive_change(
   name: Str,
   tokens: [Token],
@@ -85,7 +85,7 @@ fn possessive_change(
   mention: Mention,
   names: Names,
 ) -> Edit? {
-  claim if result is some(ending) { mention.end <= ending.end }
+  claim if result is some(ending) { ending.start < ending.end }
 
   apostrophe = try surroundings.touching_after(tokens, mention.end)
   if tokens[apostrophe].key != "'" { return none }
@@ -101,13 +101,10 @@ fn possessive_change(
   needs_s = not (is_plural and name.lower_ascii().ends_with("s"))
   if not is_possessive or has_s == needs_s { return none }
 
-  text = tokens[mention.end..apostrophe + 1].map(token => token.text).join("")
-  if has_s {
-    return Edit { start: mention.end, end: apostrophe + 2, text }
-  }
-
+  text = tokens[apostrophe].text
+  if has_s { return Edit { start: apostrophe, end: apostrophe + 2, text } }
   is_upper = mentions.capitals(tokens[mention.start..mention.end], mention.form) is :upper
-  Edit { start: mention.end, end: apostrophe + 1, text: text + if is_upper { "S" } else { "s" } }
+  Edit { start: apostrophe, end: apostrophe + 1, text: text + if is_upper { "S" } else { "s" } }
 }
 
 // Whether a mention is in a place that takes a singular or a plural name alike.
@@ -182,19 +179,19 @@ fn hold(tokens: [Token], gap_end: Int, neighbor: Int) -> Int {
   if not is_attached(tokens, gap_end) { 0 } else if tokens[neighbor].is_word { 2 } else { 1 }
 }
 
-// Puts `article`, which may be empty, in place of the tokens from `start` up to `lead`. That's
-// where the name begins, along with any quotation marks or emphasis that open before it.
+// Puts `article`, which may be empty, in place of the word at `start`, or else adds it if that's
+// `lead`. That's where the name begins, with any quotation marks or emphasis that open before it.
 data ArticleChange { start: Size, lead: Size, article: Text, is_sure: Bool }
 
 fn article_change(
   tokens: [Token],
   places: [Place],
   mention: Mention,
-  earliest: Size,
+  taken: [Bool],
   names: Names,
 ) -> ArticleChange? {
   var lead = mention.start
-  while lead > earliest and is_attached(tokens, lead) and english.is_opener(tokens[lead - 1]) {
+  while is_attached(tokens, lead) and not taken[lead - 1] and english.is_opener(tokens[lead - 1]) {
     lead -= 1
   }
 
@@ -204,24 +201,24 @@ fn article_change(
 
   // Formatting may end between the article and the name, as in "**Make a** Child Benefit claim".
   start = surroundings.start_of_formatting(tokens, lead) - 1
-  if start >= earliest and not tokens[start + 1].starts_block and is_own_word(tokens, start) {
+  if not tokens[start + 1].starts_block and not taken[start] and is_own_word(tokens, start) {
     last = tokens[start]
-    closing = tokens[start + 1..lead].map(token => "{token.gap}{token.text}").join("")
+    is_adjacent = start + 1 == lead
     if Article.from_name(last.key) is some(written) {
       needed = names.new_name.article_for(mention.form.is_abbreviation)
       if needed == written { return none }
       article = in_case(needed.name, english.is_capitalized(last.text), is_upper)
 
       // It may be a label, as in "Part A", or if it's set apart, as in "[a]".
-      is_set_apart = not closing.is_empty() and before(tokens, start)?.is_formatting() == true
+      is_set_apart = not is_adjacent and before(tokens, start)?.is_formatting() == true
       is_sure = (last.text != "A" or places[start].starts_sentence) and not is_set_apart
-      return ArticleChange { start, lead, article: "{article}{closing}", is_sure }
+      return ArticleChange { start, lead, article, is_sure }
     }
 
     if last.key == "the" and is_full_name and had_the and not needs_the {
       // Taking it out would break that formatting, so the owner has to look.
-      if not closing.is_empty() {
-        return ArticleChange { start, lead, article: "{last.text}{closing}", is_sure: false }
+      if not is_adjacent {
+        return ArticleChange { start, lead, article: last.text, is_sure: false }
       }
 
       return ArticleChange { start, lead, article: "", is_sure: stands_alone(tokens, mention.end) }

@@ -7,12 +7,14 @@ fn repaired(text: Str, names: Names = benefit_names()) -> Text {
   tokens = markup.parse(text).tokens
   places = surroundings.places(tokens)
   mention = mentions.find(tokens, phrases.locks(tokens, []), places, mentions.Target(names))[0]
-  Repair { full, is_sure, .. } = repair(tokens, places, mention, 0, tokens.size, names)
-  source_of(tokens[..full.start])
-    + tokens[full.start].gap
-    + full.text
-    + source_of(tokens[full.end..])
-    + if is_sure { "" } else { " ?" }
+  Repair { full, is_sure, .. } = repair(tokens, places, mention, tokens.map(_ => false), names)
+  var after = "", done = 0
+  for change in full {
+    after.add("{source_of(tokens[done..change.start])}{tokens[change.start].gap}{change.text}")
+    done = change.end
+  }
+
+  after + source_of(tokens[done..]) + if is_sure { "" } else { " ?" }
 }
 
 fn source_of(tokens: [Token]) -> Text { tokens.map(token => "{token.gap}{token.text}").join("") }

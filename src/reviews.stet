@@ -107,15 +107,10 @@ spec fn is_approved(finding: Finding) -> Bool {
   }
 }
 
-fn Finding.chosen_edit(self) -> read Edit? {
-  claim (result is not none) == (@repair is not none and is_approved(self))
-
-  repair = try @repair
-  match @outcome() {
-    :replaced => repair.full
-    :name_replaced => repair.name_only
-    :kept | :reworded | :unsettled => none
-  }
+// What replacing it would change, in the way that its owner chose.
+pub fn Finding.edits(self) -> List<Edit> {
+  repair = @repair else return []
+  if @choice is :replace_name_only { [copy repair.name_only] } else { copy repair.full }
 }
 
 spec fn spares(change: Edit, locked: [Bool]) -> Bool {
@@ -123,26 +118,19 @@ spec fn spares(change: Edit, locked: [Bool]) -> Bool {
     and every at in change.start..change.end { not locked[at] }
 }
 
-// Its repairs replace just the mention and some words around it, none of which is locked.
+// One of its edits takes in the whole mention, and none changes a word that's locked.
 spec fn is_harmless(finding: Finding, locked: [Bool]) -> Bool {
   Mention { start, end, .. } = finding.mention
   start < end <= locked.size
-    and if finding.repair is some(Repair { full, name_only, .. }) {
-      spares(full, locked)
-        and full.start <= start
-        and end <= full.end
-        and name_only.start == start
-        and name_only.end == end
-    } else {
-      true
-    }
+    and (every it in finding.edits() { spares(it, locked) })
+    and (finding.repair is none
+      or any it in finding.edits() { it.start <= start and end == it.end })
 }
 
-// The first token that a finding may change.
-spec fn reach(finding: Finding) -> Int { finding.repair?.full.start else finding.mention.start }
-
-// The position after the last one.
-fn Finding.end(self) -> Size { @repair?.full.end else @mention.end }
+// Whether its edits leave alone the tokens from `start` up to `end`.
+spec fn avoids(finding: Finding, start: Int, end: Int) -> Bool {
+  every it in finding.edits() { it.end <= start or end <= it.start }
+}
 
 // The whole of a heading or an item, or directly after one of these words.
 spec fn is_in_safe_place(tokens: [Token], start: Int, end: Int) -> Bool {
@@ -187,8 +175,10 @@ pub type Review {
   claim every finding in @findings { is_harmless(finding, @locked) }
   claim every finding in @findings { knows_its_wording(finding, @script.tokens, @rewordings) }
   claim every it in @rewordings { wordings.carries_passages(it, @script.source) }
-  claim every later in 0..@findings.size {
-    every at in 0..later { @findings[at].end() <= reach(@findings[later]) }
+  claim every at, finding in @findings {
+    every index, other in @findings {
+      index == at or avoids(finding, other.mention.start, other.mention.end)
+    }
   }
 
 // A rename that hasn't started needs `kept`, from src/keeps.stet, for its wordings and to notice a
@@ -242,13 +232,9 @@ pub fn review(text: Str, target: Target, choices: Choices, kept: Kept = Kept {})
   }
 
   has_lapsed = kept.lapses_in(ids) or fit.has_lapsed
-  var findings = List<Finding>()
+  var findings = List<Finding>(), taken = taken_by(found, locked)
   for index, each_found in found {
-    invariant findings.size == index and every at in 0..index {
-      findings[at].end() <= findings[index - 1].end()
-        and (index == found.size or findings[at].end() <= found[index].start)
-    }
-
+    invariant findings.size == index
     invariant every at in 0..index { findings[at].id == ids[at] }
     invariant every finding in findings {
       if has_lapsed and is_approved(finding) { finding.choice is not none }
@@ -257,9 +243,11 @@ pub fn review(text: Str, target: Target, choices: Choices, kept: Kept = Kept {})
     var mention = copy each_found, repair: Repair? = none
     wording = wording_at(mention, tokens, fit.rewordings)
     if mention.class.handling is :replaced | :doubtful {
-      earliest = earliest_free(locked, findings.last()?.end() else 0, mention.start)
-      limit = end_of_free(locked, mention.end, found.get(index + 1)?.start else tokens.size)
-      proposed = grammar.repair(tokens, places, mention, earliest, limit, target.names)
+      proposed = grammar.repair(tokens, places, mention, taken, target.names)
+      for it in proposed.full {
+        for at in it.start..it.end { taken[at] = true }
+      }
+
       if mention.class is :current and not proposed.is_sure { mention.class = :unclear_article }
       if mention.class is :current
           and target.names.changes_number()
@@ -323,24 +311,19 @@ pub fn layout(text: Str, target: Target) -> Layout {
   Layout(text, script, findings.map(it => it.mention), findings.map(it => it.id), target)
 }
 
-// The start of the run of unlocked tokens before `start`, going back no further than `floor`.
-fn earliest_free(locked: [Bool], floor: Size, start: Size) -> Size {
-  claim min(floor, start) <= result <= start
-  claim every at in result..start { at < locked.size and not locked[at] }
+// Says for each token whether it's locked or in a mention, so that no repair around it may take it.
+fn taken_by(found: [Mention], locked: [Bool]) -> List<Bool> {
+  claim result.size == locked.size and every at, is_locked in locked { result[at] or not is_locked }
+  claim every mention in found {
+    every at in mention.start..mention.end { at < result.size and result[at] }
+  }
 
-  var at = start
-  while at > floor and not locked[at - 1] { at -= 1 }
-  at
-}
+  var taken = copy locked
+  for mention in found {
+    for at in mention.start..mention.end { taken[at] = true }
+  }
 
-// The end of the run of unlocked tokens from `end` on, going no further than `ceiling`.
-fn end_of_free(locked: [Bool], end: Size, ceiling: Size) -> Size {
-  claim end <= result <= max(end, ceiling)
-  claim every at in end..result { at < locked.size and not locked[at] }
-
-  var at = end
-  while at < ceiling and not locked[at] { at += 1 }
-  at
+  taken
 }
 
 // A decision is about particular words in a particular place. So a mention's id is made from the
@@ -408,10 +391,7 @@ pub fn Review.changes_text(self) -> Bool {
   @changes() > 0 or @rewordings.any(it => it.text.value != @script.source[it.start..it.end])
 }
 
-// Whether this splice replaces this mention, in the way that its owner chose.
-spec fn carries_out(splice: Splice, finding: Finding, tokens: [Token]) -> Bool {
-  repair = finding.repair else return false
-  change = if finding.choice is :replace_name_only { repair.name_only } else { repair.full }
+spec fn carries_out(splice: Splice, change: Edit, tokens: [Token]) -> Bool {
   change.start < tokens.size
     and splice.start == tokens[change.start].start
     and splice.end == gap_start(tokens, change.end)
@@ -425,35 +405,25 @@ pub fn Review.replacements(self) -> List<Splice> {
   // those do.
   claim every splice in result {
     any finding in @findings {
-      is_approved(finding) and carries_out(splice, finding, @script.tokens)
+      is_approved(finding) and any it in finding.edits() { carries_out(splice, it, @script.tokens) }
     }
   }
 
   claim every finding in @findings {
-    if is_approved(finding) and finding.repair is not none {
-      any splice in result { carries_out(splice, finding, @script.tokens) }
+    if is_approved(finding) {
+      every it in finding.edits() {
+        any splice in result { carries_out(splice, it, @script.tokens) }
+      }
     }
   }
 
   var made = List<Splice>()
-  for at, finding in @findings {
-    invariant markup.spare_the_marks(made, @script.source)
-    invariant every splice in made {
-      at > 0 and splice.end <= gap_start(@script.tokens, @findings[at - 1].end())
-    }
-
-    invariant every done in 0..at {
-      if is_approved(@findings[done]) and @findings[done].repair is not none {
-        any splice in made { carries_out(splice, @findings[done], @script.tokens) }
-      }
-    }
-
-    change = finding.chosen_edit() else continue
-    made.push(@script.splice(change.start, change.end, change.text))
-    prove carries_out(made[made.size - 1], finding, @script.tokens)
+  for finding in @findings {
+    if finding.outcome() is not :replaced | :name_replaced { continue }
+    for it in finding.edits() { made.push(@script.splice(it.start, it.end, it.text)) }
   }
 
-  made
+  splices.in_order(made, @script.source.size)
 }
 
 spec fn rewords(splice: Splice, rewording: Rewording) -> Bool {
@@ -475,7 +445,7 @@ pub fn Review.splices(self) -> List<Splice> {
   }
 
   reworded = @rewordings.map(it => Splice { start: it.start, end: it.end, text: it.text.value })
-  splices.merged(@replacements(), reworded, @script.source.size)
+  splices.in_order(@replacements() + reworded, @script.source.size)
 }
 
 // The text with those made. Unsettled mentions are left as they are.
@@ -494,9 +464,7 @@ spec fn leave_words(made: [Splice], script: Script, start: Int, end: Int) -> Boo
 proof fn words_stay(found: Review, start: Int, end: Int) {
   require is_outside(found.rewordings, found.script.tokens, start, end)
   require every finding in found.findings {
-    if is_approved(finding) and finding.repair is not none {
-      finding.end() <= start or end <= reach(finding)
-    }
+    if is_approved(finding) { avoids(finding, start, end) }
   }
 
   claim leave_words(found.splices(), found.script, start, end)
@@ -577,11 +545,7 @@ pub proof fn protected_names_stay(
 
   found = review(text, target, choices, kept)
   if phrases.is_written_at(found.script.tokens, start, name) {
-    prove every finding in found.findings {
-      if finding.repair is not none {
-        finding.end() <= start or start + name.size <= reach(finding)
-      }
-    }
+    prove every finding in found.findings { avoids(finding, start, start + name.size) }
 
     bytes_stay_or_move(
       found,

@@ -8,7 +8,9 @@ import server/saved_state { Tx }
 import server/verbs { Verbs }
 import ./documents { owner_name }
 import ./drafts
+import ./grammar { Edit }
 import ./keeps
+import ./markup { Script }
 import ./mentions { Class, Target }
 import ./pages { Page }
 import ./paragraphs { Texts }
@@ -98,19 +100,17 @@ const context_tokens = 10
 
 pub fn mention_view(review: Review, texts: Texts, finding: Finding) -> MentionView {
   (script, mention) = (review.script, finding.mention)
-  change = if finding.choice is :replace_name_only {
-    finding.repair?.name_only
-  } else {
-    finding.repair?.full
-  }
-
+  edits = finding.edits()
   MentionView {
     id: finding.id,
     class: mention.class,
     outcome: finding.outcome(),
     choice: finding.choice,
-    text: script.excerpt(change?.start else mention.start, change?.end else mention.end),
-    replacement: change?.text,
+    text: script.excerpt(
+      edits.first()?.start else mention.start,
+      edits.last()?.end else mention.end,
+    ),
+    replacement: if edits.is_empty() { none } else { joined(edits, script) },
     context: script.excerpt(
       max(mention.start - context_tokens, 0),
       min(mention.end + context_tokens, script.tokens.size),
@@ -118,6 +118,17 @@ pub fn mention_view(review: Review, texts: Texts, finding: Finding) -> MentionVi
     paragraph: texts.around(script.tokens[mention.start]),
     wording: finding.wording,
   }
+}
+
+// Their texts, with what the source has between them.
+fn joined(edits: [Edit], script: Script) -> Text {
+  var text = copy edits[0].text
+  for at in 1..edits.size {
+    (last, next) = (script.tokens[edits[at - 1].end - 1], script.tokens[edits[at].start])
+    text.add("{script.source[last.end()..next.start]}{edits[at].text}")
+  }
+
+  text
 }
 
 // Each mention repeats its paragraph, so the list for a long one may not fit in memory as JSON.

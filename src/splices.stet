@@ -44,14 +44,13 @@ pub fn apply(source: Str, splices: [Splice]) -> Text {
   text + source[done..]
 }
 
-// Both lists in one order. No two of their splices may overlap.
-pub fn merged(first: [Splice], second: [Splice], size: Size) -> List<Splice> {
+// No two of them may overlap.
+pub fn in_order(splices: [Splice], size: Size) -> List<Splice> {
   claim are_in_order(result, size)
-  claim every splice in result { first.has(splice) or second.has(splice) }
-  claim (every splice in first { result.has(splice) })
-    and every splice in second { result.has(splice) }
+  claim every splice in result { splices.has(splice) }
+  claim every splice in splices { result.has(splice) }
 
-  all = (first + second).sorted_by(splice => splice.start)
+  all = splices.sorted_by(splice => splice.start)
   var done = 0
   for at, splice in all {
     invariant are_in_order(all[..at], done) and done <= size
