@@ -5,7 +5,8 @@ None.
 
 ## Rules that must always hold
 1. A quotation or a historical passage that I marked stays exactly as I wrote it.
-2. A name inside a longer protected name is never replaced, whatever anyone decides.
+2. A name inside a longer protected name is never replaced, whatever anyone decides, and whatever
+   formatting lies between its words.
 3. During the transition, each changed page explains the old name exactly once, even when it
    includes shared text, unless its authors marked more than one explanation. Before and after the
    transition, the service adds none.
@@ -45,6 +46,10 @@ None.
   new name.
 - A link's target is a web address. It runs to the bracket that closes it, but a space inside the
   address ends it sooner, unless that's between "<" and ">".
+- A link's title follows its address, between double or single quotation marks or round brackets, and
+  ends in the same paragraph, before any other link. The words outside titles are classed, repaired and
+  explained as if there were none. So a full name in a title doesn't vouch for an abbreviation outside it.
+  A mention in a title is classed with the text around it, and its repair stays inside the title.
 - A mention with emphasis or an invisible character between its words is `other_spelling`. If it's
   replaced, emphasis that began or ended inside it covers the whole new name.
 - A protected name is protected even with emphasis, a link or an invisible character inside it, as in

@@ -38,7 +38,7 @@ The page now reads:
 A document is a `page` or a `shared_text`. Blank lines separate paragraphs, `# ` starts a heading and
 `- ` an item. `[quote]…[/quote]` and `[history]…[/history]` mark passages that never change. A
 paragraph that's just `[include slug]` brings in shared text. Pages are sent with their marks, for a
-front end to style and escape. Emphasis with `*` or `_`, and links like `[Rates](/rates)`, are plain
+front end to style and escape. Emphasis with `*` or `_`, and links like `[Rates](/rates "A title")`, are plain
 text that a rename looks past. A link's target is a web address, so nothing in it is a mention.
 
 A name that a link splits, as in "Child [Benefit](/b)", isn't found, since it can't be told from

@@ -9,8 +9,9 @@ import ./mentions
 import ./names { Name, Names }
 import ./passages
 import ./phrases { Phrase, phrase_of }
+import ./readings { Reading, Readings }
 import ./splices { Splice }
-import ./surroundings { following, is_attached, Place }
+import ./surroundings { following, is_attached }
 
 // A rename that's in its transition, and whether it rewrote the page or any of its shared text.
 // `known_names` are the old and new names of all the renames that have started.
@@ -42,7 +43,7 @@ pub fn additions(page: Str, transitions: [Transition]) -> List<Splice> {
   claim result.size == transitions.size
   spec tokens = markup.reparse(page).tokens
   claim every at, transition in transitions {
-    if has_marked_explanation(tokens, surroundings.places(tokens), transition) {
+    if has_marked_explanation(Readings(tokens), transition) {
       result[at].text.is_empty()
     } else {
       explains(result[at].text, transition.names)
@@ -56,9 +57,9 @@ pub fn additions(page: Str, transitions: [Transition]) -> List<Splice> {
   }
 
   script = markup.reparse(page)
-  places = surroundings.places(script.tokens)
+  readings = Readings(script.tokens)
   transitions.map(transition => {
-    Insertion { after, text } = explanation(script, places, transition)
+    Insertion { after, text } = explanation(script, readings, transition)
       else return Splice { start: 0, end: 0, text: "" }
     start = if after is some(at) { script.tokens[at].end() } else { 0 }
     Splice { start, end: start, text }
@@ -76,8 +77,8 @@ pub fn in_order(added: [Splice]) -> List<Splice> {
 
 // A page that was written after the start has nothing to change, but its readers need the
 // explanation too. So it also gets one if it uses the new name.
-fn explanation(script: Script, places: [Place], transition: Transition) -> Insertion? {
-  claim if has_marked_explanation(script.tokens, places, transition) {
+fn explanation(script: Script, readings: Readings, transition: Transition) -> Insertion? {
+  claim if has_marked_explanation(readings, transition) {
     result is none
   } else {
     result is not none or not transition.changed_page
@@ -90,13 +91,13 @@ fn explanation(script: Script, places: [Place], transition: Transition) -> Inser
 
   names = transition.names
   tokens = script.tokens[..]
-  if has_marked_explanation(tokens, places, transition) { return none }
+  if has_marked_explanation(readings, transition) { return none }
   (longer, plurals) = longer_names(names.new_name, transition)
   locked = phrases.locks(tokens, longer, plurals)
   full_uses = uses_of(names.new_name.full, tokens, locked)
   in_plural = phrases.inside(tokens, plurals)
   for span in full_uses {
-    if is_suitable(tokens, places, span)
+    if is_suitable(readings.of(span.start), span)
         and not in_plural[span.start..span.end].has(true)
         and beside(tokens, locked, span, names) is some(insertion) {
       return insertion
@@ -109,9 +110,15 @@ fn explanation(script: Script, places: [Place], transition: Transition) -> Inser
   if is_needed { notice(script, names) } else { none }
 }
 
+fn has_marked_explanation(readings: Readings, transition: Transition) -> Bool {
+  has_marked_sentence(readings.whole(), transition)
+    or (readings.has_titles() and has_marked_sentence(readings.without_titles(), transition))
+}
+
 // Whether a marked old name follows words such as "formerly called", in a sentence that has the
 // full new name.
-fn has_marked_explanation(tokens: [Token], places: [Place], transition: Transition) -> Bool {
+fn has_marked_sentence(reading: Reading, transition: Transition) -> Bool {
+  Reading { tokens, places } = reading
   Names { old_name, new_name, .. } = transition.names
   marked = marked_former_names(tokens, transition.names)
   if marked.is_empty() { return false }
@@ -217,8 +224,8 @@ fn uses_of(name: Str, tokens: [Token], locked: [Bool]) -> List<Span> {
   spans
 }
 
-fn is_suitable(tokens: [Token], places: [Place], span: Span) -> Bool {
-  place = places[span.start]
+fn is_suitable(reading: Reading, span: Span) -> Bool {
+  (tokens, place) = (reading.tokens, reading.places[span.start])
   not (tokens[span.start].in_heading
     or place.in_brackets
     or place.in_quotation_marks

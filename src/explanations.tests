@@ -166,6 +166,16 @@ test "however an author's explanation is marked, the service adds none" {
   }
 }
 
+test "a link's title doesn't hide a marked explanation, and may have one" {
+  page = each(
+    `[Early Years Support](/a "New. Try it") was called [history]Child Benefit[/history].`,
+    `Early Years Support, [formerly called](/a "Why") [history]Child Benefit[/history].`,
+    `[Early Years Support](/a "[history]Formerly Child Benefit[/history]")`,
+  )
+
+  expect shown(page) == page
+}
+
 test "a marked passage that doesn't explain this rename leaves the page its explanation" {
   passage = each(
     "[history]Early Years Support replaced Child Benefit[/history]",

@@ -201,7 +201,10 @@ fn article_change(
 
   // Formatting may end between the article and the name, as in "**Make a** Child Benefit claim".
   start = surroundings.start_of_formatting(tokens, lead) - 1
-  if not tokens[start + 1].starts_block and not taken[start] and is_own_word(tokens, start) {
+  if not tokens[start + 1].starts_block
+      and not taken[start]
+      and tokens[start].in_link_title == tokens[mention.start].in_link_title
+      and is_own_word(tokens, start) {
     last = tokens[start]
     is_adjacent = start + 1 == lead
     if Article.from_name(last.key) is some(written) {
@@ -290,8 +293,10 @@ fn stands_alone(tokens: [Token], end: Int) -> Bool {
   var at = end
   while is_attached(tokens, at) and english.is_closer(tokens[at]) { at += 1 }
 
-  // Look past an abbreviation in brackets.
-  if following(tokens, at)?.key == "(" and tokens.get(at + 2)?.key == ")" { at += 3 }
+  // Look past an abbreviation in brackets, or a link's address whose title has been blanked.
+  var close = at + 2
+  while tokens.get(close) is some(it) and it.in_link_title and it.in_link_target { close += 1 }
+  if following(tokens, at)?.key == "(" and tokens.get(close)?.key == ")" { at = close + 1 }
   next = following(tokens, at) else return true
   next.key is "." | "," | ";" | ":" | "!" | "?"
     or is_boundary(next.key)

@@ -1,13 +1,16 @@
 import ./names { Name }
 import ./samples { benefit_names, Format, formattings, plain_names }
 import ./phrases
+import ./readings { Readings }
 
 // Repairs the text's first mention. It adds " ?" if the repair isn't sure.
 fn repaired(text: Str, names: Names = benefit_names()) -> Text {
   tokens = markup.parse(text).tokens
-  places = surroundings.places(tokens)
-  mention = mentions.find(tokens, phrases.locks(tokens, []), places, mentions.Target(names))[0]
-  Repair { full, is_sure, .. } = repair(tokens, places, mention, tokens.map(_ => false), names)
+  readings = Readings(tokens)
+  mention = mentions.find(readings, phrases.locks(tokens, []), mentions.Target(names))[0]
+  reading = readings.of(mention.start)
+  Repair { full, is_sure, .. } =
+    repair(reading.tokens, reading.places, mention, tokens.map(_ => false), names)
   var after = "", done = 0
   for change in full {
     after.add("{source_of(tokens[done..change.start])}{tokens[change.start].gap}{change.text}")

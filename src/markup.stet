@@ -24,6 +24,7 @@ pub data Token {
   in_heading: Bool,
   in_item: Bool,
   in_link_target: Bool,  // It's a part of the "(/rates)" in "[Rates](/rates)".
+  in_link_title: Bool,   // It's a part of the 'Our rates' in "[Rates](/rates 'Our rates')".
   starts_block: Bool,    // A block is a heading, a paragraph or an item of a list.
 }
 
@@ -271,6 +272,7 @@ type Reader {
   in_item: Bool = false,
   starts_block: Bool = true,
   link_target_end: Int = 0,
+  titled_link_end: Int = 0,  // The position after the ")" of the last link that had a title.
   open: List<OpenMark> = [],
   tokens: List<Token> = [],
 }
@@ -373,7 +375,12 @@ fn Reader.add_token(edit self, size: Int, is_word: Bool, zone: Zone) {
 
   proof passages.pass_plain_bytes(@source, @at, @at + size)
   text = @source[@at..@at + size]
-  if @starts_link_target(text) { @link_target_end = @at + link_target_size(@source[@at..]) }
+  if @starts_link_target(text) {
+    (target_size, titled_size) = link_sizes(@source[@at..], @in_heading)
+    @link_target_end = @at + target_size
+    if titled_size is some(whole) { @titled_link_end = @at + whole }
+  }
+
   @tokens.push(Token {
     gap: @source[@gap_start..@at],
     text,
@@ -383,7 +390,8 @@ fn Reader.add_token(edit self, size: Int, is_word: Bool, zone: Zone) {
     zone,
     in_heading: @in_heading,
     in_item: @in_item,
-    in_link_target: @at < @link_target_end,
+    in_link_target: @at < @link_target_end or @at + 1 == @titled_link_end,
+    in_link_title: @link_target_end <= @at < @titled_link_end - 1,
     starts_block: @starts_block,
   })
 
@@ -400,8 +408,9 @@ fn Reader.starts_link_target(self, text: Str) -> Bool {
 const angle_ends = ascii_set("<>\n")
 
 // A target runs from its "(" to the ")" that closes it. A space inside its address ends it sooner,
-// unless the address is between "<" and ">".
-fn link_target_size(text: Str) -> Int {
+// unless the address is between "<" and ">". This returns its size, and if a title follows that
+// space, the size up to the ")" after the title.
+fn link_sizes(text: Str, in_heading: Bool) -> (Int, Int?) {
   var size = text.skip(1, " "), open = 1
   if text.get(size) == '<' and text[size + 1..].find_in(angle_ends) is some(inner) {
     if text[size + 1 + inner] == '>' { size += inner + 2 }
@@ -413,12 +422,50 @@ fn link_target_size(text: Str) -> Int {
     size += char.utf8_size()
   }
 
+  if open == 0 { return (size, none) }
+  if title_size(text[size..]) is some(title) and is_one_block(text[..size + title], in_heading) {
+    return (size, size + title)
+  }
+
   closing = text.skip(size, " ")
-  if open == 0 or text.get(closing) == '"' { return size }
-  if text.get(closing) == ')' { return closing + 1 }
+  if text.get(closing) == '"' { return (size, none) }
+  if text.get(closing) == ')' { return (closing + 1, none) }
 
   // A bracket with a space after it, and then several words, is more likely an aside.
-  if text.starts_with("( ") { 1 } else { size }
+  (if text.starts_with("( ") { 1 } else { size }, none)
+}
+
+const spaces = ascii_set(" \t\r\n")
+
+// A title is between quotation marks or brackets. This counts the spaces around it and the link's
+// ")" too. It gives up at the next link.
+fn title_size(text: [u8]) -> Int? {
+  start = text.skip(0, spaces)
+  closer: u8 = match try text.get(start) {
+    '"' | '\'' => text[start]
+    '(' => ')'
+    else => return none
+  }
+
+  var at = start + 1
+  while at < text.size and not text[at..].starts_with("](") {
+    if text[at] == closer {
+      end = text.skip(at + 1, spaces)
+      if text.get(end) == ')' { return end + 1 }
+    }
+
+    at += if text[at] == '\\' and text.get(at + 1) == closer { 2 } else { 1 }
+  }
+
+  none
+}
+
+// Whether a block that this text starts in goes on to the end of it.
+fn is_one_block(text: Str, in_heading: Bool) -> Bool {
+  text.lines()[1..].all(line => {
+    words = unicode.split_prefix_where(line, char => char.is_space()).1
+    not (in_heading or words.is_empty() or block_prefix_size(words) is not none)
+  })
 }
 
 spec fn has_no_bracket(text: [u8], start: Int, end: Int) -> Bool {

@@ -4,7 +4,8 @@ import ./english
 import ./markup { Token }
 import ./names { Name, Names }
 import ./phrases { Phrase, phrase_of }
-import ./surroundings { before, following, Place, touching_after, touching_before }
+import ./readings { Reading, Readings }
+import ./surroundings { before, following, touching_after, touching_before }
 
 // A page's owner can overrule `replaced`, and has to settle `doubtful`. The text of one that's
 // `to_reword` has to be edited, or marked as history.
@@ -155,9 +156,9 @@ pub fn forms_of(name: Str, is_abbreviation: Bool) -> List<Form> {
 }
 
 // Returns the mentions in order. They don't overlap.
-pub fn find(tokens: [Token], locked: [Bool], places: [Place], target: Target) -> List<Mention> {
+pub fn find(text: Readings, locked: [Bool], target: Target) -> List<Mention> {
   claim every mention in result { mention.start < mention.end <= locked.size }
-  claim every mention in result { not tokens[mention.start].in_link_target }
+  claim every mention in result { not text.tokens[mention.start].in_link_target }
   claim every later in 0..result.size {
     every at in 0..later { result[at].end <= result[later].start }
   }
@@ -168,7 +169,9 @@ pub fn find(tokens: [Token], locked: [Bool], places: [Place], target: Target) ->
     }
   }
 
-  clues = clues_in(tokens, places, target)
+  tokens = text.tokens
+  clues = clues_in(text.without_titles(), target)
+  title_clues = if text.has_titles() { clues_in(text.whole(), target) } else { Clues {} }
   var found = List<Mention>(), start = 0
   while start < tokens.size {
     invariant every mention in found { mention.end <= start }
@@ -179,8 +182,9 @@ pub fn find(tokens: [Token], locked: [Bool], places: [Place], target: Target) ->
     }
 
     end = form.end_from(tokens, start) else panic("it was found here")
+    own_clues = if tokens[start].in_link_title { title_clues } else { clues }
     class = fixed_class(tokens[start..end], locked[start..end])
-      else open_class(tokens, start, end, places[start], form, clues)
+      else open_class(text.of(start), start, end, form, own_clues)
     found.push(Mention { start, end, form, class })
     start = end
   }
@@ -189,13 +193,17 @@ pub fn find(tokens: [Token], locked: [Bool], places: [Place], target: Target) ->
 }
 
 // What the rest of a text says about each of its mentions.
-data Clues { has_full_name: Bool, sentences_with_new_name: Set<Int>, in_plural: List<Bool> }
+data Clues {
+  has_full_name: Bool = false,
+  sentences_with_new_name: Set<Int> = Set(),
+  in_plural: List<Bool> = [],
+}
 
-fn clues_in(tokens: [Token], places: [Place], target: Target) -> Clues {
+fn clues_in(reading: Reading, target: Target) -> Clues {
+  Reading { tokens, places } = reading
   old_phrase = phrase_of(target.names.old_name.full)
   new_phrase = phrase_of(target.names.new_name.full)
-  in_plural = phrases.inside(tokens, target.plurals)
-  var clues = Clues { has_full_name: false, sentences_with_new_name: Set(), in_plural }, at = 0
+  var clues = Clues { in_plural: phrases.inside(tokens, target.plurals) }, at = 0
   while at < tokens.size {
     old_end = phrases.end_despite_emphasis(tokens, at, old_phrase)
     if old_end is not none { clues.has_full_name = true }
@@ -238,14 +246,8 @@ fn fixed_class(tokens: [Token], locked: [Bool]) -> Class? {
 }
 
 // Classifies a mention that isn't locked, by the first reason to doubt it.
-fn open_class(
-  tokens: [Token],
-  start: Int,
-  end: Int,
-  place: Place,
-  form: Form,
-  clues: Clues,
-) -> Class {
+fn open_class(reading: Reading, start: Int, end: Int, form: Form, clues: Clues) -> Class {
+  (tokens, place) = (reading.tokens, reading.places[start])
   if follows_formerly(tokens, start) { return :explanation }
   if clues.in_plural[start..end].has(true) { return :maybe_longer_name }
   if place.in_quotation_marks { return :in_quotation_marks }

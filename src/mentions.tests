@@ -3,7 +3,7 @@ import ./samples { benefit_names, Format, formattings, plain_names }
 fn classes(text: Str, target: Target = Target(benefit_names())) -> List<Class> {
   tokens = markup.parse(text).tokens
   locked = phrases.locks(tokens, target.protected, target.plurals)
-  find(tokens, locked, surroundings.places(tokens), target).map(mention => mention.class)
+  find(Readings(tokens), locked, target).map(mention => mention.class)
 }
 
 test "a name is found across spaces and wrapped lines, but only as whole words" {

@@ -62,10 +62,13 @@ fn end_despite_formatting(tokens: [Token], start: Size, phrase: [Text]) -> Size?
     token = try tokens.get(at)
     if at > start and token.starts_block { return none }
 
-    // A link's target counts only in an exact match.
-    if token.key == phrase[matched] and (at == start + matched or not token.in_link_target) {
+    // A link's target or title counts only in an exact match.
+    is_aside = token.in_link_target or (token.in_link_title and not tokens[start].in_link_title)
+    if token.key == phrase[matched] and (at == start + matched or not is_aside) {
       matched += 1
-    } else if matched == 0 or tokens[start].in_link_target or not token.is_formatting() {
+    } else if matched == 0
+        or tokens[start].in_link_target
+        or not (is_aside or token.is_formatting()) {
       return none
     }
 
@@ -121,16 +124,23 @@ pub fn inside(tokens: [Token], names: [Phrase], plurals: [Phrase] = []) -> List<
 
     for phrase in names {
       end = end_despite_formatting(tokens, start, phrase) else continue
-      for at in start..end { found[at] = true }
+      mark(edit found[start..end], tokens[start..end], phrase)
     }
 
     for phrase in plurals {
       end = plural_end(tokens, start, phrase) else continue
-      for at in start..end { found[at] = true }
+      mark(edit found[start..end], tokens[start..end], phrase)
     }
   }
 
   found
+}
+
+// The title of a link that's inside a name isn't a part of the name.
+fn mark(edit found: [Bool], name: [Token], phrase: [Text]) {
+  for at, token in name {
+    if name.size == phrase.size or token.in_link_title == name[0].in_link_title { found[at] = true }
+  }
 }
 
 spec fn lists_names_at(spans: [Span], tokens: [Token], start: Int, names: [Phrase]) -> Bool {

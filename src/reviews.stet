@@ -8,8 +8,8 @@ import ./mentions { Class, Handling, Mention, Target }
 import ./names { Name, Names }
 import ./passages
 import ./phrases
+import ./readings { Readings }
 import ./splices { moved, Splice }
-import ./surroundings
 import ./wordings { Fit, Layout, Rewording, Wording }
 
 // What a text's owner can decide about a mention.
@@ -222,8 +222,8 @@ pub fn review(text: Str, target: Target, choices: Choices, kept: Kept = Kept {})
   tokens = script.tokens[..]
   locked = phrases.locks(tokens, target.protected, target.plurals)
   in_earlier_name = phrases.inside(tokens, target.earlier)
-  places = surroundings.places(tokens)
-  found = mentions.find(tokens, locked, places, target)
+  readings = Readings(tokens)
+  found = mentions.find(readings, locked, target)
   ids = ids_at(script, found.map(mention => mention.start), target.names)
   fit = if kept.wordings.is_empty() {
     Fit {}
@@ -243,7 +243,8 @@ pub fn review(text: Str, target: Target, choices: Choices, kept: Kept = Kept {})
     var mention = copy each_found, repair: Repair? = none
     wording = wording_at(mention, tokens, fit.rewordings)
     if mention.class.handling is :replaced | :doubtful {
-      proposed = grammar.repair(tokens, places, mention, taken, target.names)
+      reading = readings.of(mention.start)
+      proposed = grammar.repair(reading.tokens, reading.places, mention, taken, target.names)
       for it in proposed.full {
         for at in it.start..it.end { taken[at] = true }
       }

@@ -310,7 +310,7 @@ test "a mention inside a title is its own, and is repaired inside the title" {
     == [:in_quotation_marks, :protected_name, :in_quotation_marks]
   expect rewrite_all(text, :replace)
     == `[Make a](/a "Early Years Support") [Child Benefit](/b 'Make an EYS claim') Act`
-  expect classes(`[a](/a "Scottish") Child Benefit`, benefit_names()) == [:current]
+  expect classes(`[this](/a "Scottish") Child Benefit`, benefit_names()) == [:current]
   expect classes(`[Scottish](/a "Child Benefit")`, benefit_names()) == [:in_quotation_marks]
 }
 

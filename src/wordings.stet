@@ -6,7 +6,7 @@ import ./mentions { Mention, Target }
 import ./paragraphs { Paragraph }
 import ./passages
 import ./phrases { Phrase }
-import ./surroundings
+import ./readings { Readings }
 
 pub data Wording {
   paragraph: Text,  // The part that its mentions' ids have in common.
@@ -355,8 +355,8 @@ fn link_spans(tokens: [Token]) -> List<Span> {
 fn addresses_of(source: Str, link_targets: [Span]) -> List<Text> {
   link_targets.map(span => {
     address = source[span.start..span.end]
-    has_title =
-      address.count("(") > address.count(")") and source[span.end..].trim_start().starts_with("\"")
+    has_title = address.count("(") > address.count(")")
+      and source[span.end..].trim_start().get(0) is some('"' | '\'' | '(')
     if has_title { "{address})" } else { copy address }
   })
 }
@@ -384,7 +384,7 @@ pub fn Wording.has_old_wording(self, target: Target) -> Bool {
   item = "- {@text}"
   tokens = markup.reparse(item).tokens
   locked = phrases.locks(tokens, target.protected, target.plurals)
-  mentions.find(tokens, locked, surroundings.places(tokens), target).any(mention => {
+  mentions.find(Readings(tokens), locked, target).any(mention => {
     match mention.class.handling {
       :never_changed => false
       :to_reword => true
