@@ -52,8 +52,9 @@ None.
   A mention in a title is classed with the text around it, and its repair stays inside the title.
 - A mention with emphasis or an invisible character between its words is `other_spelling`. If it's
   replaced, emphasis that began or ended inside it covers the whole new name.
-- A protected name is protected even with emphasis, a link or an invisible character inside it, as in
-  "Scottish **Child Benefit**". So are its plural, and its spellings without an apostrophe or with
+- A protected name is protected even with emphasis, a link, an invisible character or the ">" of a
+  quotation's next line inside it, as in "Scottish **Child Benefit**".
+  So are its plural, and its spellings without an apostrophe or with
   hyphens, whether those join all of its words or just the old name's. Capitals don't matter, with one
   exception: a plural that has a small letter for the capital of its last word may be a verb, as in
   "Child Benefit acts as…". That mention is `maybe_longer_name`, ahead of any other doubt. The same

@@ -68,7 +68,7 @@ fn end_despite_formatting(tokens: [Token], start: Size, phrase: [Text]) -> Size?
       matched += 1
     } else if matched == 0
         or tokens[start].in_link_target
-        or not (is_aside or token.is_formatting()) {
+        or not (is_aside or token.is_formatting() or continues_quotation(tokens, at)) {
       return none
     }
 
@@ -78,15 +78,22 @@ fn end_despite_formatting(tokens: [Token], start: Size, phrase: [Text]) -> Size?
   at
 }
 
+// Whether it's a ">" at the start of a block quotation's line, and no empty line comes before that.
+fn continues_quotation(tokens: [Token], at: Size) -> Bool {
+  tokens[at].key == ">" and tokens[at].gap.has('\n') != (tokens[at - 1].key == ">")
+}
+
 // The same, but a link mustn't begin or end inside it, since its words may then be about two
-// things. Nor is it ever found in a link's target, which is a web address.
+// things. It isn't followed past a ">" either. Nor is it ever found in a link's target, which is a
+// web address.
 pub fn end_despite_emphasis(tokens: [Token], start: Size, phrase: [Text]) -> Size? {
   claim if result is some(end) and not phrase.is_empty() { start < end <= tokens.size }
 
   end = try end_despite_formatting(tokens, start, phrase)
   if tokens[start].in_link_target { return none }
   has_link = tokens[start..end].any(token => token.is_formatting() and not token.is_emphasis())
-  if has_link and end - start > phrase.size { none } else { end }
+  is_split = has_link or any at in start + 1..end { continues_quotation(tokens, at) }
+  if is_split and end - start > phrase.size { none } else { end }
 }
 
 pub fn contains(whole: [Text], part: [Text]) -> Bool {
@@ -118,7 +125,7 @@ pub fn inside(tokens: [Token], names: [Phrase], plurals: [Phrase] = []) -> List<
     if not first_keys.has(token.key) { continue }
     if not has_single_word
         and tokens.get(start + 1) is some(next)
-        and not (next.is_formatting() or second_keys.has(next.key)) {
+        and not (next.is_formatting() or next.key == ">" or second_keys.has(next.key)) {
       continue
     }
 
