@@ -2038,6 +2038,52 @@ test "the old name's possessive finds a page whose possessive was repaired" with
   })
 }
 
+fn abbreviating(proposal: Str, full: Str, short: Str) -> Text {
+  proposal.replace(json.quote(full), "{json.quote(full)},\"abbreviation\":{json.quote(short)}")
+}
+
+fn income_proposal(old_short: Str, new_short: Str) -> Text {
+  names = abbreviating(proposal("Income Support", "Universal Credit"), "Income Support", old_short)
+  abbreviating(names, "Universal Credit", new_short)
+}
+
+fn has_notice(query: Str) -> Bool {
+  anonymous().get("/search?q={query.percent_encode()}").int_at("renamed.size") > 0
+}
+
+test "an abbreviation that spells a word doesn't bury the renamed page" with scenarios {
+  with_team(team => {
+    team.add("claim", "# Claiming\n\nApply for Income Support online.")
+    for number in 1..=60 {
+      team.add("form-{number}", "# What is form {number}?\n\nA form.")
+    }
+
+    expect team.pat.put("{team.propose(income_proposal("IS", "UC"))}/schedule", at_once).status()
+      == 200
+    for query in ["Income Support", "income support", "IS"] {
+      expect found_slugs(query) == ["claim"] and has_notice(query)
+    }
+
+    for query in ["Universal Credit", "uc online", "is online"] {
+      expect found_slugs(query) == ["claim"] and not has_notice(query)
+    }
+
+    expect found_slugs("what is form 7") == ["form-7"] and not has_notice("what is form 7")
+    expect found_slugs("when is my bin collected") == []
+    expect not has_notice("when is my bin collected")
+    expect anonymous().get("/search?q=is").int_at("total") == 61 and has_notice("is")
+  })
+}
+
+test "a new abbreviation that spells a word doesn't find pages with that word" with scenarios {
+  with_team(team => {
+    team.add("note", "Get a fit note.")
+    rename = team.propose(benefit_proposal.replace("EYS", "FIT"))
+    expect team.pat.put("{rename}/schedule", at_once).status() == 200
+    expect found_slugs("Child Benefit") == []
+  })
+}
+
 test "a program's first name finds its third" with scenarios {
   with_team(team => {
     team.add("rates", "Get Red Pay.")
