@@ -2084,6 +2084,87 @@ test "a new abbreviation that spells a word doesn't find pages with that word" w
   })
 }
 
+// The ways that a page or a query may write an abbreviation.
+table Casing | has_capitals: Bool | is_same_word: Bool {
+  official   | true               | true
+  upper      | true               | true
+  lower      | false              | true
+  first_only | false              | true
+  plural     | true               | false
+  in_a_word  | false              | false
+  scattered  | false              | false
+}
+
+fn Casing.of(self, short: Str) -> Text {
+  match self {
+    :official => short
+    :upper => short.upper_ascii()
+    :lower => short.lower_ascii()
+    :first_only => "{short[..1]}{short[1..].lower_ascii()}"
+    :plural => "{short}s"
+    :in_a_word => "TH{short} {short}é 1{short}"
+    :scattered => "{short[..1]} and {short[1..]}"
+  }
+}
+
+// Each page writes one of the abbreviations in one way, as a quotation so that it isn't renamed.
+test "a search lists just the pages that have a name, or an abbreviation with its capitals"
+    with scenarios {
+  shorts = each(["IS", "FIT"], ["DfE", "E-Aid"])
+  place = each("# Help\n\nAsk about @.", "# Ask about @", "[include @]")
+  pages = shorts.flat_map(short => Casing.all.map(casing => (short, casing)))
+  with_team(team => {
+    for at, (short, casing) in pages {
+      written = "[quote]{casing.of(short)}[/quote]"
+      is_shared = place.contains("include")
+      if is_shared {
+        team.add("s{at}", "Ask about {written}.", kind: "shared_text")
+      }
+
+      team.add("p{at}", place.replace("@", if is_shared { "s{at}" } else { written }))
+    }
+
+    team.add("renamed", "Ask about Income Support.")
+    rename = team.propose(income_proposal(shorts[0], shorts[1]))
+    expect team.pat.put("{rename}/schedule", at_once).status() == 200
+
+    var programs: List<Text> = ["renamed"]
+    for at, (_, casing) in pages {
+      if casing.has_capitals { programs.push("p{at}") }
+    }
+
+    for query in ["Income Support", "universal credit"] {
+      expect found_slugs(query).sorted() == programs.sorted()
+    }
+
+    for (short, typed) in pages.filter(it => it.1.is_same_word or it.1 is :plural) {
+      query = typed.of(short)
+      var expected = copy programs
+      for at, (other, casing) in pages {
+        // The plain words of a query needn't stand together.
+        has_words = casing.is_same_word or (casing is :scattered and short.has('-'))
+        if other == short and has_words and not typed.has_capitals { expected.push_unique("p{at}") }
+      }
+
+      for it in [copy query, "ask {query}"] {
+        expect (it, found_slugs(it).sorted()) == (it, expected.sorted())
+        expect (it, has_notice(it))
+          == (it, short == shorts[0] and (typed.has_capitals or it == query))
+      }
+    }
+  })
+}
+
+test "a title comes first only if it has the abbreviation with its capitals" with scenarios {
+  with_team(team => {
+    team.add("a", "# What it is\n\nAsk about Income Support.")
+    team.add("b", "# About UC")
+    expect team.pat.put("{team.propose(income_proposal("IS", "UC"))}/schedule", at_once).status()
+      == 200
+    expect found_slugs("Income Support") == ["b", "a"]
+  })
+}
+
 test "a program's first name finds its third" with scenarios {
   with_team(team => {
     team.add("rates", "Get Red Pay.")
