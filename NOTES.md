@@ -143,6 +143,10 @@ None.
   The search follows a later rename whose full old name is the new name or a part of it. If they
   overlap in another way, the first name finds a page that both changed only until its next draft is
   published.
+- A page matches a name by its abbreviation, old or new, only where it has that abbreviation's words in a
+  row, with their capitals or all in capitals. In a query, an abbreviation without its capitals finds the
+  program's pages and also those with that plain word. It brings the notice of a rename only when it's the
+  whole query.
 - Only a document's current text and draft can be read. There's no history of revisions.
 - An admin can't change their own role. Members aren't deleted, but can be made visitors.
 - The limits are 2,000 documents of 50,000 bytes, before and after renaming; 10 includes on a page,

@@ -1,6 +1,7 @@
 // A text that the public may read, with what lists and searches need to know about it.
+import unicode
 import server/store
-import ./markup { Token }
+import ./markup { is_word_char, Token }
 
 // `title` is the first heading, if there is one.
 pub type Edition {
@@ -50,10 +51,56 @@ fn WordSet.new(tokens: [Token]) -> WordSet {
 
 pub fn WordSet.has(self, word: Str) -> Bool { @spaced.contains(" {word} ") }
 
-// The words of a name or a query, in the form that a WordSet has them. A query has no marks.
-pub fn words_of(text: Str) -> List<Text> {
+// The words of a name or a query, in the form that a WordSet has them.
+pub fn words_of(text: Str) -> List<Text> { each_word(text, token => token.key) }
+
+// The same words, as they're written.
+pub fn written_words(text: Str) -> List<Text> { each_word(text, token => token.text) }
+
+// A query has no marks.
+fn each_word(text: Str, form: fn(Token) -> Text) -> List<Text> {
   unmarked = text.replace("[", " ")
-  markup.reparse(unmarked).tokens.filter(token => token.is_word).map(token => token.key)
+  markup.reparse(unmarked).tokens.filter(token => token.is_word).map(form)
+}
+
+// One way of writing an abbreviation, which counts only with just these capitals.
+pub data Abbreviation { words: List<Text>, written: List<Text> }
+
+pub fn Abbreviation.new(text: Str) -> Abbreviation {
+  Abbreviation { words: words_of(text), written: written_words(text) }
+}
+
+// A WordSet has no capitals, so it only says which texts are worth reading.
+pub fn Abbreviation.is_in(self, text: Str, words: WordSet) -> Bool {
+  if not @words.all(word => words.has(word)) { return false }
+  var start = 0
+  while text[start..].find_bytes(@written[0]) is some(offset) {
+    start += offset
+    if not ends_with_word(text[..start]) and starts_with_words(text[start..], @written) {
+      return true
+    }
+
+    start += @written[0].size
+  }
+
+  false
+}
+
+fn ends_with_word(text: Str) -> Bool {
+  var is_word = false
+  for char in text.last_bytes(4).chars { is_word = is_word_char(char) }
+  is_word
+}
+
+fn starts_with_words(text: Str, words: [Text]) -> Bool {
+  var rest = text
+  for word in words {
+    rest = unicode.split_prefix_where(rest, char => not is_word_char(char)).1
+    rest = rest.strip_prefix(word) else return false
+    if rest.decode_char(0) is some((next, _)) and is_word_char(next) { return false }
+  }
+
+  true
 }
 
 expect Edition("Note\n\n# Our rates\nText\n\n## More").title == "Our rates"

@@ -2142,7 +2142,7 @@ test "a search lists just the pages that have a name, or an abbreviation with it
       var expected = copy programs
       for at, (other, casing) in pages {
         // The plain words of a query needn't stand together.
-        has_words = casing.is_same_word or (casing is :scattered and short.has('-'))
+        has_words = casing.is_same_word or (casing is :scattered | :in_a_word and short.has('-'))
         if other == short and has_words and not typed.has_capitals { expected.push_unique("p{at}") }
       }
 

@@ -517,7 +517,7 @@ fn word_size(text: Str) -> Int {
   unicode.split_prefix_where(text, char => is_word_char(char) or is_invisible(char)).0.size
 }
 
-fn is_word_char(char: Char) -> Bool {
+pub fn is_word_char(char: Char) -> Bool {
   if Int(char) < 128 { return char is 'a'..='z' | 'A'..='Z' | '0'..='9' }
   unicode.is_letter(char)
     or unicode.is_digit(char)

@@ -1,6 +1,5 @@
 // Proves that neither a page nor a search depends on a draft, a decision, or a rename that hasn't
 // started. Nothing calls this code. Add a lemma here for each new public route.
-import ./editions
 import ./pages
 import ./search
 import ./site { Scheduled }
@@ -61,7 +60,7 @@ pub proof fn searches_keep_secrets(one: State, other: State, clock: Moment, quer
 
   same_calendar(one, other, clock)
   started = site.calendar(one, clock).started
-  wanted = search.wanted_by(editions.words_of(query), started)
+  wanted = search.wanted_by(query, started)
   prove every slug: Text {
     identical(site.latest(one, started, slug), site.latest(other, started, slug))
   } by {

@@ -1,7 +1,8 @@
 // Finds the pages that have all of a query's words. A program's names all stand for each other, so
 // the old one finds the renamed pages, even after the transition.
 import json { Json }
-import ./editions { Edition, words_of }
+import unicode
+import ./editions { Abbreviation, Edition, WordSet, words_of, written_words }
 import ./mentions { forms_of }
 import ./names { Name, Names }
 import ./site { Scheduled }
@@ -16,22 +17,33 @@ pub data Found { hits: List<Hit>, notices: List<Notice> }
 
 pub type Words = List<Text>
 
-// A page has a term if it has all the words of one of its alternatives, or if one of these renames
-// rewrote it. The words alone can miss such a page, since a later rename's old name may overlap the
-// new name, or its owner may have kept a part.
-pub data Term { alternatives: List<Words>, rename_ids: List<Text> }
+// A page has a term if it has all the words of one of its alternatives or one of its abbreviations,
+// or if one of these renames rewrote it. The words alone can miss such a page, since a later
+// rename's old name may overlap the new name, or its owner may have kept a part.
+pub data Term {
+  alternatives: List<Words>,
+  abbreviations: List<Abbreviation>,
+  rename_ids: List<Text>,
+}
 
-// What a query asks for. `words` and `rename_ids` are those of all its terms.
-pub data Wanted { terms: List<Term>, notices: List<Notice>, words: Words, rename_ids: List<Text> }
+// What a query asks for. The last three are those of all its terms.
+pub data Wanted {
+  terms: List<Term>,
+  notices: List<Notice>,
+  words: Words,
+  abbreviations: List<Abbreviation>,
+  rename_ids: List<Text>,
+}
 
 pub fn search(state: State, query: Str, now: Moment) -> Found {
   started = site.calendar(state, now).started
-  wanted = wanted_by(words_of(query), started)
+  wanted = wanted_by(query, started)
   Found { hits: hits_among(scans(state, started, wanted), wanted.terms), notices: wanted.notices }
 }
 
-// Which of the wanted words one text has.
-pub data Contents { title: Text?, includes: List<Text>, in_title: Words, in_text: Words }
+// Which of the wanted words and abbreviations a title or a text has.
+pub data Present { words: Words, abbreviations: List<Abbreviation> }
+pub data Contents { title: Text?, includes: List<Text>, in_title: Present, in_text: Present }
 
 // `rewritten_by` is those of the wanted renames that rewrote a document or its shared text.
 pub data Scan { slug: Text, is_page: Bool, contents: Contents, rewritten_by: List<Text> }
@@ -55,7 +67,7 @@ pub fn scans(state: State, started: [Scheduled], wanted: Wanted) -> List<Scan> {
 pub fn scan(state: State, started: [Scheduled], slug: Str, wanted: Wanted) -> Scan {
   claim result.slug == slug and result.is_page == state.is_public_page(slug)
   claim site.latest(state, started, slug) is some(found)
-    and result.contents == contents_of(found, wanted.words)
+    and result.contents == contents_of(found, wanted)
   claim result.rewritten_by
     == wanted.rename_ids.filter(id => site.has_rewritten(state, started, id, slug))
 
@@ -67,29 +79,36 @@ pub fn scan(state: State, started: [Scheduled], slug: Str, wanted: Wanted) -> Sc
   Scan {
     slug,
     is_page: state.is_public_page(slug),
-    contents: contents_of(edition, wanted.words),
+    contents: contents_of(edition, wanted),
     rewritten_by: wanted.rename_ids.filter(
       id => site.was_rewritten(state, id, slug, edition.includes)
     ),
   }
 }
 
-pub fn contents_of(edition: Edition, wanted: [Text]) -> Contents {
-  claim every word in wanted {
-    if edition.words.has(word) { result.in_text.has(word) }
+pub fn contents_of(edition: Edition, wanted: Wanted) -> Contents {
+  claim every word in wanted.words {
+    if edition.words.has(word) { result.in_text.words.has(word) }
   }
 
   Contents {
     title: edition.title,
     includes: edition.includes,
-    in_title: wanted.filter(word => edition.title_words.has(word)),
-    in_text: wanted.filter(word => edition.words.has(word)),
+    in_title: wanted.present_in(edition.title else "", edition.title_words),
+    in_text: wanted.present_in(edition.text, edition.words),
+  }
+}
+
+fn Wanted.present_in(self, text: Str, words: WordSet) -> Present {
+  Present {
+    words: @words.filter(word => words.has(word)),
+    abbreviations: @abbreviations.filter(it => it.is_in(text, words)),
   }
 }
 
 spec fn satisfies(found: Scan, term: Term) -> Bool {
   (any id in term.rename_ids { found.rewritten_by.has(id) }) or any words in term.alternatives {
-    every word in words { found.contents.in_text.has(word) }
+    every word in words { found.contents.in_text.words.has(word) }
   }
 }
 
@@ -101,7 +120,7 @@ fn hits_among(documents: [Scan], terms: [Term]) -> List<Hit> {
     }
   }
 
-  words_in = Map.of(documents, document => (document.slug, document.contents.in_text))
+  present_in = Map.of(documents, document => (document.slug, document.contents.in_text))
   var by_title = List<Hit>(), by_text = List<Hit>()
   for at, page in documents {
     invariant every done in 0..at {
@@ -112,9 +131,14 @@ fn hits_among(documents: [Scan], terms: [Term]) -> List<Hit> {
     }
 
     if not page.is_page { continue }
-    present = page.contents.in_text + page.contents.includes.flat_map(
-      included => words_in.get(included) else panic("included text is published")
+    shared = page.contents.includes.map(
+      included => present_in.get(included) else panic("included text is published")
     )
+    present = Present {
+      words: page.contents.in_text.words + shared.flat_map(it => it.words),
+      abbreviations: page.contents.in_text.abbreviations + shared.flat_map(it => it.abbreviations),
+    }
+
     if terms.all(term => term.is_among(page.contents.in_title)) {
       by_title.push(Hit { slug: page.slug, title: page.contents.title })
     } else if terms.all(term => term.is_among(present) or term.is_named_by(page.rewritten_by)) {
@@ -125,8 +149,9 @@ fn hits_among(documents: [Scan], terms: [Term]) -> List<Hit> {
   by_title + by_text
 }
 
-fn Term.is_among(self, present: [Text]) -> Bool {
-  @alternatives.any(words => words.all(word => present.has(word)))
+fn Term.is_among(self, present: Present) -> Bool {
+  @alternatives.any(words => words.all(word => present.words.has(word)))
+    or @abbreviations.any(it => present.abbreviations.has(it))
 }
 
 fn Term.is_named_by(self, rename_ids: [Text]) -> Bool { @rename_ids.any(id => rename_ids.has(id)) }
@@ -141,9 +166,36 @@ fn spellings(name: Name) -> List<Words> {
   forms.map(form => words_of(form.written))
 }
 
+fn full_spellings(name: Name) -> List<Words> {
+  claim result.has(words_of(name.full))
+
+  forms_of(name.full, is_abbreviation: false).map(form => words_of(form.written))
+}
+
+// As in a mention, one like "DfE" may also be all in capitals.
+fn abbreviations_of(name: Name) -> List<Abbreviation> {
+  short = name.abbreviation else return []
+  var found = List<Abbreviation>()
+  for form in forms_of(short, is_abbreviation: true) {
+    found.push_unique(Abbreviation(form.written))
+    if form.variation is not :plural {
+      found.push_unique(Abbreviation(unicode.upper(form.written)))
+    }
+  }
+
+  found
+}
+
 // A rename that has started, with the spellings of its two names. Each list starts with the full
-// name.
-data Link { id: Text, old_spellings: List<Words>, new_spellings: List<Words>, notice: Notice }
+// name. A query is matched with those, and a page with `full_names` and `abbreviations`.
+data Link {
+  id: Text,
+  old_spellings: List<Words>,
+  new_spellings: List<Words>,
+  full_names: List<Words>,
+  abbreviations: List<Abbreviation>,
+  notice: Notice,
+}
 
 fn link_of(entry: Scheduled) -> Link {
   Names { old_name, new_name, .. } = entry.rename.names
@@ -151,6 +203,8 @@ fn link_of(entry: Scheduled) -> Link {
     id: entry.id,
     old_spellings: spellings(old_name),
     new_spellings: spellings(new_name),
+    full_names: full_spellings(old_name) + full_spellings(new_name),
+    abbreviations: abbreviations_of(old_name) + abbreviations_of(new_name),
     notice: Notice { old_name: old_name.full, new_name: new_name.full },
   }
 }
@@ -170,7 +224,8 @@ fn Link.applied_to(self, name: [Text]) -> Words? {
 
 spec fn follows(term: Term, link: Link) -> Bool {
   term.rename_ids.has(link.id)
-    and every words in link.new_spellings { term.alternatives.has(words) }
+    and (every words in link.full_names { term.alternatives.has(words) })
+    and every it in link.abbreviations { term.abbreviations.has(it) }
 }
 
 spec fn follows_only(term: Term, links: [Link]) -> Bool {
@@ -179,13 +234,13 @@ spec fn follows_only(term: Term, links: [Link]) -> Bool {
   }
 }
 
-pub fn wanted_by(query: [Text], started: [Scheduled]) -> Wanted {
+pub fn wanted_by(query: Str, started: [Scheduled]) -> Wanted {
   claim every id in result.rename_ids {
     any entry in started { entry.id == id }
   }
 
   claim every entry in started {
-    if link_of(entry).old_spellings.has(query) {
+    if link_of(entry).old_spellings.has(words_of(query)) {
       every term in result.terms { follows(term, link_of(entry)) }
     }
   }
@@ -198,8 +253,15 @@ pub fn wanted_by(query: [Text], started: [Scheduled]) -> Wanted {
   }
 
   var notices = List<Notice>()
-  terms = terms_of(query, started.map(link_of), edit notices)
-  Wanted { words: all_words(terms), rename_ids: all_rename_ids(terms), terms, notices }
+  terms = terms_of(words_of(query), written_words(query), started.map(link_of), edit notices)
+  abbreviations = Set.of(terms.flat_map(term => term.abbreviations)).keys()
+  Wanted {
+    words: all_words(terms),
+    abbreviations,
+    rename_ids: all_rename_ids(terms),
+    terms,
+    notices,
+  }
 }
 
 fn all_words(terms: [Term]) -> Words {
@@ -234,7 +296,13 @@ fn all_rename_ids(terms: [Term]) -> List<Text> {
   Set.of(terms.flat_map(term => term.rename_ids)).keys()
 }
 
-fn terms_of(query: [Text], links: [Link], edit notices: List<Notice>) -> List<Term> {
+// `written` has the same words as `query`, with their capitals.
+fn terms_of(
+  query: [Text],
+  written: [Text],
+  links: [Link],
+  edit notices: List<Notice>,
+) -> List<Term> {
   claim every term in result { follows_only(term, links) }
   claim every link in links {
     if link.old_spellings.has(query) {
@@ -264,41 +332,59 @@ fn terms_of(query: [Text], links: [Link], edit notices: List<Notice>) -> List<Te
     }
 
     typed = query[at..at + (matching.map(name => name.size).max() else 1)]
-    terms.push(term_for(typed, links, edit notices))
+    as_written = written[at..at + typed.size]
+    is_abbreviation = links.any(link => link.abbreviations.any(it => it.written == as_written))
+    (term, renames) = term_for(typed, is_abbreviation, links)
+    terms.push(term)
+
+    // Without its capitals, an abbreviation among other words may be just a word.
+    if is_abbreviation
+        or typed.size == query.size
+        or links.any(link => link.full_names.has(typed)) {
+      for notice in renames { notices.push_unique(notice) }
+    }
+
     at += typed.size
   }
 
   terms
 }
 
-// Follows a name through the renames in order, so the first of three names finds the third.
-fn term_for(typed: [Text], links: [Link], edit notices: List<Notice>) -> Term {
-  claim follows_only(result, links)
+// Follows a name through the renames in order, so the first of three names finds the third, and
+// has a notice for each. The typed words count for themselves too, unless they're an abbreviation
+// with its capitals.
+fn term_for(typed: [Text], is_abbreviation: Bool, links: [Link]) -> (Term, List<Notice>) {
+  claim follows_only(result.0, links)
   claim every link in links {
-    if link.old_spellings.has(typed) { follows(result, link) }
+    if link.old_spellings.has(typed) { follows(result.0, link) }
   }
 
-  var alternatives: List<Words> = [copy typed], later_names: List<Words> = [copy typed]
-  var rename_ids = List<Text>(), latest: Words = copy typed
+  var term = Term { alternatives: [], abbreviations: [], rename_ids: [] }, notices = List<Notice>()
+  if not is_abbreviation { term.alternatives.push(copy typed) }
+  var linked: List<Words> = [copy typed], later_names: List<Words> = [copy typed]
+  var latest: Words = copy typed
   for link in links {
     if link.old_spellings.any(words => later_names.has(words)) {
-      notices.push_unique(link.notice)
+      notices.push(link.notice)
       later_names.extend(link.new_spellings)
       latest = link.new_spellings[0]
     } else if link.applied_to(latest) is some(renamed) {
       later_names.push(renamed)
-      alternatives.push_unique(renamed)
+      linked.push_unique(renamed)
+      term.alternatives.push_unique(renamed)
       latest = renamed
     }
 
     all = link.old_spellings + link.new_spellings
-    if all.any(words => alternatives.has(words)) {
-      for words in all { alternatives.push_unique(words) }
-      rename_ids.push(link.id)
+    if all.any(words => linked.has(words)) {
+      for words in all { linked.push_unique(words) }
+      for words in link.full_names { term.alternatives.push_unique(words) }
+      for it in link.abbreviations { term.abbreviations.push_unique(it) }
+      term.rename_ids.push(link.id)
     }
   }
 
-  Term { alternatives, rename_ids }
+  (term, notices)
 }
 
 // Whether this text has every word of this name.
@@ -332,11 +418,11 @@ pub proof fn old_name_finds_renamed_pages(
     any hit in found.hits { hit.slug == slug }
   }
 
-  wanted = wanted_by(words_of(query), started)
+  wanted = wanted_by(query, started)
   page = scan(state, started, slug, wanted)
   prove link_of(entry).old_spellings.has(words_of(query))
   prove site.latest(state, started, slug) is some(edition) and every word in wanted.words {
-    if edition.words.has(word) { page.contents.in_text.has(word) }
+    if edition.words.has(word) { page.contents.in_text.words.has(word) }
   }
 
   prove if site.has_rewritten(state, started, entry.id, slug) and wanted.rename_ids.has(entry.id) {
@@ -344,11 +430,11 @@ pub proof fn old_name_finds_renamed_pages(
   }
 
   spec new_words = words_of(names.new_name.full)
-  prove link_of(entry).new_spellings.has(new_words) and link_of(entry).id == entry.id
+  prove link_of(entry).full_names.has(new_words) and link_of(entry).id == entry.id
   prove every term in wanted.terms { satisfies(page, term) } by {
     prove term.rename_ids.has(entry.id) and term.alternatives.has(new_words)
     prove wanted.rename_ids.has(entry.id) and every word in new_words { wanted.words.has(word) }
     prove page.rewritten_by.has(entry.id)
-      or every word in new_words { page.contents.in_text.has(word) }
+      or every word in new_words { page.contents.in_text.words.has(word) }
   }
 }
