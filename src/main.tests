@@ -661,6 +661,39 @@ test "a link's target is neither settled nor changed" with scenarios {
   })
 }
 
+test "an address is neither settled nor changed, and passes the check of a later draft"
+    with scenarios {
+  addresses = [
+    "Apply at gov.uk/child-benefit today.",
+    "WWW.GOV.UK/CHILD-BENEFIT",
+    "https://example.org/café/child-benefit",
+    "See https://example.org/wiki/Tax_(UK)?CB now.",
+    "See /child-benefit/rates now.",
+    "[1]: /child-benefit",
+    "Open child-benefit.pdf now.",
+    "Write to child-benefit@example.org now.",
+    "Write to help@CB.org today.",
+  ]
+
+  with_team(team => {
+    for at, text in addresses { team.add("p{at}", "Claim Child Benefit.\n\n{text}") }
+    team.add("both", "Claim Child Benefit at gov.uk/child-benefit today.")
+    rename = team.propose()
+    expect team.classes(rename, "both") == ["current"]
+    for at, text in addresses {
+      expect (text, team.classes(rename, "p{at}")) == (text, ["current"])
+    }
+
+    expect settle_class(team.olga, rename, "replace", "joined").body == settled(0, [])
+    expect team.pat.put("{rename}/schedule", at_once).status() == 200
+    expect public_text("both") == "Claim {support_explained} at gov.uk/child-benefit today."
+    for at, text in addresses {
+      expect public_text("p{at}") == "Claim {support_explained}.\n\n{text}"
+      expect team.rewrite("p{at}", "Hello.\n\n{text}").status() == 204
+    }
+  })
+}
+
 test "a verb that's spelled like a protected name's plural doesn't hide a mention" with scenarios {
   with_team(team => {
     team.add("verb", "Child Benefit acts as a top-up.")

@@ -86,6 +86,15 @@ test "each kind of doubt is recognized" {
     == [:other_spelling]
 }
 
+test "what only looks like an address keeps its mentions" {
+  expect classes(each("Claim Child Benefit/Tax Credits.", "Claim Child Benefit.It is quick."))
+    == [:joined]
+  expect classes("Claim Child Benefit, or CB/ESA.") == [:current, :joined]
+  expect classes("Make a child-benefit claim.") == [:other_spelling]
+  expect classes("Claim Child Benefit. Read about [CB](https://example.org/cb).")
+    == [:current, :current]
+}
+
 test "a block quotation may start straight after the line that introduces it" {
   expect classes("She wrote:\n> My Child Benefit is late.") == [:in_quotation_marks]
 }
