@@ -83,6 +83,13 @@ test "a link's target isn't a use of the new name" {
   expect shown(page, changed_page: false) == page
 }
 
+test "nor is any other address, unless the name is one" {
+  page = each("See gov.uk/EYS now.", "Open EYS.pdf", "Write to EYS@example.org")
+  expect shown(page, changed_page: false) == page
+  expect shown("Use GOV.UK Login.", plain_names("Verify", "GOV.UK Login"), changed_page: false)
+    == "Use GOV.UK Login (formerly called Verify)."
+}
+
 test "names keep their the" {
   names = Names {
     old_name: Name { full: "Child Grant", takes_the: true },

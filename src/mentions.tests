@@ -95,6 +95,26 @@ test "what only looks like an address keeps its mentions" {
     == [:current, :current]
 }
 
+test "a slash or a stop beside a name doesn't make an address of it" {
+  text = each(
+    "**Child Benefit**/ESA",
+    "ESA/Child Benefit",
+    "(ESA)/Child Benefit",
+    "[ESA](/esa)/[Child Benefit](/cb)",
+    "ESA / Child Benefit",
+    "Child Benefit...and more",
+    "Child Benefit.I think",
+    "Child Benefit @ £25",
+    "Child Benefit:https://example.org",
+    "[Child Benefit](gov.uk/cb)",
+    "[gov.uk](/a)/Child Benefit",
+    "see gov.uk. Child Benefit",
+    `\*Child Benefit\*`,
+  )
+
+  expect classes(text).size == 1
+}
+
 test "a block quotation may start straight after the line that introduces it" {
   expect classes("She wrote:\n> My Child Benefit is late.") == [:in_quotation_marks]
 }

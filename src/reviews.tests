@@ -234,6 +234,74 @@ test "no choice changes where a link leads, and its target changes nothing else"
   }
 }
 
+// An address has a sign that it is one, and between those two parts it has pieces of any kind.
+table Frame | opening: Str           | closing: Str {
+  secure    | "https://example.org/" | ""
+  shouted   | "HTTP://EXAMPLE/"      | ""
+  www       | "WWW.GOV.UK/"          | ""
+  bare      | "gov.uk/x"             | ""
+  query     | "gov.uk/?f[0]="        | ""
+  host      | ""                     | ".example.org"
+  absolute  | "/"                    | ""
+  relative  | "../"                  | ""
+  windows   | `C:\`                  | ""
+  file      | ""                     | ".pdf"
+  old_file  | ""                     | "(1).DOC"
+  mailbox   | ""                     | "@example.org"
+  domain    | "help@"                | ".Org"
+}
+
+table Segment | source: Str {
+  name        | "child-benefit"
+  capitals    | "Child-Benefit"
+  underscored | "Child_Benefit"
+  short       | "CB"
+  possessive  | "CBs'x"
+  article     | "a"
+  the         | "the"
+  accent      | "café"
+  bracketed   | "Tax_(UK)"
+  years       | "24–25"
+}
+
+table Joint | source: Str {
+  slash     | "/"
+  hyphen    | "-"
+  low_line  | "_"
+  query     | "?"
+  equals    | "="
+  hash      | "#"
+  ampersand | "&"
+  comma     | ","
+  colon     | ":"
+  plus      | "+"
+}
+
+test "no choice changes an address, and it has no mention" (
+  frame: Frame,
+  first: Segment,
+  rest: List<(Joint, Segment)>,
+  had_the: Bool,
+) {
+  var names = benefit_names()
+  (names.old_name.takes_the, names.new_name.takes_the) = (had_the, not had_the)
+  middle = rest.map(((joint, segment)) => joint.source + segment.source).join("")
+  address = "{frame.opening}{first.source}{middle}{frame.closing}"
+  for shape in ["@", "(@)", "<@>", "\"@\".", "**@**,", "- @", "|CB|@| CB", "CB—@", "[CB](/a) @"] {
+    text = "{shape} Child Benefit".replace("@", address)
+    expect (text, classes(text, names).size) == (text, shape.count("CB") + 1)
+    expect (text, rewrite_all(text, :replace, names).contains(address)) == (text, true)
+  }
+}
+
+test "a name that's spelled like an address is still renamed, but not inside a longer one" {
+  old_name = each("GOV.UK Verify", "Benefits.gov", "C.B.", "Ph.D. Aid")
+  names = plain_names(old_name, "Early Pay")
+  text = each("Use @ now", "(@)", "**@**'s form", "[@](/a)")
+  expect rewrite_all(text.replace("@", old_name), :replace, names) == text.replace("@", "Early Pay")
+  expect classes("See www.{old_name}/help", names) == []
+}
+
 test "an article that's added doesn't come between a link's address and its title" {
   var names = benefit_names()
   names.new_name.takes_the = true

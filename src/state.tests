@@ -462,3 +462,15 @@ test "a waiting text that replaced a mention after its keep had lapsed is droppe
   after = upgraded(state)
   expect site.edition(after, site.scheduled(after), "rates")?.text == abroad
 }
+
+test "a saved keep on an address never lapses, and a waiting text that changed one is made again" {
+  text = "Claim Child Benefit at gov.uk/child-benefit or CB.org"
+  var state = saved(text)
+  (kept, approved) = (former_id(text, 8), former_id(text, 12))
+  state.decisions.put(rates, Map.of_pairs([(copy kept, :keep), (approved, :replace)]))
+  state.keeps.put(rates, Keeps { public: Kept { counts: Map.of_pairs([(kept, 1)]) } })
+  renamed = text.replace("Child Benefit", "Early Years Support")
+  state.renamed.put(rates, Edition(renamed.replace("CB", "EYS")))
+  after = upgraded(state)
+  expect site.edition(after, site.scheduled(after), "rates")?.text == renamed
+}
