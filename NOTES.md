@@ -1,7 +1,9 @@
 # Notes
 
 ## Open questions about the spec
-None.
+- **Should a wording have to keep an address that isn't a link's target?** Rule 9 says that a rename never
+  changes an address, but a wording is its owner's own text, and rule 12 lists only links' targets. We left
+  that as it was, so a wording may drop or change "gov.uk/child-benefit".
 
 ## Rules that must always hold
 1. A quotation or a historical passage that I marked stays exactly as I wrote it.
@@ -19,7 +21,7 @@ None.
 7. Someone who searches for the old name still finds the renamed pages.
 8. When a rename changes a name's number, a mention outside the safe places that README.md lists
    changes only if its owner says so.
-9. A rename never changes where a link leads.
+9. A rename never changes an address, or where a link leads.
 10. A mention that I chose to keep is never replaced unless I choose that later.
 11. A wording only ever takes the place of the very paragraph that I wrote it for, so it never undoes
     anyone's later edit. A choice, too, reaches only the place that I gave it for.
@@ -42,8 +44,8 @@ None.
   owner settles it in time, and after the start its mentions count as kept.
 - A name isn't a mention if a link begins or ends inside it.
 - A name matches whole words, whatever its capitals, spacing, line wrapping or style of apostrophe.
-  An abbreviation needs its capitals. Nothing inside a web address is a mention, or a use of the
-  new name.
+  An abbreviation needs its capitals. Nothing inside a web address, a path, a file name or an email
+  address is a mention, or a use of the new name. README.md says how those are told.
 - A link's target is a web address. It runs to the bracket that closes it, but a space inside the
   address ends it sooner, unless that's between "<" and ">".
 - A link's title follows its address, between double or single quotation marks or round brackets, and

@@ -41,6 +41,17 @@ paragraph that's just `[include slug]` brings in shared text. Pages are sent wit
 front end to style and escape. Emphasis with `*` or `_`, and links like `[Rates](/rates "A title")`, are plain
 text that a rename looks past. A link's target is a web address, so nothing in it is a mention.
 
+Nor is anything in another **address**: a web address, a path, a file name or an email address. That's a run
+of characters with no space in it that has one of these signs:
+- It starts with a slash, or has one just after ":" or "=", as in `/rates` or `https://`.
+- It has "@" before a word, as in `help@CB.org`.
+- It has a stop before two small letters or two capitals, as in `gov.uk` or `RATES.PDF`.
+
+A run also ends at a link, a double quotation mark, `<`, `>`, `|` or `—`. The rule can go wrong both ways.
+`forms/child-benefit` has no sign, so it's a `joined` mention, and the words before a space in
+`Child Benefit form.pdf` are an ordinary one. A missing space can hide a name, as in "Child Benefit.it is" or
+"Child Benefit,gov.uk". A name that itself has a whole address, such as "GOV.UK Verify", is still renamed.
+
 A name that a link splits, as in "Child [Benefit](/b)", isn't found, since it can't be told from
 "[Your child](/a) [Benefit rates](/b)". So it's neither renamed nor held up in a later draft.
 

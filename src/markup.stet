@@ -8,10 +8,14 @@
 //
 //     [include some-shared-text]
 import unicode
+import ./addresses
 import ./passages { depth, has_no_marks, is_unmarked }
 import ./splices { Splice }
 
 pub type Zone = prose | quotation | history | include
+
+// Which part of an address a token is, as src/addresses.stet finds them.
+pub type AddressPart = outside | first | later
 
 // A word, a web address, a punctuation mark or an include.
 pub data Token {
@@ -26,6 +30,7 @@ pub data Token {
   in_link_target: Bool,  // It's a part of the "(/rates)" in "[Rates](/rates)".
   in_link_title: Bool,   // It's a part of the 'Our rates' in "[Rates](/rates 'Our rates')".
   starts_block: Bool,    // A block is a heading, a paragraph or an item of a list.
+  address_part: AddressPart = :outside,
 }
 
 pub fn Token.end(self) -> Int { @start + @text.size }
@@ -35,6 +40,8 @@ pub fn Token.is_emphasis(self) -> Bool { @key is "*" | "_" | "" }
 
 // Whether it only says how the words look or where they lead, so that a reader doesn't see it.
 pub fn Token.is_formatting(self) -> Bool { @is_emphasis() or @key is "[" | "]" or @in_link_target }
+
+pub fn Token.in_address(self) -> Bool { @in_link_target or @address_part is not :outside }
 
 pub spec fn is_marked(token: Token) -> Bool { token.zone is :quotation | :history }
 
@@ -101,7 +108,21 @@ pub fn parse(source: Str) -> Script {
   while reader.at < source.size { reader.step() }
 
   if reader.open.last() is some(mark) { fail Malformed { line: mark.line, fault: :unclosed } }
-  Script { source, tokens: take reader.tokens, tail: source[reader.gap_start..] }
+  Script { source, tokens: with_addresses(take reader.tokens), tail: source[reader.gap_start..] }
+}
+
+fn with_addresses(take tokens: List<Token>) -> List<Token> {
+  claim result.size == (old tokens).size and every at, token in result {
+    identical(token, Token { ..(old tokens)[at], address_part: token.address_part })
+  }
+
+  for Span { start, end } in addresses.spans(tokens) {
+    for at in start..end {
+      tokens[at].address_part = if at == start { :first } else { :later }
+    }
+  }
+
+  tokens
 }
 
 // Parses text that was checked before it was saved.
@@ -500,14 +521,15 @@ fn starts_mark(text: [u8], at: Int) -> Bool {
 
 const address_bytes = ascii_set_where(c => c is '!'..='~' and c is not '[' | ']' | ')' | '"' | '>')
 
-// A web address is one token, so a name inside it is never found.
+pub fn starts_web_address(text: Str) -> Bool {
+  text.starts_with("http://") or text.starts_with("https://") or text.starts_with("www.")
+}
+
+// A web address is one token, as far as its first unusual character.
 fn address_size(text: Str) -> Int? {
   claim if result is some(size) { has_no_bracket(text, 0, size) }
 
-  if not (text.starts_with("http://") or text.starts_with("https://") or text.starts_with("www.")) {
-    return none
-  }
-
+  if not starts_web_address(text) { return none }
   text[..text.skip(0, address_bytes)].trim_chars(ascii_set(".,;:!?")).size
 }
 

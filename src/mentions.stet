@@ -159,6 +159,11 @@ pub fn forms_of(name: Str, is_abbreviation: Bool) -> List<Form> {
 pub fn find(text: Readings, locked: [Bool], target: Target) -> List<Mention> {
   claim every mention in result { mention.start < mention.end <= locked.size }
   claim every mention in result { not text.tokens[mention.start].in_link_target }
+  claim every mention in result {
+    not phrases.cuts_address(text.tokens, mention.start)
+      and not phrases.cuts_address(text.tokens, mention.end)
+  }
+
   claim every later in 0..result.size {
     every at in 0..later { result[at].end <= result[later].start }
   }
@@ -282,7 +287,8 @@ pub fn follows_formerly(tokens: [Token], start: Int) -> Bool {
   }
 }
 
-// Whether it's part of a code, a path or an email address, such as "CB-2" or "help@CB.org".
+// Whether it's part of a code, or may be in an address that wasn't found, as in "CB-2" or
+// "help/CB".
 pub fn is_joined(tokens: [Token], start: Int, end: Int) -> Bool {
   if touching_before(tokens, start) is some(last) {
     if tokens[last].key is "/" | "@" | "." | "=" | "#" { return true }

@@ -72,8 +72,7 @@ test "each kind of doubt is recognized" {
   expect classes(
     each("Child Benefit began in 1977.", "We used to post Child Benefit, e.g. by giro")
   ) == [:maybe_history]
-  expect classes(each("form CB-2", "CB@example.org", "see /help/child-benefit", "a_CB", "CB_2"))
-    == [:joined]
+  expect classes(each("form CB-2", "@CB", "see help/child-benefit", "a_CB", "CB_2")) == [:joined]
   expect classes(
     each("the Child Benefit Office", "Welsh Child Benefit", "Child Benefit Claims Office")
   ) == [:maybe_longer_name]

@@ -84,17 +84,23 @@ fn continues_quotation(tokens: [Token], at: Size) -> Bool {
 }
 
 // The same, but a link mustn't begin or end inside it, since its words may then be about two
-// things. It isn't followed past a ">" either. Nor is it ever found in a link's target, which is a
-// web address.
+// things. It isn't followed past a ">" either. Nor is it ever found inside an address, though a
+// name such as "GOV.UK Verify" may have the whole of one.
 pub fn end_despite_emphasis(tokens: [Token], start: Size, phrase: [Text]) -> Size? {
   claim if result is some(end) and not phrase.is_empty() { start < end <= tokens.size }
 
   end = try end_despite_formatting(tokens, start, phrase)
-  if tokens[start].in_link_target { return none }
+  if tokens[start].in_link_target or cuts_address(tokens, start) or cuts_address(tokens, end) {
+    return none
+  }
+
   has_link = tokens[start..end].any(token => token.is_formatting() and not token.is_emphasis())
   is_split = has_link or any at in start + 1..end { continues_quotation(tokens, at) }
   if is_split and end - start > phrase.size { none } else { end }
 }
+
+// Whether an address has both this token and the one before it.
+pub fn cuts_address(tokens: [Token], at: Size) -> Bool { tokens.get(at)?.address_part == :later }
 
 pub fn contains(whole: [Text], part: [Text]) -> Bool {
   any at in 0..=whole.size - part.size { whole[at..at + part.size] == part }

@@ -127,6 +127,16 @@ spec fn is_harmless(finding: Finding, locked: [Bool]) -> Bool {
       or any it in finding.edits() { it.start <= start and end == it.end })
 }
 
+// Outside the mention itself, its edits change no part of an address.
+spec fn spares_addresses(finding: Finding, tokens: [Token]) -> Bool {
+  every it in finding.edits() {
+    every at in it.start..it.end {
+      finding.mention.start <= at < finding.mention.end
+        or (at < tokens.size and not tokens[at].in_address())
+    }
+  }
+}
+
 // Whether its edits leave alone the tokens from `start` up to `end`.
 spec fn avoids(finding: Finding, start: Int, end: Int) -> Bool {
   every it in finding.edits() { it.end <= start or end <= it.start }
@@ -173,6 +183,7 @@ pub type Review {
   claim @locked.size == @script.tokens.size
   claim every at, token in @script.tokens { token.zone is :prose or @locked[at] }
   claim every finding in @findings { is_harmless(finding, @locked) }
+  claim every finding in @findings { spares_addresses(finding, @script.tokens) }
   claim every finding in @findings { knows_its_wording(finding, @script.tokens, @rewordings) }
   claim every it in @rewordings { wordings.carries_passages(it, @script.source) }
   claim every at, finding in @findings {
@@ -232,7 +243,7 @@ pub fn review(text: Str, target: Target, choices: Choices, kept: Kept = Kept {})
   }
 
   has_lapsed = kept.lapses_in(ids) or fit.has_lapsed
-  var findings = List<Finding>(), taken = taken_by(found, locked)
+  var findings = List<Finding>(), taken = taken_by(found, locked, tokens)
   for index, each_found in found {
     invariant findings.size == index
     invariant every at in 0..index { findings[at].id == ids[at] }
@@ -312,14 +323,17 @@ pub fn layout(text: Str, target: Target) -> Layout {
   Layout(text, script, findings.map(it => it.mention), findings.map(it => it.id), target)
 }
 
-// Says for each token whether it's locked or in a mention, so that no repair around it may take it.
-fn taken_by(found: [Mention], locked: [Bool]) -> List<Bool> {
-  claim result.size == locked.size and every at, is_locked in locked { result[at] or not is_locked }
+// Says for each token whether it's locked, in an address or in a mention, so that no repair of the
+// words around a mention may change it.
+fn taken_by(found: [Mention], locked: [Bool], tokens: [Token]) -> List<Bool> {
+  claim result.size == locked.size
+    and every at, is_locked in locked { result[at] or not (is_locked or tokens[at].in_address()) }
+
   claim every mention in found {
     every at in mention.start..mention.end { at < result.size and result[at] }
   }
 
-  var taken = copy locked
+  var taken = List.filled_by(locked.size, at => locked[at] or tokens[at].in_address())
   for mention in found {
     for at in mention.start..mention.end { taken[at] = true }
   }
@@ -554,6 +568,16 @@ pub proof fn protected_names_stay(
       gap_start(found.script.tokens, start + name.size),
     )
   }
+}
+
+// `mentions.find` claims that no mention starts in a link's target, or cuts another address.
+pub proof fn addresses_stay(found: Review, start: Size, end: Size) {
+  require is_outside(found.rewordings, found.script.tokens, start, end)
+  require every at in start..end { found.script.tokens[at].in_address() }
+  require every it in found.findings { it.mention.end <= start or end <= it.mention.start }
+  claim leave_words(found.splices(), found.script, start, end)
+
+  words_stay(found, start, end)
 }
 
 pub proof fn unapproved_mentions_stay(found: Review, index: Size) {
