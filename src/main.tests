@@ -1632,6 +1632,24 @@ test "an owner settles one class of doubts on all of their own pages" with scena
   })
 }
 
+test "replacing a class passes over a mention that has a warning too, and keeping it doesn't"
+    with scenarios {
+  kept =
+    "From April 2027, Tax Credits are paid weekly.\n\nFrom April 2027, call the Tax Credits Office."
+  with_team(team => {
+    team.add("a", "{kept}\n\nFrom April 2027, you can apply for Tax Credits online.")
+    rename = team.propose_credit()
+    expect settle_class(team.olga, rename, "replace").body == settled(1, ["a"])
+    expect team.classes(rename, "a") == ["maybe_history", "maybe_history", "maybe_history"]
+    expect team.outcomes(rename, "a") == ["unsettled", "unsettled", "replaced"]
+    expect refusal(team.pat.put("{rename}/schedule", at_once)) == "409 unsettled"
+    expect settle_class(team.olga, rename, "keep").body == settled(2, ["a"])
+    expect team.pat.put("{rename}/schedule", at_once).status() == 200
+    expect public_text("a")
+      == "{kept}\n\nFrom April 2027, you can apply for {credit_explained} online."
+  })
+}
+
 test "a class is settled once in shared text, however often that's included" with scenarios {
   with_team(team => {
     team.add("rates", rose, kind: "shared_text")
