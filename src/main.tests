@@ -1650,6 +1650,81 @@ test "replacing a class passes over a mention that has a warning too, and keepin
   })
 }
 
+// Each of these gives a mention a class, by its sentence or by the way that its name is written.
+table Mask           | sentence: Str            | space: Str | ending: Str {
+  in_quotation_marks | "“@”"                    | " "        | ""
+  beside_new_name    | "@, now Extra Payments." | " "        | ""
+  maybe_history      | "@, as in 2019."         | " "        | ""
+  plural             | "@."                     | " "        | "s"
+  other_spelling     | "@."                     | " *"       | "*"
+}
+
+// This knows nothing of what the warnings are. It asks what each phrase gets when nothing masks it.
+test "replacing a class changes just the mentions that would otherwise have had no warning"
+    with scenarios {
+  mask = each(Mask.all)
+  choice = each("replace", "replace_name_only")
+  phrases = [
+    "Ask about # today",
+    "Ask about #-2",
+    "Ask about # Office",
+    "Ask about # for care",
+    "Ask about # acts",
+    "See Part A #",
+    "Now # is paid",
+  ]
+
+  with_team(team => {
+    team.rename("Carer Aid", "Family Pay for care")
+    for at, phrase in phrases {
+      masked = phrase.replace("#", "Family{mask.space}Pay{mask.ending}")
+      team.add("masked-{at}", mask.sentence.replace("@", masked))
+      _ = create(team.ed, "bare-{at}", phrase.replace("#", "Family Pay"), owner: "omar")
+      _ = publish(team.omar, "bare-{at}", 1)
+    }
+
+    rename = team.propose(protecting(proposal("Family Pay", "Extra Payments"), "Family Pay Act"))
+    bare = List.filled_by(phrases.size, at => team.classes(rename, "bare-{at}")[0])
+    expect Set.of(bare).size == 5
+    reply = settle_class(team.olga, rename, choice, mask.name)
+
+    var replaced = List<Text>()
+    for at, class in bare {
+      // The plural isn't a part of those longer names.
+      is_plain = class == "current" or (mask is :plural and at is 3 | 4)
+      is_settled = team.outcomes(rename, "masked-{at}") != ["unsettled"]
+      expect (phrases[at], is_settled) == (phrases[at], is_plain)
+      if is_plain { replaced.push("masked-{at}") }
+    }
+
+    expect reply.body == settled(replaced.size, replaced)
+    expect decide(team.olga, rename, "masked-2", team.mention_id(rename, "masked-2", 0), choice)
+        .status()
+      == 204
+  })
+}
+
+test "a warning's own class is replaced despite another, and a lone abbreviation's isn't"
+    with scenarios {
+  with_team(team => {
+    team.add("a", "Now Child Benefit Office is open.\n\nNow Child Benefit-2 is paid.")
+    team.add("b", "Now CB is paid.\n\nAsk about CB.")
+    rename = team.propose(benefit_proposal.replace("Support", "Payments"))
+    expect settle_class(team.olga, rename, "replace", "maybe_longer_name").body == settled(1, ["a"])
+    expect settle_class(team.olga, rename, "replace", "joined").body == settled(1, ["a"])
+    expect settle_class(team.olga, rename, "replace", "lone_abbreviation").body == settled(1, ["b"])
+    expect team.outcomes(rename, "b") == ["unsettled", "replaced"]
+  })
+}
+
+test "replacing a class passes over a mention whose choice would reach a twin's warning"
+    with scenarios {
+  with_team(team => {
+    team.add("a", "In 2019, Part [quote]A[/quote] Child Benefit\n\nIn 2019, Part A Child Benefit")
+    expect settle_class(team.olga, team.propose_support(), "replace").body == settled(0, [])
+  })
+}
+
 test "a class is settled once in shared text, however often that's included" with scenarios {
   with_team(team => {
     team.add("rates", rose, kind: "shared_text")
@@ -2313,7 +2388,16 @@ fn pick<T: Copy>(edit rng: random.Rng, choices: [T]) -> T { choices[rng.below(ch
 fn draw_action(edit rng: random.Rng) -> Action {
   (slug, change) = (pick(edit rng, Slug.all), pick(edit rng, Change.all))
   program = pick(edit rng, [change.before, change.before, change.after])
-  style = pick(edit rng, [Style.plain, :plain, :plain, :doubtful, :doubtful, :quoted, :explaining])
+  style = pick(edit rng, [
+    Style.plain,
+    :plain,
+    :plain,
+    :doubtful,
+    :doubtful,
+    :risky,
+    :quoted,
+    :explaining,
+  ])
   match rng.below(46) {
     0..=11 => :write(slug, program, style, keeps_text: rng.below(3) > 0)
     12..=14 => :publish(slug)

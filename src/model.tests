@@ -20,8 +20,9 @@ pub table Change | before: Program | after: Program {
 
 pub const transition_hours = 48
 
-// `doubtful` is a plural, and `explaining` is an author's own explanation.
-pub type Style = plain | doubtful | quoted | explaining | nameless
+// `doubtful` is a plural, `risky` is one that may be in a longer name too, and `explaining` is an
+// author's own explanation.
+pub type Style = plain | doubtful | risky | quoted | explaining | nameless
 
 // `week` makes each paragraph unique. `former` lists the names that renames have taken out of it.
 pub data Paragraph { program: Program, style: Style, week: Int, former: List<Program> = [] }
@@ -30,6 +31,7 @@ pub fn Paragraph.text(self) -> Text {
   match @style {
     :plain => "Get {@program.title} in week {@week}."
     :doubtful => "Get two {@program.title}s in week {@week}."
+    :risky => "Get two {@program.title}s Direct in week {@week}."
     :quoted => "[quote]Get {@program.title} in week {@week}.[/quote]"
     :explaining => "It was called {@program.title} in week {@week}."
     :nameless => "We pay in week {@week}."
@@ -259,7 +261,8 @@ pub fn Site.settle(edit self, change: Change, slug: Slug, replaces: Bool) {
 }
 
 // The owner makes one choice for a document's unsettled public mentions of this style, and changes
-// no earlier answer. Returns how many there were.
+// no earlier answer. A risky one is among the doubtful, but only to be kept. Returns how many there
+// were.
 pub fn Site.settle_style(
   edit self,
   change: Change,
@@ -276,7 +279,7 @@ pub fn Site.settle_style(
   open = public.filter(it => {
     is_overruling = (@wording(change, slug, it) is not none and texts_of(answered).has(it.text()))
       or (has_own_answer and not texts_of(draft else []).has(it.text()))
-    it.style == style
+    (it.style == style or (it.style is :risky and style is :doubtful and not replaces))
       and @wording(change, slug, it)?.is_public != true
       and not @is_settled(change, slug, it, @lapsed.has((change, slug)))
       and (replaces or not is_overruling)
@@ -387,7 +390,7 @@ pub fn Site.explains(self, page: Slug, change: Change) -> Bool {
 pub fn Site.must_find(self, page: Slug, program: Program) -> Bool {
   @paragraphs(page).any(
     it => it.former.has(program)
-      or (it.program == program and it.style is not :doubtful | :nameless)
+      or (it.program == program and it.style is not :doubtful | :risky | :nameless)
   ) or Change.all.any(change => change.before == program and @has_changed(change, page))
 }
 
