@@ -28,6 +28,7 @@
 12. No wording loses or alters a marked passage, a protected name or a link's target.
 13. Settling a whole class never changes a choice or a wording that I've already given.
 14. Settling a whole class saves all of its choices or none.
+15. Replacing a whole class never overrides a warning of damage, unless that class is itself one.
 
 ## Other rules
 - There are two stages: the transition, which has the new name and an explanation, and what follows

@@ -125,6 +125,10 @@ a rename that has started gets 409 `started`.
 It never changes a choice or withdraws a wording. These stay unsettled, and aren't counted:
 - A mention that only a draft has.
 - One in someone else's shared text, even on your page.
+- For `replace` and `replace_name_only`, one that would also have been `joined`, `maybe_longer_name`,
+  `unclear_article` or `unclear_number`, or whose identical paragraph would. Those four warn that a
+  replacement may damage the text. It keeps its class, and you can still settle it by its id. If the class
+  that you're settling is one of the four, nothing is passed over for this.
 - For `keep`, one whose keep would overrule an approval or a wording in your draft. That's when the draft
   has a wording for its paragraph, or lacks that paragraph and has an approval or a wording for one that
   isn't public. You can still keep it by its id.

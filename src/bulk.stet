@@ -152,6 +152,11 @@ fn is_open(finding: Finding) -> Bool {
   finding.mention.class.handling is :doubtful and finding.outcome() is :unsettled
 }
 
+// Identical paragraphs share an id, and any of them may have the warning.
+spec fn has_a_warning(findings: [Finding], id: Text) -> Bool {
+  any it in findings { it.id == id and is_open(it) and it.mention.has_warning }
+}
+
 // The choices that an answer adds for a public text. `reworded` are the paragraphs that have a
 // wording, there or in the draft.
 fn new_choices(
@@ -170,12 +175,19 @@ fn new_choices(
     }
   }
 
-  // Unless that's a keep, each such mention gets one.
+  // Unless that's a keep, each such mention gets one, if that overrides no warning.
   claim if answer.choice is not :keep and answer.class.handling is :doubtful {
     every it in findings {
       if it.mention.class == answer.class and it.choice is none and it.wording is none {
-        result.has(it.id)
+        result.has(it.id) or (not answer.class.is_warning() and has_a_warning(findings, it.id))
       }
+    }
+  }
+
+  // No mention with a warning is replaced, unless the owner's answer was about a warning.
+  claim every it in findings {
+    if result.has(it.id) and is_open(it) and it.mention.has_warning {
+      answer.choice is :keep or answer.class.is_warning()
     }
   }
 
@@ -186,14 +198,25 @@ fn new_choices(
     }
   }
 
-  contested = if answer.choice is :keep { listed.contested(earlier, reworded) } else { Set<Text>() }
+  passed_over = if answer.choice is :keep {
+    listed.contested(earlier, reworded)
+  } else if answer.class.is_warning() {
+    Set<Text>()
+  } else {
+    Set.of(findings.filter_map(it => if is_open(it) and it.mention.has_warning {
+      copy it.id
+    } else {
+      none
+    }))
+  }
+
   var new = Choices()
   for it in findings {
     invariant every id: Text {
-      if new.has(id) { not earlier.has(id) and not contested.has(id) }
+      if new.has(id) { not earlier.has(id) and not passed_over.has(id) }
     }
 
-    if is_open(it) and it.mention.class == answer.class and not contested.has(it.id) {
+    if is_open(it) and it.mention.class == answer.class and not passed_over.has(it.id) {
       new[it.id] = answer.choice
     }
   }

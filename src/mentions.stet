@@ -30,14 +30,26 @@ pub table Class      | handling: Handling {
   kept_before        | :doubtful  // A keep in its document has lapsed, and may have been its own.
 }
 
+// Whether it's a doubt that says a replacement may damage the text.
+pub fn Class.is_warning(self) -> Bool {
+  self is :joined | :maybe_longer_name | :unclear_article | :unclear_number
+}
+
 pub type Variation = exact | plural | misspelled
 
 // One way of writing the old name.
 pub data Form { written: Text, phrase: Phrase, is_abbreviation: Bool, variation: Variation }
   where not phrase.is_empty()
 
-// The tokens from `start` up to `end`.
-pub data Mention { start: Size, end: Size, form: Form, class: Class }
+// The tokens from `start` up to `end`. Its class is only its first doubt, so `has_warning` says
+// whether any of them is a warning.
+pub data Mention { start: Size, end: Size, form: Form, class: Class, has_warning: Bool }
+
+// Adds a warning, which becomes its class if it had no doubt.
+pub fn Mention.warn(edit self, class: Class) {
+  if @class is :current { @class = class }
+  @has_warning = true
+}
 
 // A rename's names, made ready for searching.
 pub data Target {
@@ -188,9 +200,13 @@ pub fn find(text: Readings, locked: [Bool], target: Target) -> List<Mention> {
 
     end = form.end_from(tokens, start) else panic("it was found here")
     own_clues = if tokens[start].in_link_title { title_clues } else { clues }
+    reading = text.of(start)
     class = fixed_class(tokens[start..end], locked[start..end])
-      else open_class(text.of(start), start, end, form, own_clues)
-    found.push(Mention { start, end, form, class })
+      else open_class(reading, start, end, form, own_clues)
+    has_warning = own_clues.in_plural[start..end].has(true)
+      or is_joined(reading.tokens, start, end)
+      or may_be_in_longer_name(reading.tokens, start, end)
+    found.push(Mention { start, end, form, class, has_warning })
     start = end
   }
 

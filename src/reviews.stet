@@ -222,6 +222,15 @@ pub fn review(text: Str, target: Target, choices: Choices, kept: Kept = Kept {})
     }
   }
 
+  // Whatever its class, such a mention has a warning, as does one whose number may not agree.
+  claim every it in result.findings {
+    if it.mention.class.handling is :doubtful and not it.mention.has_warning {
+      not phrases.is_inside(result.script.tokens, it.mention.start, target.earlier)
+        and (not target.names.changes_number()
+          or is_in_safe_place(result.script.tokens, it.mention.start, it.mention.end))
+    }
+  }
+
   claim phrases.covers(result.locked, result.script.tokens, target.protected)
   claim if target.names.changes_number() {
     every finding in result.findings {
@@ -243,6 +252,7 @@ pub fn review(text: Str, target: Target, choices: Choices, kept: Kept = Kept {})
   }
 
   has_lapsed = kept.lapses_in(ids) or fit.has_lapsed
+  changes_number = target.names.changes_number()
   var findings = List<Finding>(), taken = taken_by(found, locked, tokens)
   for index, each_found in found {
     invariant findings.size == index
@@ -260,17 +270,12 @@ pub fn review(text: Str, target: Target, choices: Choices, kept: Kept = Kept {})
         for at in it.start..it.end { taken[at] = true }
       }
 
-      if mention.class is :current and not proposed.is_sure { mention.class = :unclear_article }
-      if mention.class is :current
-          and target.names.changes_number()
-          and not grammar.suits_either_number(tokens, mention) {
-        mention.class = :unclear_number
+      if not proposed.is_sure { mention.warn(:unclear_article) }
+      if changes_number and not grammar.suits_either_number(tokens, mention) {
+        mention.warn(:unclear_number)
       }
 
-      if mention.class is :current and in_earlier_name[mention.start] {
-        mention.class = :maybe_longer_name
-      }
-
+      if in_earlier_name[mention.start] { mention.warn(:maybe_longer_name) }
       if mention.class is :current
           and has_lapsed
           and wording is none
