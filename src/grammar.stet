@@ -21,6 +21,14 @@ pub spec fn keeps_to(change: Edit, mention: Mention, taken: [Bool]) -> Bool {
     and every at in change.start..change.end { mention.start <= at < mention.end or not taken[at] }
 }
 
+// Either choice takes in the whole mention, and keeps to it in that way.
+pub spec fn replaces_only(made: Repair, mention: Mention, taken: [Bool]) -> Bool {
+  (every it in made.full { keeps_to(it, mention, taken) })
+    and (any it in made.full { it.start <= mention.start and it.end == mention.end })
+    and made.name_only.start == mention.start
+    and made.name_only.end == mention.end
+}
+
 // Outside the mention, the repair may change only tokens that aren't `taken`.
 pub fn repair(
   tokens: [Token],
@@ -30,9 +38,7 @@ pub fn repair(
   names: Names,
 ) -> Repair {
   require mention.start < mention.end <= taken.size
-  claim every it in result.full { keeps_to(it, mention, taken) }
-  claim any it in result.full { it.start <= mention.start and it.end == mention.end }
-  claim result.name_only.start == mention.start and result.name_only.end == mention.end
+  claim replaces_only(result, mention, taken)
 
   name = new_wording(tokens, mention, names)
   var made = with_article(name, tokens, places, mention, taken, names)
@@ -52,6 +58,9 @@ fn with_article(
   taken: [Bool],
   names: Names,
 ) -> Repair {
+  require mention.start < mention.end <= taken.size
+  claim replaces_only(result, mention, taken)
+
   (opening, closing) = inner_emphasis(tokens, mention)
   name_only = Edit {
     start: mention.start,
@@ -59,10 +68,10 @@ fn with_article(
     text: "{opening}{cased_like(name, tokens[mention.start], places[mention.start])}{closing}",
   }
 
-  ArticleChange { start, lead, article, is_sure } = article_change(
+  ArticleChange { start, lead, article, is_sure, is_swap } = article_change(
     tokens, places, mention, taken, names,
   ) else return Repair { full: [copy name_only], name_only }
-  if lead > start and not article.is_empty() {
+  if is_swap {
     swap_article = Edit { start, end: start + 1, text: article }
     return Repair { full: [swap_article, copy name_only], name_only, is_sure }
   }
@@ -181,7 +190,8 @@ fn hold(tokens: [Token], gap_end: Int, neighbor: Int) -> Int {
 
 // Puts `article`, which may be empty, in place of the word at `start`, or else adds it if that's
 // `lead`. That's where the name begins, with any quotation marks or emphasis that open before it.
-data ArticleChange { start: Size, lead: Size, article: Text, is_sure: Bool }
+// One that `is_swap` changes that word alone.
+data ArticleChange { start: Size, lead: Size, article: Text, is_sure: Bool, is_swap: Bool = false }
 
 fn article_change(
   tokens: [Token],
@@ -190,6 +200,13 @@ fn article_change(
   taken: [Bool],
   names: Names,
 ) -> ArticleChange? {
+  claim if result is some(ArticleChange { start, lead, is_swap, .. }) {
+    start <= lead <= mention.start
+      and (every at in lead..mention.start { at < taken.size and not taken[at] })
+      and (start == lead or (start < taken.size and not taken[start]))
+      and if is_swap { start < lead } else { lead <= start + 1 }
+  }
+
   var lead = mention.start
   while is_attached(tokens, lead) and not taken[lead - 1] and english.is_opener(tokens[lead - 1]) {
     lead -= 1
@@ -215,13 +232,13 @@ fn article_change(
       // It may be a label, as in "Part A", or if it's set apart, as in "[a]".
       is_set_apart = not is_adjacent and before(tokens, start)?.is_formatting() == true
       is_sure = (last.text != "A" or places[start].starts_sentence) and not is_set_apart
-      return ArticleChange { start, lead, article, is_sure }
+      return ArticleChange { start, lead, article, is_sure, is_swap: true }
     }
 
     if last.key == "the" and is_full_name and had_the and not needs_the {
       // Taking it out would break that formatting, so the owner has to look.
       if not is_adjacent {
-        return ArticleChange { start, lead, article: last.text, is_sure: false }
+        return ArticleChange { start, lead, article: last.text, is_sure: false, is_swap: true }
       }
 
       return ArticleChange { start, lead, article: "", is_sure: stands_alone(tokens, mention.end) }
@@ -242,6 +259,10 @@ fn added_the(
   lead: Size,
   is_upper: Bool,
 ) -> ArticleChange? {
+  claim if result is some(it) {
+    not it.is_swap and it.start == it.lead and lead <= it.lead <= max(lead, mention.start)
+  }
+
   first = surroundings.start_of_formatting(tokens, lead)
   last_key = before(tokens, first)?.key else ""
   has_determiner = english.determiners.has(last_key) and last_key != "that"

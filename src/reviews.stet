@@ -253,23 +253,24 @@ pub fn review(text: Str, target: Target, choices: Choices, kept: Kept = Kept {})
 
   has_lapsed = kept.lapses_in(ids) or fit.has_lapsed
   changes_number = target.names.changes_number()
-  var findings = List<Finding>(), taken = taken_by(found, locked, tokens)
-  for index, each_found in found {
-    invariant findings.size == index
+  taken = taken_by(found, locked, tokens)
+  repairs = repairs_of(found, readings, taken, target.names)
+  var findings = List<Finding>()
+  for index, repair in repairs {
+    invariant findings.size == index and every at in 0..index {
+      findings[at].mention.start == found[at].start
+        and findings[at].mention.end == found[at].end
+        and identical(findings[at].repair, repairs[at])
+    }
+
     invariant every at in 0..index { findings[at].id == ids[at] }
     invariant every finding in findings {
       if has_lapsed and is_approved(finding) { finding.choice is not none }
     }
 
-    var mention = copy each_found, repair: Repair? = none
+    var mention = copy found[index]
     wording = wording_at(mention, tokens, fit.rewordings)
-    if mention.class.handling is :replaced | :doubtful {
-      reading = readings.of(mention.start)
-      proposed = grammar.repair(reading.tokens, reading.places, mention, taken, target.names)
-      for it in proposed.full {
-        for at in it.start..it.end { taken[at] = true }
-      }
-
+    if repair is some(proposed) {
       if not proposed.is_sure { mention.warn(:unclear_article) }
       if changes_number and not grammar.suits_either_number(tokens, mention) {
         mention.warn(:unclear_number)
@@ -282,8 +283,6 @@ pub fn review(text: Str, target: Target, choices: Choices, kept: Kept = Kept {})
           and not choices.has(ids[index]) {
         mention.class = :kept_before
       }
-
-      repair = proposed
     }
 
     findings.push(Finding {
@@ -296,7 +295,70 @@ pub fn review(text: Str, target: Target, choices: Choices, kept: Kept = Kept {})
   }
 
   prove findings.map(finding => finding.id) == ids
+  prove every at, finding in findings {
+    every it in finding.edits() { grammar.keeps_to(it, found[at], taken) }
+  }
+
+  prove every at, finding in findings {
+    every index, other in found { index == at or avoids(finding, other.start, other.end) }
+  } by {
+    prove every it in finding.edits() {
+      index == at or it.end <= other.start or other.end <= it.start
+    } by {
+      stays_out(it, found, at, taken)
+    }
+  }
+
   Review { script, locked, findings, rewordings: fit.rewordings }
+}
+
+proof fn stays_out(change: Edit, found: [Mention], at: Size, taken: [Bool]) {
+  require at < found.size, grammar.keeps_to(change, found[at], taken)
+  require every later in 0..found.size {
+    every index in 0..later { found[index].end <= found[later].start }
+  }
+
+  require every it in found {
+    it.start < it.end and every index in it.start..it.end { index < taken.size and taken[index] }
+  }
+
+  claim every index, other in found {
+    index == at or change.end <= other.start or other.end <= change.start
+  }
+
+  prove every index, other in found {
+    index == at or change.end <= other.start or other.end <= change.start
+  } by {
+    spec shared = max(change.start, other.start)
+    prove if shared < change.end and shared < other.end {
+      taken[shared] and found[at].start <= shared < found[at].end
+    }
+  }
+}
+
+// A repair for each mention that may be replaced. No two of them change the same token.
+fn repairs_of(found: [Mention], text: Readings, taken: [Bool], names: Names) -> List<Repair?> {
+  claim result.size == found.size and every at, mention in found {
+    (result[at] is not none) == (mention.class.handling is :replaced | :doubtful)
+      and if result[at] is some(made) { grammar.replaces_only(made, mention, taken) }
+  }
+
+  var repairs = List<Repair?>(), used = copy taken
+  for mention in found {
+    invariant used.size == taken.size and every at, is_taken in taken { used[at] or not is_taken }
+
+    if mention.class.handling is not :replaced | :doubtful {
+      repairs.push(none)
+      continue
+    }
+
+    reading = text.of(mention.start)
+    made = grammar.repair(reading.tokens, reading.places, mention, used, names)
+    for it in made.full { used[it.start..it.end].fill(true) }
+    repairs.push(made)
+  }
+
+  repairs
 }
 
 fn wording_at(mention: Mention, tokens: [Token], rewordings: [Rewording]) -> Frozen<Text>? {
@@ -502,7 +564,8 @@ proof fn words_stay(found: Review, start: Int, end: Int) {
 proof fn bytes_stay_or_move(found: Review, start: Int, end: Int) {
   spec source = found.script.source
 
-  require 0 <= start < end <= source.size, splices.avoid(found.replacements(), start, end)
+  require 0 <= start < end <= source.size
+  require if found.replacements() returns made { splices.avoid(made, start, end) }
   require every it in found.rewordings { wordings.carries(it, source, start, end) }
 
   claim splices.spliced(source, source.size, found.splices()).contains(source.bytes[start..end])

@@ -359,8 +359,8 @@ fn term_for(typed: [Text], is_abbreviation: Bool, links: [Link]) -> (Term, List<
     if link.old_spellings.has(typed) { follows(result.0, link) }
   }
 
-  var term = Term { alternatives: [], abbreviations: [], rename_ids: [] }, notices = List<Notice>()
-  if not is_abbreviation { term.alternatives.push(copy typed) }
+  var alternatives: List<Words> = if is_abbreviation { [] } else { [copy typed] }
+  var abbreviations = List<Abbreviation>(), rename_ids = List<Text>(), notices = List<Notice>()
   var linked: List<Words> = [copy typed], later_names: List<Words> = [copy typed]
   var latest: Words = copy typed
   for link in links {
@@ -371,20 +371,20 @@ fn term_for(typed: [Text], is_abbreviation: Bool, links: [Link]) -> (Term, List<
     } else if link.applied_to(latest) is some(renamed) {
       later_names.push(renamed)
       linked.push_unique(renamed)
-      term.alternatives.push_unique(renamed)
+      alternatives.push_unique(renamed)
       latest = renamed
     }
 
     all = link.old_spellings + link.new_spellings
     if all.any(words => linked.has(words)) {
       for words in all { linked.push_unique(words) }
-      for words in link.full_names { term.alternatives.push_unique(words) }
-      for it in link.abbreviations { term.abbreviations.push_unique(it) }
-      term.rename_ids.push(link.id)
+      for words in link.full_names { alternatives.push_unique(words) }
+      for it in link.abbreviations { abbreviations.push_unique(it) }
+      rename_ids.push(link.id)
     }
   }
 
-  (term, notices)
+  (Term { alternatives, abbreviations, rename_ids }, notices)
 }
 
 // Whether this text has every word of this name.
