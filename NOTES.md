@@ -4,6 +4,9 @@
 - **Should a wording have to keep an address that isn't a link's target?** Rule 9 says that a rename never
   changes an address, but a wording is its owner's own text, and rule 12 lists only links' targets. We left
   that as it was, so a wording may drop or change "gov.uk/child-benefit".
+- **Should a saved decision lapse if only the draft has the other paragraph?** An earlier release didn't
+  record which of two identical paragraphs a decision was given for, and it could have been the draft's.
+  So it lapses at the upgrade, even for the public text.
 
 ## Rules that must always hold
 1. A quotation or a historical passage that I marked stays exactly as I wrote it.
@@ -56,12 +59,11 @@
 - A mention with emphasis or an invisible character between its words is `other_spelling`. If it's
   replaced, emphasis that began or ended inside it covers the whole new name.
 - A protected name is protected even with emphasis, a link, an invisible character or the ">" of a
-  quotation's next line inside it, as in "Scottish **Child Benefit**".
-  So are its plural, and its spellings without an apostrophe or with
-  hyphens, whether those join all of its words or just the old name's. Capitals don't matter, with one
-  exception: a plural that has a small letter for the capital of its last word may be a verb, as in
-  "Child Benefit acts as…". That mention is `maybe_longer_name`, ahead of any other doubt. The same
-  goes for the plural of a new name that contains the old one.
+  quotation's next line inside it, as in "Scottish **Child Benefit**". So are its plural, and its
+  spellings without an apostrophe or with hyphens, whether those join all of its words or just the old
+  name's. Capitals don't matter, with one exception: a plural that has a small letter for the capital
+  of its last word may be a verb, as in "Child Benefit acts as…". That mention is `maybe_longer_name`,
+  ahead of any other doubt. The same goes for the plural of a new name that contains the old one.
 - Emphasis or a link around any words doesn't hide a doubt, or make a place suitable for the
   explanation.
 - A "the" that has to go, but is inside formatting that the name isn't, as in "**Claim the** Family
@@ -88,7 +90,8 @@
 - A choice or a wording that an earlier release saved still holds, under a new id. It lapses if it covered
   paragraphs that no longer share, counting the draft's along with the public text's, or if the document
   no longer has its words. A keep on something that's no longer a mention doesn't count as lapsed,
-  provided that its paragraph was still there at the upgrade.
+  provided that its paragraph was still there at the upgrade. A wording for a paragraph that no longer has
+  a mention does lapse, since it would now be refused.
 - A keep overrules its owner's earlier approvals and wordings in a draft that lacks the kept words. In
   a document that has had a keep or a wording, an approval doesn't come back with its words once
   they've been unpublished.

@@ -33,6 +33,11 @@ The page now reads:
     # Early Years Support
     Make an Early Years Support (formerly called Child Benefit) claim. [history]Child Benefit began in 1977.[/history]
 
+The first start on an earlier release's data gives each saved choice and wording a new mention id, which
+takes about 30 seconds for a rename with choices in 2,000 of the longest documents. Back the data up first,
+since that release wouldn't know the new ids. NOTES.md says which decisions lapse, so if a rename is
+waiting, look at its report afterward.
+
 ## Text
 
 A document is a `page` or a `shared_text`. Blank lines separate paragraphs, `# ` starts a heading and
@@ -63,7 +68,7 @@ all but visitors. `revision` is the one that you last read, and a stale one gets
 | Route | Who | Body, or what it does |
 |-|-|-|
 | `GET /pages/:slug` | anyone | The page as it reads now |
-| `GET /search?q=&skip=` | anyone | Pages with all the words, 50 at a time, by the old name or the new |
+| `GET /search?q=&skip=` | anyone | Pages with all the words, 50 at a time, by the old name or the new. A page's abbreviation needs its capitals |
 | `POST /join`, `/login` | anyone | `name`, `password`. A new member is a visitor. `POST /logout` ends a session |
 | `PUT /members/:name/role` | admin | `role` |
 | `POST /documents` | editor | `slug`, `owner`, `text`, `kind`. It starts as a draft |
@@ -135,7 +140,7 @@ It never changes a choice or withdraws a wording. These stay unsettled, and aren
 
 On 2,000 documents of the longest size, 300,000 choices take under 10 seconds, and so do 3 million keeps,
 which need 2 GB. Texts that are nothing but an abbreviation can have 33 million, and keeping those took
-73 seconds and 15 GB.
+about 90 seconds and 15 GB.
 
 ## A paragraph's own wording
 
@@ -168,28 +173,30 @@ text. The proofs hold for every text, choice, wording and stored state. They tru
 nothing of a request that panics.
 
 Three jobs that many rules rely on are only tested, and REVIEWS.md has cases where the first two go wrong:
-- **Reading a text:** finding its words, links, headings, names and authors' explanations, and
+- **Reading a text:** finding its words, links, titles, addresses, headings, names and authors' explanations, and
   classifying each mention. The proofs about mentions cover just those that were found.
-- **Tying a choice or a wording to its paragraph,** and noticing when that has been edited.
+- **Tying a choice or a wording to its paragraph and section,** noticing when those have been edited, and
+  carrying over what an earlier release saved.
 - **Saving the right rewrite:** that it's made from the rename's names and the owner's choices, and that
   scheduling saves just what it worked out, and only if the site hasn't changed meanwhile.
 
 | Rule | Proved | Also only tested |
 |-|-|-|
 | 1. Marked passages | A rewrite keeps each passage and its marks byte for byte, in place or in its paragraph's wording. Each passage of a page or its shared text reaches the public. This includes finding the passages | That a rewrite leaves well-formed marks |
-| 2. Protected names | A rewrite keeps a listed name byte for byte, in place or in its paragraph's wording, where its words stand together with only spaces or marks between them | Its other spellings, such as a plural, and a name with emphasis or a link inside it. A link's title or a quotation's ">" inside it is known to leave it unprotected |
+| 2. Protected names | A rewrite keeps a listed name byte for byte, in place or in its paragraph's wording, where its words stand together with only spaces or marks between them | Its other spellings, such as a plural, and a name with emphasis, a link, a link's title or a quotation's ">" inside it |
 | 3. One explanation | The service adds text to a page in at most one place for each rename in transition, never inside a marked passage, and adds nothing for any other rename. If the rename rewrote the page or its shared text, that text says "formerly called" and the old name. If the page has a marked explanation, nothing is added. An unmarked one stops scheduling unless a wording replaces it, and stops publishing after the start | Where the added text goes, and the rest of what it says. That each shared text goes in its own place. Refusing a wording that has an unmarked explanation. Explaining a page that has had a later draft |
-| 4. Doubtful mentions | Wordings aside, a rewrite replaces just the mentions that were approved, or are `current` and weren't kept. It changes nothing else but unprotected words next to them. It replaces none unasked that starts inside an earlier rename's longer name. Scheduling's check fails while a published document has an unsettled mention. Only a document's owner can save a choice for it | What each replacement says, and that the words next to it are only articles and possessives. Listing those longer names, matching them past formatting, and refusing an overlap |
+| 4. Doubtful mentions | Wordings aside, a rewrite replaces just the mentions that were approved, or are `current` and weren't kept. Each replacement changes nothing else but words that aren't marked, protected, in an address or in another mention. It replaces none unasked that starts inside an earlier rename's longer name. Scheduling's check fails while a published document has an unsettled mention. Only a document's owner can save a choice for it, apart from the carrying over of an earlier release's | What each replacement says, and that those other words are only its article and possessive. That a link's title changes no class or repair outside it. Listing those longer names, matching them past formatting, and refusing an overlap |
 | 5. Secrets | Pages, missing pages and search results, with their count and order, depend only on the time, what's published, and the renames that have started. No rename starts before its time, its stages only advance as time does, and no route changes it once it has started | That a draft is published only on request. That the two public routes send just those results, and the others tell the public nothing. Nothing checks how long a reply takes |
 | 6. Later drafts | Once a rename has started, no route publishes or restores a text unless each mention in it is marked, protected or kept. A mention counts as kept only if its owner said so, or the public text already has it | Which names a later rename protects. That a good draft is accepted. That a wording brings no old name back |
-| 7. Search | A search for just the old name or its abbreviation lists each page that the rename rewrote, even through shared text, and each whose own text has the new name's words | Leaving other pages out, which is known to fail if an abbreviation spells a word. Ranking, paging, longer queries, articles, plurals, chains of renames and a later draft of shared text |
+| 7. Search | A search for just the old name or its abbreviation lists each page that the rename rewrote, even through shared text, and each whose own text has the new name's words | Leaving other pages out, such as those that have an abbreviation without its capitals. REVIEWS.md has a case where two programs share one. Notices, ranking, paging, longer queries, articles, plurals, chains of renames and a later draft of shared text |
 | 8. Number | When just one name is plural, a mention outside the safe places changes only by its owner's choice or wording | Telling whether a name is plural, and that the safe places do change |
-| 9. Links | No mention starts in a link's target | That repairing the words around a link leaves its target alone |
+| 9. Addresses | No mention starts in a link's target, or starts or ends partway through another address. Wordings aside, an address or a target that no mention overlaps stays byte for byte | Finding the addresses. That a mention has the whole of one only if the name does |
 | 10. Keeps | A rewrite leaves a kept mention alone, unless a wording replaces it. If a document has lost a kept mention, or has a lapse on record, nothing in it is replaced without a choice. That doesn't follow words that move to another document | Recording each keep and each lapse, and dropping the approvals and wordings that a keep overrules |
 | 11. A wording's place | Only that a rewrite makes up no wording of its own | That each replaces just the paragraphs that it was written for. When it lapses or is withdrawn |
 | 12. What a wording keeps | What's proved of rules 1 and 2 holds with any wordings | That a passage or a name stays as often as before. That links' targets stay |
-| 13. Settling a class | The choices worked out for a document are all the owner's answer, for mentions of that class with no choice or wording. Unless it's `keep`, each such mention gets one. Adding them changes no earlier choice whose mention is still in the public text or the draft | That the route saves just those choices, even if the site changes meanwhile. That wordings stay. Which keeps are passed over, and the reply |
+| 13. Settling a class | The choices worked out for a document are all the owner's answer, for mentions of that class with no choice or wording. Unless it's `keep`, each such mention gets one or is passed over by rule 15. Adding them changes no earlier choice whose mention is still in the public text or the draft | That the route saves just those choices, even if the site changes meanwhile. That wordings stay. Which keeps are passed over, and the reply |
 | 14. All or none | Nothing | That a crash or a disk fault leaves all of the choices or none |
+| 15. Warnings | Unless the class is itself a warning, the replacements worked out for a document include no unsettled mention that was found to have one. A doubtful mention is found to have one if its number may not agree, or if it starts inside an earlier rename's longer name | Which four classes are warnings, and finding the other cases of them |
 
 It's also proved that no route publishes a page that includes anything but published shared text, or
 removes a text that a page includes. src/passages.stet defines a marked passage, and src/privacy.stet
@@ -209,10 +216,10 @@ The tests of the whole server include:
 - The roles, races, disk faults, a clock that goes back, and a site of the largest size.
 
 Other tests put emphasis, links and invisible characters around each run of words in a sentence, and
-check its protected names, classes, articles and explanation.
+check its protected names, classes, articles and explanation. Others draw outlines of headings, links with
+titles and addresses.
 
 If an earlier release scheduled the waiting rename, it's proved that the check at startup finds each
-saved text that differs from this release's rewrite. Making those again is only tested, on examples,
-and so is recording the keeps that an earlier release saved.
+saved text that differs from this release's rewrite. Making those again is only tested, on examples.
 
 The classes and the grammar are rules of thumb for English, so read the preview.

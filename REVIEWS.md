@@ -171,3 +171,8 @@ I looked where it hadn't: renames that meet, pages with repeated sections, choic
   loses them for good, and the editor gets no warning.
 - **Should `too_long` name its document?** One page near 50,000 bytes stops the whole rename, and neither
   the refusal, the report nor the preview says which.
+
+## Since those reviews
+
+The first review's bugs 1, 2 and 4 are mended, and so is the protected name in its bug 3. So are the second's
+bug 1, and its first question, about a second doubt. The rest stand.
