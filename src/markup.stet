@@ -210,6 +210,7 @@ pub fn Script.marked_spans(self) -> List<Span> {
       spans.last() is some(last) and last.start < at and last.end == source.size
     }
 
+    // Each marked position so far is inside a span.
     invariant every done in 0..at {
       if depth(source, done) > 0 {
         any span in spans { span.start < done < span.end }

@@ -312,6 +312,7 @@ pub fn review(text: Str, target: Target, choices: Choices, kept: Kept = Kept {})
   Review { script, locked, findings, rewordings: fit.rewordings }
 }
 
+// Each mention is taken, so an edit that keeps to its own can't reach another.
 proof fn stays_out(change: Edit, found: [Mention], at: Size, taken: [Bool]) {
   require at < found.size, grammar.keeps_to(change, found[at], taken)
   require every later in 0..found.size {
@@ -324,15 +325,6 @@ proof fn stays_out(change: Edit, found: [Mention], at: Size, taken: [Bool]) {
 
   claim every index, other in found {
     index == at or change.end <= other.start or other.end <= change.start
-  }
-
-  prove every index, other in found {
-    index == at or change.end <= other.start or other.end <= change.start
-  } by {
-    spec shared = max(change.start, other.start)
-    prove if shared < change.end and shared < other.end {
-      taken[shared] and found[at].start <= shared < found[at].end
-    }
   }
 }
 

@@ -29,6 +29,7 @@ pub fn apply(source: Str, splices: [Splice]) -> Text {
 
   var text = "", done = 0
   for at, splice in splices {
+    // `done` is where the last splice ended.
     invariant done == if at == 0 { 0 } else { splices[at - 1].end }
 
     // `text` is what the earlier splices make of the source's first `done` bytes.
