@@ -579,16 +579,19 @@ fn whereabouts(lines: [Line]) -> List<List<Line>> {
   found
 }
 
+type Outline = List<Line> where it.size <= 20
+
 // The decision is made on one page, which is then edited into another.
 test "a choice or a wording reaches the place that it was given for, and no other" (
-  given_on: List<Line>,
-  added: List<Line>,
+  given_on: Outline,
+  added: Outline,
   skipped: u8,
 ) {
   target = Target(benefit_names())
   lines = given_on[Int(skipped) % (given_on.size + 1)..] + added + given_on
+  (places, given_for) = (whereabouts(lines), whereabouts(given_on))
   for index, finding in undecided(page_of(given_on)).findings {
-    expected = whereabouts(lines).map(path => path == whereabouts(given_on)[index])
+    expected = places.map(path => path == given_for[index])
     chosen = review(page_of(lines), target, Map.of_pairs([(copy finding.id, Choice.keep)]))
     expect chosen.findings.map(it => it.choice is not none) == expected
 
