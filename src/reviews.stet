@@ -109,6 +109,12 @@ spec fn is_approved(finding: Finding) -> Bool {
 
 // What replacing it would change, in the way that its owner chose.
 pub fn Finding.edits(self) -> List<Edit> {
+  claim if @repair is some(Repair { full, name_only, .. }) {
+    if @choice is :replace_name_only { result == [name_only] } else { result == full }
+  } else {
+    result.is_empty()
+  }
+
   repair = @repair else return []
   if @choice is :replace_name_only { [copy repair.name_only] } else { copy repair.full }
 }
