@@ -498,9 +498,26 @@ pub fn Review.replacements(self) -> List<Splice> {
   }
 
   var made = List<Splice>()
-  for finding in @findings {
+  for at, finding in @findings {
+    invariant every it in made {
+      it.start <= it.end <= @script.source.size
+        and passages.is_unmarked(@script.source, it.start, it.end)
+    }
+
+    // Each approved edit so far has its splice.
+    invariant every done in 0..at {
+      if is_approved(@findings[done]) {
+        every it in @findings[done].edits() {
+          any splice in made { carries_out(splice, it, @script.tokens) }
+        }
+      }
+    }
+
     if finding.outcome() is not :replaced | :name_replaced { continue }
-    for it in finding.edits() { made.push(@script.splice(it.start, it.end, it.text)) }
+    edits = finding.edits()
+    added = edits.map(it => @script.splice(it.start, it.end, it.text))
+    prove every index, it in edits { carries_out(added[index], it, @script.tokens) }
+    made.append(added)
   }
 
   splices.in_order(made, @script.source.size)
