@@ -300,7 +300,10 @@ pub fn review(text: Str, target: Target, choices: Choices, kept: Kept = Kept {})
     })
   }
 
+  // So a keep that lapses in `ids` lapses in the findings.
   prove findings.map(finding => finding.id) == ids
+
+  // Each edit keeps to its own mention and to free words, and so stays out of the other mentions.
   prove every at, finding in findings {
     every it in finding.edits() { grammar.keeps_to(it, found[at], taken) }
   }
