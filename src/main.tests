@@ -10,6 +10,7 @@ import ./mentions { Target }
 import ./model { Change, Paragraph, Program, Site, Slug, Style }
 import ./reviews
 import ./samples { plain_names }
+import ./scenes/proposals { benefit, credit, plain_benefit, Proposal, proposal }
 
 fn with_server(scenario: fn()) {
   scenarios.run(main, settings: ["ADMIN_NAME=ada", "ADMIN_PASSWORD=ada long password"], scenario)
@@ -64,21 +65,16 @@ fn Team.add(self, slug: Str, text: Str, kind: Str = "page") {
 
 fn public_text(slug: Str) -> Text { anonymous().get("/pages/{slug}").text_at("text") }
 
-const benefit_proposal = """
-  \{
-    "old_name": \{"full": "Child Benefit", "abbreviation": "CB"},
-    "new_name": \{"full": "Early Years Support", "abbreviation": "EYS"},
-    "protected_names": ["Child Benefit Act"],
-    "transition_days": 30
-  }
-  """
-
 // Drafts a rename, and returns its path.
-fn Team.propose(self, proposal: Str = benefit_proposal) -> Text {
-  "/renames/{@ed.post("/renames", proposal).text_at("id")}"
+fn Team.propose(self, names: Proposal = benefit) -> Text {
+  "/renames/{propose(@ed, names).text_at("id")}"
 }
 
-fn revised(proposal: Str, revision: Int) -> Text { `{"revision": ` + "{revision},{proposal[1..]}" }
+fn propose(by: TestClient, names: Proposal) -> Reply { by.post("/renames", json.encode(names)) }
+
+fn revise(by: TestClient, rename: Str, names: Proposal, revision: Int?) -> Reply {
+  by.put(rename, json.encode(Proposal { ..names, revision }))
+}
 
 fn decide(by: TestClient, rename: Str, slug: Str, mention_id: Str, choice: Str) -> Reply {
   body = json.object().object("choices", json.object().put(mention_id, choice))
@@ -191,17 +187,20 @@ test "shared text appears in its pages, and stays while one includes it" with sc
 
 test "editors draft, revise and delete a rename" with scenarios {
   with_team(team => {
-    expect team.olga.post("/renames", benefit_proposal).status() == 403
-    bad = [("Early Years Support", "child benefit"), ("EYS", "[quote]"), ("30", "0")]
-    for (word, mistake) in bad {
-      expect team.ed.post("/renames", benefit_proposal.replace(word, mistake)).status() == 400
+    expect propose(team.olga, benefit).status() == 403
+    for mistaken in [
+      benefit.renaming_to("child benefit"),
+      benefit.abbreviating("CB", "[quote]"),
+      Proposal { ..benefit, transition_days: 0 },
+    ] {
+      expect propose(team.ed, mistaken).status() == 400
     }
 
     rename = team.propose()
-    longer = benefit_proposal.replace("30", "90")
-    expect team.ed.put(rename, longer).status() == 400
-    expect team.ed.put(rename, revised(longer, 1)).int_at("revision") == 2
-    expect team.ed.put(rename, revised(benefit_proposal, 1)).text_at("error") == "stale"
+    longer = Proposal { ..benefit, transition_days: 90 }
+    expect revise(team.ed, rename, longer, none).status() == 400
+    expect revise(team.ed, rename, longer, 1).int_at("revision") == 2
+    expect revise(team.ed, rename, benefit, 1).text_at("error") == "stale"
     expect team.olga.get(rename).int_at("transition_days") == 90
     expect anonymous().get(rename).status() == 401
     expect team.olga.get("/renames").int_at("renames.size") == 1
@@ -212,8 +211,13 @@ test "editors draft, revise and delete a rename" with scenarios {
 
 test "a name's plural is true or false, and is saved with it" with scenarios {
   with_team(team => {
-    given = benefit_proposal.replace(`"EYS"`, `"EYS", "plural": true`)
-    expect team.ed.post("/renames", given.replace("true", `"yes"`)).status() == 400
+    var given = benefit
+    given.new_name.plural = true
+
+    // No Proposal can hold this.
+    worded =
+      `{"old_name":{"full":"Red Pay"},"new_name":{"full":"Aid","plural":"yes"},"transition_days":1}`
+    expect team.ed.post("/renames", worded).status() == 400
     rename = team.propose(given)
     kill()
     start([])
@@ -273,7 +277,7 @@ test "a decision lasts until its paragraph or the new name changes" with scenari
     _ = publish(team.olga, "rates", 2)
     expect team.ed.get("{rename}/documents").int_at("unsettled") == 0
 
-    _ = team.ed.put(rename, revised(benefit_proposal.replace("Early", "First"), 1))
+    _ = revise(team.ed, rename, benefit.renaming_to("First Years Support"), 1)
     expect team.ed.get("{rename}/documents").int_at("unsettled") == 1
     expect decide(team.olga, rename, "rates", mention, "replace").status() == 409
     expect team.pat.delete("/documents/rates").status() == 204
@@ -295,7 +299,7 @@ test "a publisher schedules a settled rename, and it starts on time after an out
     }
 
     expect team.pat.put(path, in_two_days).text_at("stage") == "scheduled"
-    expect team.ed.put(rename, revised(benefit_proposal, 1)).text_at("error") == "scheduled"
+    expect revise(team.ed, rename, benefit, 1).text_at("error") == "scheduled"
     wait(day)
     expect public_text("rates") == "# A Child Benefit Claim"
 
@@ -477,15 +481,6 @@ test "taking the marks off a passage puts its mentions in question" with scenari
   })
 }
 
-fn proposal(old_name: Str, new_name: Str, days: Int = 1) -> Text {
-  json
-    .object()
-    .object("old_name", json.object().put("full", old_name))
-    .object("new_name", json.object().put("full", new_name))
-    .put("transition_days", days)
-    .finish()
-}
-
 // Makes a rename, and waits for its transition to end.
 fn Team.rename(self, old_name: Str, new_name: Str) {
   expect @pat.put("{@propose(proposal(old_name, new_name))}/schedule", at_once).status() == 200
@@ -563,8 +558,6 @@ test "a preview shows what the public will read at each stage" with scenarios {
   })
 }
 
-fn Team.propose_credit(self) -> Text { @propose(proposal("Tax Credits", "Universal Credit")) }
-
 fn Team.classes(self, rename: Str, slug: Str) -> List<Text> {
   found = @olga.get("{rename}/documents/{slug}")
   List.filled_by(found.int_at("mentions.size"), at => found.text_at("mentions.{at}.class"))
@@ -573,7 +566,7 @@ fn Team.classes(self, rename: Str, slug: Str) -> List<Text> {
 test "a change of number holds up a rename until the sentence is reworded" with scenarios {
   with_team(team => {
     team.add("rates", "Tax Credits are paid monthly.")
-    rename = team.propose_credit()
+    rename = team.propose(credit)
     expect team.classes(rename, "rates") == ["unclear_number"]
     expect team.ed.get("{rename}/documents").int_at("unsettled") == 1
     refused = team.pat.put("{rename}/schedule", at_once)
@@ -589,7 +582,7 @@ test "a change of number is doubted in headings too, and other classes come firs
   with_team(team => {
     team.add("what", "# What are Tax Credits?\n\nThese Tax Credits stop in April.")
     team.add("past", "[quote]Tax Credits are late.[/quote] In 2019 Tax Credits were cut.")
-    rename = team.propose_credit()
+    rename = team.propose(credit)
     expect team.classes(rename, "what") == ["unclear_number", "unclear_number"]
     expect team.classes(rename, "past") == ["quotation", "maybe_history"]
   })
@@ -602,7 +595,7 @@ test "a change of number is made in safe places, and where the owner says so" wi
       "# Tax Credits\n\nApply for Tax Credits. Make a Tax Credits claim.\n\n- Tax Credits",
     )
     team.add("get", "You can get Tax Credits.")
-    rename = team.propose_credit()
+    rename = team.propose(credit)
     expect team.classes(rename, "apply") == ["current", "current", "current", "current"]
     expect team.classes(rename, "get") == ["unclear_number"]
     _ = decide(team.olga, rename, "get", team.mention_id(rename, "get", 0), "replace")
@@ -621,9 +614,9 @@ test "a plural new name is doubted too, unless the editors call it singular" wit
     expect team.classes(team.propose(proposal("Child Benefit", "Family Payments")), "rates")
       == ["unclear_number"]
 
-    rename = team.propose(
-      proposal("Child Benefit", "Aid for Kids").replace(`Kids"`, `Kids","plural":false`)
-    )
+    var singular = proposal("Child Benefit", "Aid for Kids")
+    singular.new_name.plural = false
+    rename = team.propose(singular)
     expect team.classes(rename, "rates") == ["current"]
     expect team.pat.put("{rename}/schedule", at_once).status() == 200
     expect public_text("rates") == "Aid for Kids (formerly called Child Benefit) is paid weekly."
@@ -632,7 +625,7 @@ test "a plural new name is doubted too, unless the editors call it singular" wit
 
 test "the check of a later draft suggests no change of number" with scenarios {
   with_team(team => {
-    expect team.pat.put("{team.propose_credit()}/schedule", at_once).status() == 200
+    expect team.pat.put("{team.propose(credit)}/schedule", at_once).status() == 200
     _ = create(team.ed, "tax", "Tax Credits are taxed.")
     refused = publish(team.olga, "tax", 1)
     expect refused.status() == 409 and refused.text_at("error") == "old_wording"
@@ -707,10 +700,6 @@ test "a verb that's spelled like a protected name's plural doesn't hide a mentio
   })
 }
 
-fn protecting(proposal: Str, name: Str) -> Text {
-  `{"protected_names":` + "[{json.quote(name)}],{proposal[1..]}"
-}
-
 test "another program's new name is doubted, and isn't renamed in its transition" with scenarios {
   with_team(team => {
     team.add("care", "Get Carer Aid today. Get Family Pay today.")
@@ -728,7 +717,7 @@ test "another program's new name is doubted, and isn't renamed in its transition
     expect team.pat.put("{rename}/schedule", in_two_days).status() == 200
     expect team.pat.delete("{rename}/schedule").status() == 204
 
-    _ = team.ed.put(rename, revised(protecting(names, "Family Pay for care"), 1))
+    _ = revise(team.ed, rename, names.protecting(["Family Pay for care"]), 1)
     expect team.pat.put("{rename}/schedule", `{"revision":2}`).status() == 200
     expect public_text("care")
       == "Get Family Pay for care (formerly called Carer Aid) today. Get Home Pay (formerly called Family Pay) today."
@@ -738,12 +727,14 @@ test "another program's new name is doubted, and isn't renamed in its transition
 test "no route changes an earlier rename's new name unasked" with scenarios {
   longer = each("Family Pay for care", "extra Family Pay", "FP for care")
   (is_over, is_listed) = (each(false, true), each(false, true))
-  shorter = benefit_proposal.replace("Child Benefit Act", if is_listed { longer } else { "Other" })
+  shorter = proposal("Family Pay", "Early Years Support", days: 30)
+    .abbreviating("FP", "EYS")
+    .protecting([if is_listed { longer } else { "Other" }])
   with_team(team => {
     team.add("care", "Get Carer Aid.\n\nGet Family Pay.")
     _ = team.pat.put("{team.propose(proposal("Carer Aid", longer))}/schedule", at_once)
     wait(if is_over { day } else { 1h })
-    rename = team.propose(shorter.replace("Child Benefit", "Family Pay").replace("CB", "FP"))
+    rename = team.propose(shorter)
     expect team.olga.get("{rename}/preview/care?stage=complete").text_at("text")
       == "Get {longer}.\n\nGet Early Years Support."
 
@@ -814,7 +805,7 @@ test "a mention's possessive is repaired" with scenarios {
 test "a closing quotation mark isn't a possessive" with scenarios {
   with_team(team => {
     team.add("rates", "Ask about 'Tax Credits' today.")
-    team.approve_and_start(team.propose_credit(), "rates")
+    team.approve_and_start(team.propose(credit), "rates")
     wait(day)
     expect public_text("rates") == "Ask about 'Universal Credit' today."
   })
@@ -863,9 +854,9 @@ test "a keep lapses when the new name is corrected, and other pages aren't doubt
   with_team(team => {
     team.add("abroad", ireland)
     team.add("other", ireland)
-    rename = team.propose(benefit_proposal.replace("Support", "Suport"))
+    rename = team.propose(benefit.renaming_to("Early Years Suport"))
     team.choose(rename, 0, "keep")
-    expect team.ed.put(rename, revised(benefit_proposal, 1)).status() == 200
+    expect revise(team.ed, rename, benefit, 1).status() == 200
     expect team.classes(rename, "abroad") == ["kept_before", "kept_before"]
     expect team.classes(rename, "other") == ["current", "current"]
   })
@@ -946,12 +937,12 @@ test "a keep doesn't lapse with another paragraph, a protected name or a change 
     rename = team.propose()
     team.choose(rename, 0, "keep")
     _ = team.rewrite("abroad", ireland.replace("online", "by post"))
-    _ = team.ed.put(rename, revised(benefit_proposal.replace("Act", "Office"), 1))
+    _ = revise(team.ed, rename, benefit.protecting(["Child Benefit Office"]), 1)
     expect team.classes(rename, "abroad") == ["current", "current"]
 
     team.choose(rename, 0, "replace")
     _ = team.rewrite("abroad", ireland.replace("too", "as well"))
-    _ = team.ed.put(rename, revised(benefit_proposal.replace("EYS", "ES"), 2))
+    _ = revise(team.ed, rename, benefit.abbreviating("CB", "ES"), 2)
     expect team.classes(rename, "abroad") == ["current", "current"]
   })
 }
@@ -979,11 +970,8 @@ test "a keep that has lapsed is remembered until the start, even if its words co
     team.choose(rename, 0, "keep")
     match each(Lapse.all) {
       :edited => for draft in [ireland, text[..]] { _ = team.rewrite("abroad", draft) }
-      :name_corrected => for at, names in [
-        benefit_proposal.replace("EYS", "ES"),
-        benefit_proposal,
-      ] {
-        _ = team.ed.put(rename, revised(names, at + 1))
+      :name_corrected => for at, names in [benefit.abbreviating("CB", "ES"), benefit] {
+        _ = revise(team.ed, rename, names, at + 1)
       }
       :other_renamed => {
         team.rename("Carer Aid", "Carer Pay")
@@ -1066,7 +1054,7 @@ test "whatever the staff do, a mention isn't replaced if its owner last chose to
         }
         12 => {
           name = ["Early Pay", "Erly Pay"][at]
-          if ada.put(rename, revised(proposal("Child Benefit", name), revision)).status() == 200 {
+          if revise(ada, rename, proposal("Child Benefit", name), revision).status() == 200 {
             new_name = name
             revision += 1
           }
@@ -1127,10 +1115,6 @@ fn Team.outcomes(self, rename: Str, slug: Str) -> List<Text> {
   List.filled_by(found.int_at("mentions.size"), at => found.text_at("mentions.{at}.outcome"))
 }
 
-fn credit_proposal() -> Text {
-  protecting(proposal("Tax Credits", "Universal Credit"), "Tax Credits Act")
-}
-
 const credit_explained = "Universal Credit (formerly called Tax Credits)"
 const credit_notice = "Universal Credit was formerly called Tax Credits."
 
@@ -1144,7 +1128,7 @@ test "an owner's wording takes its paragraph's place at the start" with scenario
   during = "{credit_explained}{after.trim_prefix("Universal Credit")}"
   with_team(team => {
     team.add("costs", text)
-    rename = team.propose(credit_proposal())
+    rename = team.propose(credit)
     path = wording_path(rename, "costs", team.mention_id(rename, "costs", 0))
     expect give(team.olga, path, "A first try").status() == 204
     expect give(team.olga, path, wording).status() == 204
@@ -1171,7 +1155,7 @@ test "an owner's wording takes its paragraph's place at the start" with scenario
 test "a heading's wording stays a heading" with scenarios {
   with_team(team => {
     team.add("what", "# What Tax Credits are\n\nAsk us.")
-    rename = team.propose(credit_proposal())
+    rename = team.propose(credit)
     expect team.olga.get("{rename}/documents/what").text_at("mentions.0.paragraph")
       == "What Tax Credits are"
     for text in ["What it is\n\nRead on.", ""] {
@@ -1189,7 +1173,7 @@ test "a page that shared text's wording changes is explained and found, with nei
   with_team(team => {
     team.add("paid", "Tax Credits are paid weekly.", kind: "shared_text")
     team.add("payments", "# Payments\n\n[include paid]\n\n[include paid]")
-    rename = team.propose(credit_proposal())
+    rename = team.propose(credit)
     expect team.word(rename, "paid", 0, "We pay you weekly.").status() == 204
     expect team.pat.put("{rename}/schedule", at_once).status() == 200
     expect public_text("payments")
@@ -1203,7 +1187,7 @@ test "a wording has to keep a protected name, a quotation and a link's target" w
   wording = "Universal Credit is{rest}"
   with_team(team => {
     team.add("law", "Tax Credits are{rest}")
-    rename = team.propose(credit_proposal())
+    rename = team.propose(credit)
     expect team.word(rename, "law", 0, wording).status() == 204
     for (part, altered) in [
       ("Tax Credits Act", "Universal Credit Act"),
@@ -1226,7 +1210,7 @@ test "a wording has the old name only if its owner keeps that" with scenarios {
   wording = "Universal Credit is paid weekly. Ireland has Tax Credits too."
   with_team(team => {
     team.add("abroad", "Tax Credits are paid weekly. Ireland has Tax Credits too.")
-    rename = team.propose(credit_proposal())
+    rename = team.propose(credit)
     expect refusal(team.word(rename, "abroad", 0, wording)) == "409 old_wording"
     expect team.word(rename, "abroad", 0, wording, keeps_old_names: true).status() == 204
     expect team.pat.put("{rename}/schedule", at_once).status() == 200
@@ -1240,7 +1224,7 @@ test "a wording can take an author's explanation out, but can't have one" with s
   text = "Universal Credit, formerly called Tax Credits, is paid monthly."
   with_team(team => {
     team.add("paid", text)
-    rename = team.propose(credit_proposal())
+    rename = team.propose(credit)
     expect team.classes(rename, "paid") == ["explanation"]
     weekly = text.replace("monthly", "weekly")
     expect refusal(team.word(rename, "paid", 0, weekly, keeps_old_names: true)) == "409 old_wording"
@@ -1255,7 +1239,7 @@ test "a wording can't bring back a started rename's old name, unless that's kept
   with_team(team => {
     team.add("rates", "Get Red Pay.\n\nTax Credits are paid.")
     team.rename("Red Pay", "Green Aid")
-    rename = team.propose(credit_proposal())
+    rename = team.propose(credit)
     expect refusal(team.word(rename, "rates", 0, "Red Pay is paid.")) == "409 old_wording"
     expect refusal(team.word(rename, "rates", 0, "Formerly Red Pay.", keeps_old_names: true))
       == "409 old_wording"
@@ -1272,7 +1256,7 @@ test "a wording can't bring back a started rename's old name, unless that's kept
 test "a wording that makes its text too long is refused as any rewrite is" with scenarios {
   with_team(team => {
     team.add("long", "Tax Credits\n\n".repeat(1_000))
-    rename = team.propose(credit_proposal())
+    rename = team.propose(credit)
     path = wording_path(rename, "long", team.mention_id(rename, "long", 0))
     too_long = "x".repeat(each(49, 300_000))
     expect give(team.olga, path, too_long).status() == 204
@@ -1298,7 +1282,7 @@ fn Team.word_first(self, rename: Str, text: Str) -> Text {
 test "a scheduled rename's wording is withdrawn only if its mentions stay settled" with scenarios {
   with_team(team => {
     team.add("abroad", paid)
-    rename = team.propose(credit_proposal())
+    rename = team.propose(credit)
     path = team.word_first(rename, paid_wording)
     expect team.pat.put("{rename}/schedule", in_two_days).status() == 200
     expect refusal(team.ada.delete(path)) == "403 not_owner"
@@ -1316,7 +1300,7 @@ test "a scheduled rename's wording is withdrawn only if its mentions stay settle
 test "withdrawing a wording brings back an earlier keep, which hasn't lapsed" with scenarios {
   with_team(team => {
     team.add("abroad", "{paid}\n\nAsk about Tax Credits.")
-    rename = team.propose(credit_proposal())
+    rename = team.propose(credit)
     team.choose(rename, 0, "keep")
     path = team.word_first(rename, paid_wording)
     expect team.pat.put("{rename}/schedule", in_two_days).status() == 200
@@ -1333,7 +1317,7 @@ test "a choice withdraws just its own paragraph's wording, and the other choices
     with scenarios {
   with_team(team => {
     team.add("abroad", "{paid} Tax Credits help. Tax Credits stop.\n\nTax Credits are taxed.")
-    rename = team.propose(credit_proposal())
+    rename = team.propose(credit)
     team.choose(rename, 1, "keep")
     _ = team.word_first(rename, paid_wording)
     team.choose(rename, 3, "keep")
@@ -1366,7 +1350,7 @@ test "a draft that would make a wording lapse is held up until it has its own" w
   is_published = each(true, false)
   with_team(team => {
     team.add("abroad", find_out)
-    rename = team.propose(credit_proposal())
+    rename = team.propose(credit)
     expect team.classes(rename, "abroad") == ["current", "current"]
     _ = team.word_first(rename, find_out_wording)
     expect team.pat.put("{rename}/schedule", in_two_days).status() == 200
@@ -1399,7 +1383,7 @@ test "a draft that only takes off marks, or edits one of two twins, can have its
   wording = "We [quote]help[/quote]."
   with_team(team => {
     team.add("abroad", public)
-    rename = team.propose(credit_proposal())
+    rename = team.propose(credit)
     path = team.word_first(rename, wording)
     expect team.pat.put("{rename}/schedule", in_two_days).status() == 200
     expect refusal(team.rewrite("abroad", draft)) == "409 old_wording"
@@ -1419,13 +1403,13 @@ test "a wording that has lapsed is never applied, even if its words come back" w
 
   with_team(team => {
     team.add("abroad", find_out)
-    rename = team.propose(credit_proposal())
+    rename = team.propose(credit)
     path = team.word_first(rename, find_out_wording)
     if edited is some(draft) {
       for text in [draft[..], find_out] { expect team.rewrite("abroad", text).status() == 204 }
     } else {
-      for at, names in [credit_proposal().replace("Universal", "Single"), credit_proposal()] {
-        expect team.ed.put(rename, revised(names, at + 1)).status() == 200
+      for at, names in [credit.renaming_to("Single Credit"), credit] {
+        expect revise(team.ed, rename, names, at + 1).status() == 200
       }
     }
 
@@ -1439,7 +1423,7 @@ test "a wording outlasts other edits, and one for a draft waits for it to be pub
     with scenarios {
   with_team(team => {
     team.add("abroad", find_out)
-    rename = team.propose(credit_proposal())
+    rename = team.propose(credit)
     _ = team.word_first(rename, find_out_wording)
     draft = "{find_out.replace(" which", "\nwhich").replace("online", "now")}\n\n{paid}"
     revision = team.redraft("abroad", draft)
@@ -1457,7 +1441,7 @@ test "a draft's wording doesn't undo a later keep of the words that it edits" wi
   is_draft_away = each(false, true)
   with_team(team => {
     team.add("abroad", paid)
-    rename = team.propose(credit_proposal())
+    rename = team.propose(credit)
     _ = team.redraft("abroad", draft)
     expect give(team.olga, wording_path(rename, "abroad", credit_id(draft)), "Monthly.").status()
       == 204
@@ -1481,10 +1465,10 @@ test "a wording lapses for good if the protected names come to refuse it" with s
   with_team(team => {
     expect create(team.ed, "abroad", text).status() == 201
     if not is_draft { _ = publish(team.olga, "abroad", 1) }
-    rename = team.propose(credit_proposal())
+    rename = team.propose(credit)
     expect give(team.olga, wording_path(rename, "abroad", credit_id(text)), wording).status() == 204
-    for at, names in [credit_proposal().replace("Tax Credits Act", protected), credit_proposal()] {
-      expect team.ed.put(rename, revised(names, at + 1)).status() == 200
+    for at, names in [credit.protecting([protected]), credit] {
+      expect revise(team.ed, rename, names, at + 1).status() == 200
     }
 
     if is_draft { _ = publish(team.olga, "abroad", 1) }
@@ -1497,19 +1481,19 @@ test "a wording that's given while a name is being protected is refused or lapse
   text = "Apply for Tax Credits at the Pay Office."
   with_team(team => {
     team.add("abroad", text)
-    rename = team.propose(credit_proposal())
-    protecting_office = revised(credit_proposal().replace("Tax Credits Act", "Pay Office"), 1)
+    rename = team.propose(credit)
+    protecting_office = credit.protecting(["Pay Office"])
     path = wording_path(rename, "abroad", credit_id(text))
     replies = simulate(only: [], () => tasks.map_index(2, task => {
       if task == 0 {
-        team.ed.put(rename, protecting_office)
+        revise(team.ed, rename, protecting_office, 1)
       } else {
         give(team.olga, path, "Apply.")
       }
     }))
 
     expect replies[0].status() == 200
-    expect team.ed.put(rename, revised(credit_proposal(), 2)).status() == 200
+    expect revise(team.ed, rename, credit, 2).status() == 200
     if replies[1].status() == 204 {
       expect team.previewed(rename) == text
     } else {
@@ -1530,7 +1514,7 @@ test "a wording lapses for good if another rename changes its paragraph or retir
 
   with_team(team => {
     team.add("abroad", text)
-    rename = team.propose(credit_proposal())
+    rename = team.propose(credit)
     _ = team.pat.put("{team.propose(proposal("Carer Aid", "Carer Pay"))}/schedule", starting_in(1h))
     expect team.word(rename, "abroad", 0, wording, keeps_old_names).status() == 204
     expect team.outcomes(rename, "abroad") == ["reworded"]
@@ -1546,7 +1530,7 @@ test "a heading's wording makes no keep under it lapse" with scenarios {
   kept = "Ireland has Tax Credits."
   with_team(team => {
     team.add("abroad", "# What Tax Credits are\n{kept}\n\nAsk about Tax Credits.")
-    rename = team.propose(credit_proposal())
+    rename = team.propose(credit)
     team.choose(rename, 1, "keep")
     expect team.olga.delete(team.word_first(rename, "Abroad")).status() == 204
     _ = team.word_first(rename, "Abroad")
@@ -1560,7 +1544,7 @@ test "a heading's wording makes no keep under it lapse" with scenarios {
 test "after the start, a draft can't undo a wording by the keep that it replaced" with scenarios {
   with_team(team => {
     team.add("abroad", paid)
-    rename = team.propose(credit_proposal())
+    rename = team.propose(credit)
     team.choose(rename, 0, "keep")
     _ = team.word_first(rename, paid_wording)
     expect team.pat.put("{rename}/schedule", at_once).status() == 200
@@ -1578,7 +1562,7 @@ test "a wording that changes nothing keeps its old names, whatever was chosen be
     with scenarios {
   with_team(team => {
     team.add("abroad", paid)
-    rename = team.propose(credit_proposal())
+    rename = team.propose(credit)
     team.choose(rename, 0, "replace")
     expect team.word(rename, "abroad", 0, paid, keeps_old_names: true).status() == 204
     expect team.pat.put("{rename}/schedule", at_once).status() == 200
@@ -1595,8 +1579,6 @@ fn settle_class(by: TestClient, rename: Str, choice: Str, class: Str = "maybe_hi
 fn settled(count: Int, slugs: [Text]) -> Text {
   json.object().put("settled", count).put("documents", slugs).finish()
 }
-
-fn Team.propose_support(self) -> Text { @propose(proposal("Child Benefit", "Early Years Support")) }
 
 fn Team.unsettled(self, rename: Str) -> Int { @olga.get("{rename}/documents").int_at("unsettled") }
 
@@ -1615,7 +1597,7 @@ test "an owner settles one class of doubts on all of their own pages" with scena
     team.add("a", "{rose}\n\nCall the Child Benefit Office.")
     _ = create(team.ed, "c", doubled, owner: "omar")
     _ = publish(team.omar, "c", 1)
-    rename = team.propose_support()
+    rename = team.propose(plain_benefit)
     reply = settle_class(team.olga, rename, "replace")
     expect reply.status() == 200 and reply.body == `{"settled":2,"documents":["a","b"]}`
     report = team.olga.get("{rename}/documents")
@@ -1638,7 +1620,7 @@ test "replacing a class passes over a mention that has a warning too, and keepin
     "From April 2027, Tax Credits are paid weekly.\n\nFrom April 2027, call the Tax Credits Office."
   with_team(team => {
     team.add("a", "{kept}\n\nFrom April 2027, you can apply for Tax Credits online.")
-    rename = team.propose_credit()
+    rename = team.propose(credit)
     expect settle_class(team.olga, rename, "replace").body == settled(1, ["a"])
     expect team.classes(rename, "a") == ["maybe_history", "maybe_history", "maybe_history"]
     expect team.outcomes(rename, "a") == ["unsettled", "unsettled", "replaced"]
@@ -1683,7 +1665,7 @@ test "replacing a class changes just the mentions that would otherwise have had 
       _ = publish(team.omar, "bare-{at}", 1)
     }
 
-    rename = team.propose(protecting(proposal("Family Pay", "Extra Payments"), "Family Pay Act"))
+    rename = team.propose(proposal("Family Pay", "Extra Payments").protecting(["Family Pay Act"]))
     bare = List.filled_by(phrases.size, at => team.classes(rename, "bare-{at}")[0])
     expect Set.of(bare).size == 5
     reply = settle_class(team.olga, rename, choice, mask.name)
@@ -1709,7 +1691,7 @@ test "a warning's own class is replaced despite another, and a lone abbreviation
   with_team(team => {
     team.add("a", "Now Child Benefit Office is open.\n\nNow Child Benefit-2 is paid.")
     team.add("b", "Now CB is paid.\n\nAsk about CB.")
-    rename = team.propose(benefit_proposal.replace("Support", "Payments"))
+    rename = team.propose(benefit.renaming_to("Early Years Payments"))
     expect settle_class(team.olga, rename, "replace", "maybe_longer_name").body == settled(1, ["a"])
     expect settle_class(team.olga, rename, "replace", "joined").body == settled(1, ["a"])
     expect settle_class(team.olga, rename, "replace", "lone_abbreviation").body == settled(1, ["b"])
@@ -1721,7 +1703,7 @@ test "replacing a class passes over a mention whose choice would reach a twin's 
     with scenarios {
   with_team(team => {
     team.add("a", "In 2019, Part [quote]A[/quote] Child Benefit\n\nIn 2019, Part A Child Benefit")
-    expect settle_class(team.olga, team.propose_support(), "replace").body == settled(0, [])
+    expect settle_class(team.olga, team.propose(plain_benefit), "replace").body == settled(0, [])
   })
 }
 
@@ -1730,7 +1712,7 @@ test "a class is settled once in shared text, however often that's included" wit
     team.add("rates", rose, kind: "shared_text")
     team.add("a", "# Rates\n\n[include rates]\n\n[include rates]")
     team.add("b", "[include rates]\n\n{fell}")
-    rename = team.propose_support()
+    rename = team.propose(plain_benefit)
     expect settle_class(team.olga, rename, "replace").body == settled(2, ["b", "rates"])
     expect team.pat.put("{rename}/schedule", at_once).status() == 200
     expect public_text("a")
@@ -1743,7 +1725,7 @@ test "settling a class leaves another owner's shared text to them" with scenario
     _ = create(team.ed, "rates", rose, owner: "omar", kind: "shared_text")
     _ = publish(team.omar, "rates", 1)
     team.add("a", "[include rates]\n\n{fell}")
-    rename = team.propose_support()
+    rename = team.propose(plain_benefit)
     expect settle_class(team.olga, rename, each("replace", "keep")).body == settled(1, ["a"])
     expect team.outcomes(rename, "rates") == ["unsettled"]
     expect refusal(team.pat.put("{rename}/schedule", at_once)) == "409 unsettled"
@@ -1755,7 +1737,7 @@ test "settling a class leaves another owner's shared text to them" with scenario
 test "settling a class leaves earlier choices and wordings alone" with scenarios {
   with_team(team => {
     team.add("a", "{rose}\n\n{fell}\n\n{doubled}")
-    rename = team.propose_support()
+    rename = team.propose(plain_benefit)
     expect decide(team.olga, rename, "a", team.mention_id(rename, "a", 0), "keep").status() == 204
     expect team.word(rename, "a", 1, "In 2020 it fell.").status() == 204
     expect settle_class(team.olga, rename, "replace").body == settled(1, ["a"])
@@ -1772,7 +1754,7 @@ test "a keep that was given to a whole class lapses as any other does" with scen
   text = "{rose}\n\nApply for Child Benefit online."
   with_team(team => {
     team.add("a", text)
-    rename = team.propose_support()
+    rename = team.propose(plain_benefit)
     expect settle_class(team.olga, rename, "keep").body == settled(1, ["a"])
     expect team.rewrite("a", text.replace("rose", "fell")).status() == 204
     expect team.classes(rename, "a") == ["maybe_history", "kept_before"]
@@ -1786,7 +1768,7 @@ test "a class can have just its names replaced, and each choice can then be chan
     with scenarios {
   with_team(team => {
     team.add("a", "In 2019 a Child Benefit claim took weeks.")
-    rename = team.propose_support()
+    rename = team.propose(plain_benefit)
     expect settle_class(team.olga, rename, "replace_name_only").body == settled(1, ["a"])
     expect team.preview(rename, "a") == "In 2019 a {support_explained} claim took weeks."
     expect decide(team.olga, rename, "a", team.mention_id(rename, "a", 0), "keep").status() == 204
@@ -1800,7 +1782,7 @@ test "settling a class sets no rule for drafts, and counts each identical paragr
     team.add("a", "{rose}\n\n{rose}")
     revision = team.redraft("a", "{rose}\n\n{rose}\n\n{fell}")
     _ = create(team.ed, "b", doubled)
-    rename = team.propose_support()
+    rename = team.propose(plain_benefit)
     expect settle_class(team.olga, rename, "replace").body == settled(2, ["a"])
     expect publish(team.olga, "a", revision).status() == 204
     expect publish(team.olga, "b", 1).status() == 204
@@ -1813,7 +1795,7 @@ test "an identical paragraph of another class shares the choice, and is counted 
   with_team(team => {
     team.add("a", "Tax Credits\n\n- Tax Credits\n\n[quote]Tax Credits[/quote]")
     team.add("b", "Get > Tax Credits.\n\nGet\n> Tax Credits.")
-    rename = team.propose_credit()
+    rename = team.propose(credit)
     expect team.classes(rename, "a") == ["unclear_number", "current", "quotation"]
     expect team.classes(rename, "b") == ["unclear_number", "in_quotation_marks"]
     reply = settle_class(team.olga, rename, "replace", "unclear_number")
@@ -1834,7 +1816,7 @@ test "keeping a class passes over a mention whose keep would overrule the draft'
   with_team(team => {
     team.add("a", "{rose}\n\n{fell}{copies}")
     revision = team.redraft("a", "{edited}\n\n{fell}{copies}")
-    rename = team.propose_support()
+    rename = team.propose(plain_benefit)
     reply = if is_worded {
       give(team.olga, wording_path(rename, "a", support_id(edited)), "In 2019 it grew.")
     } else {
@@ -1856,7 +1838,7 @@ test "a draft's answer holds up no choice for a class that wouldn't overrule it"
   with_team(team => {
     team.add("a", rose)
     revision = team.redraft("a", fell)
-    rename = team.propose_support()
+    rename = team.propose(plain_benefit)
     expect decide(team.olga, rename, "a", support_id(fell), earlier).status() == 204
     expect settle_class(team.olga, rename, later).body == settled(1, ["a"])
     expect publish(team.olga, "a", revision).status() == 204
@@ -1870,7 +1852,7 @@ test "settling a class doesn't withdraw a draft's wording of the same paragraph"
   with_team(team => {
     team.add("a", text.replace("Carer Pay", "Carer Aid"))
     revision = team.redraft("a", text)
-    rename = team.propose_support()
+    rename = team.propose(plain_benefit)
     expect give(team.olga, wording_path(rename, "a", support_id(text)), "They rose.").status()
       == 204
 
@@ -1885,7 +1867,7 @@ test "settling a class doesn't withdraw a draft's wording of the same paragraph"
 test "an approval of words that were edited doesn't undo a later keep of a class" with scenarios {
   with_team(team => {
     team.add("a", rose)
-    rename = team.propose_support()
+    rename = team.propose(plain_benefit)
     expect settle_class(team.olga, rename, "replace").body == settled(1, ["a"])
     expect team.rewrite("a", fell).status() == 204
     expect settle_class(team.olga, rename, "keep").body == settled(1, ["a"])
@@ -1896,7 +1878,7 @@ test "an approval of words that were edited doesn't undo a later keep of a class
 
 test "only staff settle a class, and only a doubtful one before the start" with scenarios {
   with_team(team => {
-    rename = team.propose_support()
+    rename = team.propose(plain_benefit)
     for class in ["quotation", "history", "protected_name", "current", "explanation"] {
       expect refusal(settle_class(team.olga, rename, "replace", class)) == "409 not_decidable"
     }
@@ -1918,7 +1900,7 @@ test "a class is settled on 2,000 pages" with scenarios {
   slugs = List.filled_by(2_000, at => "p{at}").sorted()
   with_team(team => {
     for slug in slugs { team.add(slug, "In 2019 a Child Benefit claim took weeks.") }
-    rename = team.propose_support()
+    rename = team.propose(plain_benefit)
     expect settle_class(team.olga, rename, "replace").body == settled(2_000, slugs)
     expect team.pat.put("{rename}/schedule", at_once).status() == 200
     for slug in slugs {
@@ -1930,7 +1912,7 @@ test "a class is settled on 2,000 pages" with scenarios {
 test "whatever fails, a class is settled everywhere or nowhere" with scenarios {
   with_team(team => {
     for slug in ["a", "b"] { team.add(slug, rose) }
-    rename = team.propose_support()
+    rename = team.propose(plain_benefit)
     olga = team.olga.with_header("idempotency-key", "k")
     reply = simulate(() => settle_class(olga, rename, "keep"))
     expect team.unsettled(rename) is 0 | 2
@@ -1970,12 +1952,13 @@ table endings(rival: Rival) -> (Str, Str) {
 test "settling a class in a race ends as if one request came after the other" with scenarios {
   rival = each(Rival.all)
   text = "{rose} Get Carer Aid.\n\n{fell}"
-  protected = protecting(proposal("Child Benefit", "Early Years Support"), "Child Benefit fell")
+  protected = plain_benefit.protecting(["Child Benefit fell"])
   with_team(team => {
     team.add("a", text)
     team.add("b", rose)
     revision = team.redraft("a", "{text}\n\n{doubled}\n\n{rose}")
-    (rename, other) = (team.propose_support(), team.propose(proposal("Carer Aid", "Carer Pay")))
+    (rename, other) =
+      (team.propose(plain_benefit), team.propose(proposal("Carer Aid", "Carer Pay")))
     expect decide(team.olga, rename, "a", support_id(doubled), "replace").status() == 204
     replies = simulate(only: [], () => tasks.map_index(2, task => {
       if task == 0 { return settle_class(team.olga, rename, "keep") }
@@ -1986,7 +1969,7 @@ test "settling a class in a race ends as if one request came after the other" wi
         :edit_published => publish(team.pat, "a", revision)
         :draft_saved => save_draft(team.ed, "a", revision, doubled)
         :new_owner => team.pat.put("/documents/a/owner", `{"owner":"omar"}`)
-        :name_protected => team.ed.put(rename, revised(protected, 1))
+        :name_protected => revise(team.ed, rename, protected, 1)
         :other_renamed => team.pat.put("{other}/schedule", at_once)
       }
     }))
@@ -2072,7 +2055,7 @@ test "a link's title neither exposes a protected name, nor hides a doubt or an a
   claiming = `[Make a](/claim "Claim form") Child Benefit claim.`
   with_team(team => {
     team.add("abroad", [act, scheme, office, claiming].join("\n\n"))
-    rename = team.propose(benefit_proposal.replace(`Act"`, `Act", "Scottish Child Benefit"`))
+    rename = team.propose(benefit.protecting(["Child Benefit Act", "Scottish Child Benefit"]))
     expect team.classes(rename, "abroad")
       == ["protected_name", "protected_name", "maybe_longer_name", "current"]
     listed = team.olga.get("{rename}/documents/abroad")
@@ -2126,7 +2109,8 @@ test "the old name still finds the renamed pages, and the new one is secret unti
 test "the old name with its article finds a page whose article was repaired" with scenarios {
   with_team(team => {
     team.add("rates", "Claim the Family Grant.")
-    names = proposal("Family Grant", "Early Pay").replace(`Grant"`, `Grant","takes_the":true`)
+    var names = proposal("Family Grant", "Early Pay")
+    names.old_name.takes_the = true
     expect team.pat.put("{team.propose(names)}/schedule", at_once).status() == 200
     expect found_slugs("the Family Grant") == ["rates"]
   })
@@ -2135,17 +2119,14 @@ test "the old name with its article finds a page whose article was repaired" wit
 test "whatever a page said before a rename, a search for those words still finds it"
     with scenarios {
   (old_name, new_name) = each(("Family Grant", "Early Pay"), ("Early Pay", "Family Grant"))
-  (had_the, takes_the) = (each(false, true), each(false, true))
-  names = json
-    .object()
-    .object("old_name", json.object().put("full", old_name).put("takes_the", had_the))
-    .object("new_name", json.object().put("full", new_name).put("takes_the", takes_the))
-    .put("transition_days", 1)
+  var names = proposal(old_name, new_name)
+  names.old_name.takes_the = each(false, true)
+  names.new_name.takes_the = each(false, true)
   leads = ["", "The ", "A ", "An ", "Claim ", "Claim the ", "Make a ", "Make an ", "Claim your "]
   texts = leads.flat_map(lead => ["{lead}{old_name}", "{lead}{old_name} for two"])
   with_team(team => {
     for at, text in texts { team.add("p{at}", text) }
-    expect team.pat.put("{team.propose(names.finish())}/schedule", at_once).status() == 200
+    expect team.pat.put("{team.propose(names)}/schedule", at_once).status() == 200
     for at, text in texts {
       expect (text, found_slugs(text).has("p{at}")) == (text, true)
     }
@@ -2164,14 +2145,7 @@ test "the old name's possessive finds a page whose possessive was repaired" with
   })
 }
 
-fn abbreviating(proposal: Str, full: Str, short: Str) -> Text {
-  proposal.replace(json.quote(full), "{json.quote(full)},\"abbreviation\":{json.quote(short)}")
-}
-
-fn income_proposal(old_short: Str, new_short: Str) -> Text {
-  names = abbreviating(proposal("Income Support", "Universal Credit"), "Income Support", old_short)
-  abbreviating(names, "Universal Credit", new_short)
-}
+const income = proposal("Income Support", "Universal Credit")
 
 fn has_notice(query: Str) -> Bool {
   anonymous().get("/search?q={query.percent_encode()}").int_at("renamed.size") > 0
@@ -2184,7 +2158,8 @@ test "an abbreviation that spells a word doesn't bury the renamed page" with sce
       team.add("form-{number}", "# What is form {number}?\n\nA form.")
     }
 
-    expect team.pat.put("{team.propose(income_proposal("IS", "UC"))}/schedule", at_once).status()
+    expect team.pat.put("{team.propose(income.abbreviating("IS", "UC"))}/schedule", at_once)
+        .status()
       == 200
     for query in ["Income Support", "income support", "IS"] {
       expect found_slugs(query) == ["claim"] and has_notice(query)
@@ -2204,7 +2179,7 @@ test "an abbreviation that spells a word doesn't bury the renamed page" with sce
 test "a new abbreviation that spells a word doesn't find pages with that word" with scenarios {
   with_team(team => {
     team.add("note", "Get a fit note.")
-    rename = team.propose(benefit_proposal.replace("EYS", "FIT"))
+    rename = team.propose(benefit.abbreviating("CB", "FIT"))
     expect team.pat.put("{rename}/schedule", at_once).status() == 200
     expect found_slugs("Child Benefit") == []
   })
@@ -2251,7 +2226,7 @@ test "a search lists just the pages that have a name, or an abbreviation with it
     }
 
     team.add("renamed", "Ask about Income Support.")
-    rename = team.propose(income_proposal(shorts[0], shorts[1]))
+    rename = team.propose(income.abbreviating(shorts[0], shorts[1]))
     expect team.pat.put("{rename}/schedule", at_once).status() == 200
 
     var programs: List<Text> = ["renamed"]
@@ -2285,7 +2260,8 @@ test "a title comes first only if it has the abbreviation with its capitals" wit
   with_team(team => {
     team.add("a", "# What it is\n\nAsk about Income Support.")
     team.add("b", "# About UC")
-    expect team.pat.put("{team.propose(income_proposal("IS", "UC"))}/schedule", at_once).status()
+    expect team.pat.put("{team.propose(income.abbreviating("IS", "UC"))}/schedule", at_once)
+        .status()
       == 200
     expect found_slugs("Income Support") == ["b", "a"]
   })
@@ -2433,8 +2409,8 @@ fn Trial.new() -> Trial {
   }
 
   renames = Change.all.map(change => {
-    body = proposal(change.before.title, change.after.title, model.transition_hours / 24)
-    "/renames/{ada.post("/renames", body).text_at("id")}"
+    names = proposal(change.before.title, change.after.title, model.transition_hours / 24)
+    "/renames/{propose(ada, names).text_at("id")}"
   })
 
   Trial { ada, renames }
@@ -2626,7 +2602,7 @@ test "no reply to the public shows a draft, a decision, a wording or a waiting r
       :new_page => create(ada, "plans", "# Plans\nCut Child Benefit.", owner: "ada")
       :later_draft => save_draft(ada, "contact", 1, "# Child Benefit plans")
       :shared_draft => save_draft(ada, "help", 1, "Plans")
-      :proposed_rename => ada.post("/renames", proposal("Fresh Gift", "Plans"))
+      :proposed_rename => propose(ada, proposal("Fresh Gift", "Plans"))
       :decision => decide(ada, rename, "contact", mention, "keep")
       :wording => give(ada, wording_path(rename, "contact", mention), "Call about our plans.")
       :waiting_rename => ada.put("{rename}/schedule", in_two_days)
@@ -2641,7 +2617,7 @@ test "no reply to the public shows a draft, a decision, a wording or a waiting r
         _ = outsider.delete(wording_path(rename, slug, mention))
       }
 
-      _ = outsider.put(rename, revised(benefit_proposal, 1))
+      _ = revise(outsider, rename, benefit, 1)
       _ = outsider.put("/members/vic/role", `{"role":"owner"}`)
     }
 
@@ -2677,7 +2653,7 @@ test "a wording that races with an edit and with scheduling never undoes the edi
   with_team(team => {
     team.add("abroad", text)
     revision = team.redraft("abroad", edited)
-    rename = team.propose(credit_proposal())
+    rename = team.propose(credit)
     replies = simulate(only: [], () => tasks.map_index(3, task => match task {
       0 => give(team.olga, wording_path(rename, "abroad", credit_id(text)), "Ask us.")
       1 => publish(team.pat, "abroad", revision)
@@ -2732,7 +2708,8 @@ fn set_up_office(name: Str) -> Customer {
   _ = pat.put("/documents/{slug}/owner", json.object().put("owner", owner_name).finish())
   _ = publish(olga, slug, 1)
   _ = save_draft(olga, slug, 1, "A draft by {name} about {name} Pay")
-  names = benefit_proposal.replace("Child Benefit", "{name} Pay")
+  var names = benefit.protecting(["{name} Pay Act"])
+  names.old_name.full = "{name} Pay"
   rename = team.propose(names)
   for choice in ["replace", "replace_name_only", "keep"] {
     _ = settle_class(olga, rename, choice, "other_spelling")
@@ -2749,7 +2726,7 @@ fn set_up_office(name: Str) -> Customer {
   _ = give(olga, wording, "We pay {name}.")
   _ = olga.delete(wording)
   _ = give(olga, wording, "We write to {name}.")
-  _ = ed.put(rename, revised(names, 1))
+  _ = revise(ed, rename, names, 1)
   _ = pat.put("{rename}/schedule", `{"revision":2,"starts":"2027-03-03T09:00:00Z"}`)
   _ = pat.delete("{rename}/schedule")
   _ = anonymous().get("/search?q=pay")
