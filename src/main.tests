@@ -2,6 +2,7 @@
 import json
 import random
 import tasks
+import time
 import server/access_test { Customer }
 import server/request_search
 import server/scenarios { Reply, TestClient, anonymous, as_user, day, kill, start, wait }
@@ -86,11 +87,26 @@ fn Team.mention_id(self, rename: Str, slug: Str, index: Int) -> Text {
 }
 
 // Scenes start on 2027-03-01 at 09:00, so this is a little under two days away.
-const in_two_days = `{"revision":1,"starts":"2027-03-03T09:00:00Z"}`
-const at_once = `{"revision":1}`
+const in_two_days = time.parse("2027-03-03T09:00:00Z") else panic("it's a time")
 
-fn starting_in(delay: Duration, revision: Int = 1) -> Text {
-  json.object().put("revision", revision).put("starts", "{Clock.now() + delay}").finish()
+// With no `starts`, it's to start at once.
+fn schedule(by: TestClient, rename: Str, starts: Moment? = none, revision: Int = 1) -> Reply {
+  body = json.object().put("revision", revision)
+  by.put(
+    "{rename}/schedule",
+    (if starts is some(it) { body.put("starts", "{it}") } else { body }).finish(),
+  )
+}
+
+fn call_off(by: TestClient, rename: Str) -> Reply { by.delete("{rename}/schedule") }
+
+// These two expect Pat's request to succeed.
+fn Team.start_now(self, rename: Str, revision: Int = 1) {
+  expect schedule(@pat, rename, revision: revision).status() == 200
+}
+
+fn Team.start_at(self, rename: Str, starts: Moment, revision: Int = 1) {
+  expect schedule(@pat, rename, starts, revision).status() == 200
 }
 
 test "a document needs a free slug and an owner on the staff, and outlasts a crash" with scenarios {
@@ -289,16 +305,16 @@ test "a publisher schedules a settled rename, and it starts on time after an out
   with_team(team => {
     team.add("rates", "# A Child Benefit Claim")
     rename = team.propose()
-    path = "{rename}/schedule"
-    expect team.pat.put(path, in_two_days).text_at("error") == "unsettled"
+    expect schedule(team.pat, rename, in_two_days).text_at("error") == "unsettled"
     _ = decide(team.olga, rename, "rates", team.mention_id(rename, "rates", 0), "replace")
-    expect team.ed.put(path, in_two_days).status() == 403
-    expect team.pat.put(path, `{"revision":2}`).text_at("error") == "stale"
+    expect schedule(team.ed, rename, in_two_days).status() == 403
+    expect schedule(team.pat, rename, revision: 2).text_at("error") == "stale"
     for year in ["2026", "9999"] {
-      expect team.pat.put(path, in_two_days.replace("2027", year)).text_at("error") == "bad_start"
+      starts = time.parse("{year}-03-03T09:00:00Z") else panic("it's a time")
+      expect schedule(team.pat, rename, starts).text_at("error") == "bad_start"
     }
 
-    expect team.pat.put(path, in_two_days).text_at("stage") == "scheduled"
+    expect schedule(team.pat, rename, in_two_days).text_at("stage") == "scheduled"
     expect revise(team.ed, rename, benefit, 1).text_at("error") == "scheduled"
     wait(day)
     expect public_text("rates") == "# A Child Benefit Claim"
@@ -308,7 +324,7 @@ test "a publisher schedules a settled rename, and it starts on time after an out
     start([])
     expect anonymous().get("/pages/rates").text_at("title") == "An Early Years Support Claim"
     expect team.olga.get("/documents/rates").text_at("text") == "# An Early Years Support Claim"
-    expect team.pat.delete(path).text_at("error") == "not_waiting"
+    expect call_off(team.pat, rename).text_at("error") == "not_waiting"
   })
 }
 
@@ -316,14 +332,14 @@ test "a rename that's called off changes nothing, and only one waits at a time" 
   with_team(team => {
     team.add("rates", "Get Child Benefit.")
     (first, second) = (team.propose(), team.propose())
-    expect team.pat.put("{first}/schedule", in_two_days).status() == 200
-    expect team.pat.put("{second}/schedule", at_once).text_at("error") == "another_waiting"
-    expect team.pat.delete("{first}/schedule").status() == 204
+    team.start_at(first, in_two_days)
+    expect schedule(team.pat, second).text_at("error") == "another_waiting"
+    expect call_off(team.pat, first).status() == 204
     wait(3 * day)
     expect public_text("rates") == "Get Child Benefit."
-    expect team.pat.put("{second}/schedule", at_once).text_at("stage") == "transition"
+    expect schedule(team.pat, second).text_at("stage") == "transition"
     wait(day)
-    expect team.pat.put("{first}/schedule", at_once).text_at("error") == "overlap"
+    expect schedule(team.pat, first).text_at("error") == "overlap"
   })
 }
 
@@ -332,10 +348,10 @@ test "a mention that's kept after a rename was called off stays when it's schedu
   with_team(team => {
     team.add("rates", "Get Child Benefit.")
     rename = team.propose()
-    expect team.pat.put("{rename}/schedule", in_two_days).status() == 200
-    expect team.pat.delete("{rename}/schedule").status() == 204
+    team.start_at(rename, in_two_days)
+    expect call_off(team.pat, rename).status() == 204
     _ = decide(team.olga, rename, "rates", team.mention_id(rename, "rates", 0), "keep")
-    expect team.pat.put("{rename}/schedule", at_once).status() == 200
+    team.start_now(rename)
     expect public_text("rates") == "Get Child Benefit."
   })
 }
@@ -345,7 +361,7 @@ test "a waiting rename keeps up with new drafts and decisions" with scenarios {
     team.add("rates", "Get Child Benefit.")
     team.add("kept", "Use Child Benefit.")
     rename = team.propose()
-    _ = team.pat.put("{rename}/schedule", in_two_days)
+    team.start_at(rename, in_two_days)
     _ = decide(team.olga, rename, "kept", team.mention_id(rename, "kept", 0), "keep")
     _ = save_draft(team.olga, "rates", 1, "Get child benefit.")
     expect publish(team.olga, "rates", 2).text_at("error") == "old_wording"
@@ -362,7 +378,7 @@ test "a waiting rename keeps up with new drafts and decisions" with scenarios {
 test "a text that would grow past the limit stops the rename" with scenarios {
   with_team(team => {
     team.add("long", "{"x".repeat(49_986)} Child Benefit")
-    expect team.pat.put("{team.propose()}/schedule", at_once).text_at("error") == "too_long"
+    expect schedule(team.pat, team.propose()).text_at("error") == "too_long"
   })
 }
 
@@ -373,7 +389,7 @@ test "a changed page is explained once during the transition, even with shared t
     team.add("own-first", "Get Child Benefit.\n\n[include help]")
     team.add("shared-twice", "[include help]\n\n[include help]")
     team.add("unchanged", "[history]Child Benefit[/history]")
-    _ = team.pat.put("{team.propose()}/schedule", in_two_days)
+    team.start_at(team.propose(), in_two_days)
     expect public_text("own-first") == "Get Child Benefit.\n\nAsk about Child Benefit."
 
     wait(2 * day)
@@ -392,7 +408,7 @@ test "shared text that ends in half an include doesn't break its page" with scen
   with_team(team => {
     team.add("help", "Type [include", kind: "shared_text")
     team.add("rates", "[include help] \n\nGet Child Benefit.")
-    _ = team.pat.put("{team.propose()}/schedule", at_once)
+    team.start_now(team.propose())
     expect public_text("rates").count("formerly called") == 1
   })
 }
@@ -403,10 +419,10 @@ test "an explanation that an author wrote has to be reworded first" with scenari
     rename = team.propose()
     mention = team.mention_id(rename, "rates", 0)
     expect decide(team.olga, rename, "rates", mention, "keep").status() == 409
-    expect team.pat.put("{rename}/schedule", at_once).text_at("error") == "unsettled"
+    expect schedule(team.pat, rename).text_at("error") == "unsettled"
     _ = save_draft(team.olga, "rates", 1, "Early Years Support")
     _ = publish(team.olga, "rates", 2)
-    _ = team.pat.put("{rename}/schedule", at_once)
+    team.start_now(rename)
     expect public_text("rates") == "Early Years Support (formerly called Child Benefit)"
   })
 }
@@ -414,7 +430,7 @@ test "an explanation that an author wrote has to be reworded first" with scenari
 test "a later draft can't bring the old name back, even one that was saved earlier" with scenarios {
   with_team(team => {
     _ = create(team.ed, "rates", "Make a Child Benefit claim. [quote]Child Benefit[/quote]")
-    _ = team.pat.put("{team.propose()}/schedule", at_once)
+    team.start_now(team.propose())
     wait(each(0s, 31 * day))
     pat = enter("/login", "pat")
     expect publish(pat, "rates", 1).text_at("error") == "old_wording"
@@ -430,7 +446,7 @@ test "a later draft can't bring the old name back, even one that was saved earli
 test "publishing the text from before a rename doesn't undo it" with scenarios {
   with_team(team => {
     team.add("rates", "Get Child Benefit.")
-    _ = team.pat.put("{team.propose()}/schedule", at_once)
+    team.start_now(team.propose())
     _ = save_draft(team.olga, "rates", 1, "Get Child Benefit.")
     expect publish(team.olga, "rates", 2).text_at("error") == "old_wording"
     expect public_text("rates") == "Get Early Years Support (formerly called Child Benefit)."
@@ -442,7 +458,7 @@ test "an owner can keep a mention in a later draft, and isn't asked about it aga
     team.add("rates", "Get Child Benefit, like any child benefit.")
     rename = team.propose()
     _ = decide(team.olga, rename, "rates", team.mention_id(rename, "rates", 1), "keep")
-    _ = team.pat.put("{rename}/schedule", at_once)
+    team.start_now(rename)
     expect team.ed.get("{rename}/documents").int_at("unsettled") == 0
 
     text = team.olga.get("/documents/rates").text_at("text")
@@ -460,7 +476,7 @@ test "a name with emphasis inside it is renamed, and can't come back in a later 
   with_team(team => {
     team.add("rates", "Get Child **Benefit**.")
     rename = team.propose()
-    expect team.pat.put("{rename}/schedule", at_once).status() == 409
+    expect schedule(team.pat, rename).status() == 409
     team.approve_and_start(rename, "rates")
     expect public_text("rates") == "Get **Early Years Support** (formerly called Child Benefit)."
 
@@ -475,7 +491,7 @@ test "a name with emphasis inside it is renamed, and can't come back in a later 
 test "taking the marks off a passage puts its mentions in question" with scenarios {
   with_team(team => {
     team.add("rates", "[history]Get Child Benefit.[/history]")
-    _ = team.pat.put("{team.propose()}/schedule", at_once)
+    team.start_now(team.propose())
     _ = save_draft(team.olga, "rates", 1, "Get Child Benefit.")
     expect publish(team.olga, "rates", 2).text_at("error") == "old_wording"
   })
@@ -483,7 +499,7 @@ test "taking the marks off a passage puts its mentions in question" with scenari
 
 // Makes a rename, and waits for its transition to end.
 fn Team.rename(self, old_name: Str, new_name: Str) {
-  expect @pat.put("{@propose(proposal(old_name, new_name))}/schedule", at_once).status() == 200
+  @start_now(@propose(proposal(old_name, new_name)))
   wait(day)
 }
 
@@ -506,7 +522,7 @@ test "an explanation isn't put inside another program's longer name" with scenar
   with_team(team => {
     team.add("care", "Get Carer Aid.")
     team.rename("Carer Aid", "Family Pay for care")
-    _ = team.pat.put("{team.propose(proposal("Child Benefit", "Family Pay"))}/schedule", at_once)
+    team.start_now(team.propose(proposal("Child Benefit", "Family Pay")))
     expect public_text("care") == "Get Family Pay for care."
   })
 }
@@ -522,8 +538,7 @@ test "each page explains just its own programs, when one's name is inside anothe
     team.add("care", "Get Carer Aid.")
     team.add("both", "Get Carer Aid.\n\nGet Child Benefit.")
     for at, (old_name, new_name) in changes {
-      path = "{team.propose(proposal(old_name, new_name))}/schedule"
-      expect team.pat.put(path, at_once).status() == 200
+      team.start_now(team.propose(proposal(old_name, new_name)))
       wait(if at == 0 and is_first_over { day } else { 1h })
     }
 
@@ -548,7 +563,7 @@ test "a preview shows what the public will read at each stage" with scenarios {
     expect after == "# Early Years Support\nAsk about Early Years Support."
     expect public_text("rates") == "# Child Benefit\nAsk about Child Benefit."
 
-    _ = team.pat.put("{rename}/schedule", in_two_days)
+    team.start_at(rename, in_two_days)
     expect team.olga.get("{rename}/preview/rates").text_at("text") == during
     wait(2 * day)
     expect public_text("rates") == during
@@ -569,12 +584,12 @@ test "a change of number holds up a rename until the sentence is reworded" with 
     rename = team.propose(credit)
     expect team.classes(rename, "rates") == ["unclear_number"]
     expect team.ed.get("{rename}/documents").int_at("unsettled") == 1
-    refused = team.pat.put("{rename}/schedule", at_once)
+    refused = schedule(team.pat, rename)
     expect refused.status() == 409 and refused.text_at("error") == "unsettled"
 
     _ = save_draft(team.olga, "rates", 1, "Payments of Tax Credits are monthly.")
     expect publish(team.olga, "rates", 2).status() == 204
-    expect team.pat.put("{rename}/schedule", at_once).status() == 200
+    team.start_now(rename)
   })
 }
 
@@ -599,7 +614,7 @@ test "a change of number is made in safe places, and where the owner says so" wi
     expect team.classes(rename, "apply") == ["current", "current", "current", "current"]
     expect team.classes(rename, "get") == ["unclear_number"]
     _ = decide(team.olga, rename, "get", team.mention_id(rename, "get", 0), "replace")
-    expect team.pat.put("{rename}/schedule", at_once).status() == 200
+    team.start_now(rename)
 
     explained = "Universal Credit (formerly called Tax Credits)"
     expect public_text("apply")
@@ -618,14 +633,14 @@ test "a plural new name is doubted too, unless the editors call it singular" wit
     singular.new_name.plural = false
     rename = team.propose(singular)
     expect team.classes(rename, "rates") == ["current"]
-    expect team.pat.put("{rename}/schedule", at_once).status() == 200
+    team.start_now(rename)
     expect public_text("rates") == "Aid for Kids (formerly called Child Benefit) is paid weekly."
   })
 }
 
 test "the check of a later draft suggests no change of number" with scenarios {
   with_team(team => {
-    expect team.pat.put("{team.propose(credit)}/schedule", at_once).status() == 200
+    team.start_now(team.propose(credit))
     _ = create(team.ed, "tax", "Tax Credits are taxed.")
     refused = publish(team.olga, "tax", 1)
     expect refused.status() == 409 and refused.text_at("error") == "old_wording"
@@ -645,7 +660,7 @@ test "a link's target is neither settled nor changed" with scenarios {
     rename = team.propose()
     expect team.classes(rename, "apply") == ["current"]
     expect team.classes(rename, "see") == []
-    expect team.pat.put("{rename}/schedule", at_once).status() == 200
+    team.start_now(rename)
     expect public_text("apply")
       == "Apply for Early Years Support (formerly called Child Benefit). {link}"
     expect public_text("see") == link
@@ -678,7 +693,7 @@ test "an address is neither settled nor changed, and passes the check of a later
     }
 
     expect settle_class(team.olga, rename, "replace", "joined").body == settled(0, [])
-    expect team.pat.put("{rename}/schedule", at_once).status() == 200
+    team.start_now(rename)
     expect public_text("both") == "Claim {support_explained} at gov.uk/child-benefit today."
     for at, text in addresses {
       expect public_text("p{at}") == "Claim {support_explained}.\n\n{text}"
@@ -703,22 +718,19 @@ test "a verb that's spelled like a protected name's plural doesn't hide a mentio
 test "another program's new name is doubted, and isn't renamed in its transition" with scenarios {
   with_team(team => {
     team.add("care", "Get Carer Aid today. Get Family Pay today.")
-    _ = team.pat.put(
-      "{team.propose(proposal("Carer Aid", "Family Pay for care"))}/schedule",
-      at_once,
-    )
+    team.start_now(team.propose(proposal("Carer Aid", "Family Pay for care")))
     wait(1h)
     names = proposal("Family Pay", "Home Pay")
     rename = team.propose(names)
     expect team.classes(rename, "care") == ["maybe_longer_name", "current"]
     _ = decide(team.olga, rename, "care", team.mention_id(rename, "care", 0), "keep")
-    refused = team.pat.put("{rename}/schedule", at_once)
+    refused = schedule(team.pat, rename)
     expect refused.status() == 409 and refused.text_at("error") == "overlap"
-    expect team.pat.put("{rename}/schedule", in_two_days).status() == 200
-    expect team.pat.delete("{rename}/schedule").status() == 204
+    team.start_at(rename, in_two_days)
+    expect call_off(team.pat, rename).status() == 204
 
     _ = revise(team.ed, rename, names.protecting(["Family Pay for care"]), 1)
-    expect team.pat.put("{rename}/schedule", `{"revision":2}`).status() == 200
+    team.start_now(rename, revision: 2)
     expect public_text("care")
       == "Get Family Pay for care (formerly called Carer Aid) today. Get Home Pay (formerly called Family Pay) today."
   })
@@ -732,7 +744,7 @@ test "no route changes an earlier rename's new name unasked" with scenarios {
     .protecting([if is_listed { longer } else { "Other" }])
   with_team(team => {
     team.add("care", "Get Carer Aid.\n\nGet Family Pay.")
-    _ = team.pat.put("{team.propose(proposal("Carer Aid", longer))}/schedule", at_once)
+    team.start_now(team.propose(proposal("Carer Aid", longer)))
     wait(if is_over { day } else { 1h })
     rename = team.propose(shorter)
     expect team.olga.get("{rename}/preview/care?stage=complete").text_at("text")
@@ -740,13 +752,13 @@ test "no route changes an earlier rename's new name unasked" with scenarios {
 
     if not is_listed {
       overlaps = not is_over and longer.contains("Family Pay")
-      expect team.pat.put("{rename}/schedule", at_once).text_at("error")
+      expect schedule(team.pat, rename).text_at("error")
         == if overlaps { "overlap" } else { "unsettled" }
       _ = decide(team.olga, rename, "care", team.mention_id(rename, "care", 0), "keep")
     }
 
     // A new text is checked in the same way, both before the start and after it.
-    expect team.pat.put("{rename}/schedule", starting_in(day)).status() == 200
+    team.start_at(rename, Clock.now() + day)
     for slug in ["waiting", "started"] {
       _ = create(team.ed, slug, "Claim **{longer}**. [quote]Family Pay[/quote]")
       checked = team.olga.get("/documents/{slug}/check")
@@ -774,7 +786,7 @@ test "a marked explanation is the page's only one, even in shared text" with sce
     team.add("help", own, kind: "shared_text")
     team.add("shared", "[include help]\n\n{apply}")
     team.add("past", "{past}\n\n{apply}")
-    expect team.pat.put("{team.propose()}/schedule", at_once).status() == 200
+    team.start_now(team.propose())
     expect public_text("own") == "{own}\n\nApply for Early Years Support."
     expect public_text("shared") == "{own}\n\nApply for Early Years Support."
     expect public_text("past")
@@ -796,7 +808,7 @@ test "a mention's possessive is repaired" with scenarios {
     expect found.text_at("mentions.0.class") == "current"
     expect "{found.text_at("mentions.0.text")} rates" == text
     expect "{found.text_at("mentions.0.replacement")} rates" == expected
-    expect team.pat.put("{rename}/schedule", at_once).status() == 200
+    team.start_now(rename)
     wait(day)
     expect public_text("rates") == "Ask about {expected}."
   })
@@ -835,7 +847,7 @@ test "once an edit makes a keep lapse, each plain mention waits for its owner" w
     team.choose(rename, 0, "keep")
     expect team.rewrite("abroad", ireland.replace("too", "as well")).status() == 204
     expect team.classes(rename, "abroad") == ["kept_before", "kept_before"]
-    refused = team.pat.put("{rename}/schedule", at_once)
+    refused = schedule(team.pat, rename)
     expect refused.status() == 409 and refused.text_at("error") == "unsettled"
 
     team.choose(rename, 0, "keep")
@@ -845,7 +857,7 @@ test "once an edit makes a keep lapse, each plain mention waits for its owner" w
     expect team.ed.get("{rename}/documents").int_at("unsettled") == 1
     expect team.olga.get("{rename}/preview/abroad").text_at("text").count("Child Benefit") == 2
     team.choose(rename, 1, "replace")
-    expect team.pat.put("{rename}/schedule", at_once).status() == 200
+    team.start_now(rename)
     expect public_text("abroad") == "Ireland has Child Benefit as well.\n\n{apply_explained}"
   })
 }
@@ -867,11 +879,11 @@ test "a keep lapses when another rename changes its paragraph" with scenarios {
     team.add("abroad", "Ireland has Child Benefit too. Ask about Carer Aid.")
     rename = team.propose()
     team.choose(rename, 0, "keep")
-    _ = team.pat.put("{team.propose(proposal("Carer Aid", "Carer Pay"))}/schedule", in_two_days)
+    team.start_at(team.propose(proposal("Carer Aid", "Carer Pay")), in_two_days)
     expect team.classes(rename, "abroad") == ["current"]
     wait(2 * day)
     expect team.classes(rename, "abroad") == ["kept_before"]
-    expect team.pat.put("{rename}/schedule", at_once).text_at("error") == "unsettled"
+    expect schedule(team.pat, rename).text_at("error") == "unsettled"
   })
 }
 
@@ -880,7 +892,7 @@ test "a draft that would make a keep lapse is held up, and changes nothing" with
     team.add("abroad", ireland)
     rename = team.propose()
     team.choose(rename, 0, "keep")
-    expect team.pat.put("{rename}/schedule", in_two_days).status() == 200
+    team.start_at(rename, in_two_days)
     refused = team.rewrite("abroad", ireland.replace("too", "as well"))
     expect refused.status() == 409 and refused.text_at("error") == "old_wording"
     checked = team.olga.get("/documents/abroad/check")
@@ -925,7 +937,7 @@ test "a keep outlasts a time in which its mention is marked" with scenarios {
     )
     team.choose(rename, 1, "replace")
     _ = team.rewrite("abroad", ireland)
-    expect team.pat.put("{rename}/schedule", at_once).status() == 200
+    team.start_now(rename)
     expect public_text("abroad") == "Ireland has Child Benefit too.\n\n{apply_explained}"
   })
 }
@@ -982,7 +994,7 @@ test "a keep that has lapsed is remembered until the start, even if its words co
     expect team.classes(rename, "abroad") == ["current", "kept_before"]
     team.choose(rename, 1, "replace")
     revision = team.ed.get(rename).int_at("revision")
-    expect team.pat.put("{rename}/schedule", starting_in(1h, revision)).status() == 200
+    team.start_at(rename, Clock.now() + 1h, revision)
     wait(1h)
     expect team.rewrite("abroad", "Get Child Benefit.").status() == 409
     expect team.olga.get("/documents/abroad/check").text_at("problems.0.mention.class") == "current"
@@ -1059,12 +1071,10 @@ test "whatever the staff do, a mention isn't replaced if its owner last chose to
             revision += 1
           }
         }
-        13 => if ada.put("{other}/schedule", at_once).status() == 200 {
-          other_program = "Carer Pay"
-        }
-        14 => _ = ada.put("{rename}/schedule", starting_in(day, revision))
+        13 => if schedule(ada, other).status() == 200 { other_program = "Carer Pay" }
+        14 => _ = schedule(ada, rename, Clock.now() + day, revision)
         else => if at == 0 {
-          _ = ada.delete("{rename}/schedule")
+          _ = call_off(ada, rename)
         } else {
           kill()
           start([])
@@ -1080,7 +1090,7 @@ test "whatever the staff do, a mention isn't replaced if its owner last chose to
       }
     }
 
-    _ = ada.put("{rename}/schedule", starting_in(day, revision))
+    _ = schedule(ada, rename, Clock.now() + day, revision)
     wait(day)
     expect ada.get(rename).text_at("stage") == "transition"
     public.expect_kept_in(public_text("abroad"))
@@ -1140,7 +1150,7 @@ test "an owner's wording takes its paragraph's place at the start" with scenario
       == `[{"slug":"costs","owner":"olga","replaced":1,"reworded":1,"kept":0,"unsettled":0}]`
     expect team.ed.get("{rename}/preview/costs").text_at("text") == during
 
-    expect team.pat.put("{rename}/schedule", in_two_days).status() == 200
+    team.start_at(rename, in_two_days)
     kill()
     start([])
     expect public_text("costs") == text and found_slugs("helps") == []
@@ -1163,7 +1173,7 @@ test "a heading's wording stays a heading" with scenarios {
     }
 
     expect team.word(rename, "what", 0, "What Universal Credit is").status() == 204
-    expect team.pat.put("{rename}/schedule", at_once).status() == 200
+    team.start_now(rename)
     expect public_text("what") == "# What Universal Credit is\n\n{credit_notice}\n\nAsk us."
   })
 }
@@ -1175,7 +1185,7 @@ test "a page that shared text's wording changes is explained and found, with nei
     team.add("payments", "# Payments\n\n[include paid]\n\n[include paid]")
     rename = team.propose(credit)
     expect team.word(rename, "paid", 0, "We pay you weekly.").status() == 204
-    expect team.pat.put("{rename}/schedule", at_once).status() == 200
+    team.start_now(rename)
     expect public_text("payments")
       == "# Payments\n\n{credit_notice}\n\nWe pay you weekly.\n\nWe pay you weekly."
     expect found_slugs("Tax Credits") == ["payments"]
@@ -1201,7 +1211,7 @@ test "a wording has to keep a protected name, a quotation and a link's target" w
     expect refusal(give(team.olga, wording_path(rename, "law", "unknown"), wording))
       == "409 not_decidable"
     expect team.outcomes(rename, "law") == ["reworded", "kept", "kept"]
-    expect team.pat.put("{rename}/schedule", at_once).status() == 200
+    team.start_now(rename)
     expect public_text("law") == "{credit_explained} is{rest}"
   })
 }
@@ -1213,7 +1223,7 @@ test "a wording has the old name only if its owner keeps that" with scenarios {
     rename = team.propose(credit)
     expect refusal(team.word(rename, "abroad", 0, wording)) == "409 old_wording"
     expect team.word(rename, "abroad", 0, wording, keeps_old_names: true).status() == 204
-    expect team.pat.put("{rename}/schedule", at_once).status() == 200
+    team.start_now(rename)
     expect public_text("abroad")
       == "{credit_explained} is paid weekly. Ireland has Tax Credits too."
     expect team.rewrite("abroad", "{wording}\n\nAsk us.").status() == 204
@@ -1229,7 +1239,7 @@ test "a wording can take an author's explanation out, but can't have one" with s
     weekly = text.replace("monthly", "weekly")
     expect refusal(team.word(rename, "paid", 0, weekly, keeps_old_names: true)) == "409 old_wording"
     expect team.word(rename, "paid", 0, "Universal Credit is paid monthly.").status() == 204
-    expect team.pat.put("{rename}/schedule", at_once).status() == 200
+    team.start_now(rename)
     expect public_text("paid") == "{credit_explained} is paid monthly."
   })
 }
@@ -1244,7 +1254,7 @@ test "a wording can't bring back a started rename's old name, unless that's kept
     expect refusal(team.word(rename, "rates", 0, "Formerly Red Pay.", keeps_old_names: true))
       == "409 old_wording"
     expect team.word(rename, "rates", 0, "Red Pay is paid.", keeps_old_names: true).status() == 204
-    expect team.pat.put("{rename}/schedule", at_once).status() == 200
+    team.start_now(rename)
     expect team.rewrite("rates", "Get Green Aid now.\n\nRed Pay is paid.").status() == 204
 
     wait(day)
@@ -1260,9 +1270,9 @@ test "a wording that makes its text too long is refused as any rewrite is" with 
     path = wording_path(rename, "long", team.mention_id(rename, "long", 0))
     too_long = "x".repeat(each(49, 300_000))
     expect give(team.olga, path, too_long).status() == 204
-    expect refusal(team.pat.put("{rename}/schedule", in_two_days)) == "409 too_long"
+    expect refusal(schedule(team.pat, rename, in_two_days)) == "409 too_long"
     expect give(team.olga, path, "x".repeat(48)).status() == 204
-    expect team.pat.put("{rename}/schedule", in_two_days).status() == 200
+    team.start_at(rename, in_two_days)
     expect refusal(give(team.olga, path, too_long)) == "409 too_long"
     wait(3 * day)
     expect public_text("long") == "{"x".repeat(48)}\n\n".repeat(1_000)
@@ -1284,7 +1294,7 @@ test "a scheduled rename's wording is withdrawn only if its mentions stay settle
     team.add("abroad", paid)
     rename = team.propose(credit)
     path = team.word_first(rename, paid_wording)
-    expect team.pat.put("{rename}/schedule", in_two_days).status() == 200
+    team.start_at(rename, in_two_days)
     expect refusal(team.ada.delete(path)) == "403 not_owner"
     expect refusal(team.olga.delete(path)) == "409 unsettled"
     expect team.olga.get("{rename}/preview/abroad?stage=complete").text_at("text") == paid_wording
@@ -1303,7 +1313,7 @@ test "withdrawing a wording brings back an earlier keep, which hasn't lapsed" wi
     rename = team.propose(credit)
     team.choose(rename, 0, "keep")
     path = team.word_first(rename, paid_wording)
-    expect team.pat.put("{rename}/schedule", in_two_days).status() == 200
+    team.start_at(rename, in_two_days)
     expect team.olga.get("{rename}/preview/abroad?stage=complete").text_at("text")
       == "{paid_wording}\n\nAsk about Universal Credit."
     expect team.olga.delete(path).status() == 204
@@ -1321,12 +1331,12 @@ test "a choice withdraws just its own paragraph's wording, and the other choices
     team.choose(rename, 1, "keep")
     _ = team.word_first(rename, paid_wording)
     team.choose(rename, 3, "keep")
-    expect team.pat.put("{rename}/schedule", in_two_days).status() == 200
+    team.start_at(rename, in_two_days)
     first = team.mention_id(rename, "abroad", 0)
     expect refusal(decide(team.olga, rename, "abroad", first, "replace")) == "409 unsettled"
     expect team.outcomes(rename, "abroad") == ["reworded", "reworded", "reworded", "kept"]
 
-    expect team.pat.delete("{rename}/schedule").status() == 204
+    expect call_off(team.pat, rename).status() == 204
     team.choose(rename, 0, "replace")
     expect team.outcomes(rename, "abroad") == ["replaced", "kept", "unsettled", "kept"]
   })
@@ -1353,7 +1363,7 @@ test "a draft that would make a wording lapse is held up until it has its own" w
     rename = team.propose(credit)
     expect team.classes(rename, "abroad") == ["current", "current"]
     _ = team.word_first(rename, find_out_wording)
-    expect team.pat.put("{rename}/schedule", in_two_days).status() == 200
+    team.start_at(rename, in_two_days)
     expect refusal(team.rewrite("abroad", find_out.replace("weekly", "monthly")))
       == "409 old_wording"
     checked = team.olga.get("/documents/abroad/check")
@@ -1385,7 +1395,7 @@ test "a draft that only takes off marks, or edits one of two twins, can have its
     team.add("abroad", public)
     rename = team.propose(credit)
     path = team.word_first(rename, wording)
-    expect team.pat.put("{rename}/schedule", in_two_days).status() == 200
+    team.start_at(rename, in_two_days)
     expect refusal(team.rewrite("abroad", draft)) == "409 old_wording"
     expect give(team.olga, path, wording).status() == 204
     expect publish(team.olga, "abroad", 2).status() == 204
@@ -1515,7 +1525,7 @@ test "a wording lapses for good if another rename changes its paragraph or retir
   with_team(team => {
     team.add("abroad", text)
     rename = team.propose(credit)
-    _ = team.pat.put("{team.propose(proposal("Carer Aid", "Carer Pay"))}/schedule", starting_in(1h))
+    team.start_at(team.propose(proposal("Carer Aid", "Carer Pay")), Clock.now() + 1h)
     expect team.word(rename, "abroad", 0, wording, keeps_old_names).status() == 204
     expect team.outcomes(rename, "abroad") == ["reworded"]
     expect team.previewed(rename).starts_with(wording) == not lapses
@@ -1535,7 +1545,7 @@ test "a heading's wording makes no keep under it lapse" with scenarios {
     expect team.olga.delete(team.word_first(rename, "Abroad")).status() == 204
     _ = team.word_first(rename, "Abroad")
     expect team.outcomes(rename, "abroad") == ["reworded", "kept", "replaced"]
-    expect team.pat.put("{rename}/schedule", at_once).status() == 200
+    team.start_now(rename)
     expect public_text("abroad") == "# Abroad\n{kept}\n\nAsk about {credit_explained}."
     expect team.rewrite("abroad", "# Abroad\n{kept}").status() == 204
   })
@@ -1547,7 +1557,7 @@ test "after the start, a draft can't undo a wording by the keep that it replaced
     rename = team.propose(credit)
     team.choose(rename, 0, "keep")
     _ = team.word_first(rename, paid_wording)
-    expect team.pat.put("{rename}/schedule", at_once).status() == 200
+    team.start_now(rename)
     other = "Ireland has Tax Credits."
     revision = team.redraft("abroad", "{paid}\n\n{other}")
     expect team.olga.get("/documents/abroad/check").int_at("problems.size") == 2
@@ -1565,7 +1575,7 @@ test "a wording that changes nothing keeps its old names, whatever was chosen be
     rename = team.propose(credit)
     team.choose(rename, 0, "replace")
     expect team.word(rename, "abroad", 0, paid, keeps_old_names: true).status() == 204
-    expect team.pat.put("{rename}/schedule", at_once).status() == 200
+    team.start_now(rename)
     expect public_text("abroad") == paid
     expect team.outcomes(rename, "abroad") == ["kept"]
     expect team.rewrite("abroad", "{paid}\n\nAsk us.").status() == 204
@@ -1624,9 +1634,9 @@ test "replacing a class passes over a mention that has a warning too, and keepin
     expect settle_class(team.olga, rename, "replace").body == settled(1, ["a"])
     expect team.classes(rename, "a") == ["maybe_history", "maybe_history", "maybe_history"]
     expect team.outcomes(rename, "a") == ["unsettled", "unsettled", "replaced"]
-    expect refusal(team.pat.put("{rename}/schedule", at_once)) == "409 unsettled"
+    expect refusal(schedule(team.pat, rename)) == "409 unsettled"
     expect settle_class(team.olga, rename, "keep").body == settled(2, ["a"])
-    expect team.pat.put("{rename}/schedule", at_once).status() == 200
+    team.start_now(rename)
     expect public_text("a")
       == "{kept}\n\nFrom April 2027, you can apply for {credit_explained} online."
   })
@@ -1714,7 +1724,7 @@ test "a class is settled once in shared text, however often that's included" wit
     team.add("b", "[include rates]\n\n{fell}")
     rename = team.propose(plain_benefit)
     expect settle_class(team.olga, rename, "replace").body == settled(2, ["b", "rates"])
-    expect team.pat.put("{rename}/schedule", at_once).status() == 200
+    team.start_now(rename)
     expect public_text("a")
       == "# Rates\n\nIn 2019 {support_explained} rose.\n\nIn 2019 Early Years Support rose."
   })
@@ -1728,9 +1738,9 @@ test "settling a class leaves another owner's shared text to them" with scenario
     rename = team.propose(plain_benefit)
     expect settle_class(team.olga, rename, each("replace", "keep")).body == settled(1, ["a"])
     expect team.outcomes(rename, "rates") == ["unsettled"]
-    expect refusal(team.pat.put("{rename}/schedule", at_once)) == "409 unsettled"
+    expect refusal(schedule(team.pat, rename)) == "409 unsettled"
     expect settle_class(team.omar, rename, "keep").body == settled(1, ["rates"])
-    expect team.pat.put("{rename}/schedule", at_once).status() == 200
+    team.start_now(rename)
   })
 }
 
@@ -1888,7 +1898,7 @@ test "only staff settle a class, and only a doubtful one before the start" with 
     expect settle_class(team.olga, "/renames/missing", "replace").status() == 404
     expect settle_class(enter("/join", "vic"), rename, "replace").status() == 403
     expect settle_class(anonymous(), rename, "replace").status() == 401
-    expect team.pat.put("{rename}/schedule", starting_in(1h)).status() == 200
+    team.start_at(rename, Clock.now() + 1h)
     expect settle_class(team.olga, rename, "replace").body == settled(0, [])
     wait(1h)
     expect refusal(settle_class(team.olga, rename, "replace")) == "409 started"
@@ -1902,7 +1912,7 @@ test "a class is settled on 2,000 pages" with scenarios {
     for slug in slugs { team.add(slug, "In 2019 a Child Benefit claim took weeks.") }
     rename = team.propose(plain_benefit)
     expect settle_class(team.olga, rename, "replace").body == settled(2_000, slugs)
-    expect team.pat.put("{rename}/schedule", at_once).status() == 200
+    team.start_now(rename)
     for slug in slugs {
       expect public_text(slug) == "In 2019 an {support_explained} claim took weeks."
     }
@@ -1920,7 +1930,7 @@ test "whatever fails, a class is settled everywhere or nowhere" with scenarios {
 
     // An owner who got no reply tries again, and gets the same one even after the start.
     expect settle_class(olga, rename, "keep").body == settled(2, ["a", "b"])
-    expect team.pat.put("{rename}/schedule", at_once).status() == 200
+    team.start_now(rename)
     expect settle_class(olga, rename, "keep").body == settled(2, ["a", "b"])
   })
 }
@@ -1970,7 +1980,7 @@ test "settling a class in a race ends as if one request came after the other" wi
         :draft_saved => save_draft(team.ed, "a", revision, doubled)
         :new_owner => team.pat.put("/documents/a/owner", `{"owner":"omar"}`)
         :name_protected => revise(team.ed, rename, protected, 1)
-        :other_renamed => team.pat.put("{other}/schedule", at_once)
+        :other_renamed => schedule(team.pat, other)
       }
     }))
 
@@ -1993,7 +2003,7 @@ test "a wording doesn't reach a section that's added under another higher headin
     rename = team.propose()
     expect team.word(rename, "help", 0, "Ask your English council.").status() == 204
     expect team.rewrite("help", "# Help\n\n{england}\n\n{scotland}").status() == 204
-    expect team.pat.put("{rename}/schedule", at_once).status() == 200
+    team.start_now(rename)
     expect public_text("help")
       == "# Help\n\n## England\n\n### How to claim\n\nAsk your English council.\n\n## Scotland\n\n### How to claim\n\n{apply_explained}"
   })
@@ -2018,7 +2028,7 @@ test "approving one section's mention doesn't overrule the keep of another's" wi
     expect team.mention_id(rename, "abroad", 0) != team.mention_id(rename, "abroad", 1)
     team.choose(rename, 1, "keep")
     team.choose(rename, 0, "replace")
-    expect team.pat.put("{rename}/schedule", at_once).status() == 200
+    team.start_now(rename)
     expect public_text("abroad")
       == "## England\n\n### How to claim\n\n{apply_explained}\n\n{scotland}"
   })
@@ -2029,7 +2039,7 @@ test "a heading's wording doesn't reach a paragraph or an item with its words" w
     team.add("help", "# Child Benefit\n\nChild Benefit\n\n- Child Benefit")
     rename = team.propose()
     expect team.word(rename, "help", 0, "Help for families").status() == 204
-    expect team.pat.put("{rename}/schedule", at_once).status() == 200
+    team.start_now(rename)
     expect public_text("help")
       == "# Help for families\n\n{support_explained}\n\n- Early Years Support"
   })
@@ -2040,7 +2050,7 @@ test "a keep outlasts its own rename's change to a higher heading" with scenario
     team.add("abroad", "# Child Benefit\n\n## Rates\n\n{rose}\n\nAsk uss.")
     rename = team.propose()
     team.choose(rename, 1, "keep")
-    expect team.pat.put("{rename}/schedule", at_once).status() == 200
+    team.start_now(rename)
     current = team.olga.get("/documents/abroad").text_at("text")
     expect current == "# Early Years Support\n\n## Rates\n\n{rose}\n\nAsk uss."
     expect team.rewrite("abroad", current.replace("uss", "us")).status() == 204
@@ -2064,7 +2074,7 @@ test "a link's title neither exposes a protected name, nor hides a doubt or an a
       == `an](/claim "Claim form") Early Years Support`
 
     team.choose(rename, 2, "keep")
-    expect team.pat.put("{rename}/schedule", at_once).status() == 200
+    team.start_now(rename)
     repaired = `[Make an](/claim "Claim form") ` + "{support_explained} claim."
     expect public_text("abroad") == [act, scheme, office, repaired].join("\n\n")
   })
@@ -2083,7 +2093,7 @@ test "the old name still finds the renamed pages, and the new one is secret unti
     team.add("rates", "# Child Benefit rates")
     team.add("roads", "# Road rates")
     _ = create(team.ed, "unpublished", "Child Benefit")
-    _ = team.pat.put("{team.propose()}/schedule", in_two_days)
+    team.start_at(team.propose(), in_two_days)
     expect found_slugs("child benefit") == ["rates", "contact"]
     expect found_slugs("early years support") == []
     expect not anonymous().get("/search?q=child+benefit").contains("Early")
@@ -2111,7 +2121,7 @@ test "the old name with its article finds a page whose article was repaired" wit
     team.add("rates", "Claim the Family Grant.")
     var names = proposal("Family Grant", "Early Pay")
     names.old_name.takes_the = true
-    expect team.pat.put("{team.propose(names)}/schedule", at_once).status() == 200
+    team.start_now(team.propose(names))
     expect found_slugs("the Family Grant") == ["rates"]
   })
 }
@@ -2126,7 +2136,7 @@ test "whatever a page said before a rename, a search for those words still finds
   texts = leads.flat_map(lead => ["{lead}{old_name}", "{lead}{old_name} for two"])
   with_team(team => {
     for at, text in texts { team.add("p{at}", text) }
-    expect team.pat.put("{team.propose(names)}/schedule", at_once).status() == 200
+    team.start_now(team.propose(names))
     for at, text in texts {
       expect (text, found_slugs(text).has("p{at}")) == (text, true)
     }
@@ -2158,9 +2168,7 @@ test "an abbreviation that spells a word doesn't bury the renamed page" with sce
       team.add("form-{number}", "# What is form {number}?\n\nA form.")
     }
 
-    expect team.pat.put("{team.propose(income.abbreviating("IS", "UC"))}/schedule", at_once)
-        .status()
-      == 200
+    expect schedule(team.pat, team.propose(income.abbreviating("IS", "UC"))).status() == 200
     for query in ["Income Support", "income support", "IS"] {
       expect found_slugs(query) == ["claim"] and has_notice(query)
     }
@@ -2180,7 +2188,7 @@ test "a new abbreviation that spells a word doesn't find pages with that word" w
   with_team(team => {
     team.add("note", "Get a fit note.")
     rename = team.propose(benefit.abbreviating("CB", "FIT"))
-    expect team.pat.put("{rename}/schedule", at_once).status() == 200
+    team.start_now(rename)
     expect found_slugs("Child Benefit") == []
   })
 }
@@ -2227,7 +2235,7 @@ test "a search lists just the pages that have a name, or an abbreviation with it
 
     team.add("renamed", "Ask about Income Support.")
     rename = team.propose(income.abbreviating(shorts[0], shorts[1]))
-    expect team.pat.put("{rename}/schedule", at_once).status() == 200
+    team.start_now(rename)
 
     var programs: List<Text> = ["renamed"]
     for at, (_, casing) in pages {
@@ -2260,9 +2268,7 @@ test "a title comes first only if it has the abbreviation with its capitals" wit
   with_team(team => {
     team.add("a", "# What it is\n\nAsk about Income Support.")
     team.add("b", "# About UC")
-    expect team.pat.put("{team.propose(income.abbreviating("IS", "UC"))}/schedule", at_once)
-        .status()
-      == 200
+    expect schedule(team.pat, team.propose(income.abbreviating("IS", "UC"))).status() == 200
     expect found_slugs("Income Support") == ["b", "a"]
   })
 }
@@ -2280,7 +2286,7 @@ test "a program's first name finds its third" with scenarios {
 // Settles the first mention in one of Olga's documents by replacing it, and starts the rename.
 fn Team.approve_and_start(self, rename: Str, slug: Str) {
   expect decide(@olga, rename, slug, @mention_id(rename, slug, 0), "replace").status() == 204
-  expect @pat.put("{rename}/schedule", at_once).status() == 200
+  @start_now(rename)
 }
 
 test "the old name finds a page that had it only as a plural, even after a later draft"
@@ -2453,13 +2459,13 @@ fn Trial.act(edit self, action: Action, week: Int) {
       expect reply.status() == if @site.withdraw(at) { 204 } else { 409 }
     }
     :schedule(change, is_at_once) => {
-      later = starting_in(12h)
-      reply = @ada.put("{@renames[Int(change)]}/schedule", if is_at_once { at_once } else { later })
+      starts = if is_at_once { none } else { Clock.now() + 12h }
+      reply = schedule(@ada, @renames[Int(change)], starts)
       is_allowed = @site.schedule(change, if is_at_once { 0 } else { 12 })
       expect reply.status() == if is_allowed { 200 } else { 409 }
     }
     :call_off(change) => {
-      reply = @ada.delete("{@renames[Int(change)]}/schedule")
+      reply = call_off(@ada, @renames[Int(change)])
       expect reply.status() == if @site.call_off(change) { 204 } else { 409 }
     }
     :next_day => {
@@ -2593,10 +2599,10 @@ test "no reply to the public shows a draft, a decision, a wording or a waiting r
     }
 
     team = Team { ada, pat: ada, ed: ada, olga: ada, omar: ada }
-    _ = ada.put("{team.propose(proposal("Old Fund", "Fresh Gift"))}/schedule", at_once)
+    _ = schedule(ada, team.propose(proposal("Old Fund", "Fresh Gift")))
     rename = team.propose()
     mention = team.mention_id(rename, "contact", 0)
-    if secret is not :waiting_rename { _ = ada.put("{rename}/schedule", in_two_days) }
+    if secret is not :waiting_rename { _ = schedule(ada, rename, in_two_days) }
     outsiders = [anonymous(), enter("/join", "vic")]
     _ = worlds.secretly(owner: ada, outsiders: outsiders, () => match secret {
       :new_page => create(ada, "plans", "# Plans\nCut Child Benefit.", owner: "ada")
@@ -2605,7 +2611,7 @@ test "no reply to the public shows a draft, a decision, a wording or a waiting r
       :proposed_rename => propose(ada, proposal("Fresh Gift", "Plans"))
       :decision => decide(ada, rename, "contact", mention, "keep")
       :wording => give(ada, wording_path(rename, "contact", mention), "Call about our plans.")
-      :waiting_rename => ada.put("{rename}/schedule", in_two_days)
+      :waiting_rename => schedule(ada, rename, in_two_days)
     })
 
     // It can't make up these requests by itself.
@@ -2632,15 +2638,19 @@ test "a page that's published while a rename is being scheduled isn't missed" wi
   with_team(team => {
     team.add("rates", "Get Child Benefit.")
     _ = save_draft(team.olga, "rates", 1, "Claim Child Benefit.")
-    path = "{team.propose()}/schedule"
+    rename = team.propose()
     replies = simulate(only: [], () => tasks.map_index(2, task => {
-      if task == 0 { team.pat.put(path, in_two_days) } else { publish(team.olga, "rates", 2) }
+      if task == 0 {
+        schedule(team.pat, rename, in_two_days)
+      } else {
+        publish(team.olga, "rates", 2)
+      }
     }))
 
     expect replies[1].status() == 204
     if replies[0].status() != 200 {
       expect replies[0].text_at("error") == "site_changed"
-      expect team.pat.put(path, in_two_days).status() == 200
+      team.start_at(rename, in_two_days)
     }
 
     wait(32 * day)
@@ -2657,7 +2667,7 @@ test "a wording that races with an edit and with scheduling never undoes the edi
     replies = simulate(only: [], () => tasks.map_index(3, task => match task {
       0 => give(team.olga, wording_path(rename, "abroad", credit_id(text)), "Ask us.")
       1 => publish(team.pat, "abroad", revision)
-      else => team.ada.put("{rename}/schedule", in_two_days)
+      else => schedule(team.ada, rename, in_two_days)
     }))
 
     expect team.previewed(rename) == match (replies[0].status(), replies[1].status()) {
@@ -2672,14 +2682,14 @@ test "a wording that races with an edit and with scheduling never undoes the edi
 test "whatever fails, a rename reaches all of its pages or none" with scenarios {
   with_team(team => {
     for slug in ["one", "two"] { team.add(slug, "Get Child Benefit.") }
-    path = "{team.propose()}/schedule"
+    rename = team.propose()
     publisher = team.pat.with_header("idempotency-key", "k")
-    reply = simulate(() => publisher.put(path, at_once))
+    reply = simulate(() => schedule(publisher, rename))
     expect public_text("one") == public_text("two")
     if reply.end is :status(200) { expect public_text("one").contains("formerly called") }
 
     // A publisher who got no reply tries again.
-    expect publisher.put(path, at_once).status() == 200
+    expect schedule(publisher, rename).status() == 200
     expect public_text("two") == "Get Early Years Support (formerly called Child Benefit)."
   })
 }
@@ -2687,10 +2697,10 @@ test "whatever fails, a rename reaches all of its pages or none" with scenarios 
 test "a rename that has started isn't undone when the clock is set back" with scenarios {
   with_team(team => {
     team.add("rates", "Get Child Benefit.")
-    path = "{team.propose()}/schedule"
-    expect simulate(replay: "jump_back(date, 1)", () => team.pat.put(path, at_once)).status() == 200
+    rename = team.propose()
+    expect simulate(replay: "jump_back(date, 1)", () => schedule(team.pat, rename)).status() == 200
     expect public_text("rates") == "Get Early Years Support (formerly called Child Benefit)."
-    expect team.pat.delete(path).text_at("error") == "not_waiting"
+    expect call_off(team.pat, rename).text_at("error") == "not_waiting"
   })
 }
 
@@ -2727,8 +2737,8 @@ fn set_up_office(name: Str) -> Customer {
   _ = olga.delete(wording)
   _ = give(olga, wording, "We write to {name}.")
   _ = revise(ed, rename, names, 1)
-  _ = pat.put("{rename}/schedule", `{"revision":2,"starts":"2027-03-03T09:00:00Z"}`)
-  _ = pat.delete("{rename}/schedule")
+  _ = schedule(pat, rename, in_two_days, revision: 2)
+  _ = call_off(pat, rename)
   _ = anonymous().get("/search?q=pay")
 
   visitor = enter("/join", "{name}vic")
