@@ -7,7 +7,6 @@ import server/access_test { Customer }
 import server/request_search
 import server/scenarios { Reply, TestClient, anonymous, as_user, day, kill, start, wait }
 import server/two_worlds
-import ./mentions { Target }
 import ./model { Change, Paragraph, Program, Site, Slug, Style }
 import ./reviews
 import ./samples { plain_names }
@@ -30,6 +29,9 @@ fn hire(admin: TestClient, name: Str, role: Str) -> TestClient {
 
 // Ada is the admin, Pat a publisher and Ed an editor. Olga and Omar may own documents.
 data Team { ada: TestClient, pat: TestClient, ed: TestClient, olga: TestClient, omar: TestClient }
+
+// For a scene in which the admin does everything.
+fn Team.of_one(ada: TestClient) -> Team { Team { ada, pat: ada, ed: ada, olga: ada, omar: ada } }
 
 fn with_team(scenario: fn(Team)) {
   with_server(() => {
@@ -261,7 +263,7 @@ test "mentions are classified, and only their owner settles the doubtful ones" w
 
     expect decide(team.olga, rename, "rates", protected, "replace").status() == 409
     expect decide(team.olga, rename, "rates", doubtful, "keep").status() == 204
-    expect team.ed.get("{rename}/documents").int_at("unsettled") == 0
+    expect team.unsettled(rename) == 0
     expect team.ed.delete(rename).status() == 204
   })
 }
@@ -291,10 +293,10 @@ test "a decision lasts until its paragraph or the new name changes" with scenari
     _ = decide(team.olga, rename, "rates", mention, "replace")
     _ = save_draft(team.olga, "rates", 1, "Any child benefit.\n\nTwo")
     _ = publish(team.olga, "rates", 2)
-    expect team.ed.get("{rename}/documents").int_at("unsettled") == 0
+    expect team.unsettled(rename) == 0
 
     _ = revise(team.ed, rename, benefit.renaming_to("First Years Support"), 1)
-    expect team.ed.get("{rename}/documents").int_at("unsettled") == 1
+    expect team.unsettled(rename) == 1
     expect decide(team.olga, rename, "rates", mention, "replace").status() == 409
     expect team.pat.delete("/documents/rates").status() == 204
   })
@@ -306,7 +308,7 @@ test "a publisher schedules a settled rename, and it starts on time after an out
     team.add("rates", "# A Child Benefit Claim")
     rename = team.propose()
     expect schedule(team.pat, rename, in_two_days).text_at("error") == "unsettled"
-    _ = decide(team.olga, rename, "rates", team.mention_id(rename, "rates", 0), "replace")
+    team.choose(rename, "rates", 0, "replace")
     expect schedule(team.ed, rename, in_two_days).status() == 403
     expect schedule(team.pat, rename, revision: 2).text_at("error") == "stale"
     for year in ["2026", "9999"] {
@@ -350,7 +352,7 @@ test "a mention that's kept after a rename was called off stays when it's schedu
     rename = team.propose()
     team.start_at(rename, in_two_days)
     expect call_off(team.pat, rename).status() == 204
-    _ = decide(team.olga, rename, "rates", team.mention_id(rename, "rates", 0), "keep")
+    team.choose(rename, "rates", 0, "keep")
     team.start_now(rename)
     expect public_text("rates") == "Get Child Benefit."
   })
@@ -362,7 +364,7 @@ test "a waiting rename keeps up with new drafts and decisions" with scenarios {
     team.add("kept", "Use Child Benefit.")
     rename = team.propose()
     team.start_at(rename, in_two_days)
-    _ = decide(team.olga, rename, "kept", team.mention_id(rename, "kept", 0), "keep")
+    team.choose(rename, "kept", 0, "keep")
     _ = save_draft(team.olga, "rates", 1, "Get child benefit.")
     expect publish(team.olga, "rates", 2).text_at("error") == "old_wording"
     _ = save_draft(team.olga, "rates", 2, "Claim Child Benefit.")
@@ -457,9 +459,9 @@ test "an owner can keep a mention in a later draft, and isn't asked about it aga
   with_team(team => {
     team.add("rates", "Get Child Benefit, like any child benefit.")
     rename = team.propose()
-    _ = decide(team.olga, rename, "rates", team.mention_id(rename, "rates", 1), "keep")
+    team.choose(rename, "rates", 1, "keep")
     team.start_now(rename)
-    expect team.ed.get("{rename}/documents").int_at("unsettled") == 0
+    expect team.unsettled(rename) == 0
 
     text = team.olga.get("/documents/rates").text_at("text")
     _ = save_draft(team.olga, "rates", 1, "{text}\n\nIreland has Child Benefit.")
@@ -558,13 +560,13 @@ test "a preview shows what the public will read at each stage" with scenarios {
     team.add("help", "Ask about Child Benefit.", kind: "shared_text")
     team.add("rates", "# Child Benefit\n[include help]")
     rename = team.propose()
-    during = team.olga.get("{rename}/preview/rates").text_at("text")
-    after = team.olga.get("{rename}/preview/rates?stage=complete").text_at("text")
+    during = team.preview(rename, "rates")
+    after = team.preview(rename, "rates", stage: "complete")
     expect after == "# Early Years Support\nAsk about Early Years Support."
     expect public_text("rates") == "# Child Benefit\nAsk about Child Benefit."
 
     team.start_at(rename, in_two_days)
-    expect team.olga.get("{rename}/preview/rates").text_at("text") == during
+    expect team.preview(rename, "rates") == during
     wait(2 * day)
     expect public_text("rates") == during
     expect team.olga.get("{rename}/preview/rates").text_at("error") == "started"
@@ -583,7 +585,7 @@ test "a change of number holds up a rename until the sentence is reworded" with 
     team.add("rates", "Tax Credits are paid monthly.")
     rename = team.propose(credit)
     expect team.classes(rename, "rates") == ["unclear_number"]
-    expect team.ed.get("{rename}/documents").int_at("unsettled") == 1
+    expect team.unsettled(rename) == 1
     refused = schedule(team.pat, rename)
     expect refused.status() == 409 and refused.text_at("error") == "unsettled"
 
@@ -613,7 +615,7 @@ test "a change of number is made in safe places, and where the owner says so" wi
     rename = team.propose(credit)
     expect team.classes(rename, "apply") == ["current", "current", "current", "current"]
     expect team.classes(rename, "get") == ["unclear_number"]
-    _ = decide(team.olga, rename, "get", team.mention_id(rename, "get", 0), "replace")
+    team.choose(rename, "get", 0, "replace")
     team.start_now(rename)
 
     explained = "Universal Credit (formerly called Tax Credits)"
@@ -723,7 +725,7 @@ test "another program's new name is doubted, and isn't renamed in its transition
     names = proposal("Family Pay", "Home Pay")
     rename = team.propose(names)
     expect team.classes(rename, "care") == ["maybe_longer_name", "current"]
-    _ = decide(team.olga, rename, "care", team.mention_id(rename, "care", 0), "keep")
+    team.choose(rename, "care", 0, "keep")
     refused = schedule(team.pat, rename)
     expect refused.status() == 409 and refused.text_at("error") == "overlap"
     team.start_at(rename, in_two_days)
@@ -747,14 +749,14 @@ test "no route changes an earlier rename's new name unasked" with scenarios {
     team.start_now(team.propose(proposal("Carer Aid", longer)))
     wait(if is_over { day } else { 1h })
     rename = team.propose(shorter)
-    expect team.olga.get("{rename}/preview/care?stage=complete").text_at("text")
+    expect team.preview(rename, "care", stage: "complete")
       == "Get {longer}.\n\nGet Early Years Support."
 
     if not is_listed {
       overlaps = not is_over and longer.contains("Family Pay")
       expect schedule(team.pat, rename).text_at("error")
         == if overlaps { "overlap" } else { "unsettled" }
-      _ = decide(team.olga, rename, "care", team.mention_id(rename, "care", 0), "keep")
+      team.choose(rename, "care", 0, "keep")
     }
 
     // A new text is checked in the same way, both before the start and after it.
@@ -826,10 +828,9 @@ test "a closing quotation mark isn't a possessive" with scenarios {
 const ireland = "Ireland has Child Benefit too.\n\nApply for Child Benefit online."
 const apply_explained = "Apply for Early Years Support (formerly called Child Benefit) online."
 
-// Olga settles a mention in the public text of her page "abroad".
-fn Team.choose(self, rename: Str, index: Int, choice: Str) {
-  mention = @mention_id(rename, "abroad", index)
-  expect decide(@olga, rename, "abroad", mention, choice).status() == 204
+// Olga settles a mention in the public text.
+fn Team.choose(self, rename: Str, slug: Str, index: Int, choice: Str) {
+  expect decide(@olga, rename, slug, @mention_id(rename, slug, index), choice).status() == 204
 }
 
 // Saves a draft over whatever is there, and returns its revision.
@@ -844,19 +845,19 @@ test "once an edit makes a keep lapse, each plain mention waits for its owner" w
   with_team(team => {
     team.add("abroad", ireland)
     rename = team.propose()
-    team.choose(rename, 0, "keep")
+    team.choose(rename, "abroad", 0, "keep")
     expect team.rewrite("abroad", ireland.replace("too", "as well")).status() == 204
     expect team.classes(rename, "abroad") == ["kept_before", "kept_before"]
     refused = schedule(team.pat, rename)
     expect refused.status() == 409 and refused.text_at("error") == "unsettled"
 
-    team.choose(rename, 0, "keep")
+    team.choose(rename, "abroad", 0, "keep")
     kill()
     start([])
     expect team.classes(rename, "abroad") == ["current", "kept_before"]
-    expect team.ed.get("{rename}/documents").int_at("unsettled") == 1
-    expect team.olga.get("{rename}/preview/abroad").text_at("text").count("Child Benefit") == 2
-    team.choose(rename, 1, "replace")
+    expect team.unsettled(rename) == 1
+    expect team.preview(rename, "abroad").count("Child Benefit") == 2
+    team.choose(rename, "abroad", 1, "replace")
     team.start_now(rename)
     expect public_text("abroad") == "Ireland has Child Benefit as well.\n\n{apply_explained}"
   })
@@ -867,7 +868,7 @@ test "a keep lapses when the new name is corrected, and other pages aren't doubt
     team.add("abroad", ireland)
     team.add("other", ireland)
     rename = team.propose(benefit.renaming_to("Early Years Suport"))
-    team.choose(rename, 0, "keep")
+    team.choose(rename, "abroad", 0, "keep")
     expect revise(team.ed, rename, benefit, 1).status() == 200
     expect team.classes(rename, "abroad") == ["kept_before", "kept_before"]
     expect team.classes(rename, "other") == ["current", "current"]
@@ -878,7 +879,7 @@ test "a keep lapses when another rename changes its paragraph" with scenarios {
   with_team(team => {
     team.add("abroad", "Ireland has Child Benefit too. Ask about Carer Aid.")
     rename = team.propose()
-    team.choose(rename, 0, "keep")
+    team.choose(rename, "abroad", 0, "keep")
     team.start_at(team.propose(proposal("Carer Aid", "Carer Pay")), in_two_days)
     expect team.classes(rename, "abroad") == ["current"]
     wait(2 * day)
@@ -891,7 +892,7 @@ test "a draft that would make a keep lapse is held up, and changes nothing" with
   with_team(team => {
     team.add("abroad", ireland)
     rename = team.propose()
-    team.choose(rename, 0, "keep")
+    team.choose(rename, "abroad", 0, "keep")
     team.start_at(rename, in_two_days)
     refused = team.rewrite("abroad", ireland.replace("too", "as well"))
     expect refused.status() == 409 and refused.text_at("error") == "old_wording"
@@ -920,7 +921,7 @@ test "a keep that identical paragraphs share lapses when just one is edited" wit
   with_team(team => {
     team.add("abroad", twice)
     rename = team.propose()
-    team.choose(rename, 0, "keep")
+    team.choose(rename, "abroad", 0, "keep")
     _ = team.rewrite("abroad", "{twice} So does Wales.")
     expect team.classes(rename, "abroad") == ["current", "kept_before"]
   })
@@ -930,12 +931,12 @@ test "a keep outlasts a time in which its mention is marked" with scenarios {
   with_team(team => {
     team.add("abroad", ireland)
     rename = team.propose()
-    team.choose(rename, 0, "keep")
+    team.choose(rename, "abroad", 0, "keep")
     _ = team.rewrite(
       "abroad",
       ireland.replace("Child Benefit too", "[quote]Child Benefit[/quote] too"),
     )
-    team.choose(rename, 1, "replace")
+    team.choose(rename, "abroad", 1, "replace")
     _ = team.rewrite("abroad", ireland)
     team.start_now(rename)
     expect public_text("abroad") == "Ireland has Child Benefit too.\n\n{apply_explained}"
@@ -947,12 +948,12 @@ test "a keep doesn't lapse with another paragraph, a protected name or a change 
   with_team(team => {
     team.add("abroad", ireland)
     rename = team.propose()
-    team.choose(rename, 0, "keep")
+    team.choose(rename, "abroad", 0, "keep")
     _ = team.rewrite("abroad", ireland.replace("online", "by post"))
     _ = revise(team.ed, rename, benefit.protecting(["Child Benefit Office"]), 1)
     expect team.classes(rename, "abroad") == ["current", "current"]
 
-    team.choose(rename, 0, "replace")
+    team.choose(rename, "abroad", 0, "replace")
     _ = team.rewrite("abroad", ireland.replace("too", "as well"))
     _ = revise(team.ed, rename, benefit.abbreviating("CB", "ES"), 2)
     expect team.classes(rename, "abroad") == ["current", "current"]
@@ -963,7 +964,7 @@ test "a document that's made again starts with no lapsed keep" with scenarios {
   with_team(team => {
     team.add("abroad", ireland)
     rename = team.propose()
-    team.choose(rename, 0, "keep")
+    team.choose(rename, "abroad", 0, "keep")
     _ = team.rewrite("abroad", "Get Child Benefit.")
     expect team.pat.delete("/documents/abroad").status() == 204
     team.add("abroad", ireland)
@@ -979,7 +980,7 @@ test "a keep that has lapsed is remembered until the start, even if its words co
   with_team(team => {
     team.add("abroad", text)
     rename = team.propose()
-    team.choose(rename, 0, "keep")
+    team.choose(rename, "abroad", 0, "keep")
     match each(Lapse.all) {
       :edited => for draft in [ireland, text[..]] { _ = team.rewrite("abroad", draft) }
       :name_corrected => for at, names in [benefit.abbreviating("CB", "ES"), benefit] {
@@ -992,7 +993,7 @@ test "a keep that has lapsed is remembered until the start, even if its words co
     }
 
     expect team.classes(rename, "abroad") == ["current", "kept_before"]
-    team.choose(rename, 1, "replace")
+    team.choose(rename, "abroad", 1, "replace")
     revision = team.ed.get(rename).int_at("revision")
     team.start_at(rename, Clock.now() + 1h, revision)
     wait(1h)
@@ -1031,7 +1032,7 @@ test "whatever the staff do, a mention isn't replaced if its owner last chose to
   set_time_limit(5m)
   with_server(() => {
     ada = enter("/login", "ada")
-    team = Team { ada, pat: ada, ed: ada, olga: ada, omar: ada }
+    team = Team.of_one(ada)
     var rng = random.new(seed), public = Abroad {}, draft = Abroad {}
     var new_name = "Early Pay", other_program = "Carer Aid", revision = 1
     _ = create(ada, "abroad", public.text(other_program), owner: "ada")
@@ -1059,7 +1060,7 @@ test "whatever the staff do, a mention isn't replaced if its owner last chose to
           choice = pick(edit rng, ["keep", "replace"])
           _ = team.redraft("abroad", draft.text(other_program))
           text = (if is_public { public } else { draft }).text(other_program)
-          id = reviews.decidable_ids(text, Target(plain_names("Child Benefit", new_name)))[at]
+          id = id_in(text, proposal("Child Benefit", new_name), at)
           expect decide(ada, rename, "abroad", id, choice).status() == 204
           draft.is_kept[at] = choice == "keep"
           if is_public { public.is_kept[at] = choice == "keep" }
@@ -1081,12 +1082,12 @@ test "whatever the staff do, a mention isn't replaced if its owner last chose to
         }
       }
 
-      public.expect_kept_in(ada.get("{rename}/preview/abroad").text_at("text"))
+      public.expect_kept_in(team.preview(rename, "abroad"))
     }
 
     for at in 0..2 {
       if ada.get("{rename}/documents/abroad").text_at("mentions.{at}.outcome") == "unsettled" {
-        team.choose(rename, at, "keep")
+        team.choose(rename, "abroad", at, "keep")
       }
     }
 
@@ -1282,9 +1283,9 @@ test "a wording that makes its text too long is refused as any rewrite is" with 
 const paid = "Tax Credits are paid weekly."
 const paid_wording = "Universal Credit is paid weekly."
 
-// Gives a wording for the first mention in the page "abroad", and returns its path.
-fn Team.word_first(self, rename: Str, text: Str) -> Text {
-  path = wording_path(rename, "abroad", @mention_id(rename, "abroad", 0))
+// Olga gives a wording for the first mention in the public text. This returns the wording's path.
+fn Team.word_first(self, rename: Str, slug: Str, text: Str) -> Text {
+  path = wording_path(rename, slug, @mention_id(rename, slug, 0))
   expect give(@olga, path, text).status() == 204
   path
 }
@@ -1293,13 +1294,13 @@ test "a scheduled rename's wording is withdrawn only if its mentions stay settle
   with_team(team => {
     team.add("abroad", paid)
     rename = team.propose(credit)
-    path = team.word_first(rename, paid_wording)
+    path = team.word_first(rename, "abroad", paid_wording)
     team.start_at(rename, in_two_days)
     expect refusal(team.ada.delete(path)) == "403 not_owner"
     expect refusal(team.olga.delete(path)) == "409 unsettled"
-    expect team.olga.get("{rename}/preview/abroad?stage=complete").text_at("text") == paid_wording
+    expect team.preview(rename, "abroad", stage: "complete") == paid_wording
 
-    team.choose(rename, 0, "keep")
+    team.choose(rename, "abroad", 0, "keep")
     expect team.olga.delete(path).status() == 404
     wait(2 * day)
     expect public_text("abroad") == paid
@@ -1311,10 +1312,10 @@ test "withdrawing a wording brings back an earlier keep, which hasn't lapsed" wi
   with_team(team => {
     team.add("abroad", "{paid}\n\nAsk about Tax Credits.")
     rename = team.propose(credit)
-    team.choose(rename, 0, "keep")
-    path = team.word_first(rename, paid_wording)
+    team.choose(rename, "abroad", 0, "keep")
+    path = team.word_first(rename, "abroad", paid_wording)
     team.start_at(rename, in_two_days)
-    expect team.olga.get("{rename}/preview/abroad?stage=complete").text_at("text")
+    expect team.preview(rename, "abroad", stage: "complete")
       == "{paid_wording}\n\nAsk about Universal Credit."
     expect team.olga.delete(path).status() == 204
     expect team.outcomes(rename, "abroad") == ["kept", "replaced"]
@@ -1328,27 +1329,23 @@ test "a choice withdraws just its own paragraph's wording, and the other choices
   with_team(team => {
     team.add("abroad", "{paid} Tax Credits help. Tax Credits stop.\n\nTax Credits are taxed.")
     rename = team.propose(credit)
-    team.choose(rename, 1, "keep")
-    _ = team.word_first(rename, paid_wording)
-    team.choose(rename, 3, "keep")
+    team.choose(rename, "abroad", 1, "keep")
+    _ = team.word_first(rename, "abroad", paid_wording)
+    team.choose(rename, "abroad", 3, "keep")
     team.start_at(rename, in_two_days)
     first = team.mention_id(rename, "abroad", 0)
     expect refusal(decide(team.olga, rename, "abroad", first, "replace")) == "409 unsettled"
     expect team.outcomes(rename, "abroad") == ["reworded", "reworded", "reworded", "kept"]
 
     expect call_off(team.pat, rename).status() == 204
-    team.choose(rename, 0, "replace")
+    team.choose(rename, "abroad", 0, "replace")
     expect team.outcomes(rename, "abroad") == ["replaced", "kept", "unsettled", "kept"]
   })
 }
 
-fn Team.previewed(self, rename: Str) -> Text {
-  @olga.get("{rename}/preview/abroad?stage=complete").text_at("text")
-}
-
-// The id of a mention in any text, for Tax Credits.
-fn credit_id(text: Str, index: Int = 0) -> Text {
-  reviews.ids_in(text, plain_names("Tax Credits", "Universal Credit"))[index]
+// The id of a mention in any text, even one that no route lists.
+fn id_in(text: Str, names: Proposal, index: Int = 0) -> Text {
+  reviews.ids_in(text, plain_names(names.old_name.full, names.new_name.full))[index]
 }
 
 const find_out =
@@ -1362,7 +1359,7 @@ test "a draft that would make a wording lapse is held up until it has its own" w
     team.add("abroad", find_out)
     rename = team.propose(credit)
     expect team.classes(rename, "abroad") == ["current", "current"]
-    _ = team.word_first(rename, find_out_wording)
+    _ = team.word_first(rename, "abroad", find_out_wording)
     team.start_at(rename, in_two_days)
     expect refusal(team.rewrite("abroad", find_out.replace("weekly", "monthly")))
       == "409 old_wording"
@@ -1394,12 +1391,13 @@ test "a draft that only takes off marks, or edits one of two twins, can have its
   with_team(team => {
     team.add("abroad", public)
     rename = team.propose(credit)
-    path = team.word_first(rename, wording)
+    path = team.word_first(rename, "abroad", wording)
     team.start_at(rename, in_two_days)
     expect refusal(team.rewrite("abroad", draft)) == "409 old_wording"
     expect give(team.olga, path, wording).status() == 204
     expect publish(team.olga, "abroad", 2).status() == 204
-    expect team.previewed(rename) == draft.replace("Tax Credits help.", wording)
+    expect team.preview(rename, "abroad", stage: "complete")
+      == draft.replace("Tax Credits help.", wording)
   })
 }
 
@@ -1414,7 +1412,7 @@ test "a wording that has lapsed is never applied, even if its words come back" w
   with_team(team => {
     team.add("abroad", find_out)
     rename = team.propose(credit)
-    path = team.word_first(rename, find_out_wording)
+    path = team.word_first(rename, "abroad", find_out_wording)
     if edited is some(draft) {
       for text in [draft[..], find_out] { expect team.rewrite("abroad", text).status() == 204 }
     } else {
@@ -1424,7 +1422,7 @@ test "a wording that has lapsed is never applied, even if its words come back" w
     }
 
     expect team.classes(rename, "abroad") == ["kept_before", "kept_before"]
-    expect team.previewed(rename) == find_out
+    expect team.preview(rename, "abroad", stage: "complete") == find_out
     expect team.olga.delete(path).status() == 404
   })
 }
@@ -1434,14 +1432,16 @@ test "a wording outlasts other edits, and one for a draft waits for it to be pub
   with_team(team => {
     team.add("abroad", find_out)
     rename = team.propose(credit)
-    _ = team.word_first(rename, find_out_wording)
+    _ = team.word_first(rename, "abroad", find_out_wording)
     draft = "{find_out.replace(" which", "\nwhich").replace("online", "now")}\n\n{paid}"
     revision = team.redraft("abroad", draft)
-    expect give(team.olga, wording_path(rename, "abroad", credit_id(paid)), paid_wording).status()
+    expect give(team.olga, wording_path(rename, "abroad", id_in(paid, credit)), paid_wording)
+        .status()
       == 204
-    expect team.previewed(rename) == "{find_out_wording}\n\nApply for Universal Credit online."
+    expect team.preview(rename, "abroad", stage: "complete")
+      == "{find_out_wording}\n\nApply for Universal Credit online."
     expect publish(team.pat, "abroad", revision).status() == 204
-    expect team.previewed(rename)
+    expect team.preview(rename, "abroad", stage: "complete")
       == "{find_out_wording}\n\nApply for Universal Credit now.\n\n{paid_wording}"
   })
 }
@@ -1453,12 +1453,13 @@ test "a draft's wording doesn't undo a later keep of the words that it edits" wi
     team.add("abroad", paid)
     rename = team.propose(credit)
     _ = team.redraft("abroad", draft)
-    expect give(team.olga, wording_path(rename, "abroad", credit_id(draft)), "Monthly.").status()
+    expect give(team.olga, wording_path(rename, "abroad", id_in(draft, credit)), "Monthly.")
+        .status()
       == 204
     if is_draft_away { _ = team.redraft("abroad", paid) }
-    team.choose(rename, 0, "keep")
+    team.choose(rename, "abroad", 0, "keep")
     expect team.rewrite("abroad", draft).status() == 204
-    expect team.previewed(rename) == draft
+    expect team.preview(rename, "abroad", stage: "complete") == draft
   })
 }
 
@@ -1476,13 +1477,14 @@ test "a wording lapses for good if the protected names come to refuse it" with s
     expect create(team.ed, "abroad", text).status() == 201
     if not is_draft { _ = publish(team.olga, "abroad", 1) }
     rename = team.propose(credit)
-    expect give(team.olga, wording_path(rename, "abroad", credit_id(text)), wording).status() == 204
+    expect give(team.olga, wording_path(rename, "abroad", id_in(text, credit)), wording).status()
+      == 204
     for at, names in [credit.protecting([protected]), credit] {
       expect revise(team.ed, rename, names, at + 1).status() == 200
     }
 
     if is_draft { _ = publish(team.olga, "abroad", 1) }
-    expect team.previewed(rename)
+    expect team.preview(rename, "abroad", stage: "complete")
       == if lapses { copy text } else { "{wording}\n\nAsk about Universal Credit." }
   })
 }
@@ -1493,7 +1495,7 @@ test "a wording that's given while a name is being protected is refused or lapse
     team.add("abroad", text)
     rename = team.propose(credit)
     protecting_office = credit.protecting(["Pay Office"])
-    path = wording_path(rename, "abroad", credit_id(text))
+    path = wording_path(rename, "abroad", id_in(text, credit))
     replies = simulate(only: [], () => tasks.map_index(2, task => {
       if task == 0 {
         revise(team.ed, rename, protecting_office, 1)
@@ -1505,7 +1507,7 @@ test "a wording that's given while a name is being protected is refused or lapse
     expect replies[0].status() == 200
     expect revise(team.ed, rename, credit, 2).status() == 200
     if replies[1].status() == 204 {
-      expect team.previewed(rename) == text
+      expect team.preview(rename, "abroad", stage: "complete") == text
     } else {
       expect refusal(replies[1]) == "409 must_stay"
     }
@@ -1528,11 +1530,11 @@ test "a wording lapses for good if another rename changes its paragraph or retir
     team.start_at(team.propose(proposal("Carer Aid", "Carer Pay")), Clock.now() + 1h)
     expect team.word(rename, "abroad", 0, wording, keeps_old_names).status() == 204
     expect team.outcomes(rename, "abroad") == ["reworded"]
-    expect team.previewed(rename).starts_with(wording) == not lapses
+    expect team.preview(rename, "abroad", stage: "complete").starts_with(wording) == not lapses
     wait(2 * day)
     team.rename("Carer Pay", "Carer Aid")
     expect team.classes(rename, "abroad") == [if lapses { "kept_before" } else { "current" }]
-    expect team.previewed(rename).starts_with(wording) == not lapses
+    expect team.preview(rename, "abroad", stage: "complete").starts_with(wording) == not lapses
   })
 }
 
@@ -1541,9 +1543,9 @@ test "a heading's wording makes no keep under it lapse" with scenarios {
   with_team(team => {
     team.add("abroad", "# What Tax Credits are\n{kept}\n\nAsk about Tax Credits.")
     rename = team.propose(credit)
-    team.choose(rename, 1, "keep")
-    expect team.olga.delete(team.word_first(rename, "Abroad")).status() == 204
-    _ = team.word_first(rename, "Abroad")
+    team.choose(rename, "abroad", 1, "keep")
+    expect team.olga.delete(team.word_first(rename, "abroad", "Abroad")).status() == 204
+    _ = team.word_first(rename, "abroad", "Abroad")
     expect team.outcomes(rename, "abroad") == ["reworded", "kept", "replaced"]
     team.start_now(rename)
     expect public_text("abroad") == "# Abroad\n{kept}\n\nAsk about {credit_explained}."
@@ -1555,15 +1557,15 @@ test "after the start, a draft can't undo a wording by the keep that it replaced
   with_team(team => {
     team.add("abroad", paid)
     rename = team.propose(credit)
-    team.choose(rename, 0, "keep")
-    _ = team.word_first(rename, paid_wording)
+    team.choose(rename, "abroad", 0, "keep")
+    _ = team.word_first(rename, "abroad", paid_wording)
     team.start_now(rename)
     other = "Ireland has Tax Credits."
     revision = team.redraft("abroad", "{paid}\n\n{other}")
     expect team.olga.get("/documents/abroad/check").int_at("problems.size") == 2
-    expect decide(team.olga, rename, "abroad", credit_id(other), "keep").status() == 204
+    expect decide(team.olga, rename, "abroad", id_in(other, credit), "keep").status() == 204
     expect refusal(publish(team.olga, "abroad", revision)) == "409 old_wording"
-    expect decide(team.olga, rename, "abroad", credit_id(paid), "keep").status() == 204
+    expect decide(team.olga, rename, "abroad", id_in(paid, credit), "keep").status() == 204
     expect publish(team.olga, "abroad", revision).status() == 204
   })
 }
@@ -1573,7 +1575,7 @@ test "a wording that changes nothing keeps its old names, whatever was chosen be
   with_team(team => {
     team.add("abroad", paid)
     rename = team.propose(credit)
-    team.choose(rename, 0, "replace")
+    team.choose(rename, "abroad", 0, "replace")
     expect team.word(rename, "abroad", 0, paid, keeps_old_names: true).status() == 204
     team.start_now(rename)
     expect public_text("abroad") == paid
@@ -1592,8 +1594,10 @@ fn settled(count: Int, slugs: [Text]) -> Text {
 
 fn Team.unsettled(self, rename: Str) -> Int { @olga.get("{rename}/documents").int_at("unsettled") }
 
-fn Team.preview(self, rename: Str, slug: Str) -> Text {
-  @olga.get("{rename}/preview/{slug}").text_at("text")
+// With no `stage`, it's the transition.
+fn Team.preview(self, rename: Str, slug: Str, stage: Str? = none) -> Text {
+  query = if stage is some(name) { "?stage={name}" } else { "" }
+  @olga.get("{rename}/preview/{slug}{query}").text_at("text")
 }
 
 const support_explained = "Early Years Support (formerly called Child Benefit)"
@@ -1690,9 +1694,7 @@ test "replacing a class changes just the mentions that would otherwise have had 
     }
 
     expect reply.body == settled(replaced.size, replaced)
-    expect decide(team.olga, rename, "masked-2", team.mention_id(rename, "masked-2", 0), choice)
-        .status()
-      == 204
+    team.choose(rename, "masked-2", 0, choice)
   })
 }
 
@@ -1748,7 +1750,7 @@ test "settling a class leaves earlier choices and wordings alone" with scenarios
   with_team(team => {
     team.add("a", "{rose}\n\n{fell}\n\n{doubled}")
     rename = team.propose(plain_benefit)
-    expect decide(team.olga, rename, "a", team.mention_id(rename, "a", 0), "keep").status() == 204
+    team.choose(rename, "a", 0, "keep")
     expect team.word(rename, "a", 1, "In 2020 it fell.").status() == 204
     expect settle_class(team.olga, rename, "replace").body == settled(1, ["a"])
     expect team.preview(rename, "a")
@@ -1781,7 +1783,7 @@ test "a class can have just its names replaced, and each choice can then be chan
     rename = team.propose(plain_benefit)
     expect settle_class(team.olga, rename, "replace_name_only").body == settled(1, ["a"])
     expect team.preview(rename, "a") == "In 2019 a {support_explained} claim took weeks."
-    expect decide(team.olga, rename, "a", team.mention_id(rename, "a", 0), "keep").status() == 204
+    team.choose(rename, "a", 0, "keep")
     expect team.outcomes(rename, "a") == ["kept"]
   })
 }
@@ -1814,10 +1816,6 @@ test "an identical paragraph of another class shares the choice, and is counted 
   })
 }
 
-fn support_id(text: Str) -> Text {
-  reviews.ids_in(text, plain_names("Child Benefit", "Early Years Support"))[0]
-}
-
 // The draft edits `rose`, or one of two copies of it. So keeping that would overrule its answer.
 test "keeping a class passes over a mention whose keep would overrule the draft's answer"
     with scenarios {
@@ -1828,9 +1826,9 @@ test "keeping a class passes over a mention whose keep would overrule the draft'
     revision = team.redraft("a", "{edited}\n\n{fell}{copies}")
     rename = team.propose(plain_benefit)
     reply = if is_worded {
-      give(team.olga, wording_path(rename, "a", support_id(edited)), "In 2019 it grew.")
+      give(team.olga, wording_path(rename, "a", id_in(edited, plain_benefit)), "In 2019 it grew.")
     } else {
-      decide(team.olga, rename, "a", support_id(edited), "replace")
+      decide(team.olga, rename, "a", id_in(edited, plain_benefit), "replace")
     }
 
     expect reply.status() == 204
@@ -1849,7 +1847,7 @@ test "a draft's answer holds up no choice for a class that wouldn't overrule it"
     team.add("a", rose)
     revision = team.redraft("a", fell)
     rename = team.propose(plain_benefit)
-    expect decide(team.olga, rename, "a", support_id(fell), earlier).status() == 204
+    expect decide(team.olga, rename, "a", id_in(fell, plain_benefit), earlier).status() == 204
     expect settle_class(team.olga, rename, later).body == settled(1, ["a"])
     expect publish(team.olga, "a", revision).status() == 204
     expect team.outcomes(rename, "a") == [outcome]
@@ -1863,7 +1861,8 @@ test "settling a class doesn't withdraw a draft's wording of the same paragraph"
     team.add("a", text.replace("Carer Pay", "Carer Aid"))
     revision = team.redraft("a", text)
     rename = team.propose(plain_benefit)
-    expect give(team.olga, wording_path(rename, "a", support_id(text)), "They rose.").status()
+    expect give(team.olga, wording_path(rename, "a", id_in(text, plain_benefit)), "They rose.")
+        .status()
       == 204
 
     // This gives the public text the draft's paragraph, without its wording.
@@ -1969,12 +1968,13 @@ test "settling a class in a race ends as if one request came after the other" wi
     revision = team.redraft("a", "{text}\n\n{doubled}\n\n{rose}")
     (rename, other) =
       (team.propose(plain_benefit), team.propose(proposal("Carer Aid", "Carer Pay")))
-    expect decide(team.olga, rename, "a", support_id(doubled), "replace").status() == 204
+    expect decide(team.olga, rename, "a", id_in(doubled, plain_benefit), "replace").status() == 204
     replies = simulate(only: [], () => tasks.map_index(2, task => {
       if task == 0 { return settle_class(team.olga, rename, "keep") }
       match rival {
-        :choice => decide(team.olga, rename, "a", support_id(text), "replace")
-        :wording => give(team.olga, wording_path(rename, "a", support_id(text)), "It rose.")
+        :choice => decide(team.olga, rename, "a", id_in(text, plain_benefit), "replace")
+        :wording =>
+          give(team.olga, wording_path(rename, "a", id_in(text, plain_benefit)), "It rose.")
         :same_class => settle_class(team.olga, rename, "replace")
         :edit_published => publish(team.pat, "a", revision)
         :draft_saved => save_draft(team.ed, "a", revision, doubled)
@@ -2026,8 +2026,8 @@ test "approving one section's mention doesn't overrule the keep of another's" wi
     team.add("abroad", "{england}\n\n{scotland}")
     rename = team.propose()
     expect team.mention_id(rename, "abroad", 0) != team.mention_id(rename, "abroad", 1)
-    team.choose(rename, 1, "keep")
-    team.choose(rename, 0, "replace")
+    team.choose(rename, "abroad", 1, "keep")
+    team.choose(rename, "abroad", 0, "replace")
     team.start_now(rename)
     expect public_text("abroad")
       == "## England\n\n### How to claim\n\n{apply_explained}\n\n{scotland}"
@@ -2049,7 +2049,7 @@ test "a keep outlasts its own rename's change to a higher heading" with scenario
   with_team(team => {
     team.add("abroad", "# Child Benefit\n\n## Rates\n\n{rose}\n\nAsk uss.")
     rename = team.propose()
-    team.choose(rename, 1, "keep")
+    team.choose(rename, "abroad", 1, "keep")
     team.start_now(rename)
     current = team.olga.get("/documents/abroad").text_at("text")
     expect current == "# Early Years Support\n\n## Rates\n\n{rose}\n\nAsk uss."
@@ -2073,7 +2073,7 @@ test "a link's title neither exposes a protected name, nor hides a doubt or an a
     expect listed.text_at("mentions.3.replacement")
       == `an](/claim "Claim form") Early Years Support`
 
-    team.choose(rename, 2, "keep")
+    team.choose(rename, "abroad", 2, "keep")
     team.start_now(rename)
     repaired = `[Make an](/claim "Claim form") ` + "{support_explained} claim."
     expect public_text("abroad") == [act, scheme, office, repaired].join("\n\n")
@@ -2285,7 +2285,7 @@ test "a program's first name finds its third" with scenarios {
 
 // Settles the first mention in one of Olga's documents by replacing it, and starts the rename.
 fn Team.approve_and_start(self, rename: Str, slug: Str) {
-  expect decide(@olga, rename, slug, @mention_id(rename, slug, 0), "replace").status() == 204
+  @choose(rename, slug, 0, "replace")
   @start_now(rename)
 }
 
@@ -2480,12 +2480,8 @@ fn Trial.act(edit self, action: Action, week: Int) {
 }
 
 fn Trial.path_of(self, wording: model.Wording) -> Text {
-  names = plain_names(wording.change.before.title, wording.change.after.title)
-  wording_path(
-    @renames[Int(wording.change)],
-    wording.slug.name,
-    reviews.ids_in(wording.original, names)[0],
-  )
+  names = proposal(wording.change.before.title, wording.change.after.title)
+  wording_path(@renames[Int(wording.change)], wording.slug.name, id_in(wording.original, names))
 }
 
 fn Trial.settle(edit self, change: Change, slug: Slug, replaces: Bool) {
@@ -2598,7 +2594,7 @@ test "no reply to the public shows a draft, a decision, a wording or a waiting r
       expect publish(ada, slug, 1).status() == 204
     }
 
-    team = Team { ada, pat: ada, ed: ada, olga: ada, omar: ada }
+    team = Team.of_one(ada)
     _ = schedule(ada, team.propose(proposal("Old Fund", "Fresh Gift")))
     rename = team.propose()
     mention = team.mention_id(rename, "contact", 0)
@@ -2665,17 +2661,18 @@ test "a wording that races with an edit and with scheduling never undoes the edi
     revision = team.redraft("abroad", edited)
     rename = team.propose(credit)
     replies = simulate(only: [], () => tasks.map_index(3, task => match task {
-      0 => give(team.olga, wording_path(rename, "abroad", credit_id(text)), "Ask us.")
+      0 => give(team.olga, wording_path(rename, "abroad", id_in(text, credit)), "Ask us.")
       1 => publish(team.pat, "abroad", revision)
       else => schedule(team.ada, rename, in_two_days)
     }))
 
-    expect team.previewed(rename) == match (replies[0].status(), replies[1].status()) {
-      (204, 204) => edited
-      (204, 409) => "Ask us."
-      (409, 204) => "Write about Universal Credit."
-      else => "one of them succeeds"
-    }
+    expect team.preview(rename, "abroad", stage: "complete")
+      == match (replies[0].status(), replies[1].status()) {
+        (204, 204) => edited
+        (204, 409) => "Ask us."
+        (409, 204) => "Write about Universal Credit."
+        else => "one of them succeeds"
+      }
   })
 }
 
