@@ -5,110 +5,23 @@ import tasks
 import time
 import server/access_test { Customer }
 import server/request_search
-import server/scenarios { Reply, TestClient, anonymous, as_user, day, kill, start, wait }
+import server/scenarios { anonymous, day, kill, start, TestClient, wait }
 import server/two_worlds
 import ./model { Change, Paragraph, Program, Site, Slug, Style }
-import ./reviews
-import ./samples { plain_names }
+import ./samples { pick }
 import ./scenes/proposals { benefit, credit, plain_benefit, Proposal, proposal }
+import ./scenes/team {
+  call_off, create, decide, enter, found_slugs, give, has_notice, hire, id_in, in_two_days, propose,
+  public_text, publish, refusal, revise, save_draft, schedule, settle_class, settled, Team,
+  with_team, wording_path,
+}
+import ./scenes/texts {
+  apply_explained, credit_explained, credit_notice, doubled, fell, paid, paid_wording, rose,
+  support_explained,
+}
 
-fn with_server(scenario: fn()) {
+pub fn with_server(scenario: fn()) {
   scenarios.run(main, settings: ["ADMIN_NAME=ada", "ADMIN_PASSWORD=ada long password"], scenario)
-}
-
-fn enter(path: Str, name: Str) -> TestClient {
-  as_user(name)
-    .with_login(anonymous().post(path, "name={name}&password={name}+long+password", :form))
-}
-
-fn hire(admin: TestClient, name: Str, role: Str) -> TestClient {
-  member = enter("/join", name)
-  expect admin.put("/members/{name}/role", json.object().put("role", role).finish()).status() == 204
-  member
-}
-
-// Ada is the admin, Pat a publisher and Ed an editor. Olga and Omar may own documents.
-data Team { ada: TestClient, pat: TestClient, ed: TestClient, olga: TestClient, omar: TestClient }
-
-// For a scene in which the admin does everything.
-fn Team.of_one(ada: TestClient) -> Team { Team { ada, pat: ada, ed: ada, olga: ada, omar: ada } }
-
-fn with_team(scenario: fn(Team)) {
-  with_server(() => {
-    ada = enter("/login", "ada")
-    scenario(Team {
-      ada,
-      pat: hire(ada, "pat", "publisher"),
-      ed: hire(ada, "edd", "editor"),
-      olga: hire(ada, "olga", "owner"),
-      omar: hire(ada, "omar", "owner"),
-    })
-  })
-}
-
-fn create(by: TestClient, slug: Str, text: Str, owner: Str = "olga", kind: Str = "page") -> Reply {
-  body = json.object().put("slug", slug).put("kind", kind).put("owner", owner).put("text", text)
-  by.post("/documents", body.finish())
-}
-
-fn save_draft(by: TestClient, slug: Str, revision: Int, text: Str) -> Reply {
-  body = json.object().put("revision", revision).put("text", text)
-  by.put("/documents/{slug}/draft", body.finish())
-}
-
-fn publish(by: TestClient, slug: Str, revision: Int) -> Reply {
-  by.post("/documents/{slug}/publish", json.object().put("revision", revision).finish())
-}
-
-// Adds a document of Olga's, and publishes it.
-fn Team.add(self, slug: Str, text: Str, kind: Str = "page") {
-  expect create(@ed, slug, text, kind: kind).status() == 201
-  expect publish(@olga, slug, 1).status() == 204
-}
-
-fn public_text(slug: Str) -> Text { anonymous().get("/pages/{slug}").text_at("text") }
-
-// Drafts a rename, and returns its path.
-fn Team.propose(self, names: Proposal = benefit) -> Text {
-  "/renames/{propose(@ed, names).text_at("id")}"
-}
-
-fn propose(by: TestClient, names: Proposal) -> Reply { by.post("/renames", json.encode(names)) }
-
-fn revise(by: TestClient, rename: Str, names: Proposal, revision: Int?) -> Reply {
-  by.put(rename, json.encode(Proposal { ..names, revision }))
-}
-
-fn decide(by: TestClient, rename: Str, slug: Str, mention_id: Str, choice: Str) -> Reply {
-  body = json.object().object("choices", json.object().put(mention_id, choice))
-  by.post("{rename}/documents/{slug}/decisions", body.finish())
-}
-
-fn Team.mention_id(self, rename: Str, slug: Str, index: Int) -> Text {
-  @olga.get("{rename}/documents/{slug}").text_at("mentions.{index}.id")
-}
-
-// Scenes start on 2027-03-01 at 09:00, so this is a little under two days away.
-const in_two_days = time.parse("2027-03-03T09:00:00Z") else panic("it's a time")
-
-// With no `starts`, it's to start at once.
-fn schedule(by: TestClient, rename: Str, starts: Moment? = none, revision: Int = 1) -> Reply {
-  body = json.object().put("revision", revision)
-  by.put(
-    "{rename}/schedule",
-    (if starts is some(it) { body.put("starts", "{it}") } else { body }).finish(),
-  )
-}
-
-fn call_off(by: TestClient, rename: Str) -> Reply { by.delete("{rename}/schedule") }
-
-// These two expect Pat's request to succeed.
-fn Team.start_now(self, rename: Str, revision: Int = 1) {
-  expect schedule(@pat, rename, revision: revision).status() == 200
-}
-
-fn Team.start_at(self, rename: Str, starts: Moment, revision: Int = 1) {
-  expect schedule(@pat, rename, starts, revision).status() == 200
 }
 
 test "a document needs a free slug and an owner on the staff, and outlasts a crash" with scenarios {
@@ -499,12 +412,6 @@ test "taking the marks off a passage puts its mentions in question" with scenari
   })
 }
 
-// Makes a rename, and waits for its transition to end.
-fn Team.rename(self, old_name: Str, new_name: Str) {
-  @start_now(@propose(proposal(old_name, new_name)))
-  wait(day)
-}
-
 test "a program can be renamed again, even back to its first name" with scenarios {
   with_team(team => {
     team.add("rates", "Get Red Pay.")
@@ -573,11 +480,6 @@ test "a preview shows what the public will read at each stage" with scenarios {
     wait(30 * day)
     expect public_text("rates") == after
   })
-}
-
-fn Team.classes(self, rename: Str, slug: Str) -> List<Text> {
-  found = @olga.get("{rename}/documents/{slug}")
-  List.filled_by(found.int_at("mentions.size"), at => found.text_at("mentions.{at}.class"))
 }
 
 test "a change of number holds up a rename until the sentence is reworded" with scenarios {
@@ -826,20 +728,6 @@ test "a closing quotation mark isn't a possessive" with scenarios {
 }
 
 const ireland = "Ireland has Child Benefit too.\n\nApply for Child Benefit online."
-const apply_explained = "Apply for Early Years Support (formerly called Child Benefit) online."
-
-// Olga settles a mention in the public text.
-fn Team.choose(self, rename: Str, slug: Str, index: Int, choice: Str) {
-  expect decide(@olga, rename, slug, @mention_id(rename, slug, index), choice).status() == 204
-}
-
-// Saves a draft over whatever is there, and returns its revision.
-fn Team.redraft(self, slug: Str, text: Str) -> Int {
-  revision = @olga.get("/documents/{slug}").int_at("revision")
-  save_draft(@olga, slug, revision, text).int_at("revision")
-}
-
-fn Team.rewrite(self, slug: Str, text: Str) -> Reply { publish(@olga, slug, @redraft(slug, text)) }
 
 test "once an edit makes a keep lapse, each plain mention waits for its owner" with scenarios {
   with_team(team => {
@@ -1098,37 +986,6 @@ test "whatever the staff do, a mention isn't replaced if its owner last chose to
   })
 }
 
-fn wording_path(rename: Str, slug: Str, mention_id: Str) -> Text {
-  "{rename}/documents/{slug}/wordings/{mention_id}"
-}
-
-fn give(by: TestClient, path: Str, text: Str, keeps_old_names: Bool = false) -> Reply {
-  body = json.object().put("text", text)
-  by.put(path, (if keeps_old_names { body.put("keep_old_names", true) } else { body }).finish())
-}
-
-// Olga gives a wording for a mention in the public text.
-fn Team.word(
-  self,
-  rename: Str,
-  slug: Str,
-  index: Int,
-  text: Str,
-  keeps_old_names: Bool = false,
-) -> Reply {
-  give(@olga, wording_path(rename, slug, @mention_id(rename, slug, index)), text, keeps_old_names)
-}
-
-fn refusal(reply: Reply) -> Text { "{reply.status()} {reply.text_at("error")}" }
-
-fn Team.outcomes(self, rename: Str, slug: Str) -> List<Text> {
-  found = @olga.get("{rename}/documents/{slug}")
-  List.filled_by(found.int_at("mentions.size"), at => found.text_at("mentions.{at}.outcome"))
-}
-
-const credit_explained = "Universal Credit (formerly called Tax Credits)"
-const credit_notice = "Universal Credit was formerly called Tax Credits."
-
 test "an owner's wording takes its paragraph's place at the start" with scenarios {
   first = "Tax Credits help with living costs. They are not taxed."
   (text, wording) = (
@@ -1280,16 +1137,6 @@ test "a wording that makes its text too long is refused as any rewrite is" with 
   })
 }
 
-const paid = "Tax Credits are paid weekly."
-const paid_wording = "Universal Credit is paid weekly."
-
-// Olga gives a wording for the first mention in the public text. This returns the wording's path.
-fn Team.word_first(self, rename: Str, slug: Str, text: Str) -> Text {
-  path = wording_path(rename, slug, @mention_id(rename, slug, 0))
-  expect give(@olga, path, text).status() == 204
-  path
-}
-
 test "a scheduled rename's wording is withdrawn only if its mentions stay settled" with scenarios {
   with_team(team => {
     team.add("abroad", paid)
@@ -1341,11 +1188,6 @@ test "a choice withdraws just its own paragraph's wording, and the other choices
     team.choose(rename, "abroad", 0, "replace")
     expect team.outcomes(rename, "abroad") == ["replaced", "kept", "unsettled", "kept"]
   })
-}
-
-// The id of a mention in any text, even one that no route lists.
-fn id_in(text: Str, names: Proposal, index: Int = 0) -> Text {
-  reviews.ids_in(text, plain_names(names.old_name.full, names.new_name.full))[index]
 }
 
 const find_out =
@@ -1583,27 +1425,6 @@ test "a wording that changes nothing keeps its old names, whatever was chosen be
     expect team.rewrite("abroad", "{paid}\n\nAsk us.").status() == 204
   })
 }
-
-fn settle_class(by: TestClient, rename: Str, choice: Str, class: Str = "maybe_history") -> Reply {
-  by.post("{rename}/decisions", json.object().put("class", class).put("choice", choice).finish())
-}
-
-fn settled(count: Int, slugs: [Text]) -> Text {
-  json.object().put("settled", count).put("documents", slugs).finish()
-}
-
-fn Team.unsettled(self, rename: Str) -> Int { @olga.get("{rename}/documents").int_at("unsettled") }
-
-// With no `stage`, it's the transition.
-fn Team.preview(self, rename: Str, slug: Str, stage: Str? = none) -> Text {
-  query = if stage is some(name) { "?stage={name}" } else { "" }
-  @olga.get("{rename}/preview/{slug}{query}").text_at("text")
-}
-
-const support_explained = "Early Years Support (formerly called Child Benefit)"
-const rose = "In 2019 Child Benefit rose."
-const fell = "In 2020 Child Benefit fell."
-const doubled = "In 2021 Child Benefit doubled."
 
 test "an owner settles one class of doubts on all of their own pages" with scenarios {
   with_team(team => {
@@ -2080,11 +1901,6 @@ test "a link's title neither exposes a protected name, nor hides a doubt or an a
   })
 }
 
-fn found_slugs(query: Str) -> List<Text> {
-  found = anonymous().get("/search?q={query.percent_encode()}")
-  List.filled_by(found.int_at("pages.size"), at => found.text_at("pages.{at}.slug"))
-}
-
 test "the old name still finds the renamed pages, and the new one is secret until then"
     with scenarios {
   with_team(team => {
@@ -2156,10 +1972,6 @@ test "the old name's possessive finds a page whose possessive was repaired" with
 }
 
 const income = proposal("Income Support", "Universal Credit")
-
-fn has_notice(query: Str) -> Bool {
-  anonymous().get("/search?q={query.percent_encode()}").int_at("renamed.size") > 0
-}
 
 test "an abbreviation that spells a word doesn't bury the renamed page" with scenarios {
   with_team(team => {
@@ -2283,12 +2095,6 @@ test "a program's first name finds its third" with scenarios {
   })
 }
 
-// Settles the first mention in one of Olga's documents by replacing it, and starts the rename.
-fn Team.approve_and_start(self, rename: Str, slug: Str) {
-  @choose(rename, slug, 0, "replace")
-  @start_now(rename)
-}
-
 test "the old name finds a page that had it only as a plural, even after a later draft"
     with scenarios {
   with_team(team => {
@@ -2363,8 +2169,6 @@ type Action =
   | call_off(Change)
   | next_day
   | crash
-
-fn pick<T: Copy>(edit rng: random.Rng, choices: [T]) -> T { choices[rng.below(choices.size)] }
 
 // Generated lists of actions seldom get as far as a second rename, so these are drawn by weight.
 fn draw_action(edit rng: random.Rng) -> Action {

@@ -1,4 +1,5 @@
-// Names that several modules' tests use.
+// Names and texts that several modules' tests use.
+import random
 import ./names { Name, Names }
 
 pub fn benefit_names() -> Names {
@@ -115,3 +116,5 @@ fn wrapped(words: Str, format: Format) -> Text {
   space = if words.starts_with(" ") { " " } else { "" }
   "{space}{format.opening}{words.trim_start()}{format.closing}"
 }
+
+pub fn pick<T: Copy>(edit rng: random.Rng, choices: [T]) -> T { choices[rng.below(choices.size)] }
