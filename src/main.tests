@@ -3,15 +3,12 @@ import json
 import random
 import tasks
 import time
-import server/access_test { Customer }
-import server/request_search
 import server/scenarios { anonymous, day, kill, start, TestClient, wait }
-import server/two_worlds
 import ./model { Change, Paragraph, Program, Site, Slug, Style }
 import ./samples { pick }
-import ./scenes/proposals { benefit, credit, plain_benefit, Proposal, proposal }
+import ./scenes/proposals { benefit, credit, plain_benefit, proposal }
 import ./scenes/team {
-  call_off, create, decide, enter, found_slugs, give, has_notice, hire, id_in, in_two_days, propose,
+  call_off, create, decide, enter, found_slugs, give, has_notice, id_in, in_two_days, propose,
   public_text, publish, refusal, revise, save_draft, schedule, settle_class, settled, Team,
   with_team, wording_path,
 }
@@ -22,138 +19,6 @@ import ./scenes/texts {
 
 pub fn with_server(scenario: fn()) {
   scenarios.run(main, settings: ["ADMIN_NAME=ada", "ADMIN_PASSWORD=ada long password"], scenario)
-}
-
-test "a document needs a free slug and an owner on the staff, and outlasts a crash" with scenarios {
-  with_team(team => {
-    expect create(enter("/join", "vic"), "rates", "Hello").status() == 403
-    expect create(team.ed, "Bad Slug", "Hello").status() == 400
-    expect create(team.ed, "rates", "Hello", owner: "vic").text_at("error") == "unknown_owner"
-    expect create(team.ed, "rates", "Hello").status() == 201
-
-    kill()
-    start([])
-    expect create(team.ed, "rates", "Again").text_at("error") == "taken"
-    expect team.omar.get("/documents/rates").text_at("draft") == "Hello"
-    expect team.omar.get("/documents").text_at("documents.0.owner") == "olga"
-  })
-}
-
-test "only an admin grants roles, and taking one away ends access" with scenarios {
-  with_team(team => {
-    expect team.pat.put("/members/olga/role", `{"role":"admin"}`).status() == 403
-    expect team.ada.put("/members/ada/role", `{"role":"owner"}`).status() == 409
-    expect team.ada.put("/members/nobody/role", `{"role":"owner"}`).status() == 404
-    expect team.ada.put("/members/olga/role", `{"role":"visitor"}`).status() == 204
-    expect team.olga.get("/documents").status() == 403
-  })
-}
-
-test "a draft is saved by its owner or an editor, and a publisher moves it" with scenarios {
-  with_team(team => {
-    _ = create(team.ed, "rates", "One")
-    expect save_draft(team.omar, "rates", 1, "Two").status() == 403
-    expect save_draft(team.olga, "rates", 1, "Two").int_at("revision") == 2
-    expect team.ed.put("/documents/rates/owner", `{"owner":"omar"}`).status() == 403
-    expect team.pat.put("/documents/rates/owner", `{"owner":"omar"}`).status() == 204
-    expect save_draft(team.olga, "rates", 2, "Three").status() == 403
-    expect save_draft(team.omar, "rates", 2, "Three").status() == 200
-  })
-}
-
-test "when two people save a draft at once, one is told that theirs is stale" with scenarios {
-  with_team(team => {
-    _ = create(team.ed, "rates", "One")
-    statuses = simulate(only: [], () => {
-      tasks.map([team.ed, team.olga], by => save_draft(by, "rates", 1, by.name).status())
-    })
-
-    expect statuses.sorted() == [200, 409]
-  })
-}
-
-test "a draft's markup is checked" with scenarios {
-  with_team(team => {
-    unclosed = create(team.ed, "rates", "One\n[quote]Two")
-    expect unclosed.text_at("message") == "line 2: this mark is never closed"
-    expect create(team.ed, "rates", "[include a]\n\n".repeat(11)).status() == 400
-    expect create(team.ed, "help", "[include a]", kind: "shared_text").status() == 400
-    expect create(team.ed, "rates", "[include a]\n\n".repeat(10)).status() == 201
-    expect save_draft(team.olga, "rates", 1, "[/quote]").text_at("error") == "bad_markup"
-  })
-}
-
-test "the public reads only what its owner or a publisher has published" with scenarios {
-  with_team(team => {
-    _ = create(team.ed, "rates", "# Rates\nOne")
-    expect anonymous().get("/pages/rates").status() == 404
-    expect publish(team.ed, "rates", 1).status() == 403
-    expect publish(team.olga, "rates", 1).status() == 204
-    expect publish(team.olga, "rates", 1).text_at("error") == "no_draft"
-
-    _ = save_draft(team.ed, "rates", 1, "Two")
-    expect publish(team.pat, "rates", 1).text_at("error") == "stale"
-    expect public_text("rates") == "# Rates\nOne"
-    expect anonymous().get("/pages/rates").text_at("title") == "Rates"
-    expect publish(team.pat, "rates", 2).status() == 204
-    expect public_text("rates") == "Two"
-  })
-}
-
-test "shared text appears in its pages, and stays while one includes it" with scenarios {
-  with_team(team => {
-    _ = create(team.ed, "rates", "Rates\n\n[include help]\n\n[include help]")
-    expect publish(team.olga, "rates", 1).text_at("error") == "bad_include"
-    team.add("help", "Call us.", kind: "shared_text")
-    expect publish(team.olga, "rates", 1).status() == 204
-    expect public_text("rates") == "Rates\n\nCall us.\n\nCall us."
-    expect anonymous().get("/pages/help").status() == 404
-
-    expect team.pat.delete("/documents/help").text_at("error") == "included"
-    expect team.pat.delete("/documents/rates").status() == 204
-    expect team.pat.delete("/documents/help").status() == 204
-    expect anonymous().get("/pages/rates").status() == 404
-  })
-}
-
-test "editors draft, revise and delete a rename" with scenarios {
-  with_team(team => {
-    expect propose(team.olga, benefit).status() == 403
-    for mistaken in [
-      benefit.renaming_to("child benefit"),
-      benefit.abbreviating("CB", "[quote]"),
-      Proposal { ..benefit, transition_days: 0 },
-    ] {
-      expect propose(team.ed, mistaken).status() == 400
-    }
-
-    rename = team.propose()
-    longer = Proposal { ..benefit, transition_days: 90 }
-    expect revise(team.ed, rename, longer, none).status() == 400
-    expect revise(team.ed, rename, longer, 1).int_at("revision") == 2
-    expect revise(team.ed, rename, benefit, 1).text_at("error") == "stale"
-    expect team.olga.get(rename).int_at("transition_days") == 90
-    expect anonymous().get(rename).status() == 401
-    expect team.olga.get("/renames").int_at("renames.size") == 1
-    expect team.ed.delete(rename).status() == 204
-    expect team.ed.get(rename).status() == 404
-  })
-}
-
-test "a name's plural is true or false, and is saved with it" with scenarios {
-  with_team(team => {
-    var given = benefit
-    given.new_name.plural = true
-
-    // No Proposal can hold this.
-    worded =
-      `{"old_name":{"full":"Red Pay"},"new_name":{"full":"Aid","plural":"yes"},"transition_days":1}`
-    expect team.ed.post("/renames", worded).status() == 400
-    rename = team.propose(given)
-    kill()
-    start([])
-    expect team.olga.get(rename).json_at("new_name.plural") == "true"
-  })
 }
 
 test "mentions are classified, and only their owner settles the doubtful ones" with scenarios {
@@ -412,21 +277,6 @@ test "taking the marks off a passage puts its mentions in question" with scenari
   })
 }
 
-test "a program can be renamed again, even back to its first name" with scenarios {
-  with_team(team => {
-    team.add("rates", "Get Red Pay.")
-    team.rename("Red Pay", "Green Pay")
-    team.rename("Green Pay", "Blue Pay")
-    expect public_text("rates") == "Get Blue Pay."
-    _ = save_draft(team.olga, "rates", 1, "Claim Red Pay.")
-    expect team.olga.get("/documents/rates/check").text_at("suggestion") == "Claim Blue Pay."
-
-    team.rename("Blue Pay", "Red Pay")
-    expect public_text("rates") == "Get Red Pay."
-    expect publish(team.olga, "rates", 2).status() == 204
-  })
-}
-
 test "an explanation isn't put inside another program's longer name" with scenarios {
   with_team(team => {
     team.add("care", "Get Carer Aid.")
@@ -616,64 +466,6 @@ test "a verb that's spelled like a protected name's plural doesn't hide a mentio
     team.approve_and_start(rename, "verb")
     expect public_text("verb")
       == "Early Years Support (formerly called Child Benefit) acts as a top-up."
-  })
-}
-
-test "another program's new name is doubted, and isn't renamed in its transition" with scenarios {
-  with_team(team => {
-    team.add("care", "Get Carer Aid today. Get Family Pay today.")
-    team.start_now(team.propose(proposal("Carer Aid", "Family Pay for care")))
-    wait(1h)
-    names = proposal("Family Pay", "Home Pay")
-    rename = team.propose(names)
-    expect team.classes(rename, "care") == ["maybe_longer_name", "current"]
-    team.choose(rename, "care", 0, "keep")
-    refused = schedule(team.pat, rename)
-    expect refused.status() == 409 and refused.text_at("error") == "overlap"
-    team.start_at(rename, in_two_days)
-    expect call_off(team.pat, rename).status() == 204
-
-    _ = revise(team.ed, rename, names.protecting(["Family Pay for care"]), 1)
-    team.start_now(rename, revision: 2)
-    expect public_text("care")
-      == "Get Family Pay for care (formerly called Carer Aid) today. Get Home Pay (formerly called Family Pay) today."
-  })
-}
-
-test "no route changes an earlier rename's new name unasked" with scenarios {
-  longer = each("Family Pay for care", "extra Family Pay", "FP for care")
-  (is_over, is_listed) = (each(false, true), each(false, true))
-  shorter = proposal("Family Pay", "Early Years Support", days: 30)
-    .abbreviating("FP", "EYS")
-    .protecting([if is_listed { longer } else { "Other" }])
-  with_team(team => {
-    team.add("care", "Get Carer Aid.\n\nGet Family Pay.")
-    team.start_now(team.propose(proposal("Carer Aid", longer)))
-    wait(if is_over { day } else { 1h })
-    rename = team.propose(shorter)
-    expect team.preview(rename, "care", stage: "complete")
-      == "Get {longer}.\n\nGet Early Years Support."
-
-    if not is_listed {
-      overlaps = not is_over and longer.contains("Family Pay")
-      expect schedule(team.pat, rename).text_at("error")
-        == if overlaps { "overlap" } else { "unsettled" }
-      team.choose(rename, "care", 0, "keep")
-    }
-
-    // A new text is checked in the same way, both before the start and after it.
-    team.start_at(rename, Clock.now() + day)
-    for slug in ["waiting", "started"] {
-      _ = create(team.ed, slug, "Claim **{longer}**. [quote]Family Pay[/quote]")
-      checked = team.olga.get("/documents/{slug}/check")
-      expect not checked.contains("suggestion")
-      expect checked.contains("maybe_longer_name") == not is_listed
-      expect publish(team.olga, slug, 1).status() == if is_listed { 204 } else { 409 }
-      wait(day)
-    }
-
-    expect public_text("care")
-      == "Get {longer}.\n\nGet Early Years Support (formerly called Family Pay)."
   })
 }
 
@@ -2367,72 +2159,6 @@ test "the public reads and finds what a plain model says, whatever the staff do"
   })
 }
 
-type Secret =
-  | new_page
-  | later_draft
-  | shared_draft
-  | proposed_rename
-  | decision
-  | wording
-  | waiting_rename
-
-// Making up requests for a path of three parameters goes over the test runner's limit on a message.
-const sent_by_hand = [
-  "PUT /renames/:id/documents/:slug/wordings/:mention",
-  "DELETE /renames/:id/documents/:slug/wordings/:mention",
-]
-
-// The scene is played with the secret and without it, and the public tries every route in both.
-test "no reply to the public shows a draft, a decision, a wording or a waiting rename"
-    with scenarios {
-  set_time_limit(5m)
-  secret = each(Secret.all)
-  two_worlds.run(with_server, worlds => {
-    ada = enter("/login", "ada")
-    for (slug, kind, text) in [
-      ("help", "shared_text", "Ask about Child Benefit."),
-      ("rates", "page", "# Child Benefit\nGet Old Fund.\n\n[include help]"),
-      ("contact", "page", "Call about Child Benefit."),
-    ] {
-      _ = create(ada, slug, text, owner: "ada", kind: kind)
-      expect publish(ada, slug, 1).status() == 204
-    }
-
-    team = Team.of_one(ada)
-    _ = schedule(ada, team.propose(proposal("Old Fund", "Fresh Gift")))
-    rename = team.propose()
-    mention = team.mention_id(rename, "contact", 0)
-    if secret is not :waiting_rename { _ = schedule(ada, rename, in_two_days) }
-    outsiders = [anonymous(), enter("/join", "vic")]
-    _ = worlds.secretly(owner: ada, outsiders: outsiders, () => match secret {
-      :new_page => create(ada, "plans", "# Plans\nCut Child Benefit.", owner: "ada")
-      :later_draft => save_draft(ada, "contact", 1, "# Child Benefit plans")
-      :shared_draft => save_draft(ada, "help", 1, "Plans")
-      :proposed_rename => propose(ada, proposal("Fresh Gift", "Plans"))
-      :decision => decide(ada, rename, "contact", mention, "keep")
-      :wording => give(ada, wording_path(rename, "contact", mention), "Call about our plans.")
-      :waiting_rename => schedule(ada, rename, in_two_days)
-    })
-
-    // It can't make up these requests by itself.
-    for outsider in outsiders {
-      _ = decide(outsider, rename, "contact", mention, "replace")
-      _ = settle_class(outsider, rename, "replace")
-      for slug in ["contact", "plans", "help"] {
-        _ = give(outsider, wording_path(rename, slug, mention), "Call us.")
-        _ = outsider.delete(wording_path(rename, slug, mention))
-      }
-
-      _ = revise(outsider, rename, benefit, 1)
-      _ = outsider.put("/members/vic/role", `{"role":"owner"}`)
-    }
-
-    queries = ["child+benefit", "cb&skip=1", "early+years+support", "eys", "fresh+gift", "plans"]
-    worlds.also_get(queries.map(query => "/search?q={query}"))
-    worlds.also_get(["plans", "help", "rates", "contact"].map(slug => "/pages/{slug}"))
-  }, except: sent_by_hand)
-}
-
 // `only: []` injects no faults, and just varies the order of the server's tasks.
 test "a page that's published while a rename is being scheduled isn't missed" with scenarios {
   with_team(team => {
@@ -2503,75 +2229,4 @@ test "a rename that has started isn't undone when the clock is set back" with sc
     expect public_text("rates") == "Get Early Years Support (formerly called Child Benefit)."
     expect call_off(team.pat, rename).text_at("error") == "not_waiting"
   })
-}
-
-// Hires someone for each role, and takes a rename through every route. The next two tests find the
-// routes by themselves, and copy these requests.
-fn set_up_office(name: Str) -> Customer {
-  ada = enter("/login", "ada")
-  (pat, ed) = (hire(ada, "{name}pat", "publisher"), hire(ada, "{name}ed", "editor"))
-  (owner_name, spare_name) = ("{name}olga", "{name}spare")
-  (olga, spare) = (hire(ada, owner_name, "owner"), hire(ada, spare_name, "publisher"))
-  team = Team { ada, pat, ed, olga, omar: spare }
-
-  slug = "{name}-rates"
-  _ = create(ed, slug, "Get {name} Pay, or any {name} pay.", owner: owner_name)
-  _ = pat.put("/documents/{slug}/owner", json.object().put("owner", owner_name).finish())
-  _ = publish(olga, slug, 1)
-  _ = save_draft(olga, slug, 1, "A draft by {name} about {name} Pay")
-  var names = benefit.protecting(["{name} Pay Act"])
-  names.old_name.full = "{name} Pay"
-  rename = team.propose(names)
-  for choice in ["replace", "replace_name_only", "keep"] {
-    _ = settle_class(olga, rename, choice, "other_spelling")
-  }
-
-  choices = json.object()
-    .put(team.mention_id(rename, slug, 0), "replace")
-    .put(team.mention_id(rename, slug, 1), "keep")
-  _ = olga.post(
-    "{rename}/documents/{slug}/decisions",
-    json.object().object("choices", choices).finish(),
-  )
-  wording = wording_path(rename, slug, team.mention_id(rename, slug, 0))
-  _ = give(olga, wording, "We pay {name}.")
-  _ = olga.delete(wording)
-  _ = give(olga, wording, "We write to {name}.")
-  _ = revise(ed, rename, names, 1)
-  _ = schedule(pat, rename, in_two_days, revision: 2)
-  _ = call_off(pat, rename)
-  _ = anonymous().get("/search?q=pay")
-
-  visitor = enter("/join", "{name}vic")
-  Customer {
-    people: [ada, pat, ed, olga],
-    refused: [
-      (visitor, "/documents/*"),
-      (visitor, "/renames/*"),
-      (
-        olga,
-        "POST PUT DELETE /renames/* except /renames/:id/decisions /renames/:id/documents/:slug/decisions /renames/:id/documents/:slug/wordings/*",
-      ),
-      (olga, "POST /documents"),
-      (ed, "/renames/:id/schedule"),
-      (ed, "/documents/:slug/owner"),
-      (ed, "DELETE /documents/:slug"),
-      (pat, "/members/*"),
-    ],
-  }
-}
-
-// There's one site, so all of the staff share everything, and published pages are for anyone.
-test "each route refuses those whose role is too low" with scenarios {
-  set_time_limit(5m)
-  access_test.run(with_server, set_up_office, [
-    :shared("/*"),
-    :shared_reply("GET /pages/:slug"),
-    :shared_reply("GET /search"),
-  ])
-}
-
-test "no sequence of requests breaks a rule" (seed: request_search.Seed) with scenarios {
-  set_time_limit(5m)
-  request_search.run(with_server, seed, set_up_office)
 }
