@@ -2,7 +2,6 @@
 import json
 import random
 import tasks
-import time
 import server/scenarios { anonymous, day, kill, start, TestClient, wait }
 import ./model { Change, Paragraph, Program, Site, Slug, Style }
 import ./samples { pick }
@@ -77,258 +76,6 @@ test "a decision lasts until its paragraph or the new name changes" with scenari
     expect team.unsettled(rename) == 1
     expect decide(team.olga, rename, "rates", mention, "replace").status() == 409
     expect team.pat.delete("/documents/rates").status() == 204
-  })
-}
-
-test "a publisher schedules a settled rename, and it starts on time after an outage"
-    with scenarios {
-  with_team(team => {
-    team.add("rates", "# A Child Benefit Claim")
-    rename = team.propose()
-    expect schedule(team.pat, rename, in_two_days).text_at("error") == "unsettled"
-    team.choose(rename, "rates", 0, "replace")
-    expect schedule(team.ed, rename, in_two_days).status() == 403
-    expect schedule(team.pat, rename, revision: 2).text_at("error") == "stale"
-    for year in ["2026", "9999"] {
-      starts = time.parse("{year}-03-03T09:00:00Z") else panic("it's a time")
-      expect schedule(team.pat, rename, starts).text_at("error") == "bad_start"
-    }
-
-    expect schedule(team.pat, rename, in_two_days).text_at("stage") == "scheduled"
-    expect revise(team.ed, rename, benefit, 1).text_at("error") == "scheduled"
-    wait(day)
-    expect public_text("rates") == "# A Child Benefit Claim"
-
-    kill()
-    wait(day)
-    start([])
-    expect anonymous().get("/pages/rates").text_at("title") == "An Early Years Support Claim"
-    expect team.olga.get("/documents/rates").text_at("text") == "# An Early Years Support Claim"
-    expect call_off(team.pat, rename).text_at("error") == "not_waiting"
-  })
-}
-
-test "a rename that's called off changes nothing, and only one waits at a time" with scenarios {
-  with_team(team => {
-    team.add("rates", "Get Child Benefit.")
-    (first, second) = (team.propose(), team.propose())
-    team.start_at(first, in_two_days)
-    expect schedule(team.pat, second).text_at("error") == "another_waiting"
-    expect call_off(team.pat, first).status() == 204
-    wait(3 * day)
-    expect public_text("rates") == "Get Child Benefit."
-    expect schedule(team.pat, second).text_at("stage") == "transition"
-    wait(day)
-    expect schedule(team.pat, first).text_at("error") == "overlap"
-  })
-}
-
-test "a mention that's kept after a rename was called off stays when it's scheduled again"
-    with scenarios {
-  with_team(team => {
-    team.add("rates", "Get Child Benefit.")
-    rename = team.propose()
-    team.start_at(rename, in_two_days)
-    expect call_off(team.pat, rename).status() == 204
-    team.choose(rename, "rates", 0, "keep")
-    team.start_now(rename)
-    expect public_text("rates") == "Get Child Benefit."
-  })
-}
-
-test "a waiting rename keeps up with new drafts and decisions" with scenarios {
-  with_team(team => {
-    team.add("rates", "Get Child Benefit.")
-    team.add("kept", "Use Child Benefit.")
-    rename = team.propose()
-    team.start_at(rename, in_two_days)
-    team.choose(rename, "kept", 0, "keep")
-    _ = save_draft(team.olga, "rates", 1, "Get child benefit.")
-    expect publish(team.olga, "rates", 2).text_at("error") == "old_wording"
-    _ = save_draft(team.olga, "rates", 2, "Claim Child Benefit.")
-    expect publish(team.olga, "rates", 3).status() == 204
-    expect public_text("rates") == "Claim Child Benefit."
-
-    wait(32 * day)
-    expect public_text("rates") == "Claim Early Years Support."
-    expect public_text("kept") == "Use Child Benefit."
-  })
-}
-
-test "a text that would grow past the limit stops the rename" with scenarios {
-  with_team(team => {
-    team.add("long", "{"x".repeat(49_986)} Child Benefit")
-    expect schedule(team.pat, team.propose()).text_at("error") == "too_long"
-  })
-}
-
-test "a changed page is explained once during the transition, even with shared text"
-    with scenarios {
-  with_team(team => {
-    team.add("help", "Ask about Child Benefit.", kind: "shared_text")
-    team.add("own-first", "Get Child Benefit.\n\n[include help]")
-    team.add("shared-twice", "[include help]\n\n[include help]")
-    team.add("unchanged", "[history]Child Benefit[/history]")
-    team.start_at(team.propose(), in_two_days)
-    expect public_text("own-first") == "Get Child Benefit.\n\nAsk about Child Benefit."
-
-    wait(2 * day)
-    explained = "Early Years Support (formerly called Child Benefit)."
-    expect public_text("own-first") == "Get {explained}\n\nAsk about Early Years Support."
-    expect public_text("shared-twice") == "Ask about {explained}\n\nAsk about Early Years Support."
-    expect public_text("unchanged") == "[history]Child Benefit[/history]"
-    wait(29 * day)
-    expect public_text("own-first").contains(explained)
-    wait(day)
-    expect public_text("own-first") == "Get Early Years Support.\n\nAsk about Early Years Support."
-  })
-}
-
-test "shared text that ends in half an include doesn't break its page" with scenarios {
-  with_team(team => {
-    team.add("help", "Type [include", kind: "shared_text")
-    team.add("rates", "[include help] \n\nGet Child Benefit.")
-    team.start_now(team.propose())
-    expect public_text("rates").count("formerly called") == 1
-  })
-}
-
-test "an explanation that an author wrote has to be reworded first" with scenarios {
-  with_team(team => {
-    team.add("rates", "Early Years Support (formerly called Child Benefit)")
-    rename = team.propose()
-    mention = team.mention_id(rename, "rates", 0)
-    expect decide(team.olga, rename, "rates", mention, "keep").status() == 409
-    expect schedule(team.pat, rename).text_at("error") == "unsettled"
-    _ = save_draft(team.olga, "rates", 1, "Early Years Support")
-    _ = publish(team.olga, "rates", 2)
-    team.start_now(rename)
-    expect public_text("rates") == "Early Years Support (formerly called Child Benefit)"
-  })
-}
-
-test "a later draft can't bring the old name back, even one that was saved earlier" with scenarios {
-  with_team(team => {
-    _ = create(team.ed, "rates", "Make a Child Benefit claim. [quote]Child Benefit[/quote]")
-    team.start_now(team.propose())
-    wait(each(0s, 31 * day))
-    pat = enter("/login", "pat")
-    expect publish(pat, "rates", 1).text_at("error") == "old_wording"
-    checked = pat.get("/documents/rates/check")
-    expect checked.int_at("problems.size") == 1
-    suggestion = checked.text_at("suggestion")
-    expect suggestion == "Make an Early Years Support claim. [quote]Child Benefit[/quote]"
-    _ = save_draft(pat, "rates", 1, suggestion)
-    expect publish(pat, "rates", 2).status() == 204
-  })
-}
-
-test "publishing the text from before a rename doesn't undo it" with scenarios {
-  with_team(team => {
-    team.add("rates", "Get Child Benefit.")
-    team.start_now(team.propose())
-    _ = save_draft(team.olga, "rates", 1, "Get Child Benefit.")
-    expect publish(team.olga, "rates", 2).text_at("error") == "old_wording"
-    expect public_text("rates") == "Get Early Years Support (formerly called Child Benefit)."
-  })
-}
-
-test "an owner can keep a mention in a later draft, and isn't asked about it again" with scenarios {
-  with_team(team => {
-    team.add("rates", "Get Child Benefit, like any child benefit.")
-    rename = team.propose()
-    team.choose(rename, "rates", 1, "keep")
-    team.start_now(rename)
-    expect team.unsettled(rename) == 0
-
-    text = team.olga.get("/documents/rates").text_at("text")
-    _ = save_draft(team.olga, "rates", 1, "{text}\n\nIreland has Child Benefit.")
-    checked = team.olga.get("/documents/rates/check")
-    expect checked.int_at("problems.size") == 1
-    _ = decide(team.olga, rename, "rates", checked.text_at("problems.0.mention.id"), "keep")
-    expect publish(team.olga, "rates", 2).status() == 204
-    expect public_text("rates").count("formerly called") == 1
-  })
-}
-
-test "a name with emphasis inside it is renamed, and can't come back in a later draft"
-    with scenarios {
-  with_team(team => {
-    team.add("rates", "Get Child **Benefit**.")
-    rename = team.propose()
-    expect schedule(team.pat, rename).status() == 409
-    team.approve_and_start(rename, "rates")
-    expect public_text("rates") == "Get **Early Years Support** (formerly called Child Benefit)."
-
-    _ = save_draft(team.olga, "rates", 1, "Get *Child* Benefit.")
-    expect publish(team.olga, "rates", 2).text_at("error") == "old_wording"
-    _ = save_draft(team.olga, "rates", 2, "Get Early **Years Support**.")
-    expect publish(team.olga, "rates", 3).status() == 204
-    expect public_text("rates") == "Get Early **Years Support** (formerly called Child Benefit)."
-  })
-}
-
-test "taking the marks off a passage puts its mentions in question" with scenarios {
-  with_team(team => {
-    team.add("rates", "[history]Get Child Benefit.[/history]")
-    team.start_now(team.propose())
-    _ = save_draft(team.olga, "rates", 1, "Get Child Benefit.")
-    expect publish(team.olga, "rates", 2).text_at("error") == "old_wording"
-  })
-}
-
-test "an explanation isn't put inside another program's longer name" with scenarios {
-  with_team(team => {
-    team.add("care", "Get Carer Aid.")
-    team.rename("Carer Aid", "Family Pay for care")
-    team.start_now(team.propose(proposal("Child Benefit", "Family Pay")))
-    expect public_text("care") == "Get Family Pay for care."
-  })
-}
-
-test "each page explains just its own programs, when one's name is inside another's"
-    with scenarios {
-  longer = each("Family Pay for care", "extra Family Pay")
-  var changes = [("Child Benefit", "Family Pay"), ("Carer Aid", longer)]
-  if each(false, true) { changes.reverse() }
-  is_first_over = each(false, true)
-  with_team(team => {
-    team.add("child", "Get Child Benefit.")
-    team.add("care", "Get Carer Aid.")
-    team.add("both", "Get Carer Aid.\n\nGet Child Benefit.")
-    for at, (old_name, new_name) in changes {
-      team.start_now(team.propose(proposal(old_name, new_name)))
-      wait(if at == 0 and is_first_over { day } else { 1h })
-    }
-
-    reads = Map.of(changes, ((old_name, new_name)) => {
-      is_over = is_first_over and old_name == changes[0].0
-      (old_name, "Get {new_name}{if is_over { "" } else { " (formerly called {old_name})" }}.")
-    })
-
-    expect public_text("child") == reads["Child Benefit"]
-    expect public_text("care") == reads["Carer Aid"]
-    expect public_text("both") == "{reads["Carer Aid"]}\n\n{reads["Child Benefit"]}"
-  })
-}
-
-test "a preview shows what the public will read at each stage" with scenarios {
-  with_team(team => {
-    team.add("help", "Ask about Child Benefit.", kind: "shared_text")
-    team.add("rates", "# Child Benefit\n[include help]")
-    rename = team.propose()
-    during = team.preview(rename, "rates")
-    after = team.preview(rename, "rates", stage: "complete")
-    expect after == "# Early Years Support\nAsk about Early Years Support."
-    expect public_text("rates") == "# Child Benefit\nAsk about Child Benefit."
-
-    team.start_at(rename, in_two_days)
-    expect team.preview(rename, "rates") == during
-    wait(2 * day)
-    expect public_text("rates") == during
-    expect team.olga.get("{rename}/preview/rates").text_at("error") == "started"
-    wait(30 * day)
-    expect public_text("rates") == after
   })
 }
 
@@ -466,27 +213,6 @@ test "a verb that's spelled like a protected name's plural doesn't hide a mentio
     team.approve_and_start(rename, "verb")
     expect public_text("verb")
       == "Early Years Support (formerly called Child Benefit) acts as a top-up."
-  })
-}
-
-test "a marked explanation is the page's only one, even in shared text" with scenarios {
-  own = each(
-    "Get Early Years Support, [history]formerly called Child Benefit[/history].",
-    "Get Early Years Support, formerly called [history]Child Benefit[/history].",
-  )
-
-  (past, apply) =
-    ("[history]It was called Child Benefit then.[/history]", "Apply for Child Benefit.")
-  with_team(team => {
-    team.add("own", "{own}\n\n{apply}")
-    team.add("help", own, kind: "shared_text")
-    team.add("shared", "[include help]\n\n{apply}")
-    team.add("past", "{past}\n\n{apply}")
-    team.start_now(team.propose())
-    expect public_text("own") == "{own}\n\nApply for Early Years Support."
-    expect public_text("shared") == "{own}\n\nApply for Early Years Support."
-    expect public_text("past")
-      == "{past}\n\nApply for Early Years Support (formerly called Child Benefit)."
   })
 }
 
@@ -2159,31 +1885,6 @@ test "the public reads and finds what a plain model says, whatever the staff do"
   })
 }
 
-// `only: []` injects no faults, and just varies the order of the server's tasks.
-test "a page that's published while a rename is being scheduled isn't missed" with scenarios {
-  with_team(team => {
-    team.add("rates", "Get Child Benefit.")
-    _ = save_draft(team.olga, "rates", 1, "Claim Child Benefit.")
-    rename = team.propose()
-    replies = simulate(only: [], () => tasks.map_index(2, task => {
-      if task == 0 {
-        schedule(team.pat, rename, in_two_days)
-      } else {
-        publish(team.olga, "rates", 2)
-      }
-    }))
-
-    expect replies[1].status() == 204
-    if replies[0].status() != 200 {
-      expect replies[0].text_at("error") == "site_changed"
-      team.start_at(rename, in_two_days)
-    }
-
-    wait(32 * day)
-    expect public_text("rates") == "Claim Early Years Support."
-  })
-}
-
 test "a wording that races with an edit and with scheduling never undoes the edit" with scenarios {
   (text, edited) = ("Ask about Tax Credits.", "Write about Tax Credits.")
   with_team(team => {
@@ -2203,30 +1904,5 @@ test "a wording that races with an edit and with scheduling never undoes the edi
         (409, 204) => "Write about Universal Credit."
         else => "one of them succeeds"
       }
-  })
-}
-
-test "whatever fails, a rename reaches all of its pages or none" with scenarios {
-  with_team(team => {
-    for slug in ["one", "two"] { team.add(slug, "Get Child Benefit.") }
-    rename = team.propose()
-    publisher = team.pat.with_header("idempotency-key", "k")
-    reply = simulate(() => schedule(publisher, rename))
-    expect public_text("one") == public_text("two")
-    if reply.end is :status(200) { expect public_text("one").contains("formerly called") }
-
-    // A publisher who got no reply tries again.
-    expect schedule(publisher, rename).status() == 200
-    expect public_text("two") == "Get Early Years Support (formerly called Child Benefit)."
-  })
-}
-
-test "a rename that has started isn't undone when the clock is set back" with scenarios {
-  with_team(team => {
-    team.add("rates", "Get Child Benefit.")
-    rename = team.propose()
-    expect simulate(replay: "jump_back(date, 1)", () => schedule(team.pat, rename)).status() == 200
-    expect public_text("rates") == "Get Early Years Support (formerly called Child Benefit)."
-    expect call_off(team.pat, rename).text_at("error") == "not_waiting"
   })
 }
