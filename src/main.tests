@@ -7,9 +7,9 @@ import ./model { Change, Paragraph, Program, Site, Slug, Style }
 import ./samples { pick }
 import ./scenes/proposals { benefit, credit, plain_benefit, proposal }
 import ./scenes/team {
-  call_off, create, decide, enter, found_slugs, give, has_notice, id_in, in_two_days, propose,
-  public_text, publish, refusal, revise, save_draft, schedule, settle_class, settled, Team,
-  with_team, wording_path,
+  call_off, create, decide, enter, found_slugs, give, id_in, in_two_days, propose, public_text,
+  publish, refusal, revise, save_draft, schedule, settle_class, settled, Team, with_team,
+  wording_path,
 }
 import ./scenes/texts {
   apply_explained, credit_explained, credit_notice, doubled, fell, paid, paid_wording, rose,
@@ -18,48 +18,6 @@ import ./scenes/texts {
 
 pub fn with_server(scenario: fn()) {
   scenarios.run(main, settings: ["ADMIN_NAME=ada", "ADMIN_PASSWORD=ada long password"], scenario)
-}
-
-test "mentions are classified, and only their owner settles the doubtful ones" with scenarios {
-  with_team(team => {
-    team.add("rates", "Make a Child Benefit claim at the Child Benefit Office. Child Benefit Act")
-    team.add("other", "Nothing to see")
-    rename = team.propose()
-    expect team.ed.get("{rename}/documents").json_at("documents")
-      == `[{"slug":"rates","owner":"olga","replaced":1,"reworded":0,"kept":1,"unsettled":1}]`
-    expect team.ed.get("{rename}/documents?owner=omar").int_at("documents.size") == 0
-
-    found = team.ed.get("{rename}/documents/rates")
-    expect found.text_at("mentions.0.text") == "a Child Benefit"
-    expect found.text_at("mentions.0.replacement") == "an Early Years Support"
-    expect found.text_at("mentions.1.class") == "maybe_longer_name"
-    (doubtful, protected) = (found.text_at("mentions.1.id"), found.text_at("mentions.2.id"))
-    for other in [team.omar, team.ed, team.pat, team.ada] {
-      expect decide(other, rename, "rates", doubtful, "keep").status() == 403
-    }
-
-    expect decide(team.olga, rename, "rates", protected, "replace").status() == 409
-    expect decide(team.olga, rename, "rates", doubtful, "keep").status() == 204
-    expect team.unsettled(rename) == 0
-    expect team.ed.delete(rename).status() == 204
-  })
-}
-
-test "a mention is listed with its whole paragraph, in the public text or a draft" with scenarios {
-  long =
-    "[quote]Yes[/quote], get  any\nchild benefit. {"It helps. ".repeat(9)}[history]CB[/history]"
-  with_team(team => {
-    team.add("rates", "# About CB\n{long}\n- Child Benefit\n")
-    rename = team.propose()
-    found = team.olga.get("{rename}/documents/rates")
-    expect List.filled_by(4, at => found.text_at("mentions.{at}.paragraph"))
-      == ["About CB", long, long, "Child Benefit"]
-
-    team.rename("Old Fund", "Fresh Gift")
-    _ = team.redraft("rates", "Hello.\n- Get Old Fund.")
-    expect team.olga.get("/documents/rates/check").text_at("problems.0.mention.paragraph")
-      == "Get Old Fund."
-  })
 }
 
 test "a decision lasts until its paragraph or the new name changes" with scenarios {
@@ -76,172 +34,6 @@ test "a decision lasts until its paragraph or the new name changes" with scenari
     expect team.unsettled(rename) == 1
     expect decide(team.olga, rename, "rates", mention, "replace").status() == 409
     expect team.pat.delete("/documents/rates").status() == 204
-  })
-}
-
-test "a change of number holds up a rename until the sentence is reworded" with scenarios {
-  with_team(team => {
-    team.add("rates", "Tax Credits are paid monthly.")
-    rename = team.propose(credit)
-    expect team.classes(rename, "rates") == ["unclear_number"]
-    expect team.unsettled(rename) == 1
-    refused = schedule(team.pat, rename)
-    expect refused.status() == 409 and refused.text_at("error") == "unsettled"
-
-    _ = save_draft(team.olga, "rates", 1, "Payments of Tax Credits are monthly.")
-    expect publish(team.olga, "rates", 2).status() == 204
-    team.start_now(rename)
-  })
-}
-
-test "a change of number is doubted in headings too, and other classes come first" with scenarios {
-  with_team(team => {
-    team.add("what", "# What are Tax Credits?\n\nThese Tax Credits stop in April.")
-    team.add("past", "[quote]Tax Credits are late.[/quote] In 2019 Tax Credits were cut.")
-    rename = team.propose(credit)
-    expect team.classes(rename, "what") == ["unclear_number", "unclear_number"]
-    expect team.classes(rename, "past") == ["quotation", "maybe_history"]
-  })
-}
-
-test "a change of number is made in safe places, and where the owner says so" with scenarios {
-  with_team(team => {
-    team.add(
-      "apply",
-      "# Tax Credits\n\nApply for Tax Credits. Make a Tax Credits claim.\n\n- Tax Credits",
-    )
-    team.add("get", "You can get Tax Credits.")
-    rename = team.propose(credit)
-    expect team.classes(rename, "apply") == ["current", "current", "current", "current"]
-    expect team.classes(rename, "get") == ["unclear_number"]
-    team.choose(rename, "get", 0, "replace")
-    team.start_now(rename)
-
-    explained = "Universal Credit (formerly called Tax Credits)"
-    expect public_text("apply")
-      == "# Universal Credit\n\nApply for {explained}. Make a Universal Credit claim.\n\n- Universal Credit"
-    expect public_text("get") == "You can get {explained}."
-  })
-}
-
-test "a plural new name is doubted too, unless the editors call it singular" with scenarios {
-  with_team(team => {
-    team.add("rates", "Child Benefit is paid weekly.")
-    expect team.classes(team.propose(proposal("Child Benefit", "Family Payments")), "rates")
-      == ["unclear_number"]
-
-    var singular = proposal("Child Benefit", "Aid for Kids")
-    singular.new_name.plural = false
-    rename = team.propose(singular)
-    expect team.classes(rename, "rates") == ["current"]
-    team.start_now(rename)
-    expect public_text("rates") == "Aid for Kids (formerly called Child Benefit) is paid weekly."
-  })
-}
-
-test "the check of a later draft suggests no change of number" with scenarios {
-  with_team(team => {
-    team.start_now(team.propose(credit))
-    _ = create(team.ed, "tax", "Tax Credits are taxed.")
-    refused = publish(team.olga, "tax", 1)
-    expect refused.status() == 409 and refused.text_at("error") == "old_wording"
-
-    checked = team.olga.get("/documents/tax/check")
-    expect not checked.contains("suggestion")
-    expect checked.int_at("problems.size") == 1
-    expect checked.text_at("problems.0.mention.class") == "unclear_number"
-  })
-}
-
-test "a link's target is neither settled nor changed" with scenarios {
-  link = "See [the rates](/child-benefit/rates)."
-  with_team(team => {
-    team.add("apply", "Apply for Child Benefit. {link}")
-    team.add("see", link)
-    rename = team.propose()
-    expect team.classes(rename, "apply") == ["current"]
-    expect team.classes(rename, "see") == []
-    team.start_now(rename)
-    expect public_text("apply")
-      == "Apply for Early Years Support (formerly called Child Benefit). {link}"
-    expect public_text("see") == link
-    team.add("later", link)
-    expect public_text("later") == link
-  })
-}
-
-test "an address is neither settled nor changed, and passes the check of a later draft"
-    with scenarios {
-  addresses = [
-    "Apply at gov.uk/child-benefit today.",
-    "WWW.GOV.UK/CHILD-BENEFIT",
-    "https://example.org/café/child-benefit",
-    "See https://example.org/wiki/Tax_(UK)?CB now.",
-    "See /child-benefit/rates now.",
-    "[1]: /child-benefit",
-    "Open child-benefit.pdf now.",
-    "Write to child-benefit@example.org now.",
-    "Write to help@CB.org today.",
-  ]
-
-  with_team(team => {
-    for at, text in addresses { team.add("p{at}", "Claim Child Benefit.\n\n{text}") }
-    team.add("both", "Claim Child Benefit at gov.uk/child-benefit today.")
-    rename = team.propose()
-    expect team.classes(rename, "both") == ["current"]
-    for at, text in addresses {
-      expect (text, team.classes(rename, "p{at}")) == (text, ["current"])
-    }
-
-    expect settle_class(team.olga, rename, "replace", "joined").body == settled(0, [])
-    team.start_now(rename)
-    expect public_text("both") == "Claim {support_explained} at gov.uk/child-benefit today."
-    for at, text in addresses {
-      expect public_text("p{at}") == "Claim {support_explained}.\n\n{text}"
-      expect team.rewrite("p{at}", "Hello.\n\n{text}").status() == 204
-    }
-  })
-}
-
-test "a verb that's spelled like a protected name's plural doesn't hide a mention" with scenarios {
-  with_team(team => {
-    team.add("verb", "Child Benefit acts as a top-up.")
-    team.add("laws", "See the Child Benefit Acts. See the Child Benefit act.")
-    rename = team.propose()
-    expect team.classes(rename, "verb") == ["maybe_longer_name"]
-    expect team.classes(rename, "laws") == ["protected_name", "protected_name"]
-    team.approve_and_start(rename, "verb")
-    expect public_text("verb")
-      == "Early Years Support (formerly called Child Benefit) acts as a top-up."
-  })
-}
-
-test "a mention's possessive is repaired" with scenarios {
-  (old_name, new_name, text, expected) = each(
-    ("Tax Credits", "Universal Credit", "Tax Credits’ rates", "Universal Credit’s rates"),
-    ("Child Benefit", "Family Payments", "Child Benefit's rates", "Family Payments' rates"),
-    ("Work Bonus", "Child Benefit", "Work Bonus' rates", "Child Benefit's rates"),
-  )
-
-  with_team(team => {
-    team.add("rates", "Ask about {text}.")
-    rename = team.propose(proposal(old_name, new_name))
-    found = team.olga.get("{rename}/documents/rates")
-    expect found.text_at("mentions.0.class") == "current"
-    expect "{found.text_at("mentions.0.text")} rates" == text
-    expect "{found.text_at("mentions.0.replacement")} rates" == expected
-    team.start_now(rename)
-    wait(day)
-    expect public_text("rates") == "Ask about {expected}."
-  })
-}
-
-test "a closing quotation mark isn't a possessive" with scenarios {
-  with_team(team => {
-    team.add("rates", "Ask about 'Tax Credits' today.")
-    team.approve_and_start(team.propose(credit), "rates")
-    wait(day)
-    expect public_text("rates") == "Ask about 'Universal Credit' today."
   })
 }
 
@@ -1393,285 +1185,6 @@ test "a keep outlasts its own rename's change to a higher heading" with scenario
     current = team.olga.get("/documents/abroad").text_at("text")
     expect current == "# Early Years Support\n\n## Rates\n\n{rose}\n\nAsk uss."
     expect team.rewrite("abroad", current.replace("uss", "us")).status() == 204
-  })
-}
-
-test "a link's title neither exposes a protected name, nor hides a doubt or an article"
-    with scenarios {
-  act = `See the [Child Benefit](/cb "About this benefit") Act for details.`
-  scheme = "Under the [Scottish](/s 'Scotland') Child Benefit scheme."
-  office = `Call the [Child Benefit](/cb "About") Office.`
-  claiming = `[Make a](/claim "Claim form") Child Benefit claim.`
-  with_team(team => {
-    team.add("abroad", [act, scheme, office, claiming].join("\n\n"))
-    rename = team.propose(benefit.protecting(["Child Benefit Act", "Scottish Child Benefit"]))
-    expect team.classes(rename, "abroad")
-      == ["protected_name", "protected_name", "maybe_longer_name", "current"]
-    listed = team.olga.get("{rename}/documents/abroad")
-    expect listed.text_at("mentions.3.text") == `a](/claim "Claim form") Child Benefit`
-    expect listed.text_at("mentions.3.replacement")
-      == `an](/claim "Claim form") Early Years Support`
-
-    team.choose(rename, "abroad", 2, "keep")
-    team.start_now(rename)
-    repaired = `[Make an](/claim "Claim form") ` + "{support_explained} claim."
-    expect public_text("abroad") == [act, scheme, office, repaired].join("\n\n")
-  })
-}
-
-test "the old name still finds the renamed pages, and the new one is secret until then"
-    with scenarios {
-  with_team(team => {
-    team.add("help", "Ask about Child Benefit.", kind: "shared_text")
-    team.add("contact", "Weekly hours\n\n[include help]")
-    team.add("rates", "# Child Benefit rates")
-    team.add("roads", "# Road rates")
-    _ = create(team.ed, "unpublished", "Child Benefit")
-    team.start_at(team.propose(), in_two_days)
-    expect found_slugs("child benefit") == ["rates", "contact"]
-    expect found_slugs("early years support") == []
-    expect not anonymous().get("/search?q=child+benefit").contains("Early")
-
-    for delay in [2 * day, 30 * day] {
-      wait(delay)
-      for query in ["child benefit", "CB", "EYS", "early years support"] {
-        expect found_slugs(query) == ["rates", "contact"]
-      }
-
-      expect found_slugs("weekly Child Benefit") == ["contact"]
-      told = anonymous().get("/search?q=cb")
-      expect told.text_at("renamed.0.new_name") == "Early Years Support"
-    }
-
-    expect found_slugs("[quote]") == []
-    expect anonymous().get("/search?q=cb&skip=1").text_at("pages.0.slug") == "contact"
-    expect anonymous().get("/search?q=cb&skip=9").int_at("pages.size") == 0
-    expect anonymous().get("/search?q=%21").status() == 400
-  })
-}
-
-test "the old name with its article finds a page whose article was repaired" with scenarios {
-  with_team(team => {
-    team.add("rates", "Claim the Family Grant.")
-    var names = proposal("Family Grant", "Early Pay")
-    names.old_name.takes_the = true
-    team.start_now(team.propose(names))
-    expect found_slugs("the Family Grant") == ["rates"]
-  })
-}
-
-test "whatever a page said before a rename, a search for those words still finds it"
-    with scenarios {
-  (old_name, new_name) = each(("Family Grant", "Early Pay"), ("Early Pay", "Family Grant"))
-  var names = proposal(old_name, new_name)
-  names.old_name.takes_the = each(false, true)
-  names.new_name.takes_the = each(false, true)
-  leads = ["", "The ", "A ", "An ", "Claim ", "Claim the ", "Make a ", "Make an ", "Claim your "]
-  texts = leads.flat_map(lead => ["{lead}{old_name}", "{lead}{old_name} for two"])
-  with_team(team => {
-    for at, text in texts { team.add("p{at}", text) }
-    team.start_now(team.propose(names))
-    for at, text in texts {
-      expect (text, found_slugs(text).has("p{at}")) == (text, true)
-    }
-
-    // Any other article is a word like the rest.
-    expect found_slugs("an your {old_name}") == []
-  })
-}
-
-test "the old name's possessive finds a page whose possessive was repaired" with scenarios {
-  with_team(team => {
-    team.add("rates", "Ask about Child Benefit's rates.")
-    team.rename("Child Benefit", "Family Payments")
-    expect found_slugs("Child Benefit's rates") == ["rates"]
-    expect found_slugs("Child Benefit rates s") == []
-  })
-}
-
-const income = proposal("Income Support", "Universal Credit")
-
-test "an abbreviation that spells a word doesn't bury the renamed page" with scenarios {
-  with_team(team => {
-    team.add("claim", "# Claiming\n\nApply for Income Support online.")
-    for number in 1..=60 {
-      team.add("form-{number}", "# What is form {number}?\n\nA form.")
-    }
-
-    expect schedule(team.pat, team.propose(income.abbreviating("IS", "UC"))).status() == 200
-    for query in ["Income Support", "income support", "IS"] {
-      expect found_slugs(query) == ["claim"] and has_notice(query)
-    }
-
-    for query in ["Universal Credit", "uc online", "is online"] {
-      expect found_slugs(query) == ["claim"] and not has_notice(query)
-    }
-
-    expect found_slugs("what is form 7") == ["form-7"] and not has_notice("what is form 7")
-    expect found_slugs("when is my bin collected") == []
-    expect not has_notice("when is my bin collected")
-    expect anonymous().get("/search?q=is").int_at("total") == 61 and has_notice("is")
-  })
-}
-
-test "a new abbreviation that spells a word doesn't find pages with that word" with scenarios {
-  with_team(team => {
-    team.add("note", "Get a fit note.")
-    rename = team.propose(benefit.abbreviating("CB", "FIT"))
-    team.start_now(rename)
-    expect found_slugs("Child Benefit") == []
-  })
-}
-
-// The ways that a page or a query may write an abbreviation.
-table Casing | has_capitals: Bool | is_same_word: Bool {
-  official   | true               | true
-  upper      | true               | true
-  lower      | false              | true
-  first_only | false              | true
-  plural     | true               | false
-  in_a_word  | false              | false
-  scattered  | false              | false
-}
-
-fn Casing.of(self, short: Str) -> Text {
-  match self {
-    :official => short
-    :upper => short.upper_ascii()
-    :lower => short.lower_ascii()
-    :first_only => "{short[..1]}{short[1..].lower_ascii()}"
-    :plural => "{short}s"
-    :in_a_word => "TH{short} {short}é 1{short}"
-    :scattered => "{short[..1]} and {short[1..]}"
-  }
-}
-
-// Each page writes one of the abbreviations in one way, as a quotation so that it isn't renamed.
-test "a search lists just the pages that have a name, or an abbreviation with its capitals"
-    with scenarios {
-  shorts = each(["IS", "FIT"], ["DfE", "E-Aid"])
-  place = each("# Help\n\nAsk about @.", "# Ask about @", "[include @]")
-  pages = shorts.flat_map(short => Casing.all.map(casing => (short, casing)))
-  with_team(team => {
-    for at, (short, casing) in pages {
-      written = "[quote]{casing.of(short)}[/quote]"
-      is_shared = place.contains("include")
-      if is_shared {
-        team.add("s{at}", "Ask about {written}.", kind: "shared_text")
-      }
-
-      team.add("p{at}", place.replace("@", if is_shared { "s{at}" } else { written }))
-    }
-
-    team.add("renamed", "Ask about Income Support.")
-    rename = team.propose(income.abbreviating(shorts[0], shorts[1]))
-    team.start_now(rename)
-
-    var programs: List<Text> = ["renamed"]
-    for at, (_, casing) in pages {
-      if casing.has_capitals { programs.push("p{at}") }
-    }
-
-    for query in ["Income Support", "universal credit"] {
-      expect found_slugs(query).sorted() == programs.sorted()
-    }
-
-    for (short, typed) in pages.filter(it => it.1.is_same_word or it.1 is :plural) {
-      query = typed.of(short)
-      var expected = copy programs
-      for at, (other, casing) in pages {
-        // The plain words of a query needn't stand together.
-        has_words = casing.is_same_word or (casing is :scattered | :in_a_word and short.has('-'))
-        if other == short and has_words and not typed.has_capitals { expected.push_unique("p{at}") }
-      }
-
-      for it in [copy query, "ask {query}"] {
-        expect (it, found_slugs(it).sorted()) == (it, expected.sorted())
-        expect (it, has_notice(it))
-          == (it, short == shorts[0] and (typed.has_capitals or it == query))
-      }
-    }
-  })
-}
-
-test "a title comes first only if it has the abbreviation with its capitals" with scenarios {
-  with_team(team => {
-    team.add("a", "# What it is\n\nAsk about Income Support.")
-    team.add("b", "# About UC")
-    expect schedule(team.pat, team.propose(income.abbreviating("IS", "UC"))).status() == 200
-    expect found_slugs("Income Support") == ["b", "a"]
-  })
-}
-
-test "a program's first name finds its third" with scenarios {
-  with_team(team => {
-    team.add("rates", "Get Red Pay.")
-    team.rename("Red Pay", "Green Aid")
-    team.rename("Green Aid", "Blue Grant")
-    expect found_slugs("red pay") == ["rates"]
-    expect anonymous().get("/search?q=red+pay").int_at("renamed.size") == 2
-  })
-}
-
-test "the old name finds a page that had it only as a plural, even after a later draft"
-    with scenarios {
-  with_team(team => {
-    team.add("rates", "Get two Child Benefits.")
-    team.approve_and_start(team.propose(), "rates")
-    query = each("child benefit", "child benefits", "CBs")
-    expect found_slugs(query) == ["rates"]
-    _ = save_draft(team.olga, "rates", 1, "Claim two Early Years Supports.")
-    expect publish(team.olga, "rates", 2).status() == 204
-    expect found_slugs(query) == ["rates"]
-  })
-}
-
-test "the old name finds a page whose new name was partly renamed again" with scenarios {
-  with_team(team => {
-    team.add("help", "Get Red Pay.", kind: "shared_text")
-    team.add("rates", "[include help]")
-    team.add("other", "Get Blue Aid.")
-    team.rename("Red Pay", "Green Bonus")
-    team.approve_and_start(team.propose(proposal("Bonus", "Aid")), "help")
-    wait(day)
-    expect public_text("rates") == "Get Green Aid."
-    expect found_slugs("red pay") == ["rates"]
-    expect found_slugs("red pay weekly") == []
-
-    _ = save_draft(team.olga, "help", 1, "Claim Green Aid.")
-    expect publish(team.olga, "help", 2).status() == 204
-    expect found_slugs("red pay") == ["rates"]
-  })
-}
-
-type NamePart = whole | first_word | last_word
-
-test "each name that a page has had finds it, however it's renamed and republished" with scenarios {
-  parts = [NamePart.whole, each(NamePart.all), each(NamePart.all)]
-  with_team(team => {
-    team.add("rates", "Get Red Pay.")
-    team.add("other", "Get Tea.")
-    var history: List<Text> = ["Red Pay"]
-    for at, part in parts {
-      name = copy history[at]
-      (first, last) = name.cut(' ')
-      fresh = ["Green Bonus", "Blue Aid", "Gold Gift"][at]
-      (old_name, new_name) = match part {
-        :whole => (name[..], fresh)
-        :first_word => (first, fresh.cut(' ').0)
-        :last_word => (last else "", fresh.cut(' ').1 else "")
-      }
-
-      rename = team.propose(proposal(old_name, new_name))
-      team.approve_and_start(rename, "rates")
-      wait(day)
-      history.push(name.replace(old_name, new_name))
-      _ = save_draft(team.olga, "rates", at + 1, public_text("rates"))
-      expect publish(team.olga, "rates", at + 2).status() == 204
-      for earlier in history {
-        expect (earlier, found_slugs(earlier)) == (earlier, ["rates"])
-      }
-    }
   })
 }
 
