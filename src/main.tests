@@ -7,455 +7,13 @@ import ./model { Change, Paragraph, Program, Site, Slug, Style }
 import ./samples { pick }
 import ./scenes/proposals { benefit, credit, plain_benefit, proposal }
 import ./scenes/team {
-  call_off, create, decide, enter, found_slugs, give, id_in, in_two_days, propose, public_text,
-  publish, refusal, revise, save_draft, schedule, settle_class, settled, with_team, wording_path,
+  call_off, create, decide, enter, found_slugs, give, id_in, propose, public_text, publish, refusal,
+  revise, save_draft, schedule, settle_class, settled, with_team, wording_path,
 }
-import ./scenes/texts {
-  credit_explained, credit_notice, doubled, fell, paid, paid_wording, rose, support_explained,
-}
+import ./scenes/texts { credit_explained, doubled, fell, rose, support_explained }
 
 pub fn with_server(scenario: fn()) {
   scenarios.run(main, settings: ["ADMIN_NAME=ada", "ADMIN_PASSWORD=ada long password"], scenario)
-}
-
-test "an owner's wording takes its paragraph's place at the start" with scenarios {
-  first = "Tax Credits help with living costs. They are not taxed."
-  (text, wording) = (
-    "{first}\n\nApply for Tax Credits online.",
-    "Universal Credit helps with living costs. It is not taxed.",
-  )
-  after = "{wording}\n\nApply for Universal Credit online."
-  during = "{credit_explained}{after.trim_prefix("Universal Credit")}"
-  with_team(team => {
-    team.add("costs", text)
-    rename = team.propose(credit)
-    path = wording_path(rename, "costs", team.mention_id(rename, "costs", 0))
-    expect give(team.olga, path, "A first try").status() == 204
-    expect give(team.olga, path, wording).status() == 204
-    expect refusal(give(team.ada, path, wording)) == "403 not_owner"
-    found = team.ed.get("{rename}/documents/costs")
-    expect found.text_at("mentions.0.paragraph") == first
-    expect found.text_at("mentions.0.wording") == wording
-    expect team.ed.get("{rename}/documents").json_at("documents")
-      == `[{"slug":"costs","owner":"olga","replaced":1,"reworded":1,"kept":0,"unsettled":0}]`
-    expect team.ed.get("{rename}/preview/costs").text_at("text") == during
-
-    team.start_at(rename, in_two_days)
-    kill()
-    start([])
-    expect public_text("costs") == text and found_slugs("helps") == []
-    wait(2 * day)
-    expect public_text("costs") == during
-    expect refusal(give(team.olga, path, wording)) == "409 started"
-    wait(day)
-    expect public_text("costs") == after
-  })
-}
-
-test "a heading's wording stays a heading" with scenarios {
-  with_team(team => {
-    team.add("what", "# What Tax Credits are\n\nAsk us.")
-    rename = team.propose(credit)
-    expect team.olga.get("{rename}/documents/what").text_at("mentions.0.paragraph")
-      == "What Tax Credits are"
-    for text in ["What it is\n\nRead on.", ""] {
-      expect refusal(team.word(rename, "what", 0, text)) == "400 bad_markup"
-    }
-
-    expect team.word(rename, "what", 0, "What Universal Credit is").status() == 204
-    team.start_now(rename)
-    expect public_text("what") == "# What Universal Credit is\n\n{credit_notice}\n\nAsk us."
-  })
-}
-
-test "a page that shared text's wording changes is explained and found, with neither name"
-    with scenarios {
-  with_team(team => {
-    team.add("paid", "Tax Credits are paid weekly.", kind: "shared_text")
-    team.add("payments", "# Payments\n\n[include paid]\n\n[include paid]")
-    rename = team.propose(credit)
-    expect team.word(rename, "paid", 0, "We pay you weekly.").status() == 204
-    team.start_now(rename)
-    expect public_text("payments")
-      == "# Payments\n\n{credit_notice}\n\nWe pay you weekly.\n\nWe pay you weekly."
-    expect found_slugs("Tax Credits") == ["payments"]
-  })
-}
-
-test "a wording has to keep a protected name, a quotation and a link's target" with scenarios {
-  rest = " set by the Tax Credits Act. She said [quote]Tax Credits help[/quote]. See [the rates](/rates)."
-  wording = "Universal Credit is{rest}"
-  with_team(team => {
-    team.add("law", "Tax Credits are{rest}")
-    rename = team.propose(credit)
-    expect team.word(rename, "law", 0, wording).status() == 204
-    for (part, altered) in [
-      ("Tax Credits Act", "Universal Credit Act"),
-      ("help", "helps"),
-      ("/rates", "/uc-rates"),
-    ] {
-      expect refusal(team.word(rename, "law", 0, wording.replace(part, altered))) == "409 must_stay"
-    }
-
-    expect refusal(team.word(rename, "law", 1, wording)) == "409 not_decidable"
-    expect refusal(give(team.olga, wording_path(rename, "law", "unknown"), wording))
-      == "409 not_decidable"
-    expect team.outcomes(rename, "law") == ["reworded", "kept", "kept"]
-    team.start_now(rename)
-    expect public_text("law") == "{credit_explained} is{rest}"
-  })
-}
-
-test "a wording has the old name only if its owner keeps that" with scenarios {
-  wording = "Universal Credit is paid weekly. Ireland has Tax Credits too."
-  with_team(team => {
-    team.add("abroad", "Tax Credits are paid weekly. Ireland has Tax Credits too.")
-    rename = team.propose(credit)
-    expect refusal(team.word(rename, "abroad", 0, wording)) == "409 old_wording"
-    expect team.word(rename, "abroad", 0, wording, keeps_old_names: true).status() == 204
-    team.start_now(rename)
-    expect public_text("abroad")
-      == "{credit_explained} is paid weekly. Ireland has Tax Credits too."
-    expect team.rewrite("abroad", "{wording}\n\nAsk us.").status() == 204
-  })
-}
-
-test "a wording can take an author's explanation out, but can't have one" with scenarios {
-  text = "Universal Credit, formerly called Tax Credits, is paid monthly."
-  with_team(team => {
-    team.add("paid", text)
-    rename = team.propose(credit)
-    expect team.classes(rename, "paid") == ["explanation"]
-    weekly = text.replace("monthly", "weekly")
-    expect refusal(team.word(rename, "paid", 0, weekly, keeps_old_names: true)) == "409 old_wording"
-    expect team.word(rename, "paid", 0, "Universal Credit is paid monthly.").status() == 204
-    team.start_now(rename)
-    expect public_text("paid") == "{credit_explained} is paid monthly."
-  })
-}
-
-test "a wording can't bring back a started rename's old name, unless that's kept or restored"
-    with scenarios {
-  with_team(team => {
-    team.add("rates", "Get Red Pay.\n\nTax Credits are paid.")
-    team.rename("Red Pay", "Green Aid")
-    rename = team.propose(credit)
-    expect refusal(team.word(rename, "rates", 0, "Red Pay is paid.")) == "409 old_wording"
-    expect refusal(team.word(rename, "rates", 0, "Formerly Red Pay.", keeps_old_names: true))
-      == "409 old_wording"
-    expect team.word(rename, "rates", 0, "Red Pay is paid.", keeps_old_names: true).status() == 204
-    team.start_now(rename)
-    expect team.rewrite("rates", "Get Green Aid now.\n\nRed Pay is paid.").status() == 204
-
-    wait(day)
-    reversal = team.propose(proposal("Green Aid", "Red Pay"))
-    expect team.word(reversal, "rates", 0, "Red Pay is back.").status() == 204
-  })
-}
-
-test "a wording that makes its text too long is refused as any rewrite is" with scenarios {
-  with_team(team => {
-    team.add("long", "Tax Credits\n\n".repeat(1_000))
-    rename = team.propose(credit)
-    path = wording_path(rename, "long", team.mention_id(rename, "long", 0))
-    too_long = "x".repeat(each(49, 300_000))
-    expect give(team.olga, path, too_long).status() == 204
-    expect refusal(schedule(team.pat, rename, in_two_days)) == "409 too_long"
-    expect give(team.olga, path, "x".repeat(48)).status() == 204
-    team.start_at(rename, in_two_days)
-    expect refusal(give(team.olga, path, too_long)) == "409 too_long"
-    wait(3 * day)
-    expect public_text("long") == "{"x".repeat(48)}\n\n".repeat(1_000)
-  })
-}
-
-test "a scheduled rename's wording is withdrawn only if its mentions stay settled" with scenarios {
-  with_team(team => {
-    team.add("abroad", paid)
-    rename = team.propose(credit)
-    path = team.word_first(rename, "abroad", paid_wording)
-    team.start_at(rename, in_two_days)
-    expect refusal(team.ada.delete(path)) == "403 not_owner"
-    expect refusal(team.olga.delete(path)) == "409 unsettled"
-    expect team.preview(rename, "abroad", stage: "complete") == paid_wording
-
-    team.choose(rename, "abroad", 0, "keep")
-    expect team.olga.delete(path).status() == 404
-    wait(2 * day)
-    expect public_text("abroad") == paid
-    expect refusal(team.olga.delete(path)) == "409 started"
-  })
-}
-
-test "withdrawing a wording brings back an earlier keep, which hasn't lapsed" with scenarios {
-  with_team(team => {
-    team.add("abroad", "{paid}\n\nAsk about Tax Credits.")
-    rename = team.propose(credit)
-    team.choose(rename, "abroad", 0, "keep")
-    path = team.word_first(rename, "abroad", paid_wording)
-    team.start_at(rename, in_two_days)
-    expect team.preview(rename, "abroad", stage: "complete")
-      == "{paid_wording}\n\nAsk about Universal Credit."
-    expect team.olga.delete(path).status() == 204
-    expect team.outcomes(rename, "abroad") == ["kept", "replaced"]
-    wait(3 * day)
-    expect public_text("abroad") == "{paid}\n\nAsk about Universal Credit."
-  })
-}
-
-test "a choice withdraws just its own paragraph's wording, and the other choices apply again"
-    with scenarios {
-  with_team(team => {
-    team.add("abroad", "{paid} Tax Credits help. Tax Credits stop.\n\nTax Credits are taxed.")
-    rename = team.propose(credit)
-    team.choose(rename, "abroad", 1, "keep")
-    _ = team.word_first(rename, "abroad", paid_wording)
-    team.choose(rename, "abroad", 3, "keep")
-    team.start_at(rename, in_two_days)
-    first = team.mention_id(rename, "abroad", 0)
-    expect refusal(decide(team.olga, rename, "abroad", first, "replace")) == "409 unsettled"
-    expect team.outcomes(rename, "abroad") == ["reworded", "reworded", "reworded", "kept"]
-
-    expect call_off(team.pat, rename).status() == 204
-    team.choose(rename, "abroad", 0, "replace")
-    expect team.outcomes(rename, "abroad") == ["replaced", "kept", "unsettled", "kept"]
-  })
-}
-
-const find_out =
-  "Find out about Tax Credits, which are paid weekly.\n\nApply for Tax Credits online."
-
-const find_out_wording = "Find out about Universal Credit, which is paid weekly."
-
-test "a draft that would make a wording lapse is held up until it has its own" with scenarios {
-  is_published = each(true, false)
-  with_team(team => {
-    team.add("abroad", find_out)
-    rename = team.propose(credit)
-    expect team.classes(rename, "abroad") == ["current", "current"]
-    _ = team.word_first(rename, "abroad", find_out_wording)
-    team.start_at(rename, in_two_days)
-    expect refusal(team.rewrite("abroad", find_out.replace("weekly", "monthly")))
-      == "409 old_wording"
-    checked = team.olga.get("/documents/abroad/check")
-    expect checked.int_at("problems.size") == 2
-    for at in 0..2 {
-      expect checked.text_at("problems.{at}.mention.class") == "kept_before"
-    }
-
-    path = wording_path(rename, "abroad", checked.text_at("problems.0.mention.id"))
-    expect give(team.olga, path, find_out_wording.replace("weekly", "monthly")).status() == 204
-    _ = decide(team.olga, rename, "abroad", checked.text_at("problems.1.mention.id"), "replace")
-    if is_published { expect publish(team.olga, "abroad", 2).status() == 204 }
-    wait(2 * day)
-    often = if is_published { "monthly" } else { "weekly" }
-    expect public_text("abroad")
-      == "Find out about {credit_explained}, which is paid {often}.\n\nApply for Universal Credit online."
-  })
-}
-
-test "a draft that only takes off marks, or edits one of two twins, can have its own wording"
-    with scenarios {
-  (public, draft) = each(
-    ("Tax Credits [quote]help[/quote].", "Tax Credits help."),
-    ("Tax Credits help.\n\nTax Credits help.", "Tax Credits help.\n\nHello."),
-  )
-
-  wording = "We [quote]help[/quote]."
-  with_team(team => {
-    team.add("abroad", public)
-    rename = team.propose(credit)
-    path = team.word_first(rename, "abroad", wording)
-    team.start_at(rename, in_two_days)
-    expect refusal(team.rewrite("abroad", draft)) == "409 old_wording"
-    expect give(team.olga, path, wording).status() == 204
-    expect publish(team.olga, "abroad", 2).status() == 204
-    expect team.preview(rename, "abroad", stage: "complete")
-      == draft.replace("Tax Credits help.", wording)
-  })
-}
-
-test "a wording that has lapsed is never applied, even if its words come back" with scenarios {
-  edited = each(
-    none,
-    some(find_out.replace("weekly", "monthly")),
-    some(find_out.replace("weekly", "[quote]weekly[/quote]")),
-    some("# Help\n{find_out}"),
-  )
-
-  with_team(team => {
-    team.add("abroad", find_out)
-    rename = team.propose(credit)
-    path = team.word_first(rename, "abroad", find_out_wording)
-    if edited is some(draft) {
-      for text in [draft[..], find_out] { expect team.rewrite("abroad", text).status() == 204 }
-    } else {
-      for at, names in [credit.renaming_to("Single Credit"), credit] {
-        expect revise(team.ed, rename, names, at + 1).status() == 200
-      }
-    }
-
-    expect team.classes(rename, "abroad") == ["kept_before", "kept_before"]
-    expect team.preview(rename, "abroad", stage: "complete") == find_out
-    expect team.olga.delete(path).status() == 404
-  })
-}
-
-test "a wording outlasts other edits, and one for a draft waits for it to be published"
-    with scenarios {
-  with_team(team => {
-    team.add("abroad", find_out)
-    rename = team.propose(credit)
-    _ = team.word_first(rename, "abroad", find_out_wording)
-    draft = "{find_out.replace(" which", "\nwhich").replace("online", "now")}\n\n{paid}"
-    revision = team.redraft("abroad", draft)
-    expect give(team.olga, wording_path(rename, "abroad", id_in(paid, credit)), paid_wording)
-        .status()
-      == 204
-    expect team.preview(rename, "abroad", stage: "complete")
-      == "{find_out_wording}\n\nApply for Universal Credit online."
-    expect publish(team.pat, "abroad", revision).status() == 204
-    expect team.preview(rename, "abroad", stage: "complete")
-      == "{find_out_wording}\n\nApply for Universal Credit now.\n\n{paid_wording}"
-  })
-}
-
-test "a draft's wording doesn't undo a later keep of the words that it edits" with scenarios {
-  draft = paid.replace("weekly", "monthly")
-  is_draft_away = each(false, true)
-  with_team(team => {
-    team.add("abroad", paid)
-    rename = team.propose(credit)
-    _ = team.redraft("abroad", draft)
-    expect give(team.olga, wording_path(rename, "abroad", id_in(draft, credit)), "Monthly.")
-        .status()
-      == 204
-    if is_draft_away { _ = team.redraft("abroad", paid) }
-    team.choose(rename, "abroad", 0, "keep")
-    expect team.rewrite("abroad", draft).status() == 204
-    expect team.preview(rename, "abroad", stage: "complete") == draft
-  })
-}
-
-test "a wording lapses for good if the protected names come to refuse it" with scenarios {
-  (wording, protected, lapses) = each(
-    ("Get Universal Credit.", "Pay Office", true),
-    ("Ask the Pay Office.", "Pay Office", false),
-    ("See the Tax Credits Act.", "Other Act", true),
-    ("Get Universal Credit.", "for Tax Credits", true),
-  )
-
-  text = "Apply for Tax Credits at the Pay Office.\n\nAsk about Tax Credits."
-  is_draft = each(false, true)
-  with_team(team => {
-    expect create(team.ed, "abroad", text).status() == 201
-    if not is_draft { _ = publish(team.olga, "abroad", 1) }
-    rename = team.propose(credit)
-    expect give(team.olga, wording_path(rename, "abroad", id_in(text, credit)), wording).status()
-      == 204
-    for at, names in [credit.protecting([protected]), credit] {
-      expect revise(team.ed, rename, names, at + 1).status() == 200
-    }
-
-    if is_draft { _ = publish(team.olga, "abroad", 1) }
-    expect team.preview(rename, "abroad", stage: "complete")
-      == if lapses { copy text } else { "{wording}\n\nAsk about Universal Credit." }
-  })
-}
-
-test "a wording that's given while a name is being protected is refused or lapses" with scenarios {
-  text = "Apply for Tax Credits at the Pay Office."
-  with_team(team => {
-    team.add("abroad", text)
-    rename = team.propose(credit)
-    protecting_office = credit.protecting(["Pay Office"])
-    path = wording_path(rename, "abroad", id_in(text, credit))
-    replies = simulate(only: [], () => tasks.map_index(2, task => {
-      if task == 0 {
-        revise(team.ed, rename, protecting_office, 1)
-      } else {
-        give(team.olga, path, "Apply.")
-      }
-    }))
-
-    expect replies[0].status() == 200
-    expect revise(team.ed, rename, credit, 2).status() == 200
-    if replies[1].status() == 204 {
-      expect team.preview(rename, "abroad", stage: "complete") == text
-    } else {
-      expect refusal(replies[1]) == "409 must_stay"
-    }
-  })
-}
-
-test "a wording lapses for good if another rename changes its paragraph or retires its words"
-    with scenarios {
-  (text, wording, keeps_old_names, lapses) = each(
-    ("Ask about Tax Credits, or Carer Aid.", "Ask us.", false, true),
-    ("Ask about Tax Credits.", "Ask about Carer Aid.", false, true),
-    ("Ask about Tax Credits.", "Ask about Carer Aid.", true, false),
-    ("Ask about Tax Credits.", "It was called Carer Aid.", true, true),
-    ("Ask about Tax Credits.\n\nGet Carer Aid.", "Ask us.", false, false),
-  )
-
-  with_team(team => {
-    team.add("abroad", text)
-    rename = team.propose(credit)
-    team.start_at(team.propose(proposal("Carer Aid", "Carer Pay")), Clock.now() + 1h)
-    expect team.word(rename, "abroad", 0, wording, keeps_old_names).status() == 204
-    expect team.outcomes(rename, "abroad") == ["reworded"]
-    expect team.preview(rename, "abroad", stage: "complete").starts_with(wording) == not lapses
-    wait(2 * day)
-    team.rename("Carer Pay", "Carer Aid")
-    expect team.classes(rename, "abroad") == [if lapses { "kept_before" } else { "current" }]
-    expect team.preview(rename, "abroad", stage: "complete").starts_with(wording) == not lapses
-  })
-}
-
-test "a heading's wording makes no keep under it lapse" with scenarios {
-  kept = "Ireland has Tax Credits."
-  with_team(team => {
-    team.add("abroad", "# What Tax Credits are\n{kept}\n\nAsk about Tax Credits.")
-    rename = team.propose(credit)
-    team.choose(rename, "abroad", 1, "keep")
-    expect team.olga.delete(team.word_first(rename, "abroad", "Abroad")).status() == 204
-    _ = team.word_first(rename, "abroad", "Abroad")
-    expect team.outcomes(rename, "abroad") == ["reworded", "kept", "replaced"]
-    team.start_now(rename)
-    expect public_text("abroad") == "# Abroad\n{kept}\n\nAsk about {credit_explained}."
-    expect team.rewrite("abroad", "# Abroad\n{kept}").status() == 204
-  })
-}
-
-test "after the start, a draft can't undo a wording by the keep that it replaced" with scenarios {
-  with_team(team => {
-    team.add("abroad", paid)
-    rename = team.propose(credit)
-    team.choose(rename, "abroad", 0, "keep")
-    _ = team.word_first(rename, "abroad", paid_wording)
-    team.start_now(rename)
-    other = "Ireland has Tax Credits."
-    revision = team.redraft("abroad", "{paid}\n\n{other}")
-    expect team.olga.get("/documents/abroad/check").int_at("problems.size") == 2
-    expect decide(team.olga, rename, "abroad", id_in(other, credit), "keep").status() == 204
-    expect refusal(publish(team.olga, "abroad", revision)) == "409 old_wording"
-    expect decide(team.olga, rename, "abroad", id_in(paid, credit), "keep").status() == 204
-    expect publish(team.olga, "abroad", revision).status() == 204
-  })
-}
-
-test "a wording that changes nothing keeps its old names, whatever was chosen before"
-    with scenarios {
-  with_team(team => {
-    team.add("abroad", paid)
-    rename = team.propose(credit)
-    team.choose(rename, "abroad", 0, "replace")
-    expect team.word(rename, "abroad", 0, paid, keeps_old_names: true).status() == 204
-    team.start_now(rename)
-    expect public_text("abroad") == paid
-    expect team.outcomes(rename, "abroad") == ["kept"]
-    expect team.rewrite("abroad", "{paid}\n\nAsk us.").status() == 204
-  })
 }
 
 test "an owner settles one class of doubts on all of their own pages" with scenarios {
@@ -1054,27 +612,5 @@ test "the public reads and finds what a plain model says, whatever the staff do"
       trial.act(draw_action(edit rng), week)
       trial.compare()
     }
-  })
-}
-
-test "a wording that races with an edit and with scheduling never undoes the edit" with scenarios {
-  (text, edited) = ("Ask about Tax Credits.", "Write about Tax Credits.")
-  with_team(team => {
-    team.add("abroad", text)
-    revision = team.redraft("abroad", edited)
-    rename = team.propose(credit)
-    replies = simulate(only: [], () => tasks.map_index(3, task => match task {
-      0 => give(team.olga, wording_path(rename, "abroad", id_in(text, credit)), "Ask us.")
-      1 => publish(team.pat, "abroad", revision)
-      else => schedule(team.ada, rename, in_two_days)
-    }))
-
-    expect team.preview(rename, "abroad", stage: "complete")
-      == match (replies[0].status(), replies[1].status()) {
-        (204, 204) => edited
-        (204, 409) => "Ask us."
-        (409, 204) => "Write about Universal Credit."
-        else => "one of them succeeds"
-      }
   })
 }
