@@ -1,4 +1,4 @@
-// A plain model of the site, written from NOTES.md, which src/main.tests compares with the server.
+// A plain model of the site, written from NOTES.md, which a scene compares with the server.
 // It shares no code with the service. It never parses a text, and it makes a rename when that
 // starts, where the service makes it ahead of time.
 

@@ -1,7 +1,7 @@
 // Renames a full site on the built server, with real sockets and files: 2,000 documents of the
 // longest size, 900 of which mention the program, and half of those with a wording for each
 // paragraph. Then it fills them all with doubts, and settles those in one request. Tests of
-// behavior are in src/main.tests.
+// behavior are in src/scenes/.
 import exec
 import json { Json }
 import settings
