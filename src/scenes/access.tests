@@ -20,6 +20,14 @@ test "only an admin grants roles, and taking one away ends access" with scenario
   })
 }
 
+test "logging out ends just that member's session" with scenarios {
+  with_team(team => {
+    expect team.olga.post("/logout", "").status() == 204
+    expect team.olga.get("/documents").status() == 401
+    expect team.omar.get("/documents").status() == 200
+  })
+}
+
 // Hires someone for each role, and takes a rename through every route. The next two tests find the
 // routes by themselves, and copy these requests.
 fn set_up_office(name: Str) -> Customer {

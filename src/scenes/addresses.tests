@@ -1,6 +1,6 @@
 // Addresses, links and their titles (rule 9).
 import server/scenarios
-import ./proposals { benefit }
+import ./proposals { benefit, plain_benefit }
 import ./team { public_text, settle_class, settled, with_team }
 import ./texts { support_explained }
 
@@ -74,5 +74,16 @@ test "a link's title neither exposes a protected name, nor hides a doubt or an a
     team.start_now(rename)
     repaired = `[Make an](/claim "Claim form") ` + "{support_explained} claim."
     expect public_text("abroad") == [act, scheme, office, repaired].join("\n\n")
+  })
+}
+
+test "a repair reaches past a link's title that has a repair of its own" with scenarios {
+  with_team(team => {
+    team.add("a", `[Make a](/claim "Make a Child Benefit claim") Child Benefit claim.`)
+    rename = team.propose(plain_benefit)
+    expect team.classes(rename, "a") == ["in_quotation_marks", "current"]
+    team.approve_and_start(rename, "a")
+    expect public_text("a")
+      == `[Make an](/claim "Make an Early Years Support claim") ` + "{support_explained} claim."
   })
 }

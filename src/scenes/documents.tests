@@ -1,7 +1,11 @@
 // Writing and publishing pages and shared text.
 import tasks
 import server/scenarios { anonymous, kill, start }
-import ./team { create, enter, public_text, publish, save_draft, with_team }
+import ./proposals { plain_benefit }
+import ./texts { rose }
+import ./team {
+  give, refusal, wording_path, create, enter, public_text, publish, save_draft, with_team,
+}
 
 test "a document needs a free slug and an owner on the staff, and outlasts a crash" with scenarios {
   with_team(team => {
@@ -82,5 +86,25 @@ test "shared text appears in its pages, and stays while one includes it" with sc
     expect team.pat.delete("/documents/rates").status() == 204
     expect team.pat.delete("/documents/help").status() == 204
     expect anonymous().get("/pages/rates").status() == 404
+  })
+}
+
+test "a document's keeps and wordings go with it to its new owner" with scenarios {
+  with_team(team => {
+    team.add("a", "{rose}\n\nApply for Child Benefit at gov.uk/child-benefit today.")
+    rename = team.propose(plain_benefit)
+    team.choose(rename, "a", 0, "keep")
+
+    // A wording needn't keep an address that isn't a link's target.
+    path = wording_path(rename, "a", team.mention_id(rename, "a", 1))
+    expect give(team.olga, path, "Apply online.").status() == 204
+
+    expect team.pat.put("/documents/a/owner", `{"owner":"omar"}`).status() == 204
+    expect team.outcomes(rename, "a") == ["kept", "reworded"]
+    expect team.ed.get("{rename}/documents?owner=OMAR").text_at("documents.0.slug") == "a"
+    expect team.ed.get("{rename}/documents?owner=olga").int_at("documents.size") == 0
+    expect refusal(team.olga.delete(path)) == "403 not_owner"
+    expect team.omar.delete(path).status() == 204
+    expect team.outcomes(rename, "a") == ["kept", "replaced"]
   })
 }

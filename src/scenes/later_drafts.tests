@@ -1,6 +1,10 @@
 // A later draft can't bring the old name back (rule 6).
+import json
 import server/scenarios { day, wait }
-import ./team { create, decide, enter, public_text, publish, save_draft, schedule, with_team }
+import ./proposals { plain_benefit }
+import ./team {
+  refusal, create, decide, enter, public_text, publish, save_draft, schedule, with_team,
+}
 
 test "a later draft can't bring the old name back, even one that was saved earlier" with scenarios {
   with_team(team => {
@@ -69,5 +73,25 @@ test "taking the marks off a passage puts its mentions in question" with scenari
     team.start_now(team.propose())
     _ = save_draft(team.olga, "rates", 1, "Get Child Benefit.")
     expect publish(team.olga, "rates", 2).text_at("error") == "old_wording"
+  })
+}
+
+test "the check of a draft has its revision, its problems and any suggestion, as JSON"
+    with scenarios {
+  with_team(team => {
+    team.add("a", "Hello.")
+    rename = team.propose(plain_benefit)
+    team.start_now(rename)
+    expect refusal(team.olga.get("/documents/a/check")) == "409 no_draft"
+    _ = team.redraft("a", "Hello again.")
+    expect team.olga.get("/documents/a/check").body == `{"revision":2,"problems":[]}`
+
+    _ = team.redraft("a", `Make a Child Benefit claim on form "A\1".`)
+    checked = json.parse(team.olga.get("/documents/a/check").body)
+    expect checked.at("revision").int() == 3
+    problems = checked.at("problems").items()
+    expect problems.map(it => "/renames/{it.at("rename").text()}") == [rename]
+    expect problems.map(it => it.at("mention").at("class").text()) == ["current"]
+    expect checked.at("suggestion").text() == `Make an Early Years Support claim on form "A\1".`
   })
 }

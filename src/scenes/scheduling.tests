@@ -2,7 +2,8 @@
 import tasks
 import time
 import server/scenarios { anonymous, day, kill, start, wait }
-import ./proposals { benefit }
+import ./proposals { benefit, plain_benefit }
+import ./texts { rose, support_explained }
 import ./team {
   call_off, in_two_days, public_text, publish, revise, save_draft, schedule, with_team,
 }
@@ -24,6 +25,16 @@ test "a preview shows what the public will read at each stage" with scenarios {
     expect team.olga.get("{rename}/preview/rates").text_at("error") == "started"
     wait(30 * day)
     expect public_text("rates") == after
+  })
+}
+
+test "a preview leaves an unsettled mention alone, and is only of a page" with scenarios {
+  with_team(team => {
+    team.add("help", "Ask about Child Benefit.", kind: "shared_text")
+    team.add("a", "{rose}\n\n[include help]")
+    rename = team.propose(plain_benefit)
+    expect team.preview(rename, "a") == "{rose}\n\nAsk about {support_explained}."
+    expect team.olga.get("{rename}/preview/help").status() == 404
   })
 }
 
@@ -99,6 +110,18 @@ test "a waiting rename keeps up with new drafts and decisions" with scenarios {
     wait(32 * day)
     expect public_text("rates") == "Claim Early Years Support."
     expect public_text("kept") == "Use Child Benefit."
+  })
+}
+
+test "a waiting rename keeps up with a page that's deleted and made again" with scenarios {
+  with_team(team => {
+    team.add("a", "Claim Child Benefit.")
+    team.start_at(team.propose(plain_benefit), in_two_days)
+    expect team.pat.delete("/documents/a").status() == 204
+    team.add("a", "Ask about Child Benefit.")
+    expect public_text("a") == "Ask about Child Benefit."
+    wait(2 * day)
+    expect public_text("a") == "Ask about {support_explained}."
   })
 }
 

@@ -1,9 +1,9 @@
 // The old name still finds the renamed pages (rule 7).
 import server/scenarios { anonymous, day, wait }
-import ./proposals { benefit, proposal }
+import ./proposals { benefit, plain_benefit, proposal }
 import ./team {
-  create, found_slugs, has_notice, in_two_days, public_text, publish, save_draft, schedule,
-  with_team,
+  create, found_slugs, slugs_in, has_notice, in_two_days, public_text, publish, save_draft,
+  schedule, with_team,
 }
 
 test "the old name still finds the renamed pages, and the new one is secret until then"
@@ -34,6 +34,23 @@ test "the old name still finds the renamed pages, and the new one is secret unti
     expect anonymous().get("/search?q=cb&skip=1").text_at("pages.0.slug") == "contact"
     expect anonymous().get("/search?q=cb&skip=9").int_at("pages.size") == 0
     expect anonymous().get("/search?q=%21").status() == 400
+  })
+}
+
+test "a search lists 50 pages at a time, and has at most 30 words" with scenarios {
+  slugs = List.filled_by(60, at => "p{(at + 1).zero_pad(2)}")
+  with_team(team => {
+    for slug in slugs { team.add(slug, "Claim Child Benefit.") }
+    team.add("z", "# Child Benefit")
+    team.start_now(team.propose(plain_benefit))
+    for (skip, expected) in [("", ["z"] + slugs[..49]), ("&skip=50", copy slugs[49..])] {
+      found = anonymous().get("/search?q=child+benefit{skip}")
+      expect found.int_at("total") == 61 and found.int_at("renamed.size") == 1
+      expect slugs_in(found) == expected
+    }
+
+    expect anonymous().get("/search?q={"claim+".repeat(30)}").status() == 200
+    expect anonymous().get("/search?q={"claim+".repeat(31)}").status() == 400
   })
 }
 

@@ -1,11 +1,21 @@
 // Which paragraphs a choice or a wording reaches, and which edits end it (rule 11).
 import server/scenarios
-import ./proposals { benefit }
+import ./proposals { benefit, plain_benefit }
 import ./team { decide, public_text, publish, revise, save_draft, with_team }
 import ./texts { apply_explained, rose, support_explained }
 
 const england = "## England\n\n### How to claim\n\nApply for Child Benefit online."
 const scotland = "## Scotland\n\n### How to claim\n\nApply for Child Benefit online."
+
+// Decisions are saved under these ids, so they mustn't change.
+test "a heading, a paragraph and an item have the ids that were saved for them" with scenarios {
+  with_team(team => {
+    team.add("help", "# Help\n\n## Child Benefit\n\nClaim Child Benefit.\n\n- Child Benefit")
+    rename = team.propose(plain_benefit)
+    expect List.filled_by(3, at => team.mention_id(rename, "help", at))
+      == ["hc08acef9a33f854f0b21-0", "p817403eccac8b4c01ecd-1", "ic08acef9a33f854f0b21-0"]
+  })
+}
 
 test "a decision lasts until its paragraph or the new name changes" with scenarios {
   with_team(team => {

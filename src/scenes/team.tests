@@ -227,7 +227,10 @@ pub fn Team.word_first(self, rename: Str, slug: Str, text: Str) -> Text {
 pub fn public_text(slug: Str) -> Text { anonymous().get("/pages/{slug}").text_at("text") }
 
 pub fn found_slugs(query: Str) -> List<Text> {
-  found = anonymous().get("/search?q={query.percent_encode()}")
+  slugs_in(anonymous().get("/search?q={query.percent_encode()}"))
+}
+
+pub fn slugs_in(found: Reply) -> List<Text> {
   List.filled_by(found.int_at("pages.size"), at => found.text_at("pages.{at}.slug"))
 }
 
