@@ -4,6 +4,7 @@
 // A decision belongs to a mention's id, which changes with its words and with the names. So a keep
 // has lapsed once a text lacks its id. Each change that can cause that is recorded here, apart from
 // the start of another rename, which saves nothing and is looked for when a row is read.
+import ./mention_ids { paragraph_of, paragraphs_of }
 import ./mentions { Target }
 import ./names { Names, ProtectedNames }
 import ./reviews { Choices, Kept }
@@ -162,10 +163,6 @@ spec fn Listed.is_edited(self, id: Text) -> Bool {
   @draft.count(it => it == id) < @public.count(it => it == id)
 }
 
-fn paragraphs_of(mention_ids: [Text]) -> Set<Text> {
-  Set.of(mention_ids.map(it => wordings.paragraph_of(it)))
-}
-
 // The public mentions that can't be kept without overruling an approval or a wording in the draft.
 // `reworded` are the paragraphs that have a wording.
 pub fn Listed.contested(self, choices: Choices, reworded: Set<Text>) -> Set<Text> {
@@ -179,7 +176,7 @@ pub fn Listed.contested(self, choices: Choices, reworded: Set<Text>) -> Set<Text
   var found = Set<Text>()
   for id in @public {
     is_edited = (draft.get(id) else 0) < (public.get(id) else 0)
-    if (has_own_answer and is_edited) or drafted.has(wordings.paragraph_of(id)) { found.add(id) }
+    if (has_own_answer and is_edited) or drafted.has(paragraph_of(id)) { found.add(id) }
   }
 
   found
@@ -248,10 +245,10 @@ pub fn withdraw(
   calendar: Calendar,
   id: Str,
   slug: Str,
-  mention_ids: [Text],
+  ids: [Text],
 ) -> Withdrawn {
   var row = current(state, calendar.started, id, slug, state.rename(id).names)
-  withdrawn = row.remove_wordings(paragraphs_of(mention_ids))
+  withdrawn = row.remove_wordings(paragraphs_of(ids))
   if withdrawn is not :nothing { state.keeps.put((id, slug), row) }
   withdrawn
 }

@@ -5,8 +5,8 @@ import server/http { Created, Reply, Request, Response }
 import server/verbs { Verbs }
 import ./documents { check_revision }
 import ./keeps
+import ./mention_ids
 import ./names { Name, Names, ProtectedNames }
-import ./reviews
 import ./roles { Editor, Staff }
 import ./settling { every_mention }
 import ./stages { Rename, Stage, TransitionDays }
@@ -100,7 +100,7 @@ fn revise(editor: Editor, request: Request, id: Str, proposal: Proposal) -> Resp
     check_is_draft(current)
     check_revision(current.revision, seen)
     rename = proposal.rename(current.revision + 1)
-    if reviews.digest_of(rename.names) != reviews.digest_of(current.names) {
+    if mention_ids.digest_of(rename.names) != mention_ids.digest_of(current.names) {
       keeps.record_new_ids(edit state, id)
     } else {
       lapsed = if version == state.version {

@@ -1,11 +1,9 @@
 // Decides what a rename does to each mention in one text, and rewrites the text to match.
-import codec
-import sha256
-import ./english
 import ./grammar { Edit, Repair }
 import ./markup { gap_start, Script, Token }
+import ./mention_ids
 import ./mentions { Class, Handling, Mention, Target }
-import ./names { Name, Names }
+import ./names { Names }
 import ./passages
 import ./phrases
 import ./readings { Readings }
@@ -250,7 +248,7 @@ pub fn review(text: Str, target: Target, choices: Choices, kept: Kept = Kept {})
   in_earlier_name = phrases.inside(tokens, target.earlier)
   readings = Readings(tokens)
   found = mentions.find(readings, locked, target)
-  ids = ids_at(script, found.map(mention => mention.start), target.names)
+  ids = mention_ids.at_tokens(script, found.map(mention => mention.start), target.names)
   fit = if kept.wordings.is_empty() {
     Fit {}
   } else {
@@ -408,56 +406,6 @@ fn taken_by(found: [Mention], locked: [Bool], tokens: [Token]) -> List<Bool> {
 
   taken
 }
-
-// A decision is about particular words in a particular place. So a mention's id is made from the
-// two names, its block and the headings that it's under, and the decision lasts just as long as
-// none of those is edited. Its first letter is the block's kind.
-pub fn ids_at(script: Script, starts: [Size], names: Names) -> List<Text> {
-  claim result.size == starts.size
-
-  names_digest = digest_of(names)
-  var ids = List<Text>(), sections = List<Section>(), start = 0
-  while ids.size < starts.size {
-    (first, end) = (script.tokens[start], script.block_end(start))
-    if first.in_heading {
-      enter(edit sections, first.heading_level(), script.excerpt(start, end))
-    }
-
-    if starts[ids.size] < end {
-      kind = if first.in_heading { "h" } else if first.in_item { "i" } else { "p" }
-      section = sections.last()?.digest else ""
-      block = digest("{names_digest} {section} {script.excerpt(start, end)}")
-      while starts.get(ids.size) is some(at) and at < end { ids.push("{kind}{block}-{at - start}") }
-    }
-
-    start = end
-  }
-
-  ids
-}
-
-// `digest` is of its heading and all of the higher ones that it's under.
-data Section { level: Int, digest: Text }
-
-// A heading ends each open section that isn't a higher one, and opens its own.
-fn enter(edit sections: List<Section>, level: Int, heading: Str) {
-  while sections.last() is some(last) and last.level >= level { _ = sections.pop() }
-  path = digest("{sections.last()?.digest else ""} {level} {heading}")
-  sections.push(Section { level, digest: path })
-}
-
-// What the names add to each id.
-pub fn digest_of(names: Names) -> Text {
-  digest("{identity(names.old_name)}{identity(names.new_name)}")
-}
-
-// Decisions are saved under ids that are made from this, so a saved name's must never change.
-fn identity(name: Name) -> Text {
-  number = if name.is_plural() == english.looks_plural(name.full) { "" } else { "[other number]" }
-  "[{name.full}][{name.abbreviation else ""}][{name.takes_the}]{number}"
-}
-
-pub fn digest(text: Str) -> Text { codec.hex(sha256.sha256(text)[..10]) }
 
 pub fn Review.count(self, outcome: Outcome) -> Int {
   @findings.count(finding => finding.outcome() == outcome)

@@ -595,7 +595,7 @@ test "a choice or a wording reaches the place that it was given for, and no othe
     chosen = review(page_of(lines), target, Map.of_pairs([(copy finding.id, Choice.keep)]))
     expect chosen.findings.map(it => it.choice is not none) == expected
 
-    wording = Wording { paragraph: wordings.paragraph_of(finding.id), text: "Ask us" }
+    wording = Wording { paragraph: mention_ids.paragraph_of(finding.id), text: "Ask us" }
     worded = review(page_of(lines), target, Choices(), Kept { wordings: [wording] })
     expect worded.findings.map(it => it.wording is not none) == expected
   }

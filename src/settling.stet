@@ -11,6 +11,7 @@ import ./drafts
 import ./grammar { Edit }
 import ./keeps
 import ./markup { Script }
+import ./mention_ids
 import ./mentions { Class, Target }
 import ./pages { Page }
 import ./paragraphs { Texts }
@@ -209,7 +210,7 @@ fn give_wording(
   new: NewWording,
 ) -> Response {
   wording = Wording {
-    paragraph: wordings.paragraph_of(mention),
+    paragraph: mention_ids.paragraph_of(mention),
     text: new.text,
     keeps_old_names: new.keep_old_names,
   }

@@ -5,12 +5,12 @@
 import error
 import ./editions { Edition }
 import ./keeps
+import ./mention_ids
 import ./mentions { Target }
 import ./names { Name, Names }
 import ./reviews
 import ./stages { Rename }
 import ./state { max_text_bytes, State }
-import ./wordings
 
 pub data Scheduled { id: Text, rename: Rename }
 
@@ -191,7 +191,7 @@ pub fn saved_choices(state: State, calendar: Calendar, id: Str, slug: Str) -> re
   decided = state.choices(id, slug)
   if not calendar.started.any(entry => entry.id == id) { return decided }
   reworded = state.keeps.read((id, slug), row => row.reworded()) else return decided
-  decided.filter((mention_id, _) => not reworded.has(wordings.paragraph_of(mention_id)))
+  decided.filter((mention_id, _) => not reworded.has(mention_ids.paragraph_of(mention_id)))
 }
 
 // What a document's owner has decided for a rename. Once that has started, any mention that's still

@@ -4,6 +4,7 @@ import codec
 import sha256
 import ./bulk
 import ./keeps
+import ./mention_ids
 import ./mentions
 import ./reviews { Choice, Kept }
 import ./samples
@@ -337,7 +338,7 @@ fn decide(edit state: State, decision: Decision, copies: Int, in_draft: Bool = f
       kept.counts[id] = copies
     }
     :wording => kept.wordings.push(wordings.Wording {
-      paragraph: wordings.paragraph_of(id),
+      paragraph: mention_ids.paragraph_of(id),
       text: "Ask your council.",
       written_for: wordings.Basis { copies },
     })

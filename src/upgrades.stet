@@ -4,12 +4,13 @@
 // for paragraphs that no longer share their decisions, and then its decision lapses.
 import server/rules
 import ./keeps { Keeps }
+import ./markup
+import ./mention_ids { digest, paragraph_of }
 import ./names { Names }
-import ./reviews { Choices, digest, Kept }
+import ./reviews { Choices, Kept }
 import ./site { Calendar }
 import ./state { database, State }
-import ./wordings { paragraph_of, Wording }
-import ./markup
+import ./wordings { Wording }
 
 // Call this before anything is reviewed. If it's cut short, the next start does the rest.
 pub fn carry_over_decisions() {
@@ -20,8 +21,8 @@ pub fn carry_over_decisions() {
   }
 }
 
-// Today's ids start with a letter that isn't a hex digit.
-pub fn is_former(id: Str) -> Bool { id.get(0) is some('0'..='9' | 'a'..='f') }
+// An earlier release's ids didn't say what kind of block they were for.
+pub fn is_former(id: Str) -> Bool { not mention_ids.has_a_kind(id) }
 
 pub fn has_former_ids(choices: Choices?) -> Bool {
   choices is some(saved) and saved.any((id, _) => is_former(id))
@@ -77,13 +78,13 @@ pub fn carry_over(edit state: State, calendar: Calendar, id: Str, slug: Str) {
 data Index { paragraphs: Map<Text, List<Text>>, mentions: Set<Text> }
 
 fn Index.new(text: Str, names: Names) -> Index {
-  (script, names_digest) = (markup.reparse(text), reviews.digest_of(names))
+  (script, names_digest) = (markup.reparse(text), mention_ids.digest_of(names))
   var starts = List<Size>(), paragraphs = Map<Text, List<Text>>(), heading_digest = ""
   for at, token in script.tokens {
     if token.starts_block { starts.push(at) }
   }
 
-  for at, id in reviews.ids_at(script, starts, names) {
+  for at, id in mention_ids.at_tokens(script, starts, names) {
     words = script.excerpt(starts[at], script.block_end(starts[at]))
     if script.tokens[starts[at]].in_heading { heading_digest = digest(words) }
     former = digest("{names_digest} {heading_digest} {words}")
@@ -115,8 +116,7 @@ fn Texts.heirs(self, paragraph: Str) -> List<Text> {
 type Fate = moved(Text) | lapsed | no_longer_a_mention
 
 fn Texts.fate(self, mention_id: Str) -> Fate {
-  paragraph = paragraph_of(mention_id)
-  heirs = @heirs(paragraph).map(heir => "{heir}{mention_id[paragraph.size..]}")
+  heirs = @heirs(paragraph_of(mention_id)).map(heir => mention_ids.moved_to(mention_id, heir))
   if heirs.is_empty() { return :lapsed }
   match heirs.filter(
     id => @public.mentions.has(id) or @draft.mentions.has(id) or @unrenamed.mentions.has(id)

@@ -2,6 +2,7 @@
 import error
 import unicode
 import ./markup { gap_start, Script, Span, Token }
+import ./mention_ids { paragraph_of }
 import ./mentions { Mention, Target }
 import ./paragraphs { Paragraph }
 import ./passages
@@ -9,7 +10,7 @@ import ./phrases { Phrase }
 import ./readings { Readings }
 
 pub data Wording {
-  paragraph: Text,  // The part that its mentions' ids have in common.
+  paragraph: Text,  // The id of its paragraph.
   text: Text,
   keeps_old_names: Bool = false,
   written_for: Basis = Basis {},
@@ -23,8 +24,6 @@ pub data Basis { copies: Int = 0, marked: List<Size> = [] }
 fn Basis.is_still_in(self, now: Basis) -> Bool {
   @copies <= now.copies and has_all(now.marked, @marked)
 }
-
-pub fn paragraph_of(mention_id: Str) -> Text { mention_id.cut('-').0 }
 
 // A wording gets the first of these that applies.
 pub type Refusal = not_decidable | bad_markup | must_stay | old_wording
