@@ -3,9 +3,10 @@ import error
 import json { Json }
 import server/http { Request, Response }
 import server/verbs { Verbs }
+import ./classes { Class }
 import ./editions { Edition }
 import ./keeps { Keeps, Listed }
-import ./mentions { Class, Target }
+import ./mentions { Target }
 import ./reviews { Choice, Choices, Finding }
 import ./roles { Staff }
 import ./settling { every_mention }
@@ -118,7 +119,7 @@ fn settlement(
   earlier = state.choices(id, slug)
   kept = keeps.for_public(state, calendar.started, id, slug, target.names)
   findings = reviews.review(edition.text, target, earlier, kept).findings
-  if not findings.any(it => is_open(it) and it.mention.class == answer.class) { return none }
+  if not findings.any(it => is_open(it) and it.class == answer.class) { return none }
 
   listed = Listed {
     public: findings.map(it => it.id),
@@ -149,12 +150,12 @@ fn settlement(
 }
 
 fn is_open(finding: Finding) -> Bool {
-  finding.mention.class.handling is :doubtful and finding.outcome() is :unsettled
+  finding.class.handling is :doubtful and finding.outcome() is :unsettled
 }
 
 // Identical paragraphs share an id, and any of them may have the warning.
 spec fn has_a_warning(findings: [Finding], id: Text) -> Bool {
-  any it in findings { it.id == id and is_open(it) and it.mention.has_warning }
+  any it in findings { it.id == id and is_open(it) and it.has_warning }
 }
 
 // The choices that an answer adds for a public text. `reworded` are the paragraphs that have a
@@ -171,14 +172,14 @@ fn new_choices(
   // Each is the owner's answer, for a mention of that class that has no choice or wording.
   claim every id, choice in result {
     choice == answer.choice and any it in findings {
-      it.id == id and it.mention.class == answer.class and it.choice is none and it.wording is none
+      it.id == id and it.class == answer.class and it.choice is none and it.wording is none
     }
   }
 
   // Unless that's a keep, each such mention gets one, if that overrides no warning.
   claim if answer.choice is not :keep and answer.class.handling is :doubtful {
     every it in findings {
-      if it.mention.class == answer.class and it.choice is none and it.wording is none {
+      if it.class == answer.class and it.choice is none and it.wording is none {
         result.has(it.id) or (not answer.class.is_warning() and has_a_warning(findings, it.id))
       }
     }
@@ -186,7 +187,7 @@ fn new_choices(
 
   // No mention with a warning is replaced, unless the owner's answer was about a warning.
   claim every it in findings {
-    if result.has(it.id) and is_open(it) and it.mention.has_warning {
+    if result.has(it.id) and is_open(it) and it.has_warning {
       answer.choice is :keep or answer.class.is_warning()
     }
   }
@@ -203,7 +204,7 @@ fn new_choices(
   } else if answer.class.is_warning() {
     Set<Text>()
   } else {
-    Set.of(findings.filter_map(it => if is_open(it) and it.mention.has_warning {
+    Set.of(findings.filter_map(it => if is_open(it) and it.has_warning {
       copy it.id
     } else {
       none
@@ -216,7 +217,7 @@ fn new_choices(
       if new.has(id) { not earlier.has(id) and not passed_over.has(id) }
     }
 
-    if is_open(it) and it.mention.class == answer.class and not passed_over.has(it.id) {
+    if is_open(it) and it.class == answer.class and not passed_over.has(it.id) {
       new[it.id] = answer.choice
     }
   }

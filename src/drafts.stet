@@ -38,10 +38,8 @@ pub fn each_problem(
 // can't be kept.
 spec fn has_no_old_wording(review: Review) -> Bool {
   every finding in review.findings {
-    finding.mention.class is :quotation | :history | :protected_name
-      or (finding.choice is :keep
-        and finding.mention.class is not :explanation
-        and finding.wording is none)
+    finding.class is :quotation | :history | :protected_name
+      or (finding.choice is :keep and finding.class is not :explanation and finding.wording is none)
   }
 }
 

@@ -3,6 +3,7 @@
 // An explanation is never saved. It's added to the whole page as that's read, once its shared text
 // is in place, so it appears once however the page is made up, and is gone when the transition is.
 // An author's own can be on a page only if it's marked, and then the service adds none.
+import ./classes
 import ./english
 import ./markup { Script, Span, Token }
 import ./mentions
@@ -134,7 +135,7 @@ fn marked_former_names(tokens: [Token], names: Names) -> List<Span> {
   for form in mentions.old_forms(names) {
     for Span { start, end } in spans_of(form.phrase, tokens) {
       if tokens[start..end].any(token => token.zone is :quotation | :history)
-          and mentions.follows_formerly(tokens, start)
+          and classes.follows_formerly(tokens, start)
           and form.end_from(tokens, start) is not none {
         spans.push(Span { start, end })
       }
@@ -229,8 +230,8 @@ fn is_suitable(reading: Reading, span: Span) -> Bool {
   not (tokens[span.start].in_heading
     or place.in_brackets
     or place.in_quotation_marks
-    or mentions.is_joined(tokens, span.start, span.end)
-    or mentions.may_be_in_longer_name(tokens, span.start, span.end)
+    or classes.is_joined(tokens, span.start, span.end)
+    or classes.may_be_in_longer_name(tokens, span.start, span.end)
     or (surroundings.touching_after(tokens, span.end) is some(next) and tokens[next].key == "'"))
 }
 

@@ -157,7 +157,7 @@ test "however an author's explanation is marked, the service adds none" {
   )
 
   unmarked = reviews.review(wording.replace("|", ""), Target(benefit_names()), reviews.Choices())
-  expect unmarked.findings.map(it => it.mention.class) == [:explanation]
+  expect unmarked.findings.map(it => it.class) == [:explanation]
 
   mark = each("quote", "history")
   pieces = wording.replace(" ", "| ").split('|').map(piece => copy piece)

@@ -1,13 +1,12 @@
 import ./names { Name }
 import ./samples { benefit_names, Format, formattings, plain_names }
-import ./phrases
 import ./readings { Readings }
 
 // Repairs the text's first mention. It adds " ?" if the repair isn't sure.
 fn repaired(text: Str, names: Names = benefit_names()) -> Text {
   tokens = markup.parse(text).tokens
   readings = Readings(tokens)
-  mention = mentions.find(readings, phrases.locks(tokens, []), mentions.Target(names))[0]
+  mention = mentions.find(tokens, mentions.old_forms(names))[0]
   reading = readings.of(mention.start)
   Repair { full, is_sure, .. } =
     repair(reading.tokens, reading.places, mention, tokens.map(_ => false), names)

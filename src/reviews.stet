@@ -1,8 +1,9 @@
 // Decides what a rename does to each mention in one text, and rewrites the text to match.
+import ./classes { Class, Classifier, Handling, Verdict }
 import ./grammar { Edit, Repair }
 import ./markup { gap_start, Script, Token }
 import ./mention_ids
-import ./mentions { Class, Handling, Mention, Target }
+import ./mentions { Mention, Target }
 import ./names { Names }
 import ./passages
 import ./phrases
@@ -84,20 +85,22 @@ table outcome_of(handling: Handling, choice: Choice?) -> Outcome {
 pub data Finding {
   id: Text,
   mention: Mention,
+  class: Class,
+  has_warning: Bool,
   repair: Repair?,
   choice: Choice?,
   wording: Frozen<Text>?,
 }
 
 pub fn Finding.outcome(self) -> Outcome {
-  if @wording is not none { :reworded } else { outcome_of(@mention.class.handling, @choice) }
+  if @wording is not none { :reworded } else { outcome_of(@class.handling, @choice) }
 }
 
 // Whether a mention is one to replace by itself: its paragraph has no wording, and its owner said
 // so, or it's plain and they didn't object.
 spec fn is_approved(finding: Finding) -> Bool {
   if finding.wording is not none { return false }
-  handling = finding.mention.class.handling
+  handling = finding.class.handling
   if finding.choice is some(choice) {
     choice is not :keep and handling is :replaced | :doubtful
   } else {
@@ -173,9 +176,9 @@ spec fn is_outside(rewordings: [Rewording], tokens: [Token], start: Int, end: In
 
 // A mention that can change has a wording just if a rewording takes its place.
 spec fn knows_its_wording(finding: Finding, tokens: [Token], rewordings: [Rewording]) -> Bool {
-  Mention { start, end, class, .. } = finding.mention
+  Mention { start, end, .. } = finding.mention
   (finding.wording is none)
-    == (class.handling is :never_changed or is_outside(rewordings, tokens, start, end))
+    == (finding.class.handling is :never_changed or is_outside(rewordings, tokens, start, end))
 }
 
 pub type Review {
@@ -228,7 +231,7 @@ pub fn review(text: Str, target: Target, choices: Choices, kept: Kept = Kept {})
 
   // Whatever its class, such a mention has a warning, as does one whose number may not agree.
   claim every it in result.findings {
-    if it.mention.class.handling is :doubtful and not it.mention.has_warning {
+    if it.class.handling is :doubtful and not it.has_warning {
       not phrases.is_inside(result.script.tokens, it.mention.start, target.earlier)
         and (not target.names.changes_number()
           or is_in_safe_place(result.script.tokens, it.mention.start, it.mention.end))
@@ -245,20 +248,20 @@ pub fn review(text: Str, target: Target, choices: Choices, kept: Kept = Kept {})
   script = markup.reparse(text)
   tokens = script.tokens[..]
   locked = phrases.locks(tokens, target.protected, target.plurals)
-  in_earlier_name = phrases.inside(tokens, target.earlier)
-  readings = Readings(tokens)
-  found = mentions.find(readings, locked, target)
+  found = mentions.find(tokens, target.forms)
   ids = mention_ids.at_tokens(script, found.map(mention => mention.start), target.names)
   fit = if kept.wordings.is_empty() {
     Fit {}
   } else {
-    Layout(text, script, found, ids, target).fit(kept.wordings, target)
+    Layout(text, script, locked, found, ids, target).fit(kept.wordings, target)
   }
 
   has_lapsed = kept.lapses_in(ids) or fit.has_lapsed
-  changes_number = target.names.changes_number()
+  readings = Readings(tokens)
+  closed = found.map(mention => classes.closed_class(readings, locked, mention))
   taken = taken_by(found, locked, tokens)
-  repairs = repairs_of(found, readings, taken, target.names)
+  repairs = repairs_of(found, closed, readings, taken, target.names)
+  classifier = Classifier(readings, target)
   var findings = List<Finding>()
   for index, repair in repairs {
     invariant findings.size == index and every at in 0..index {
@@ -272,30 +275,21 @@ pub fn review(text: Str, target: Target, choices: Choices, kept: Kept = Kept {})
       if has_lapsed and is_approved(finding) { finding.choice is not none }
     }
 
-    var mention = copy found[index]
-    wording = wording_at(mention, tokens, fit.rewordings)
-    if repair is some(proposed) {
-      if not proposed.is_sure { mention.warn(:unclear_article) }
-      if changes_number and not grammar.suits_either_number(tokens, mention) {
-        mention.warn(:unclear_number)
-      }
-
-      if in_earlier_name[mention.start] { mention.warn(:maybe_longer_name) }
-      if mention.class is :current
-          and has_lapsed
-          and wording is none
-          and not choices.has(ids[index]) {
-        mention.class = :kept_before
-      }
+    (id, mention) = (ids[index], found[index])
+    choice = choices.get(id)
+    never_changes = closed[index]?.handling == :never_changed
+    wording = if never_changes { none } else { wording_at(mention, tokens, fit.rewordings) }
+    Verdict { class, has_warning } = if closed[index] is some(reason) {
+      Verdict { class: reason }
+    } else {
+      classifier.open_class(
+        mention,
+        is_repair_sure: repair?.is_sure == true,
+        may_have_been_kept: has_lapsed and choice is none and wording is none,
+      )
     }
 
-    findings.push(Finding {
-      id: ids[index],
-      mention,
-      repair,
-      choice: choices.get(ids[index]),
-      wording,
-    })
+    findings.push(Finding { id, mention, class, has_warning, repair, choice, wording })
   }
 
   // So a keep that lapses in `ids` lapses in the findings.
@@ -336,17 +330,23 @@ proof fn stays_out(change: Edit, found: [Mention], at: Size, taken: [Bool]) {
 }
 
 // A repair for each mention that may be replaced. No two of them change the same token.
-fn repairs_of(found: [Mention], text: Readings, taken: [Bool], names: Names) -> List<Repair?> {
+fn repairs_of(
+  found: [Mention],
+  closed: [Class?],
+  text: Readings,
+  taken: [Bool],
+  names: Names,
+) -> List<Repair?> {
   claim result.size == found.size and every at, mention in found {
-    (result[at] is not none) == (mention.class.handling is :replaced | :doubtful)
+    (result[at] is not none) == (closed[at] is none)
       and if result[at] is some(made) { grammar.replaces_only(made, mention, taken) }
   }
 
   var repairs = List<Repair?>(), used = copy taken
-  for mention in found {
+  for index, mention in found {
     invariant used.size == taken.size and every at, is_taken in taken { used[at] or not is_taken }
 
-    if mention.class.handling is not :replaced | :doubtful {
+    if closed[index] is not none {
       repairs.push(none)
       continue
     }
@@ -362,11 +362,8 @@ fn repairs_of(found: [Mention], text: Readings, taken: [Bool], names: Names) -> 
 
 fn wording_at(mention: Mention, tokens: [Token], rewordings: [Rewording]) -> Frozen<Text>? {
   require mention.start < mention.end <= tokens.size
-  claim (result is none)
-    == (mention.class.handling is :never_changed
-      or is_outside(rewordings, tokens, mention.start, mention.end))
+  claim (result is none) == is_outside(rewordings, tokens, mention.start, mention.end)
 
-  if mention.class.handling is :never_changed { return none }
   (start, end) = (tokens[mention.start].start, tokens[mention.end - 1].end())
   rewordings.first_where(it => it.start < end and start < it.end)?.text
 }
@@ -385,8 +382,8 @@ pub fn decidable_ids(text: Str, target: Target) -> List<Text> {
 pub fn layout(text: Str, target: Target) -> Layout {
   from text
 
-  Review { script, findings, .. } = review(text, target, Choices())
-  Layout(text, script, findings.map(it => it.mention), findings.map(it => it.id), target)
+  Review { script, locked, findings, .. } = review(text, target, Choices())
+  Layout(text, script, locked, findings.map(it => it.mention), findings.map(it => it.id), target)
 }
 
 // Says for each token whether it's locked, in an address or in a mention, so that no repair of the

@@ -20,7 +20,7 @@ test "plain mentions are replaced, and doubtful ones wait" {
 
 test "the owner's choice settles an unclear article" {
   text = "Part A Child Benefit"
-  expect undecided(text).findings[0].mention.class is :unclear_article
+  expect undecided(text).findings[0].class is :unclear_article
   expect rewrite_all(text, :replace) == "Part An Early Years Support"
   expect rewrite_all(text, :replace_name_only) == "Part A Early Years Support"
   expect rewrite_all(text, :keep) == text
@@ -33,12 +33,12 @@ fn credit_names() -> Names {
   }
 }
 
-fn classes(text: Str, names: Names = credit_names()) -> List<Class> {
-  review(text, Target(names), Choices()).findings.map(it => it.mention.class)
+fn classes_in(text: Str, names: Names = credit_names()) -> List<Class> {
+  review(text, Target(names), Choices()).findings.map(it => it.class)
 }
 
 test "an abbreviation has its name's number" {
-  expect classes("Ask about Tax Credits. TC are paid. Ask about TC.")
+  expect classes_in("Ask about Tax Credits. TC are paid. Ask about TC.")
     == [:current, :unclear_number, :current]
 }
 
@@ -51,15 +51,15 @@ test "punctuation or a break keeps a mention out of a safe place" {
     "# Sign in\nTax Credits",
   )
 
-  expect classes(text) == [:unclear_number]
-  expect classes("Apply for\nTax Credits") == [:current]
+  expect classes_in(text) == [:unclear_number]
+  expect classes_in("Apply for\nTax Credits") == [:current]
 }
 
 test "an unclear article comes before an unclear number" {
   var names = credit_names()
   names.new_name.takes_the = true
-  expect classes("Tax Credits forms are here.", names) == [:unclear_article]
-  expect classes("Tax Credits are paid.", names) == [:unclear_number]
+  expect classes_in("Tax Credits forms are here.", names) == [:unclear_article]
+  expect classes_in("Tax Credits are paid.", names) == [:unclear_number]
 }
 
 test "the owner's choice settles an unclear number" {
@@ -155,7 +155,7 @@ test "a protected name's plural is protected" {
 }
 
 test "the plural of a new name that contains the old one isn't old wording" {
-  expect classes("Get two Red Pay Extras.", plain_names("Red Pay", "Red Pay Extra"))
+  expect classes_in("Get two Red Pay Extras.", plain_names("Red Pay", "Red Pay Extra"))
     == [:protected_name]
 }
 
@@ -192,21 +192,21 @@ test "a longer name is protected unless it's a plural that has lost its last wor
   may_be_verb = ending == "s" and written == "support" and given != "support"
   for text in formattings("See Red\u{a0}Pay{link}{written}{ending} now", each(Format.all)) {
     class = if may_be_verb { Class.maybe_longer_name } else { Class.protected_name }
-    expect (text, classes(text, names)) == (text, [class])
+    expect (text, classes_in(text, names)) == (text, [class])
     expect (text, rewrite_all(text, :replace, names) != text) == (text, may_be_verb)
   }
 }
 
 test "a plural that's listed too is protected whatever its capitals" {
   names = Names { ..benefit_names(), protected_names: ["Child Benefit Act", "Child Benefit Acts"] }
-  expect classes("Child Benefit acts", names) == [:protected_name]
+  expect classes_in("Child Benefit acts", names) == [:protected_name]
 }
 
 test "the old name is found and replaced however it's emphasized, and the signs still pair up" {
   names = plain_names("Working Tax Credit", "Early Pay")
   format = each(Format.all.filter(it => not it.is_link()))
   for text in formattings("Make a Working Tax Credit claim|.", format) {
-    expect (text, classes(text, names).size) == (text, 1)
+    expect (text, classes_in(text, names).size) == (text, 1)
     after = rewrite_all(text, :replace, names)
     expect (text, after.replace(format.opening, "")) == (text, "Make an Early Pay claim.")
     if not format.closing.is_empty() { expect after.count(format.opening) % 2 == 0 }
@@ -230,7 +230,7 @@ test "no choice changes where a link leads, and its target changes nothing else"
     linked = text.replace("/", target)
     expect rewrite_all(linked, :replace, names)
       == rewrite_all(text, :replace, names).replace("/", target)
-    expect (linked, classes(linked, names)) == (linked, classes(text, names))
+    expect (linked, classes_in(linked, names)) == (linked, classes_in(text, names))
   }
 }
 
@@ -289,7 +289,7 @@ test "no choice changes an address, and it has no mention" (
   address = "{frame.opening}{first.source}{middle}{frame.closing}"
   for shape in ["@", "(@)", "<@>", "\"@\".", "**@**,", "- @", "|CB|@| CB", "CB—@", "[CB](/a) @"] {
     text = "{shape} Child Benefit".replace("@", address)
-    expect (text, classes(text, names).size) == (text, shape.count("CB") + 1)
+    expect (text, classes_in(text, names).size) == (text, shape.count("CB") + 1)
     expect (text, rewrite_all(text, :replace, names).contains(address)) == (text, true)
   }
 }
@@ -299,7 +299,7 @@ test "a name that's spelled like an address is still renamed, but not inside a l
   names = plain_names(old_name, "Early Pay")
   text = each("Use @ now", "(@)", "**@**'s form", "[@](/a)")
   expect rewrite_all(text.replace("@", old_name), :replace, names) == text.replace("@", "Early Pay")
-  expect classes("See www.{old_name}/help", names) == []
+  expect classes_in("See www.{old_name}/help", names) == []
 }
 
 test "an article that's added doesn't come between a link's address and its title" {
@@ -322,7 +322,7 @@ fn outside_titles(text: Str, title: Str, names: Names) -> (List<Class>, Text) {
 
   var choices = Map.of(ids_in(text, names), id => (id, Choice.keep))
   for it in outside { choices[it.id] = :replace }
-  (outside.map(it => it.mention.class), review(text, Target(names), choices).rewritten())
+  (outside.map(it => it.class), review(text, Target(names), choices).rewritten())
 }
 
 // A link, and the words that lead up to it.
@@ -374,12 +374,12 @@ test "a title doesn't hide an article or a possessive, whatever it has in it" {
 
 test "a mention inside a title is its own, and is repaired inside the title" {
   text = `[Make a](/a "Child Benefit") [Child Benefit](/b 'Make a CB claim') Act`
-  expect classes(text, benefit_names())
+  expect classes_in(text, benefit_names())
     == [:in_quotation_marks, :protected_name, :in_quotation_marks]
   expect rewrite_all(text, :replace)
     == `[Make a](/a "Early Years Support") [Child Benefit](/b 'Make an EYS claim') Act`
-  expect classes(`[this](/a "Scottish") Child Benefit`, benefit_names()) == [:current]
-  expect classes(`[Scottish](/a "Child Benefit")`, benefit_names()) == [:in_quotation_marks]
+  expect classes_in(`[this](/a "Scottish") Child Benefit`, benefit_names()) == [:current]
+  expect classes_in(`[Scottish](/a "Child Benefit")`, benefit_names()) == [:in_quotation_marks]
 }
 
 test "what only looks like a title isn't looked past" {
@@ -391,7 +391,7 @@ test "what only looks like a title isn't looked past" {
     "# [Child Benefit](/cb \"x\ny\") Act",
   )
 
-  expect classes(text, benefit_names()) == [:current]
+  expect classes_in(text, benefit_names()) == [:current]
 }
 
 test "a protected name may wrap from one line of a block quotation to the next" {
@@ -402,7 +402,7 @@ test "a protected name may wrap from one line of a block quotation to the next" 
     expect (text, rewrite_all(text, :replace)) == (text, text)
   }
 
-  expect classes(each("> Child Benefit\n>\n> Act now", "> Child Benefit > Act"), benefit_names())
+  expect classes_in(each("> Child Benefit\n>\n> Act now", "> Child Benefit > Act"), benefit_names())
     == [:in_quotation_marks]
 }
 
@@ -426,7 +426,7 @@ test "an earlier new name is a doubt only if it's longer, and other doubts come 
     ("Ask about “NHS Credits for carers”.", Class.in_quotation_marks),
   )
 
-  expect review(text, target, Choices()).findings.map(it => it.mention.class) == [class]
+  expect review(text, target, Choices()).findings.map(it => it.class) == [class]
 }
 
 test "a mention keeps its id until its block, its heading or the names change" {
@@ -477,7 +477,7 @@ test "no choice changes a marked passage or a protected name" (
 
 test "once every mention is replaced, only locked ones are left" (stretches: List<Stretch>) {
   after = rewrite_all(text_of(stretches), :replace)
-  expect undecided(after).findings.all(it => it.mention.class.handling is :never_changed)
+  expect undecided(after).findings.all(it => it.class.handling is :never_changed)
 }
 
 // A block that has one mention, which nothing but a change of number would put in doubt.

@@ -6,13 +6,14 @@ import unicode
 import server/http { Request, Response }
 import server/saved_state { Tx }
 import server/verbs { Verbs }
+import ./classes { Class }
 import ./documents { owner_name }
 import ./drafts
 import ./grammar { Edit }
 import ./keeps
 import ./markup { Script }
 import ./mention_ids
-import ./mentions { Class, Target }
+import ./mentions { Target }
 import ./pages { Page }
 import ./paragraphs { Texts }
 import ./reviews { Choice, Choices, Finding, Outcome, Review }
@@ -104,7 +105,7 @@ pub fn mention_view(review: Review, texts: Texts, finding: Finding) -> MentionVi
   edits = finding.edits()
   MentionView {
     id: finding.id,
-    class: mention.class,
+    class: finding.class,
     outcome: finding.outcome(),
     choice: finding.choice,
     text: script.excerpt(

@@ -248,8 +248,8 @@ pub fn renamed_edition(
   claim if succeeds {
     every finding in reviews.review(text, sought, decided, kept).findings {
       finding.wording is not none
-        or (finding.mention.class.handling is not :to_reword
-          and (finding.mention.class.handling is not :doubtful or finding.choice is not none))
+        or (finding.class.handling is not :to_reword
+          and (finding.class.handling is not :doubtful or finding.choice is not none))
     }
   }
 

@@ -1,6 +1,7 @@
 // Decides whether an owner's own text may take the place of a paragraph.
 import error
 import unicode
+import ./classes
 import ./markup { gap_start, Script, Span, Token }
 import ./mention_ids { paragraph_of }
 import ./mentions { Mention, Target }
@@ -67,6 +68,7 @@ pub type Layout {
 pub fn Layout.new(
   source: Str,
   script: Script,
+  locked: [Bool],
   found: [Mention],
   ids: [Text],
   target: Target,
@@ -81,7 +83,7 @@ pub fn Layout.new(
   for index, mention in found {
     paragraph = paragraphs.around(all, tokens[mention.start])
     edit group = twins.get_or_insert(paragraph_of(ids[index]), Twins {})
-    if mention.class.handling is not :never_changed { group.open_ids.add(ids[index]) }
+    if not mention.is_locked(locked) { group.open_ids.add(ids[index]) }
     if group.paragraphs.last() == paragraph { continue }
     group.paragraphs.push(paragraph)
     group.basis.copies += 1
@@ -383,11 +385,11 @@ pub fn Wording.has_old_wording(self, target: Target) -> Bool {
   item = "- {@text}"
   tokens = markup.reparse(item).tokens
   locked = phrases.locks(tokens, target.protected, target.plurals)
-  mentions.find(Readings(tokens), locked, target).any(mention => {
-    match mention.class.handling {
-      :never_changed => false
-      :to_reword => true
-      :replaced | :doubtful => not @keeps_old_names
+  readings = Readings(tokens)
+  mentions.find(tokens, target.forms).any(mention => {
+    match classes.closed_class(readings, locked, mention) {
+      some(class) => class.handling is :to_reword
+      none => not @keeps_old_names
     }
   })
 }

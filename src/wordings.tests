@@ -172,7 +172,7 @@ test "a wording outlasts an edit only if it would undo none of it" {
   source = "{first}\n\n{edited}\n\nAsk about Tax Credits."
   found = reviewed(source, given)
   expect found.rewritten().count("We ") == if stands { 2 } else { 0 }
-  expect found.findings.last()?.mention.class == if stands { :current } else { :kept_before }
+  expect found.findings.last()?.class == if stands { :current } else { :kept_before }
 }
 
 // A wording is made of the same scraps as the text, and may have the whole paragraph after them.

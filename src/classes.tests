@@ -1,9 +1,9 @@
+import ./names { Name, Names }
+import ./reviews
 import ./samples { benefit_names, Format, formattings, plain_names }
 
 fn classes(text: Str, target: Target = Target(benefit_names())) -> List<Class> {
-  tokens = markup.parse(text).tokens
-  locked = phrases.locks(tokens, target.protected, target.plurals)
-  find(Readings(tokens), locked, target).map(mention => mention.class)
+  reviews.review(text, target, Map()).findings.map(it => it.class)
 }
 
 test "a name is found across spaces and wrapped lines, but only as whole words" {
