@@ -7,6 +7,7 @@ import ./classes { Class }
 import ./editions { Edition }
 import ./keeps { Keeps, Listed }
 import ./mentions { Target }
+import ./surveys
 import ./reviews { Choice, Choices, Finding }
 import ./roles { Staff }
 import ./settling { every_mention }
@@ -123,7 +124,7 @@ fn settlement(
 
   listed = Listed {
     public: findings.map(it => it.id),
-    draft: reviews.ids_in(state.document(slug).draft else "", target.names),
+    draft: surveys.ids_in(state.document(slug).draft else "", target.names),
   }
 
   wordings = keeps.for_draft(state, calendar.started, id, slug, target.names).wordings

@@ -1,5 +1,6 @@
 import ./mentions { Target }
 import ./names { Name }
+import ./surveys
 import ./reviews { Choice }
 import ./samples {
   benefit_names, Format, formattings, marked_passages, plain_names, Stretch, text_of,
@@ -141,7 +142,7 @@ test "a renamed text is still explained once if it's published again" (
   choice: Choice,
 ) {
   (text, target) = (text_of(stretches), Target(benefit_names()))
-  choices = Map.of(reviews.decidable_ids(text, target), id => (id, choice))
+  choices = Map.of(surveys.decidable_ids(text, target), id => (id, choice))
   renamed = reviews.review(text, target, choices).rewritten()
   if renamed == text { return }
   expect shown(renamed, changed_page: false).count("formerly called Child Benefit") == 1

@@ -7,6 +7,7 @@
 import ./mention_ids { paragraph_of, paragraphs_of }
 import ./mentions { Target }
 import ./names { Names, ProtectedNames }
+import ./surveys
 import ./reviews { Choices, Kept }
 import ./site { Calendar, Scheduled }
 import ./state { State }
@@ -100,8 +101,8 @@ pub data Listed { public: List<Text>, draft: List<Text> }
 
 pub fn Listed.new(public: Str?, draft: Str?, names: Names) -> Listed {
   Listed {
-    public: reviews.ids_in(public else "", names),
-    draft: reviews.ids_in(draft else "", names),
+    public: surveys.ids_in(public else "", names),
+    draft: surveys.ids_in(draft else "", names),
   }
 }
 
@@ -258,7 +259,7 @@ pub fn record_publishing(edit state: State, calendar: Calendar, slug: Str, text:
   for (id, rename) in state.renames.all().to_list() {
     if rename.has_started(calendar.now) or not state.keeps.has((id, slug)) { continue }
     before = current(state, calendar.started, id, slug, rename.names)
-    (ids, choices) = (reviews.ids_in(text, rename.names), state.choices(id, slug))
+    (ids, choices) = (surveys.ids_in(text, rename.names), state.choices(id, slug))
     approved = Set.of(choices.filter((_, choice) => choice is not :keep).keys())
     var both = before.of_both()
     both.refit(text, rename.names)

@@ -2,13 +2,13 @@
 import ./classes { Class, Classifier, Handling, Verdict }
 import ./grammar { Edit, Repair }
 import ./markup { gap_start, Script, Token }
-import ./mention_ids
 import ./mentions { Mention, Target }
 import ./names { Names }
 import ./passages
 import ./phrases
 import ./readings { Readings }
 import ./splices { moved, Splice }
+import ./surveys { ids_in, Survey }
 import ./wordings { Fit, Layout, Rewording, Wording }
 
 // What a text's owner can decide about a mention.
@@ -42,7 +42,7 @@ pub fn Kept.lapses_in(self, ids: [Text]) -> Bool {
 pub fn Kept.refit(edit self, text: Str, names: Names) {
   if @wordings.is_empty() { return }
   target = Target(names)
-  fit = layout(text, target).fit(@wordings, target)
+  fit = wordings.layout(text, target).fit(@wordings, target)
   @wordings = fit.standing
   if fit.has_lapsed { @has_lapsed = true }
 }
@@ -245,17 +245,15 @@ pub fn review(text: Str, target: Target, choices: Choices, kept: Kept = Kept {})
     }
   }
 
-  script = markup.reparse(text)
-  tokens = script.tokens[..]
-  locked = phrases.locks(tokens, target.protected, target.plurals)
-  found = mentions.find(tokens, target.forms)
-  ids = mention_ids.at_tokens(script, found.map(mention => mention.start), target.names)
+  survey = Survey(text, target)
   fit = if kept.wordings.is_empty() {
     Fit {}
   } else {
-    Layout(text, script, locked, found, ids, target).fit(kept.wordings, target)
+    Layout(text, survey, target).fit(kept.wordings, target)
   }
 
+  Survey { script, locked, mentions: found, ids } = take survey
+  tokens = script.tokens[..]
   has_lapsed = kept.lapses_in(ids) or fit.has_lapsed
   readings = Readings(tokens)
   closed = found.map(mention => classes.closed_class(readings, locked, mention))
@@ -366,24 +364,6 @@ fn wording_at(mention: Mention, tokens: [Token], rewordings: [Rewording]) -> Fro
 
   (start, end) = (tokens[mention.start].start, tokens[mention.end - 1].end())
   rewordings.first_where(it => it.start < end and start < it.end)?.text
-}
-
-// The ids of all of a text's mentions. A mention keeps its id while it's marked or protected.
-pub fn ids_in(text: Str, names: Names) -> List<Text> {
-  review(text, Target(Names { ..names, protected_names: [] }), Choices()).findings.map(it => it.id)
-}
-
-// The ids of the mentions that a text's owner may decide about.
-pub fn decidable_ids(text: Str, target: Target) -> List<Text> {
-  review(text, target, Choices()).findings.filter(it => it.repair is not none).map(it => it.id)
-}
-
-// What to try a wording against.
-pub fn layout(text: Str, target: Target) -> Layout {
-  from text
-
-  Review { script, locked, findings, .. } = review(text, target, Choices())
-  Layout(text, script, locked, findings.map(it => it.mention), findings.map(it => it.id), target)
 }
 
 // Says for each token whether it's locked, in an address or in a mention, so that no repair of the

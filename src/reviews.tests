@@ -2,6 +2,7 @@ import ./names { Name, Names }
 import ./samples {
   benefit_names, Format, formattings, marked_passages, plain_names, Scrap, Stretch, text_of, Title,
 }
+import ./mention_ids
 
 fn undecided(text: Str) -> Review { review(text, Target(benefit_names()), Choices()) }
 

@@ -16,6 +16,7 @@ import ./mention_ids
 import ./mentions { Target }
 import ./pages { Page }
 import ./paragraphs { Texts }
+import ./surveys
 import ./reviews { Choice, Choices, Finding, Outcome, Review }
 import ./roles { Staff }
 import ./site { Calendar, Obstacle }
@@ -170,7 +171,7 @@ fn decide(caller: Staff, request: Request, id: Str, slug: Str, decisions: Decisi
     public = site.edition(state, calendar.started, slug)?.text
     var open_ids = Set<Text>()
     for text in [public, document.draft] {
-      if text is some(written) { open_ids.extend(reviews.decidable_ids(written, target)) }
+      if text is some(written) { open_ids.extend(surveys.decidable_ids(written, target)) }
     }
 
     if not decisions.choices.all((mention_id, _) => open_ids.has(mention_id)) {
@@ -224,8 +225,8 @@ fn give_wording(
 
     edition = site.edition(state, calendar.started, slug)
     texts = [
-      reviews.layout(edition?.text else "", target),
-      reviews.layout(document.draft else "", target),
+      wordings.layout(edition?.text else "", target),
+      wordings.layout(document.draft else "", target),
     ]
     retired =
       List.filled_by(calendar.started.size, at => site.retired(calendar.started, at, target.names))

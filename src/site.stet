@@ -8,6 +8,7 @@ import ./keeps
 import ./mention_ids
 import ./mentions { Target }
 import ./names { Name, Names }
+import ./surveys
 import ./reviews
 import ./stages { Rename }
 import ./state { max_text_bytes, State }
@@ -208,13 +209,13 @@ pub fn choices(
       or (result.get(mention) == :keep
         and not saved_choices(state, calendar, id, slug).has(mention)
         and edition(state, calendar.started, slug) is some(public)
-        and reviews.decidable_ids(public.text, sought).has(mention))
+        and surveys.decidable_ids(public.text, sought).has(mention))
   }
 
   var decided = saved_choices(state, calendar, id, slug)
   if not calendar.started.any(entry => entry.id == id) { return decided }
   current = edition(state, calendar.started, slug) else return decided
-  for mention_id in reviews.decidable_ids(current.text, sought) {
+  for mention_id in surveys.decidable_ids(current.text, sought) {
     _ = decided.get_or_insert(mention_id, :keep)
   }
 

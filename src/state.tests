@@ -6,6 +6,7 @@ import ./bulk
 import ./keeps
 import ./mention_ids
 import ./mentions
+import ./surveys
 import ./reviews { Choice, Kept }
 import ./samples
 import ./site
@@ -185,7 +186,7 @@ test "a change of number that nobody approved is found, until its rename starts"
 test "a waiting rename leaves a document alone until its last mention is settled" {
   var state = scheduled_unasked(), decided = reviews.Choices()
   waiting = site.calendar(state, credit_start - 1ms)
-  ids = reviews.decidable_ids(doubtful, site.target(state, waiting, "r"))
+  ids = surveys.decidable_ids(doubtful, site.target(state, waiting, "r"))
 
   decided[ids[0]] = :keep
   state.decisions.put(("r", "doubtful"), decided)

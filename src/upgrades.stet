@@ -7,6 +7,7 @@ import ./keeps { Keeps }
 import ./markup
 import ./mention_ids { digest, paragraph_of }
 import ./names { Names }
+import ./surveys
 import ./reviews { Choices, Kept }
 import ./site { Calendar }
 import ./state { database, State }
@@ -91,7 +92,7 @@ fn Index.new(text: Str, names: Names) -> Index {
     paragraphs.get_or_insert(former, []).push(paragraph_of(id))
   }
 
-  Index { paragraphs, mentions: Set.of(reviews.ids_in(text, names)) }
+  Index { paragraphs, mentions: Set.of(surveys.ids_in(text, names)) }
 }
 
 // How many of its paragraphs had this former id, or a mention with it.

@@ -4,11 +4,12 @@ import unicode
 import ./classes
 import ./markup { gap_start, Script, Span, Token }
 import ./mention_ids { paragraph_of }
-import ./mentions { Mention, Target }
+import ./mentions { Target }
 import ./paragraphs { Paragraph }
 import ./passages
 import ./phrases { Phrase }
 import ./readings { Readings }
+import ./surveys { Survey }
 
 pub data Wording {
   paragraph: Text,  // The id of its paragraph.
@@ -65,18 +66,20 @@ pub type Layout {
 }
   claim markup.cover_the_marks(@passages, @source)
 
-pub fn Layout.new(
-  source: Str,
-  script: Script,
-  locked: [Bool],
-  found: [Mention],
-  ids: [Text],
-  target: Target,
-) -> Layout {
-  from source
-  proved require source == script.source
-  claim result.source == source and has_every_name(result.names, script.tokens, target.protected)
+// What to try a wording against.
+pub fn layout(text: Str, target: Target) -> Layout {
+  from text
 
+  Layout(text, Survey(text, target), target)
+}
+
+pub fn Layout.new(source: Str, survey: Survey, target: Target) -> Layout {
+  from source
+  proved require source == survey.script.source
+  claim result.source == source
+    and has_every_name(result.names, survey.script.tokens, target.protected)
+
+  Survey { script, locked, mentions: found, ids } = survey
   tokens = script.tokens[..]
   all = paragraphs.of(source)
   var twins = Map<Text, Twins>()

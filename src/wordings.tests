@@ -12,8 +12,8 @@ fn credit_target() -> Target {
 // Tries a wording for the paragraph of a text's first mention.
 fn refusal_of(source: Str, text: Str, keeps_old_names: Bool = false) -> Refusal? {
   target = credit_target()
-  paragraph = paragraph_of(reviews.ids_in(source, target.names)[0])
-  reviews.layout(source, target).refusal(Wording { paragraph, text, keeps_old_names }, target)
+  paragraph = paragraph_of(surveys.ids_in(source, target.names)[0])
+  layout(source, target).refusal(Wording { paragraph, text, keeps_old_names }, target)
 }
 
 test "a paragraph can't be reworded if it has no open mention, or a passage crosses it" {
@@ -128,8 +128,8 @@ test "an old name has to be marked, protected or kept, and an explanation has to
 // A wording for the paragraph of a text's first mention, as it's saved.
 fn written(source: Str, text: Str) -> List<Wording> {
   target = credit_target()
-  paragraph = paragraph_of(reviews.ids_in(source, target.names)[0])
-  reviews.layout(source, target).fit([Wording { paragraph, text }], target).standing
+  paragraph = paragraph_of(surveys.ids_in(source, target.names)[0])
+  layout(source, target).fit([Wording { paragraph, text }], target).standing
 }
 
 fn reviewed(source: Str, given: [Wording]) -> reviews.Review {

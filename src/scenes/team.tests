@@ -4,6 +4,7 @@ import json
 import time
 import server/scenarios { anonymous, as_user, day, Reply, TestClient, wait }
 import ../main { with_server }
+import ../surveys
 import ../reviews
 import ../samples { plain_names }
 import ./proposals { benefit, Proposal, proposal }
@@ -138,7 +139,7 @@ pub fn Team.mention_id(self, rename: Str, slug: Str, index: Int) -> Text {
 
 // The id of a mention in any text, even one that no route lists.
 pub fn id_in(text: Str, names: Proposal, index: Int = 0) -> Text {
-  reviews.ids_in(text, plain_names(names.old_name.full, names.new_name.full))[index]
+  surveys.ids_in(text, plain_names(names.old_name.full, names.new_name.full))[index]
 }
 
 pub fn Team.classes(self, rename: Str, slug: Str) -> List<Text> {
