@@ -3,16 +3,17 @@ import error
 import json { Json }
 import server/http { Request, Response }
 import server/verbs { Verbs }
+import ./choices { Choice, Choices, Listed }
 import ./classes { Class }
 import ./editions { Edition }
-import ./keeps { Keeps, Listed }
+import ./keeps { Keeps }
 import ./mentions { Target }
-import ./surveys
-import ./reviews { Choice, Choices, Finding }
+import ./reviews { Finding }
 import ./roles { Staff }
 import ./settling { every_mention }
 import ./site { Calendar }
 import ./state { database, State }
+import ./surveys
 
 pub fn add_routes(edit router: http.Router<Text>) {
   router.with(every_mention, group => group.write("POST /renames/:id/decisions", settle_class))

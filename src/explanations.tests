@@ -1,10 +1,11 @@
+import ./choices { Choice, Choices }
 import ./mentions { Target }
 import ./names { Name }
-import ./surveys
-import ./reviews { Choice }
+import ./reviews
 import ./samples {
   benefit_names, Format, formattings, marked_passages, plain_names, Stretch, text_of,
 }
+import ./surveys
 
 fn shown(page: Str, names: Names = benefit_names(), changed_page: Bool = true) -> Text {
   explained(page, [Transition { names, changed_page }])
@@ -157,7 +158,7 @@ test "however an author's explanation is marked, the service adds none" {
     "Previously Child *Benefit*|, it's now Early Years Support",
   )
 
-  unmarked = reviews.review(wording.replace("|", ""), Target(benefit_names()), reviews.Choices())
+  unmarked = reviews.review(wording.replace("|", ""), Target(benefit_names()), Choices())
   expect unmarked.findings.map(it => it.class) == [:explanation]
 
   mark = each("quote", "history")

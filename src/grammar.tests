@@ -1,6 +1,6 @@
 import ./names { Name }
-import ./samples { benefit_names, Format, formattings, plain_names }
 import ./readings { Readings }
+import ./samples { benefit_names, Format, formattings, plain_names }
 
 // Repairs the text's first mention. It adds " ?" if the repair isn't sure.
 fn repaired(text: Str, names: Names = benefit_names()) -> Text {

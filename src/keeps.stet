@@ -4,14 +4,57 @@
 // A decision belongs to a mention's id, which changes with its words and with the names. So a keep
 // has lapsed once a text lacks its id. Each change that can cause that is recorded here, apart from
 // the start of another rename, which saves nothing and is looked for when a row is read.
-import ./mention_ids { paragraph_of, paragraphs_of }
+import ./choices { Choices, Listed }
+import ./mention_ids { paragraphs_of, tally }
 import ./mentions { Target }
 import ./names { Names, ProtectedNames }
-import ./surveys
-import ./reviews { Choices, Kept }
 import ./site { Calendar, Scheduled }
 import ./state { State }
+import ./surveys
 import ./wordings { Layout, Wording }
+
+// The decisions that mustn't lapse unnoticed. `counts` says how many times a text had each kept id,
+// since identical paragraphs share theirs. A wording that lapses counts as a keep that has.
+pub data Kept {
+  counts: Map<Text, Int> = Map(),
+  has_lapsed: Bool = false,
+  wordings: List<Wording> = [],
+}
+
+pub fn Kept.new(ids: [Text], choices: Choices) -> Kept {
+  Kept { counts: tally(ids).filter((id, _) => choices.get(id) == :keep) }
+}
+
+// Whether a keep has lapsed, or does so in a text whose mentions have these ids.
+pub fn Kept.lapses_in(self, ids: [Text]) -> Bool {
+  claim result == (@has_lapsed or any id, count in @counts { ids.count(it => it == id) < count })
+
+  if @has_lapsed or @counts.is_empty() { return @has_lapsed }
+  present = tally(ids)
+  @counts.any((id, count) => (present.get(id) else 0) < count)
+}
+
+// Carries the wordings over to this text, and drops those that lapse in it.
+pub fn Kept.refit(edit self, text: Str, names: Names) {
+  if @wordings.is_empty() { return }
+  target = Target(names)
+  fit = wordings.layout(text, target).fit(@wordings, target)
+  @wordings = fit.standing
+  if fit.has_lapsed { @has_lapsed = true }
+}
+
+// The same for a public text, in which a keep that lapses does so for good.
+pub fn Kept.follow(edit self, text: Str, names: Names) {
+  @refit(text, names)
+  if @lapses_in(surveys.ids_in(text, names)) { @has_lapsed = true }
+}
+
+// Drops the wordings that have lapsed for another reason.
+pub fn Kept.lapse_wordings(edit self, lapses: fn(Wording) -> Bool) {
+  count = @wordings.size
+  @wordings.retain(wording => not lapses(wording))
+  if @wordings.size < count { @has_lapsed = true }
+}
 
 pub data Keeps {
   public: Kept = Kept {},
@@ -96,101 +139,12 @@ pub fn for_draft(state: State, earlier: [Scheduled], id: Str, slug: Str, names: 
   current(state, earlier, id, slug, names).of_both()
 }
 
-// The ids of the mentions in a document's public text and in its draft.
-pub data Listed { public: List<Text>, draft: List<Text> }
-
-pub fn Listed.new(public: Str?, draft: Str?, names: Names) -> Listed {
-  Listed {
-    public: surveys.ids_in(public else "", names),
-    draft: surveys.ids_in(draft else "", names),
-  }
-}
-
 // The keeps that these choices make, none of which has lapsed.
-fn Listed.keeps(self, choices: Choices) -> Keeps {
-  public = Kept(@public, choices)
-  extra = Kept(@draft, choices).counts.filter((id, count) => count > (public.counts.get(id) else 0))
+fn Keeps.new(listed: Listed, choices: Choices) -> Keeps {
+  public = Kept(listed.public, choices)
+  extra =
+    Kept(listed.draft, choices).counts.filter((id, count) => count > (public.counts.get(id) else 0))
   Keeps { public, draft: Kept { counts: extra } }
-}
-
-// An owner's choices once they've made these. Those about words that have since been edited are
-// dropped. So are approvals in a draft that would make one of the new keeps lapse.
-pub fn Listed.merged(self, take choices: Choices, new: Choices) -> Choices {
-  claim every id: Text {
-    if new.has(id) {
-      result.get(id) == new.get(id)
-    } else if (old choices).get(id) is some(choice)
-        and (@public.has(id)
-          or (@draft.has(id) and (choice is :keep or not @overrules_draft(new)))) {
-      result.get(id) == choice
-    } else {
-      not result.has(id)
-    }
-  }
-
-  (public, draft) = (Set.of(@public), Set.of(@draft))
-  overrules_draft = @overrules_draft(new)
-  choices.retain((id, choice) => {
-    public.has(id) or (draft.has(id) and (choice is :keep or not overrules_draft))
-  })
-
-  spec retained = choices
-  for id, choice in new {
-    invariant every other: Text {
-      choices.get(other)
-        == if new.has(other) and not _rest.has(other) {
-          new.get(other)
-        } else {
-          retained.get(other)
-        }
-    }
-
-    choices[id] = choice
-  }
-
-  choices
-}
-
-fn Listed.overrules_draft(self, new: Choices) -> Bool {
-  claim if result {
-    any id in @public { new.get(id) == :keep and @is_edited(id) }
-  }
-
-  Kept(@public, new).lapses_in(@draft)
-}
-
-// Whether the draft lacks this public mention, or one of its copies.
-spec fn Listed.is_edited(self, id: Text) -> Bool {
-  @draft.count(it => it == id) < @public.count(it => it == id)
-}
-
-// The public mentions that can't be kept without overruling an approval or a wording in the draft.
-// `reworded` are the paragraphs that have a wording.
-pub fn Listed.contested(self, choices: Choices, reworded: Set<Text>) -> Set<Text> {
-  claim if @has_draft_approval(choices) {
-    every id in @public { result.has(id) or not @is_edited(id) }
-  }
-
-  (public, draft) = (reviews.tally(@public), reviews.tally(@draft))
-  drafted = reworded.intersection(paragraphs_of(@draft))
-  has_own_answer = @has_draft_approval(choices) or not paragraphs_of(@public).has_all(drafted)
-  var found = Set<Text>()
-  for id in @public {
-    is_edited = (draft.get(id) else 0) < (public.get(id) else 0)
-    if (has_own_answer and is_edited) or drafted.has(paragraph_of(id)) { found.add(id) }
-  }
-
-  found
-}
-
-// Whether a mention that only the draft has was approved.
-fn Listed.has_draft_approval(self, choices: Choices) -> Bool {
-  claim every id, choice in choices {
-    if choice is not :keep and @draft.has(id) and not @public.has(id) { result }
-  }
-
-  (public, draft) = (Set.of(@public), Set.of(@draft))
-  choices.any((id, choice) => choice is not :keep and draft.has(id) and not public.has(id))
 }
 
 pub fn has_a_keep(choices: Choices) -> Bool { choices.any((_, choice) => choice is :keep) }
@@ -207,7 +161,7 @@ pub fn record_choices(
 ) {
   if not state.keeps.has((id, slug)) and not has_a_keep(choices) { return }
   before = current(state, calendar.started, id, slug, state.rename(id).names)
-  var after = Keeps { ..listed.keeps(choices), renames_seen: calendar.started.size }
+  var after = Keeps { ..Keeps(listed, choices), renames_seen: calendar.started.size }
   after.public.has_lapsed = before.public.lapses_in(listed.public)
   after.draft.has_lapsed = before.draft.lapses_in(listed.draft)
   after.public.wordings = before.public.wordings

@@ -57,6 +57,15 @@ pub fn moved_to(mention_id: Str, paragraph: Str) -> Text {
   "{paragraph}{mention_id[paragraph_of(mention_id).size..]}"
 }
 
+// How many times each id is listed, since identical paragraphs share theirs.
+pub fn tally(ids: [Text]) -> Map<Text, Int> {
+  claim every id: Text { (result.get(id) else 0) == ids.count(it => it == id) }
+
+  var counts = Map<Text, Int>()
+  for id in ids { counts.increment(id) }
+  counts
+}
+
 // `digest` is of its heading and all of the higher ones that it's under.
 data Section { level: Int, digest: Text }
 

@@ -7,7 +7,7 @@ import ./keeps
 import ./markup { Script, Token }
 import ./passages
 import ./reviews
-import ./site { Calendar, Scheduled }
+import ./site { Calendar }
 import ./splices { Splice }
 import ./state { State }
 

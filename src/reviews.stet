@@ -1,6 +1,8 @@
 // Decides what a rename does to each mention in one text, and rewrites the text to match.
+import ./choices { Choice, Choices }
 import ./classes { Class, Classifier, Handling, Verdict }
 import ./grammar { Edit, Repair }
+import ./keeps { Kept }
 import ./markup { gap_start, Script, Token }
 import ./mentions { Mention, Target }
 import ./names { Names }
@@ -8,65 +10,8 @@ import ./passages
 import ./phrases
 import ./readings { Readings }
 import ./splices { moved, Splice }
-import ./surveys { ids_in, Survey }
-import ./wordings { Fit, Layout, Rewording, Wording }
-
-// What a text's owner can decide about a mention.
-pub type Choice = replace | replace_name_only | keep
-
-// By the mentions' ids.
-pub type Choices = Map<Text, Choice>
-
-// The decisions that mustn't lapse unnoticed. `counts` says how many times a text had each kept id,
-// since identical paragraphs share theirs. A wording that lapses counts as a keep that has.
-pub data Kept {
-  counts: Map<Text, Int> = Map(),
-  has_lapsed: Bool = false,
-  wordings: List<Wording> = [],
-}
-
-pub fn Kept.new(ids: [Text], choices: Choices) -> Kept {
-  Kept { counts: tally(ids).filter((id, _) => choices.get(id) == :keep) }
-}
-
-// Whether a keep has lapsed, or does so in a text whose mentions have these ids.
-pub fn Kept.lapses_in(self, ids: [Text]) -> Bool {
-  claim result == (@has_lapsed or any id, count in @counts { ids.count(it => it == id) < count })
-
-  if @has_lapsed or @counts.is_empty() { return @has_lapsed }
-  present = tally(ids)
-  @counts.any((id, count) => (present.get(id) else 0) < count)
-}
-
-// Carries the wordings over to this text, and drops those that lapse in it.
-pub fn Kept.refit(edit self, text: Str, names: Names) {
-  if @wordings.is_empty() { return }
-  target = Target(names)
-  fit = wordings.layout(text, target).fit(@wordings, target)
-  @wordings = fit.standing
-  if fit.has_lapsed { @has_lapsed = true }
-}
-
-// The same for a public text, in which a keep that lapses does so for good.
-pub fn Kept.follow(edit self, text: Str, names: Names) {
-  @refit(text, names)
-  if @lapses_in(ids_in(text, names)) { @has_lapsed = true }
-}
-
-// Drops the wordings that have lapsed for another reason.
-pub fn Kept.lapse_wordings(edit self, lapses: fn(Wording) -> Bool) {
-  count = @wordings.size
-  @wordings.retain(wording => not lapses(wording))
-  if @wordings.size < count { @has_lapsed = true }
-}
-
-pub fn tally(ids: [Text]) -> Map<Text, Int> {
-  claim every id: Text { (result.get(id) else 0) == ids.count(it => it == id) }
-
-  var counts = Map<Text, Int>()
-  for id in ids { counts.increment(id) }
-  counts
-}
+import ./surveys { Survey }
+import ./wordings { Fit, Layout, Rewording }
 
 pub type Outcome = kept | replaced | name_replaced | reworded | unsettled
 

@@ -1,8 +1,12 @@
+import ./choices { Choice, Choices }
+import ./keeps { Kept }
+import ./mention_ids
 import ./names { Name, Names }
 import ./samples {
   benefit_names, Format, formattings, marked_passages, plain_names, Scrap, Stretch, text_of, Title,
 }
-import ./mention_ids
+import ./surveys
+import ./wordings { Wording }
 
 fn undecided(text: Str) -> Review { review(text, Target(benefit_names()), Choices()) }
 
@@ -321,7 +325,7 @@ fn outside_titles(text: Str, title: Str, names: Names) -> (List<Class>, Text) {
     }
   })
 
-  var choices = Map.of(ids_in(text, names), id => (id, Choice.keep))
+  var choices = Map.of(surveys.ids_in(text, names), id => (id, Choice.keep))
   for it in outside { choices[it.id] = :replace }
   (outside.map(it => it.class), review(text, Target(names), choices).rewritten())
 }

@@ -11,7 +11,7 @@ import ./names { Names }
 import ./renames
 import ./roles { Publisher }
 import ./settling { whole_site }
-import ./site { Obstacle }
+import ./site
 import ./stages { Rename }
 import ./state { database, State }
 

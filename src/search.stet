@@ -2,7 +2,7 @@
 // the old one finds the renamed pages, even after the transition.
 import json { Json }
 import unicode
-import ./editions { Abbreviation, Edition, WordSet, words_of, written_words }
+import ./editions { Abbreviation, Edition, words_of, WordSet, written_words }
 import ./mentions { forms_of }
 import ./names { Name, Names }
 import ./site { Scheduled }

@@ -6,6 +6,7 @@ import unicode
 import server/http { Request, Response }
 import server/saved_state { Tx }
 import server/verbs { Verbs }
+import ./choices { Choice, Choices, Listed }
 import ./classes { Class }
 import ./documents { owner_name }
 import ./drafts
@@ -16,11 +17,11 @@ import ./mention_ids
 import ./mentions { Target }
 import ./pages { Page }
 import ./paragraphs { Texts }
-import ./surveys
-import ./reviews { Choice, Choices, Finding, Outcome, Review }
+import ./reviews { Finding, Outcome, Review }
 import ./roles { Staff }
 import ./site { Calendar, Obstacle }
 import ./state { database, Document, State }
+import ./surveys
 import ./wordings { Wording }
 
 // For a route that reads every document.
@@ -181,7 +182,7 @@ fn decide(caller: Staff, request: Request, id: Str, slug: Str, decisions: Decisi
       )
     }
 
-    listed = keeps.Listed(public, document.draft, target.names)
+    listed = Listed(public, document.draft, target.names)
     choices = listed.merged(site.saved_choices(state, calendar, id, slug), decisions.choices)
     withdrawn = keeps.withdraw(edit state, calendar, id, slug, decisions.choices.keys())
     keeps.record_choices(edit state, calendar, id, slug, listed, choices, decisions.choices)

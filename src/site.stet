@@ -3,15 +3,16 @@
 // Scheduling a rename saves the renamed text of each document beside the published one. Which of
 // them is read depends only on the time, so every page switches at once, even after an outage.
 import error
+import ./choices { Choices }
 import ./editions { Edition }
-import ./keeps
+import ./keeps { Kept }
 import ./mention_ids
 import ./mentions { Target }
 import ./names { Name, Names }
-import ./surveys
 import ./reviews
 import ./stages { Rename }
 import ./state { max_text_bytes, State }
+import ./surveys
 
 pub data Scheduled { id: Text, rename: Rename }
 
@@ -184,7 +185,7 @@ fn new_names(entries: [Scheduled]) -> List<Name> { entries.map(it => it.rename.n
 
 // The choices that a document's owner has saved for a rename. Once that has started, no wording can
 // be withdrawn, so the choices that one had replaced are left out.
-pub fn saved_choices(state: State, calendar: Calendar, id: Str, slug: Str) -> reviews.Choices {
+pub fn saved_choices(state: State, calendar: Calendar, id: Str, slug: Str) -> Choices {
   claim every mention: Text {
     result.get(mention) is none or result.get(mention) == state.choices(id, slug).get(mention)
   }
@@ -197,13 +198,7 @@ pub fn saved_choices(state: State, calendar: Calendar, id: Str, slug: Str) -> re
 
 // What a document's owner has decided for a rename. Once that has started, any mention that's still
 // in the public text is one that they kept, and they aren't asked about those words again.
-pub fn choices(
-  state: State,
-  calendar: Calendar,
-  id: Str,
-  slug: Str,
-  sought: Target,
-) -> reviews.Choices {
+pub fn choices(state: State, calendar: Calendar, id: Str, slug: Str, sought: Target) -> Choices {
   claim every mention: Text {
     result.get(mention) == saved_choices(state, calendar, id, slug).get(mention)
       or (result.get(mention) == :keep
@@ -240,12 +235,7 @@ pub fn Obstacle.refusal(self) -> error.Error {
 }
 
 // Returns what a rename makes of this text, or none if it changes nothing.
-pub fn renamed_edition(
-  text: Str,
-  sought: Target,
-  decided: reviews.Choices,
-  kept: reviews.Kept,
-) -> Edition? {
+pub fn renamed_edition(text: Str, sought: Target, decided: Choices, kept: Kept) -> Edition? {
   claim if succeeds {
     every finding in reviews.review(text, sought, decided, kept).findings {
       finding.wording is not none

@@ -2,10 +2,10 @@
 import error
 import server/saved_state { Tx }
 import server/store
+import ./choices { Choices }
 import ./drafts
 import ./editions { Edition }
 import ./keeps { Keeps }
-import ./reviews { Choices }
 import ./roles
 import ./stages { Rename }
 import ./upgrades

@@ -3,13 +3,14 @@
 import codec
 import sha256
 import ./bulk
-import ./keeps
+import ./choices { Choice, Choices }
+import ./keeps { Kept }
 import ./mention_ids
 import ./mentions
-import ./surveys
-import ./reviews { Choice, Kept }
+import ./reviews
 import ./samples
 import ./site
+import ./surveys
 import ./wordings
 
 // Returns whether the rules let a member make this edit, starting from a State in which Olga owns
@@ -19,7 +20,7 @@ fn is_allowed(user_id: Str, role: roles.Role, make_edit: fn(edit State)) -> Bool
   add_page(edit before, "rates")
   add_rename(edit before, "started", starts: Moment.epoch() - 1h)
   add_rename(edit before, "lapsed")
-  before.keeps.put(("lapsed", "rates"), Keeps { public: reviews.Kept { has_lapsed: true } })
+  before.keeps.put(("lapsed", "rates"), Keeps { public: Kept { has_lapsed: true } })
   before.decisions.put(("former", "rates"), Map.of_pairs([("0a-1", :keep)]))
   before.decisions.put(("recent", "rates"), Map.of_pairs([("p0a-1", :keep)]))
   before.keeps.put(("former", "rates"), worded("0a", "Hi"))
@@ -101,7 +102,7 @@ test "only a document's owner settles its mentions" {
 }
 
 fn reword(edit state: State) {
-  kept = reviews.Kept { wordings: [wordings.Wording { paragraph: "p", text: "Hi" }] }
+  kept = Kept { wordings: [wordings.Wording { paragraph: "p", text: "Hi" }] }
   state.keeps.put(("r", "rates"), each(Keeps { public: kept }, Keeps { draft: kept }))
 }
 
@@ -111,7 +112,7 @@ test "only a document's owner gives a wording" {
 }
 
 fn worded(paragraph: Str, text: Str) -> Keeps {
-  Keeps { public: reviews.Kept { wordings: [wordings.Wording { paragraph, text }] } }
+  Keeps { public: Kept { wordings: [wordings.Wording { paragraph, text }] } }
 }
 
 test "only startup gives decisions new ids, and only those that an earlier release saved" {
@@ -184,7 +185,7 @@ test "a change of number that nobody approved is found, until its rename starts"
 }
 
 test "a waiting rename leaves a document alone until its last mention is settled" {
-  var state = scheduled_unasked(), decided = reviews.Choices()
+  var state = scheduled_unasked(), decided = Choices()
   waiting = site.calendar(state, credit_start - 1ms)
   ids = surveys.decidable_ids(doubtful, site.target(state, waiting, "r"))
 
@@ -207,8 +208,8 @@ test "a waiting rename keeps up with a class that's settled" {
   waiting = site.calendar(state, credit_start - 1ms)
   site.remake(edit state, waiting.now, "doubtful")
   (choice, expected) = each(
-    (reviews.Choice.replace, "Universal Credit are paid. Get Universal Credit."),
-    (reviews.Choice.keep, doubtful),
+    (Choice.replace, "Universal Credit are paid. Get Universal Credit."),
+    (Choice.keep, doubtful),
   )
 
   answer = bulk.Answer { class: :unclear_number, choice }

@@ -3,14 +3,14 @@
 // Its ids were made from just the names, a block and the nearest heading. So one of those may stand
 // for paragraphs that no longer share their decisions, and then its decision lapses.
 import server/rules
-import ./keeps { Keeps }
+import ./choices { Choices }
+import ./keeps { Keeps, Kept }
 import ./markup
 import ./mention_ids { digest, paragraph_of }
 import ./names { Names }
-import ./surveys
-import ./reviews { Choices, Kept }
 import ./site { Calendar }
 import ./state { database, State }
+import ./surveys
 import ./wordings { Wording }
 
 // Call this before anything is reviewed. If it's cut short, the next start does the rest.

@@ -1,3 +1,5 @@
+import ./choices { Choice }
+import ./keeps { Kept }
 import ./names { Names }
 import ./reviews
 import ./samples {
@@ -135,7 +137,7 @@ fn written(source: Str, text: Str) -> List<Wording> {
 fn reviewed(source: Str, given: [Wording]) -> reviews.Review {
   from source
 
-  reviews.review(source, credit_target(), Map(), reviews.Kept { wordings: given })
+  reviews.review(source, credit_target(), Map(), Kept { wordings: given })
 }
 
 test "a wording takes the place of each paragraph that shares it, with no repairs" {
@@ -189,8 +191,8 @@ test "no wording that stands loses a marked passage or a protected name" (
     Wording { paragraph: paragraph_of(finding.id), text, keeps_old_names: true }
   })
 
-  choices = Map.of(found.findings, it => (it.id, reviews.Choice.replace))
-  after = reviews.review(source, target, choices, reviews.Kept { wordings: given }).rewritten()
+  choices = Map.of(found.findings, it => (it.id, Choice.replace))
+  after = reviews.review(source, target, choices, Kept { wordings: given }).rewritten()
   _ = markup.parse(after)
   expect paragraphs.of(after).map(it => it.kind) == paragraphs.of(source).map(it => it.kind)
   for passage in marked_passages(source) {

@@ -2,10 +2,10 @@
 import tasks
 import server/scenarios { anonymous, kill, start }
 import ./proposals { plain_benefit }
-import ./texts { rose }
 import ./team {
-  give, refusal, wording_path, create, enter, public_text, publish, save_draft, with_team,
+  create, enter, give, public_text, publish, refusal, save_draft, with_team, wording_path,
 }
+import ./texts { rose }
 
 test "a document needs a free slug and an owner on the staff, and outlasts a crash" with scenarios {
   with_team(team => {

@@ -3,7 +3,7 @@ import json
 import server/scenarios { day, wait }
 import ./proposals { plain_benefit }
 import ./team {
-  refusal, create, decide, enter, public_text, publish, save_draft, schedule, with_team,
+  create, decide, enter, public_text, publish, refusal, save_draft, schedule, with_team,
 }
 
 test "a later draft can't bring the old name back, even one that was saved earlier" with scenarios {

@@ -3,10 +3,10 @@ import tasks
 import time
 import server/scenarios { anonymous, day, kill, start, wait }
 import ./proposals { benefit, plain_benefit }
-import ./texts { rose, support_explained }
 import ./team {
   call_off, in_two_days, public_text, publish, revise, save_draft, schedule, with_team,
 }
+import ./texts { rose, support_explained }
 
 test "a preview shows what the public will read at each stage" with scenarios {
   with_team(team => {

@@ -2,8 +2,8 @@
 import server/scenarios { anonymous, day, wait }
 import ./proposals { benefit, plain_benefit, proposal }
 import ./team {
-  create, found_slugs, slugs_in, has_notice, in_two_days, public_text, publish, save_draft,
-  schedule, with_team,
+  create, found_slugs, has_notice, in_two_days, public_text, publish, save_draft, schedule,
+  slugs_in, with_team,
 }
 
 test "the old name still finds the renamed pages, and the new one is secret until then"

@@ -4,9 +4,8 @@ import json
 import time
 import server/scenarios { anonymous, as_user, day, Reply, TestClient, wait }
 import ../main { with_server }
-import ../surveys
-import ../reviews
 import ../samples { plain_names }
+import ../surveys
 import ./proposals { benefit, Proposal, proposal }
 
 // Members
