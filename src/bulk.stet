@@ -6,7 +6,7 @@ import server/verbs { Verbs }
 import ./choices { Choice, Choices, Listed }
 import ./classes { Class }
 import ./editions { Edition }
-import ./keeps { Keeps }
+import ./ledgers { Ledger }
 import ./mentions { Target }
 import ./reviews { Finding }
 import ./roles { Staff }
@@ -24,7 +24,7 @@ data Summary is Json { settled: Int, documents: List<Text> }
 
 // How many of a document's mentions an answer settles, and the rows to save for that. `renamed` is
 // only for a rename that's waiting to start.
-pub data Settlement { count: Int, choices: Choices, keeps: Keeps?, renamed: Edition? }
+pub data Settlement { count: Int, choices: Choices, ledger: Ledger?, renamed: Edition? }
 
 // It has an entry for each of one owner's published documents, by slug.
 type Plan = Map<Text, Frozen<Settlement>?>
@@ -104,7 +104,7 @@ fn unchanged(
         or (site.edition(seen, calendar.started, slug)?.text
             == site.edition(state, calendar.started, slug)?.text
           and seen.decisions.get((id, slug)) == state.decisions.get((id, slug))
-          and seen.keeps.get((id, slug)) == state.keeps.get((id, slug))))
+          and seen.ledgers.get((id, slug)) == state.ledgers.get((id, slug))))
   })
 }
 
@@ -119,8 +119,8 @@ fn settlement(
 ) -> Frozen<Settlement>? {
   edition = site.edition(state, calendar.started, slug) else panic("it's published")
   earlier = state.choices(id, slug)
-  kept = keeps.for_public(state, calendar.started, id, slug, target.names)
-  findings = reviews.review(edition.text, target, earlier, kept).findings
+  tracked = ledgers.for_public(state, calendar.started, id, slug, target.names)
+  findings = reviews.review(edition.text, target, earlier, tracked).findings
   if not findings.any(it => is_open(it) and it.class == answer.class) { return none }
 
   listed = Listed {
@@ -128,14 +128,14 @@ fn settlement(
     draft: surveys.ids_in(state.document(slug).draft else "", target.names),
   }
 
-  wordings = keeps.for_draft(state, calendar.started, id, slug, target.names).wordings
+  wordings = ledgers.for_draft(state, calendar.started, id, slug, target.names).wordings
   new = new_choices(findings, listed, earlier, Set.of(wordings.map(it => it.paragraph)), answer)
   if new.is_empty() { return none }
   choices = listed.merged(earlier, new)
   var trial = copy state
 
   // allow(lost-edit): its rows are saved later, by the change
-  keeps.record_choices(edit trial, calendar, id, slug, listed, choices, new)
+  ledgers.record_choices(edit trial, calendar, id, slug, listed, choices, new)
   is_waiting = calendar.waiting?.id == id
   if is_waiting {
     trial.decisions.put((id, slug), choices)
@@ -146,7 +146,7 @@ fn settlement(
     // An identical paragraph shares the choice, even if its mention has another class.
     count: findings.count(it => is_open(it) and new.has(it.id)),
     choices,
-    keeps: trial.keeps.get((id, slug)),
+    ledger: trial.ledgers.get((id, slug)),
     renamed: if is_waiting { trial.renamed.get((id, slug)) } else { none },
   })
 }
@@ -240,7 +240,7 @@ pub fn save(edit state: State, calendar: Calendar, id: Str, plan: Plan) {
   for slug, entry in plan {
     settled = entry else continue
     state.decisions.put((id, slug), settled.choices)
-    if settled.keeps is some(row) { state.keeps.put((id, slug), row) }
+    if settled.ledger is some(row) { state.ledgers.put((id, slug), row) }
     if calendar.waiting?.id == id { site.save_renamed(edit state, id, slug, settled.renamed) }
   }
 }

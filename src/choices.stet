@@ -1,5 +1,5 @@
 // An owner's choices, and how new ones are added to those that they've already made.
-import ./keeps { Kept }
+import ./ledgers { Tracked }
 import ./mention_ids { paragraph_of, paragraphs_of, tally }
 import ./names { Names }
 import ./surveys
@@ -64,7 +64,7 @@ pub fn Listed.overrules_draft(self, new: Choices) -> Bool {
     any id in @public { new.get(id) == :keep and @is_edited(id) }
   }
 
-  Kept(@public, new).lapses_in(@draft)
+  Tracked(@public, new).lapses_in(@draft)
 }
 
 // Whether the draft lacks this public mention, or one of its copies.

@@ -164,7 +164,7 @@ fn delete(publisher: Publisher, request: Request, slug: Str) -> Response {
       }
 
       state.decisions.remove((id, slug))
-      state.keeps.remove((id, slug))
+      state.ledgers.remove((id, slug))
       state.renamed.remove((id, slug))
     }
 

@@ -2,7 +2,7 @@
 import error
 import server/store
 import ./editions { Edition }
-import ./keeps
+import ./ledgers
 import ./reviews { Finding, Outcome, Review }
 import ./site { Calendar, Scheduled }
 import ./state { EditionIndexes, max_text_bytes, State }
@@ -139,14 +139,14 @@ pub fn reviewed(state: State, calendar: Calendar, id: Str, slug: Str, draft: Str
         draft,
         sought,
         site.choices(state, calendar, id, slug, sought),
-        keeps.for_draft(state, calendar.started, id, slug, sought.names),
+        ledgers.for_draft(state, calendar.started, id, slug, sought.names),
       ),
     )
   }
 
   target = site.target(state, calendar, id)
-  kept = keeps.for_draft(state, calendar.started, id, slug, target.names)
-  reviews.review(draft, target, site.choices(state, calendar, id, slug, target), kept)
+  tracked = ledgers.for_draft(state, calendar.started, id, slug, target.names)
+  reviews.review(draft, target, site.choices(state, calendar, id, slug, target), tracked)
 }
 
 // The draft with its old wording replaced, or none if that changes nothing or is too long to save.

@@ -3,7 +3,7 @@ import error
 import json { Json }
 import ./editions { Edition }
 import ./explanations { Transition }
-import ./keeps
+import ./ledgers
 import ./markup { Script, Token }
 import ./passages
 import ./reviews
@@ -97,8 +97,8 @@ pub fn preview(state: State, id: Str, slug: Str, clock: Moment, is_complete: Boo
     target = site.target_after(earlier, rename.names)
     for part in error.found(site.edition(state, earlier, slug)).includes + [copy slug] {
       current = site.edition(state, earlier, part) else panic("included text is published")
-      kept = keeps.for_public(state, earlier, id, part, rename.names)
-      review = reviews.review(current.text, target, state.choices(id, part), kept)
+      tracked = ledgers.for_public(state, earlier, id, part, rename.names)
+      review = reviews.review(current.text, target, state.choices(id, part), tracked)
       if review.changes_text() { trial.renamed.put((id, part), Edition(review.rewritten())) }
     }
   }

@@ -4,7 +4,7 @@ import json { Json }
 import server/http { Created, Reply, Request, Response }
 import server/verbs { Verbs }
 import ./documents { check_revision }
-import ./keeps
+import ./ledgers
 import ./mention_ids
 import ./names { Name, Names, ProtectedNames }
 import ./roles { Editor, Staff }
@@ -92,7 +92,7 @@ fn revise(editor: Editor, request: Request, id: Str, proposal: Proposal) -> Resp
   // repeats that if the site has changed meanwhile.
   (protected_names, now) = (proposal.protected_names, Clock.now())
   (version, found) = database.read(request, state => {
-    (state.version, Frozen.of(keeps.lapsed_by_protecting(state, now, id, protected_names)))
+    (state.version, Frozen.of(ledgers.lapsed_by_protecting(state, now, id, protected_names)))
   })
 
   database.write(request, editor.caller, (state, tx) => {
@@ -101,15 +101,15 @@ fn revise(editor: Editor, request: Request, id: Str, proposal: Proposal) -> Resp
     check_revision(current.revision, seen)
     rename = proposal.rename(current.revision + 1)
     if mention_ids.digest_of(rename.names) != mention_ids.digest_of(current.names) {
-      keeps.record_new_ids(edit state, id)
+      ledgers.record_new_ids(edit state, id)
     } else {
       lapsed = if version == state.version {
         found.value
       } else {
-        keeps.lapsed_by_protecting(state, tx.now, id, protected_names)
+        ledgers.lapsed_by_protecting(state, tx.now, id, protected_names)
       }
 
-      for (slug, row) in lapsed { state.keeps.put((id, slug), row) }
+      for (slug, row) in lapsed { state.ledgers.put((id, slug), row) }
     }
 
     state.renames.put(id, rename)
@@ -122,7 +122,7 @@ fn delete(editor: Editor, request: Request, id: Str) -> Response {
     check_is_draft(state.rename(id))
     state.renames.remove(id)
     _ = state.decisions.remove_range(:under(id))
-    _ = state.keeps.remove_range(:under(id))
+    _ = state.ledgers.remove_range(:under(id))
     http.empty(204)
   })
 }

@@ -2,7 +2,7 @@
 import ./choices { Choice, Choices }
 import ./classes { Class, Classifier, Handling, Verdict }
 import ./grammar { Edit, Repair }
-import ./keeps { Kept }
+import ./ledgers { Tracked }
 import ./markup { gap_start, Script, Token }
 import ./mentions { Mention, Target }
 import ./names { Names }
@@ -144,9 +144,14 @@ pub type Review {
     }
   }
 
-// A rename that hasn't started needs `kept`, from src/keeps.stet, for its wordings and to notice a
+// A rename that hasn't started needs `tracked`, from its ledger, for its wordings and to notice a
 // keep that has lapsed.
-pub fn review(text: Str, target: Target, choices: Choices, kept: Kept = Kept {}) -> Review {
+pub fn review(
+  text: Str,
+  target: Target,
+  choices: Choices,
+  tracked: Tracked = Tracked {},
+) -> Review {
   from text
   claim result.script.source == text
   claim every finding in result.findings { finding.choice == choices.get(finding.id) }
@@ -157,11 +162,11 @@ pub fn review(text: Str, target: Target, choices: Choices, kept: Kept = Kept {})
   // A paragraph is only ever reworded with its owner's text, which has its protected names.
   claim every it in result.rewordings {
     wordings.carries_names(it, result.script, target.protected)
-      and any wording in kept.wordings { wording.text == it.text.value }
+      and any wording in tracked.wordings { wording.text == it.text.value }
   }
 
   // Once a keep has lapsed, or a kept mention is missing, nothing is replaced unasked.
-  claim if kept.lapses_in(result.findings.map(finding => finding.id)) {
+  claim if tracked.lapses_in(result.findings.map(finding => finding.id)) {
     every finding in result.findings {
       if is_approved(finding) { finding.choice is not none }
     }
@@ -191,15 +196,15 @@ pub fn review(text: Str, target: Target, choices: Choices, kept: Kept = Kept {})
   }
 
   survey = Survey(text, target)
-  fit = if kept.wordings.is_empty() {
+  fit = if tracked.wordings.is_empty() {
     Fit {}
   } else {
-    Layout(text, survey, target).fit(kept.wordings, target)
+    Layout(text, survey, target).fit(tracked.wordings, target)
   }
 
   Survey { script, locked, mentions: found, ids } = take survey
   tokens = script.tokens[..]
-  has_lapsed = kept.lapses_in(ids) or fit.has_lapsed
+  has_lapsed = tracked.lapses_in(ids) or fit.has_lapsed
   readings = Readings(tokens)
   closed = found.map(mention => classes.closed_class(readings, locked, mention))
   taken = taken_by(found, locked, tokens)
@@ -474,19 +479,20 @@ pub proof fn marked_passages_stay(
   text: Str,
   target: Target,
   choices: Choices,
-  kept: Kept,
+  tracked: Tracked,
   passage: Str,
   at: Size,
 ) {
   require passages.is_passage(passage), appears_at(text, passage, at)
-  claim if review(text, target, choices, kept) returns found and found.rewritten() returns after {
+  claim if review(text, target, choices, tracked) returns found
+      and found.rewritten() returns after {
     after.contains(passage)
       and if every it in found.rewordings { it.end <= at or at + passage.size <= it.start } {
         appears_at(after, passage, moved(found.splices(), at))
       }
   }
 
-  (found, end) = (review(text, target, choices, kept), at + passage.size)
+  (found, end) = (review(text, target, choices, tracked), at + passage.size)
   passages.passage_is_marked(text, passage, at)
   prove every change in found.replacements() { change.end <= at or end <= change.start } by {
     prove passages.depth(text, change.start) == 0 and passages.depth(text, at + 1) > 0
@@ -499,12 +505,13 @@ pub proof fn protected_names_stay(
   text: Str,
   target: Target,
   choices: Choices,
-  kept: Kept,
+  tracked: Tracked,
   name: phrases.Phrase,
   start: Size,
 ) {
   require target.protected.has(name), name.size > 0
-  claim if review(text, target, choices, kept) returns found and found.rewritten() returns after {
+  claim if review(text, target, choices, tracked) returns found
+      and found.rewritten() returns after {
     tokens = found.script.tokens
     if phrases.is_written_at(tokens, start, name) {
       after.contains(text.bytes[tokens[start].start..gap_start(tokens, start + name.size)])
@@ -514,7 +521,7 @@ pub proof fn protected_names_stay(
     }
   }
 
-  found = review(text, target, choices, kept)
+  found = review(text, target, choices, tracked)
   if phrases.is_written_at(found.script.tokens, start, name) {
     prove every finding in found.findings { avoids(finding, start, start + name.size) }
 
@@ -552,11 +559,11 @@ pub proof fn number_changes_only_safely_or_by_choice(
   text: Str,
   target: Target,
   choices: Choices,
-  kept: Kept,
+  tracked: Tracked,
   index: Size,
 ) {
   require target.names.old_name.is_plural() != target.names.new_name.is_plural()
-  claim if review(text, target, choices, kept) returns found {
+  claim if review(text, target, choices, tracked) returns found {
     if found.findings.get(index) is some(finding) {
       is_safe_or_chosen(finding, found.script.tokens)
         or not is_outside(
@@ -566,7 +573,7 @@ pub proof fn number_changes_only_safely_or_by_choice(
     }
   }
 
-  found = review(text, target, choices, kept)
+  found = review(text, target, choices, tracked)
   if found.findings.get(index) is some(finding)
       and not is_approved(finding)
       and is_outside(

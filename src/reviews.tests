@@ -1,5 +1,5 @@
 import ./choices { Choice, Choices }
-import ./keeps { Kept }
+import ./ledgers { Tracked }
 import ./mention_ids
 import ./names { Name, Names }
 import ./samples {
@@ -601,7 +601,7 @@ test "a choice or a wording reaches the place that it was given for, and no othe
     expect chosen.findings.map(it => it.choice is not none) == expected
 
     wording = Wording { paragraph: mention_ids.paragraph_of(finding.id), text: "Ask us" }
-    worded = review(page_of(lines), target, Choices(), Kept { wordings: [wording] })
+    worded = review(page_of(lines), target, Choices(), Tracked { wordings: [wording] })
     expect worded.findings.map(it => it.wording is not none) == expected
   }
 }

@@ -6,7 +6,7 @@ import server/rules
 import server/verbs { Verbs }
 import ./documents { check_revision }
 import ./editions { Edition }
-import ./keeps
+import ./ledgers
 import ./names { Names }
 import ./renames
 import ./roles { Publisher }
@@ -73,7 +73,7 @@ spec fn is_planned(state: State, id: Str, slug: Text, editions: [(Text, Edition)
       current.text,
       site.target_after(site.scheduled(state), rename.names),
       state.choices(id, slug),
-      keeps.for_public(state, site.scheduled(state), id, slug, rename.names),
+      ledgers.for_public(state, site.scheduled(state), id, slug, rename.names),
     ) returns made
     and (made is none or any planned in editions { planned.0 == slug })
 }
@@ -85,7 +85,7 @@ spec fn is_made_from(state: State, id: Str, slug: Text, edition: Edition) -> Boo
       current.text,
       site.target_after(site.scheduled(state), rename.names),
       state.choices(id, slug),
-      keeps.for_public(state, site.scheduled(state), id, slug, rename.names),
+      ledgers.for_public(state, site.scheduled(state), id, slug, rename.names),
     ) returns some(made)
     and made == edition
 }
@@ -114,8 +114,8 @@ fn plan_for(state: State, id: Str) -> Plan {
     invariant every done in 0..at { is_planned(state, id, slugs[done], plan.editions) }
 
     current = site.edition(state, earlier, slug) else panic("it's published")
-    kept = keeps.for_public(state, earlier, id, slug, target.names)
-    renamed = site.renamed_edition(current.text, target, state.choices(id, slug), kept) catch e {
+    tracked = ledgers.for_public(state, earlier, id, slug, target.names)
+    renamed = site.renamed_edition(current.text, target, state.choices(id, slug), tracked) catch e {
       return Plan { version: state.version, refusal: e.refusal() }
     }
 

@@ -11,7 +11,7 @@ import ./classes { Class }
 import ./documents { owner_name }
 import ./drafts
 import ./grammar { Edit }
-import ./keeps
+import ./ledgers
 import ./markup { Script }
 import ./mention_ids
 import ./mentions { Target }
@@ -83,8 +83,8 @@ fn public_review(
 ) -> Review {
   from text
 
-  kept = keeps.for_public(state, calendar.started, id, slug, target.names)
-  reviews.review(text, target, site.choices(state, calendar, id, slug, target), kept)
+  tracked = ledgers.for_public(state, calendar.started, id, slug, target.names)
+  reviews.review(text, target, site.choices(state, calendar, id, slug, target), tracked)
 }
 
 // `text` is what a replacement would take out, which may have an article or a possessive.
@@ -184,8 +184,8 @@ fn decide(caller: Staff, request: Request, id: Str, slug: Str, decisions: Decisi
 
     listed = Listed(public, document.draft, target.names)
     choices = listed.merged(site.saved_choices(state, calendar, id, slug), decisions.choices)
-    withdrawn = keeps.withdraw(edit state, calendar, id, slug, decisions.choices.keys())
-    keeps.record_choices(edit state, calendar, id, slug, listed, choices, decisions.choices)
+    withdrawn = ledgers.withdraw(edit state, calendar, id, slug, decisions.choices.keys())
+    ledgers.record_choices(edit state, calendar, id, slug, listed, choices, decisions.choices)
     state.decisions.put((id, slug), choices)
     if withdrawn is :from_public { check_still_settled(state, calendar, id, slug) }
     site.refresh(edit state, calendar, slug)
@@ -235,7 +235,7 @@ fn give_wording(
       fail refusal.error()
     }
 
-    keeps.record_wording(edit state, calendar, id, slug, wording, texts[0], texts[1], target)
+    ledgers.record_wording(edit state, calendar, id, slug, wording, texts[0], texts[1], target)
     site.refresh(edit state, calendar, slug)
     http.empty(204)
   })
@@ -247,7 +247,7 @@ fn withdraw_wording(caller: Staff, request: Request, id: Str, slug: Str, mention
     rename = state.rename(id)
     _ = own_document(state, tx, slug)
     site.check_not_started(rename, calendar.now)
-    match keeps.withdraw(edit state, calendar, id, slug, [copy mention]) {
+    match ledgers.withdraw(edit state, calendar, id, slug, [copy mention]) {
       :nothing => fail error.not_found()
       :from_draft => {}
       :from_public => check_still_settled(state, calendar, id, slug)

@@ -5,7 +5,7 @@
 import error
 import ./choices { Choices }
 import ./editions { Edition }
-import ./keeps { Kept }
+import ./ledgers { Tracked }
 import ./mention_ids
 import ./mentions { Target }
 import ./names { Name, Names }
@@ -192,7 +192,7 @@ pub fn saved_choices(state: State, calendar: Calendar, id: Str, slug: Str) -> Ch
 
   decided = state.choices(id, slug)
   if not calendar.started.any(entry => entry.id == id) { return decided }
-  reworded = state.keeps.read((id, slug), row => row.reworded()) else return decided
+  reworded = state.ledgers.read((id, slug), row => row.reworded()) else return decided
   decided.filter((mention_id, _) => not reworded.has(mention_ids.paragraph_of(mention_id)))
 }
 
@@ -235,9 +235,9 @@ pub fn Obstacle.refusal(self) -> error.Error {
 }
 
 // Returns what a rename makes of this text, or none if it changes nothing.
-pub fn renamed_edition(text: Str, sought: Target, decided: Choices, kept: Kept) -> Edition? {
+pub fn renamed_edition(text: Str, sought: Target, decided: Choices, tracked: Tracked) -> Edition? {
   claim if succeeds {
-    every finding in reviews.review(text, sought, decided, kept).findings {
+    every finding in reviews.review(text, sought, decided, tracked).findings {
       finding.wording is not none
         or (finding.class.handling is not :to_reword
           and (finding.class.handling is not :doubtful or finding.choice is not none))
@@ -245,17 +245,17 @@ pub fn renamed_edition(text: Str, sought: Target, decided: Choices, kept: Kept) 
   }
 
   claim if succeeds and result is none {
-    reviews.review(text, sought, decided, kept).replacements().is_empty()
-      and every it in reviews.review(text, sought, decided, kept).rewordings {
+    reviews.review(text, sought, decided, tracked).replacements().is_empty()
+      and every it in reviews.review(text, sought, decided, tracked).rewordings {
         it.text.value == text.bytes[it.start..it.end]
       }
   }
 
   claim if succeeds and result is some(made) {
-    made.text == reviews.review(text, sought, decided, kept).rewritten()
+    made.text == reviews.review(text, sought, decided, tracked).rewritten()
   }
 
-  review = reviews.review(text, sought, decided, kept)
+  review = reviews.review(text, sought, decided, tracked)
   if review.count(:unsettled) > 0 { fail Obstacle.unsettled }
   if not review.changes_text() { return none }
 
@@ -284,7 +284,7 @@ pub fn publish(edit state: State, clock: Moment, slug: Str, text: Edition) {
   }
 
   dates = calendar(state, clock)
-  keeps.record_publishing(edit state, dates, slug, text.text)
+  ledgers.record_publishing(edit state, dates, slug, text.text)
   state.published.put(slug, text)
   for id in state.renames.all().keys() { state.renamed.remove((id, slug)) }
   refresh(edit state, dates, slug)
@@ -301,7 +301,7 @@ pub fn refresh(edit state: State, calendar: Calendar, slug: Str) {
       found.text,
       target_after(calendar.started, next.rename.names),
       (old state).choices(next.id, slug),
-      keeps.for_public(old state, calendar.started, next.id, slug, next.rename.names),
+      ledgers.for_public(old state, calendar.started, next.id, slug, next.rename.names),
     ) returns made {
       identical(state.renamed.row((next.id, slug)), made)
     }
@@ -317,8 +317,8 @@ pub fn refresh(edit state: State, calendar: Calendar, slug: Str) {
   Scheduled { id, rename } = calendar.waiting else return
   current = edition(state, calendar.started, slug) else return
   sought = target_after(calendar.started, rename.names)
-  kept = keeps.for_public(state, calendar.started, id, slug, rename.names)
-  renamed = renamed_edition(current.text, sought, state.choices(id, slug), kept) catch e {
+  tracked = ledgers.for_public(state, calendar.started, id, slug, rename.names)
+  renamed = renamed_edition(current.text, sought, state.choices(id, slug), tracked) catch e {
     if e is not :unsettled { fail e.refusal() }
     none
   }
@@ -339,8 +339,8 @@ spec fn is_up_to_date(state: State, calendar: Calendar, next: Scheduled, slug: T
   saved = state.renamed.row((next.id, slug)) else return true
   current = latest(state, calendar.started, slug) else return false
   sought = target_after(calendar.started, next.rename.names)
-  kept = keeps.for_public(state, calendar.started, next.id, slug, next.rename.names)
-  found = reviews.review(current.text, sought, state.choices(next.id, slug), kept)
+  tracked = ledgers.for_public(state, calendar.started, next.id, slug, next.rename.names)
+  found = reviews.review(current.text, sought, state.choices(next.id, slug), tracked)
   saved.text == found.rewritten()
 }
 
@@ -366,8 +366,8 @@ pub fn unapproved(state: State, calendar: Calendar) -> List<(Text, Text)> {
 
     saved = state.renamed.get((next.id, slug)) else continue
     current = edition(state, calendar.started, slug) else panic("it's published")
-    kept = keeps.for_public(state, calendar.started, next.id, slug, next.rename.names)
-    review = reviews.review(current.text, sought, state.choices(next.id, slug), kept)
+    tracked = ledgers.for_public(state, calendar.started, next.id, slug, next.rename.names)
+    review = reviews.review(current.text, sought, state.choices(next.id, slug), tracked)
     if saved.text != review.rewritten() { keys.push((next.id, slug)) }
   }
 

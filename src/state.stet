@@ -5,7 +5,7 @@ import server/store
 import ./choices { Choices }
 import ./drafts
 import ./editions { Edition }
-import ./keeps { Keeps }
+import ./ledgers { Ledger }
 import ./roles
 import ./stages { Rename }
 import ./upgrades
@@ -48,9 +48,9 @@ pub type State {
   // What owners have decided, by the rename's id and the document's slug.
   pub decisions: store.Table<(Text, Text), Choices> = store.Table(),
 
-  // What has become of their keeps, and their wordings, by the same key. There's a row once they've
-  // kept a mention or given a wording.
-  pub keeps: store.Table<(Text, Text), Keeps> = store.Table(),
+  // Their keeps and wordings, and whether any has lapsed, by the same key. There's a row once
+  // they've kept a mention or given a wording.
+  pub ledgers: store.Table<(Text, Text), Ledger> = store.Table(),
 
   // What each scheduled rename makes of the documents that it changes, by the same key.
   pub renamed: store.Table<(Text, Text), Edition> = store.Table(),
@@ -63,7 +63,7 @@ pub type State {
   last_start: Moment = Moment.epoch(),
 }
 
-pub State is store.Tables
+pub State is store.Tables { ledgers as "keeps" }
 
 pub const database = saved_state.Database<State>.new()
 
@@ -78,7 +78,7 @@ pub fn State.rename(self, id: Str) -> Rename { error.found(@renames.get(id)) }
 
 pub fn State.choices(self, id: Str, slug: Str) -> Choices {
   choices = @decisions.get((id, slug)) else return Choices()
-  outdated = @keeps.read((id, slug), row => row.outdated) else return choices
+  outdated = @ledgers.read((id, slug), row => row.outdated) else return choices
   choices.filter((mention_id, _) => not outdated.has(mention_id))
 }
 
@@ -101,7 +101,7 @@ fn State.is_owner(self, tx: Tx, slug: Str) -> Bool {
 }
 
 // What an owner said in each wording. Anyone's change may move one from a draft to the public text.
-fn given_in(row: Keeps?) -> Set<(Text, Text, Bool)> {
+fn given_in(row: Ledger?) -> Set<(Text, Text, Bool)> {
   found = row else return Set()
   Set.of(
     (found.public.wordings + found.draft.wordings).map(
@@ -121,7 +121,7 @@ fn State.is_same_version(self, before: State) -> Bool {
     and @renamed.all_changes(before.renamed, (_, _, _) => false)
     and @renames.all_changes(before.renames, (_, _, _) => false)
     and @decisions.all_changes(before.decisions, (_, _, _) => false)
-    and @keeps.all_changes(before.keeps, (_, _, _) => false)
+    and @ledgers.all_changes(before.ledgers, (_, _, _) => false)
 }
 
 fn State.last_start_by(self, now: Moment) -> Moment {
@@ -145,8 +145,16 @@ pub State is saved_state.Stored {
 
   fn rules(before: State, after: State, edit tx: Tx) {
     // A new table won't compile until it's listed here.
-    State { documents, published, renames, decisions, keeps, renamed, version: _, last_start: _ } =
-      after
+    State {
+      documents,
+      published,
+      renames,
+      decisions,
+      ledgers,
+      renamed,
+      version: _,
+      last_start: _,
+    } = after
 
     time = before.time(tx.now)
     is_editor = roles.acts_as(tx, :editor)
@@ -231,7 +239,7 @@ pub State is saved_state.Stored {
 
     tx.guard_rule(
       "only a document's owner gives a wording",
-      keeps.all_changes(before.keeps, ((_, slug), was, now) => {
+      ledgers.all_changes(before.ledgers, ((_, slug), was, now) => {
         before.is_owner(tx, slug)
           or given_in(was).has_all(given_in(now))
           or (is_nobody and is_carried_over(given_in(was), given_in(now)))
@@ -240,7 +248,7 @@ pub State is saved_state.Stored {
 
     tx.guard_rule(
       "a keep that has lapsed is remembered until its rename starts",
-      keeps.all_changes(before.keeps, ((id, slug), was, now) => {
+      ledgers.all_changes(before.ledgers, ((id, slug), was, now) => {
         was?.public.has_lapsed != true
           or now?.public.has_lapsed == true
           or not (renames.get(id) is some(rename) and not rename.has_started(time))

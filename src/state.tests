@@ -4,7 +4,7 @@ import codec
 import sha256
 import ./bulk
 import ./choices { Choice, Choices }
-import ./keeps { Kept }
+import ./ledgers { Tracked }
 import ./mention_ids
 import ./mentions
 import ./reviews
@@ -20,11 +20,11 @@ fn is_allowed(user_id: Str, role: roles.Role, make_edit: fn(edit State)) -> Bool
   add_page(edit before, "rates")
   add_rename(edit before, "started", starts: Moment.epoch() - 1h)
   add_rename(edit before, "lapsed")
-  before.keeps.put(("lapsed", "rates"), Keeps { public: Kept { has_lapsed: true } })
+  before.ledgers.put(("lapsed", "rates"), Ledger { public: Tracked { has_lapsed: true } })
   before.decisions.put(("former", "rates"), Map.of_pairs([("0a-1", :keep)]))
   before.decisions.put(("recent", "rates"), Map.of_pairs([("p0a-1", :keep)]))
-  before.keeps.put(("former", "rates"), worded("0a", "Hi"))
-  before.keeps.put(("recent", "rates"), worded("p0a", "Hi"))
+  before.ledgers.put(("former", "rates"), worded("0a", "Hi"))
+  before.ledgers.put(("recent", "rates"), worded("p0a", "Hi"))
   var after = copy before, tx = saved_state.fake_tx(user_id, Moment.epoch(), role: role.rank)
   make_edit(edit after)
   saved_state.run_rules(before, after, edit tx)
@@ -102,8 +102,8 @@ test "only a document's owner settles its mentions" {
 }
 
 fn reword(edit state: State) {
-  kept = Kept { wordings: [wordings.Wording { paragraph: "p", text: "Hi" }] }
-  state.keeps.put(("r", "rates"), each(Keeps { public: kept }, Keeps { draft: kept }))
+  tracked = Tracked { wordings: [wordings.Wording { paragraph: "p", text: "Hi" }] }
+  state.ledgers.put(("r", "rates"), each(Ledger { public: tracked }, Ledger { draft: tracked }))
 }
 
 test "only a document's owner gives a wording" {
@@ -111,8 +111,8 @@ test "only a document's owner gives a wording" {
   expect not is_allowed("ada", :admin, reword)
 }
 
-fn worded(paragraph: Str, text: Str) -> Keeps {
-  Keeps { public: Kept { wordings: [wordings.Wording { paragraph, text }] } }
+fn worded(paragraph: Str, text: Str) -> Ledger {
+  Ledger { public: Tracked { wordings: [wordings.Wording { paragraph, text }] } }
 }
 
 test "only startup gives decisions new ids, and only those that an earlier release saved" {
@@ -121,18 +121,18 @@ test "only startup gives decisions new ids, and only those that an earlier relea
   key = (id, "rates")
   choices: Choices = Map.of_pairs([("p0b-1", :keep)])
   expect is_allowed(user_id, :admin, state => state.decisions.put(key, choices)) == is_upgrade
-  expect is_allowed(user_id, :admin, state => state.keeps.put(key, worded("p0b", "Hi")))
+  expect is_allowed(user_id, :admin, state => state.ledgers.put(key, worded("p0b", "Hi")))
     == is_upgrade
-  expect not is_allowed(user_id, :admin, state => state.keeps.put(key, worded("p0b", "Bye")))
+  expect not is_allowed(user_id, :admin, state => state.ledgers.put(key, worded("p0b", "Bye")))
 }
 
 test "a keep that has lapsed is remembered until its rename starts" {
   key = ("lapsed", "rates")
-  expect not is_allowed("olga", :owner, state => state.keeps.put(key, Keeps {}))
-  expect not is_allowed("ada", :admin, state => state.keeps.remove(key))
+  expect not is_allowed("olga", :owner, state => state.ledgers.put(key, Ledger {}))
+  expect not is_allowed("ada", :admin, state => state.ledgers.remove(key))
   expect is_allowed("ed", :editor, state => {
     state.renames.remove("lapsed")
-    state.keeps.remove(key)
+    state.ledgers.remove(key)
   })
 }
 
@@ -300,9 +300,9 @@ fn upgraded(before: State, later_texts: [Str] = [], now: Moment = credit_start -
   state
 }
 
-fn public_keeps(state: State) -> Kept {
+fn tracked_in_public(state: State) -> Tracked {
   started = site.calendar(state, credit_start - 1ms).started
-  keeps.for_public(state, started, "r", "rates", samples.benefit_names())
+  ledgers.for_public(state, started, "r", "rates", samples.benefit_names())
 }
 
 // What the rename does to each mention in the public text.
@@ -313,7 +313,7 @@ fn outcomes(state: State) -> Text {
     text,
     mentions.Target(samples.benefit_names()),
     state.choices("r", "rates"),
-    public_keeps(state),
+    tracked_in_public(state),
   )
   found.findings.map(it => "{it.outcome()}").join(" ")
 }
@@ -332,21 +332,24 @@ table Decision | outcome: Str    | is_guarded: Bool {
 // Saves a decision about `claiming`, which so many paragraphs shared.
 fn decide(edit state: State, decision: Decision, copies: Int, in_draft: Bool = false) {
   id = former_id(claiming, 2, "How to claim")
-  var kept = Kept {}
+  var tracked = Tracked {}
   match decision {
     :name_only => return state.decisions.put(rates, Map.of_pairs([(id, Choice.replace_name_only)]))
     :keep => {
       state.decisions.put(rates, Map.of_pairs([(copy id, Choice.keep)]))
-      kept.counts[id] = copies
+      tracked.keeps[id] = copies
     }
-    :wording => kept.wordings.push(wordings.Wording {
+    :wording => tracked.wordings.push(wordings.Wording {
       paragraph: mention_ids.paragraph_of(id),
       text: "Ask your council.",
       written_for: wordings.Basis { copies },
     })
   }
 
-  state.keeps.put(rates, if in_draft { Keeps { draft: kept } } else { Keeps { public: kept } })
+  state.ledgers.put(
+    rates,
+    if in_draft { Ledger { draft: tracked } } else { Ledger { public: tracked } },
+  )
 }
 
 test "a saved decision holds, and from then on reaches just its own section" {
@@ -434,7 +437,7 @@ fn kept_unrecorded(mention_id: Str, draft: Body? = none) -> State {
 }
 
 fn has_lapsed(state: State, later_texts: [Str] = []) -> Bool {
-  public_keeps(upgraded(state, later_texts)).has_lapsed
+  tracked_in_public(upgraded(state, later_texts)).has_lapsed
 }
 
 test "a saved keep lapses like any other, and may have already" {
@@ -471,7 +474,7 @@ test "a saved keep on an address never lapses, and a waiting text that changed o
   var state = saved(text)
   (kept, approved) = (former_id(text, 8), former_id(text, 12))
   state.decisions.put(rates, Map.of_pairs([(copy kept, :keep), (approved, :replace)]))
-  state.keeps.put(rates, Keeps { public: Kept { counts: Map.of_pairs([(kept, 1)]) } })
+  state.ledgers.put(rates, Ledger { public: Tracked { keeps: Map.of_pairs([(kept, 1)]) } })
   renamed = text.replace("Child Benefit", "Early Years Support")
   state.renamed.put(rates, Edition(renamed.replace("CB", "EYS")))
   after = upgraded(state)

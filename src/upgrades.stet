@@ -4,7 +4,7 @@
 // for paragraphs that no longer share their decisions, and then its decision lapses.
 import server/rules
 import ./choices { Choices }
-import ./keeps { Keeps, Kept }
+import ./ledgers { Ledger, Tracked }
 import ./markup
 import ./mention_ids { digest, paragraph_of }
 import ./names { Names }
@@ -32,8 +32,8 @@ pub fn has_former_ids(choices: Choices?) -> Bool {
 // The rename and the document of each row that has to be carried over.
 pub fn pending(state: State) -> List<(Text, Text)> {
   chosen = state.decisions.all().keys().filter(key => has_former_ids(state.decisions.get(key)))
-  reworded = state.keeps.all().keys().filter(key => {
-    state.keeps.read(key, row => row.reworded().any(is_former)) == true
+  reworded = state.ledgers.all().keys().filter(key => {
+    state.ledgers.read(key, row => row.reworded().any(is_former)) == true
   })
 
   Set.of(chosen + reworded).keys()
@@ -54,25 +54,25 @@ pub fn carry_over(edit state: State, calendar: Calendar, id: Str, slug: Str) {
   }
 
   // After the start, the row only said which choices to leave out, and those are now gone.
-  if rename.has_started(calendar.now) { return state.keeps.remove((id, slug)) }
-  former = if state.keeps.has((id, slug)) {
-    keeps.caught_up(state, calendar.started, id, slug, names, (kept, text) => {
-      Index(text, names).note_lapses(edit kept)
+  if rename.has_started(calendar.now) { return state.ledgers.remove((id, slug)) }
+  former = if state.ledgers.has((id, slug)) {
+    ledgers.caught_up(state, calendar.started, id, slug, names, (tracked, text) => {
+      Index(text, names).note_lapses(edit tracked)
     })
-  } else if keeps.has_a_keep(choices) {
-    texts.unrecorded_keeps(choices)
+  } else if ledgers.has_a_keep(choices) {
+    texts.first_ledger(choices)
   } else {
     return
   }
 
-  var row = Keeps {
+  var row = Ledger {
     public: texts.moved(former.public),
     draft: texts.moved(former.draft),
     renames_seen: calendar.started.size,
   }
 
   row.public.follow(public, names)
-  state.keeps.put((id, slug), row)
+  state.ledgers.put((id, slug), row)
 }
 
 // Today's ids of one text's paragraphs, by their former ones, and the ids of its mentions.
@@ -99,9 +99,9 @@ fn Index.new(text: Str, names: Names) -> Index {
 fn Index.copies(self, id: Str) -> Int { @paragraphs.get(paragraph_of(id))?.size else 0 }
 
 // What the earlier release made of a rename that gave a document this text.
-fn Index.note_lapses(self, edit kept: Kept) {
-  kept.lapse_wordings(it => @copies(it.paragraph) < it.written_for.copies)
-  if kept.counts.any((id, count) => @copies(id) < count) { kept.has_lapsed = true }
+fn Index.note_lapses(self, edit tracked: Tracked) {
+  tracked.lapse_wordings(it => @copies(it.paragraph) < it.written_for.copies)
+  if tracked.keeps.any((id, count) => @copies(id) < count) { tracked.has_lapsed = true }
 }
 
 // `unrenamed` is the text as it was published, before the renames that have started.
@@ -137,36 +137,36 @@ fn Texts.moved_choices(self, former: Choices) -> Choices {
   choices
 }
 
-fn Texts.moved(self, former: Kept) -> Kept {
-  var kept = Kept { has_lapsed: former.has_lapsed }
-  for id, count in former.counts {
+fn Texts.moved(self, former: Tracked) -> Tracked {
+  var tracked = Tracked { has_lapsed: former.has_lapsed }
+  for id, count in former.keeps {
     match @fate(id) {
-      :moved(new_id) => kept.counts[new_id] = count
-      :lapsed => kept.has_lapsed = true
+      :moved(new_id) => tracked.keeps[new_id] = count
+      :lapsed => tracked.has_lapsed = true
       :no_longer_a_mention => {}
     }
   }
 
   for wording in former.wordings {
     match @heirs(wording.paragraph) {
-      [paragraph] => kept.wordings.push(Wording { ..wording, paragraph })
-      else => kept.has_lapsed = true
+      [paragraph] => tracked.wordings.push(Wording { ..wording, paragraph })
+      else => tracked.has_lapsed = true
     }
   }
 
-  kept
+  tracked
 }
 
 // The first releases had no record of keeps. One that the public text lacks has lapsed, unless it
 // was made on the draft.
-fn Texts.unrecorded_keeps(self, choices: Choices) -> Keeps {
-  var row = Keeps {}
+fn Texts.first_ledger(self, choices: Choices) -> Ledger {
+  var row = Ledger {}
   for id, choice in choices {
     if choice is not :keep { continue }
     (in_public, in_draft) = (@public.copies(id), @draft.copies(id))
-    if in_draft > in_public { row.draft.counts[id] = in_draft }
+    if in_draft > in_public { row.draft.keeps[id] = in_draft }
     if in_public > 0 or in_draft == 0 or @unrenamed.copies(id) > 0 {
-      row.public.counts[id] = max(in_public, 1)
+      row.public.keeps[id] = max(in_public, 1)
     }
   }
 

@@ -1,5 +1,5 @@
 import ./choices { Choice }
-import ./keeps { Kept }
+import ./ledgers { Tracked }
 import ./names { Names }
 import ./reviews
 import ./samples {
@@ -137,7 +137,7 @@ fn written(source: Str, text: Str) -> List<Wording> {
 fn reviewed(source: Str, given: [Wording]) -> reviews.Review {
   from source
 
-  reviews.review(source, credit_target(), Map(), Kept { wordings: given })
+  reviews.review(source, credit_target(), Map(), Tracked { wordings: given })
 }
 
 test "a wording takes the place of each paragraph that shares it, with no repairs" {
@@ -192,7 +192,7 @@ test "no wording that stands loses a marked passage or a protected name" (
   })
 
   choices = Map.of(found.findings, it => (it.id, Choice.replace))
-  after = reviews.review(source, target, choices, Kept { wordings: given }).rewritten()
+  after = reviews.review(source, target, choices, Tracked { wordings: given }).rewritten()
   _ = markup.parse(after)
   expect paragraphs.of(after).map(it => it.kind) == paragraphs.of(source).map(it => it.kind)
   for passage in marked_passages(source) {
