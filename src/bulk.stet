@@ -5,6 +5,7 @@ import server/http { Request, Response }
 import server/verbs { Verbs }
 import ./choices { Choice, Choices, Listed }
 import ./classes { Class }
+import ./dossiers
 import ./editions { Edition }
 import ./ledgers { Ledger }
 import ./mentions { Target }
@@ -117,10 +118,9 @@ fn settlement(
   target: Target,
   answer: Answer,
 ) -> Frozen<Settlement>? {
-  edition = site.edition(state, calendar.started, slug) else panic("it's published")
-  earlier = state.choices(id, slug)
-  tracked = ledgers.for_public(state, calendar.started, id, slug, target.names)
-  findings = reviews.review(edition.text, target, earlier, tracked).findings
+  dossier =
+    dossiers.of_public(state, calendar.started, id, slug, target) else panic("it's published")
+  findings = dossier.review(target).findings
   if not findings.any(it => is_open(it) and it.class == answer.class) { return none }
 
   listed = Listed {
@@ -128,6 +128,8 @@ fn settlement(
     draft: surveys.ids_in(state.document(slug).draft else "", target.names),
   }
 
+  // The rename hasn't started, so these are just the owner's standing choices.
+  earlier = dossier.choices
   wordings = ledgers.for_draft(state, calendar.started, id, slug, target.names).wordings
   new = new_choices(findings, listed, earlier, Set.of(wordings.map(it => it.paragraph)), answer)
   if new.is_empty() { return none }

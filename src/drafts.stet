@@ -1,8 +1,8 @@
 // Checks a draft against the renames that have started, and the one that's waiting to.
 import error
 import server/store
+import ./dossiers { review_draft }
 import ./editions { Edition }
-import ./ledgers
 import ./reviews { Finding, Outcome, Review }
 import ./site { Calendar, Scheduled }
 import ./state { EditionIndexes, max_text_bytes, State }
@@ -25,7 +25,7 @@ pub fn each_problem(
   report: fn(Str, Review, Finding),
 ) {
   for entry in renames_to_check(calendar) {
-    review = reviewed(state, calendar, entry.id, slug, draft)
+    review = review_draft(state, calendar, entry.id, slug, draft)
     for finding in review.findings {
       if holds_up(finding.outcome(), entry.rename.has_started(calendar.now)) {
         report(entry.id, review, finding)
@@ -48,7 +48,7 @@ pub fn count_problems(state: State, calendar: Calendar, slug: Str, draft: Str) -
   claim if succeeds and result == 0 {
     every entry in calendar.started {
       if entry.rename.has_started(calendar.now)
-          and reviewed(state, calendar, entry.id, slug, draft) returns review {
+          and review_draft(state, calendar, entry.id, slug, draft) returns review {
         has_no_old_wording(review)
       }
     }
@@ -60,13 +60,13 @@ pub fn count_problems(state: State, calendar: Calendar, slug: Str, draft: Str) -
     invariant count >= 0
     invariant count > 0 or every done in 0..at {
       if entries[done].rename.has_started(calendar.now)
-          and reviewed(state, calendar, entries[done].id, slug, draft) returns review {
+          and review_draft(state, calendar, entries[done].id, slug, draft) returns review {
         has_no_old_wording(review)
       }
     }
 
     count += count_holding_up(
-      reviewed(state, calendar, entry.id, slug, draft),
+      review_draft(state, calendar, entry.id, slug, draft),
       entry.rename.has_started(calendar.now),
     )
   }
@@ -129,31 +129,11 @@ fn renames_to_check(calendar: Calendar) -> List<Scheduled> {
   entries
 }
 
-pub fn reviewed(state: State, calendar: Calendar, id: Str, slug: Str, draft: Str) -> Review {
-  from draft
-  claim if succeeds {
-    sought = site.target(state, calendar, id)
-    identical(
-      result,
-      reviews.review(
-        draft,
-        sought,
-        site.choices(state, calendar, id, slug, sought),
-        ledgers.for_draft(state, calendar.started, id, slug, sought.names),
-      ),
-    )
-  }
-
-  target = site.target(state, calendar, id)
-  tracked = ledgers.for_draft(state, calendar.started, id, slug, target.names)
-  reviews.review(draft, target, site.choices(state, calendar, id, slug, target), tracked)
-}
-
 // The draft with its old wording replaced, or none if that changes nothing or is too long to save.
 pub fn suggestion(state: State, calendar: Calendar, slug: Str, draft: Str) -> Text? {
   var text: Text = draft
   for entry in calendar.started {
-    text = reviewed(state, calendar, entry.id, slug, text).rewritten()
+    text = review_draft(state, calendar, entry.id, slug, text).rewritten()
     if text.size > max_text_bytes { return none }
   }
 

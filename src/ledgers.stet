@@ -6,7 +6,7 @@
 // start of another rename, which saves nothing and is looked for when a ledger is read.
 import server/store
 import ./choices { Choices, Listed }
-import ./mention_ids { paragraphs_of, tally }
+import ./mention_ids { paragraph_of, paragraphs_of, tally }
 import ./mentions { Target }
 import ./names { Names, ProtectedNames }
 import ./site { Calendar, Scheduled }
@@ -102,44 +102,62 @@ fn Ledger.remove_wordings(edit self, paragraphs: Set<Text>) -> Withdrawn {
   if @draft.wordings.size < draft { :from_draft } else { :nothing }
 }
 
-// A document's ledger once the `earlier` renames have been made. Nothing is tracked after its own.
-fn current(state: State, earlier: [Scheduled], id: Str, slug: Str, names: Names) -> Ledger {
-  caught_up(state, earlier, id, slug, names, (tracked, text) => tracked.follow(text, names))
+// A document's ledger after the `made` renames. Nothing is tracked after its own.
+fn current(state: State, made: [Scheduled], id: Str, slug: Str, names: Names) -> Ledger {
+  caught_up(state, made, id, slug, names, (tracked, text) => tracked.follow(text, names))
 }
 
 // The same, where `follow` is given each text that those have made since the ledger was saved.
 pub fn caught_up(
   state: State,
-  earlier: [Scheduled],
+  made: [Scheduled],
   id: Str,
   slug: Str,
   names: Names,
   follow: fn(edit Tracked, Str),
 ) -> Ledger {
-  var ledger = state.ledgers.get((id, slug)) else return Ledger { renames_seen: earlier.size }
-  if earlier.any(entry => entry.id == id) { return Ledger {} }
-  for at in ledger.renames_seen..earlier.size {
+  var ledger = state.ledgers.get((id, slug)) else return Ledger { renames_seen: made.size }
+  if site.is_among(made, id) { return Ledger {} }
+  for at in ledger.renames_seen..made.size {
     if ledger.count_wordings() > 0 {
-      retired = site.retired(earlier[..at + 1], at, names)
+      retired = site.retired(made[..at + 1], at, names)
       ledger.public.lapse_wordings(it => it.has_old_wording(retired))
       ledger.draft.lapse_wordings(it => it.has_old_wording(retired))
     }
 
-    renamed = state.renamed.get((earlier[at].id, slug)) else continue
+    renamed = state.renamed.get((made[at].id, slug)) else continue
     follow(edit ledger.public, renamed.text)
   }
 
-  ledger.renames_seen = earlier.size
+  ledger.renames_seen = made.size
   ledger
 }
 
 // What to review a document's public text with, and what to review a draft of it with.
-pub fn for_public(state: State, earlier: [Scheduled], id: Str, slug: Str, names: Names) -> Tracked {
-  current(state, earlier, id, slug, names).public
+pub fn for_public(state: State, made: [Scheduled], id: Str, slug: Str, names: Names) -> Tracked {
+  current(state, made, id, slug, names).public
 }
 
-pub fn for_draft(state: State, earlier: [Scheduled], id: Str, slug: Str, names: Names) -> Tracked {
-  current(state, earlier, id, slug, names).of_both()
+pub fn for_draft(state: State, made: [Scheduled], id: Str, slug: Str, names: Names) -> Tracked {
+  current(state, made, id, slug, names).of_both()
+}
+
+// The choices that an owner has saved and that still stand, which are what new ones are added to.
+// To review a text, use src/dossiers.stet. Once the rename has been made no wording can be
+// withdrawn, so the choices that one had replaced are left out.
+pub fn standing_choices(state: State, made: [Scheduled], id: Str, slug: Str) -> Choices {
+  claim every mention: Text {
+    is_outdated = state.ledgers.row((id, slug)) is some(ledger) and ledger.outdated.has(mention)
+    given = if is_outdated { none } else { state.decisions.row((id, slug))?.get(mention) }
+    result.get(mention) == given or (result.get(mention) is none and site.is_among(made, id))
+  }
+
+  saved = state.decisions.get((id, slug)) else return Choices()
+  outdated = state.ledgers.read((id, slug), ledger => ledger.outdated) else return saved
+  standing = saved.filter((mention_id, _) => not outdated.has(mention_id))
+  if not site.is_among(made, id) { return standing }
+  reworded = state.ledgers.read((id, slug), ledger => ledger.reworded()) else return standing
+  standing.filter((mention_id, _) => not reworded.has(paragraph_of(mention_id)))
 }
 
 // It has just the keeps among these choices, none of which has lapsed.
@@ -216,7 +234,8 @@ pub fn record_publishing(edit state: State, calendar: Calendar, slug: Str, text:
   for (id, rename) in state.renames.all().to_list() {
     if rename.has_started(calendar.now) or not state.ledgers.has((id, slug)) { continue }
     before = current(state, calendar.started, id, slug, rename.names)
-    (ids, choices) = (surveys.ids_in(text, rename.names), state.choices(id, slug))
+    (ids, choices) =
+      (surveys.ids_in(text, rename.names), standing_choices(state, calendar.started, id, slug))
     approved = Set.of(choices.filter((_, choice) => choice is not :keep).keys())
     var both = before.of_both()
     both.refit(text, rename.names)

@@ -1,12 +1,11 @@
 // Puts a page together for its readers.
 import error
 import json { Json }
+import ./dossiers
 import ./editions { Edition }
 import ./explanations { Transition }
-import ./ledgers
 import ./markup { Script, Token }
 import ./passages
-import ./reviews
 import ./site { Calendar }
 import ./splices { Splice }
 import ./state { State }
@@ -96,9 +95,9 @@ pub fn preview(state: State, id: Str, slug: Str, clock: Moment, is_complete: Boo
     trial.renames.put(id, rename)
     target = site.target_after(earlier, rename.names)
     for part in error.found(site.edition(state, earlier, slug)).includes + [copy slug] {
-      current = site.edition(state, earlier, part) else panic("included text is published")
-      tracked = ledgers.for_public(state, earlier, id, part, rename.names)
-      review = reviews.review(current.text, target, state.choices(id, part), tracked)
+      dossier = dossiers.of_public(state, earlier, id, part, target)
+        else panic("included text is published")
+      review = dossier.review(target)
       if review.changes_text() { trial.renamed.put((id, part), Edition(review.rewritten())) }
     }
   }

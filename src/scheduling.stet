@@ -5,10 +5,12 @@ import server/http { Request, Response }
 import server/rules
 import server/verbs { Verbs }
 import ./documents { check_revision }
+import ./dossiers
 import ./editions { Edition }
 import ./ledgers
 import ./names { Names }
 import ./renames
+import ./reviews
 import ./roles { Publisher }
 import ./settling { whole_site }
 import ./site
@@ -70,10 +72,12 @@ spec fn is_planned(state: State, id: Str, slug: Text, editions: [(Text, Edition)
   state.renames.row(id) is some(rename)
     and site.latest(state, site.scheduled(state), slug) is some(current)
     and site.renamed_edition(
-      current.text,
-      site.target_after(site.scheduled(state), rename.names),
-      state.choices(id, slug),
-      ledgers.for_public(state, site.scheduled(state), id, slug, rename.names),
+      reviews.review(
+        current.text,
+        site.target_after(site.scheduled(state), rename.names),
+        ledgers.standing_choices(state, site.scheduled(state), id, slug),
+        ledgers.for_public(state, site.scheduled(state), id, slug, rename.names),
+      )
     ) returns made
     and (made is none or any planned in editions { planned.0 == slug })
 }
@@ -82,10 +86,12 @@ spec fn is_made_from(state: State, id: Str, slug: Text, edition: Edition) -> Boo
   state.renames.row(id) is some(rename)
     and site.latest(state, site.scheduled(state), slug) is some(current)
     and site.renamed_edition(
-      current.text,
-      site.target_after(site.scheduled(state), rename.names),
-      state.choices(id, slug),
-      ledgers.for_public(state, site.scheduled(state), id, slug, rename.names),
+      reviews.review(
+        current.text,
+        site.target_after(site.scheduled(state), rename.names),
+        ledgers.standing_choices(state, site.scheduled(state), id, slug),
+        ledgers.for_public(state, site.scheduled(state), id, slug, rename.names),
+      )
     ) returns some(made)
     and made == edition
 }
@@ -106,16 +112,17 @@ fn plan_for(state: State, id: Str) -> Plan {
     every (slug, edition) in result.editions { is_made_from(state, id, slug, edition) }
   }
 
+  rename = state.rename(id)
+  renames.check_is_draft(rename) catch e { return Plan { version: state.version, refusal: e } }
   earlier = site.scheduled(state)
-  target = site.target_after(earlier, state.rename(id).names)
+  target = site.target_after(earlier, rename.names)
   var plan = Plan { version: state.version }, bytes = 0
   slugs = state.published.all().keys()
   for at, slug in slugs {
     invariant every done in 0..at { is_planned(state, id, slugs[done], plan.editions) }
 
-    current = site.edition(state, earlier, slug) else panic("it's published")
-    tracked = ledgers.for_public(state, earlier, id, slug, target.names)
-    renamed = site.renamed_edition(current.text, target, state.choices(id, slug), tracked) catch e {
+    dossier = dossiers.of_public(state, earlier, id, slug, target) else panic("it's published")
+    renamed = site.renamed_edition(dossier.review(target)) catch e {
       return Plan { version: state.version, refusal: e.refusal() }
     }
 

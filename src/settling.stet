@@ -9,12 +9,12 @@ import server/verbs { Verbs }
 import ./choices { Choice, Choices, Listed }
 import ./classes { Class }
 import ./documents { owner_name }
+import ./dossiers
 import ./drafts
 import ./grammar { Edit }
 import ./ledgers
 import ./markup { Script }
 import ./mention_ids
-import ./mentions { Target }
 import ./pages { Page }
 import ./paragraphs { Texts }
 import ./reviews { Finding, Outcome, Review }
@@ -56,8 +56,9 @@ fn report(_: Staff, request: Request, id: Str, filter: ReportFilter) -> Report {
     for slug in state.published.all().keys() {
       owner = owner_name(everyone, state.document(slug))
       if filter.owner is some(name) and not unicode.equals_no_case(name, owner) { continue }
-      edition = site.edition(state, calendar.started, slug) else panic("it's published")
-      review = public_review(state, calendar, id, slug, target, edition.text)
+      dossier =
+        dossiers.of_public(state, calendar.started, id, slug, target) else panic("it's published")
+      review = dossier.review(target)
       if review.findings.is_empty() { continue }
       tallies.push(Tally {
         slug,
@@ -71,20 +72,6 @@ fn report(_: Staff, request: Request, id: Str, filter: ReportFilter) -> Report {
 
     Report { unsettled: tallies.sum(tally => tally.unsettled), documents: tallies }
   })
-}
-
-fn public_review(
-  state: State,
-  calendar: Calendar,
-  id: Str,
-  slug: Str,
-  target: Target,
-  text: Str,
-) -> Review {
-  from text
-
-  tracked = ledgers.for_public(state, calendar.started, id, slug, target.names)
-  reviews.review(text, target, site.choices(state, calendar, id, slug, target), tracked)
 }
 
 // `text` is what a replacement would take out, which may have an article or a possessive.
@@ -153,9 +140,9 @@ fn list_mentions(_: Staff, edit out: http.Stream, request: Request, id: Str, slu
   views = database.read(request, state => {
     calendar = site.calendar(state, now)
     target = site.target(state, calendar, id)
-    edition = error.found(site.edition(state, calendar.started, slug))
-    review = public_review(state, calendar, id, slug, target, edition.text)
-    texts = Texts(edition.text)
+    dossier = error.found(dossiers.of_public(state, calendar.started, id, slug, target))
+    review = dossier.review(target)
+    texts = Texts(dossier.text)
     review.findings.map(finding => mention_view(review, texts, finding))
   })
 
@@ -183,7 +170,8 @@ fn decide(caller: Staff, request: Request, id: Str, slug: Str, decisions: Decisi
     }
 
     listed = Listed(public, document.draft, target.names)
-    choices = listed.merged(site.saved_choices(state, calendar, id, slug), decisions.choices)
+    standing = ledgers.standing_choices(state, calendar.started, id, slug)
+    choices = listed.merged(standing, decisions.choices)
     withdrawn = ledgers.withdraw(edit state, calendar, id, slug, decisions.choices.keys())
     ledgers.record_choices(edit state, calendar, id, slug, listed, choices, decisions.choices)
     state.decisions.put((id, slug), choices)
@@ -261,11 +249,10 @@ fn withdraw_wording(caller: Staff, request: Request, id: Str, slug: Str, mention
 // Refuses a change that leaves a scheduled rename with an unsettled mention in this public text.
 fn check_still_settled(state: State, calendar: Calendar, id: Str, slug: Str) {
   if calendar.waiting?.id != id { return }
-  edition = site.edition(state, calendar.started, slug) else panic("it's published")
   target = site.target(state, calendar, id)
-  if public_review(state, calendar, id, slug, target, edition.text).count(:unsettled) > 0 {
-    fail Obstacle.unsettled.refusal()
-  }
+  dossier =
+    dossiers.of_public(state, calendar.started, id, slug, target) else panic("it's published")
+  if dossier.review(target).count(:unsettled) > 0 { fail Obstacle.unsettled.refusal() }
 }
 
 data Problem is Json { rename: Text, mention: MentionView }

@@ -3,21 +3,26 @@
 // Scheduling a rename saves the renamed text of each document beside the published one. Which of
 // them is read depends only on the time, so every page switches at once, even after an outage.
 import error
-import ./choices { Choices }
+import ./dossiers
 import ./editions { Edition }
-import ./ledgers { Tracked }
-import ./mention_ids
+import ./ledgers
 import ./mentions { Target }
 import ./names { Name, Names }
-import ./reviews
+import ./reviews { Review }
 import ./stages { Rename }
 import ./state { max_text_bytes, State }
-import ./surveys
 
 pub data Scheduled { id: Text, rename: Rename }
 
+pub fn is_among(entries: [Scheduled], id: Str) -> Bool { entries.any(entry => entry.id == id) }
+
 // `started` is in the order that they started.
-pub data Calendar { now: Moment, started: List<Scheduled>, waiting: Scheduled? }
+pub type Calendar {
+  pub readonly now: Moment,
+  pub readonly started: List<Scheduled>,
+  pub readonly waiting: Scheduled?,
+}
+  claim if @waiting is some(next) { not is_among(@started, next.id) }
 
 pub fn calendar(state: State, clock: Moment) -> Calendar {
   claim result.now == state.time(clock)
@@ -138,6 +143,8 @@ pub spec fn latest(state: State, renames: [Scheduled], slug: Str) -> Edition? {
 
 // Every rename that has a start, in that order.
 pub fn scheduled(state: State) -> List<Scheduled> {
+  claim every entry in result { state.renames.row(entry.id)?.starts is not none }
+
   all = state.renames.all().map(row => Scheduled { id: row.key(), rename: row.value() })
   in_start_order(all.filter(entry => entry.rename.starts is not none))
 }
@@ -183,40 +190,6 @@ pub fn retired(earlier: [Scheduled], position: Size, names: Names) -> Target {
 
 fn new_names(entries: [Scheduled]) -> List<Name> { entries.map(it => it.rename.names.new_name) }
 
-// The choices that a document's owner has saved for a rename. Once that has started, no wording can
-// be withdrawn, so the choices that one had replaced are left out.
-pub fn saved_choices(state: State, calendar: Calendar, id: Str, slug: Str) -> Choices {
-  claim every mention: Text {
-    result.get(mention) is none or result.get(mention) == state.choices(id, slug).get(mention)
-  }
-
-  decided = state.choices(id, slug)
-  if not calendar.started.any(entry => entry.id == id) { return decided }
-  reworded = state.ledgers.read((id, slug), row => row.reworded()) else return decided
-  decided.filter((mention_id, _) => not reworded.has(mention_ids.paragraph_of(mention_id)))
-}
-
-// What a document's owner has decided for a rename. Once that has started, any mention that's still
-// in the public text is one that they kept, and they aren't asked about those words again.
-pub fn choices(state: State, calendar: Calendar, id: Str, slug: Str, sought: Target) -> Choices {
-  claim every mention: Text {
-    result.get(mention) == saved_choices(state, calendar, id, slug).get(mention)
-      or (result.get(mention) == :keep
-        and not saved_choices(state, calendar, id, slug).has(mention)
-        and edition(state, calendar.started, slug) is some(public)
-        and surveys.decidable_ids(public.text, sought).has(mention))
-  }
-
-  var decided = saved_choices(state, calendar, id, slug)
-  if not calendar.started.any(entry => entry.id == id) { return decided }
-  current = edition(state, calendar.started, slug) else return decided
-  for mention_id in surveys.decidable_ids(current.text, sought) {
-    _ = decided.get_or_insert(mention_id, :keep)
-  }
-
-  decided
-}
-
 pub fn check_not_started(rename: Rename, now: Moment) {
   if rename.has_started(now) {
     fail error.conflict("the rename has started", code: "started")
@@ -234,10 +207,10 @@ pub fn Obstacle.refusal(self) -> error.Error {
   }
 }
 
-// Returns what a rename makes of this text, or none if it changes nothing.
-pub fn renamed_edition(text: Str, sought: Target, decided: Choices, tracked: Tracked) -> Edition? {
+// Returns what a rename makes of the reviewed text, or none if it changes nothing.
+pub fn renamed_edition(review: Review) -> Edition? {
   claim if succeeds {
-    every finding in reviews.review(text, sought, decided, tracked).findings {
+    every finding in review.findings {
       finding.wording is not none
         or (finding.class.handling is not :to_reword
           and (finding.class.handling is not :doubtful or finding.choice is not none))
@@ -245,17 +218,13 @@ pub fn renamed_edition(text: Str, sought: Target, decided: Choices, tracked: Tra
   }
 
   claim if succeeds and result is none {
-    reviews.review(text, sought, decided, tracked).replacements().is_empty()
-      and every it in reviews.review(text, sought, decided, tracked).rewordings {
-        it.text.value == text.bytes[it.start..it.end]
-      }
+    review.replacements().is_empty() and every it in review.rewordings {
+      it.text.value == review.script.source.bytes[it.start..it.end]
+    }
   }
 
-  claim if succeeds and result is some(made) {
-    made.text == reviews.review(text, sought, decided, tracked).rewritten()
-  }
+  claim if succeeds and result is some(made) { made.text == review.rewritten() }
 
-  review = reviews.review(text, sought, decided, tracked)
   if review.count(:unsettled) > 0 { fail Obstacle.unsettled }
   if not review.changes_text() { return none }
 
@@ -298,10 +267,12 @@ pub fn refresh(edit state: State, calendar: Calendar, slug: Str) {
       and calendar.waiting is some(next)
       and latest(old state, calendar.started, slug) is some(found) {
     if renamed_edition(
-      found.text,
-      target_after(calendar.started, next.rename.names),
-      (old state).choices(next.id, slug),
-      ledgers.for_public(old state, calendar.started, next.id, slug, next.rename.names),
+      reviews.review(
+        found.text,
+        target_after(calendar.started, next.rename.names),
+        ledgers.standing_choices(old state, calendar.started, next.id, slug),
+        ledgers.for_public(old state, calendar.started, next.id, slug, next.rename.names),
+      )
     ) returns made {
       identical(state.renamed.row((next.id, slug)), made)
     }
@@ -315,10 +286,9 @@ pub fn refresh(edit state: State, calendar: Calendar, slug: Str) {
   }
 
   Scheduled { id, rename } = calendar.waiting else return
-  current = edition(state, calendar.started, slug) else return
   sought = target_after(calendar.started, rename.names)
-  tracked = ledgers.for_public(state, calendar.started, id, slug, rename.names)
-  renamed = renamed_edition(current.text, sought, state.choices(id, slug), tracked) catch e {
+  dossier = dossiers.of_public(state, calendar.started, id, slug, sought) else return
+  renamed = renamed_edition(dossier.review(sought)) catch e {
     if e is not :unsettled { fail e.refusal() }
     none
   }
@@ -340,7 +310,8 @@ spec fn is_up_to_date(state: State, calendar: Calendar, next: Scheduled, slug: T
   current = latest(state, calendar.started, slug) else return false
   sought = target_after(calendar.started, next.rename.names)
   tracked = ledgers.for_public(state, calendar.started, next.id, slug, next.rename.names)
-  found = reviews.review(current.text, sought, state.choices(next.id, slug), tracked)
+  standing = ledgers.standing_choices(state, calendar.started, next.id, slug)
+  found = reviews.review(current.text, sought, standing, tracked)
   saved.text == found.rewritten()
 }
 
@@ -365,10 +336,9 @@ pub fn unapproved(state: State, calendar: Calendar) -> List<(Text, Text)> {
     }
 
     saved = state.renamed.get((next.id, slug)) else continue
-    current = edition(state, calendar.started, slug) else panic("it's published")
-    tracked = ledgers.for_public(state, calendar.started, next.id, slug, next.rename.names)
-    review = reviews.review(current.text, sought, state.choices(next.id, slug), tracked)
-    if saved.text != review.rewritten() { keys.push((next.id, slug)) }
+    dossier = dossiers.of_public(state, calendar.started, next.id, slug, sought)
+      else panic("it's published")
+    if saved.text != dossier.review(sought).rewritten() { keys.push((next.id, slug)) }
   }
 
   keys

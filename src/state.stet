@@ -45,7 +45,8 @@ pub type State {
 
   pub renames: store.Table<Text, Rename> = store.Table(),
 
-  // What owners have decided, by the rename's id and the document's slug.
+  // What owners have decided, by the rename's id and the document's slug. Some may no longer stand,
+  // so read them through `ledgers.standing_choices`.
   pub decisions: store.Table<(Text, Text), Choices> = store.Table(),
 
   // Their keeps and wordings, and whether any has lapsed, by the same key. There's a row once
@@ -75,12 +76,6 @@ pub fn State.time(self, clock: Moment) -> Moment { max(clock, @last_start) }
 pub fn State.document(self, slug: Str) -> Document { error.found(@documents.get(slug)) }
 
 pub fn State.rename(self, id: Str) -> Rename { error.found(@renames.get(id)) }
-
-pub fn State.choices(self, id: Str, slug: Str) -> Choices {
-  choices = @decisions.get((id, slug)) else return Choices()
-  outdated = @ledgers.read((id, slug), row => row.outdated) else return choices
-  choices.filter((mention_id, _) => not outdated.has(mention_id))
-}
 
 pub fn State.kind_of(self, slug: Str) -> Kind? { @documents.read(slug, document => document.kind) }
 

@@ -4,10 +4,10 @@ import codec
 import sha256
 import ./bulk
 import ./choices { Choice, Choices }
+import ./dossiers
 import ./ledgers { Tracked }
 import ./mention_ids
 import ./mentions
-import ./reviews
 import ./samples
 import ./site
 import ./surveys
@@ -307,15 +307,10 @@ fn tracked_in_public(state: State) -> Tracked {
 
 // What the rename does to each mention in the public text.
 fn outcomes(state: State) -> Text {
-  text =
-    site.edition(state, site.calendar(state, credit_start - 1ms).started, "rates")?.text else ""
-  found = reviews.review(
-    text,
-    mentions.Target(samples.benefit_names()),
-    state.choices("r", "rates"),
-    tracked_in_public(state),
-  )
-  found.findings.map(it => "{it.outcome()}").join(" ")
+  started = site.calendar(state, credit_start - 1ms).started
+  target = mentions.Target(samples.benefit_names())
+  dossier = dossiers.of_public(state, started, "r", "rates", target) else return ""
+  dossier.review(target).findings.map(it => "{it.outcome()}").join(" ")
 }
 
 const claiming = "Apply for Child Benefit online."

@@ -40,7 +40,8 @@ pub fn pending(state: State) -> List<(Text, Text)> {
 }
 
 pub fn carry_over(edit state: State, calendar: Calendar, id: Str, slug: Str) {
-  (rename, choices) = (state.rename(id), site.saved_choices(state, calendar, id, slug))
+  rename = state.rename(id)
+  choices = ledgers.standing_choices(state, calendar.started, id, slug)
   names = rename.names
   public = site.edition(state, calendar.started, slug)?.text else ""
   texts = Texts {
