@@ -102,31 +102,22 @@ fn Ledger.remove_wordings(edit self, paragraphs: Set<Text>) -> Withdrawn {
   if @draft.wordings.size < draft { :from_draft } else { :nothing }
 }
 
-// A document's ledger after the `made` renames. Nothing is tracked after its own.
-fn current(state: State, made: [Scheduled], id: Str, slug: Str, names: Names) -> Ledger {
-  caught_up(state, made, id, slug, names, (tracked, text) => tracked.follow(text, names))
+// Drops the wordings that have the old name of the last of the `made` renames.
+pub fn Ledger.lapse_retired_wordings(edit self, made: [Scheduled], names: Names) {
+  if @count_wordings() == 0 { return }
+  retired = site.retired(made, made.size - 1, names)
+  @public.lapse_wordings(it => it.has_old_wording(retired))
+  @draft.lapse_wordings(it => it.has_old_wording(retired))
 }
 
-// The same, where `follow` is given each text that those have made since the ledger was saved.
-pub fn caught_up(
-  state: State,
-  made: [Scheduled],
-  id: Str,
-  slug: Str,
-  names: Names,
-  follow: fn(edit Tracked, Str),
-) -> Ledger {
+// A document's ledger after the `made` renames. Nothing is tracked after its own.
+fn current(state: State, made: [Scheduled], id: Str, slug: Str, names: Names) -> Ledger {
   var ledger = state.ledgers.get((id, slug)) else return Ledger { renames_seen: made.size }
   if site.is_among(made, id) { return Ledger {} }
   for at in ledger.renames_seen..made.size {
-    if ledger.count_wordings() > 0 {
-      retired = site.retired(made[..at + 1], at, names)
-      ledger.public.lapse_wordings(it => it.has_old_wording(retired))
-      ledger.draft.lapse_wordings(it => it.has_old_wording(retired))
-    }
-
+    ledger.lapse_retired_wordings(made[..at + 1], names)
     renamed = state.renamed.get((made[at].id, slug)) else continue
-    follow(edit ledger.public, renamed.text)
+    ledger.public.follow(renamed.text, names)
   }
 
   ledger.renames_seen = made.size

@@ -52,8 +52,7 @@ fn main() {
   with saved_state.Store =
       database.open(saved_state.Options { max_change_bytes: system.no_limit }) {
     members.add_admin_from_env("ADMIN_NAME", "ADMIN_PASSWORD", database, Role.admin.rank)
-    upgrades.carry_over_decisions()
-    scheduling.remake_unapproved()
+    upgrades.run()
     cores.each(config.core_count(port), _ => {
       http.serve(
         host,

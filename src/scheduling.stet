@@ -2,7 +2,6 @@
 import error
 import json { Json }
 import server/http { Request, Response }
-import server/rules
 import server/verbs { Verbs }
 import ./documents { check_revision }
 import ./dossiers
@@ -165,16 +164,4 @@ fn call_off(publisher: Publisher, request: Request, id: Str) -> Response {
     state.renames.put(id, Rename { ..rename, starts: none })
     http.empty(204)
   })
-}
-
-// Call this before serving, so that the waiting rename can't start with texts that nobody approved.
-pub fn remake_unapproved() {
-  saved = database.state()
-  keys = site.unapproved(saved, site.calendar(saved, Clock.now()))
-  if keys.is_empty() { return }
-  for (_, slug) in keys {
-    database.change(rules.no_caller(), (state, tx) => site.remake(edit state, tx.now, slug))
-  }
-
-  Log.line("texts of the waiting rename that were made again, or wait to be settled: {keys.size}")
 }

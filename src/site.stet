@@ -261,7 +261,7 @@ pub fn publish(edit state: State, clock: Moment, slug: Str, text: Edition) {
 
 // Call this after a document's text or its owner's decisions have changed, so that the rename that
 // is waiting to start keeps up with them. It leaves a document alone while that has an unsettled
-// mention, as one of `unapproved` does.
+// mention.
 pub fn refresh(edit state: State, calendar: Calendar, slug: Str) {
   claim if succeeds
       and calendar.waiting is some(next)
@@ -301,54 +301,5 @@ pub fn save_renamed(edit state: State, id: Str, slug: Str, renamed: Edition?) {
   match renamed {
     some(changed) => state.renamed.put((id, slug), changed)
     none => state.renamed.remove((id, slug))
-  }
-}
-
-// Whether the text that this rename has saved, if any, is the rewrite that would be made today.
-spec fn is_up_to_date(state: State, calendar: Calendar, next: Scheduled, slug: Text) -> Bool {
-  saved = state.renamed.row((next.id, slug)) else return true
-  current = latest(state, calendar.started, slug) else return false
-  sought = target_after(calendar.started, next.rename.names)
-  tracked = ledgers.for_public(state, calendar.started, next.id, slug, next.rename.names)
-  standing = ledgers.standing_choices(state, calendar.started, next.id, slug)
-  found = reviews.review(current.text, sought, standing, tracked)
-  saved.text == found.rewritten()
-}
-
-// The keys of the waiting rename's texts that aren't up to date. There are some only if it was
-// scheduled by a release that treated a mention differently.
-pub fn unapproved(state: State, calendar: Calendar) -> List<(Text, Text)> {
-  claim if calendar.waiting is some(next) {
-    every slug: Text {
-      if state.published.has(slug) {
-        result.has((next.id, slug)) or is_up_to_date(state, calendar, next, slug)
-      }
-    }
-  }
-
-  next = calendar.waiting else return []
-  sought = target_after(calendar.started, next.rename.names)
-  var keys = List<(Text, Text)>()
-  slugs = state.published.all().keys()
-  for at, slug in slugs {
-    invariant every done in 0..at {
-      keys.has((next.id, slugs[done])) or is_up_to_date(state, calendar, next, slugs[done])
-    }
-
-    saved = state.renamed.get((next.id, slug)) else continue
-    dossier = dossiers.of_public(state, calendar.started, next.id, slug, sought)
-      else panic("it's published")
-    if saved.text != dossier.review(sought).rewritten() { keys.push((next.id, slug)) }
-  }
-
-  keys
-}
-
-// Makes one of those texts again. If it can't be made yet, the rename leaves its document alone.
-pub fn remake(edit state: State, clock: Moment, slug: Str) {
-  dates = calendar(state, clock)
-  next = dates.waiting else return
-  refresh(edit state, dates, slug) catch error.Error { status: 409, .. } {
-    state.renamed.remove((next.id, slug))
   }
 }

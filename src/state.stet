@@ -105,12 +105,6 @@ fn given_in(row: Ledger?) -> Set<(Text, Text, Bool)> {
   )
 }
 
-// Whether each of these wordings is one that an earlier release saved, under whatever id.
-fn is_carried_over(was: Set<(Text, Text, Bool)>, now: Set<(Text, Text, Bool)>) -> Bool {
-  former = Set.of(was.filter(it => upgrades.is_former(it.0)).map(it => (it.1, it.2)))
-  now.all(it => former.has((it.1, it.2)))
-}
-
 fn State.is_same_version(self, before: State) -> Bool {
   @published.all_changes(before.published, (_, _, _) => false)
     and @renamed.all_changes(before.renamed, (_, _, _) => false)
@@ -237,7 +231,7 @@ pub State is saved_state.Stored {
       ledgers.all_changes(before.ledgers, ((_, slug), was, now) => {
         before.is_owner(tx, slug)
           or given_in(was).has_all(given_in(now))
-          or (is_nobody and is_carried_over(given_in(was), given_in(now)))
+          or (is_nobody and upgrades.is_carried_over(given_in(was), given_in(now)))
       }),
     )
 
