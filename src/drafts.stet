@@ -36,7 +36,7 @@ pub fn each_problem(
 
 // Whether each mention of the old name is marked, protected or kept. An author's own explanation
 // can't be kept.
-spec fn has_no_old_wording(review: Review) -> Bool {
+spec fn has_no_old_name(review: Review) -> Bool {
   every finding in review.findings {
     finding.class is :quotation | :history | :protected_name
       or (finding.choice is :keep and finding.class is not :explanation and finding.wording is none)
@@ -49,7 +49,7 @@ pub fn count_problems(state: State, calendar: Calendar, slug: Str, draft: Str) -
     every entry in calendar.started {
       if entry.rename.has_started(calendar.now)
           and review_draft(state, calendar, entry.id, slug, draft) returns review {
-        has_no_old_wording(review)
+        has_no_old_name(review)
       }
     }
   }
@@ -61,7 +61,7 @@ pub fn count_problems(state: State, calendar: Calendar, slug: Str, draft: Str) -
     invariant count > 0 or every done in 0..at {
       if entries[done].rename.has_started(calendar.now)
           and review_draft(state, calendar, entries[done].id, slug, draft) returns review {
-        has_no_old_wording(review)
+        has_no_old_name(review)
       }
     }
 
@@ -92,7 +92,7 @@ pub fn check(state: State, clock: Moment, slug: Str, draft: Str) {
 }
 
 // Whether each text that a change has published had no problems. Dropping what a started rename
-// made of a text counts as publishing it again, since that brings its old wording back.
+// made of a text counts as publishing it again, since that brings its old name back.
 pub spec fn were_all_checked(
   before: State,
   published: store.Table<Text, Edition, store.InMemory, EditionIndexes>,
@@ -116,7 +116,7 @@ pub spec fn were_all_checked(
 }
 
 fn count_holding_up(review: Review, has_started: Bool) -> Size {
-  claim if has_started { (result == 0) == has_no_old_wording(review) }
+  claim if has_started { (result == 0) == has_no_old_name(review) }
 
   review.findings.count(finding => holds_up(finding.outcome(), has_started))
 }
@@ -129,7 +129,7 @@ fn renames_to_check(calendar: Calendar) -> List<Scheduled> {
   entries
 }
 
-// The draft with its old wording replaced, or none if that changes nothing or is too long to save.
+// The draft with its old names replaced, or none if that changes nothing or is too long to save.
 pub fn suggestion(state: State, calendar: Calendar, slug: Str, draft: Str) -> Text? {
   var text: Text = draft
   for entry in calendar.started {

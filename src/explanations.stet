@@ -107,7 +107,7 @@ fn explanation(script: Script, readings: Readings, transition: Transition) -> In
 
   is_needed = transition.changed_page
     or not full_uses.is_empty()
-    or other_wordings(names).any(wording => not uses_of(wording, tokens, locked).is_empty())
+    or stand_ins(names).any(written => not uses_of(written, tokens, locked).is_empty())
   if is_needed { notice(script, names) } else { none }
 }
 
@@ -158,16 +158,16 @@ fn outside_longer_names(
 
 // What a rename may write in place of the full new name. Once a later draft has been published,
 // these are all that shows that the page was changed.
-fn other_wordings(names: Names) -> List<Text> {
-  var wordings = List<Text>()
+fn stand_ins(names: Names) -> List<Text> {
+  var found = List<Text>()
   plural = english.plural_of(names.new_name.full, is_abbreviation: false)
-  if phrase_of(plural) != phrase_of(names.old_name.full) { wordings.push(plural) }
+  if phrase_of(plural) != phrase_of(names.old_name.full) { found.push(plural) }
   if names.new_name.abbreviation is some(short) and names.old_name.abbreviation != short {
-    wordings.push(short)
-    wordings.push(english.plural_of(short, is_abbreviation: true))
+    found.push(short)
+    found.push(english.plural_of(short, is_abbreviation: true))
   }
 
-  wordings
+  found
 }
 
 // One of a rename's names means another program where it's a part of a protected name, of another
@@ -244,7 +244,7 @@ fn beside(tokens: [Token], locked: [Bool], span: Span, names: Names) -> Insertio
   var end = span.end
   while is_attached(tokens, end) and tokens[end].key is "*" | "_" and not locked[end] { end += 1 }
   if following(tokens, surroundings.end_of_formatting(tokens, end))?.key != "(" {
-    return Insertion { after: end - 1, text: worded(" (", names, ")") }
+    return Insertion { after: end - 1, text: phrased(" (", names, ")") }
   }
 
   // "Early Years Support (EYS)" becomes "Early Years Support (EYS, formerly called …)".
@@ -254,7 +254,7 @@ fn beside(tokens: [Token], locked: [Bool], span: Span, names: Names) -> Insertio
     return none
   }
 
-  Insertion { after: close - 1, text: worded(", ", names, "") }
+  Insertion { after: close - 1, text: phrased(", ", names, "") }
 }
 
 // With no suitable place, the explanation is a paragraph of its own, under the page's title.
@@ -274,15 +274,15 @@ fn notice(script: Script, names: Names) -> Insertion {
       line_break = if gap.count("\n") < 2 { "\n" } else { "" }
       return Insertion {
         after: end - 1,
-        text: worded("\n\n{subject} was ", names, "{stop}{line_break}"),
+        text: phrased("\n\n{subject} was ", names, "{stop}{line_break}"),
       }
     }
   }
 
-  Insertion { after: none, text: worded("{subject} was ", names, "{stop}\n\n") }
+  Insertion { after: none, text: phrased("{subject} was ", names, "{stop}\n\n") }
 }
 
-fn worded(before: Str, names: Names, after: Str) -> Text {
+fn phrased(before: Str, names: Names, after: Str) -> Text {
   claim explains(result, names)
 
   words = "formerly called {names.old_name.in_sentence()}"

@@ -151,18 +151,18 @@ test "a renamed text is still explained once if it's published again" (
 
 // Each of these would have to be reworded if it weren't marked.
 test "however an author's explanation is marked, the service adds none" {
-  wording = each(
+  explaining = each(
     "Early Years Support (|formerly called Child Benefit|)",
     "Get **early years support**|, previously CB|.",
     "Early Years Support used to be known as the “|Child Benefit|”",
     "Previously Child *Benefit*|, it's now Early Years Support",
   )
 
-  unmarked = reviews.review(wording.replace("|", ""), Target(benefit_names()), Choices())
+  unmarked = reviews.review(explaining.replace("|", ""), Target(benefit_names()), Choices())
   expect unmarked.findings.map(it => it.class) == [:explanation]
 
   mark = each("quote", "history")
-  pieces = wording.replace(" ", "| ").split('|').map(piece => copy piece)
+  pieces = explaining.replace(" ", "| ").split('|').map(piece => copy piece)
   old_name = pieces.find_where(piece => piece.contains("Benefit") or piece.contains("CB")) else -1
   for start in 0..=old_name {
     for end in old_name + 1..=pieces.size {

@@ -1,4 +1,4 @@
-// Words the replacement for a mention, and repairs its article, capitals and possessive.
+// Writes the replacement for a mention, and repairs its article, capitals and possessive.
 import unicode
 import ./articles { Article }
 import ./english
@@ -40,7 +40,7 @@ pub fn repair(
   require mention.start < mention.end <= taken.size
   claim replaces_only(result, mention, taken)
 
-  name = new_wording(tokens, mention, names)
+  name = new_name_for(tokens, mention, names)
   var made = with_article(name, tokens, places, mention, taken, names)
   if possessive_change(name, tokens, places, mention, names) is some(ending)
       and not taken[ending.start..ending.end].has(true) {
@@ -135,9 +135,9 @@ fn cased_like(name: Str, first: Token, place: Place) -> Text {
   }
 }
 
-fn new_wording(tokens: [Token], mention: Mention, names: Names) -> Text {
+fn new_name_for(tokens: [Token], mention: Mention, names: Names) -> Text {
   form = mention.form
-  var name: Text = names.new_name.wording(form.is_abbreviation)
+  var name: Text = names.new_name.spelling(form.is_abbreviation)
   if form.variation is :plural { name = english.plural_of(name, form.is_abbreviation) }
 
   // A name such as "C.B." shares its last stop with the sentence that it ends.

@@ -106,8 +106,8 @@ fn Ledger.remove_wordings(edit self, paragraphs: Set<Text>) -> Withdrawn {
 pub fn Ledger.lapse_retired_wordings(edit self, made: [Scheduled], names: Names) {
   if @count_wordings() == 0 { return }
   retired = site.retired(made, made.size - 1, names)
-  @public.lapse_wordings(it => it.has_old_wording(retired))
-  @draft.lapse_wordings(it => it.has_old_wording(retired))
+  @public.lapse_wordings(it => it.has_old_name(retired))
+  @draft.lapse_wordings(it => it.has_old_name(retired))
 }
 
 // A document's ledger after the `made` renames. Nothing is tracked after its own.

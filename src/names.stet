@@ -5,13 +5,13 @@ import ./articles { Article }
 import ./english
 import ./phrases { Phrase, phrase_of }
 
-pub type Wording = Text
-  where it.size <= 120 and is_wording(it),
+pub type NameText = Text
+  where it.size <= 120 and is_name_text(it),
     "must be one line of at most 120 bytes that starts with a letter or a digit, with no [ or ]"
 
 // A name is put into pages, so it mustn't be able to make or break a mark, even between brackets
 // that a page already has.
-fn is_wording(text: Str) -> Bool {
+fn is_name_text(text: Str) -> Bool {
   (first, _) = text.decode_char(0) else return false
   for char in text.chars {
     if char is '[' | ']' or char.is_unsafe_to_print() { return false }
@@ -25,19 +25,19 @@ fn is_wording(text: Str) -> Bool {
 // `takes_the` is for a name that stands as "the Family Grant", and not as "Child Benefit". The
 // articles and `plural` are only needed where the spelling misleads, since they're guessed from it.
 pub data Name is Json {
-  full: Wording,
-  abbreviation: Wording? = none,
+  full: NameText,
+  abbreviation: NameText? = none,
   takes_the: Bool = false,
   article: Article? = none,
   abbreviation_article: Article? = none,
   plural: Bool? = none,
 }
 
-pub type ProtectedNames = List<Wording> where it.size <= 100
+pub type ProtectedNames = List<NameText> where it.size <= 100
 
 pub data Names { old_name: Name, new_name: Name, protected_names: ProtectedNames = [] }
 
-pub fn Name.wording(self, is_abbreviation: Bool) -> Text {
+pub fn Name.spelling(self, is_abbreviation: Bool) -> Text {
   if is_abbreviation and @abbreviation is some(short) { short } else { @full }
 }
 
@@ -47,7 +47,7 @@ pub fn Name.in_sentence(self) -> Text {
 
 pub fn Name.article_for(self, is_abbreviation: Bool) -> Article {
   given = if is_abbreviation { @abbreviation_article } else { @article }
-  given else articles.guess(@wording(is_abbreviation))
+  given else articles.guess(@spelling(is_abbreviation))
 }
 
 // An abbreviation has its name's number.

@@ -1,8 +1,8 @@
 import ./samples { benefit_names, plain_names }
 
 test "a name can't be blank, or make a mark" {
-  expect is_wording(each("Carer’s Allowance", "529 Plan", "Aide à l'enfance", "History Grant"))
-  expect not is_wording(each("", " A", "A ", "A\nB", "A [quote]", "# A", "quote", "include me"))
+  expect is_name_text(each("Carer’s Allowance", "529 Plan", "Aide à l'enfance", "History Grant"))
+  expect not is_name_text(each("", " A", "A ", "A\nB", "A [quote]", "# A", "quote", "include me"))
 }
 
 test "names that contradict each other are refused" {

@@ -159,7 +159,7 @@ test "a protected name's plural is protected" {
   expect review(text, Target(names), Choices()).rewritten() == text
 }
 
-test "the plural of a new name that contains the old one isn't old wording" {
+test "the plural of a new name that contains the old one isn't the old name" {
   expect classes_in("Get two Red Pay Extras.", plain_names("Red Pay", "Red Pay Extra"))
     == [:protected_name]
 }

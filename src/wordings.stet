@@ -237,7 +237,7 @@ pub fn first_refusal(
 
   if not is_open { return :not_decidable }
   if refusals.min_by(refusal => Int(refusal)) is some(first) { return first }
-  if retired.any(other => wording.has_old_wording(other)) { :old_wording } else { none }
+  if retired.any(other => wording.has_old_name(other)) { :old_wording } else { none }
 }
 
 // Says why this wording can't take the place of its paragraphs here, if it can't.
@@ -258,7 +258,7 @@ fn Layout.refusal(self, wording: Wording, target: Target) -> Refusal? {
   if not distinct.all(it => @stays_one_paragraph(it, wording.text)) { return :bad_markup }
 
   if not @keeps_fixed_parts(twins.paragraphs, wording.text, target) { return :must_stay }
-  if wording.has_old_wording(target) { :old_wording } else { none }
+  if wording.has_old_name(target) { :old_wording } else { none }
 }
 
 // Whether a marked passage runs into it or out of it.
@@ -383,7 +383,7 @@ fn has_all<T: Key + Copy>(whole: [T], wanted: [T]) -> Bool {
 }
 
 // Whether it has a mention of this rename's old name that it mayn't have.
-pub fn Wording.has_old_wording(self, target: Target) -> Bool {
+pub fn Wording.has_old_name(self, target: Target) -> Bool {
   // Behind a prefix it's read as one paragraph, even if it starts with another.
   item = "- {@text}"
   tokens = markup.reparse(item).tokens
