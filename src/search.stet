@@ -3,7 +3,7 @@
 import json { Json }
 import unicode
 import ./editions { Abbreviation, Edition, words_of, WordSet, written_words }
-import ./mentions { forms_of }
+import ./mentions { Form, forms_of }
 import ./names { Name, Names }
 import ./site { Scheduled }
 import ./state { State }
@@ -156,63 +156,54 @@ fn Term.is_among(self, present: Present) -> Bool {
 
 fn Term.is_named_by(self, rename_ids: [Text]) -> Bool { @rename_ids.any(id => rename_ids.has(id)) }
 
-// These are the forms that a rename replaces or writes, such as the plural.
-fn spellings(name: Name) -> List<Words> {
-  claim result.has(words_of(name.full))
-  claim if name.abbreviation is some(short) { result.has(words_of(short)) }
+// One way of writing a name. A query has it if it has these words. So does a page, unless it's an
+// abbreviation, which a page has to write in one of its `casings`. A full name has none of those.
+data Spelling { words: Words, casings: List<Abbreviation> = [] }
+
+fn Spelling.is_full_name(self) -> Bool { @casings.is_empty() }
+
+// These are the forms that a rename replaces or writes, such as the plural. The first is the full
+// name itself.
+fn spellings_of(name: Name) -> List<Spelling> {
+  claim any it in result { it.words == words_of(name.full) and it.is_full_name() }
+  claim if name.abbreviation is some(short) {
+    any it in result { it.words == words_of(short) }
+  }
 
   var forms = forms_of(name.full, is_abbreviation: false)
   if name.abbreviation is some(short) { forms.append(forms_of(short, is_abbreviation: true)) }
-  forms.map(form => words_of(form.written))
+  forms.map(form => Spelling { words: words_of(form.written), casings: casings_of(form) })
 }
 
-fn full_spellings(name: Name) -> List<Words> {
-  claim result.has(words_of(name.full))
-
-  forms_of(name.full, is_abbreviation: false).map(form => words_of(form.written))
-}
-
-// As in a mention, one like "DfE" may also be all in capitals.
-fn abbreviations_of(name: Name) -> List<Abbreviation> {
-  short = name.abbreviation else return []
-  var found = List<Abbreviation>()
-  for form in forms_of(short, is_abbreviation: true) {
-    found.push_unique(Abbreviation(form.written))
-    if form.variation is not :plural {
-      found.push_unique(Abbreviation(unicode.upper(form.written)))
-    }
-  }
-
+// As in a mention, an abbreviation like "DfE" may also be all in capitals.
+fn casings_of(form: Form) -> List<Abbreviation> {
+  if not form.is_abbreviation { return [] }
+  var found: List<Abbreviation> = [Abbreviation(form.written)]
+  if form.variation is not :plural { found.push_unique(Abbreviation(unicode.upper(form.written))) }
   found
 }
 
-// A rename that has started, with the spellings of its two names. Each list starts with the full
-// name. A query is matched with those, and a page with `full_names` and `abbreviations`.
-data Link {
-  id: Text,
-  old_spellings: List<Words>,
-  new_spellings: List<Words>,
-  full_names: List<Words>,
-  abbreviations: List<Abbreviation>,
-  notice: Notice,
-}
+// A rename that has started, with the spellings of its two names.
+data Renaming { id: Text, old_name: List<Spelling>, new_name: List<Spelling>, notice: Notice }
 
-fn link_of(entry: Scheduled) -> Link {
+fn Renaming.new(entry: Scheduled) -> Renaming {
   Names { old_name, new_name, .. } = entry.rename.names
-  Link {
+  Renaming {
     id: entry.id,
-    old_spellings: spellings(old_name),
-    new_spellings: spellings(new_name),
-    full_names: full_spellings(old_name) + full_spellings(new_name),
-    abbreviations: abbreviations_of(old_name) + abbreviations_of(new_name),
+    old_name: spellings_of(old_name),
+    new_name: spellings_of(new_name),
     notice: Notice { old_name: old_name.full, new_name: new_name.full },
   }
 }
 
+fn Renaming.has_spelling(self, is_wanted: fn(Spelling) -> Bool) -> Bool {
+  @old_name.any(is_wanted) or @new_name.any(is_wanted)
+}
+
 // What becomes of a longer name that has the old one inside it, as "Green Bonus" becomes "Green
 // Aid" when Bonus is renamed.
-fn Link.applied_to(self, name: [Text]) -> Words? {
-  (old_words, new_words) = (@old_spellings[0], @new_spellings[0])
+fn Renaming.applied_to(self, name: [Text]) -> Words? {
+  (old_words, new_words) = (@old_name[0].words, @new_name[0].words)
   for at in 0..name.size {
     if name[at..].first_items(old_words.size) == old_words {
       return name[..at] + new_words + name[at + old_words.size..]
@@ -222,15 +213,24 @@ fn Link.applied_to(self, name: [Text]) -> Words? {
   none
 }
 
-spec fn follows(term: Term, link: Link) -> Bool {
-  term.rename_ids.has(link.id)
-    and (every words in link.full_names { term.alternatives.has(words) })
-    and every it in link.abbreviations { term.abbreviations.has(it) }
+spec fn is_old_name(words: [Text], renaming: Renaming) -> Bool {
+  any it in renaming.old_name { it.words == words }
 }
 
-spec fn follows_only(term: Term, links: [Link]) -> Bool {
+spec fn looks_for(term: Term, spelling: Spelling) -> Bool {
+  (not spelling.casings.is_empty() or term.alternatives.has(spelling.words))
+    and every it in spelling.casings { term.abbreviations.has(it) }
+}
+
+spec fn follows(term: Term, renaming: Renaming) -> Bool {
+  term.rename_ids.has(renaming.id)
+    and (every it in renaming.old_name { looks_for(term, it) })
+    and every it in renaming.new_name { looks_for(term, it) }
+}
+
+spec fn follows_only(term: Term, renamings: [Renaming]) -> Bool {
   every id in term.rename_ids {
-    any link in links { link.id == id }
+    any renaming in renamings { renaming.id == id }
   }
 }
 
@@ -240,8 +240,8 @@ pub fn wanted_by(query: Str, started: [Scheduled]) -> Wanted {
   }
 
   claim every entry in started {
-    if link_of(entry).old_spellings.has(words_of(query)) {
-      every term in result.terms { follows(term, link_of(entry)) }
+    if is_old_name(words_of(query), Renaming(entry)) {
+      every term in result.terms { follows(term, Renaming(entry)) }
     }
   }
 
@@ -253,7 +253,12 @@ pub fn wanted_by(query: Str, started: [Scheduled]) -> Wanted {
   }
 
   var notices = List<Notice>()
-  terms = terms_of(words_of(query), written_words(query), started.map(link_of), edit notices)
+  terms = terms_of(
+    words_of(query),
+    written_words(query),
+    started.map(entry => Renaming(entry)),
+    edit notices,
+  )
   abbreviations = Set.of(terms.flat_map(term => term.abbreviations)).keys()
   Wanted {
     words: all_words(terms),
@@ -300,22 +305,24 @@ fn all_rename_ids(terms: [Term]) -> List<Text> {
 fn terms_of(
   query: [Text],
   written: [Text],
-  links: [Link],
+  renamings: [Renaming],
   edit notices: List<Notice>,
 ) -> List<Term> {
-  claim every term in result { follows_only(term, links) }
-  claim every link in links {
-    if link.old_spellings.has(query) {
-      every term in result { follows(term, link) }
+  claim every term in result { follows_only(term, renamings) }
+  claim every renaming in renamings {
+    if is_old_name(query, renaming) {
+      every term in result { follows(term, renaming) }
     }
   }
 
-  known = links.flat_map(link => link.old_spellings + link.new_spellings)
+  known = renamings.flat_map(
+    it => it.old_name.map(name => name.words) + it.new_name.map(name => name.words)
+  )
   var terms = List<Term>(), at = 0, follows_name = false
   while at < query.size {
-    invariant every link in links {
-      if link.old_spellings.has(query) {
-        (at == 0 or at == query.size) and every term in terms { follows(term, link) }
+    invariant every renaming in renamings {
+      if is_old_name(query, renaming) {
+        (at == 0 or at == query.size) and every term in terms { follows(term, renaming) }
       }
     }
 
@@ -333,14 +340,20 @@ fn terms_of(
 
     typed = query[at..at + (matching.map(name => name.size).max() else 1)]
     as_written = written[at..at + typed.size]
-    is_abbreviation = links.any(link => link.abbreviations.any(it => it.written == as_written))
-    (term, renames) = term_for(typed, is_abbreviation, links)
+    is_abbreviation = renamings.any(
+      renaming => renaming.has_spelling(
+        it => it.casings.any(casing => casing.written == as_written)
+      )
+    )
+    (term, renames) = term_for(typed, is_abbreviation, renamings)
     terms.push(term)
 
     // Without its capitals, an abbreviation among other words may be just a word.
     if is_abbreviation
         or typed.size == query.size
-        or links.any(link => link.full_names.has(typed)) {
+        or renamings.any(
+          renaming => renaming.has_spelling(it => it.is_full_name() and it.words == typed)
+        ) {
       for notice in renames { notices.push_unique(notice) }
     }
 
@@ -353,34 +366,36 @@ fn terms_of(
 // Follows a name through the renames in order, so the first of three names finds the third, and
 // has a notice for each. The typed words count for themselves too, unless they're an abbreviation
 // with its capitals.
-fn term_for(typed: [Text], is_abbreviation: Bool, links: [Link]) -> (Term, List<Notice>) {
-  claim follows_only(result.0, links)
-  claim every link in links {
-    if link.old_spellings.has(typed) { follows(result.0, link) }
+fn term_for(typed: [Text], is_abbreviation: Bool, renamings: [Renaming]) -> (Term, List<Notice>) {
+  claim follows_only(result.0, renamings)
+  claim every renaming in renamings {
+    if is_old_name(typed, renaming) { follows(result.0, renaming) }
   }
 
   var alternatives: List<Words> = if is_abbreviation { [] } else { [copy typed] }
   var abbreviations = List<Abbreviation>(), rename_ids = List<Text>(), notices = List<Notice>()
-  var linked: List<Words> = [copy typed], later_names: List<Words> = [copy typed]
+  var aliases: List<Words> = [copy typed], later_names: List<Words> = [copy typed]
   var latest: Words = copy typed
-  for link in links {
-    if link.old_spellings.any(words => later_names.has(words)) {
-      notices.push(link.notice)
-      later_names.extend(link.new_spellings)
-      latest = link.new_spellings[0]
-    } else if link.applied_to(latest) is some(renamed) {
+  for renaming in renamings {
+    if renaming.old_name.any(it => later_names.has(it.words)) {
+      notices.push(renaming.notice)
+      later_names.append(renaming.new_name.map(it => it.words))
+      latest = renaming.new_name[0].words
+    } else if renaming.applied_to(latest) is some(renamed) {
       later_names.push(renamed)
-      linked.push_unique(renamed)
+      aliases.push_unique(renamed)
       alternatives.push_unique(renamed)
       latest = renamed
     }
 
-    all = link.old_spellings + link.new_spellings
-    if all.any(words => linked.has(words)) {
-      for words in all { linked.push_unique(words) }
-      for words in link.full_names { alternatives.push_unique(words) }
-      for it in link.abbreviations { abbreviations.push_unique(it) }
-      rename_ids.push(link.id)
+    if renaming.has_spelling(it => aliases.has(it.words)) {
+      for it in renaming.old_name + renaming.new_name {
+        aliases.push_unique(it.words)
+        if it.is_full_name() { alternatives.push_unique(it.words) }
+        for casing in it.casings { abbreviations.push_unique(casing) }
+      }
+
+      rename_ids.push(renaming.id)
     }
   }
 
@@ -420,7 +435,7 @@ pub proof fn old_name_finds_renamed_pages(
 
   wanted = wanted_by(query, started)
   page = scan(state, started, slug, wanted)
-  prove link_of(entry).old_spellings.has(words_of(query))
+  prove is_old_name(words_of(query), Renaming(entry))
   prove site.latest(state, started, slug) is some(edition) and every word in wanted.words {
     if edition.words.has(word) { page.contents.in_text.words.has(word) }
   }
@@ -430,7 +445,8 @@ pub proof fn old_name_finds_renamed_pages(
   }
 
   spec new_words = words_of(names.new_name.full)
-  prove link_of(entry).full_names.has(new_words) and link_of(entry).id == entry.id
+  prove Renaming(entry).id == entry.id
+    and any it in Renaming(entry).new_name { it.words == new_words and it.is_full_name() }
   prove every term in wanted.terms { satisfies(page, term) } by {
     prove term.rename_ids.has(entry.id) and term.alternatives.has(new_words)
     prove wanted.rename_ids.has(entry.id) and every word in new_words { wanted.words.has(word) }
