@@ -32,11 +32,11 @@ pub fn explained(page: Str, transitions: [Transition]) -> Text {
   claim if transitions.is_empty() {
     result == page
   } else {
-    result == splices.spliced(page, page.size, in_order(additions(page, transitions)))
+    result == splices.spliced(page, page.size, splices.by_start(additions(page, transitions)))
   }
 
   if transitions.is_empty() { return page }
-  splices.apply(page, in_order(additions(page, transitions)))
+  splices.apply(page, splices.by_start(additions(page, transitions)))
 }
 
 // Returns one splice for each transition. Its text is empty if the page has nothing to explain.
@@ -65,15 +65,6 @@ pub fn additions(page: Str, transitions: [Transition]) -> List<Splice> {
     start = if after is some(at) { script.tokens[at].end() } else { 0 }
     Splice { start, end: start, text }
   })
-}
-
-pub fn in_order(added: [Splice]) -> List<Splice> {
-  claim is_permutation(result, added)
-  claim every later in 0..result.size {
-    every at in 0..later { result[at].start <= result[later].start }
-  }
-
-  added.sorted_by(splice => splice.start)
 }
 
 // A page that was written after the start has nothing to change, but its readers need the
@@ -296,7 +287,7 @@ pub proof fn marked_passages_stay(page: Str, transitions: [Transition], passage:
   if not transitions.is_empty() {
     markup.passages_are_contained(
       markup.reparse(page),
-      in_order(additions(page, transitions)),
+      splices.by_start(additions(page, transitions)),
       passage,
     )
   }

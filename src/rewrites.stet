@@ -50,7 +50,7 @@ pub fn Review.replacements(self) -> List<Splice> {
     made.append(added)
   }
 
-  splices.in_order(made, @script.source.size)
+  splices.checked_by_start(made, @script.source.size)
 }
 
 spec fn rewords(splice: Splice, rewording: Rewording) -> Bool {
@@ -72,7 +72,7 @@ pub fn Review.splices(self) -> List<Splice> {
   }
 
   reworded = @rewordings.map(it => Splice { start: it.start, end: it.end, text: it.text.value })
-  splices.in_order(@replacements() + reworded, @script.source.size)
+  splices.checked_by_start(@replacements() + reworded, @script.source.size)
 }
 
 // The text with those made. Unsettled mentions are left as they are.

@@ -45,13 +45,23 @@ pub fn apply(source: Str, splices: [Splice]) -> Text {
   text + source[done..]
 }
 
-// No two of them may overlap.
-pub fn in_order(splices: [Splice], size: Size) -> List<Splice> {
+// Those that start at the same place stay in their order.
+pub fn by_start(splices: [Splice]) -> List<Splice> {
+  claim is_permutation(result, splices)
+  claim every later in 0..result.size {
+    every at in 0..later { result[at].start <= result[later].start }
+  }
+
+  splices.sorted_by(splice => splice.start)
+}
+
+// The same, for splices that aren't proved to be apart. It panics if two overlap.
+pub fn checked_by_start(splices: [Splice], size: Size) -> List<Splice> {
   claim are_in_order(result, size)
   claim every splice in result { splices.has(splice) }
   claim every splice in splices { result.has(splice) }
 
-  all = splices.sorted_by(splice => splice.start)
+  all = by_start(splices)
   var done = 0
   for at, splice in all {
     invariant are_in_order(all[..at], done) and done <= size
