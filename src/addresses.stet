@@ -29,8 +29,8 @@ pub fn spans(tokens: [Token]) -> List<Span> {
 
 // A square bracket may be in an address's query, but before that it's more likely a link's.
 fn is_edge_of_run(token: Token, is_address: Bool) -> Bool {
-  if token.is_word { return token.in_link_target }
-  token.in_link_target
+  if token.is_word { return token.in_link_target() }
+  token.in_link_target()
     or token.key is "\"" | "<" | ">" | "|" | "—"
     or (token.key is "[" | "]" and not is_address)
 }

@@ -97,7 +97,7 @@ pub fn Classifier.open_class(
   Mention { start, end, form } = mention
   Reading { tokens, places } = @text.of(start)
   place = places[start]
-  clues = if @text.tokens[start].in_link_title { @title_clues } else { @clues }
+  clues = if @text.tokens[start].in_link_title() { @title_clues } else { @clues }
   var verdict = Verdict {}
   if clues.in_plural[start..end].has(true) { verdict.doubt(:maybe_longer_name) }
   if place.in_quotation_marks { verdict.doubt(:in_quotation_marks) }

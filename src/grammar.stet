@@ -220,7 +220,7 @@ fn article_change(
   start = surroundings.start_of_formatting(tokens, lead) - 1
   if not tokens[start + 1].starts_block
       and not taken[start]
-      and tokens[start].in_link_title == tokens[mention.start].in_link_title
+      and tokens[start].in_link_title() == tokens[mention.start].in_link_title()
       and is_own_word(tokens, start) {
     last = tokens[start]
     is_adjacent = start + 1 == lead
@@ -278,7 +278,7 @@ fn added_the(
   begins_phrase = starts_sentence or is_boundary(last_key) or english.leading_verbs.has(last_key)
 
   // It goes inside a bracket, or the title of a link, as in [Rates](/rates "the Family Grant").
-  is_title = places[lead].in_brackets and before(tokens, lead)?.in_link_target == true
+  is_title = places[lead].in_brackets and before(tokens, lead)?.link_part == :target
   is_bracketed = lead < mention.start and (tokens[lead].key == "(" or is_title)
   start = if is_bracketed { lead + 1 } else { lead }
   ArticleChange {
@@ -314,9 +314,8 @@ fn stands_alone(tokens: [Token], end: Int) -> Bool {
   var at = end
   while is_attached(tokens, at) and english.is_closer(tokens[at]) { at += 1 }
 
-  // Look past an abbreviation in brackets, or a link's address whose title has been blanked.
-  var close = at + 2
-  while tokens.get(close) is some(it) and it.in_link_title and it.in_link_target { close += 1 }
+  // Look past one word in brackets, such as an abbreviation or a link's address.
+  close = surroundings.past_hidden_title(tokens, at + 2)
   if following(tokens, at)?.key == "(" and tokens.get(close)?.key == ")" { at = close + 1 }
   next = following(tokens, at) else return true
   next.key is "." | "," | ";" | ":" | "!" | "?"

@@ -14,6 +14,10 @@ import ./splices { Splice }
 
 pub type Zone = prose | quotation | history | include
 
+// In "[Rates](/rates 'Our rates')", the address and its round brackets are the target, and the rest
+// between those is the title. Only src/readings.stet makes a `hidden_title`.
+pub type LinkPart = outside | target | title | hidden_title
+
 // Which part of an address a token is, as src/addresses.stet finds them.
 pub type AddressPart = outside | first | later
 
@@ -27,21 +31,26 @@ pub data Token {
   zone: Zone,
   in_heading: Bool,
   in_item: Bool,
-  in_link_target: Bool,  // It's a part of the "(/rates)" in "[Rates](/rates)".
-  in_link_title: Bool,   // It's a part of the 'Our rates' in "[Rates](/rates 'Our rates')".
-  starts_block: Bool,    // A block is a heading, a paragraph or an item of a list.
+  link_part: LinkPart,
+  starts_block: Bool,  // A block is a heading, a paragraph or an item of a list.
   address_part: AddressPart = :outside,
 }
 
 pub fn Token.end(self) -> Int { @start + @text.size }
 
+pub fn Token.in_link_target(self) -> Bool { @link_part is :target }
+
+pub fn Token.in_link_title(self) -> Bool { @link_part is :title | :hidden_title }
+
 // A sign for emphasis, or an invisible character, whose key is empty.
 pub fn Token.is_emphasis(self) -> Bool { @key is "*" | "_" | "" }
 
 // Whether it only says how the words look or where they lead, so that a reader doesn't see it.
-pub fn Token.is_formatting(self) -> Bool { @is_emphasis() or @key is "[" | "]" or @in_link_target }
+pub fn Token.is_formatting(self) -> Bool {
+  @is_emphasis() or @key is "[" | "]" or @link_part is :target | :hidden_title
+}
 
-pub fn Token.in_address(self) -> Bool { @in_link_target or @address_part is not :outside }
+pub fn Token.in_address(self) -> Bool { @in_link_target() or @address_part is not :outside }
 
 pub spec fn is_marked(token: Token) -> Bool { token.zone is :quotation | :history }
 
@@ -412,14 +421,19 @@ fn Reader.add_token(edit self, size: Int, is_word: Bool, zone: Zone) {
     zone,
     in_heading: @in_heading,
     in_item: @in_item,
-    in_link_target: @at < @link_target_end or @at + 1 == @titled_link_end,
-    in_link_title: @link_target_end <= @at < @titled_link_end - 1,
+    link_part: @link_part(),
     starts_block: @starts_block,
   })
 
   @at += size
   @gap_start = @at
   @starts_block = false
+}
+
+// That of the next token.
+fn Reader.link_part(self) -> LinkPart {
+  if @at < @link_target_end or @at + 1 == @titled_link_end { return :target }
+  if @at < @titled_link_end { :title } else { :outside }
 }
 
 // Whether the next token, which has this text, is the "(" after a link's words.

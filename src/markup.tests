@@ -13,7 +13,7 @@ test "a web address is one token" {
 
 test "a link's target ends at its bracket or at a space" {
   tokens = parse("[a](/b)c [d] (e) [f](g h)").tokens
-  expect tokens.filter(token => token.in_link_target).map(token => token.key).join("") == "(/b)(g"
+  expect tokens.filter(token => token.in_link_target()).map(token => token.key).join("") == "(/b)(g"
 }
 
 test "a marked passage may span paragraphs, and have another inside it" {

@@ -133,7 +133,7 @@ pub fn forms_of(name: Str, is_abbreviation: Bool) -> List<Form> {
 // Returns the mentions in order. They don't overlap.
 pub fn find(tokens: [Token], forms: [Form]) -> List<Mention> {
   claim every mention in result { mention.start < mention.end <= tokens.size }
-  claim every mention in result { not tokens[mention.start].in_link_target }
+  claim every mention in result { not tokens[mention.start].in_link_target() }
   claim every mention in result {
     not phrases.cuts_address(tokens, mention.start)
       and not phrases.cuts_address(tokens, mention.end)

@@ -63,11 +63,12 @@ fn end_despite_formatting(tokens: [Token], start: Size, phrase: [Text]) -> Size?
     if at > start and token.starts_block { return none }
 
     // A link's target or title counts only in an exact match.
-    is_aside = token.in_link_target or (token.in_link_title and not tokens[start].in_link_title)
+    is_aside =
+      token.in_link_target() or (token.in_link_title() and not tokens[start].in_link_title())
     if token.key == phrase[matched] and (at == start + matched or not is_aside) {
       matched += 1
     } else if matched == 0
-        or tokens[start].in_link_target
+        or tokens[start].in_link_target()
         or not (is_aside or token.is_formatting() or continues_quotation(tokens, at)) {
       return none
     }
@@ -90,7 +91,7 @@ pub fn end_despite_emphasis(tokens: [Token], start: Size, phrase: [Text]) -> Siz
   claim if result is some(end) and not phrase.is_empty() { start < end <= tokens.size }
 
   end = try end_despite_formatting(tokens, start, phrase)
-  if tokens[start].in_link_target or cuts_address(tokens, start) or cuts_address(tokens, end) {
+  if tokens[start].in_link_target() or cuts_address(tokens, start) or cuts_address(tokens, end) {
     return none
   }
 
@@ -152,7 +153,9 @@ pub fn inside(tokens: [Token], names: [Phrase], plurals: [Phrase] = []) -> List<
 // The title of a link that's inside a name isn't a part of the name.
 fn mark(edit found: [Bool], name: [Token], phrase: [Text]) {
   for at, token in name {
-    if name.size == phrase.size or token.in_link_title == name[0].in_link_title { found[at] = true }
+    if name.size == phrase.size or token.in_link_title() == name[0].in_link_title() {
+      found[at] = true
+    }
   }
 }
 

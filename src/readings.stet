@@ -17,7 +17,12 @@ pub type Readings {
 pub fn Readings.new(tokens: [Token]) -> Readings {
   claim identical(result.tokens, tokens)
 
-  untitled = if tokens.any(token => token.in_link_title) { blanked(tokens) } else { [] }
+  untitled = if tokens.any(token => token.in_link_title()) {
+    with_titles_hidden(tokens)
+  } else {
+    []
+  }
+
   Readings {
     tokens,
     places: surroundings.places(tokens),
@@ -36,16 +41,17 @@ pub fn Readings.without_titles(self) -> Reading {
 
 // The one to use for the words that start at this token.
 pub fn Readings.of(self, at: Size) -> Reading {
-  if @tokens[at].in_link_title { @whole() } else { @without_titles() }
+  if @tokens[at].in_link_title() { @whole() } else { @without_titles() }
 }
 
-// Makes each title into signs of emphasis at the end of its link's target, which say nothing.
-fn blanked(tokens: [Token]) -> List<Token> {
+// A hidden title keeps its tokens, so that the others keep their positions. But it has no words and
+// no spaces, and is looked past as formatting is.
+fn with_titles_hidden(tokens: [Token]) -> List<Token> {
   List.filled_by(tokens.size, at => {
     token = tokens[at]
-    if token.in_link_title {
-      Token { ..token, gap: "", key: "*", is_word: false, in_link_target: true }
-    } else if at > 0 and tokens[at - 1].in_link_title {
+    if token.link_part is :title {
+      Token { ..token, gap: "", key: "", is_word: false, link_part: :hidden_title }
+    } else if at > 0 and tokens[at - 1].link_part is :title {
       Token { ..token, gap: "" }
     } else {
       copy token

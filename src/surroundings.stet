@@ -55,19 +55,26 @@ pub fn is_attached(tokens: [Token], at: Int) -> Bool {
   following(tokens, at) is some(token) and not token.follows_space()
 }
 
+// The first position from this one on that isn't in a hidden title.
+pub fn past_hidden_title(tokens: [Token], start: Int) -> Int {
+  var at = start
+  while tokens.get(at)?.link_part == :hidden_title { at += 1 }
+  at
+}
+
 // These four look past formatting, as a reader does, and stay in the block. Inside a link's target
 // there's nothing to look past.
 pub fn start_of_formatting(tokens: [Token], start: Size) -> Size {
   claim result <= start
 
-  if tokens[start].in_link_target { return start }
+  if tokens[start].in_link_target() { return start }
   var at = start
   while before(tokens, at) is some(token) and token.is_formatting() { at -= 1 }
   at
 }
 
 pub fn end_of_formatting(tokens: [Token], end: Size) -> Size {
-  if tokens[end - 1].in_link_target { return end }
+  if tokens[end - 1].in_link_target() { return end }
   var at = end
   while following(tokens, at) is some(token) and token.is_formatting() { at += 1 }
   at
@@ -99,7 +106,8 @@ pub fn is_possessive(tokens: [Token], end: Int) -> Bool {
 
 fn ends_sentence(tokens: [Token], at: Int) -> Bool {
   if tokens[at].key is not "." | "!" | "?" { return false }
-  if is_attached(tokens, at + 1) and not english.is_closer(tokens[at + 1]) { return false }
+  next = past_hidden_title(tokens, at + 1)
+  if is_attached(tokens, next) and not english.is_closer(tokens[next]) { return false }
 
   // The last stop of "e.g." or "U.S." seldom ends a sentence.
   not (at >= 2

@@ -345,9 +345,9 @@ fn name_spans(script: Script, target: Target) -> List<Span> {
 
 fn link_spans(tokens: [Token]) -> List<Span> {
   var spans = List<Span>()
-  for run in tokens.chunks_by(token => token.in_link_target) {
+  for run in tokens.chunks_by(token => token.in_link_target()) {
     // A bracket by itself opens an aside.
-    if run[0].in_link_target and run.size > 1 {
+    if run[0].in_link_target() and run.size > 1 {
       spans.push(Span { start: run[0].start, end: run[run.size - 1].end() })
     }
   }
