@@ -68,23 +68,25 @@ fn with_article(
     text: "{opening}{cased_like(name, tokens[mention.start], places[mention.start])}{closing}",
   }
 
-  ArticleChange { start, lead, article, is_sure, is_swap } = article_change(
-    tokens, places, mention, taken, names,
-  ) else return Repair { full: [copy name_only], name_only }
-  if is_swap {
-    swap_article = Edit { start, end: start + 1, text: article }
-    return Repair { full: [swap_article, copy name_only], name_only, is_sure }
+  (change, is_sure) = article_change(tokens, places, mention, taken, names)
+    else return Repair { full: [copy name_only], name_only }
+  full: List<Edit> = match change {
+    :swap(at, article) => [Edit { start: at, end: at + 1, text: article }, copy name_only]
+    :add(at, article) => {
+      text = "{article} {run_together(tokens[at..mention.start])}{opening}{name}{closing}"
+      [Edit { start: at, end: mention.end, text }]
+    }
+    :drop(at) => {
+      cased = cased_like(name, tokens[at], places[at])
+      text = "{run_together(tokens[at + 1..mention.start])}{opening}{cased}{closing}"
+      [Edit { start: at, end: mention.end, text }]
+    }
   }
 
-  openers = tokens[lead..mention.start].map(token => token.text).join("")
-  text = if article.is_empty() {
-    "{openers}{opening}{cased_like(name, tokens[start], places[start])}{closing}"
-  } else {
-    "{article} {openers}{opening}{name}{closing}"
-  }
-
-  Repair { full: [Edit { start, end: mention.end, text }], name_only, is_sure }
+  Repair { full, name_only, is_sure }
 }
+
+fn run_together(tokens: [Token]) -> Text { tokens.map(token => token.text).join("") }
 
 // Adds or drops the "s" after a mention's apostrophe, if `name` needs that.
 fn possessive_change(
@@ -188,25 +190,32 @@ fn hold(tokens: [Token], gap_end: Int, neighbor: Int) -> Int {
   if not is_attached(tokens, gap_end) { 0 } else if tokens[neighbor].is_word { 2 } else { 1 }
 }
 
-// Puts `article`, which may be empty, in place of the word at `start`, or else adds it if that's
-// `lead`. That's where the name begins, with any quotation marks or emphasis that open before it.
-// One that `is_swap` changes that word alone.
-data ArticleChange { start: Size, lead: Size, article: Text, is_sure: Bool, is_swap: Bool = false }
+// `swap` writes another article in place of the token at `at`, `add` puts one before that token,
+// and `drop` takes it out. For the last two, only signs that open, such as quotation marks, come
+// between there and the name.
+type ArticleChange = swap(at: Size, article: Text) | add(at: Size, article: Text) | drop(at: Size)
 
+// Whether it's before the mention, and none of the tokens that its edit would change there is
+// taken.
+spec fn is_free_to_make(change: ArticleChange, mention: Mention, taken: [Bool]) -> Bool {
+  match change {
+    :swap(at, _) => at < mention.start and at < taken.size and not taken[at]
+    :add(at, _) | :drop(at) => at <= mention.start
+      and every index in at..mention.start { index < taken.size and not taken[index] }
+  }
+}
+
+// Returns the change that the new name needs, if any, and whether that's sure to be right.
 fn article_change(
   tokens: [Token],
   places: [Place],
   mention: Mention,
   taken: [Bool],
   names: Names,
-) -> ArticleChange? {
-  claim if result is some(ArticleChange { start, lead, is_swap, .. }) {
-    start <= lead <= mention.start
-      and (every at in lead..mention.start { at < taken.size and not taken[at] })
-      and (start == lead or (start < taken.size and not taken[start]))
-      and if is_swap { start < lead } else { lead <= start + 1 }
-  }
+) -> (ArticleChange, Bool)? {
+  claim if result is some((change, _)) { is_free_to_make(change, mention, taken) }
 
+  // This is where the name begins, with any quotation marks or emphasis that open before it.
   var lead = mention.start
   while is_attached(tokens, lead) and not taken[lead - 1] and english.is_opener(tokens[lead - 1]) {
     lead -= 1
@@ -232,16 +241,13 @@ fn article_change(
       // It may be a label, as in "Part A", or if it's set apart, as in "[a]".
       is_set_apart = not is_adjacent and before(tokens, start)?.is_formatting() == true
       is_sure = (last.text != "A" or places[start].starts_sentence) and not is_set_apart
-      return ArticleChange { start, lead, article, is_sure, is_swap: true }
+      return (:swap(start, article), is_sure)
     }
 
     if last.key == "the" and is_full_name and had_the and not needs_the {
-      // Taking it out would break that formatting, so the owner has to look.
-      if not is_adjacent {
-        return ArticleChange { start, lead, article: last.text, is_sure: false, is_swap: true }
-      }
-
-      return ArticleChange { start, lead, article: "", is_sure: stands_alone(tokens, mention.end) }
+      // Taking it out would break that formatting, so it's written back and the owner has to look.
+      if not is_adjacent { return (:swap(start, last.text), false) }
+      return (:drop(start), stands_alone(tokens, mention.end))
     }
   }
 
@@ -258,9 +264,9 @@ fn added_the(
   mention: Mention,
   lead: Size,
   is_upper: Bool,
-) -> ArticleChange? {
-  claim if result is some(it) {
-    not it.is_swap and it.start == it.lead and lead <= it.lead <= max(lead, mention.start)
+) -> (ArticleChange, Bool)? {
+  claim if result is some((change, _)) {
+    change is :add(at, _) and lead <= at <= max(lead, mention.start)
   }
 
   first = surroundings.start_of_formatting(tokens, lead)
@@ -281,12 +287,8 @@ fn added_the(
   is_title = places[lead].in_brackets and before(tokens, lead)?.link_part == :target
   is_bracketed = lead < mention.start and (tokens[lead].key == "(" or is_title)
   start = if is_bracketed { lead + 1 } else { lead }
-  ArticleChange {
-    start,
-    lead: start,
-    article: in_case("the", starts_sentence, is_upper),
-    is_sure: begins_phrase and stands_alone(tokens, mention.end) and not is_bracketed,
-  }
+  is_sure = begins_phrase and stands_alone(tokens, mention.end) and not is_bracketed
+  (:add(start, in_case("the", starts_sentence, is_upper)), is_sure)
 }
 
 // The "a" of "n/a" isn't.
