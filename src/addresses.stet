@@ -35,7 +35,8 @@ fn is_edge_of_run(token: Token, is_address: Bool) -> Bool {
     or (token.key is "[" | "]" and not is_address)
 }
 
-// The parser makes one word of the start of an address like "https://example.org/rates".
+// The parser makes one word of the start of an address like "https://example.org/rates", for the
+// reason that `markup.web_token_size` gives. The address may go on past that word.
 fn is_web_address(token: Token) -> Bool { token.is_word and markup.starts_web_address(token.text) }
 
 // Whether this token shows that its run of characters is an address.

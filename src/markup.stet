@@ -347,7 +347,7 @@ fn Reader.step(edit self) {
     @open.push(OpenMark { zone, line: @line, tokens_before: @tokens.size })
     @at += 1 + name_size
   } else if is_word_char(char) {
-    @add_token(address_size(rest) else word_size(rest), is_word: true, zone: @zone())
+    @add_token(web_token_size(rest) else word_size(rest), is_word: true, zone: @zone())
   } else {
     @add_token(size, is_word: false, zone: @zone())
   }
@@ -541,7 +541,11 @@ pub fn starts_web_address(text: Str) -> Bool {
 }
 
 // A web address is one token, as far as its first unusual character.
-fn address_size(text: Str) -> Int? {
+//
+// This only decides where that token ends. src/addresses.stet finds the whole address, and would do
+// so without it. It has to stay all the same, because saved data depends on how a text is cut into
+// tokens: a mention's id counts the tokens before it, and an edition lists its words for searching.
+fn web_token_size(text: Str) -> Int? {
   claim if result is some(size) { has_no_bracket(text, 0, size) }
 
   if not starts_web_address(text) { return none }

@@ -6,8 +6,8 @@
 // of those is edited. In "p817403eccac8b4c01ecd-1", the letter is the block's kind, the hex digits
 // are a digest of those words, and the number counts the tokens before the mention in its block.
 //
-// Any change to how an id is made loses the saved decisions, unless src/upgrades.stet carries them
-// over.
+// Any change to how an id is made, or to how src/markup.stet cuts a text into tokens, loses saved
+// decisions unless src/upgrades.stet carries them over.
 import codec
 import sha256
 import ./english

@@ -8,3 +8,8 @@ test "a survey lists the mentions that a review does" (stretches: List<Stretch>)
   expect decidable_ids(text, target)
     == findings.filter(it => it.repair is not none).map(it => it.id)
 }
+
+test "a saved id counts the start of a web address as one token" {
+  text = each("See https://example.org/a?b=1 for CB", "See www.example.org for CB")
+  expect ids_in(text, benefit_names())[0].ends_with("-3")
+}
