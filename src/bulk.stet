@@ -11,7 +11,7 @@ import ./ledgers { Ledger }
 import ./mentions { Target }
 import ./reviews { Finding }
 import ./roles { Staff }
-import ./settling { every_mention }
+import ./route_limits { every_mention }
 import ./site { Calendar }
 import ./state { database, State }
 import ./surveys

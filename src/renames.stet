@@ -8,7 +8,7 @@ import ./ledgers
 import ./mention_ids
 import ./names { Name, Names, ProtectedNames }
 import ./roles { Editor, Staff }
-import ./settling { every_mention }
+import ./route_limits { every_mention }
 import ./stages { Rename, Stage, TransitionDays }
 import ./state { database }
 

@@ -11,7 +11,7 @@ import ./names { Names }
 import ./renames
 import ./reviews
 import ./roles { Publisher }
-import ./settling { whole_site }
+import ./route_limits { whole_site }
 import ./site
 import ./stages { Rename }
 import ./state { database, State }

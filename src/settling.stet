@@ -1,7 +1,6 @@
 // The routes that show what a rename would do, and by which owners settle its mentions.
 import error
 import json { Json }
-import system
 import unicode
 import server/http { Request, Response }
 import server/saved_state { Tx }
@@ -19,16 +18,11 @@ import ./pages { Page }
 import ./paragraphs { Texts }
 import ./reviews { Finding, Outcome, Review }
 import ./roles { Staff }
+import ./route_limits { whole_site }
 import ./site { Calendar, Obstacle }
 import ./state { database, Document, State }
 import ./surveys
 import ./wordings { Wording }
-
-// For a route that reads every document.
-pub const whole_site = http.Options { time_limit: 120s, memory: 1 << 30 }
-
-// For one whose change may touch a choice for each mention on the site, which can have millions.
-pub const every_mention = http.Options { time_limit: 10m, cpu: 60s, memory: system.no_limit }
 
 pub fn add_routes(edit router: http.Router<Text>) {
   router.with(whole_site, group => group.read("GET /renames/:id/documents", report))
