@@ -117,16 +117,16 @@ fn joined(edits: [Edit], script: Script) -> Text {
 }
 
 // Each mention repeats its paragraph, so the list for a long one may not fit in memory as JSON.
-fn send_list<T: Json>(edit out: http.Stream, opening: Str, items: [T], closing: Str) {
-  out.send_with(http.json(200, ""), to => {
-    to.add("{opening}[")
-    for at, item in items {
-      if at > 0 { to.add(",") }
-      to.add(json.encode(item))
-    }
+// This sends each item as soon as it's written.
+fn send_list<T: Json>(edit to: http.BodyWriter, edit encoder: json.Encoder, name: Str, items: [T]) {
+  encoder.add_name(name)
+  encoder.open_list()
+  for item in items {
+    encoder.add_value(item, json.encode_to<T>)
+    to.add(encoder.take_written())
+  }
 
-    to.add("]{closing}")
-  })
+  encoder.close_list()
 }
 
 fn list_mentions(_: Staff, edit out: http.Stream, request: Request, id: Str, slug: Str) {
@@ -140,7 +140,13 @@ fn list_mentions(_: Staff, edit out: http.Stream, request: Request, id: Str, slu
     review.findings.map(finding => mention_view(review, texts, finding))
   })
 
-  send_list(edit out, `{"mentions":`, views, "}")
+  out.send_with(http.json(200, ""), to => {
+    var encoder = json.Encoder()
+    encoder.open_object()
+    send_list(edit to, edit encoder, "mentions", views)
+    encoder.close_object()
+    to.add(encoder.finish())
+  })
 }
 
 data Decisions is Json { choices: Choices }
@@ -271,13 +277,20 @@ fn check_draft(_: Staff, edit out: http.Stream, request: Request, slug: Str) {
     }
   })
 
-  closing = if checked.suggestion is some(text) {
-    ",\"suggestion\":{json.quote(text)}}"
-  } else {
-    "}"
-  }
+  out.send_with(http.json(200, ""), to => {
+    var encoder = json.Encoder()
+    encoder.open_object()
+    encoder.add_name("revision")
+    encoder.add_int(checked.revision)
+    send_list(edit to, edit encoder, "problems", checked.problems)
+    if checked.suggestion is some(text) {
+      encoder.add_name("suggestion")
+      encoder.add_text(text)
+    }
 
-  send_list(edit out, "\{\"revision\":{checked.revision},\"problems\":", checked.problems, closing)
+    encoder.close_object()
+    to.add(encoder.finish())
+  })
 }
 
 type PreviewStage = transition | complete
