@@ -372,11 +372,15 @@ fn term_for(typed: [Text], is_abbreviation: Bool, renamings: [Renaming]) -> (Ter
     if is_old_name(typed, renaming) { follows(result.0, renaming) }
   }
 
-  var alternatives: List<Words> = if is_abbreviation { [] } else { [copy typed] }
-  var abbreviations = List<Abbreviation>(), rename_ids = List<Text>(), notices = List<Notice>()
+  alternatives: List<Words> = if is_abbreviation { [] } else { [copy typed] }
+  var term = Term { alternatives, abbreviations: [], rename_ids: [] }, notices = List<Notice>()
   var aliases: List<Words> = [copy typed], later_names: List<Words> = [copy typed]
   var latest: Words = copy typed
-  for renaming in renamings {
+  for at, renaming in renamings {
+    invariant aliases.has(typed) and every done in 0..at {
+      if is_old_name(typed, renamings[done]) { follows(term, renamings[done]) }
+    }
+
     if renaming.old_name.any(it => later_names.has(it.words)) {
       notices.push(renaming.notice)
       later_names.append(renaming.new_name.map(it => it.words))
@@ -384,22 +388,33 @@ fn term_for(typed: [Text], is_abbreviation: Bool, renamings: [Renaming]) -> (Ter
     } else if renaming.applied_to(latest) is some(renamed) {
       later_names.push(renamed)
       aliases.push_unique(renamed)
-      alternatives.push_unique(renamed)
+      term.alternatives.push_unique(renamed)
       latest = renamed
     }
 
     if renaming.has_spelling(it => aliases.has(it.words)) {
-      for it in renaming.old_name + renaming.new_name {
-        aliases.push_unique(it.words)
-        if it.is_full_name() { alternatives.push_unique(it.words) }
-        for casing in it.casings { abbreviations.push_unique(casing) }
-      }
-
-      rename_ids.push(renaming.id)
+      for it in renaming.old_name + renaming.new_name { aliases.push_unique(it.words) }
+      term.follow(renaming)
     }
   }
 
-  (Term { alternatives, abbreviations, rename_ids }, notices)
+  (term, notices)
+}
+
+fn Term.follow(edit self, renaming: Renaming) {
+  claim follows(self, renaming) and @rename_ids == old @rename_ids + [renaming.id]
+  claim (every it in old @alternatives { @alternatives.has(it) })
+    and every it in old @abbreviations { @abbreviations.has(it) }
+
+  all = renaming.old_name + renaming.new_name
+  for at, spelling in all {
+    invariant every done in 0..at { looks_for(self, all[done]) }
+
+    if spelling.is_full_name() { @alternatives.push_unique(spelling.words) }
+    for it in spelling.casings { @abbreviations.push_unique(it) }
+  }
+
+  @rename_ids.push(renaming.id)
 }
 
 // Whether this text has every word of this name.

@@ -145,8 +145,8 @@ pub spec fn latest(state: State, renames: [Scheduled], slug: Str) -> Edition? {
 pub fn scheduled(state: State) -> List<Scheduled> {
   claim every entry in result { state.renames.row(entry.id)?.starts is not none }
 
-  all = state.renames.all().map(row => Scheduled { id: row.key(), rename: row.value() })
-  in_start_order(all.filter(entry => entry.rename.starts is not none))
+  rows = state.renames.all().to_list().filter(row => row.1.starts is not none)
+  in_start_order(rows.map(((id, rename)) => Scheduled { id, rename }))
 }
 
 // A document's text once these renames have been made, or none if it has never been published.
