@@ -21,6 +21,19 @@ pub spec fn keeps_to(change: Edit, mention: Mention, taken: [Bool]) -> Bool {
     and every at in change.start..change.end { mention.start <= at < mention.end or not taken[at] }
 }
 
+pub spec fn are_in_order(edits: [Edit]) -> Bool {
+  every later in 0..edits.size {
+    every at in 0..later { edits[at].end <= edits[later].start }
+  }
+}
+
+// Whether no token is changed both by one of these edits and by one of those.
+pub spec fn are_apart(these: [Edit], those: [Edit]) -> Bool {
+  every one in these {
+    every other in those { one.end <= other.start or other.end <= one.start }
+  }
+}
+
 // Either choice takes in the whole mention, and keeps to it in that way.
 pub spec fn replaces_only(made: Repair, mention: Mention, taken: [Bool]) -> Bool {
   (every it in made.full { keeps_to(it, mention, taken) })
@@ -38,7 +51,7 @@ pub fn repair(
   names: Names,
 ) -> Repair {
   require mention.start < mention.end <= taken.size
-  claim replaces_only(result, mention, taken)
+  claim replaces_only(result, mention, taken) and are_in_order(result.full)
 
   name = new_name_for(tokens, mention, names)
   var made = with_article(name, tokens, places, mention, taken, names)
@@ -59,7 +72,8 @@ fn with_article(
   names: Names,
 ) -> Repair {
   require mention.start < mention.end <= taken.size
-  claim replaces_only(result, mention, taken)
+  claim replaces_only(result, mention, taken) and are_in_order(result.full)
+  claim every it in result.full { it.end <= mention.end }
 
   (opening, closing) = inner_emphasis(tokens, mention)
   name_only = Edit {
@@ -96,7 +110,7 @@ fn possessive_change(
   mention: Mention,
   names: Names,
 ) -> Edit? {
-  claim if result is some(ending) { ending.start < ending.end }
+  claim if result is some(ending) { mention.end <= ending.start < ending.end }
 
   apostrophe = try surroundings.touching_after(tokens, mention.end)
   if tokens[apostrophe].key != "'" { return none }

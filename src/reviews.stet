@@ -146,6 +146,14 @@ pub type Review {
     }
   }
 
+  // No two edits overlap, whether they're for one mention or for two.
+  claim every finding in @findings { grammar.are_in_order(finding.edits()) }
+  claim every later in 0..@findings.size {
+    every at in 0..later {
+      grammar.are_apart(@findings[at].edits(), @findings[later].edits())
+    }
+  }
+
 // A rename that hasn't started needs `tracked`, from its ledger, for its wordings and to notice a
 // keep that has lapsed.
 pub fn review(

@@ -9,6 +9,7 @@ spec fn carries_out(splice: Splice, change: Edit, tokens: [Token]) -> Bool {
 }
 
 pub fn Review.replacements(self) -> List<Splice> {
+  // No two of them overlap, and none is in a marked passage.
   claim markup.spare_the_marks(result, @script.source)
 
   // Nothing changes but the approved mentions and the words that their repairs take in, and all of
@@ -34,6 +35,15 @@ pub fn Review.replacements(self) -> List<Splice> {
         and passages.is_unmarked(@script.source, it.start, it.end)
     }
 
+    // The splices so far are apart, and each is an earlier finding's.
+    invariant splices.are_apart(made, @script.source.size)
+    invariant every splice in made {
+      any done in 0..at {
+        is_approved(@findings[done])
+          and any it in @findings[done].edits() { carries_out(splice, it, @script.tokens) }
+      }
+    }
+
     // Each approved edit so far has its splice.
     invariant every done in 0..at {
       if is_approved(@findings[done]) {
@@ -47,10 +57,17 @@ pub fn Review.replacements(self) -> List<Splice> {
     edits = finding.edits()
     added = edits.map(it => @script.splice(it.start, it.end, it.text))
     prove every index, it in edits { carries_out(added[index], it, @script.tokens) }
+    prove splices.are_apart(added, @script.source.size)
+    prove every splice in made {
+      every new in added { splice.end <= new.start or new.end <= splice.start }
+    }
+
     made.append(added)
   }
 
-  splices.checked_by_start(made, @script.source.size)
+  sorted = splices.by_start(made)
+  proof splices.sorting_puts_in_order(made, sorted, @script.source.size)
+  sorted
 }
 
 spec fn rewords(splice: Splice, rewording: Rewording) -> Bool {
@@ -59,7 +76,8 @@ spec fn rewords(splice: Splice, rewording: Rewording) -> Bool {
     and splice.text == rewording.text.value
 }
 
-// The replacements and the rewordings. They're apart, since a repair stays in its own paragraph.
+// The replacements and the rewordings. A repair stays in its own paragraph, so no rewording
+// overlaps one, but that's checked here and isn't proved.
 pub fn Review.splices(self) -> List<Splice> {
   claim splices.are_in_order(result, @script.source.size)
   claim every splice in result {

@@ -45,6 +45,16 @@ pub fn apply(source: Str, splices: [Splice]) -> Text {
   text + source[done..]
 }
 
+// Whether each takes something out, and no two overlap.
+pub spec fn are_apart(splices: [Splice], size: Int) -> Bool {
+  (every splice in splices { splice.start < splice.end <= size })
+    and every later in 0..splices.size {
+      every at in 0..later {
+        splices[at].end <= splices[later].start or splices[later].end <= splices[at].start
+      }
+    }
+}
+
 // Those that start at the same place stay in their order.
 pub fn by_start(splices: [Splice]) -> List<Splice> {
   claim is_permutation(result, splices)
@@ -53,6 +63,17 @@ pub fn by_start(splices: [Splice]) -> List<Splice> {
   }
 
   splices.sorted_by(splice => splice.start)
+}
+
+pub proof fn sorting_puts_in_order(splices: [Splice], sorted: [Splice], size: Int) {
+  require are_apart(splices, size), is_permutation(sorted, splices)
+  require every later in 0..sorted.size {
+    every at in 0..later { sorted[at].start <= sorted[later].start }
+  }
+
+  claim are_in_order(sorted, size)
+
+  permutation_all_pairs(sorted, splices, (a, b) => a.end <= b.start or b.end <= a.start)
 }
 
 // The same, for splices that aren't proved to be apart. It panics if two overlap.
