@@ -227,11 +227,14 @@ fn article_change(
   taken: [Bool],
   names: Names,
 ) -> (ArticleChange, Bool)? {
+  proved require mention.start <= taken.size
   claim if result is some((change, _)) { is_free_to_make(change, mention, taken) }
 
   // This is where the name begins, with any quotation marks or emphasis that open before it.
   var lead = mention.start
   while is_attached(tokens, lead) and not taken[lead - 1] and english.is_opener(tokens[lead - 1]) {
+    invariant lead <= mention.start and every at in lead..mention.start { not taken[at] }
+
     lead -= 1
   }
 
