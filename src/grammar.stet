@@ -233,8 +233,6 @@ fn article_change(
   // This is where the name begins, with any quotation marks or emphasis that open before it.
   var lead = mention.start
   while is_attached(tokens, lead) and not taken[lead - 1] and english.is_opener(tokens[lead - 1]) {
-    invariant lead <= mention.start and every at in lead..mention.start { not taken[at] }
-
     lead -= 1
   }
 

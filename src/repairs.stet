@@ -71,6 +71,8 @@ pub fn of(
   var repairs = List<Repair?>(), used = copy taken
   for index, mention in found {
     invariant used.size == taken.size and every at, is_taken in taken { used[at] or not is_taken }
+
+    // The repairs so far are apart, so it's enough that each new one misses them.
     invariant repairs.size == index and are_apart(repairs)
 
     // Each edit so far keeps to its own mention, and its tokens are used.
@@ -134,7 +136,4 @@ proof fn misses(earlier: Edit, new: Edit, mention: Mention, used: [Bool]) {
   require is_used(earlier, used), earlier.end <= mention.start or mention.end <= earlier.start
   require grammar.keeps_to(new, mention, used)
   claim earlier.end <= new.start or new.end <= earlier.start
-
-  spec first = max(earlier.start, new.start)
-  prove if first < earlier.end { used[first] }
 }

@@ -376,11 +376,7 @@ fn term_for(typed: [Text], is_abbreviation: Bool, renamings: [Renaming]) -> (Ter
   var term = Term { alternatives, abbreviations: [], rename_ids: [] }, notices = List<Notice>()
   var aliases: List<Words> = [copy typed], later_names: List<Words> = [copy typed]
   var latest: Words = copy typed
-  for at, renaming in renamings {
-    invariant aliases.has(typed) and every done in 0..at {
-      if is_old_name(typed, renamings[done]) { follows(term, renamings[done]) }
-    }
-
+  for renaming in renamings {
     if renaming.old_name.any(it => later_names.has(it.words)) {
       notices.push(renaming.notice)
       later_names.append(renaming.new_name.map(it => it.words))

@@ -73,6 +73,7 @@ pub proof fn sorting_puts_in_order(splices: [Splice], sorted: [Splice], size: In
 
   claim are_in_order(sorted, size)
 
+  // Being apart doesn't depend on the order.
   permutation_all_pairs(sorted, splices, (a, b) => a.end <= b.start or b.end <= a.start)
 }
 
