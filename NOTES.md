@@ -1,8 +1,8 @@
 # Notes
 
-## Rules that must always hold
-The program falls short of some of these in a few cases, which README.md lists as known limits.
+The program falls short of some of these rules in a few cases, which README.md lists as known limits.
 
+## Rules that must always hold
 1. A quotation or a historical passage that I marked stays exactly as I wrote it.
 2. A name inside a longer protected name is never replaced, whatever anyone decides, and whatever
    formatting lies between its words.
